@@ -1,0 +1,55 @@
+// One version of the app: the previous build, the latest, or the latest with some changes reversed.
+import ./reach { Reference, Wiring, is_reachable }
+import ./sizes { Bytes }
+
+// The versions of an app all number their components alike, so a bundle also has a place for those
+// that it doesn't ship.
+pub type Bundle {
+  pub readonly wiring: Wiring,
+  pub readonly bytes: List<Bytes>,
+  pub readonly is_shipped: List<Bool>,
+  pub readonly size: Int,
+}
+  claim @bytes.size == @wiring.count() and @is_shipped.size == @wiring.count()
+  // A component ships exactly when some route leads to it.
+  claim every c in 0..@is_shipped.size {
+    @is_shipped[c] == is_reachable(@wiring.references, none, c)
+  }
+  // The size counts each component that ships, once.
+  claim @size == range_list(0, @bytes.size).sum(c => if @is_shipped[c] { @bytes[c] } else { 0 })
+
+pub fn Bundle.new(take bytes: List<Bytes>, take references: List<Reference>) -> Bundle {
+  claim result.bytes == old bytes and result.wiring.references == old references
+
+  wiring = Wiring(bytes.size, references)
+  is_shipped = wiring.reached()
+  var size = 0
+  for component in 0..bytes.size {
+    if is_shipped[component] { size += bytes[component] }
+  }
+
+  Bundle { wiring, bytes, is_shipped, size }
+}
+
+pub fn Bundle.count(self) -> Size { @bytes.size }
+
+// What a component adds to this version's size.
+pub fn Bundle.weight(self, component: Int) -> Int {
+  if @is_shipped[component] { @bytes[component] } else { 0 }
+}
+
+// The components that would leave the app if this one reference were cut.
+pub fn Bundle.kept_only_by(self, reference: Reference) -> List<Size> {
+  claim every c in result { c < @count() }
+  claim every c in 0..@count() {
+    result.has(c) == (@is_shipped[c] and not is_reachable(@wiring.references, reference, c))
+  }
+
+  stays = @wiring.reached(cut: reference)
+  var kept = List<Size>()
+  for component in 0..@count() {
+    if @is_shipped[component] and not stays[component] { kept.push(component) }
+  }
+
+  kept
+}

@@ -1,0 +1,154 @@
+// Works out what a set of references keeps in an app. Every saving that the page reports comes
+// from the search in this file.
+
+// Components are numbered. The first number stands for the build itself, which refers to each
+// entry point.
+pub const root = 0
+
+pub data Reference { from: Size, to: Size }
+
+// A walk from the root, as the components that it visits. It may go round a circle any number of
+// times.
+pub spec data Route { stops: [Int] }
+
+pub spec fn is_step(references: [Reference], cut: Reference?, from: Int, to: Int) -> Bool {
+  any reference in references {
+    reference.from == from and reference.to == to and reference != cut
+  }
+}
+
+pub spec fn leads_to(references: [Reference], cut: Reference?, route: Route, end: Int) -> Bool {
+  stops = route.stops
+  stops.size > 0
+    and stops[0] == root
+    and stops[stops.size - 1] == end
+    and every i in 1..stops.size { is_step(references, cut, stops[i - 1], stops[i]) }
+}
+
+// Whether there's any way at all to get to a component without using the reference that's cut.
+pub spec fn is_reachable(references: [Reference], cut: Reference?, component: Int) -> Bool {
+  any route: Route { leads_to(references, cut, route, component) }
+}
+
+pub type Wiring { pub readonly references: List<Reference>, targets: List<List<Size>> }
+  claim @targets.size > 0
+  claim is_indexed(@references, @targets)
+
+// Whether `targets` lists, for each component, just the components that it refers to.
+spec fn is_indexed(references: [Reference], targets: [List<Size>]) -> Bool {
+  (every r in references {
+    r.from < targets.size and r.to < targets.size and targets[r.from].has(r.to)
+  })
+    and every from in 0..targets.size {
+      every to in targets[from] { references.has(Reference { from, to }) }
+    }
+}
+
+pub fn Wiring.new(count: Size, take references: List<Reference>) -> Wiring {
+  require count > 0
+  require references.all(reference => reference.from < count and reference.to < count)
+  claim result.references == old references and result.count() == count
+
+  var targets = List.filled(count, List<Size>())
+  for at, reference in references {
+    invariant targets.size == count and is_indexed(references[..at], targets)
+
+    targets[reference.from].push(reference.to)
+  }
+
+  Wiring { references, targets }
+}
+
+pub fn Wiring.count(self) -> Size { @targets.size }
+
+pub fn Wiring.targets_of(self, component: Size) -> [Size] { @targets[component] }
+
+// Marks the components that can be reached, if need be with one reference cut.
+pub fn Wiring.reached(self, cut: Reference? = none) -> List<Bool> {
+  claim result.size == @count()
+  claim every c in 0..result.size { result[c] == is_reachable(@references, cut, c) }
+
+  var is_reached = List.filled(@count(), false)
+  var waiting: List<Size> = [root]
+  is_reached[root] = true
+  proof root_is_reachable(@references, cut)
+
+  while waiting.pop() is some(from) {
+    invariant is_reached.size == @count() and is_reached[root]
+    invariant every c in waiting { c < @count() and is_reached[c] }
+    invariant every c in 0..@count() {
+      if is_reached[c] { is_reachable(@references, cut, c) }
+    }
+
+    invariant every r in @references {
+      if r != cut and is_reached[r.from] { is_reached[r.to] or waiting.has(r.from) }
+    }
+
+    for at, to in @targets[from] {
+      invariant is_reached.size == @count() and is_reached[root] and is_reached[from]
+      invariant every c in waiting { c < @count() and is_reached[c] }
+      invariant every c in 0..@count() {
+        if is_reached[c] { is_reachable(@references, cut, c) }
+      }
+
+      invariant every r in @references {
+        if r != cut and is_reached[r.from] and r.from != from {
+          is_reached[r.to] or waiting.has(r.from)
+        }
+      }
+
+      invariant every done in @targets[from][..at] {
+        is_reached[done] or Reference { from, to: done } == cut
+      }
+
+      if is_reached[to] or Reference { from, to } == cut { continue }
+      proof one_step_further(@references, cut, from, to)
+      is_reached[to] = true
+      waiting.push(to)
+    }
+  }
+
+  proof nothing_is_missed(@references, cut, is_reached)
+  is_reached
+}
+
+proof fn root_is_reachable(references: [Reference], cut: Reference?) {
+  claim is_reachable(references, cut, root)
+
+  prove leads_to(references, cut, Route { stops: [root] }, root)
+}
+
+proof fn one_step_further(references: [Reference], cut: Reference?, from: Int, to: Int) {
+  require is_reachable(references, cut, from) and is_step(references, cut, from, to)
+  claim is_reachable(references, cut, to)
+
+  prove every route: Route {
+    if leads_to(references, cut, route, from) { is_reachable(references, cut, to) }
+  } by {
+    prove leads_to(references, cut, Route { stops: route.stops + [to] }, to)
+  }
+}
+
+// No route can leave a set of components that has the root and that no reference leads out of.
+proof fn nothing_is_missed(references: [Reference], cut: Reference?, is_marked: [Bool]) {
+  require is_marked.size > 0 and is_marked[root]
+  require every r in references {
+    r.from < is_marked.size
+      and r.to < is_marked.size
+      and (r == cut or not is_marked[r.from] or is_marked[r.to])
+  }
+
+  claim every c in 0..is_marked.size {
+    if is_reachable(references, cut, c) { is_marked[c] }
+  }
+
+  prove every c in 0..is_marked.size {
+    every route: Route {
+      if leads_to(references, cut, route, c) { is_marked[c] }
+    }
+  } by {
+    prove every i in 0..route.stops.size {
+      0 <= route.stops[i] < is_marked.size and is_marked[route.stops[i]]
+    }
+  }
+}
