@@ -21,8 +21,6 @@ table bytes_in(unit: Str) -> Int? {
   else                           => none
 }
 
-pub fn is_unit(word: Str) -> Bool { bytes_in(word.lower_ascii()) is not none }
-
 // Reads a size such as "1,204", "88 KB" or "1.5MiB", to the nearest byte.
 pub fn parse(text: Str) -> Bytes? {
   written = text.trim()

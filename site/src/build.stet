@@ -1,0 +1,47 @@
+// A build as it was pasted: its components, their references, and its entry points.
+import graph
+import ./sizes { Bytes }
+
+pub data Component { name: Text, bytes: Bytes, team: Text? = none }
+
+// References and entry points are positions in `components`.
+pub data Build {
+  components: List<Component>,
+  references: List<(Size, Size)>,
+  declared_entries: List<Size> = [],
+}
+
+pub fn Build.size(self) -> Int { @components.sum(component => Int(component.bytes)) }
+
+// Everything that's listed is in the build, so whatever nothing else leads to is an entry point
+// too, whether or not the listing says so.
+pub fn Build.entry_points(self) -> List<Size> {
+  @declared_entries + @undeclared_entries().flatten()
+}
+
+// The circles that nothing refers to. There's no telling where such a circle starts, so all of its
+// members count as entry points, and none of them is ever reported as a saving.
+pub fn Build.circles_without_entry(self) -> List<List<Size>> {
+  @undeclared_entries().filter(group => group.size > 1)
+}
+
+// The groups that nothing outside them leads into. Each is one component or a circle of them.
+fn Build.undeclared_entries(self) -> List<List<Size>> {
+  edges = @references.map(((from, to)) => (Int(from), Int(to)))
+  wiring = graph.Graph.from_edges(@components.size, edges)
+    else panic("a build's references are between its own components")
+  groups = wiring.strongly_connected_components()
+
+  var has_way_in = List.filled(groups.count, false)
+  for entry in @declared_entries { has_way_in[groups.labels[entry]] = true }
+  for (from, to) in @references {
+    if groups.labels[from] != groups.labels[to] { has_way_in[groups.labels[to]] = true }
+  }
+
+  var found = List<List<Size>>()
+  for group in 0..groups.count {
+    if not has_way_in[group] { found.push(groups.members(group).map(c => Size(c)).sorted()) }
+  }
+
+  found
+}
