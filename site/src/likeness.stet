@@ -1,0 +1,92 @@
+// Measures how much a component that has gone resembles one that's new.
+import unicode
+
+pub type Level = different | close | same
+
+// The three signs of a rename. A component's place is what refers to it and what it refers to.
+pub data Likeness { name: Level, size: Level, place: Level, score: Int }
+
+// What's compared, worked out once for each component. Both lists are sorted and have no repeats.
+pub type Profile { stem: Text, letter_pairs: List<Int>, bytes: Int, neighbors: List<Int> }
+
+const close_name_percent = 50
+const close_size_percent = 80
+const close_place_percent = 50
+
+pub fn Profile.new(name: Str, bytes: Int, neighbors: [Int]) -> Profile {
+  stem = stem_of(name)
+  var letter_pairs = Set<Int>()
+  for at in 1..stem.size { letter_pairs.add(Int(stem[at - 1]) * 256 + stem[at]) }
+  Profile { stem, letter_pairs: letter_pairs.keys().sorted(), bytes, neighbors: neighbors.sorted() }
+}
+
+// A name without its case, its punctuation, or the version or hash that changes with each build.
+fn stem_of(name: Str) -> Text {
+  var stem = "", word = ""
+  for character in "{unicode.lower(name)}-".chars {
+    if character is 'a'..='z' | '0'..='9' or Int(character) > 127 {
+      word.push_char(character)
+    } else {
+      if not is_version_or_hash(word) { stem.add(word) }
+      word.clear()
+    }
+  }
+
+  stem
+}
+
+fn is_version_or_hash(word: Str) -> Bool {
+  word.bytes.any(byte => byte.is_digit()) and word.bytes.all(byte => byte is '0'..='9' | 'a'..='f' | 'v')
+}
+
+// Returns none unless the signs are enough to call it a rename.
+pub fn compare(gone: Profile, new: Profile) -> Likeness? {
+  has_same_stem = not gone.stem.is_empty() and gone.stem == new.stem
+  size_percent = percent(min(gone.bytes, new.bytes), max(gone.bytes, new.bytes))
+
+  // No row of `is_enough` would match. Most pairs end here, before the slower comparisons.
+  if not has_same_stem and size_percent < close_size_percent { return none }
+
+  name_percent = overlap_percent(gone.letter_pairs, new.letter_pairs)
+  place_percent = overlap_percent(gone.neighbors, new.neighbors)
+
+  // Any two leaves under one parent have the same neighbor, so it takes two to be the same place.
+  has_same_place = place_percent == 100 and gone.neighbors.size >= 2
+  likeness = Likeness {
+    name: level(has_same_stem, name_percent >= close_name_percent),
+    size: level(gone.bytes == new.bytes and gone.bytes > 0, size_percent >= close_size_percent),
+    place: level(has_same_place, place_percent >= close_place_percent),
+    score: 2 * name_percent + size_percent + place_percent,
+  }
+
+  if is_enough(likeness.name, likeness.size, likeness.place) { likeness } else { none }
+}
+
+table is_enough(name: Level, size: Level, place: Level) -> Bool {
+  :same  | :close or :same | _               => true
+  :same  | _               | :close or :same => true
+  :close | :same           | _               => true
+  :close | :close          | :close or :same => true
+  _      | :same           | :close or :same => true
+  _      | :close          | :same           => true
+  _      | _               | _               => false
+}
+
+fn level(is_same: Bool, is_close: Bool) -> Level {
+  if is_same { :same } else if is_close { :close } else { :different }
+}
+
+fn percent(part: Int, whole: Int) -> Int {
+  if whole == 0 { 0 } else { part * 100 / whole }
+}
+
+// How much of two sorted lists is in both.
+fn overlap_percent(left: [Int], right: [Int]) -> Int {
+  var in_both = 0, at = 0
+  for item in left {
+    while at < right.size and right[at] < item { at += 1 }
+    if at < right.size and right[at] == item { in_both += 1 }
+  }
+
+  percent(2 * in_both, left.size + right.size)
+}

@@ -1,0 +1,118 @@
+// Decides which components of the previous build are which in the latest.
+import json { Json }
+import ./build { Build }
+import ./likeness { Likeness, Profile }
+
+pub data Names is Json { previous: Text, latest: Text }
+
+// Where the developer has overruled the page. One that doesn't fit the builds is ignored.
+pub data Corrections is Json { paired: List<Names> = [], unpaired: List<Names> = [] }
+
+pub fn Corrections.pair(edit self, names: Names) {
+  @unpaired.retain(other => other != names)
+  @paired.retain(other => other.previous != names.previous and other.latest != names.latest)
+  @paired.push(names)
+}
+
+pub fn Corrections.unpair(edit self, names: Names) {
+  @paired.retain(other => other != names)
+  if not @unpaired.has(names) { @unpaired.push(names) }
+}
+
+// `likeness` is none for a pair that the developer made.
+pub data Rename { previous: Size, latest: Size, likeness: Likeness? }
+
+pub type Pairing {
+  // For each component of the latest build, its position in the previous one.
+  pub readonly partners: List<Size?>,
+  pub readonly renames: List<Rename> = [],
+  is_taken: List<Bool>,
+}
+
+// One rename can reveal another beside it. Longer chains are rare, and each round is costly.
+const max_rounds = 4
+
+pub fn pair_up(previous: Build, latest: Build, corrections: Corrections) -> Pairing {
+  (was_at, is_at) = (positions_in(previous), positions_in(latest))
+  var pairing = Pairing {
+    partners: latest.components.map(component => was_at.get(component.name)),
+    is_taken: previous.components.map(component => is_at.has(component.name)),
+  }
+
+  for names in corrections.paired {
+    if was_at.get(names.previous) is some(was) and is_at.get(names.latest) is some(now) {
+      pairing.offer(Rename { previous: was, latest: now, likeness: none })
+    }
+  }
+
+  for _ in 0..max_rounds {
+    found_before = pairing.renames.size
+    for rename in pairing.candidates(previous, latest) {
+      names = rename.names(previous, latest)
+      if not corrections.unpaired.has(names) { pairing.offer(rename) }
+    }
+
+    if pairing.renames.size == found_before { break }
+  }
+
+  pairing
+}
+
+pub fn Rename.names(self, previous: Build, latest: Build) -> Names {
+  Names { previous: previous.components[@previous].name, latest: latest.components[@latest].name }
+}
+
+fn positions_in(build: Build) -> Map<Text, Size> {
+  var positions = Map<Text, Size>()
+  for position, component in build.components { positions[component.name] = position }
+  positions
+}
+
+// Takes a rename unless one of its components already has a partner.
+fn Pairing.offer(edit self, rename: Rename) {
+  if @is_taken[rename.previous] or @partners[rename.latest] is not none { return }
+  @is_taken[rename.previous] = true
+  @partners[rename.latest] = rename.previous
+  @renames.push(rename)
+}
+
+// The likely renames among the components that have no partner yet, the likeliest first.
+fn Pairing.candidates(self, previous: Build, latest: Build) -> List<Rename> {
+  gone = profiles(previous, c => not @is_taken[c], c => c)
+
+  // A neighbor that has no partner gets a number that the previous build doesn't use.
+  new = profiles(latest, c => @partners[c] is none, c => @partners[c] else @is_taken.size + c)
+
+  var found = List<Rename>()
+  for (was, gone_profile) in gone {
+    for (now, new_profile) in new {
+      signs = likeness.compare(gone_profile, new_profile) else continue
+      found.push(Rename { previous: was, latest: now, likeness: signs })
+    }
+  }
+
+  found.sort_by_int(rename => -(rename.likeness?.score else 0))
+  found
+}
+
+fn profiles(
+  build: Build,
+  is_single: fn(Size) -> Bool,
+  number_of: fn(Size) -> Int,
+) -> List<(Size, Profile)> {
+  // Those that refer to a component are even, and those that it refers to are odd.
+  var neighbors = List.filled(build.components.size, List<Int>())
+  for (from, to) in build.references {
+    if is_single(to) { neighbors[to].push(2 * number_of(from)) }
+    if is_single(from) { neighbors[from].push(2 * number_of(to) + 1) }
+  }
+
+  var found = List<(Size, Profile)>()
+  for at, component in build.components {
+    if is_single(at) {
+      found.push((at, Profile(component.name, component.bytes, neighbors[at])))
+    }
+  }
+
+  found
+}

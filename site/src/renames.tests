@@ -1,0 +1,58 @@
+import ./listing
+
+fn renames_in(
+  previous_text: Str,
+  latest_text: Str,
+  corrections: Corrections = Corrections {},
+) -> List<Text> {
+  (previous, latest) = (listing.parse(previous_text), listing.parse(latest_text))
+  found = pair_up(previous, latest, corrections).renames.map(it => it.names(previous, latest))
+  found.map(names => "{names.previous} is {names.latest}").sorted()
+}
+
+test "a new version or hash is a rename, even if the size has doubled" {
+  expect renames_in("app 1 -> http-4.9\nhttp-4.9 100", "app 1 -> HTTP_v5\nHTTP_v5 200")
+    == ["http-4.9 is HTTP_v5"]
+  expect renames_in("main.3f9a2c.js 100", "main.8b1d4e.js 90")
+    == ["main.3f9a2c.js is main.8b1d4e.js"]
+}
+
+test "a whole new name is paired by its size and its neighbors" {
+  expect renames_in(
+    "app 1 -> history\nhistory 100 -> db\ndb 5",
+    "app 1 -> feed\nfeed 110 -> db\ndb 5",
+  ) == ["history is feed"]
+}
+
+test "one library that replaces another isn't a rename" {
+  expect renames_in("app 1 -> glide\nglide 100", "app 1 -> picasso\npicasso 110") == []
+  expect renames_in("app 1 -> chat\nchat 100", "app 1 -> chat-sdk\nchat-sdk 900") == []
+}
+
+test "one rename reveals the next" {
+  previous = "app 1 -> pay-1\npay-1 50 -> zip\nzip 777"
+  latest = "app 1 -> pay-2\npay-2 50 -> archive\narchive 777"
+  expect renames_in(previous, latest) == ["pay-1 is pay-2", "zip is archive"]
+}
+
+test "a component gets only its likeliest partner" {
+  expect renames_in("app 1 -> map-1\nmap-1 100", "app 1 -> map-2, map-3\nmap-2 300\nmap-3 101")
+    == ["map-1 is map-3"]
+}
+
+test "the developer has the last word" {
+  previous = "app 1 -> map-1, glide\nmap-1 100\nglide 7"
+  latest = "app 1 -> map-2, coil\nmap-2 100\ncoil 9000"
+  map = Names { previous: "map-1", latest: "map-2" }
+  var corrections = Corrections {}
+  corrections.unpair(map)
+  corrections.pair(Names { previous: "glide", latest: "coil" })
+  expect renames_in(previous, latest, corrections) == ["glide is coil"]
+  corrections.pair(map)
+  expect renames_in(previous, latest, corrections) == ["glide is coil", "map-1 is map-2"]
+}
+
+test "a correction that no longer fits the builds is ignored" {
+  paired = [Names { previous: "app", latest: "new" }, Names { previous: "lost", latest: "new" }]
+  expect renames_in("app 1", "app 1 -> new\nnew 500", Corrections { paired }) == []
+}
