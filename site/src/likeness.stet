@@ -36,7 +36,8 @@ fn stem_of(name: Str) -> Text {
 }
 
 fn is_version_or_hash(word: Str) -> Bool {
-  word.bytes.any(byte => byte.is_digit()) and word.bytes.all(byte => byte is '0'..='9' | 'a'..='f' | 'v')
+  word.bytes.any(byte => byte.is_digit())
+    and word.bytes.all(byte => byte is '0'..='9' | 'a'..='f' | 'v')
 }
 
 // Returns none unless the signs are enough to call it a rename.

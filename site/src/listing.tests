@@ -55,7 +55,7 @@ test "all of a circle that nothing refers to is kept, unless its entry point is 
 }
 
 test "any text is either read or refused with a reason" (text: Text) {
-  build = parse(text) catch refusal {
+  build = parse(each("", "app 1 KB @") + text) catch refusal {
     expect not refusal.problems.is_empty()
     return
   }
