@@ -1,11 +1,25 @@
-// Builds for tests to compare.
+// Builds for tests to compare, and a slow model to check the answers by.
 import ./comparison { Comparison }
 import ./listing
+import ./reach { Reference, root }
 import ./renames { Corrections }
 
 pub fn compared(previous_text: Str, latest_text: Str) -> Comparison {
   (previous, latest) = (listing.parse(previous_text), listing.parse(latest_text))
   Comparison(previous, latest, renames.pair_up(previous, latest, Corrections {}))
+}
+
+// Goes over all the references again and again, until a pass finds nothing more.
+pub fn plainly_reached(references: [Reference]) -> Set<Size> {
+  var reached = Set<Size>.of([root])
+  loop {
+    size_before = reached.size
+    for reference in references {
+      if reached.has(reference.from) { reached.add(reference.to) }
+    }
+
+    if reached.size == size_before { return reached }
+  }
 }
 
 // There are only a few components, so that random references often share targets and form circles.
