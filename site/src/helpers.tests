@@ -1,4 +1,5 @@
 // Builds for tests to compare, and a slow model to check the answers by.
+import ./changes { Change }
 import ./comparison { Comparison }
 import ./listing
 import ./reach { Reference, root }
@@ -7,6 +8,14 @@ import ./renames { Corrections }
 pub fn compared(previous_text: Str, latest_text: Str) -> Comparison {
   (previous, latest) = (listing.parse(previous_text), listing.parse(latest_text))
   Comparison(previous, latest, renames.pair_up(previous, latest, Corrections {}))
+}
+
+// The changes that have these keys, such as "added app → chat".
+pub fn named(both: Comparison, keys: [Str]) -> Set<Change> {
+  all = changes.between(both)
+  Set.of(
+    keys.map(key => all.first_where(it => it.key(both) == key) else panic("no change is {key}"))
+  )
 }
 
 // Goes over all the references again and again, until a pass finds nothing more.

@@ -1,0 +1,91 @@
+// The changes that a developer can accept or reverse.
+import ./comparison { Comparison }
+import ./ledger { Cause }
+import ./reach { Reference, root }
+
+pub type Change = added(Reference) | removed(Reference) | resized(Size)
+
+// A component that has gone took its references with it, and would bring them back. So those
+// aren't changes of their own.
+pub fn between(both: Comparison) -> List<Change> {
+  (previous, latest) = (both.previous.wiring.references, both.latest.wiring.references)
+  (was_there, is_there) = (Set.of(previous), Set.of(latest))
+
+  var found = List<Change>()
+  for reference in latest {
+    if not was_there.has(reference) { found.push(:added(reference)) }
+  }
+
+  for reference in previous {
+    if not is_there.has(reference) and both.is_in_both(reference.from) {
+      found.push(:removed(reference))
+    }
+  }
+
+  for c in 0..both.labels.size {
+    if both.is_in_both(c) and both.previous.bytes[c] != both.latest.bytes[c] {
+      found.push(:resized(c))
+    }
+  }
+
+  found
+}
+
+// The changes that a line of the ledger is charged to. Only shared baggage has several.
+pub fn behind(cause: Cause) -> List<Change> {
+  match cause {
+    :added(hold) => hold.references().map(reference => Change.added(reference))
+    :removed(hold) => hold.references().map(reference => Change.removed(reference))
+    :resized(component) => [:resized(component)]
+  }
+}
+
+// The cause of whatever is charged to this change and to no other.
+pub fn Change.as_sole_cause(self) -> Cause {
+  match self {
+    :added(reference) => :added(:alone(reference))
+    :removed(reference) => :removed(:alone(reference))
+    :resized(component) => :resized(component)
+  }
+}
+
+pub fn Change.opposite(self) -> Change {
+  match self {
+    :added(reference) => :removed(reference)
+    :removed(reference) => :added(reference)
+    :resized(component) => :resized(component)
+  }
+}
+
+// A reference from a new component is charged nothing, since that component's door answers for it.
+// It can still be cut, to keep a feature and lose its heaviest part.
+pub fn Change.is_inner(self, both: Comparison) -> Bool {
+  self is :added(reference) and not both.previous.is_shipped[reference.from]
+}
+
+// A reference belongs to the team whose component makes it. The build has no team of its own.
+pub fn Change.team(self, both: Comparison) -> Text {
+  match self {
+    :added(reference) | :removed(reference) =>
+      both.team(if reference.from == root { reference.to } else { reference.from })
+    :resized(component) => both.team(component)
+  }
+}
+
+pub fn Change.title(self, both: Comparison) -> Text {
+  match self {
+    :added(reference) | :removed(reference) => both.describe(reference)
+    :resized(component) => both.name(component)
+  }
+}
+
+// Decisions are saved under this, since a component's number changes when a build is edited.
+pub fn Change.key(self, both: Comparison) -> Text {
+  kind = match self {
+    :added(_) => "added"
+    :removed(_) => "removed"
+    :resized(_) => "resized"
+  }
+
+  "{kind} {@title(both)}"
+}

@@ -1,0 +1,60 @@
+import ./helpers { Sketch, compared, named, plainly_reached }
+
+const previous = "app 5 -> pay, ads\npay 10\nads 70000 -> tracker\ntracker 600000"
+
+const latest =
+  "app 5 -> pay, chat\npay 12 -> scan\nchat 100 -> video\nscan 2000 -> video\nvideo 30000"
+
+fn size_after(keys: [Str]) -> Int {
+  both = compared(previous, latest)
+  project(both, named(both, keys)).size
+}
+
+test "the changes are the new and removed references, and the new sizes" {
+  both = compared(previous, latest)
+  expect changes.between(both).map(change => change.key(both)) == [
+    "added app → chat", "added pay → scan", "added chat → video", "added scan → video",
+    "removed app → ads", "resized pay",
+  ]
+}
+
+test "shared baggage only goes with the last of its holders" {
+  expect size_after([]) == 32_117
+  expect size_after(["added app → chat"]) == 32_017
+  expect size_after(["added pay → scan"]) == 30_117
+  expect size_after(["added app → chat", "added pay → scan"]) == 17
+  expect size_after(["added app → chat", "added scan → video"]) == 2017
+}
+
+test "reversing a removal brings back all that it took, and reversing a resize the old size" {
+  expect size_after(["removed app → ads"]) == 702_117
+  expect size_after(["resized pay"]) == 32_115
+}
+
+test "a saving depends on what's already reversed" {
+  both = compared(previous, latest)
+  scan = named(both, ["added pay → scan"]).key_at(0)
+  expect saving_from(both, Set(), both.latest, scan) == 2000
+  chat = named(both, ["added app → chat"])
+  expect saving_from(both, chat, project(both, chat), scan) == 32_000
+}
+
+test "reversing nothing gives the latest build, and reversing everything the previous one" (
+  sketch: Sketch,
+) {
+  both = sketch.compared()
+  expect project(both, Set()).size == sketch.size(:latest)
+  undone = project(both, Set.of(changes.between(both)))
+  expect undone.size == sketch.size(:previous) and undone.is_shipped == both.previous.is_shipped
+}
+
+test "cutting a new reference saves just what a plain search no longer finds" (sketch: Sketch) {
+  both = sketch.compared()
+  for change in changes.between(both) {
+    :added(cut) = change else continue
+    stays = plainly_reached(both.latest.wiring.references.filter(reference => reference != cut))
+    saving = sketch.size(:latest) - stays.keys().sum(c => Int(both.latest.bytes[c]))
+    expect saving_from(both, Set(), both.latest, change) == saving
+    expect both.latest.kept_only_by(cut).sum(c => both.latest.weight(c)) == saving
+  }
+}
