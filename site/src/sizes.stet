@@ -77,3 +77,9 @@ pub fn exact_change(bytes: Int) -> Text { plus_for(bytes) + exact(bytes) }
 fn plus_for(bytes: Int) -> Text {
   if bytes > 0 { "+" } else { "" }
 }
+
+// A size for a field: as short as it can be while it still reads back exactly.
+pub fn editable(bytes: Bytes) -> Text {
+  if bytes % 1_000_000 == 0 { return "{bytes / 1_000_000} MB" }
+  if parse(rounded(bytes)) == bytes { rounded(bytes) } else { exact(bytes) }
+}

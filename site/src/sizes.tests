@@ -29,3 +29,8 @@ test "a change has its sign" {
   expect [1500, 0, -1500].map(rounded_change) == ["+1.5 KB", "0 B", "−1.5 KB"]
   expect [1500, 0, -1500].map(exact_change) == ["+1,500 B", "0 B", "−1,500 B"]
 }
+
+test "a size in a field reads back" (bytes: Bytes) { expect parse(editable(bytes)) == bytes }
+
+expect [editable(16_000_000), editable(15_500_000), editable(15_500_001)]
+  == ["16 MB", "15.50 MB", "15,500,001 B"]

@@ -1,0 +1,92 @@
+// All that follows from the two builds alone, before the developer has decided anything.
+import ./build { Build }
+import ./changes { Change }
+import ./comparison { Comparison }
+import ./ledger { Cause, Line }
+import ./renames { Corrections, Pairing }
+
+// The kinds of line that the difference between the builds is summed up by.
+pub table Heading | label: Str {
+  added           | "New references"
+  shared          | "Shared baggage"
+  grown           | "Grew in place"
+  shrunk          | "Shrank in place"
+  removed         | "Left the app"
+}
+
+pub fn heading_of(line: Line) -> Heading {
+  match line.cause {
+    :added(:alone(_)) => :added
+    :added(:shared(_)) => :shared
+    :resized(_) => if line.bytes > 0 { :grown } else { :shrunk }
+    :removed(_) => :removed
+  }
+}
+
+pub fn subtotal(lines: [Line], heading: Heading) -> Int {
+  lines.sum(line => if heading_of(line) == heading { line.bytes } else { 0 })
+}
+
+pub type Review {
+  pub readonly previous: Build,
+  pub readonly latest: Build,
+  pub readonly pairing: Pairing,
+  pub readonly both: Comparison,
+  pub readonly changes: List<Change>,
+  pub readonly lines: List<Line>,
+  line_by_cause: Map<Cause, Size>,
+  line_by_component: Map<Size, Size>,
+}
+
+pub fn Review.new(take previous: Build, take latest: Build, corrections: Corrections) -> Review {
+  claim result.lines.sum(line => line.bytes) == (old latest).size() - (old previous).size()
+
+  pairing = renames.pair_up(previous, latest, corrections)
+  both = Comparison(previous, latest, pairing)
+  lines = ledger.explain(both.previous, both.latest)
+
+  var line_by_cause = Map<Cause, Size>(), line_by_component = Map<Size, Size>()
+  for at, line in lines {
+    line_by_cause[line.cause] = at
+    for component in line.components { line_by_component[component] = at }
+  }
+
+  Review {
+    changes: changes.between(both),
+    previous,
+    latest,
+    pairing,
+    both,
+    lines,
+    line_by_cause,
+    line_by_component,
+  }
+}
+
+// The figures under the five headings add up as the lines do.
+pub proof fn subtotals_add_up(lines: [Line]) {
+  claim subtotal(lines, :added)
+      + subtotal(lines, :shared)
+      + subtotal(lines, :grown)
+      + subtotal(lines, :shrunk)
+      + subtotal(lines, :removed)
+    == lines.sum(line => line.bytes)
+
+  if lines.size > 0 { subtotals_add_up(lines[..lines.size - 1]) }
+}
+
+// What's charged to a change and to no other.
+pub fn Review.own_line(self, change: Change) -> read Line? {
+  @lines[try @line_by_cause.get(change.as_sole_cause())]
+}
+
+pub fn Review.charge(self, change: Change) -> Int { @own_line(change)?.bytes else 0 }
+
+// The line that a component is on, unless it hasn't changed.
+pub fn Review.line_of(self, component: Size) -> read Line? {
+  @lines[try @line_by_component.get(component)]
+}
+
+pub fn Review.shared_lines(self) -> List<Line> {
+  @lines.filter(line => line.cause is :added(:shared(_)) | :removed(:shared(_)))
+}

@@ -1,0 +1,67 @@
+// The verdict at the top of the page: how the projected size stands against the limit.
+import ../sizes
+import ../workspace
+
+pub view Gauge() {
+  previous = workspace.review.both.previous.size
+  latest = workspace.review.both.latest.size
+  projected = latest
+  over = projected - workspace.limit
+
+  <section class="gauge" class.fits={over <= 0} aria-label="Size against the limit">
+    <div class="verdict" role="status">
+      <h2>{verdict(over)}</h2>
+      <p>
+        "Projected " <strong>{sizes.rounded(projected)}</strong> " · latest {sizes.rounded(latest)}"
+      </p>
+    </div>
+    <Track previous={previous} latest={latest} projected={projected} limit={workspace.limit}/>
+    <LimitField/>
+  </section>
+}
+
+fn verdict(over: Int) -> Text {
+  if over > 0 { return "{sizes.rounded(over)} over the limit" }
+  if over == 0 { "Exactly at the limit" } else { "Fits, with {sizes.rounded(-over)} to spare" }
+}
+
+view Track(previous: Int, latest: Int, projected: Int, limit: Int) {
+  full = max(max(previous, latest), max(max(projected, limit), 1))
+
+  <div class="track" aria-hidden="true">
+    <div class="fill trimmed" style.width="{percent(latest, full)}%"></div>
+    <div class="fill over" style.width="{percent(projected, full)}%"></div>
+    <div class="fill within" style.width="{percent(min(projected, limit), full)}%"></div>
+    <Marker label="Limit {sizes.rounded(limit)}" at={percent(limit, full)} is_limit/>
+    <Marker label="Previous {sizes.rounded(previous)}" at={percent(previous, full)}/>
+  </div>
+}
+
+// The label slides along its marker, so that it stays inside the track at either end.
+view Marker(label: Str, at: F64, is_limit: Bool = false) {
+  <div class="marker" class.limit={is_limit} style.left="{at}%">
+    <span style.translate="{-at}% 0">{label}</span>
+  </div>
+}
+
+fn percent(part: Int, whole: Int) -> F64 { (F64(part) * 1000.0 / F64(whole)).round() / 10.0 }
+
+view LimitField() {
+  var is_unreadable = false
+
+  fn submit(text: Str) {
+    bytes = sizes.parse(text)
+    @is_unreadable = bytes is none
+    workspace.set_limit(bytes else return)
+  }
+
+  <div class="limit-field">
+    <label>
+      "Limit"
+      <input value={sizes.editable(workspace.limit)} spellcheck="false" on.change={submit(value)}/>
+    </label>
+    if @is_unreadable {
+      <small class="danger" role="alert">"Write a size such as 16 MB."</small>
+    }
+  </div>
+}
