@@ -19,11 +19,13 @@
 [data-tone="grown"] { --tone: var(--grown); }
 [data-tone="shrunk"], [data-tone="removed"] { --tone: var(--saved); }
 
-body { background: var(--paper); }
+html, body { background: var(--paper); }
 
 .masthead { display: flex; flex-wrap: wrap; align-items: center; gap: 0.25rem 2rem; padding: 0.4rem var(--gutter); background: var(--card); border-bottom: 1px solid var(--border); }
 .masthead h1 { display: flex; align-items: center; gap: 0.5rem; margin: 0; font-size: 1.1rem; }
 .masthead h1 svg { rotate: 90deg; color: var(--added); }
+
+.masthead .undo { --gap: 0; margin-inline-start: auto; }
 
 .pinned { position: sticky; top: 0; z-index: 10; padding: 0.5rem var(--gutter); background: var(--card); border-bottom: 1px solid var(--border); }
 
@@ -33,3 +35,10 @@ main { padding: 1rem var(--gutter) 3rem; }
 .panel > header { display: flex; flex-wrap: wrap; align-items: baseline; justify-content: space-between; gap: 0.25rem 1rem; }
 .panel > header h2 { margin: 0; font-size: 1.05rem; }
 .panel > header p { margin: 0; font-size: 0.85rem; color: var(--muted-foreground); }
+
+.two-lines { display: flex; flex-direction: column; line-height: 1.3; }
+.two-lines small { color: var(--muted-foreground); }
+.amount { font-weight: 600; font-variant-numeric: tabular-nums; white-space: nowrap; color: var(--tone, inherit); }
+
+.decide button[aria-pressed="true"].accept { background: var(--foreground); color: var(--card); }
+.decide button[aria-pressed="true"].reverse { background: var(--saved); color: var(--card); }

@@ -49,3 +49,66 @@ test "saved listings that can't be read give way to the example" {
   tab.reload()
   expect tab.texts(css(".verdict h2")) == ["4.05 MB over the limit"]
 }
+
+test "each change is listed with its charge, and with what reversing it would do" {
+  tab = open_tab("/")
+  expect tab.texts(css(".changes tbody strong")) == [
+    "home → rewards", "sign-up → selfie-check", "payments → card-scan", "help → live-chat",
+    "translations", "okhttp-4.12", "help → pdf-writer", "payments → pdf-writer", "ui-kit",
+    "home → promo-banners",
+  ]
+  expect tab.texts(css(".changes .charge small")) == [
+    "+1,466,950 B", "+1,028,312 B", "+722,972 B", "+457,090 B", "+382,320 B", "+13,640 B",
+    "−136,600 B", "−616,930 B",
+  ]
+  expect tab.texts(css(".changes .saving")) == [
+    "Saves 1.47 MB", "Saves 1.03 MB", "Saves 723 KB", "Saves 457 KB", "Saves 382 KB", "Saves 14 KB",
+    "Saves 655 KB", "Saves nothing", "Adds 137 KB", "Adds 617 KB",
+  ]
+}
+
+test "a shared circle is only saved by reversing its last holder" {
+  tab = open_tab("/")
+  tab.click("Reverse sign-up → selfie-check")
+  expect tab.texts(css(".verdict p")) == ["Projected 19.02 MB · 1.03 MB less than the latest build"]
+  expect tab.texts(css(".changes .saving"))[1..3] == ["Saves 1.03 MB", "Saves 2.43 MB"]
+
+  tab.click("Reverse payments → card-scan")
+  expect tab.texts(css(".verdict p")) == ["Projected 16.59 MB · 3.46 MB less than the latest build"]
+  expect tab.texts(css(".changes .saving small"))
+    == ["saves 1.71 MB jointly", "saves 1.71 MB jointly"]
+
+  tab.click("Reverse home → rewards")
+  expect tab.texts(css(".verdict h2")) == ["Fits, with 876 KB to spare"]
+}
+
+test "accepting saves nothing, and a second press takes a decision back" {
+  tab = open_tab("/")
+  tab.click("Reverse home → promo-banners")
+  expect tab.texts(css(".verdict p")) == ["Projected 20.67 MB · 617 KB more than the latest build"]
+  tab.click("Accept home → promo-banners")
+  expect tab.texts(css(".verdict p")) == ["Projected 20.05 MB · the same as the latest build"]
+  expect tab.count(css(".changes [aria-pressed=true]")) == 1
+  tab.click("Accept home → promo-banners")
+  expect tab.count(css(".changes [aria-pressed=true]")) == 0
+}
+
+test "decisions can be undone and redone, and outlast a reload" {
+  tab = open_tab("/")
+  expect tab.is_disabled("Undo")
+  tab.click("Reverse translations")
+  tab.click("Reverse help → live-chat")
+  tab.click("Undo")
+  expect tab.texts(css(".verdict h2")) == ["3.67 MB over the limit"]
+  tab.click("Redo")
+  tab.reload()
+  expect tab.texts(css(".verdict h2")) == ["3.21 MB over the limit"]
+}
+
+test "two tabs add to each other's decisions, and can't undo them" {
+  (first, second) = (open_tab("/"), open_tab("/"))
+  first.click("Reverse translations")
+  second.click("Reverse help → live-chat")
+  expect first.texts(css(".verdict h2")) == ["3.21 MB over the limit"]
+  expect first.is_disabled("Undo")
+}

@@ -1,25 +1,40 @@
 // The page's state: what the developer has pasted and chosen, and all that follows from it.
 import json { Json }
 import storage
+import extra/undo
+import ./changes { Change }
 import ./example
 import ./listing
+import ./plan { Decision, Plan }
 import ./renames { Corrections }
 import ./review { Review }
 import ./sizes { Bytes }
 
 pub data Listings is Json { previous: Text, latest: Text }
 
-data Choices is Json { limit: Bytes = example.limit, corrections: Corrections = Corrections {} }
+data Choices is Json {
+  limit: Bytes = example.limit,
+  corrections: Corrections = Corrections {},
+  decisions: Map<Text, Decision> = Map(),
+}
 
 pub const example_listings = Listings { previous: example.previous, latest: example.latest }
 
 // The listings can be large and seldom change, so they're saved apart from the choices.
-live saved_listings = storage.slot("listings", example_listings, from_text: readable_listings)
-live saved_choices = storage.slot("choices", Choices {})
+live saved_listings = storage.slot(
+  "listings",
+  example_listings,
+  from_text: readable_listings,
+  on.outside_change: @history.clear(),
+)
+
+live saved_choices = storage.slot("choices", Choices {}, on.outside_change: @history.clear())
+var history = undo.History<Choices>.new()
 
 pub live listings = @saved_listings.value
 pub live limit = @saved_choices.value.limit
 live corrections = @saved_choices.value.corrections
+live decisions = @saved_choices.value.decisions
 
 live previous_build = listing.parse(@listings.previous) catch _ {
   panic("saved listings are readable")
@@ -27,6 +42,10 @@ live previous_build = listing.parse(@listings.previous) catch _ {
 
 live latest_build = listing.parse(@listings.latest) catch _ { panic("saved listings are readable") }
 pub live review = Review(@previous_build, @latest_build, @corrections)
+pub live plan = Plan(@review, @decisions)
+
+pub live can_undo = @history.can_undo()
+pub live can_redo = @history.can_redo()
 
 // What's saved may have been written by hand, or by another version of the page.
 fn readable_listings(saved: Str) -> Listings? {
@@ -35,4 +54,28 @@ fn readable_listings(saved: Str) -> Listings? {
   found
 }
 
-pub fn set_limit(bytes: Bytes) { @saved_choices.change(it => it.limit = bytes) }
+// Makes one step that can be undone.
+fn choose(make_change: pure fn(edit Choices)) {
+  before = copy @saved_choices.value
+  @saved_choices.change(make_change)
+  if @saved_choices.value != before { @history.record(before) }
+}
+
+pub fn undo_choice() {
+  var choices = copy @saved_choices.value
+  if @history.undo(edit choices) { @saved_choices.set(choices) }
+}
+
+pub fn redo_choice() {
+  var choices = copy @saved_choices.value
+  if @history.redo(edit choices) { @saved_choices.set(choices) }
+}
+
+pub fn set_limit(bytes: Bytes) { choose(it => it.limit = bytes) }
+
+// Making the same decision again takes it back.
+pub fn toggle(change: Change, decision: Decision) {
+  key = change.key(@review.both)
+  is_made = @plan.decisions.get(change) == decision
+  choose(it => if is_made { it.decisions.swap_remove(key) } else { it.decisions[key] = decision })
+}

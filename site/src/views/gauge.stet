@@ -5,14 +5,16 @@ import ../workspace
 pub view Gauge() {
   previous = workspace.review.both.previous.size
   latest = workspace.review.both.latest.size
-  projected = latest
+  projected = workspace.plan.projected.size
   over = projected - workspace.limit
 
   <section class="gauge" class.fits={over <= 0} aria-label="Size against the limit">
     <div class="verdict" role="status">
       <h2>{verdict(over)}</h2>
       <p>
-        "Projected " <strong>{sizes.rounded(projected)}</strong> " · latest {sizes.rounded(latest)}"
+        "Projected "
+        <strong>{sizes.rounded(projected)}</strong>
+        " · {effect_of_reversals(latest, projected)}"
       </p>
     </div>
     <Track previous={previous} latest={latest} projected={projected} limit={workspace.limit}/>
@@ -23,6 +25,12 @@ pub view Gauge() {
 fn verdict(over: Int) -> Text {
   if over > 0 { return "{sizes.rounded(over)} over the limit" }
   if over == 0 { "Exactly at the limit" } else { "Fits, with {sizes.rounded(-over)} to spare" }
+}
+
+fn effect_of_reversals(latest: Int, projected: Int) -> Text {
+  if projected == latest { return "the same as the latest build" }
+  direction = if projected < latest { "less" } else { "more" }
+  "{sizes.rounded((latest - projected).abs())} {direction} than the latest build"
 }
 
 view Track(previous: Int, latest: Int, projected: Int, limit: Int) {

@@ -1,0 +1,94 @@
+// Every change, with what it's charged and what reversing it would do.
+import fields
+import extra/data_table
+import ../changes { Change }
+import ../projection
+import ../sizes
+import ../wording
+import ../workspace
+import ./parts { Charge, DecisionButtons }
+
+// A table's rows can only hold plain fields, so a row finds its change by its place on the agenda.
+data Row { place: Int, id: Text, title: Text, kind: Text, team: Text, charged: Int }
+Row is fields.Fields
+
+live agenda = workspace.plan.agenda(workspace.review)
+
+fn row_for(place: Int, change: Change) -> Row {
+  both = workspace.review.both
+  Row {
+    place,
+    id: change.key(both),
+    title: change.title(both),
+    kind: wording.kind_of(change, both),
+    team: change.team(both),
+    charged: workspace.review.charge(change),
+  }
+}
+
+pub view ChangeTable() {
+  live rows = List.filled_by(@agenda.size, place => row_for(place, @agenda[place]))
+  live columns = [
+    data_table.column("title", "Change", cell_class: "wrap", also_shows: ["kind"]),
+    data_table.column("team", "Team", filter: true),
+    data_table.column("charged", "Charged"),
+    data_table.column("saving", "If reversed", numeric: true, has_data: false),
+    data_table.column("decision", "Decision", has_data: false),
+  ]
+  live table = data_table.table(@rows, row => row.id, @columns, default_sort: "-charged")
+
+  <section class="panel changes">
+    <header>
+      <h2>"Changes"</h2>
+      <div class="row">
+        <data_table.Search table={@table} label="Search the changes"/>
+        <data_table.Filter table={@table} field="team"/>
+      </div>
+    </header>
+    <data_table.Table
+      table={@table}
+      label="Changes"
+      empty="Nothing has changed between these builds."
+    >
+      view cell(row, field) {
+        change = @agenda.get(row.place) else return
+        match field {
+          "title" => <span class="two-lines">
+            <strong>{row.title}</strong><small>{row.kind}</small>
+          </span>
+          "charged" => <Charge
+            bytes={row.charged}
+            tone={wording.heading_of(change, workspace.review.both)}
+          />
+          "saving" => <Saving change={change}/>
+          "decision" => <DecisionButtons change={change}/>
+          else => "{row.team}"
+        }
+      }
+    </data_table.Table>
+    if @table.page_count > 1 { <data_table.Footer table={@table}/> }
+  </section>
+}
+
+// Once a change is reversed, this shows what the trimming list credits it with. Until then, it's
+// exactly how far reversing it would move the projected size.
+pub view Saving(change: Change) {
+  plan = workspace.plan
+
+  <span class="two-lines saving">
+    if plan.own_trim(change) is some(trim) {
+      joint = plan.lists.joint_for(change).sum(it => it.saving)
+      <span class="amount" data-tone={if trim.saving > 0 { "removed" } else { none }}>
+        {wording.saving(trim.saving)}
+      </span>
+      if joint != 0 {
+        <small>
+          "{if joint > 0 { "saves" } else { "adds" }} {sizes.rounded(joint.abs())} jointly"
+        </small>
+      }
+    } else {
+      bytes = projection.saving_from(workspace.review.both, plan.reversed, plan.projected, change)
+      <span class.muted={bytes <= 0}>{wording.saving(bytes)}</span>
+    }
+  </span>
+}

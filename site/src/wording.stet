@@ -1,0 +1,52 @@
+// Puts changes and savings into words.
+import ./changes { Change }
+import ./comparison { Comparison }
+import ./reach { root }
+import ./review { Heading }
+import ./sizes
+
+pub fn heading_of(change: Change, both: Comparison) -> Heading {
+  match change {
+    :added(_) => :added
+    :removed(_) => :removed
+    :resized(c) => if both.latest.bytes[c] > both.previous.bytes[c] { :grown } else { :shrunk }
+  }
+}
+
+pub fn kind_of(change: Change, both: Comparison) -> Str {
+  match change {
+    :added(reference) => if reference.from == root { "New entry point" } else { "New reference" }
+    :removed(reference) => if reference.from == root {
+      "Removed entry point"
+    } else {
+      "Removed reference"
+    }
+    :resized(_) => heading_of(change, both).label
+  }
+}
+
+pub fn saving(bytes: Int) -> Text {
+  if bytes == 0 { return "Saves nothing" }
+  if bytes > 0 { "Saves {sizes.rounded(bytes)}" } else { "Adds {sizes.rounded(-bytes)}" }
+}
+
+// Joins a few items as a sentence would, and counts the rest.
+pub fn series(items: [Text], most: Size = 4) -> Text {
+  if items.size > most {
+    return "{items[..most - 1].join(", ")} and {items.size - most + 1} more"
+  }
+
+  last = items.last() else return ""
+  if items.size == 1 { last } else { "{items[..items.size - 1].join(", ")} and {last}" }
+}
+
+expect series([]) == "" and series(["a"]) == "a" and series(["a", "b", "c"]) == "a, b and c"
+expect series(["a", "b", "c", "d"], most: 3) == "a, b and 2 more"
+
+pub fn names(components: [Size], both: Comparison, most: Size = 4) -> Text {
+  series(components.map(component => Text(both.name(component))), most)
+}
+
+pub fn titles(changes: [Change], both: Comparison, most: Size = 4) -> Text {
+  series(changes.map(change => change.title(both)), most)
+}
