@@ -25,11 +25,18 @@ html, body { background: var(--paper); }
 .masthead h1 { display: flex; align-items: center; gap: 0.5rem; margin: 0; font-size: 1.1rem; }
 .masthead h1 svg { rotate: 90deg; color: var(--added); }
 
+.masthead [role="tablist"] { align-self: stretch; margin: 0 0 -0.4rem; border: 0; box-shadow: none; }
 .masthead .undo { --gap: 0; margin-inline-start: auto; }
 
 .pinned { position: sticky; top: 0; z-index: 10; padding: 0.5rem var(--gutter); background: var(--card); border-bottom: 1px solid var(--border); }
 
 main { padding: 1rem var(--gutter) 3rem; }
+
+main > [role="tabpanel"] { margin: 0; padding: 0; }
+
+.screen-heading { display: flex; flex-wrap: wrap; align-items: end; justify-content: space-between; gap: 0.75rem 2rem; }
+.screen-heading h2 { margin: 0; font-size: 1.3rem; }
+.screen-heading p, .notice { margin: 0; color: var(--muted-foreground); }
 
 .panel { display: flex; flex-direction: column; gap: 0.75rem; min-width: 0; padding: 1rem 1.15rem; border: 1px solid var(--border); border-radius: 12px; background: var(--card); }
 .panel > header { display: flex; flex-wrap: wrap; align-items: baseline; justify-content: space-between; gap: 0.25rem 1rem; }

@@ -1,17 +1,37 @@
 import icons { Icon }
-import ./views/balance { Balance }
-import ./views/change_table { ChangeTable }
+import widgets/tabs
+import widgets/toasts
+import ./navigation { Screen }
+import ./views/builds_screen { BuildsScreen }
+import ./views/changes_screen { ChangesScreen }
 import ./views/gauge { Gauge }
 import ./workspace
 
 view Page() {
-  <div class="page">
+  <div id="top">
     <header class="masthead">
       <h1><Icon name={icons.git_fork}/>"Why the App Grew"</h1>
+      <tabs.Tabs
+        id="screens"
+        aria-label="Steps"
+        items={Screen.all}
+        selected={navigation.screen}
+        on.select={navigation.show(value)}
+      >
+        view label(screen) { {screen.label} }
+      </tabs.Tabs>
       <UndoButtons/>
     </header>
     <div class="pinned"><Gauge/></div>
-    <main class="stack"><ChangeTable/><Balance/></main>
+    <main>
+      <tabs.Panel id="screens">
+        match navigation.screen {
+          :builds => <BuildsScreen/>
+          :changes => <ChangesScreen/>
+        }
+      </tabs.Panel>
+    </main>
+    <toasts.ToastList/>
   </div>
 }
 

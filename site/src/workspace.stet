@@ -32,6 +32,7 @@ live saved_choices = storage.slot("choices", Choices {}, on.outside_change: @his
 var history = undo.History<Choices>.new()
 
 pub live listings = @saved_listings.value
+pub live is_example = @listings == example_listings
 pub live limit = @saved_choices.value.limit
 live corrections = @saved_choices.value.corrections
 live decisions = @saved_choices.value.decisions
@@ -52,6 +53,15 @@ fn readable_listings(saved: Str) -> Listings? {
   found = try json.try_decode<Listings>(saved)
   _ = (listing.parse(found.previous), listing.parse(found.latest)) catch _ { return none }
   found
+}
+
+// Decisions about changes that the new builds don't have are dropped, so that they can't come back
+// to life with a later build.
+pub fn set_listings(next: Listings) {
+  @saved_listings.set(next)
+  keys = Set.of(@review.changes.map(change => change.key(@review.both)))
+  @saved_choices.change(it => it.decisions.retain((key, _) => keys.has(key)))
+  @history.clear()
 }
 
 // Makes one step that can be undone.

@@ -1,0 +1,95 @@
+// The listings as they're being edited. They only replace the saved ones once both can be read, so
+// the rest of the page always has two builds to show.
+import extra/code_view
+import widgets/toasts
+import ./build { Build }
+import ./listing { Problem }
+import ./navigation
+import ./workspace { Listings }
+
+pub table Side | label: Str {
+  previous     | "Previous build"
+  latest       | "Latest build"
+}
+
+pub type Reading = blank | unreadable(List<Problem>) | readable(Build)
+
+var listings = workspace.listings
+var started_from = workspace.listings
+
+live previous_text = @listings.previous
+live latest_text = @listings.latest
+live previous_reading = read_listing(@previous_text)
+live latest_reading = read_listing(@latest_text)
+
+pub live has_edits = @listings != workspace.listings
+pub live can_compare = @previous_reading is :readable(_) and @latest_reading is :readable(_)
+
+fn read_listing(text: Str) -> Reading {
+  if text.is_blank() { return :blank }
+  :readable(listing.parse(text) catch refusal { return :unreadable(refusal.problems) })
+}
+
+pub fn text_of(side: Side) -> Text {
+  if side == :previous { @previous_text } else { @latest_text }
+}
+
+pub fn reading_of(side: Side) -> Reading {
+  if side == :previous { @previous_reading } else { @latest_reading }
+}
+
+// Another tab may save other builds. The fields follow it, unless they have edits to lose.
+task follow_saved_listings {
+  restart on workspace.listings
+
+  if @listings == @started_from { discard() }
+}
+
+// This view is here because only a var's own file can tie a field to it.
+pub view Field(side: Side, marks: [code_view.Mark]) {
+  match side {
+    :previous => <code_view.CodeField
+      aria-label={side.label}
+      value={edit @listings.previous}
+      marks={marks}
+    />
+    :latest => <code_view.CodeField
+      aria-label={side.label}
+      value={edit @listings.latest}
+      marks={marks}
+    />
+  }
+}
+
+pub action open_file(side: Side, file: File) {
+  queue if running
+
+  if await Files.read_text(file) is some(text) {
+    if side == :previous { @listings.previous = text } else { @listings.latest = text }
+  } else {
+    toasts.show("That file couldn't be read as text.", kind: :error)
+  }
+}
+
+pub fn clear() { @listings = Listings { previous: "", latest: "" } }
+
+pub fn fill_in_example() { @listings = workspace.example_listings }
+
+pub fn discard() {
+  @listings = workspace.listings
+  @started_from = workspace.listings
+}
+
+pub fn compare() {
+  if not @can_compare { return }
+  if @has_edits {
+    workspace.set_listings(@listings)
+    kept = workspace.plan.decisions.size
+    if kept > 0 {
+      toasts.show("Kept {kept.with_noun("earlier decision", "earlier decisions")}.")
+    }
+  }
+
+  discard()
+  navigation.show(:changes)
+}

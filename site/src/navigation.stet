@@ -1,0 +1,13 @@
+// Which screen is showing.
+
+pub table Screen | label: Str {
+  builds         | "Builds"
+  changes        | "Changes"
+}
+
+pub var screen = Screen.changes
+
+pub fn show(next: Screen) {
+  @screen = next
+  Window.scroll_to("top")
+}

@@ -1,0 +1,101 @@
+import test_tabs { css, open_tab }
+import ../page_helpers { open_with }
+
+with test_tabs
+
+test "pasted builds replace the example, and outlast a reload" {
+  tab = open_tab("/")
+  tab.click("paste your own builds")
+  expect tab.value("Previous build") == "" and tab.is_disabled("Compare")
+  tab.type("Previous build", "app 1 MB")
+  tab.type("Latest build", "app 1 MB -> maps\nmaps 16 MB")
+  expect tab.texts(css(".reading"))
+    == ["1 component, 0 references, 1,000,000 B", "2 components, 1 reference, 17,000,000 B"]
+  tab.click("Compare")
+  tab.reload()
+  expect tab.texts(css(".verdict h2")) == ["1.00 MB over the limit"]
+  expect tab.texts(css(".changes tbody strong")) == ["app → maps"]
+  expect not tab.is_visible("paste your own builds")
+}
+
+test "a listing with a mistake says where, and can't be compared" {
+  tab = open_tab("/")
+  tab.click("Builds")
+  tab.type("Latest build", "app 1 MB -> maps\nfonts big")
+  expect tab.texts(css(".reading .danger")) == [
+    "Line 1: “maps” has no line that gives its size.",
+    "Line 2: “big” isn't a size. Write one such as 120 KB, and an @ before a team.",
+  ]
+  expect tab.is_disabled("Compare")
+  tab.type("Latest build", "app 1 -> a b c d e f g")
+  expect tab.texts(css(".reading .danger")).last() == "…and 2 more."
+}
+
+test "a half-finished edit waits on another screen, until it's discarded" {
+  tab = open_tab("/")
+  tab.click("Builds")
+  tab.type("Latest build", "app ")
+  tab.click("Changes")
+  expect tab.texts(css(".verdict h2")) == ["4.05 MB over the limit"]
+  tab.click("Go back to them")
+  expect tab.value("Latest build") == "app "
+  tab.click("Discard edits")
+  expect tab.value("Latest build").starts_with("# Pocket Pay 4.2")
+    and tab.is_disabled("Discard edits")
+}
+
+test "a circle with no way in is pointed out" {
+  tab = open_tab("/")
+  tab.click("Builds")
+  tab.type("Latest build", "app 1 -> home\nhome 1 -> app")
+  expect tab.has_text(css(".reading .warning"), "app and home refer to each other")
+  tab.type("Latest build", "app 1 -> home\nhome 1 -> app\nentry: app")
+  expect tab.count(css(".reading .warning")) == 0
+}
+
+test "a build can come from a file" {
+  tab = open_tab("/")
+  tab.click("Builds")
+  tab.add_file("build.txt", "text/plain", "app 7 KB".bytes)
+  tab.add_file("app.apk", "application/zip", [0x50, 0xff, 0xfe])
+  tab.drop_files("Latest build", ["build.txt"])
+  expect tab.value("Latest build") == "app 7 KB"
+  tab.drop_files("Latest build", ["app.apk"])
+  expect tab.is_visible("That file couldn't be read as text.")
+    and tab.value("Latest build") == "app 7 KB"
+}
+
+test "a decision lasts only as long as its change does" {
+  with_both = "app 1 -> maps, chat\nmaps 500\nchat 70"
+  tab = open_with("app 1", with_both)
+  tab.click("Reverse app → maps")
+  tab.click("Reverse app → chat")
+  for latest in ["chat 70\napp 1 -> chat", with_both] {
+    tab.click("Builds")
+    tab.type("Latest build", latest)
+    tab.click("Compare")
+  }
+
+  expect tab.is_visible("Kept 1 earlier decision.")
+  expect tab.texts(css(".verdict p")) == ["Projected 501 B · 70 B less than the latest build"]
+}
+
+test "the page works when the browser can't save" {
+  tab = open_tab("/")
+  tab.set_storage_full(true)
+  tab.click("Builds")
+  tab.type("Previous build", "app 1")
+  tab.type("Latest build", "app 1 -> maps\nmaps 500")
+  tab.click("Compare")
+  tab.click("Reverse app → maps")
+  expect tab.texts(css(".verdict p")) == ["Projected 1 B · 500 B less than the latest build"]
+}
+
+test "the fields follow another tab's builds, unless they've been edited" {
+  (idle, busy) = (open_tab("/"), open_tab("/"))
+  idle.click("Builds")
+  busy.click("Builds")
+  busy.type("Latest build", "half typed")
+  _ = open_with("app 1", "app 2")
+  expect idle.value("Latest build") == "app 2" and busy.value("Latest build") == "half typed"
+}
