@@ -47,5 +47,9 @@ main > [role="tabpanel"] { margin: 0; padding: 0; }
 .two-lines small { color: var(--muted-foreground); }
 .amount { font-weight: 600; font-variant-numeric: tabular-nums; white-space: nowrap; color: var(--tone, inherit); }
 
-.decide button[aria-pressed="true"].accept { background: var(--foreground); color: var(--card); }
-.decide button[aria-pressed="true"].reverse { background: var(--saved); color: var(--card); }
+button[aria-pressed="true"].accept { background: var(--foreground); color: var(--card); }
+button[aria-pressed="true"].reverse { background: var(--saved); color: var(--card); }
+
+.subject-link { width: auto; padding: 0; text-align: start; overflow-wrap: anywhere; background: none; }
+.subject-link:hover { text-decoration: underline; }
+tr:has(.subject-link[aria-current="true"]) { --row-background: color-mix(in srgb, var(--foreground) 6%, var(--card)); }

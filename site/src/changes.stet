@@ -31,6 +31,16 @@ pub fn between(both: Comparison) -> List<Change> {
   found
 }
 
+// The references between the new components behind a new reference, those to the largest first.
+pub fn inside(reference: Reference, both: Comparison) -> List<Change> {
+  if both.previous.is_shipped[reference.to] { return [] }
+  new = Set.of(ledger.behind(reference, both.latest, both.previous))
+  inner = both.latest.wiring.references.filter(
+    it => new.has(it.from) and new.has(it.to) and it != reference
+  )
+  inner.sorted_by(it => -both.latest.weight(it.to)).map(it => Change.added(it))
+}
+
 // The changes that a line of the ledger is charged to. Only shared baggage has several.
 pub fn behind(cause: Cause) -> List<Change> {
   match cause {

@@ -75,10 +75,14 @@ pub proof fn subtotals_add_up(lines: [Line]) {
   if lines.size > 0 { subtotals_add_up(lines[..lines.size - 1]) }
 }
 
-// What's charged to a change and to no other.
-pub fn Review.own_line(self, change: Change) -> read Line? {
-  @lines[try @line_by_cause.get(change.as_sole_cause())]
+pub fn Review.line_for(self, cause: Cause) -> read Line? {
+  from self
+
+  @lines[try @line_by_cause.get(cause)]
 }
+
+// What's charged to a change and to no other.
+pub fn Review.own_line(self, change: Change) -> read Line? { @line_for(change.as_sole_cause()) }
 
 pub fn Review.charge(self, change: Change) -> Int { @own_line(change)?.bytes else 0 }
 

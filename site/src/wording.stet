@@ -1,6 +1,8 @@
 // Puts changes and savings into words.
+import ./bundle { Bundle }
 import ./changes { Change }
 import ./comparison { Comparison }
+import ./ledger { Line }
 import ./reach { root }
 import ./review { Heading }
 import ./sizes
@@ -28,6 +30,21 @@ pub fn kind_of(change: Change, both: Comparison) -> Str {
 pub fn saving(bytes: Int) -> Text {
   if bytes == 0 { return "Saves nothing" }
   if bytes > 0 { "Saves {sizes.rounded(bytes)}" } else { "Adds {sizes.rounded(-bytes)}" }
+}
+
+// What the projection does with a line of shared baggage.
+pub fn fate(line: Line, projected: Bundle) -> Text {
+  staying = line.components.count(component => projected.is_shipped[component])
+  is_new = line.cause is :added(_)
+  if staying == 0 {
+    return if is_new { "Freed" } else { "Gone" }
+  }
+
+  if staying == line.components.size {
+    return if is_new { "Stays" } else { "Comes back" }
+  }
+
+  if is_new { "Partly freed" } else { "Partly back" }
 }
 
 // Joins a few items as a sentence would, and counts the rest.

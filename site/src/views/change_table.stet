@@ -2,11 +2,9 @@
 import fields
 import extra/data_table
 import ../changes { Change }
-import ../projection
-import ../sizes
 import ../wording
 import ../workspace
-import ./parts { Charge, DecisionButtons }
+import ./parts { Charge, DecisionButtons, Saving, SubjectLink }
 
 // A table's rows can only hold plain fields, so a row finds its change by its place on the agenda.
 data Row { place: Int, id: Text, title: Text, kind: Text, team: Text, charged: Int }
@@ -54,41 +52,19 @@ pub view ChangeTable() {
         change = @agenda.get(row.place) else return
         match field {
           "title" => <span class="two-lines">
-            <strong>{row.title}</strong><small>{row.kind}</small>
+            <SubjectLink subject={:change(change)}><strong>{row.title}</strong></SubjectLink>
+            <small>{row.kind}</small>
           </span>
           "charged" => <Charge
             bytes={row.charged}
             tone={wording.heading_of(change, workspace.review.both)}
           />
           "saving" => <Saving change={change}/>
-          "decision" => <DecisionButtons change={change}/>
+          "decision" => <DecisionButtons change={change} name={row.title}/>
           else => "{row.team}"
         }
       }
     </data_table.Table>
     if @table.page_count > 1 { <data_table.Footer table={@table}/> }
   </section>
-}
-
-// Once a change is reversed, this shows what the trimming list credits it with. Until then, it's
-// exactly how far reversing it would move the projected size.
-pub view Saving(change: Change) {
-  plan = workspace.plan
-
-  <span class="two-lines saving">
-    if plan.own_trim(change) is some(trim) {
-      joint = plan.lists.joint_for(change).sum(it => it.saving)
-      <span class="amount" data-tone={if trim.saving > 0 { "removed" } else { none }}>
-        {wording.saving(trim.saving)}
-      </span>
-      if joint != 0 {
-        <small>
-          "{if joint > 0 { "saves" } else { "adds" }} {sizes.rounded(joint.abs())} jointly"
-        </small>
-      }
-    } else {
-      bytes = projection.saving_from(workspace.review.both, plan.reversed, plan.projected, change)
-      <span class.muted={bytes <= 0}>{wording.saving(bytes)}</span>
-    }
-  </span>
 }

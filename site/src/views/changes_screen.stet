@@ -2,14 +2,20 @@
 import ../drafts
 import ../navigation
 import ../workspace
+import ./baggage_table { BaggageTable }
 import ./balance { Balance }
 import ./change_table { ChangeTable }
+import ./inspector { Inspector }
 
 pub view ChangesScreen() {
   <div class="stack">
     <Notice/>
-    <ChangeTable/>
-    <Balance/>
+    <div class="workbench">
+      <Inspector/>
+      <ChangeTable/>
+      <BaggageTable/>
+      <Balance/>
+    </div>
   </div>
 }
 

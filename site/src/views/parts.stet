@@ -1,32 +1,47 @@
 // Small pieces that several of the views draw.
 import icons { Icon }
 import ../changes { Change }
+import ../projection
 import ../review { Heading }
+import ../selection { Subject }
 import ../sizes
+import ../wording
 import ../workspace
 
-pub view DecisionButtons(change: Change) {
-  title = change.title(workspace.review.both)
-  decision = workspace.plan.decisions.get(change)
-
-  <div class="segmented decide" role="group">
+// `name` tells a screen reader which change the buttons are for.
+pub view DecisionButtons(change: Change, name: Str) {
+  <div class="segmented" role="group">
     <button
       class="small accept"
-      aria-label="Accept {title}"
-      aria-pressed={decision == :accepted}
+      aria-label="Accept {name}"
+      aria-pressed={workspace.plan.decisions.get(change) == :accepted}
       on.click={workspace.toggle(change, :accepted)}
     >
       <Icon name={icons.check}/>"Accept"
     </button>
-    <button
-      class="small reverse"
-      aria-label="Reverse {title}"
-      aria-pressed={decision == :reversed}
-      on.click={workspace.toggle(change, :reversed)}
-    >
-      <Icon name={icons.scissors}/>"Reverse"
-    </button>
+    <ReverseButton change={change} name={name}/>
   </div>
+}
+
+pub view ReverseButton(change: Change, name: Str) {
+  <button
+    class="small reverse"
+    aria-label="Reverse {name}"
+    aria-pressed={workspace.plan.reversed.has(change)}
+    on.click={workspace.toggle(change, :reversed)}
+  >
+    <Icon name={icons.scissors}/>"Reverse"
+  </button>
+}
+
+pub view SubjectLink(subject: Subject, children: view()) {
+  <button
+    class="plain subject-link"
+    aria-current={selection.subject == subject}
+    on.click={selection.choose(subject)}
+  >
+    children()
+  </button>
 }
 
 // A change in size, rounded for a glance and then to the byte.
@@ -34,5 +49,28 @@ pub view Charge(bytes: Int, tone: Heading) {
   <span class="two-lines charge" data-tone={if bytes == 0 { none } else { tone }}>
     <span class="amount">{sizes.rounded_change(bytes)}</span>
     if bytes.abs() >= 1000 { <small>{sizes.exact_change(bytes)}</small> }
+  </span>
+}
+
+// Once a change is reversed, this shows what the trimming list credits it with. Until then, it's
+// exactly how far reversing it would move the projected size.
+pub view Saving(change: Change) {
+  plan = workspace.plan
+
+  <span class="two-lines saving">
+    if plan.own_trim(change) is some(trim) {
+      joint = plan.lists.joint_for(change).sum(it => it.saving)
+      <span class="amount" data-tone={if trim.saving > 0 { "removed" } else { none }}>
+        {wording.saving(trim.saving)}
+      </span>
+      if joint != 0 {
+        <small>
+          "{if joint > 0 { "saves" } else { "adds" }} {sizes.rounded(joint.abs())} jointly"
+        </small>
+      }
+    } else {
+      bytes = projection.saving_from(workspace.review.both, plan.reversed, plan.projected, change)
+      <span class.muted={bytes <= 0}>{wording.saving(bytes)}</span>
+    }
   </span>
 }

@@ -1,0 +1,9 @@
+.workbench { display: grid; grid-template-columns: minmax(0, 1fr) minmax(21rem, 27%); gap: 1rem; align-items: start; }
+.workbench > :global(*) { grid-column: 1; }
+.workbench > :global(.inspector) { grid-area: 1 / 2 / span 4; position: sticky; top: 6.75rem; max-height: calc(100dvh - 7.75rem); overflow-y: auto; }
+.workbench:not(:has(:global(.inspector))) { grid-template-columns: minmax(0, 1fr); }
+
+@media (max-width: 1100px) {
+  .workbench { grid-template-columns: minmax(0, 1fr); }
+  .workbench > :global(.inspector) { grid-area: auto / 1; position: static; max-height: none; }
+}

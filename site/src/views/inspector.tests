@@ -1,0 +1,77 @@
+// The figures that these tests expect were added up by hand from the listings in example/.
+import test_tabs { BrowserTab, css, open_tab }
+import ../page_helpers { open_with }
+
+with test_tabs
+
+fn select(tab: BrowserTab, title: Str) { tab.click(css("td .subject-link", text: title)) }
+
+test "the largest change is explained first, with its shared baggage apart" {
+  tab = open_tab("/")
+  expect tab.texts(css(".inspector h2")) == ["home → rewards"]
+  expect tab.texts(css(".components h3 span")) == ["1.47 MB"]
+  expect tab.texts(css(".components .name")) == ["confetti-3d", "rewards"]
+  expect tab.texts(css(".components .size")) == ["1.14 MB", "327 KB"]
+  expect tab.texts(css(".baggage small")) == ["with help → live-chat", "Stays"]
+  expect tab.texts(css(".baggage h3 span")) == ["934 KB"]
+  expect tab.texts(css(".cuts .saving")) == ["Saves 1.14 MB", "Saves nothing"]
+}
+
+test "a feature can stay while its heaviest part is cut" {
+  tab = open_tab("/")
+  tab.click("Reverse rewards → confetti-3d from here")
+  expect tab.texts(css(".verdict p")) == ["Projected 18.91 MB · 1.14 MB less than the latest build"]
+  expect tab.texts(css(".components .out")) == ["confetti-3d"]
+  expect tab.texts(css(".decision .saving")) == ["Saves 327 KB"]
+  expect tab.is_visible("Reverse rewards → confetti-3d")
+}
+
+test "shared baggage says how it's still reached, until it's freed" {
+  tab = open_tab("/")
+  expect tab.texts(css(".shared .charge small")) == ["+1,709,160 B", "+934,120 B"]
+  select(tab, "vision-core and gpu-kernels")
+  tab.click("Reverse payments → card-scan from here")
+  expect tab.texts(css(".route"))
+    == ["vision-core stays, through app → sign-up → selfie-check → vision-core"]
+  expect tab.texts(css(".shared td:last-child")) == ["Stays", "Stays"]
+  tab.click("Reverse sign-up → selfie-check from here")
+  expect tab.count(css(".route")) == 0
+  expect tab.texts(css(".shared td:last-child")) == ["Freed", "Stays"]
+}
+
+test "a library that only changed hands is charged to nobody" {
+  tab = open_tab("/")
+  select(tab, "help → pdf-writer")
+  expect tab.texts(css(".inspector .charge")) == ["0 B"]
+  expect tab.texts(css(".components .size")) == ["655 KB"]
+  expect tab.has_text(css(".caution"), "The previous build had pdf-writer too")
+
+  tab.click("Reverse payments → pdf-writer")
+  expect tab.texts(css(".decision .saving")) == ["Saves nothing"]
+  expect tab.texts(css(".route"))
+    == ["pdf-writer stays without it, through app → payments → pdf-writer"]
+}
+
+test "a removal and a resize are explained too" {
+  tab = open_tab("/")
+  select(tab, "home → promo-banners")
+  expect tab.texts(css(".components .name")) == ["gif-decoder", "promo-banners"]
+  select(tab, "okhttp-4.12")
+  expect tab.has_text(
+    css(".inspector"),
+    "It went from 788,310 B to 801,950 B. It used to be called okhttp-4.11.",
+  )
+}
+
+test "what two removals let go comes back with either" {
+  tab = open_with("app 1 -> pay, zip\npay 20 -> zip\nzip 300", "app 1 -> pay\npay 20")
+  expect tab.texts(css(".shared td")) == ["zip", "app → zip and pay → zip", "−300 B", "Gone"]
+  tab.click("Reverse pay → zip")
+  expect tab.texts(css(".shared td:last-child")) == ["Comes back"]
+}
+
+test "identical builds have nothing to explain" {
+  tab = open_with("app 0", "app 0")
+  expect tab.is_visible("Nothing has changed between these builds.")
+  expect tab.is_visible("No two changes share anything.") and tab.count(css(".inspector")) == 0
+}
