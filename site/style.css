@@ -25,7 +25,7 @@ html, body { background: var(--paper); }
 .masthead h1 { display: flex; align-items: center; gap: 0.5rem; margin: 0; font-size: 1.1rem; }
 .masthead h1 svg { rotate: 90deg; color: var(--added); }
 
-.masthead [role="tablist"] { align-self: stretch; margin: 0 0 -0.4rem; border: 0; box-shadow: none; }
+.masthead [role="tablist"] { align-self: stretch; margin: -0.4rem 0; border: 0; box-shadow: none; }
 .masthead .undo { --gap: 0; margin-inline-start: auto; }
 
 .pinned { position: sticky; top: 0; z-index: 10; padding: 0.5rem var(--gutter); background: var(--card); border-bottom: 1px solid var(--border); }
@@ -38,13 +38,14 @@ main > [role="tabpanel"] { margin: 0; padding: 0; }
 .screen-heading h2 { margin: 0; font-size: 1.3rem; }
 .screen-heading p, .notice { margin: 0; color: var(--muted-foreground); }
 
-.panel { display: flex; flex-direction: column; gap: 0.75rem; min-width: 0; padding: 1rem 1.15rem; border: 1px solid var(--border); border-radius: 12px; background: var(--card); }
+.panel { --background: var(--card); display: flex; flex-direction: column; gap: 0.75rem; min-width: 0; padding: 1rem 1.15rem; border: 1px solid var(--border); border-radius: 12px; background: var(--card); }
 .panel > header { display: flex; flex-wrap: wrap; align-items: baseline; justify-content: space-between; gap: 0.25rem 1rem; }
 .panel > header h2 { margin: 0; font-size: 1.05rem; }
 .panel > header p { margin: 0; font-size: 0.85rem; color: var(--muted-foreground); }
 
 .two-lines { display: flex; flex-direction: column; line-height: 1.3; }
 .two-lines small { color: var(--muted-foreground); }
+.saving { white-space: nowrap; }
 .amount { font-weight: 600; font-variant-numeric: tabular-nums; white-space: nowrap; color: var(--tone, inherit); }
 
 button[aria-pressed="true"].accept { background: var(--foreground); color: var(--card); }

@@ -94,3 +94,9 @@ pub fn Review.line_of(self, component: Size) -> read Line? {
 pub fn Review.shared_lines(self) -> List<Line> {
   @lines.filter(line => line.cause is :added(:shared(_)) | :removed(:shared(_)))
 }
+
+// Where a size falls between nothing and the largest line, for drawing it to scale.
+pub fn Review.share_of_largest(self, bytes: Int) -> F64 {
+  largest = max(@lines.first()?.bytes else 0, -(@lines.last()?.bytes else 0))
+  F64(bytes.abs()) / F64(max(largest, 1))
+}

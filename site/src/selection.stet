@@ -14,6 +14,18 @@ pub live subject: Subject? = if @chosen is some(it) and exists(it) {
   workspace.plan.agenda(workspace.review).first().map(change => Subject.change(change))
 }
 
+pub live focus_changes: List<Change> = match @subject {
+  some(:change(change)) => [change]
+  some(:baggage(cause)) => changes.behind(cause)
+  none => []
+}
+
+pub live focus_components: List<Size> = match @subject {
+  some(:change(change)) => workspace.review.own_line(change)?.components else []
+  some(:baggage(cause)) => workspace.review.line_for(cause)?.components else []
+  none => []
+}
+
 // Other builds or other pairs give the components other numbers.
 task forget_choice {
   restart on workspace.review
@@ -32,8 +44,11 @@ pub fn subject_of(line: Line) -> Subject {
   if changes.behind(line.cause) is [only] { :change(only) } else { :baggage(line.cause) }
 }
 
+// Selects something without moving the page.
+pub fn follow(subject: Subject) { @chosen = subject }
+
 pub fn choose(subject: Subject) {
-  @chosen = subject
+  follow(subject)
 
   // On a narrow screen the inspector is below the map, and may be out of sight.
   if Window.matches_media("(max-width: 1100px)") { Window.scroll_into_view("inspector") }

@@ -6,11 +6,13 @@ import ./baggage_table { BaggageTable }
 import ./balance { Balance }
 import ./change_table { ChangeTable }
 import ./inspector { Inspector }
+import ./map { ChangeMap }
 
 pub view ChangesScreen() {
   <div class="stack">
     <Notice/>
     <div class="workbench">
+      <ChangeMap/>
       <Inspector/>
       <ChangeTable/>
       <BaggageTable/>

@@ -1,7 +1,7 @@
 .gauge {
   --verdict: var(--added);
   display: grid;
-  grid-template-columns: minmax(21rem, auto) 1fr 7.5rem;
+  grid-template-columns: 26rem 1fr 7.5rem;
   gap: 0.5rem 2rem;
   align-items: center;
 }

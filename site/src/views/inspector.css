@@ -7,5 +7,5 @@
 .subject :global(.charge) { flex: none; text-align: end; }
 .subject :global(.amount) { font-size: 1.2rem; }
 
-.decision { display: flex; align-items: center; justify-content: space-between; gap: 1rem; text-align: end; }
+.decision { display: flex; flex-wrap: wrap; align-items: center; justify-content: space-between; gap: 0.5rem; font-size: 0.9rem; text-align: end; }
 .caution { padding: 0.5rem 0.75rem; border-radius: 6px; font-size: 0.85rem; background: color-mix(in srgb, var(--grown) 14%, transparent); }

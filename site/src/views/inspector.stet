@@ -111,7 +111,7 @@ view BaggageDetails(cause: Cause) {
   </div>
   <p>
     if is_new {
-      "No one reference is to blame for this, and reversing just one won't free it."
+      "None of the references that hold this keeps it alone, so reversing just one won't free it."
     } else {
       "It took several removals to let this go, and reversing any one brings it back."
     }

@@ -1,0 +1,31 @@
+import ./helpers { named }
+import ./listing
+import ./renames { Corrections }
+
+fn review_of(previous: Str, latest: Str) -> Review {
+  Review(listing.parse(previous), listing.parse(latest), Corrections {})
+}
+
+test "the map has what changed and the way to it, and nothing else" {
+  previous = "app 1 -> pay, db\npay 10 -> db, ads\ndb 5\nads 900 -> db"
+  review = review_of(previous, "app 1 -> pay, db\npay 10 -> db, scan\ndb 5\nscan 70")
+  scene = scene_of(review, [], [])
+  expect scene.components.map(c => Text(review.both.name(c))) == ["app", "pay", "ads", "scan"]
+  expect scene.links.map(
+    link => link.change?.key(review.both) else review.both.describe(link.reference)
+  ) == ["app → pay", "added pay → scan", "removed pay → ads"]
+  expect scene.left_out == 0
+}
+
+test "a crowded map keeps the largest changes, and makes room for the selected one" {
+  libraries = List.filled_by(100, n => "app -> lib{n}\nlib{n} {n + 1} KB").join("\n")
+  review = review_of("app 1", "app 1\n{libraries}")
+  crowded = scene_of(review, [], [])
+  expect crowded.components.size == most_components and crowded.left_out == 65
+  expect crowded.components.all(
+    c => review.both.name(c) == "app" or review.both.latest.bytes[c] > 65_000
+  )
+
+  smallest = named(review.both, ["added app → lib0"]).keys()
+  expect scene_of(review, smallest, []).components.any(c => review.both.name(c) == "lib0")
+}

@@ -1,0 +1,97 @@
+// The references on the map, and the buttons that reverse them.
+import icons { Icon }
+import ../changes { Change }
+import ../layout { Point, Wire }
+import ../review { Heading, heading_of }
+import ../scene { Link }
+import ../selection
+import ../wording
+import ../workspace
+
+// A reference is drawn as thick as its charge, and dotted if the projected app doesn't use it.
+pub view Connector(link: Link, wire: Wire) {
+  projected = workspace.plan.projected
+  is_used = projected.is_shipped[link.reference.from]
+    and projected.wiring.targets_of(link.reference.from).has(link.reference.to)
+  charge = link.change.map(change => workspace.review.charge(change)) else 0
+  (tip, direction) = if wire.is_backward {
+    (wire.points[0], -1.0)
+  } else {
+    (wire.points[wire.points.size - 1], 1.0)
+  }
+
+  // The way back round a circle is moved down, so that it doesn't hide the way there.
+  <g
+    class="link"
+    class.unused={not is_used}
+    data-tone={tone_of(link)}
+    transform="translate(0 {shift_of(wire)})"
+  >
+    <title>{workspace.review.both.describe(link.reference)}</title>
+    <path
+      class="wire"
+      d={path_along(wire.points)}
+      stroke-width={1.4 + 4.0 * workspace.review.share_of_largest(charge)}
+    />
+    <path class="tip" d="M {tip.x} {tip.y} l {-7.0 * direction} -4.5 v 9 z"/>
+  </g>
+}
+
+fn shift_of(wire: Wire) -> F64 {
+  if wire.is_backward { 9.0 } else { 0.0 }
+}
+
+fn tone_of(link: Link) -> Heading? {
+  if workspace.review.line_of(link.reference.to) is some(line) and line.cause is not :resized(_) {
+    return heading_of(line)
+  }
+
+  link.change.map(change => wording.heading_of(change, workspace.review.both))
+}
+
+fn path_along(points: [Point]) -> Text {
+  var path = "M {points[0].x} {points[0].y}"
+  for at in 1..points.size {
+    (from, to) = (points[at - 1], points[at])
+    middle = (from.x + to.x) / 2.0
+    path.add(" C {middle} {from.y} {middle} {to.y} {to.x} {to.y}")
+  }
+
+  path
+}
+
+pub view Scissors(change: Change, wire: Wire) {
+  both = workspace.review.both
+
+  if change.is_inner(both) and not workspace.plan.reversed.has(change) { return }
+
+  (start, end) = (wire.points[0], wire.points[1])
+
+  fn press() {
+    workspace.toggle(change, :reversed)
+    selection.follow(:change(change))
+  }
+
+  <g
+    class="scissors"
+    data-tone={wording.heading_of(change, both)}
+    transform="translate({(start.x + end.x) / 2.0} {(start.y + end.y) / 2.0 + shift_of(wire)})"
+    role="button"
+    tabindex="0"
+    aria-label="Reverse {change.title(both)} on the map"
+    aria-pressed={workspace.plan.reversed.has(change)}
+    on.click={press()}
+    on.keydown.enter={press()}
+    on.keydown.space.prevent={press()}
+  >
+    <title>"Reverse {change.title(both)}"</title>
+    <circle r="10"/>
+    <Icon
+      name={if change is :added(_) { icons.scissors } else { icons.undo_2 }}
+      x="-6"
+      y="-6"
+      width="12"
+      height="12"
+    />
+  </g>
+}
