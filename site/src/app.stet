@@ -5,6 +5,7 @@ import ./navigation { Screen }
 import ./views/builds_screen { BuildsScreen }
 import ./views/changes_screen { ChangesScreen }
 import ./views/gauge { Gauge }
+import ./views/trimming_screen { TrimmingScreen }
 import ./workspace
 
 view Page() {
@@ -28,6 +29,7 @@ view Page() {
         match navigation.screen {
           :builds => <BuildsScreen/>
           :changes => <ChangesScreen/>
+          :trimming => <TrimmingScreen/>
         }
       </tabs.Panel>
     </main>

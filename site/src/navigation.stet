@@ -3,6 +3,7 @@
 pub table Screen | label: Str {
   builds         | "Builds"
   changes        | "Changes"
+  trimming       | "Trimming lists"
 }
 
 pub var screen = Screen.changes

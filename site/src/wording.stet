@@ -27,6 +27,11 @@ pub fn kind_of(change: Change, both: Comparison) -> Str {
   }
 }
 
+pub fn verdict(over: Int) -> Text {
+  if over > 0 { return "{sizes.rounded(over)} over the limit" }
+  if over == 0 { "Exactly at the limit" } else { "Fits, with {sizes.rounded(-over)} to spare" }
+}
+
 pub fn saving(bytes: Int) -> Text {
   if bytes == 0 { return "Saves nothing" }
   if bytes > 0 { "Saves {sizes.rounded(bytes)}" } else { "Adds {sizes.rounded(-bytes)}" }
@@ -66,4 +71,8 @@ pub fn names(components: [Size], both: Comparison, most: Size = 4) -> Text {
 
 pub fn titles(changes: [Change], both: Comparison, most: Size = 4) -> Text {
   series(changes.map(change => change.title(both)), most)
+}
+
+pub fn route(stops: [Size], both: Comparison) -> Text {
+  stops.map(stop => Text(both.name(stop))).join(" → ")
 }

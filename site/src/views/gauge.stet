@@ -1,5 +1,6 @@
 // The verdict at the top of the page: how the projected size stands against the limit.
 import ../sizes
+import ../wording
 import ../workspace
 
 pub view Gauge() {
@@ -10,7 +11,7 @@ pub view Gauge() {
 
   <section class="gauge" class.fits={over <= 0} aria-label="Size against the limit">
     <div class="verdict" role="status">
-      <h2>{verdict(over)}</h2>
+      <h2>{wording.verdict(over)}</h2>
       <p>
         "Projected "
         <strong>{sizes.rounded(projected)}</strong>
@@ -20,11 +21,6 @@ pub view Gauge() {
     <Track previous={previous} latest={latest} projected={projected} limit={workspace.limit}/>
     <LimitField/>
   </section>
-}
-
-fn verdict(over: Int) -> Text {
-  if over > 0 { return "{sizes.rounded(over)} over the limit" }
-  if over == 0 { "Exactly at the limit" } else { "Fits, with {sizes.rounded(-over)} to spare" }
 }
 
 fn effect_of_reversals(latest: Int, projected: Int) -> Text {

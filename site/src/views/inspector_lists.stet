@@ -93,7 +93,5 @@ view Rows(title: Str, figure: Str, count: Size, row: view(Size), ...section) {
 }
 
 pub view RouteLine(label: Str, stops: [Size]) {
-  names = stops.map(stop => Text(workspace.review.both.name(stop)))
-
-  <p class="route">"{label} " <strong>{names.join(" → ")}</strong></p>
+  <p class="route">"{label} " <strong>{wording.route(stops, workspace.review.both)}</strong></p>
 }

@@ -1,0 +1,92 @@
+// Words the trimming lists, for the page and as Markdown to paste into a ticket or a chat.
+import ./changes { Change }
+import ./comparison { Comparison }
+import ./plan { Plan }
+import ./reach { root }
+import ./routes { Routes }
+import ./sizes
+import ./trimming { TeamList, Trim }
+import ./wording
+
+const most_names = 8
+
+pub fn instruction(change: Change, both: Comparison) -> Text {
+  match change {
+    :added(it) if it.from == root => "Stop packaging {both.name(it.to)}"
+    :added(it) => "Remove the reference from {both.name(it.from)} to {both.name(it.to)}"
+    :removed(it) if it.from == root => "Package {both.name(it.to)} again"
+    :removed(it) => "Restore the reference from {both.name(it.from)} to {both.name(it.to)}"
+    :resized(c) => "Take {both.name(c)} back to its previous size"
+  }
+}
+
+// What one reversal does to the app, or why it does nothing.
+pub fn outcome(trim: Trim, both: Comparison, plan: Plan) -> Text {
+  change = trim.changes[0]
+  var sentences = List<Text>()
+  if trim.leaving.size + trim.returning.size > 0 { sentences.push(movement(trim, both)) }
+  for joint in plan.lists.joint_for(change) { sentences.push(joint_note(joint, change, both)) }
+  if sentences.is_empty() { in_place(change, both, plan) } else { sentences.join(" ") }
+}
+
+pub fn movement(trim: Trim, both: Comparison) -> Text {
+  if trim.leaving.is_empty() {
+    return "Brings back {wording.names(trim.returning, both, most_names)}."
+  }
+
+  "Drops {wording.names(trim.leaving, both, most_names)}."
+}
+
+fn joint_note(joint: Trim, change: Change, both: Comparison) -> Text {
+  others = wording.titles(joint.changes.filter(other => other != change), both)
+  verb = if joint.leaving.is_empty() { "brings back" } else { "drops" }
+  "Together with {others}, it {verb} {wording.names(joint.leaving + joint.returning, both)}."
+}
+
+// For a reversal that takes no component in or out.
+fn in_place(change: Change, both: Comparison, plan: Plan) -> Text {
+  subject = match change {
+    :added(reference) | :removed(reference) => reference.from
+    :resized(component) => component
+  }
+
+  if not plan.projected.is_shipped[subject] {
+    return "Not needed, since {both.name(subject)} leaves anyway."
+  }
+
+  match change {
+    :added(reference) => {
+      route = wording.route(Routes(plan.projected).to(reference.to), both)
+      "{both.name(reference.to)} stays, through {route}."
+    }
+    :removed(reference) => "{both.name(reference.to)} is in the latest build already."
+    :resized(c) =>
+      "From {sizes.exact(both.latest.bytes[c])} to {sizes.exact(both.previous.bytes[c])}."
+  }
+}
+
+pub fn team_text(list: TeamList, both: Comparison, plan: Plan) -> Text {
+  var text = "## {list.team}\n\n"
+  for trim in list.trims {
+    text.add("- [ ] {instruction(trim.changes[0], both)} ({sizes.exact_change(-trim.saving)}). ")
+    text.add("{outcome(trim, both, plan)}\n")
+  }
+
+  text
+}
+
+pub fn whole_text(both: Comparison, plan: Plan, limit: Int) -> Text {
+  projected = plan.projected.size
+  var text = "# Trimming lists\n\n"
+  text.add("The latest build is {sizes.exact(both.latest.size)}. With all of this done it's ")
+  text.add("{sizes.exact(projected)}. {wording.verdict(projected - limit)}.\n")
+  for list in plan.lists.teams { text.add("\n{team_text(list, both, plan)}") }
+
+  if not plan.lists.joint.is_empty() { text.add("\n## Jointly\n\n") }
+  for trim in plan.lists.joint {
+    teams = wording.series(trim.teams(both))
+    text.add("- {teams} ({sizes.exact_change(-trim.saving)}). {movement(trim, both)}\n")
+  }
+
+  text
+}

@@ -1,0 +1,92 @@
+// The figures that these tests expect were added up by hand from the listings in example/.
+import test_tabs { BrowserTab, css, open_tab }
+import ../page_helpers { open_with }
+
+with test_tabs
+
+fn show_lists_after(tab: BrowserTab, reversals: [Str]) {
+  for title in reversals { tab.click("Reverse {title}") }
+  tab.click("Trimming lists")
+}
+
+test "there's nothing to trim until something is reversed" {
+  tab = open_tab("/")
+  tab.click("Accept translations")
+  tab.click("Trimming lists")
+  expect tab.is_visible("Nothing to trim yet")
+  tab.click("Review the changes")
+  expect tab.is_visible("What pulls in what")
+}
+
+test "each team gets its own work, and shared savings are counted once" {
+  tab = open_tab("/")
+  show_lists_after(tab, [
+    "payments → card-scan",
+    "sign-up → selfie-check",
+    "translations",
+    "okhttp-4.12",
+  ])
+  expect tab.texts(css(".cards h2")) == ["Identity", "Payments", "Platform", "Jointly"]
+  expect tab.texts(css(".cards .amount"))
+    == ["Saves 1.03 MB", "Saves 723 KB", "Saves 396 KB", "Saves 1.71 MB"]
+  expect tab.texts(css(".cards .figure"))
+    == ["−1.03 MB", "−723 KB", "−382 KB", "−14 KB", "−1.71 MB"]
+  expect tab.texts(css(".totals")) == [
+    "Together they take the app from 20,051,782 B to 16,195,378 B. 6 changes are still undecided.",
+  ]
+
+  tab.click("Copy for Payments")
+  expect tab.copied() == """
+    ## Payments
+
+    - [ ] Remove the reference from payments to card-scan (−722,972 B). Drops card-scan and digits-model. Together with sign-up → selfie-check, it drops vision-core and gpu-kernels.
+
+    """
+}
+
+test "a reversal that saves nothing says why" {
+  tab = open_tab("/")
+  show_lists_after(tab, ["rewards → video-player from here", "payments → pdf-writer"])
+  expect tab.texts(css(".team li small")) == [
+    "video-player stays, through app → help → live-chat → video-player.",
+    "pdf-writer is in the latest build already.",
+  ]
+  tab.click("Changes")
+  show_lists_after(tab, ["home → rewards"])
+  expect tab.texts(css(".team li small"))[1] == "Not needed, since rewards leaves anyway."
+}
+
+test "the download has every list" {
+  tab = open_with(
+    "app 1 @Core -> pay, ads\npay 20 @Pay\nads 300",
+    "app 1 @Core -> pay, maps\npay 25 @Pay -> maps\nmaps 4000\nstray 50000",
+  )
+  show_lists_after(tab, ["app → maps", "pay → maps", "pay", "app → ads", "the build → stray"])
+  tab.click("Download")
+  [file] = tab.downloads() else panic("there's one download")
+  expect file.name == "trimming-lists.md"
+  expect file.text() == """
+    # Trimming lists
+
+    The latest build is 54,026 B. With all of this done it's 321 B. Fits, with 16.00 MB to spare.
+
+    ## No team
+
+    - [ ] Stop packaging stray (−50,000 B). Drops stray.
+
+    ## Pay
+
+    - [ ] Take pay back to its previous size (−5 B). From 25 B to 20 B.
+    - [ ] Remove the reference from pay to maps (0 B). Together with app → maps, it drops maps.
+
+    ## Core
+
+    - [ ] Remove the reference from app to maps (0 B). Together with pay → maps, it drops maps.
+    - [ ] Restore the reference from app to ads (+300 B). Brings back ads.
+
+    ## Jointly
+
+    - Core and Pay (−4,000 B). Drops maps.
+
+    """
+}
