@@ -5,6 +5,7 @@ import ./navigation { Screen }
 import ./views/builds_screen { BuildsScreen }
 import ./views/changes_screen { ChangesScreen }
 import ./views/gauge { Gauge }
+import ./views/renames_screen { RenamesScreen }
 import ./views/trimming_screen { TrimmingScreen }
 import ./workspace
 
@@ -28,6 +29,7 @@ view Page() {
       <tabs.Panel id="screens">
         match navigation.screen {
           :builds => <BuildsScreen/>
+          :renames => <RenamesScreen/>
           :changes => <ChangesScreen/>
           :trimming => <TrimmingScreen/>
         }

@@ -2,6 +2,7 @@
 
 pub table Screen | label: Str {
   builds         | "Builds"
+  renames        | "Renames"
   changes        | "Changes"
   trimming       | "Trimming lists"
 }

@@ -6,7 +6,7 @@ import ./changes { Change }
 import ./example
 import ./listing
 import ./plan { Decision, Plan }
-import ./renames { Corrections }
+import ./renames { Corrections, Names }
 import ./review { Review }
 import ./sizes { Bytes }
 
@@ -82,6 +82,10 @@ pub fn redo_choice() {
 }
 
 pub fn set_limit(bytes: Bytes) { choose(it => it.limit = bytes) }
+
+pub fn pair(names: Names) { choose(it => it.corrections.pair(names)) }
+
+pub fn unpair(names: Names) { choose(it => it.corrections.unpair(names)) }
 
 // Making the same decision again takes it back.
 pub fn toggle(change: Change, decision: Decision) {

@@ -1,0 +1,66 @@
+import test_tabs { BrowserTab, css, open_tab }
+
+with test_tabs
+
+fn open_renames() -> BrowserTab {
+  tab = open_tab("/")
+  tab.click("Renames")
+  tab
+}
+
+// The history refers to okhttp and both were renamed, so neither had quite the same neighbors.
+test "the example's three renames are listed with their evidence" {
+  tab = open_renames()
+  expect tab.texts(css(".renames td:not(:last-child)")) == [
+    "okhttp-4.11",
+    "okhttp-4.12",
+    "Same base name · Similar size · Similar neighbors",
+    "+13,640 B",
+    "qr-reader",
+    "qr-scanner",
+    "Same size · Similar neighbors",
+    "0 B",
+    "txn-history",
+    "activity-feed",
+    "Same size · Similar neighbors",
+    "0 B",
+  ]
+  expect tab.texts(css(".unpaired")) == ["2 gone and 10 new are unpaired."]
+}
+
+test "splitting a pair moves bytes between the steps, and leaves their sum alone" {
+  tab = open_renames()
+  tab.click("qr-scanner is not a rename")
+  tab.click("Changes")
+  expect tab.texts(css(".balance .figure")) == [
+    "14,090,748 B", "+4,521,824 B", "+2,643,280 B", "+395,960 B", "−136,600 B", "−1,463,430 B",
+    "20,051,782 B",
+  ]
+  expect tab.is_visible("Reverse payments → qr-scanner")
+  tab.click("Undo")
+  expect not tab.is_visible("Reverse payments → qr-scanner")
+}
+
+test "a missed rename can be paired by hand" {
+  tab = open_renames()
+  tab.type("Component that has gone", "promo")
+  tab.click(css("[role=option]", text: "promo-banners"))
+  tab.type("Its new name", "rewards ")
+  tab.press("enter")
+  expect tab.texts(css(".renames td:not(:last-child)"))[4..8]
+    == ["promo-banners", "rewards", "Paired by you", "+112,100 B"]
+  expect tab.value("Its new name") == ""
+  tab.click("Changes")
+  expect tab.texts(css(".inspector h2")) == ["rewards → confetti-3d"]
+}
+
+test "only something gone can be paired, and only with something new" {
+  tab = open_renames()
+  tab.click("Pair them")
+  expect tab.is_visible("Choose a component that has gone, from the first list.")
+  tab.type("Component that has gone", "gif-decoder")
+  tab.type("Its new name", "payments")
+  tab.press("enter")
+  expect tab.is_visible("Choose a component that's new, from the second list.")
+    and tab.is_disabled("Undo")
+}
