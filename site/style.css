@@ -34,7 +34,7 @@ main { padding: 1rem var(--gutter) 3rem; }
 
 main > [role="tabpanel"] { margin: 0; padding: 0; }
 
-.screen-heading { display: flex; flex-wrap: wrap; align-items: end; justify-content: space-between; gap: 0.75rem 2rem; }
+.screen-heading { display: flex; flex-wrap: wrap; align-items: center; justify-content: space-between; gap: 0.75rem 2rem; }
 .screen-heading h2 { margin: 0; font-size: 1.3rem; }
 .screen-heading p, .notice { margin: 0; color: var(--muted-foreground); }
 

@@ -112,3 +112,26 @@ test "two tabs add to each other's decisions, and can't undo them" {
   expect first.texts(css(".verdict h2")) == ["3.21 MB over the limit"]
   expect first.is_disabled("Undo")
 }
+
+test "a suggestion makes the app fit, in one step to undo" {
+  tab = open_tab("/")
+  tab.click("Suggest a way to fit")
+  expect tab.is_visible("Reversed payments → card-scan, sign-up → selfie-check and home → rewards.")
+  expect tab.texts(css(".verdict h2")) == ["Fits, with 876 KB to spare"]
+  tab.click("See the trimming lists")
+  expect tab.texts(css(".cards h2")) == ["Growth", "Identity", "Payments", "Jointly"]
+  tab.click("Undo")
+  expect tab.texts(css(".verdict h2")) == ["4.05 MB over the limit"]
+}
+
+test "accepting the rest leaves the reversals, and leaves nothing to suggest" {
+  tab = open_tab("/")
+  tab.click("Reverse translations")
+  tab.click("Accept the rest")
+  expect tab.count(css(".changes .accept[aria-pressed=true]")) == 9
+  tab.click("Suggest a way to fit")
+  expect tab.has_text(css(".toast"), "No way to fit was found.")
+  expect tab.texts(css(".verdict h2")) == ["3.67 MB over the limit"]
+  tab.click("Clear decisions")
+  expect tab.count(css(".changes [aria-pressed=true]")) == 0
+}

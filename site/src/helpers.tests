@@ -4,10 +4,15 @@ import ./comparison { Comparison }
 import ./listing
 import ./reach { Reference, root }
 import ./renames { Corrections }
+import ./review { Review }
 
 pub fn compared(previous_text: Str, latest_text: Str) -> Comparison {
   (previous, latest) = (listing.parse(previous_text), listing.parse(latest_text))
   Comparison(previous, latest, renames.pair_up(previous, latest, Corrections {}))
+}
+
+pub fn review_of(previous: Str, latest: Str) -> Review {
+  Review(listing.parse(previous), listing.parse(latest), Corrections {})
 }
 
 // The changes that have these keys, such as "added app → chat".

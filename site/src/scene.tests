@@ -1,10 +1,4 @@
-import ./helpers { named }
-import ./listing
-import ./renames { Corrections }
-
-fn review_of(previous: Str, latest: Str) -> Review {
-  Review(listing.parse(previous), listing.parse(latest), Corrections {})
-}
+import ./helpers { named, review_of }
 
 test "the map has what changed and the way to it, and nothing else" {
   previous = "app 1 -> pay, db\npay 10 -> db, ads\ndb 5\nads 900 -> db"

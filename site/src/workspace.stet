@@ -93,3 +93,10 @@ pub fn toggle(change: Change, decision: Decision) {
   is_made = @plan.decisions.get(change) == decision
   choose(it => if is_made { it.decisions.swap_remove(key) } else { it.decisions[key] = decision })
 }
+
+pub fn decide_all(listed: [Change], decision: Decision) {
+  keys = listed.map(change => change.key(@review.both))
+  choose(it => for key in keys { it.decisions[key] = decision })
+}
+
+pub fn clear_decisions() { choose(it => it.decisions.clear()) }

@@ -1,6 +1,10 @@
 // Where the changes are explained and decided on.
+import icons { Icon }
+import widgets/toasts
 import ../drafts
 import ../navigation
+import ../suggestion
+import ../wording
 import ../workspace
 import ./baggage_table { BaggageTable }
 import ./balance { Balance }
@@ -10,7 +14,7 @@ import ./map { ChangeMap }
 
 pub view ChangesScreen() {
   <div class="stack">
-    <Notice/>
+    <div class="screen-heading"><Notice/><Shortcuts/></div>
     <div class="workbench">
       <ChangeMap/>
       <Inspector/>
@@ -34,9 +38,56 @@ view Notice() {
     </p>
   } else if workspace.is_example {
     <p class="notice">
-      "This example is a payments app that has outgrown cheap phones. Reverse changes until it fits, or "
+      "This example payments app has outgrown cheap phones. Cut it down to size, or "
       <button class="link" on.click={start_afresh()}>"paste your own builds"</button>
       "."
     </p>
+  } else {
+    <p class="notice">
+      "Reverse changes until the app fits, and accept the ones that are worth their size."
+    </p>
+  }
+}
+
+// Buttons that decide several changes at once, each as one step to undo.
+view Shortcuts() {
+  live undecided = workspace.plan.undecided(workspace.review)
+
+  <div class="row">
+    <button
+      class="ghost small"
+      disabled={workspace.plan.decisions.is_empty()}
+      on.click={workspace.clear_decisions()}
+    >
+      "Clear decisions"
+    </button>
+    <button
+      class="ghost small"
+      disabled={@undecided.is_empty()}
+      on.click={workspace.decide_all(@undecided, :accepted)}
+    >
+      "Accept the rest"
+    </button>
+    if workspace.plan.projected.size > workspace.limit {
+      <button class="primary small" on.click={suggest()}>
+        <Icon name={icons.wand_sparkles}/>"Suggest a way to fit"
+      </button>
+    } else {
+      <button class="primary small" on.click={navigation.show(:trimming)}>
+        "See the trimming lists"<Icon name={icons.arrow_right}/>
+      </button>
+    }
+  </div>
+}
+
+fn suggest() {
+  if suggestion.suggest(workspace.review, workspace.plan, workspace.limit) is some(found) {
+    toasts.show("Reversed {wording.titles(found, workspace.review.both)}.", kind: :success)
+    workspace.decide_all(found, :reversed)
+  } else {
+    toasts.show(
+      "No way to fit was found. Take back an acceptance, or try a smaller cut by hand.",
+      kind: :warning,
+    )
   }
 }
