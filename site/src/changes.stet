@@ -31,14 +31,14 @@ pub fn between(both: Comparison) -> List<Change> {
   found
 }
 
-// The references between the new components behind a new reference, those to the largest first.
+// The references made by the new components behind a new reference. The likeliest savings come
+// first, which are the references to large new components.
 pub fn inside(reference: Reference, both: Comparison) -> List<Change> {
   if both.previous.is_shipped[reference.to] { return [] }
   new = Set.of(ledger.behind(reference, both.latest, both.previous))
-  inner = both.latest.wiring.references.filter(
-    it => new.has(it.from) and new.has(it.to) and it != reference
-  )
-  inner.sorted_by(it => -both.latest.weight(it.to)).map(it => Change.added(it))
+  var inner = both.latest.wiring.references.filter(it => new.has(it.from) and it != reference)
+  inner.sort_by(it => (not new.has(it.to), -both.latest.weight(it.to)))
+  inner.map(it => Change.added(it))
 }
 
 // The changes that a line of the ledger is charged to. Only shared baggage has several.

@@ -17,6 +17,7 @@ pub fn heading_of(change: Change, both: Comparison) -> Heading {
 
 pub fn kind_of(change: Change, both: Comparison) -> Str {
   match change {
+    :added(_) if change.is_inner(both) => "From a new component"
     :added(reference) => if reference.from == root { "New entry point" } else { "New reference" }
     :removed(reference) => if reference.from == root {
       "Removed entry point"

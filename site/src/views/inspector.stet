@@ -54,7 +54,7 @@ view AddedDetails(reference: Reference) {
 
   if Change.added(reference).is_inner(@both) {
     <p>
-      "{@both.name(reference.from)} is new too, so these bytes are charged to what pulled that in."
+      "{@both.name(reference.from)} is new too, so any growth here is charged to what pulled it in."
     </p>
   }
   if not @other_way.is_empty() {

@@ -75,3 +75,13 @@ test "identical builds have nothing to explain" {
   expect tab.is_visible("Nothing has changed between these builds.")
   expect tab.is_visible("No two changes share anything.") and tab.count(css(".inspector")) == 0
 }
+
+test "a new component's reference to an old one can be cut too" {
+  tab = open_with("app 1 -> pdf\npdf 500", "app 1 -> chat\nchat 20 -> pdf\npdf 500")
+  expect tab.texts(css(".components h3 span")) == ["520 B"]
+    and tab.texts(css(".inspector .charge")) == ["+20 B"]
+  tab.click("chat → pdf")
+  expect tab.is_visible("chat is new too, so any growth here is charged to what pulled it in.")
+  tab.click("Reverse this change")
+  expect tab.texts(css(".verdict p")) == ["Projected 21 B · 500 B less than the latest build"]
+}
