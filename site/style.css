@@ -10,6 +10,7 @@
   --saved: light-dark(#0b7a62, #4fd1ae);
   --steady: light-dark(#8d8880, #77726b);
   --paper: light-dark(#f7f5f1, #131211);
+  --background: var(--card);
   --font-size: 15px;
   --gutter: max(1rem, 2vw, (100vw - 96rem) / 2);
 }
@@ -21,12 +22,25 @@
 
 html, body { background: var(--paper); }
 
+/* Whatever is scrolled to has to clear the pinned gauge. */
+html { scroll-padding-top: 8.5rem; }
+
 .masthead { display: flex; flex-wrap: wrap; align-items: center; gap: 0.25rem 2rem; padding: 0.4rem var(--gutter); background: var(--card); border-bottom: 1px solid var(--border); }
 .masthead h1 { display: flex; align-items: center; gap: 0.5rem; margin: 0; font-size: 1.1rem; }
 .masthead h1 svg { rotate: 90deg; color: var(--added); }
 
 .masthead [role="tablist"] { align-self: stretch; margin: -0.4rem 0; border: 0; box-shadow: none; }
 .masthead .undo { --gap: 0; margin-inline-start: auto; }
+
+.masthead [role="tab"] { gap: 0.35rem; }
+.count { padding-inline: 0.4rem; border-radius: 1rem; font-size: 0.75rem; background: var(--muted); }
+
+@media (max-width: 800px) {
+  .masthead { column-gap: 0; }
+  .masthead h1 { font-size: 1rem; }
+  .masthead [role="tablist"] { order: 1; width: 100%; gap: 0.9rem; margin-top: 0; }
+  .count { display: none; }
+}
 
 .pinned { position: sticky; top: 0; z-index: 10; padding: 0.5rem var(--gutter); background: var(--card); border-bottom: 1px solid var(--border); }
 
@@ -38,13 +52,13 @@ main > [role="tabpanel"] { margin: 0; padding: 0; }
 .screen-heading h2 { margin: 0; font-size: 1.3rem; }
 .screen-heading p, .notice { margin: 0; color: var(--muted-foreground); }
 
-.panel { --background: var(--card); display: flex; flex-direction: column; gap: 0.75rem; min-width: 0; padding: 1rem 1.15rem; border: 1px solid var(--border); border-radius: 12px; background: var(--card); }
+.panel { display: flex; flex-direction: column; gap: 0.75rem; min-width: 0; padding: 1rem 1.15rem; border: 1px solid var(--border); border-radius: 12px; background: var(--card); }
 .panel > header { display: flex; flex-wrap: wrap; align-items: baseline; justify-content: space-between; gap: 0.25rem 1rem; }
 .panel > header h2 { margin: 0; font-size: 1.05rem; }
 .panel > header p { margin: 0; font-size: 0.85rem; color: var(--muted-foreground); }
 
 .two-lines { display: flex; flex-direction: column; line-height: 1.3; }
-.two-lines small { color: var(--muted-foreground); }
+.two-lines small { font-weight: 400; color: var(--muted-foreground); }
 .saving { white-space: nowrap; }
 .amount { font-weight: 600; font-variant-numeric: tabular-nums; white-space: nowrap; color: var(--tone, inherit); }
 

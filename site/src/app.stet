@@ -20,7 +20,11 @@ view Page() {
         selected={navigation.screen}
         on.select={navigation.show(value)}
       >
-        view label(screen) { {screen.label} }
+        view label(screen) {
+          {screen.label}
+          count = count_on(screen)
+          if count > 0 { <span class="count" aria-hidden="true">{count}</span> }
+        }
       </tabs.Tabs>
       <UndoButtons/>
     </header>
@@ -37,6 +41,15 @@ view Page() {
     </main>
     <toasts.ToastList/>
   </div>
+}
+
+fn count_on(screen: Screen) -> Int {
+  match screen {
+    :builds => 0
+    :renames => workspace.review.pairing.renames.size
+    :changes => workspace.plan.agenda(workspace.review).size
+    :trimming => workspace.plan.lists.teams.size
+  }
 }
 
 view UndoButtons() {

@@ -38,7 +38,8 @@ test "a limit that isn't a size is refused" {
   tab = open_tab("/")
   tab.type("Limit", "plenty")
   tab.press("enter")
-  expect tab.is_visible("Write a size such as 16 MB.") and tab.value("Limit") == "16 MB"
+  expect tab.is_visible("Write the limit as a size, such as 16 MB.")
+    and tab.value("Limit") == "16 MB"
   expect tab.texts(css(".verdict h2")) == ["4.05 MB over the limit"]
 }
 
@@ -134,4 +135,27 @@ test "accepting the rest leaves the reversals, and leaves nothing to suggest" {
   expect tab.texts(css(".verdict h2")) == ["3.67 MB over the limit"]
   tab.click("Clear decisions")
   expect tab.count(css(".changes [aria-pressed=true]")) == 0
+}
+
+test "the tabs count what's on them" {
+  tab = open_tab("/")
+  tab.click("Reverse translations")
+  tab.click("Reverse ui-kit")
+  expect tab.texts(css(".count")) == ["3", "10", "1"]
+}
+
+test "every screen fits a phone" {
+  tab = open_blank_tab()
+  tab.resize(360, 740)
+  tab.visit("/")
+  tab.click("Suggest a way to fit")
+  for screen in Screen.all {
+    tab.click(screen.label)
+    expect not tab.overflows_horizontally(css("html"))
+  }
+}
+
+test "no run of clicks and typing breaks the page" {
+  set_time_limit(3m)
+  open_tab("/").run_random_steps(150)
 }

@@ -7,3 +7,6 @@
   .workbench { grid-template-columns: minmax(0, 1fr); }
   .workbench > :global(.inspector) { grid-area: auto / 1; position: static; max-height: none; }
 }
+
+/* The main button changes its words, and its neighbors mustn't move when it does. */
+.primary { min-width: 12.25rem; }

@@ -23,8 +23,7 @@ h2 { margin: 0; font-size: 1.6rem; line-height: 1.2; letter-spacing: -0.02em; co
 .marker.limit { top: -0.35rem; bottom: 0; border-left-width: 2px; }
 .marker.limit span { top: auto; bottom: 100%; font-weight: 600; color: var(--foreground); }
 
-.limit-field label { gap: 0.1rem; font-size: 0.8rem; }
-.limit-field small { display: block; line-height: 1.2; }
+.limit-field { gap: 0.1rem; font-size: 0.8rem; }
 
 @media (prefers-reduced-motion: no-preference) {
   .fill { transition: width 0.45s cubic-bezier(0.2, 0.8, 0.2, 1), background-color 0.3s; }

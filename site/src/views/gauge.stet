@@ -1,4 +1,5 @@
 // The verdict at the top of the page: how the projected size stands against the limit.
+import widgets/toasts
 import ../sizes
 import ../wording
 import ../workspace
@@ -51,21 +52,21 @@ view Marker(label: Str, at: F64, is_limit: Bool = false) {
 fn percent(part: Int, whole: Int) -> F64 { (F64(part) * 1000.0 / F64(whole)).round() / 10.0 }
 
 view LimitField() {
-  var is_unreadable = false
+  <label class="limit-field">
+    "Limit"
+    <input
+      value={sizes.editable(workspace.limit)}
+      spellcheck="false"
+      on.change={submit_limit(value)}
+    />
+  </label>
+}
 
-  fn submit(text: Str) {
-    bytes = sizes.parse(text)
-    @is_unreadable = bytes is none
-    workspace.set_limit(bytes else return)
+// A message under the field would push the page down in the middle of the click that left it.
+fn submit_limit(text: Str) {
+  if sizes.parse(text) is some(bytes) {
+    workspace.set_limit(bytes)
+  } else {
+    toasts.show("Write the limit as a size, such as 16 MB.", kind: :error)
   }
-
-  <div class="limit-field">
-    <label>
-      "Limit"
-      <input value={sizes.editable(workspace.limit)} spellcheck="false" on.change={submit(value)}/>
-    </label>
-    if @is_unreadable {
-      <small class="danger" role="alert">"Write a size such as 16 MB."</small>
-    }
-  </div>
 }

@@ -1,4 +1,4 @@
-.inspector { gap: 0.9rem; overflow-wrap: anywhere; scroll-margin-top: 7rem; }
+.inspector { gap: 0.9rem; overflow-wrap: anywhere; }
 .inspector > p { margin: 0; }
 
 .subject { display: flex; justify-content: space-between; gap: 1rem; }

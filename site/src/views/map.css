@@ -1,5 +1,7 @@
 .drawing { display: block; width: 100%; max-height: 34rem; user-select: none; }
 
+.viewport.narrow { height: 22rem; }
+
 .legend { display: flex; flex-wrap: wrap; gap: 0 1rem; margin: 0; padding: 0; list-style: none; font-size: 0.8rem; color: var(--muted-foreground); }
 .legend li { margin: 0; }
 .legend li::before { content: ""; display: inline-block; width: 0.65rem; height: 0.65rem; margin-inline-end: 0.35rem; border-radius: 3px; background: var(--tone); }

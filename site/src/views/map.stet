@@ -18,6 +18,10 @@ const least_width = 860.0
 live scene = scene_of(workspace.review, selection.focus_changes, selection.focus_components)
 
 pub view ChangeMap() {
+  // All of a map is too small to read on a phone, so there it starts out zoomed in.
+  var is_narrow = Window.matches_media("(max-width: 700px)")
+  var zoom = zoomable.Zoom.new(scale: if @is_narrow { 2.2 } else { 1.0 })
+
   if @scene.components.is_empty() { return }
 
   arranged = @scene.layout
@@ -33,19 +37,21 @@ pub view ChangeMap() {
         <li data-tone="removed">"Shrank or left"</li>
       </ul>
     </header>
-    <Zoomable label="Map of the changes">
-      <svg class="drawing" viewBox="{(arranged.width - width) / 2.0} 0 {width} {arranged.height}">
-        for at, link in @scene.links key link.reference {
-          <Connector link={link} wire={arranged.wires[at]}/>
-        }
-        for at, component in @scene.components key component {
-          <Box component={component} corner={arranged.corners[at]}/>
-        }
-        for at, link in @scene.links key link.reference {
-          if link.change is some(change) { <Scissors change={change} wire={arranged.wires[at]}/> }
-        }
-      </svg>
-    </Zoomable>
+    <div class="viewport" class.narrow={@is_narrow}>
+      <Zoomable label="Map of the changes" zoom={edit @zoom} fills={@is_narrow}>
+        <svg class="drawing" viewBox="{(arranged.width - width) / 2.0} 0 {width} {arranged.height}">
+          for at, link in @scene.links key link.reference {
+            <Connector link={link} wire={arranged.wires[at]}/>
+          }
+          for at, component in @scene.components key component {
+            <Box component={component} corner={arranged.corners[at]}/>
+          }
+          for at, link in @scene.links key link.reference {
+            if link.change is some(change) { <Scissors change={change} wire={arranged.wires[at]}/> }
+          }
+        </svg>
+      </Zoomable>
+    </div>
     if @scene.left_out > 0 {
       <small class="muted left-out">
         "The map leaves out {@scene.left_out.with_noun("more changed component", "more changed components")}. Select a change below to bring it in."
@@ -73,7 +79,7 @@ view Box(component: Size, corner: Point) {
     transform="translate({corner.x} {corner.y})"
     role={if line is none { none } else { "button" }}
     tabindex={if line is none { none } else { 0 }}
-    aria-label="Explain {both.name(component)}"
+    aria-label={if line is none { none } else { "Explain {both.name(component)}" }}
     on.click={select()}
     on.keydown.enter={select()}
     on.keydown.space.prevent={select()}

@@ -118,7 +118,7 @@ view JointCard(trims: [Trim]) {
       }
     </ul>
     <small class="muted">
-      "Shared baggage is only saved once every one of its references has gone."
+      "No one reversal accounts for these, so they're counted here, once."
     </small>
   </section>
 }
