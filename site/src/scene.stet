@@ -6,7 +6,7 @@ import ./review { Review }
 import ./routes { Routes }
 
 // A map of more than this is too small to read, so it leaves out the smaller changes.
-const most_components = 36
+const most_components = 28
 const most_for_one_change = 6
 const most_stops = 3
 
@@ -31,7 +31,7 @@ pub fn scene_of(review: Review, focus: [Change], focus_components: [Size]) -> Sc
     shown.extend(atlas.needed_for(review, changes.behind(line.cause), line.components))
   }
 
-  // What room is left goes to the changes that are charged nothing, and to the smaller components.
+  // What room is left goes to the changes that are charged nothing, and to the inner ones.
   for change in review.changes {
     if shown.size >= most_components { break }
     shown.extend(atlas.needed_for(review, [change], []))
@@ -64,7 +64,15 @@ fn Atlas.needed_for(self, review: Review, listed: [Change], components: [Size]) 
     }
   }
 
-  ends + ends.flat_map(end => @route_to(review, end).last_items(most_stops).list())
+  ends + ends.flat_map(end => @approach_to(review, end))
+}
+
+// A short route is shown whole. A long one would make the map too wide, so it gives only its last
+// few stops, and only those that are new or gone.
+fn Atlas.approach_to(self, review: Review, component: Size) -> List<Size> {
+  route = @route_to(review, component)
+  if route.size <= most_stops { return route }
+  route.last_items(most_stops).filter(stop => not review.both.is_in_both(stop))
 }
 
 fn Atlas.route_to(self, review: Review, component: Size) -> List<Size> {

@@ -15,11 +15,18 @@ test "a crowded map keeps the largest changes, and makes room for the selected o
   libraries = List.filled_by(100, n => "app -> lib{n}\nlib{n} {n + 1} KB").join("\n")
   review = review_of("app 1", "app 1\n{libraries}")
   crowded = scene_of(review, [], [])
-  expect crowded.components.size == most_components and crowded.left_out == 65
+  expect crowded.components.size == most_components and crowded.left_out == 73
   expect crowded.components.all(
-    c => review.both.name(c) == "app" or review.both.latest.bytes[c] > 65_000
+    c => review.both.name(c) == "app" or review.both.latest.bytes[c] > 73_000
   )
 
   smallest = named(review.both, ["added app → lib0"]).keys()
   expect scene_of(review, smallest, []).components.any(c => review.both.name(c) == "lib0")
+}
+
+test "a change deep in the app is shown without the long way to it" {
+  chain = "app 1 -> home\nhome 1 -> pay\npay 1 -> cards\ncards 1"
+  review = review_of(chain, "{chain} -> scan\nscan 70")
+  expect scene_of(review, [], []).components.map(c => Text(review.both.name(c)))
+    == ["cards", "scan"]
 }

@@ -85,3 +85,12 @@ test "a new component's reference to an old one can be cut too" {
   tab.click("Reverse this change")
   expect tab.texts(css(".verdict p")) == ["Projected 21 B · 500 B less than the latest build"]
 }
+
+test "a long list starts with its largest, and shows more on request" {
+  parts = List.filled_by(7, n => "sdk -> part{n}\npart{n} {n + 1} KB").join("\n")
+  tab = open_with("app 1", "app 1 -> sdk\nsdk 1\n{parts}")
+  expect tab.texts(css(".components .name")) == ["part6", "part5", "part4", "part3", "part2"]
+  expect tab.texts(css(".components h3 span")) == ["28 KB"]
+  tab.click("Show 3 more")
+  expect tab.texts(css(".components .name"))[5..] == ["part1", "part0", "sdk"]
+}

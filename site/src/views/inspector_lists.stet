@@ -86,7 +86,7 @@ view Rows(title: Str, figure: Str, count: Size, row: view(Size), ...section) {
     </ul>
     if count > @shown {
       <button class="link" on.click={@shown += more_rows}>
-        "Show more of the {count.with_commas()}"
+        "Show {min(more_rows, count - @shown)} more"
       </button>
     }
   </section>
