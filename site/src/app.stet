@@ -1,4 +1,5 @@
 import icons { Icon }
+import widgets/shortcuts
 import widgets/tabs
 import widgets/toasts
 import ./navigation { Screen }
@@ -9,8 +10,27 @@ import ./views/renames_screen { RenamesScreen }
 import ./views/trimming_screen { TrimmingScreen }
 import ./workspace
 
+type Command = undo | redo
+
+const commands = [
+  shortcuts.Command { id: Command.undo, label: "Undo", keys: "mod+z" },
+  shortcuts.Command { id: Command.redo, label: "Redo", keys: "mod+shift+z" },
+]
+
 view Page() {
-  <div id="top">
+  var listener = shortcuts.Listener()
+
+  // A field has an undo of its own.
+  fn press(key: KeyEvent) {
+    if key.in_text_field { return }
+    command = @listener.press(key, commands) else return
+    match command {
+      :undo => workspace.undo_choice()
+      :redo => workspace.redo_choice()
+    }
+  }
+
+  <div id="top" on.keydown={press(event)}>
     <header class="masthead">
       <h1><Icon name={icons.git_fork}/>"Why the App Grew"</h1>
       <tabs.Tabs

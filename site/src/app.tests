@@ -159,3 +159,20 @@ test "no run of clicks and typing breaks the page" {
   set_time_limit(3m)
   open_tab("/").run_random_steps(150)
 }
+
+test "the usual keys undo and redo, except in a field" {
+  tab = open_tab("/")
+  tab.click("Reverse translations")
+  tab.press("ctrl+z")
+  expect tab.texts(css(".verdict h2")) == ["4.05 MB over the limit"]
+  tab.press("ctrl+shift+z")
+  tab.press_in("Search the changes", "ctrl+z")
+  expect tab.texts(css(".verdict h2")) == ["3.67 MB over the limit"]
+}
+
+test "the arrow keys move along the tabs" {
+  tab = open_tab("/")
+  tab.press_in(css("[role=tab][aria-selected=true]"), "left")
+  tab.press("left")
+  expect tab.is_visible("Paste both builds")
+}
