@@ -176,3 +176,10 @@ test "the arrow keys move along the tabs" {
   tab.press("left")
   expect tab.is_visible("Paste both builds")
 }
+
+test "the changes fit beside the inspector on a small laptop" {
+  tab = open_tab("/")
+  tab.resize(1120, 800)
+  (panel, button) = (tab.bounding_box(css(".changes")), tab.bounding_box("Reverse home → rewards"))
+  expect button.x + button.width < panel.x + panel.width - 16.0
+}

@@ -31,7 +31,7 @@ pub view ChangeTable() {
     data_table.column("team", "Team", filter: true),
     data_table.column("charged", "Charged"),
     data_table.column("saving", "If reversed", numeric: true, has_data: false),
-    data_table.column("decision", "Decision", has_data: false),
+    data_table.column("decision", "Decision", numeric: true, has_data: false),
   ]
   live table = data_table.table(@rows, row => row.id, @columns, default_sort: "-charged")
 

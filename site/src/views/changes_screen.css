@@ -10,3 +10,8 @@
 
 /* The main button changes its words, and its neighbors mustn't move when it does. */
 .primary { min-width: 12.25rem; }
+
+/* Just above that width, the table only fits beside the inspector without its icons. */
+@media (1100px < width < 1240px) {
+  .workbench :global(td svg) { display: none; }
+}

@@ -6,7 +6,7 @@ li { display: flex; align-items: center; gap: 0.75rem; margin: 0; padding-block:
 .name { flex: 1; min-width: 0; }
 .name.out { text-decoration: line-through; color: var(--muted-foreground); }
 .size { min-width: 3.75rem; text-align: end; font-variant-numeric: tabular-nums; white-space: nowrap; }
-.share { display: flex; justify-content: end; width: 5rem; height: 0.4rem; }
+.share { display: flex; justify-content: end; width: 4rem; height: 0.4rem; }
 .share span { min-width: 2px; border-radius: 2px; background: var(--steady); }
 
 .route { margin: 0; font-size: 0.9rem; color: var(--muted-foreground); }

@@ -1,4 +1,5 @@
-.drawing { display: block; width: 100%; max-height: 34rem; user-select: none; }
+/* The padding keeps the zoom buttons off the last row of boxes. */
+.drawing { display: block; width: 100%; max-height: 36rem; padding-bottom: 2.25rem; user-select: none; }
 
 .viewport.narrow { height: 22rem; }
 

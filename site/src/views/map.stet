@@ -10,7 +10,7 @@ import ../workspace
 import ./map_links { Connector, Scissors }
 
 const margin = 8.0
-const longest_name = 17
+const longest_name = 15
 
 // A small map is centered in a frame of this width, so that its boxes aren't blown up.
 const least_width = 860.0

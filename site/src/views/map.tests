@@ -41,5 +41,4 @@ test "a box leads to the change that it's charged to" {
   expect tab.texts(css(".inspector h2")) == ["vision-core and gpu-kernels"]
 }
 
-expect shortened("com.example.payments.receipts") == "…ayments.receipts"
-  and shortened("app") == "app"
+expect shortened("com.example.payments.receipts") == "…ments.receipts" and shortened("app") == "app"
