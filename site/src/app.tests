@@ -1,5 +1,6 @@
 // The figures that these tests expect were added up by hand from the listings in example/.
 import test_tabs { css, open_blank_tab, open_tab }
+import ./page_helpers { open_with }
 
 with test_tabs
 
@@ -182,4 +183,23 @@ test "the changes fit beside the inspector on a small laptop" {
   tab.resize(1120, 800)
   (panel, button) = (tab.bounding_box(css(".changes")), tab.bounding_box("Reverse home → rewards"))
   expect button.x + button.width < panel.x + panel.width - 16.0
+}
+
+test "the gauge and the waterfall are drawn to scale" {
+  tab = open_with("app 600 -> ads\nads 200", "app 600 -> maps, chat\nmaps 300\nchat 100")
+  tab.type("Limit", "850")
+  tab.press("enter")
+  tab.set_reduced_motion(true)
+  tab.click("Reverse app → chat")
+
+  track = tab.bounding_box(css(".track")).width
+  percents = [".trimmed", ".over", ".within"].map(
+    fill => (100.0 * tab.bounding_box(css(".track {fill}")).width / track).round()
+  )
+  expect percents == [100.0, 90.0, 85.0]
+
+  // The app rises by 400 bytes and then falls by 200, so the fall is the top half of the rise.
+  rise = tab.bounding_box(css(".balance [data-tone=added] span"))
+  fall = tab.bounding_box(css(".balance [data-tone=removed] span"))
+  expect (fall.y - rise.y).abs() < 1.0 and (2.0 * fall.height - rise.height).abs() < 1.0
 }

@@ -1,5 +1,7 @@
+import ./changes { Change }
 import ./comparison { Comparison }
 import ./helpers { Sketch, compared, plainly_reached }
+import ./reach { root }
 
 fn describe(both: Comparison, line: Line) -> Text {
   cause = match line.cause {
@@ -67,5 +69,38 @@ test "shared baggage has several holders, and goes when they're all cut" (sketch
 
     stays = plainly_reached(both.latest.wiring.references.filter(it => not doors.has(it)))
     expect not line.components.any(c => stays.has(c))
+  }
+}
+
+// A slow model of who holds a component: each reference that could be the last step out of the
+// components that both builds have, on some route to it.
+fn plain_holders(bundle: Bundle, other: Bundle, component: Size) -> List<Reference> {
+  all = bundle.wiring.references
+  beyond = all.filter(it => not other.is_shipped[it.from] and not other.is_shipped[it.to])
+  holders = all.filter(
+    it => other.is_shipped[it.from]
+      and not other.is_shipped[it.to]
+      and plainly_reached(beyond + [Reference { from: root, to: it.to }]).has(component)
+  )
+  sole =
+    holders.filter(holder => not plainly_reached(all.filter(it => it != holder)).has(component))
+  if sole.is_empty() { holders } else { sole }
+}
+
+test "each changed component is on just one line, which is the one that a slow model gives" (
+  sketch: Sketch,
+) {
+  both = sketch.compared()
+  (before, after) = (both.previous, both.latest)
+  lines = explain(before, after)
+  for c in 0..both.labels.size {
+    found = lines.filter(line => line.components.has(c)).map(line => changes.behind(line.cause))
+    if both.is_in_both(c) {
+      expect found.flatten() == [Change.resized(c)].filter(_ => before.bytes[c] != after.bytes[c])
+    } else if after.is_shipped[c] {
+      expect found == [plain_holders(after, before, c).map(it => Change.added(it))]
+    } else {
+      expect found == [plain_holders(before, after, c).map(it => Change.removed(it))]
+    }
   }
 }
