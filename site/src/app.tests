@@ -1,5 +1,5 @@
 // The figures that these tests expect were added up by hand from the listings in example/.
-import test_tabs { css, open_blank_tab, open_tab }
+import test_tabs { becomes_true, css, open_blank_tab, open_tab }
 import ./page_helpers { open_with }
 
 with test_tabs
@@ -58,6 +58,10 @@ test "each change is listed with its charge, and with what reversing it would do
     "home → rewards", "sign-up → selfie-check", "payments → card-scan", "help → live-chat",
     "translations", "okhttp-4.12", "help → pdf-writer", "payments → pdf-writer", "ui-kit",
     "home → promo-banners",
+  ]
+  expect tab.texts(css(".changes td:nth-child(2)")) == [
+    "Growth", "Identity", "Payments", "Support", "Platform", "Platform", "Support", "Payments",
+    "Platform", "Growth",
   ]
   expect tab.texts(css(".changes .charge small")) == [
     "+1,466,950 B", "+1,028,312 B", "+722,972 B", "+457,090 B", "+382,320 B", "+13,640 B",
@@ -198,8 +202,19 @@ test "the gauge and the waterfall are drawn to scale" {
   )
   expect percents == [100.0, 90.0, 85.0]
 
+  (limit, within) = (tab.bounding_box(css(".marker.limit")), tab.bounding_box(css(".within")))
+  expect (limit.x - (within.x + within.width)).abs() < 1.0
+
   // The app rises by 400 bytes and then falls by 200, so the fall is the top half of the rise.
   rise = tab.bounding_box(css(".balance [data-tone=added] span"))
   fall = tab.bounding_box(css(".balance [data-tone=removed] span"))
   expect (fall.y - rise.y).abs() < 1.0 and (2.0 * fall.height - rise.height).abs() < 1.0
+}
+
+test "a change that's been searched for is the one that's reversed" {
+  tab = open_tab("/")
+  tab.type("Search the changes", "chat")
+  expect becomes_true(1s, () => tab.texts(css(".changes tbody strong")) == ["help → live-chat"])
+  tab.click(css(".changes .reverse"))
+  expect tab.texts(css(".verdict p")) == ["Projected 19.59 MB · 457 KB less than the latest build"]
 }

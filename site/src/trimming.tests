@@ -63,3 +63,8 @@ test "the lists have each reversal once, add up, and drop nothing that's still r
   stays = plainly_reached(projected.wiring.references)
   expect not all.any(trim => trim.leaving.any(c => stays.has(c)))
 }
+
+test "an entry point belongs to its own team" {
+  both = compared("app 1 @Core", "app 1 @Core\nwidget 50 @Home")
+  expect changes.between(both).map(change => change.team(both)) == ["Home"]
+}

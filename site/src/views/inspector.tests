@@ -30,6 +30,7 @@ test "shared baggage says how it's still reached, until it's freed" {
   tab = open_tab("/")
   expect tab.texts(css(".shared .charge small")) == ["+1,709,160 B", "+934,120 B"]
   select(tab, "vision-core and gpu-kernels")
+  expect tab.texts(css(".components .size")) == ["1.21 MB", "499 KB"]
   tab.click("Reverse payments → card-scan from here")
   expect tab.texts(css(".route"))
     == ["vision-core stays, through app → sign-up → selfie-check → vision-core"]
@@ -93,4 +94,12 @@ test "a long list starts with its largest, and shows more on request" {
   expect tab.texts(css(".components h3 span")) == ["28 KB"]
   tab.click("Show 3 more")
   expect tab.texts(css(".components .name"))[5..] == ["part1", "part0", "sdk"]
+}
+
+test "a cut inside shared baggage frees part of it" {
+  tab = open_tab("/")
+  select(tab, "payments → card-scan")
+  tab.click("Reverse vision-core → gpu-kernels from here")
+  expect tab.texts(css(".shared td:last-child")) == ["Partly freed", "Stays"]
+  expect tab.texts(css(".verdict p")) == ["Projected 19.55 MB · 499 KB less than the latest build"]
 }

@@ -42,3 +42,9 @@ test "a box leads to the change that it's charged to" {
 }
 
 expect shortened("com.example.payments.receipts") == "…ments.receipts" and shortened("app") == "app"
+
+test "the references of a component that has left are dotted too" {
+  tab = open_with("app 1", "app 1 -> maps\nmaps 40 -> tiles\ntiles 10")
+  tab.click("Reverse app → maps")
+  expect tab.count(css(".link.unused")) == 2
+}

@@ -64,6 +64,8 @@ test "the download has every list" {
   show_lists_after(tab, ["app → maps", "pay → maps", "pay", "app → ads", "the build → stray"])
   tab.click("Download")
   [file] = tab.downloads() else panic("there's one download")
+  tab.click("Copy all")
+  expect tab.copied() == file.text()
   expect file.name == "trimming-lists.md"
   expect file.text() == """
     # Trimming lists
