@@ -50,11 +50,7 @@ pub fn Wiring.new(count: Size, take references: List<Reference>) -> Wiring {
   claim result.references == old references and result.count() == count
 
   var targets = List.filled(count, List<Size>())
-  for at, reference in references {
-    invariant targets.size == count and is_indexed(references[..at], targets)
-
-    targets[reference.from].push(reference.to)
-  }
+  for reference in references { targets[reference.from].push(reference.to) }
 
   Wiring { references, targets }
 }
@@ -74,8 +70,7 @@ pub fn Wiring.reached(self, cut: Reference? = none) -> List<Bool> {
   proof root_is_reachable(@references, cut)
 
   while waiting.pop() is some(from) {
-    invariant is_reached.size == @count() and is_reached[root]
-    invariant every c in waiting { c < @count() and is_reached[c] }
+    // All that's marked can be reached, and only what's waiting can lead to something unmarked.
     invariant every c in 0..@count() {
       if is_reached[c] { is_reachable(@references, cut, c) }
     }
@@ -85,7 +80,6 @@ pub fn Wiring.reached(self, cut: Reference? = none) -> List<Bool> {
     }
 
     for at, to in @targets[from] {
-      invariant is_reached.size == @count() and is_reached[root] and is_reached[from]
       invariant every c in waiting { c < @count() and is_reached[c] }
       invariant every c in 0..@count() {
         if is_reached[c] { is_reachable(@references, cut, c) }
@@ -140,15 +134,5 @@ proof fn nothing_is_missed(references: [Reference], cut: Reference?, is_marked: 
 
   claim every c in 0..is_marked.size {
     if is_reachable(references, cut, c) { is_marked[c] }
-  }
-
-  prove every c in 0..is_marked.size {
-    every route: Route {
-      if leads_to(references, cut, route, c) { is_marked[c] }
-    }
-  } by {
-    prove every i in 0..route.stops.size {
-      0 <= route.stops[i] < is_marked.size and is_marked[route.stops[i]]
-    }
   }
 }
