@@ -29,6 +29,10 @@ pub fn trims(latest: Bundle, projected: Bundle, reversed: Set<Change>) -> List<T
     every c in trim.leaving { not is_reachable(projected.wiring.references, none, c) }
   }
 
+  claim every trim in result {
+    trim.leaving.is_empty() or trim.saving == trim.leaving.sum(c => latest.weight(c))
+  }
+
   var found = List<Trim>(), idle = copy reversed
   for line in reverse ledger.explain(latest, projected) {
     trim = trim_for(line)
