@@ -55,7 +55,8 @@ A suggestion is checked before it's offered: it fits the limit, and overrules no
 **Only tested:**
 
 - Reading a listing, finding its entry points and pairing renames.
-- That the right references are found for each charge, and each "If reversed" figure. Both are compared with slow models on random builds.
+- That the right references are found for each charge, which is compared with a slow model on random builds.
+- The "If reversed" figure, which is the difference between two projections. For a single cut, that's compared with a slow model too.
 - That reversing nothing gives the latest build, and reversing everything gives the previous one.
 - Sorting the savings by team, finding a suggestion, the routes that are shown, and the map.
 - All that the page draws and saves. Page tests compare its figures with ones that were added up by hand.
