@@ -15,3 +15,12 @@ test "each side weighs all that was pasted, however it's wired" (sketch: Sketch)
   both = sketch.compared()
   expect both.previous.size == sketch.size(:previous) and both.latest.size == sketch.size(:latest)
 }
+
+test "a component that has moved belongs to its latest team, whether or not it was renamed" {
+  both = compared(
+    "app 1 @Core -> pay, map-1, old\npay 10 @Cards\nmap-1 20 @Maps\nold 300 @Ads",
+    "app 1 -> pay, map-2\npay 10 @Wallet\nmap-2 25 @Travel",
+  )
+  expect both.labels[1..].map(it => "{it.name} {it.team else "none"}")
+    == ["app Core", "pay Wallet", "map-2 Travel", "old Ads"]
+}

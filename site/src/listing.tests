@@ -54,6 +54,12 @@ test "all of a circle that nothing refers to is kept, unless its entry point is 
   expect parse("{circle}\nentry: app").circles_without_entry().is_empty()
 }
 
+test "an entry line declares each of its names" {
+  entries = each("entry: app, widget", "entry: app widget", "entry: app\nentry: widget, app")
+  expect parse("app 1 -> widget\nwidget 1\n{entries}").declared_entries == [0, 1]
+  expect problems_in("app 1\nentry: app, lost") == ["2: “lost” has no line that gives its size."]
+}
+
 test "any text is either read or refused with a reason" (text: Text) {
   build = parse(each("", "app 1 KB @") + text) catch refusal {
     expect not refusal.problems.is_empty()

@@ -58,3 +58,9 @@ test "cutting a new reference saves just what a plain search no longer finds" (s
     expect both.latest.kept_only_by(cut).sum(c => both.latest.weight(c)) == saving
   }
 }
+
+test "a cut saves nothing of an entry point that stays" {
+  both = compared("app 1\nwidget 500", "app 1 -> widget\nwidget 500\nentry: app, widget")
+  cut = named(both, ["added app → widget"]).key_at(0)
+  expect saving_from(both, Set(), both.latest, cut) == 0
+}

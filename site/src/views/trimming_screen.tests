@@ -92,3 +92,28 @@ test "the download has every list" {
 
     """
 }
+
+test "work on a component that has moved goes to its new team" {
+  tab = open_with(
+    "app 1 @Core -> pay\npay 20 @Cards",
+    "app 1 -> pay\npay 25 @Wallet -> maps\nmaps 400",
+  )
+  show_lists_after(tab, ["pay → maps", "pay"])
+  expect tab.texts(css(".cards h2")) == ["Wallet"]
+  expect tab.texts(css(".cards .amount")) == ["Saves 405 B"]
+}
+
+test "what two restored references share is brought back, and not dropped" {
+  tab = open_with("app 1 @Core -> pay, zip\npay 20 @Pay -> zip\nzip 300", "app 1 -> pay\npay 20")
+  tab.click("Reverse app → zip")
+  tab.click("Reverse pay → zip")
+  expect tab.texts(css(".changes .saving small")) == ["adds 300 B jointly", "adds 300 B jointly"]
+  tab.click("Trimming lists")
+  expect tab.texts(css(".cards h2")) == ["Core", "Pay", "Jointly"]
+  expect tab.texts(css(".cards li small")) == [
+    "Together with pay → zip, it brings back zip.",
+    "Together with app → zip, it brings back zip.",
+    "Brings back zip.",
+  ]
+  expect tab.texts(css(".cards .amount")) == ["Saves nothing", "Saves nothing", "Adds 300 B"]
+}
