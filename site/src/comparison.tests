@@ -1,4 +1,5 @@
-import ./helpers { Sketch, compared }
+import ./helpers { compared }
+import ./sketch { Sketch }
 
 test "a renamed component has one number, and its latest name" {
   both = compared(
@@ -23,4 +24,35 @@ test "a component that has moved belongs to its latest team, whether or not it w
   )
   expect both.labels[1..].map(it => "{it.name} {it.team else "none"}")
     == ["app Core", "pay Wallet", "map-2 Travel", "old Ads"]
+}
+
+test "each component has its latest name and team, whatever was paired" (sketch: Sketch) {
+  review = sketch.review()
+  (was, now) = (sketch.slots(:previous), sketch.slots(:latest))
+  var expected: List<Label> = [Label { name: "the build", team: none }]
+  for at, slot in now {
+    name = sketch.name(slot, :latest)
+    partner = review.pairing.partners[at].map(position => was[position])
+    former_name = partner.map(it => sketch.name(it, :previous))
+    teams = [
+      sketch.team(slot, :latest),
+      if partner is some(it) { sketch.team(it, :previous) } else { none },
+    ]
+    expected.push(Label {
+      name,
+      team: teams.filter_map(it => it).first(),
+      former_name: if former_name == name { none } else { former_name },
+    })
+  }
+
+  for at, slot in was {
+    if not review.pairing.partners.has(Size(at)) {
+      expected.push(Label {
+        name: sketch.name(slot, :previous),
+        team: sketch.team(slot, :previous),
+      })
+    }
+  }
+
+  expect review.both.labels.sorted_by(it => it.name) == expected.sorted_by(it => it.name)
 }

@@ -1,7 +1,8 @@
 import ./changes { Change }
 import ./comparison { Comparison }
-import ./helpers { Sketch, compared, plainly_reached }
+import ./helpers { compared, plainly_reached }
 import ./reach { root }
+import ./sketch { Sketch }
 
 fn describe(both: Comparison, line: Line) -> Text {
   cause = match line.cause {

@@ -1,3 +1,5 @@
+import ./sketch { Presence, Sketch }
+
 fn problems_in(text: Str) -> List<Text> {
   _ = parse(text) catch refusal { return refusal.problems.map(it => "{it.line}: {it.message}") }
   []
@@ -67,4 +69,44 @@ test "any text is either read or refused with a reason" (text: Text) {
   }
 
   expect not build.entry_points().is_empty()
+}
+
+test "a listing reads back as all that was written in it" (sketch: Sketch) {
+  side = each(Presence.previous, :latest)
+  build = parse(sketch.listing(side))
+  slots = sketch.slots(side)
+  expect build.components.map(it => (it.name, Int(it.bytes), it.team)) == slots.map(
+    slot => (sketch.name(slot, side), sketch.bytes(slot, side), sketch.team(slot, side))
+  )
+
+  written = slots.flat_map(from => sketch.targets(from, side).map(to => (from, to)))
+  expect build.references.map(((from, to)) => (slots[from], slots[to])).sorted()
+    == Set.of(written.filter(((from, to)) => from != to)).keys().sorted()
+  expect build.declared_entries.map(entry => slots[entry])
+    == Set.of(sketch.declared_entries(side)).keys()
+}
+
+// Whether a chain of references leads from one component to another, or they're the same one.
+fn plainly_leads(build: Build, start: Size, end: Size) -> Bool {
+  var found = Set<Size>.of([start])
+  for _ in build.components {
+    for (from, to) in build.references {
+      if found.has(from) { found.add(to) }
+    }
+  }
+
+  found.has(end)
+}
+
+test "the entry points are the ones that a slow model gives" (sketch: Sketch) {
+  build = parse(sketch.listing(:latest))
+  all = List.filled_by(build.components.size, at => Size(at))
+  expected = all.filter(
+    c => build.declared_entries.has(c)
+      or all.all(
+        other => not plainly_leads(build, other, c)
+          or (plainly_leads(build, c, other) and not build.declared_entries.has(other))
+      )
+  )
+  expect build.entry_points().sorted() == expected
 }

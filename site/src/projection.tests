@@ -1,4 +1,5 @@
-import ./helpers { Sketch, compared, named, plainly_reached }
+import ./helpers { compared, named, plainly_reached }
+import ./sketch { Sketch }
 
 const previous = "app 5 -> pay, ads\npay 10\nads 70000 -> tracker\ntracker 600000"
 

@@ -1,4 +1,5 @@
 import ./listing
+import ./sketch { Sketch }
 
 fn renames_in(
   previous_text: Str,
@@ -55,4 +56,49 @@ test "the developer has the last word" {
 test "a correction that no longer fits the builds is ignored" {
   paired = [Names { previous: "app", latest: "new" }, Names { previous: "lost", latest: "new" }]
   expect renames_in("app 1", "app 1 -> new\nnew 500", Corrections { paired }) == []
+}
+
+test "a similar name needs the same size, or a similar size and place" {
+  previous = "app 1 -> home, card-reader\nhome 1\ncard-reader 100"
+  expect renames_in(previous, "app 1 -> home\nhome 1 -> card-readers\ncard-readers 100")
+    == ["card-reader is card-readers"]
+  expect renames_in(previous, "app 1 -> home, card-readers\nhome 1\ncard-readers 110")
+    == ["card-reader is card-readers"]
+  expect renames_in(previous, "app 1 -> home\nhome 1 -> card-readers\ncard-readers 110") == []
+}
+
+test "a component's partner has its name, or else the pair is listed as a rename" (sketch: Sketch) {
+  review = sketch.review()
+  (previous, latest) = (review.previous.components, review.latest.components)
+  (partners, found) = (review.pairing.partners, review.pairing.renames)
+  for at, component in latest {
+    namesake = previous.find_where(it => it.name == component.name)
+    listed = found.filter(rename => rename.latest == at).map(rename => Int(rename.previous))
+    expect [partners[at]].filter_map(it => it.map(was => Int(was)))
+      == [namesake].filter_map(it => it) + listed
+  }
+
+  taken = partners.filter_map(it => it)
+  expect Set.of(taken).size == taken.size
+}
+
+test "a correction holds until a later one overrules it" (sketch: Sketch) {
+  review = sketch.review()
+  (previous, latest) = (review.previous, review.latest)
+  found = review.pairing.renames.map(rename => rename.names(previous, latest))
+  (was, now) = (previous.components.map(it => it.name), latest.components.map(it => it.name))
+  for at, correction in sketch.corrected {
+    names = sketch.names_in(correction)
+    later = sketch.corrected[at + 1..]
+    is_overruled = later.any(other => {
+      others = sketch.names_in(other)
+      is_rival = others.previous == names.previous or others.latest == names.latest
+      others == names or (correction.is_paired and other.is_paired and is_rival)
+    })
+
+    if is_overruled { continue }
+    has_gone = was.has(names.previous) and not now.has(names.previous)
+    is_new = now.has(names.latest) and not was.has(names.latest)
+    expect found.has(names) == (correction.is_paired and has_gone and is_new)
+  }
 }

@@ -1,5 +1,6 @@
-import ./helpers { Sketch, compared, named, plainly_reached }
+import ./helpers { compared, named, plainly_reached }
 import ./projection { project }
+import ./sketch { Sketch }
 
 const previous = "app 5 @Core -> pay, ads\npay 10 @Pay\nads 70000"
 const latest = """
