@@ -43,7 +43,7 @@ fn joint_note(joint: Trim, change: Change, both: Comparison) -> Text {
   "Together with {others}, it {verb} {wording.names(joint.leaving + joint.returning, both)}."
 }
 
-// For a reversal that takes no component in or out.
+// For a reversal that has no component counted under it, alone or jointly.
 fn in_place(change: Change, both: Comparison, plan: Plan) -> Text {
   subject = match change {
     :added(reference) | :removed(reference) => reference.from
@@ -55,6 +55,10 @@ fn in_place(change: Change, both: Comparison, plan: Plan) -> Text {
   }
 
   match change {
+    :added(reference) if not plan.projected.is_shipped[reference.to] =>
+      "Needed for {both.name(reference.to)} to leave, {where_counted(reference.to, both, plan)}."
+    :removed(reference) if not both.latest.is_shipped[reference.to] =>
+      "{both.name(reference.to)} comes back, {where_counted(reference.to, both, plan)}."
     :added(reference) => {
       route = wording.route(Routes(plan.projected).to(reference.to), both)
       "{both.name(reference.to)} stays, through {route}."
@@ -63,6 +67,13 @@ fn in_place(change: Change, both: Comparison, plan: Plan) -> Text {
     :resized(c) =>
       "From {sizes.exact(both.latest.bytes[c])} to {sizes.exact(both.previous.bytes[c])}."
   }
+}
+
+// In a circle, one reference can be the only way to another that leads to the same component. The
+// first then has the whole figure, though both are reversed.
+fn where_counted(component: Size, both: Comparison, plan: Plan) -> Text {
+  trim = plan.lists.trim_moving(component) else panic("whatever leaves or returns is on a list")
+  "which is counted under {wording.titles(trim.changes, both)}"
 }
 
 pub fn team_text(list: TeamList, both: Comparison, plan: Plan) -> Text {

@@ -2,6 +2,7 @@
 import ./changes { Change }
 import ./comparison { Comparison }
 import ./listing
+import ./plan { Decision, Plan }
 import ./reach { Reference, root }
 import ./renames { Corrections }
 import ./review { Review }
@@ -34,4 +35,18 @@ pub fn plainly_reached(references: [Reference]) -> Set<Size> {
 
     if reached.size == size_before { return reached }
   }
+}
+
+// Two bits of `picks` decide each change. Half of them are reversed, and a quarter accepted.
+pub fn plan_of(review: Review, picks: u64) -> Plan {
+  var saved = Map<Text, Decision>()
+  for at, change in review.changes {
+    match (picks >> (2 * at % 64)) & 3 {
+      0 => continue
+      2 => saved[change.key(review.both)] = :accepted
+      else => saved[change.key(review.both)] = :reversed
+    }
+  }
+
+  Plan(review, saved)
 }

@@ -73,6 +73,12 @@ pub fn Lists.joint_for(self, change: Change) -> List<Trim> {
   @joint.filter(trim => trim.changes.has(change))
 }
 
+// The trim that takes a component out of the app, or brings it back.
+pub fn Lists.trim_moving(self, component: Size) -> Trim? {
+  all = @teams.flat_map(list => list.trims) + @joint
+  all.first_where(trim => trim.leaving.has(component) or trim.returning.has(component))
+}
+
 pub fn Trim.teams(self, both: Comparison) -> List<Text> {
   Set.of(@changes.map(change => change.team(both))).into_list()
 }

@@ -1,0 +1,177 @@
+// These tests do what the downloaded lists say, to a plain model of the app that has only names.
+import ./build { Build }
+import ./helpers { plan_of, review_of }
+import ./plan { Decision }
+import ./review { Review }
+import ./sketch { Sketch }
+
+const the_build = "the build"
+
+type PlainApp {
+  bytes: Map<Text, Int> = Map(),
+  teams: Map<Text, Text> = Map(),
+  references: Set<(Text, Text)> = Set(),
+}
+
+fn plain_app(build: Build, new_names: Map<Text, Text>) -> PlainApp {
+  names = build.components.map(it => new_names.get(it.name) else it.name)
+  var app = PlainApp {}
+  for at, component in build.components {
+    app.bytes[names[at]] = component.bytes
+    if component.team is some(team) { app.teams[names[at]] = team }
+  }
+
+  for entry in build.entry_points() { app.references.add((the_build, names[entry])) }
+  for (from, to) in build.references { app.references.add((names[from], names[to])) }
+  app
+}
+
+fn PlainApp.shipped(self) -> Set<Text> {
+  var found = Set<Text>.of([the_build])
+  for _ in 0..@bytes.size {
+    for (from, to) in @references {
+      if found.has(from) { found.add(to) }
+    }
+  }
+
+  found
+}
+
+fn PlainApp.size(self) -> Int { @shipped().keys().sum(name => @bytes.get(name) else 0) }
+
+// The latest app, with what has gone kept to one side in case it's brought back.
+fn PlainApp.with_spares(self, previous: PlainApp) -> PlainApp {
+  var app = copy self
+  for name, bytes in previous.bytes { _ = app.bytes.get_or_insert(name, bytes) }
+  for name, team in previous.teams { _ = app.teams.get_or_insert(name, team) }
+  for (from, to) in previous.references {
+    if from != the_build and not @bytes.has(from) { app.references.add((from, to)) }
+  }
+
+  app
+}
+
+// Does one item of a list, and returns the component whose team has to do it.
+fn PlainApp.follow(edit self, order: Str, previous: PlainApp) -> Text {
+  match order.words().list() {
+    ["Stop", "packaging", name] => {
+      expect @references.swap_remove((the_build, name))
+      name
+    }
+    ["Package", name, "again"] => {
+      expect @references.add((the_build, name))
+      name
+    }
+    ["Remove", "the", "reference", "from", from, "to", to] => {
+      expect @references.swap_remove((from, to))
+      from
+    }
+    ["Restore", "the", "reference", "from", from, "to", to] => {
+      expect @references.add((from, to))
+      from
+    }
+    ["Take", name, "back", "to", "its", "previous", "size"] => {
+      expect @bytes[name] != previous.bytes[name]
+      @bytes[name] = previous.bytes[name]
+      name
+    }
+    else => panic("nobody could follow “{order}”")
+  }
+}
+
+// Whether a sentence beside an item is true of the app, before and after all the work.
+fn is_true(sentence: Str, before: PlainApp, after: PlainApp) -> Bool {
+  (was, now) = (before.shipped(), after.shipped())
+  bare = sentence.replace(",", "")
+  names = bare.words().list().filter(word => after.bytes.has(word)).map(word => Text(word))
+  if names.is_empty() and not sentence.starts_with("From ") { return false }
+
+  match bare.words().list() {
+    ["Drops", ..] => names.all(name => was.has(name) and not now.has(name))
+    ["Brings", "back", ..] => names.all(name => now.has(name) and not was.has(name))
+    ["Together", "with", ..] => {
+      effect = sentence.cut_text(", it ").1 else return false
+      is_true(effect.replace("drops", "Drops").replace("brings", "Brings"), before, after)
+    }
+    ["Not", "needed", "since", name, "leaves", "anyway"] => not now.has(name)
+    [name, "is", "in", "the", "latest", "build", "already"] => was.has(name)
+    [name, "stays", "through", ..] => {
+      stops = [Text(the_build)] + names[1..]
+      stops.last() == name
+        and every i in 1..stops.size { after.references.has((stops[i - 1], stops[i])) }
+    }
+    ["Needed", "for", name, "to", "leave", ..] => was.has(name) and not now.has(name)
+    [name, "comes", "back", ..] => now.has(name) and not was.has(name)
+    ["From", was_bytes, "B", "to", now_bytes, "B"] => before.bytes.any(
+      (name, bytes) => was_bytes.to_int() == bytes and now_bytes.to_int() == after.bytes[name]
+    )
+    else => false
+  }
+}
+
+fn expect_true_lists(review: Review, plan: Plan) {
+  renames = review.pairing.renames.map(it => it.names(review.previous, review.latest))
+  previous = plain_app(review.previous, Map.of(renames, it => (it.previous, it.latest)))
+  before = plain_app(review.latest, Map()).with_spares(previous)
+  text = whole_text(review.both, plan, 0)
+
+  var after = copy before, team = "", growth = 0, orders = 0, sentences = List<Text>()
+  for line in text.lines() {
+    if line.strip_prefix("## ") is some(heading) { team = heading }
+    (item, some(rest)) = line.cut_text(" (") else continue
+    (figure, some(note)) = rest.cut_text(" B). ") else panic("an item has a figure and a note")
+    growth += figure.replace(",", "").replace("−", "-").to_int() else panic("it's a number")
+    for sentence in "{note} ".split_text(". ") {
+      if not sentence.is_empty() { sentences.push(sentence) }
+    }
+
+    if item.strip_prefix("- [ ] ") is some(order) {
+      owner = after.follow(order, previous)
+      expect team == (after.teams.get(owner) else "No team")
+      orders += 1
+    }
+  }
+
+  expect orders == plan.decisions.count((_, decision) => decision == :reversed)
+  expect after.size() == before.size() + growth
+  expect text.contains("With all of this done it's {after.size().with_commas()} B.")
+  expect sentences.filter(sentence => not is_true(sentence, before, after)) == []
+}
+
+test "doing what the lists say gives the size that they promise, and all that they say is so" (
+  sketch: Sketch,
+  picks: u64,
+) {
+  review = sketch.review()
+  expect_true_lists(review, plan_of(review, picks))
+}
+
+const direct = "app 1 -> pay\npay 20"
+const wrapped = "app 1 -> shell\nshell 300 -> pay\npay 20 -> shell"
+
+fn notes_after_reversing_all(previous: Str, latest: Str) -> List<Text> {
+  review = review_of(previous, latest)
+  listed = review.changes.filter(change => not change.is_inner(review.both))
+  plan = Plan(review, Map.of(listed, change => (change.key(review.both), Decision.reversed)))
+  expect_true_lists(review, plan)
+  plan.lists.teams
+    .flat_map(list => list.trims)
+    .map(trim => outcome(trim, review.both, plan))
+    .sorted()
+}
+
+test "a cut whose saving is counted under another doesn't say that its target stays" {
+  expect notes_after_reversing_all(direct, wrapped) == [
+    "Drops shell.",
+    "Needed for shell to leave, which is counted under app → shell.",
+    "pay is in the latest build already.",
+  ]
+}
+
+test "a restored reference whose cost is counted under another doesn't say that its target never left" {
+  expect notes_after_reversing_all(wrapped, direct) == [
+    "Brings back shell.",
+    "pay stays, through app → shell → pay.",
+    "shell comes back, which is counted under app → shell.",
+  ]
+}
