@@ -33,6 +33,10 @@ pub fn Bundle.new(take bytes: List<Bytes>, take references: List<Reference>) -> 
 
 pub fn Bundle.count(self) -> Size { @bytes.size }
 
+pub spec fn Bundle.ships(self, component: Int) -> Bool {
+  0 <= component < @is_shipped.size and @is_shipped[component]
+}
+
 // What a component adds to this version's size.
 pub fn Bundle.weight(self, component: Int) -> Int {
   if @is_shipped[component] { @bytes[component] } else { 0 }

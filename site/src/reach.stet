@@ -106,13 +106,13 @@ pub fn Wiring.reached(self, cut: Reference? = none) -> List<Bool> {
   is_reached
 }
 
-proof fn root_is_reachable(references: [Reference], cut: Reference?) {
+pub proof fn root_is_reachable(references: [Reference], cut: Reference?) {
   claim is_reachable(references, cut, root)
 
   prove leads_to(references, cut, Route { stops: [root] }, root)
 }
 
-proof fn one_step_further(references: [Reference], cut: Reference?, from: Int, to: Int) {
+pub proof fn one_step_further(references: [Reference], cut: Reference?, from: Int, to: Int) {
   require is_reachable(references, cut, from) and is_step(references, cut, from, to)
   claim is_reachable(references, cut, to)
 
@@ -135,4 +135,43 @@ proof fn nothing_is_missed(references: [Reference], cut: Reference?, is_marked: 
   claim every c in 0..is_marked.size {
     if is_reachable(references, cut, c) { is_marked[c] }
   }
+}
+
+// Whatever is true of the root, and carries over each reference, is true of all that's reachable.
+pub proof fn carries_over(references: [Reference], cut: Reference?, is_true_of: fn(Int) -> Bool) {
+  require is_true_of(root)
+  require every r in references {
+    if r != cut and is_true_of(r.from) { is_true_of(r.to) }
+  }
+
+  claim every c: Int {
+    if is_reachable(references, cut, c) { is_true_of(c) }
+  }
+
+  prove every c: Int {
+    every route: Route {
+      if leads_to(references, cut, route, c) { is_true_of(c) }
+    }
+  } by {
+    carries_along(references, cut, is_true_of, route, route.stops.size - 1)
+  }
+}
+
+proof fn carries_along(
+  references: [Reference],
+  cut: Reference?,
+  is_true_of: fn(Int) -> Bool,
+  route: Route,
+  at: Int,
+) {
+  require is_true_of(root)
+  require every r in references {
+    if r != cut and is_true_of(r.from) { is_true_of(r.to) }
+  }
+
+  require 0 <= at < route.stops.size
+    and leads_to(references, cut, route, route.stops[route.stops.size - 1])
+  claim is_true_of(route.stops[at])
+
+  if at > 0 { carries_along(references, cut, is_true_of, route, at - 1) }
 }
