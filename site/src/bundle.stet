@@ -57,3 +57,15 @@ pub fn Bundle.kept_only_by(self, reference: Reference) -> List<Size> {
 
   kept
 }
+
+pub proof fn Bundle.ships_what_it_refers_to(self) {
+  claim every r in @wiring.references {
+    if @ships(r.from) { @ships(r.to) }
+  }
+
+  prove every r in @wiring.references {
+    if @ships(r.from) { @ships(r.to) }
+  } by {
+    reach.one_step_further(@wiring.references, none, r.from, r.to)
+  }
+}

@@ -74,7 +74,18 @@ pub fn Change.is_inner(self, both: Comparison) -> Bool {
 }
 
 // A reference belongs to the team whose component makes it. The build has no team of its own.
+pub spec fn Change.belongs_to(self, team: Str, both: Comparison) -> Bool {
+  owner = match self {
+    :added(it) | :removed(it) => if it.from == root { it.to } else { it.from }
+    :resized(component) => component
+  }
+
+  owner < both.labels.size and team == (both.labels[owner].team else "No team")
+}
+
 pub fn Change.team(self, both: Comparison) -> Text {
+  claim @belongs_to(result, both)
+
   match self {
     :added(reference) | :removed(reference) =>
       both.team(if reference.from == root { reference.to } else { reference.from })

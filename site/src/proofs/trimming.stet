@@ -1,0 +1,60 @@
+part of trimming
+
+// Whether these are the reversals that would give a line of this cause.
+spec fn undoes(listed: [Change], cause: Cause) -> Bool {
+  match cause {
+    :added(:alone(door)) => listed == [Change.removed(door)]
+    :removed(:alone(door)) => listed == [Change.added(door)]
+    :added(:shared(doors)) => listed.size == doors.size
+      and every i, door in doors { listed[i] == :removed(door) }
+    :removed(:shared(doors)) => listed.size == doors.size
+      and every i, door in doors { listed[i] == :added(door) }
+    :resized(component) => listed == [Change.resized(component)]
+  }
+}
+
+spec fn is_trim_for(trim: Trim, line: Line) -> Bool {
+  undoes(trim.changes, line.cause) and trim.saving == -line.bytes and match line.cause {
+    :added(_) => trim.leaving.is_empty() and trim.returning == line.components
+    :removed(_) => trim.leaving == line.components and trim.returning.is_empty()
+    :resized(_) => trim.leaving.is_empty() and trim.returning.is_empty()
+  }
+}
+
+proof fn line_makes_true_trim(
+  line: Line,
+  trim: Trim,
+  latest: Bundle,
+  projected: Bundle,
+  reversed: Set<Change>,
+) {
+  require differs_only_by(latest, projected, reversed)
+  require is_true_line(latest, projected, line) and is_trim_for(trim, line)
+  claim is_asked_for(trim, reversed)
+  claim moves_truly(trim, latest, projected)
+  claim saves_truly(trim, latest, projected)
+
+  latest.ships_what_it_refers_to()
+  projected.ships_what_it_refers_to()
+  prove ledger.is_true_cause(latest, projected, line.components[0], line.cause)
+  if line.cause is :resized(c) {
+    prove line.components.size < 2 or line.components[0] == line.components[1]
+    prove line.components == [c]
+  }
+}
+
+proof fn changes_tell_cause(listed: [Change], a: Line, b: Line, latest: Bundle, projected: Bundle) {
+  require is_true_line(latest, projected, a) and is_true_line(latest, projected, b)
+  claim if undoes(listed, a.cause) and undoes(listed, b.cause) { a.cause == b.cause }
+
+  prove ledger.is_true_cause(latest, projected, a.components[0], a.cause)
+  prove ledger.is_true_cause(latest, projected, b.components[0], b.cause)
+}
+
+proof fn distinct_after_filter(all: [Trim]) {
+  claim if all.all_distinct(trim => trim.changes) {
+    all.filter(trim => trim.changes.size == 1).all_distinct(trim => trim.changes)
+  }
+
+  if all.size > 0 { distinct_after_filter(all[..all.size - 1]) }
+}
