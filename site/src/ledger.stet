@@ -117,6 +117,22 @@ pub spec fn has_changed(before: Bundle, after: Bundle, component: Int) -> Bool {
   before.ships(component) != after.ships(component) or growth(before, after, component) != 0
 }
 
+// Each component that has changed is on a line, and on no other.
+pub spec fn has_each_change_once(before: Bundle, after: Bundle, lines: [Line]) -> Bool {
+  (every c in 0..after.count() {
+    if has_changed(before, after, c) {
+      any line in lines { line.components.has(c) }
+    }
+  })
+    and every line in lines {
+      every other in lines {
+        every c in line.components {
+          if other.components.has(c) { line.cause == other.cause }
+        }
+      }
+    }
+}
+
 pub fn growth(before: Bundle, after: Bundle, component: Int) -> Int {
   after.weight(component) - before.weight(component)
 }
@@ -127,21 +143,7 @@ pub fn explain(before: Bundle, after: Bundle) -> List<Line> {
   claim result.sum(line => line.bytes) == after.size - before.size
   claim every line in result { is_true_line(before, after, line) }
   claim result.all_distinct(line => line.cause)
-
-  // Each component that has changed is on a line, and on no other.
-  claim every c in 0..after.count() {
-    if has_changed(before, after, c) {
-      any line in result { line.components.has(c) }
-    }
-  }
-
-  claim every line in result {
-    every other in result {
-      every c in line.components {
-        if other.components.has(c) { line.cause == other.cause }
-      }
-    }
-  }
+  claim has_each_change_once(before, after, result)
 
   var lines = Map<Cause, Line>()
   all_causes = causes(before, after)
@@ -164,7 +166,19 @@ pub fn explain(before: Bundle, after: Bundle) -> List<Line> {
     line.bytes += growth(before, after, component)
   }
 
-  lines.values().sorted_by(line => -line.bytes)
+  largest_first = lines.values().sorted_by(line => -line.bytes)
+  prove every _, line in lines { largest_first.has(line) }
+  prove every line in largest_first {
+    every c in line.components { c < all_causes.size and all_causes[c] == line.cause }
+  }
+
+  prove every c in 0..after.count() {
+    if all_causes[c] is some(key) {
+      largest_first.has(lines[key]) and lines[key].components.has(c)
+    }
+  }
+
+  largest_first
 }
 
 // Each component's cause, which is none if the component hasn't changed.

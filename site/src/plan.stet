@@ -2,9 +2,10 @@
 import json { Json }
 import ./bundle { Bundle }
 import ./changes { Change }
-import ./projection { project }
+import ./projection { is_projection, project }
+import ./reach { is_reachable }
 import ./review { Review }
-import ./trimming { Lists, Trim }
+import ./trimming { Lists, Trim, counts_each_move_once, is_true_trim }
 
 // An accepted change stays in the app just as an undecided one does, but it has been looked at.
 pub type Decision = accepted | reversed
@@ -16,9 +17,43 @@ pub type Plan {
   pub readonly projected: Bundle,
   pub readonly lists: Lists,
 }
+  claim every change: Change {
+    @reversed.has(change) == (@decisions.get(change) == :reversed)
+  }
+  // No list drops anything that the projected app can still reach.
+  claim every trim in @lists.all() {
+    every c in trim.leaving { not is_reachable(@projected.wiring.references, none, c) }
+  }
 
 // A saved decision about a change that these builds don't have is ignored.
 pub fn Plan.new(review: Review, saved: Map<Text, Decision>) -> Plan {
+  spec latest = review.both.latest
+  claim every change, decision in result.decisions {
+    review.changes.has(change) and saved.get(change.key(review.both)) == decision
+  }
+
+  claim every change in review.changes {
+    if saved.has(change.key(review.both)) { result.decisions.has(change) }
+  }
+
+  claim is_projection(review.both, result.reversed, result.projected)
+
+  // The lists that the teams are handed.
+  claim result.lists.saving() == latest.size - result.projected.size
+  claim result.lists.is_sorted_by_team(review.both)
+  claim every trim in result.lists.all() {
+    is_true_trim(trim, latest, result.projected, result.reversed)
+  }
+
+  claim every change in result.reversed {
+    any list in result.lists.teams {
+      any trim in list.trims { trim.changes == [change] }
+    }
+  }
+
+  claim every list in result.lists.teams { list.trims.all_distinct(trim => trim.changes) }
+  claim counts_each_move_once(result.lists.all(), latest, result.projected)
+
   var decisions = Map<Change, Decision>(), reversed = Set<Change>()
   for change in review.changes {
     decision = saved.get(change.key(review.both)) else continue
@@ -28,7 +63,9 @@ pub fn Plan.new(review: Review, saved: Map<Text, Decision>) -> Plan {
 
   projected = project(review.both, reversed)
   trims = trimming.trims(review.both.latest, projected, reversed)
-  Plan { decisions, reversed, projected, lists: trimming.by_team(review.both, trims) }
+  lists = trimming.by_team(review.both, trims)
+  proof trimming.order_does_not_matter(trims, lists.all(), review.both.latest, projected)
+  Plan { decisions, reversed, projected, lists }
 }
 
 // What a reversed change saves without help from any other.

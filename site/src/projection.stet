@@ -6,15 +6,7 @@ import ./reach { Reference, is_reachable }
 import ./sizes { Bytes }
 
 pub fn project(both: Comparison, reversed: Set<Change>) -> Bundle {
-  claim result.count() == both.labels.size
-  claim every reference: Reference {
-    result.wiring.references.has(reference) == is_planned(both, reversed, reference)
-  }
-
-  claim every c in 0..result.count() {
-    is_as_before = reversed.has(:resized(c)) or not both.latest.is_shipped[c]
-    result.bytes[c] == if is_as_before { both.previous.bytes[c] } else { both.latest.bytes[c] }
-  }
+  claim is_projection(both, reversed, result)
 
   // Nothing is dropped while a component that stays still refers to it.
   claim every reference in both.latest.wiring.references {
@@ -37,6 +29,18 @@ pub fn project(both: Comparison, reversed: Set<Change>) -> Bundle {
   )
 
   Bundle(bytes, kept + restored)
+}
+
+// Whether a bundle has just the references and sizes that the reversals call for.
+pub spec fn is_projection(both: Comparison, reversed: Set<Change>, projected: Bundle) -> Bool {
+  projected.count() == both.labels.size
+    and (every reference: Reference {
+      projected.wiring.references.has(reference) == is_planned(both, reversed, reference)
+    })
+    and every c in 0..projected.count() {
+      is_as_before = reversed.has(:resized(c)) or not both.latest.is_shipped[c]
+      projected.bytes[c] == if is_as_before { both.previous.bytes[c] } else { both.latest.bytes[c] }
+    }
 }
 
 // A component that has gone keeps its old references, which only matter if it's brought back.

@@ -83,6 +83,24 @@ pub spec fn saves_truly(trim: Trim, latest: Bundle, projected: Bundle) -> Bool {
   }
 }
 
+pub spec fn Trim.moves(self, component: Size) -> Bool {
+  @leaving.has(component) or @returning.has(component)
+}
+
+// Whatever leaves or returns is in one trim, so no two teams are credited with it.
+pub spec fn counts_each_move_once(all: [Trim], latest: Bundle, projected: Bundle) -> Bool {
+  every c in 0..latest.count() {
+    (if latest.ships(c) != projected.ships(c) {
+      any trim in all { trim.moves(c) }
+    })
+      and every trim in all {
+        every other in all {
+          if trim.moves(c) and other.moves(c) { trim.changes == other.changes }
+        }
+      }
+  }
+}
+
 // Every reversal has a trim of its own, even if that saves nothing.
 pub fn trims(latest: Bundle, projected: Bundle, reversed: Set<Change>) -> List<Trim> {
   require latest.count() == projected.count()
@@ -94,6 +112,7 @@ pub fn trims(latest: Bundle, projected: Bundle, reversed: Set<Change>) -> List<T
   }
 
   claim result.all_distinct(trim => trim.changes)
+  claim counts_each_move_once(result, latest, projected)
 
   lines = ledger.explain(latest, projected)
   var found = List<Trim>(), idle = copy reversed
@@ -101,7 +120,7 @@ pub fn trims(latest: Bundle, projected: Bundle, reversed: Set<Change>) -> List<T
     invariant every trim in found { is_true_trim(trim, latest, projected, reversed) }
     invariant found.size == lines.size - at
     invariant found.sum(trim => trim.saving) == -lines[at..].sum(it => it.bytes)
-    invariant every i, trim in found { undoes(trim.changes, lines[lines.size - 1 - i].cause) }
+    invariant every i, trim in found { is_trim_for(trim, lines[lines.size - 1 - i]) }
     invariant found.all_distinct(trim => trim.changes)
     invariant every change in idle {
       reversed.has(change) and every trim in found { trim.changes != [change] }
@@ -121,7 +140,9 @@ pub fn trims(latest: Bundle, projected: Bundle, reversed: Set<Change>) -> List<T
     found.push(trim)
   }
 
+  proof each_move_is_counted_once(found, lines, latest, projected)
   for change in idle {
+    invariant counts_each_move_once(found, latest, projected)
     invariant found.sum(trim => trim.saving) == latest.size - projected.size
     invariant every trim in found { is_true_trim(trim, latest, projected, reversed) }
     invariant found.all_distinct(trim => trim.changes)
@@ -153,8 +174,12 @@ fn trim_for(line: Line) -> Trim {
   }
 }
 
-pub spec fn Lists.has(self, trim: Trim) -> Bool {
-  @joint.has(trim) or any list in @teams { list.trims.has(trim) }
+pub spec fn Lists.all(self) -> [Trim] {
+  claim every trim: Trim {
+    result.has(trim) == (@joint.has(trim) or any list in @teams { list.trims.has(trim) })
+  }
+
+  @teams.flat_map(list => list.trims) + @joint
 }
 
 pub spec fn Lists.saving(self) -> Int {
@@ -178,7 +203,7 @@ pub spec fn Lists.is_sorted_by_team(self, both: Comparison) -> Bool {
 // The team that saves the most comes first.
 pub fn by_team(both: Comparison, all: [Trim]) -> Lists {
   claim result.saving() == all.sum(trim => trim.saving)
-  claim every trim: Trim { result.has(trim) == all.has(trim) }
+  claim every trim: Trim { result.all().has(trim) == all.has(trim) }
   claim result.is_sorted_by_team(both)
   claim if all.all_distinct(trim => trim.changes) {
     every list in result.teams { list.trims.all_distinct(trim => trim.changes) }

@@ -58,3 +58,25 @@ proof fn distinct_after_filter(all: [Trim]) {
 
   if all.size > 0 { distinct_after_filter(all[..all.size - 1]) }
 }
+
+proof fn each_move_is_counted_once(
+  found: [Trim],
+  lines: [Line],
+  latest: Bundle,
+  projected: Bundle,
+) {
+  require found.size == lines.size and latest.count() == projected.count()
+  require every i, trim in found { is_trim_for(trim, lines[lines.size - 1 - i]) }
+  require every line in lines { is_true_line(latest, projected, line) }
+  require lines.all_distinct(line => line.cause)
+  require ledger.has_each_change_once(latest, projected, lines)
+  claim counts_each_move_once(found, latest, projected)
+
+  prove every i, line in lines { is_trim_for(found[lines.size - 1 - i], line) }
+}
+
+pub proof fn order_does_not_matter(a: [Trim], b: [Trim], latest: Bundle, projected: Bundle) {
+  require (every trim in a { b.has(trim) }) and every trim in b { a.has(trim) }
+  require counts_each_move_once(a, latest, projected)
+  claim counts_each_move_once(b, latest, projected)
+}
