@@ -1,5 +1,6 @@
 // Looks for a few more reversals that would bring the app within its limit. It's a quick search
 // that starts with the largest lines, so there may be a shorter answer than the one it finds.
+import ./bundle { Bundle }
 import ./changes { Change }
 import ./plan { Plan }
 import ./projection { project }
@@ -17,9 +18,19 @@ pub fn suggest(review: Review, plan: Plan, limit: Int) -> List<Change>? {
     every change in found { not plan.decisions.has(change) }
   }
 
+  // It drops nothing that the previous build had.
+  claim if result is some(found) {
+    after = project(review.both, with_all(plan.reversed, found))
+    every c in 0..after.count() {
+      if review.both.previous.ships(c) and plan.projected.ships(c) { after.ships(c) }
+    }
+  }
+
   found = without_needless(review, plan, limit, largest_first(review, plan, limit))
+  projected = project(review.both, with_all(plan.reversed, found))
   is_open = found.all(change => not plan.decisions.has(change))
-  if is_open and fits(review, plan, limit, found) { found } else { none }
+  is_safe = not drops_something_old(review, plan, projected)
+  if is_open and is_safe and projected.size <= limit { found } else { none }
 }
 
 fn largest_first(review: Review, plan: Plan, limit: Int) -> List<Change> {
@@ -27,21 +38,22 @@ fn largest_first(review: Review, plan: Plan, limit: Int) -> List<Change> {
   for group in candidates(review, plan).first_items(most_tries) {
     with_group = found + group.filter(change => not found.has(change))
     projected = project(review.both, with_all(plan.reversed, with_group))
-
-    // A new reference may now be the only way to an old feature, which isn't the page's to drop.
-    drops_something_old = any c in 0..projected.count() {
-      review.both.previous.is_shipped[c]
-        and plan.projected.is_shipped[c]
-        and not projected.is_shipped[c]
-    }
-
-    if drops_something_old { continue }
+    if drops_something_old(review, plan, projected) { continue }
 
     found = with_group
     if projected.size <= limit { break }
   }
 
   found
+}
+
+// A new reference may now be the only way to an old feature, which isn't the page's to drop.
+fn drops_something_old(review: Review, plan: Plan, projected: Bundle) -> Bool {
+  any c in 0..projected.count() {
+    review.both.previous.is_shipped[c]
+      and plan.projected.is_shipped[c]
+      and not projected.is_shipped[c]
+  }
 }
 
 // For each line that grew the app, the reversals that it still takes, unless one has been accepted.
@@ -71,4 +83,10 @@ fn fits(review: Review, plan: Plan, limit: Int, more: [Change]) -> Bool {
   project(review.both, with_all(plan.reversed, more)).size <= limit
 }
 
-fn with_all(reversed: Set<Change>, more: [Change]) -> Set<Change> { reversed.union(Set.of(more)) }
+fn with_all(reversed: Set<Change>, more: [Change]) -> Set<Change> {
+  claim every change: Change {
+    result.has(change) == (reversed.has(change) or more.has(change))
+  }
+
+  reversed.union(Set.of(more))
+}

@@ -1,5 +1,6 @@
-import ./helpers { review_of }
+import ./helpers { plainly_reached, plan_of, review_of }
 import ./plan { Decision }
+import ./sketch { Sketch }
 
 const previous = "app 0 -> pay\npay 0"
 
@@ -33,4 +34,57 @@ test "it won't cut off an old feature" {
     review_of("app 0 -> pay\npay 9000", "app 0 -> shell, ads\nshell 50 -> pay\npay 9000\nads 20")
   expect suggested(review, 9050) == "app → ads"
   expect suggested(review, 9000) == "nothing"
+}
+
+test "it won't cut off an old feature by the second of two cuts either" {
+  review = review_of(
+    "app 0 -> pay\npay 9000",
+    "app 0 -> shell, tabs\nshell 50 -> pay\ntabs 20 -> pay\npay 9000",
+  )
+  expect suggested(review, 9020) == "app → shell"
+  expect suggested(review, 9019) == "nothing"
+  expect suggested(review, 9020, [("added app → tabs", :reversed)]) == "nothing"
+}
+
+// The plan that the page has once it has saved a suggestion.
+fn plan_after(review: Review, plan: Plan, found: [Change]) -> Plan {
+  var saved = Map<Text, Decision>()
+  for change, decision in plan.decisions { saved[change.key(review.both)] = decision }
+  for change in found { saved[change.key(review.both)] = :reversed }
+  Plan(review, saved)
+}
+
+test "a suggestion that's followed fits, and keeps every decision and all that's old" (
+  sketch: Sketch,
+  picks: u64,
+  fewer: u64,
+  sixteenths: u8,
+) {
+  review = sketch.review()
+  plan = plan_of(review, picks & fewer)
+  limit = plan.projected.size - 1 - plan.projected.size * Int(sixteenths % 16) / 16
+  found = suggest(review, plan, limit) else return
+  followed = plan_after(review, plan, found)
+
+  stays = plainly_reached(followed.projected.wiring.references)
+  expect stays.keys().sum(c => Int(followed.projected.bytes[c])) <= limit
+  expect plan.decisions.all((change, decision) => followed.decisions.get(change) == decision)
+  for c in plainly_reached(plan.projected.wiring.references) {
+    expect stays.has(c) or not review.both.previous.is_shipped[c]
+  }
+}
+
+// The last check in `suggest` would hide a search that went wrong, by finding nothing.
+test "a way is found whenever it's safe to reverse all the growth, and that would fit" (
+  sketch: Sketch,
+) {
+  review = sketch.review()
+  plan = Plan(review, Map())
+  growth = review.lines.filter(line => line.bytes > 0).flat_map(line => changes.behind(line.cause))
+  smallest = plan_after(review, plan, growth).projected
+  keeps_all_that_is_old = every c in 0..smallest.count() {
+    smallest.is_shipped[c] or not review.both.is_in_both(c)
+  }
+
+  if keeps_all_that_is_old { expect suggest(review, plan, smallest.size) is not none }
 }
