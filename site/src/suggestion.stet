@@ -26,10 +26,20 @@ pub fn suggest(review: Review, plan: Plan, limit: Int) -> List<Change>? {
     }
   }
 
+  // An accepted reference that's in the app is still there afterward.
+  claim if result is some(found) {
+    after = project(review.both, with_all(plan.reversed, found))
+    every change, decision in plan.decisions {
+      if decision == :accepted and change is :added(it) and plan.projected.ships(it.from) {
+        after.ships(it.from) and not with_all(plan.reversed, found).has(change)
+      }
+    }
+  }
+
   found = without_needless(review, plan, limit, largest_first(review, plan, limit))
   projected = project(review.both, with_all(plan.reversed, found))
   is_open = found.all(change => not plan.decisions.has(change))
-  is_safe = not drops_something_old(review, plan, projected)
+  is_safe = not drops_too_much(review, plan, projected)
   if is_open and is_safe and projected.size <= limit { found } else { none }
 }
 
@@ -38,13 +48,27 @@ fn largest_first(review: Review, plan: Plan, limit: Int) -> List<Change> {
   for group in candidates(review, plan).first_items(most_tries) {
     with_group = found + group.filter(change => not found.has(change))
     projected = project(review.both, with_all(plan.reversed, with_group))
-    if drops_something_old(review, plan, projected) { continue }
+    if drops_too_much(review, plan, projected) { continue }
 
     found = with_group
     if projected.size <= limit { break }
   }
 
   found
+}
+
+fn drops_too_much(review: Review, plan: Plan, projected: Bundle) -> Bool {
+  drops_something_old(review, plan, projected) or drops_something_accepted(plan, projected)
+}
+
+// A new component's reference would leave with it, even though it has been accepted.
+fn drops_something_accepted(plan: Plan, projected: Bundle) -> Bool {
+  plan.decisions.any(
+    (change, decision) => decision == :accepted
+      and change is :added(it)
+      and plan.projected.is_shipped[it.from]
+      and not projected.is_shipped[it.from]
+  )
 }
 
 // A new reference may now be the only way to an old feature, which isn't the page's to drop.

@@ -46,6 +46,12 @@ test "it won't cut off an old feature by the second of two cuts either" {
   expect suggested(review, 9020, [("added app → tabs", :reversed)]) == "nothing"
 }
 
+test "it won't take out an accepted reference by cutting off the component that makes it" {
+  review = review_of(previous, latest)
+  expect suggested(review, 410, [("added chat → video", :accepted)]) == "app → maps, pay → scan"
+  expect suggested(review, 409, [("added chat → video", :accepted)]) == "nothing"
+}
+
 // The plan that the page has once it has saved a suggestion.
 fn plan_after(review: Review, plan: Plan, found: [Change]) -> Plan {
   var saved = Map<Text, Decision>()
@@ -70,7 +76,10 @@ test "a suggestion that's followed fits, and keeps every decision and all that's
   expect stays.keys().sum(c => Int(followed.projected.bytes[c])) <= limit
   expect plan.decisions.all((change, decision) => followed.decisions.get(change) == decision)
   for c in plainly_reached(plan.projected.wiring.references) {
-    expect stays.has(c) or not review.both.previous.is_shipped[c]
+    makes_accepted = plan.decisions.any(
+      (change, decision) => decision == :accepted and change is :added(it) and it.from == c
+    )
+    expect stays.has(c) or not (review.both.previous.is_shipped[c] or makes_accepted)
   }
 }
 
