@@ -5,10 +5,32 @@ import ./sizes { Bytes }
 pub data Component { name: Text, bytes: Bytes, team: Text? = none }
 
 // References and entry points are positions in `components`.
-pub data Build {
-  components: List<Component>,
-  references: List<(Size, Size)>,
-  declared_entries: List<Size> = [],
+pub type Build {
+  pub readonly components: List<Component>,
+  pub readonly references: List<(Size, Size)>,
+  pub readonly declared_entries: List<Size>,
+}
+  claim is_well_formed(@components, @references, @declared_entries)
+
+// No name is listed twice, and nothing refers to a component that isn't listed.
+pub spec fn is_well_formed(
+  components: [Component],
+  references: [(Size, Size)],
+  entries: [Size],
+) -> Bool {
+  components.all_distinct(component => component.name)
+    and (every (from, to) in references { from < components.size and to < components.size })
+    and every entry in entries { entry < components.size }
+}
+
+pub fn Build.new(
+  take components: List<Component>,
+  take references: List<(Size, Size)>,
+  take declared_entries: List<Size>,
+) -> Build {
+  proved require is_well_formed(components, references, declared_entries)
+
+  Build { components, references, declared_entries }
 }
 
 pub fn Build.size(self) -> Int { @components.sum(component => Int(component.bytes)) }
@@ -16,6 +38,8 @@ pub fn Build.size(self) -> Int { @components.sum(component => Int(component.byte
 // Everything that's listed is in the build, so whatever nothing else leads to is an entry point
 // too, whether or not the listing says so.
 pub fn Build.entry_points(self) -> List<Size> {
+  claim every entry in @declared_entries { result.has(entry) }
+
   @declared_entries + @undeclared_entries().flatten()
 }
 

@@ -19,6 +19,8 @@ type Reader {
   entries: List<Mention> = [],
   problems: List<Problem> = [],
 }
+  claim every at, component in @components { @positions.get(component.name) == at }
+  claim every _, at in @positions { at < @components.size }
 
 // Fails with every problem in the text, in the order of their lines.
 pub fn parse(text: Str) -> Build fails Unreadable {
@@ -108,11 +110,7 @@ fn Reader.finish(edit self) -> Build {
   var entries = Set<Size>()
   for entry in @entries.take() { entries.add(@look_up(entry) else continue) }
 
-  Build {
-    components: @components,
-    references: references.into_list(),
-    declared_entries: entries.into_list(),
-  }
+  Build(@components, references.into_list(), entries.into_list())
 }
 
 fn Reader.look_up(edit self, mention: Mention) -> Size? {

@@ -28,11 +28,36 @@ pub type Pairing {
   pub readonly renames: List<Rename> = [],
   is_taken: List<Bool>,
 }
+  // No component has two partners.
+  claim every now, partner in @partners {
+    if partner is some(was) {
+      was < @is_taken.size and @is_taken[was] and every other in 0..now { @partners[other] != was }
+    }
+  }
+  claim every rename in @renames {
+    rename.latest < @partners.size and @partners[rename.latest] == rename.previous
+  }
 
 // One rename can reveal another beside it. Longer chains are rare, and each round is costly.
 const max_rounds = 4
 
+pub spec fn Pairing.pairs_namesakes(self, previous: Build, latest: Build) -> Bool {
+  @partners.size == latest.components.size and every now, component in latest.components {
+    every was, earlier in previous.components {
+      if earlier.name == component.name { @partners[now] == was }
+    }
+  }
+}
+
 pub fn pair_up(previous: Build, latest: Build, corrections: Corrections) -> Pairing {
+  // A component that has kept its name is paired with itself, whatever the corrections say.
+  claim result.pairs_namesakes(previous, latest)
+
+  // A pair that was split stays apart, unless the developer has paired it too.
+  claim every rename in result.renames {
+    rename.likeness is none or not corrections.unpaired.has(rename.names(previous, latest))
+  }
+
   (was_at, is_at) = (positions_in(previous), positions_in(latest))
   var pairing = Pairing {
     partners: latest.components.map(component => was_at.get(component.name)),
@@ -40,14 +65,20 @@ pub fn pair_up(previous: Build, latest: Build, corrections: Corrections) -> Pair
   }
 
   for names in corrections.paired {
+    invariant pairing.pairs_namesakes(previous, latest)
+
     if was_at.get(names.previous) is some(was) and is_at.get(names.latest) is some(now) {
       pairing.offer(Rename { previous: was, latest: now, likeness: none })
     }
   }
 
   for _ in 0..max_rounds {
+    invariant pairing.pairs_namesakes(previous, latest)
+
     found_before = pairing.renames.size
     for rename in pairing.candidates(previous, latest) {
+      invariant pairing.pairs_namesakes(previous, latest)
+
       names = rename.names(previous, latest)
       if not corrections.unpaired.has(names) { pairing.offer(rename) }
     }
@@ -63,6 +94,11 @@ pub fn Rename.names(self, previous: Build, latest: Build) -> Names {
 }
 
 fn positions_in(build: Build) -> Map<Text, Size> {
+  claim every at, component in build.components { result.get(component.name) == at }
+  claim every name, at in result {
+    at < build.components.size and build.components[at].name == name
+  }
+
   var positions = Map<Text, Size>()
   for position, component in build.components { positions[component.name] = position }
   positions
@@ -70,6 +106,10 @@ fn positions_in(build: Build) -> Map<Text, Size> {
 
 // Takes a rename unless one of its components already has a partner.
 fn Pairing.offer(edit self, rename: Rename) {
+  claim @partners.size == old @partners.size
+  claim every now, partner in old @partners { partner is none or @partners[now] == partner }
+  claim @renames == old @renames or @renames == old @renames + [rename]
+
   if @is_taken[rename.previous] or @partners[rename.latest] is not none { return }
   @is_taken[rename.previous] = true
   @partners[rename.latest] = rename.previous
