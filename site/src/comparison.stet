@@ -1,32 +1,118 @@
 // Lays two builds over each other, so that a component has one number in both, whatever its name.
-import ./build { Build }
+import ./build { Build, Component }
 import ./bundle { Bundle }
 import ./reach { Reference, root }
 import ./renames { Pairing }
 import ./sizes { Bytes }
 
-// A component's name and team are those of the latest build that has it.
+// A component's name and team are those of the latest build that gives it one.
 pub data Label { name: Text, team: Text?, former_name: Text? = none }
 
 pub type Comparison {
   pub readonly labels: List<Label>,
   pub readonly previous: Bundle,
   pub readonly latest: Bundle,
+
+  // The number that was given to each of a listing's components.
+  previous_numbers: ProofOnly<List<Size>>,
+  latest_numbers: ProofOnly<List<Size>>,
 }
   claim @previous.count() == @labels.size and @latest.count() == @labels.size
 
+// Whether a bundle has just a listing's sizes and references, and keeps its declared entry points.
+spec fn is_copy_of(bundle: Bundle, build: Build, numbers: [Size]) -> Bool {
+  references = bundle.wiring.references
+  is_numbering(numbers, build, bundle.count())
+    and (every at, component in build.components { bundle.bytes[numbers[at]] == component.bytes })
+    and (every entry in build.declared_entries {
+      references.has(Reference { from: root, to: numbers[entry] })
+    })
+    and (every (from, to) in build.references {
+      references.has(Reference { from: numbers[from], to: numbers[to] })
+    })
+    and every r in references {
+      r.from == root
+        or any (from, to) in build.references { r.from == numbers[from] and r.to == numbers[to] }
+    }
+}
+
+spec fn is_numbering(numbers: [Size], build: Build, count: Int) -> Bool {
+  numbers.size == build.components.size
+    and numbers.all_distinct(number => number)
+    and every number in numbers { root < number < count }
+}
+
+// Work on a component goes to its latest team. Its previous one only stands in if it now has none.
+spec fn is_latest_label(
+  label: Label,
+  component: Component,
+  partner: Size?,
+  previous: Build,
+) -> Bool {
+  label.name == component.name and match (component.team, partner) {
+    (none, some(was)) =>
+      was < previous.components.size and label.team == previous.components[was].team
+    else => label.team == component.team
+  }
+}
+
+// Whether all that's compared is what was pasted, with a pair as one component.
+pub spec fn Comparison.is_of(self, previous: Build, latest: Build, pairing: Pairing) -> Bool {
+  is_copy_of(@previous, previous, @previous_numbers)
+    and is_copy_of(@latest, latest, @latest_numbers)
+    and pairing.partners.size >= latest.components.size
+    and (every now, number in @latest_numbers {
+      is_latest_label(@labels[number], latest.components[now], pairing.partners[now], previous)
+        and every was, earlier in @previous_numbers {
+          (number == earlier) == (pairing.partners[now] == was)
+        }
+    })
+    and every was, number in @previous_numbers {
+      component = previous.components[was]
+      @latest_numbers.has(number)
+        or @labels[number] == Label { name: component.name, team: component.team }
+    }
+}
+
 pub fn Comparison.new(previous: Build, latest: Build, pairing: Pairing) -> Comparison {
   claim result.previous.size == previous.size() and result.latest.size == latest.size()
+  claim result.is_of(previous, latest, pairing)
 
   // A pasted name has no spaces, so the root's can't clash with one.
   var labels: List<Label> = [Label { name: "the build", team: none }]
   var previous_numbers = List<Size>(), latest_numbers = List<Size>()
-  for component in previous.components {
+  for position, component in previous.components {
+    invariant labels.size == position + 1 and previous_numbers.size == position
+    invariant every was, number in previous_numbers {
+      number == was + 1
+        and labels[number]
+          == Label { name: previous.components[was].name, team: previous.components[was].team }
+    }
+
     previous_numbers.push(labels.size)
     labels.push(Label { name: component.name, team: component.team })
   }
 
   for position, component in latest.components {
+    invariant latest_numbers.size == position
+      and labels.size > previous_numbers.size
+      and position <= pairing.partners.size
+    invariant latest_numbers.all_distinct(number => number)
+    invariant every now, number in latest_numbers {
+      number < labels.size
+        and (if pairing.partners[now] is some(was) {
+          number == was + 1 and was < previous_numbers.size
+        } else {
+          number > previous_numbers.size
+        })
+        and is_latest_label(labels[number], latest.components[now], pairing.partners[now], previous)
+    }
+
+    invariant every was, earlier in previous.components {
+      latest_numbers.has(was + 1)
+        or labels[was + 1] == Label { name: earlier.name, team: earlier.team }
+    }
+
     if pairing.partners[position] is some(partner) {
       number = previous_numbers[partner]
       latest_numbers.push(number)
@@ -41,6 +127,8 @@ pub fn Comparison.new(previous: Build, latest: Build, pairing: Pairing) -> Compa
     previous: renumbered(previous, previous_numbers, labels.size),
     latest: renumbered(latest, latest_numbers, labels.size),
     labels,
+    previous_numbers: proof_only(previous_numbers),
+    latest_numbers: proof_only(latest_numbers),
   }
 }
 
@@ -53,7 +141,9 @@ fn Label.succeeded_by(self, name: Str, team: Text?) -> Label {
 }
 
 fn renumbered(build: Build, numbers: [Size], count: Size) -> Bundle {
+  proved require is_numbering(numbers, build, count)
   claim result.count() == count and result.size == build.size()
+  claim is_copy_of(result, build, numbers)
 
   var bytes = List<Bytes>.filled(count, 0)
   for position, component in build.components { bytes[numbers[position]] = component.bytes }
@@ -62,7 +152,7 @@ fn renumbered(build: Build, numbers: [Size], count: Size) -> Bundle {
   inner = build.references.map(((from, to)) => Reference { from: numbers[from], to: numbers[to] })
   bundle = Bundle(bytes, entries + inner)
 
-  // Pairing and finding the entry points aren't proved, so their work is checked here.
+  // Finding the entry points isn't proved, so its work is checked here.
   if bundle.size != build.size() {
     panic("a build's entry points lead to all of its components")
   }
