@@ -69,3 +69,29 @@ pub proof fn Bundle.ships_what_it_refers_to(self) {
     reach.one_step_further(@wiring.references, none, r.from, r.to)
   }
 }
+
+// The sizes and references of what doesn't ship make no difference.
+pub proof fn same_where_it_ships(a: Bundle, b: Bundle) {
+  require a.count() == b.count()
+  require every r in a.wiring.references {
+    if a.ships(r.from) { b.wiring.references.has(r) }
+  }
+
+  require every r in b.wiring.references {
+    if a.ships(r.from) { a.wiring.references.has(r) }
+  }
+
+  require every c in 0..a.count() {
+    if a.ships(c) { a.bytes[c] == b.bytes[c] }
+  }
+
+  claim b.is_shipped == a.is_shipped and b.size == a.size
+
+  a.ships_what_it_refers_to()
+  b.ships_what_it_refers_to()
+  reach.root_is_reachable(a.wiring.references, none)
+  reach.root_is_reachable(b.wiring.references, none)
+  reach.carries_over(a.wiring.references, none, c => a.ships(c) and b.ships(c))
+  reach.carries_over(b.wiring.references, none, c => a.ships(c))
+  prove every c in 0..a.count() { a.is_shipped[c] == b.is_shipped[c] }
+}

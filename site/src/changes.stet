@@ -7,28 +7,70 @@ pub type Change = added(Reference) | removed(Reference) | resized(Size)
 
 // A component that has gone took its references with it, and would bring them back. So those
 // aren't changes of their own.
+pub spec fn is_change(both: Comparison, change: Change) -> Bool {
+  (previous, latest) = (both.previous, both.latest)
+  match change {
+    :added(it) => latest.wiring.references.has(it) and not previous.wiring.references.has(it)
+    :removed(it) => previous.wiring.references.has(it)
+      and not latest.wiring.references.has(it)
+      and previous.ships(it.from)
+      and latest.ships(it.from)
+    :resized(c) => previous.ships(c) and latest.ships(c) and previous.bytes[c] != latest.bytes[c]
+  }
+}
+
 pub fn between(both: Comparison) -> List<Change> {
+  claim every change in result { is_change(both, change) }
+  claim every change: Change {
+    if is_change(both, change) { result.has(change) }
+  }
+
   (previous, latest) = (both.previous.wiring.references, both.latest.wiring.references)
   (was_there, is_there) = (Set.of(previous), Set.of(latest))
 
   var found = List<Change>()
-  for reference in latest {
+  for at, reference in latest {
+    invariant lists_all(found, latest[..at], [], 0, both)
+
     if not was_there.has(reference) { found.push(:added(reference)) }
   }
 
-  for reference in previous {
+  for at, reference in previous {
+    invariant lists_all(found, latest, previous[..at], 0, both)
+
     if not is_there.has(reference) and both.is_in_both(reference.from) {
       found.push(:removed(reference))
     }
   }
 
   for c in 0..both.labels.size {
+    invariant lists_all(found, latest, previous, c, both)
+
     if both.is_in_both(c) and both.previous.bytes[c] != both.latest.bytes[c] {
       found.push(:resized(c))
     }
   }
 
   found
+}
+
+// Whether a list has the changes to these references, and to the sizes of the first components.
+spec fn lists_all(
+  found: [Change],
+  latest: [Reference],
+  previous: [Reference],
+  count: Int,
+  both: Comparison,
+) -> Bool {
+  (every it in latest {
+    if is_change(both, :added(it)) { found.has(:added(it)) }
+  })
+    and (every it in previous {
+      if is_change(both, :removed(it)) { found.has(:removed(it)) }
+    })
+    and every c: Size {
+      if c < count and is_change(both, :resized(c)) { found.has(:resized(c)) }
+    }
 }
 
 // The references made by the new components behind a new reference. The likeliest savings come

@@ -50,6 +50,29 @@ spec fn is_planned(both: Comparison, reversed: Set<Change>, reference: Reference
       and (reversed.has(:removed(reference)) or not both.latest.is_shipped[reference.from]))
 }
 
+pub proof fn reversing_nothing_gives_latest(
+  both: Comparison,
+  reversed: Set<Change>,
+  projected: Bundle,
+) {
+  require is_projection(both, reversed, projected) and reversed.is_empty()
+  claim projected.is_shipped == both.latest.is_shipped and projected.size == both.latest.size
+
+  bundle.same_where_it_ships(both.latest, projected)
+}
+
+pub proof fn reversing_everything_gives_previous(
+  both: Comparison,
+  reversed: Set<Change>,
+  projected: Bundle,
+) {
+  require is_projection(both, reversed, projected)
+  require every change: Change { reversed.has(change) == changes.is_change(both, change) }
+  claim projected.is_shipped == both.previous.is_shipped and projected.size == both.previous.size
+
+  bundle.same_where_it_ships(both.previous, projected)
+}
+
 // The bytes that reversing one more change would save, which is negative if the app would grow.
 pub fn saving_from(
   both: Comparison,

@@ -37,6 +37,11 @@ pub type Review {
   line_by_cause: Map<Cause, Size>,
   line_by_component: Map<Size, Size>,
 }
+  claim @lines.sum(line => line.bytes) == @latest.size() - @previous.size()
+  claim every line in @lines { ledger.is_true_line(@both.previous, @both.latest, line) }
+  claim every change: Change { @changes.has(change) == changes.is_change(@both, change) }
+  claim every at, line in @lines { @line_by_cause.get(line.cause) == at }
+  claim every cause, at in @line_by_cause { at < @lines.size and @lines[at].cause == cause }
 
 pub fn Review.new(take previous: Build, take latest: Build, corrections: Corrections) -> Review {
   claim result.lines.sum(line => line.bytes) == (old latest).size() - (old previous).size()
@@ -85,7 +90,24 @@ pub fn Review.line_for(self, cause: Cause) -> read Line? {
 // What's charged to a change and to no other.
 pub fn Review.own_line(self, change: Change) -> read Line? { @line_for(change.as_sole_cause()) }
 
-pub fn Review.charge(self, change: Change) -> Int { @own_line(change)?.bytes else 0 }
+pub fn Review.charge(self, change: Change) -> Int {
+  claim every line in @lines {
+    if is_own_line(line, change) { result == line.bytes }
+  }
+
+  claim result == 0 or any line in @lines { is_own_line(line, change) }
+
+  @own_line(change)?.bytes else 0
+}
+
+spec fn is_own_line(line: Line, change: Change) -> Bool {
+  match line.cause {
+    :added(:alone(door)) => change == :added(door)
+    :removed(:alone(door)) => change == :removed(door)
+    :resized(component) => change == :resized(component)
+    else => false
+  }
+}
 
 // The line that a component is on, unless it hasn't changed.
 pub fn Review.line_of(self, component: Size) -> read Line? {
