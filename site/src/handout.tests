@@ -79,14 +79,17 @@ fn PlainApp.follow(edit self, order: Str, previous: PlainApp) -> Text {
   }
 }
 
+fn PlainApp.named_in(self, sentence: Str) -> List<Text> {
+  sentence.replace(",", "").words().list().filter(word => @bytes.has(word)).map(word => Text(word))
+}
+
 // Whether a sentence beside an item is true of the app, before and after all the work.
 fn is_true(sentence: Str, before: PlainApp, after: PlainApp) -> Bool {
   (was, now) = (before.shipped(), after.shipped())
-  bare = sentence.replace(",", "")
-  names = bare.words().list().filter(word => after.bytes.has(word)).map(word => Text(word))
+  names = after.named_in(sentence)
   if names.is_empty() and not sentence.starts_with("From ") { return false }
 
-  match bare.words().list() {
+  match sentence.replace(",", "").words().list() {
     ["Drops", ..] => names.all(name => was.has(name) and not now.has(name))
     ["Brings", "back", ..] => names.all(name => now.has(name) and not was.has(name))
     ["Together", "with", ..] => {
@@ -115,12 +118,20 @@ fn expect_true_lists(review: Review, plan: Plan) {
   before = plain_app(review.latest, Map()).with_spares(previous)
   text = whole_text(review.both, plan, 0)
 
-  var after = copy before, team = "", growth = 0, orders = 0, sentences = List<Text>()
+  var after = copy before, team = "", growth = 0, orders = 0
+  var sentences = List<Text>(), moved = List<Text>()
   for line in text.lines() {
     if line.strip_prefix("## ") is some(heading) { team = heading }
     (item, some(rest)) = line.cut_text(" (") else continue
     (figure, some(note)) = rest.cut_text(" B). ") else panic("an item has a figure and a note")
-    growth += figure.replace(",", "").replace("−", "-").to_int() else panic("it's a number")
+    bytes = figure.replace(",", "").replace("−", "-").to_int() else panic("it's a number")
+    growth += bytes
+    if note.starts_with("Drops ") or note.starts_with("Brings back ") {
+      names = before.named_in(note.cut('.').0)
+      expect bytes.abs() == names.sum(name => before.bytes[name])
+      moved.append(names)
+    }
+
     for sentence in "{note} ".split_text(". ") {
       if not sentence.is_empty() { sentences.push(sentence) }
     }
@@ -136,6 +147,8 @@ fn expect_true_lists(review: Review, plan: Plan) {
   expect after.size() == before.size() + growth
   expect text.contains("With all of this done it's {after.size().with_commas()} B.")
   expect sentences.filter(sentence => not is_true(sentence, before, after)) == []
+  (was, now) = (before.shipped(), after.shipped())
+  expect moved.sorted() == (was.difference(now).keys() + now.difference(was).keys()).sorted()
 }
 
 test "doing what the lists say gives the size that they promise, and all that they say is so" (

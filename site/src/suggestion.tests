@@ -52,6 +52,12 @@ test "it won't take out an accepted reference by cutting off the component that 
   expect suggested(review, 409, [("added chat → video", :accepted)]) == "nothing"
 }
 
+test "it passes over the largest line if that has an accepted reference inside it" {
+  review = review_of("app 0", "app 0 -> chat, maps\nchat 500 -> video\nvideo 10\nmaps 100")
+  expect suggested(review, 510) == "app → chat"
+  expect suggested(review, 510, [("added chat → video", :accepted)]) == "app → maps"
+}
+
 // The plan that the page has once it has saved a suggestion.
 fn plan_after(review: Review, plan: Plan, found: [Change]) -> Plan {
   var saved = Map<Text, Decision>()

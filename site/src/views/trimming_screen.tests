@@ -117,3 +117,34 @@ test "what two restored references share is brought back, and not dropped" {
   ]
   expect tab.texts(css(".cards .amount")) == ["Saves nothing", "Saves nothing", "Adds 300 B"]
 }
+
+test "a reversal with a part in two joint savings shows both, and each team is named once" {
+  tab = open_with(
+    "app 1 @Core -> home, pay\nhome 2 @Core\npay 4 @Pay",
+    """
+      app 1 @Core -> home, pay, maps
+      home 2 @Core -> maps, fonts
+      pay 4 @Pay -> scan
+      scan 8 -> maps, fonts
+      maps 500
+      fonts 70
+      """,
+  )
+  expect tab.texts(css(".inspector h2")) == ["pay → scan"]
+  expect tab.texts(css(".baggage h3 span")) == ["570 B"]
+  expect tab.texts(css(".baggage .name small"))
+    == ["with app → maps and home → maps", "with home → fonts"]
+
+  for title in ["app → maps", "home → maps", "home → fonts", "pay → scan"] {
+    tab.click("Reverse {title}")
+  }
+
+  expect tab.texts(css(".changes .saving small"))
+    == ["saves 570 B jointly", "saves 500 B jointly", "saves 500 B jointly", "saves 70 B jointly"]
+  tab.click("Trimming lists")
+  expect tab.texts(css(".joint .amount")) == ["Saves 570 B"]
+  expect tab.texts(css(".joint li strong")) == ["Core and Pay", "Core and Pay"]
+  expect tab.texts(css(".joint li small")) == ["Drops maps.", "Drops fonts."]
+  expect tab.texts(css(".team li small"))[0]
+    == "Drops scan. Together with app → maps and home → maps, it drops maps. Together with home → fonts, it drops fonts."
+}
