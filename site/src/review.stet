@@ -15,6 +15,12 @@ pub table Heading | label: Str {
 }
 
 pub fn heading_of(line: Line) -> Heading {
+  // Bytes that arrived are never shown as having left, and only what's new and shared is baggage.
+  claim (result == :added) == (line.cause is :added(:alone(_)))
+  claim (result == :shared) == (line.cause is :added(:shared(_)))
+  claim (result == :removed) == (line.cause is :removed(_))
+  claim (result == :grown) == (line.cause is :resized(_) and line.bytes > 0)
+
   match line.cause {
     :added(:alone(_)) => :added
     :added(:shared(_)) => :shared

@@ -6,6 +6,7 @@ test "sizes are read in the usual ways of writing them" {
   expect parse("1.25mb") == 1_250_000
   expect parse("1.05 MB") == 1_050_000
   expect parse("2 MiB") == 2_097_152
+  expect parse("2 GiB") == 2_147_483_648
   expect parse("1.3 KiB") == 1331
   expect parse("1.7 KiB") == 1741
   expect parse("1000 GB") == max_bytes

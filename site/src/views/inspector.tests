@@ -67,6 +67,10 @@ test "a removal and a resize are explained too" {
 test "what two removals let go comes back with either" {
   tab = open_with("app 1 -> pay, zip\npay 20 -> zip\nzip 300", "app 1 -> pay\npay 20")
   expect tab.texts(css(".shared td")) == ["zip", "app → zip and pay → zip", "−300 B", "Gone"]
+  expect tab.texts(css(".balance .figure"))
+    == ["321 B", "0 B", "0 B", "0 B", "0 B", "−300 B", "21 B"]
+  select(tab, "zip")
+  expect tab.texts(css(".components .size")) == ["300 B"]
   tab.click("Reverse pay → zip")
   expect tab.texts(css(".shared td:last-child")) == ["Comes back"]
 }
@@ -102,4 +106,21 @@ test "a cut inside shared baggage frees part of it" {
   tab.click("Reverse vision-core → gpu-kernels from here")
   expect tab.texts(css(".shared td:last-child")) == ["Partly freed", "Stays"]
   expect tab.texts(css(".verdict p")) == ["Projected 19.55 MB · 499 KB less than the latest build"]
+}
+
+test "a component that's now reached another way is shown by its latest route" {
+  tab = open_with("app 1 -> pay, pdf\npay 20\npdf 500", "app 1 -> pay\npay 20 -> pdf\npdf 600")
+  select(tab, "app → pdf")
+  expect tab.texts(css(".route")) == ["pdf is still in the latest build, through app → pay → pdf"]
+  select(tab, "pdf")
+  expect tab.texts(css(".route")) == ["It's in the app through app → pay → pdf"]
+}
+
+test "a new reference to an old component has no smaller cuts to offer" {
+  tab = open_with(
+    "app 1 -> pay\npay 20\nhelp 3",
+    "app 1 -> pay\npay 20 -> scan\nscan 400\nhelp 3 -> pay",
+  )
+  select(tab, "help → pay")
+  expect tab.texts(css(".inspector h2")) == ["help → pay"] and tab.count(css(".cuts")) == 0
 }
