@@ -142,6 +142,36 @@ test "accepting the rest leaves the reversals, and leaves nothing to suggest" {
   expect tab.count(css(".changes [aria-pressed=true]")) == 0
 }
 
+test "clearing the decisions leaves the limit and the corrections" {
+  tab = open_tab("/")
+  tab.type("Limit", "18 MB")
+  tab.press("enter")
+  tab.click("Renames")
+  tab.click("qr-scanner is not a rename")
+  tab.click("Changes")
+  tab.click("Reverse translations")
+  tab.click("Clear decisions")
+  expect tab.texts(css(".verdict h2")) == ["2.05 MB over the limit"]
+  expect tab.is_visible("Reverse payments → qr-scanner")
+}
+
+test "an accepted change isn't counted as undecided" {
+  tab = open_with("app 1", "app 1 -> maps, chat, ads\nmaps 500\nchat 70\nads 9")
+  tab.click("Reverse app → maps")
+  tab.click("Accept app → chat")
+  tab.click("Trimming lists")
+  expect tab.has_text(css(".totals"), "1 change is still undecided.")
+}
+
+test "an app that's been trimmed to exactly its limit fits" {
+  tab = open_with("app 100", "app 100 -> maps\nmaps 1")
+  tab.type("Limit", "100")
+  tab.press("enter")
+  expect tab.count(css(".gauge.fits")) == 0 and tab.is_visible("Suggest a way to fit")
+  tab.click("Reverse app → maps")
+  expect tab.count(css(".gauge.fits")) == 1 and tab.is_visible("See the trimming lists")
+}
+
 test "the tabs count what's on them" {
   tab = open_tab("/")
   tab.click("Reverse translations")

@@ -65,6 +65,27 @@ test "a build can come from a file" {
     and tab.value("Latest build") == "app 7 KB"
 }
 
+test "a file goes to the side that it was opened for" {
+  tab = open_tab("/")
+  tab.click("Builds")
+  tab.add_file("old.txt", "text/plain", "app 5 KB".bytes)
+  tab.type(css(".editor:first-child input[type=file]"), "old.txt")
+  expect tab.value("Previous build") == "app 5 KB"
+  expect tab.value("Latest build").starts_with("# Pocket Pay 4.2")
+}
+
+test "comparing other builds keeps the corrections, and starts Undo afresh" {
+  tab = open_with("app 1 -> map-1\nmap-1 100", "app 1 -> map-2\nmap-2 100")
+  tab.click("Renames")
+  tab.click("map-2 is not a rename")
+  expect not tab.is_disabled("Undo")
+  tab.click("Builds")
+  tab.type("Latest build", "app 1 -> map-2\nmap-2 101")
+  tab.click("Compare")
+  expect tab.is_disabled("Undo")
+  expect tab.texts(css(".changes tbody strong")) == ["app → map-2", "app → map-1"]
+}
+
 test "a decision lasts only as long as its change does" {
   with_both = "app 1 -> maps, chat\nmaps 500\nchat 70"
   tab = open_with("app 1", with_both)
