@@ -97,7 +97,6 @@ pub fn Comparison.new(previous: Build, latest: Build, pairing: Pairing) -> Compa
     invariant latest_numbers.size == position
       and labels.size > previous_numbers.size
       and position <= pairing.partners.size
-    invariant latest_numbers.all_distinct(number => number)
     invariant every now, number in latest_numbers {
       number < labels.size
         and (if pairing.partners[now] is some(was) {

@@ -212,6 +212,7 @@ fn holds(bundle: Bundle, other: Bundle) -> List<Hold> {
 
   var found = List<Hold>.filled(bundle.count(), :shared([]))
   for done, door in bundle.wiring.references {
+    // Each hold is right as far as the references that have been tried.
     invariant every c, hold in found { is_hold_so_far(bundle, other, c, hold, done) }
 
     leads_out =

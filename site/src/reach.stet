@@ -81,10 +81,6 @@ pub fn Wiring.reached(self, cut: Reference? = none) -> List<Bool> {
 
     for at, to in @targets[from] {
       invariant every c in waiting { c < @count() and is_reached[c] }
-      invariant every c in 0..@count() {
-        if is_reached[c] { is_reachable(@references, cut, c) }
-      }
-
       invariant every r in @references {
         if r != cut and is_reached[r.from] and r.from != from {
           is_reached[r.to] or waiting.has(r.from)

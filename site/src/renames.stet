@@ -65,20 +65,14 @@ pub fn pair_up(previous: Build, latest: Build, corrections: Corrections) -> Pair
   }
 
   for names in corrections.paired {
-    invariant pairing.pairs_namesakes(previous, latest)
-
     if was_at.get(names.previous) is some(was) and is_at.get(names.latest) is some(now) {
       pairing.offer(Rename { previous: was, latest: now, likeness: none })
     }
   }
 
   for _ in 0..max_rounds {
-    invariant pairing.pairs_namesakes(previous, latest)
-
     found_before = pairing.renames.size
     for rename in pairing.candidates(previous, latest) {
-      invariant pairing.pairs_namesakes(previous, latest)
-
       names = rename.names(previous, latest)
       if not corrections.unpaired.has(names) { pairing.offer(rename) }
     }

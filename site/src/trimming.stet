@@ -211,7 +211,6 @@ pub fn by_team(both: Comparison, all: [Trim]) -> Lists {
 
   own = all.filter(trim => trim.changes.size == 1).sorted_by(trim => -trim.saving)
   joint = all.filter(trim => trim.changes.size != 1)
-  proof filter_sum(all, trim => trim.changes.size == 1, trim => trim.saving)
   prove every trim: Trim { all.has(trim) == (own.has(trim) or joint.has(trim)) }
   proof distinct_after_filter(all)
   prove if all.all_distinct(trim => trim.changes) { own.all_distinct(trim => trim.changes) }

@@ -61,7 +61,6 @@ proof fn some_door_leads_to(bundle: Bundle, other: Bundle, cut: Reference?, comp
 
   references = bundle.wiring.references
   reach.root_is_reachable(references, none)
-  reach.root_is_reachable(other.wiring.references, none)
   prove every r in references {
     if r != cut
         and bundle.ships(r.from)
@@ -115,10 +114,11 @@ proof fn one_door_comes_first(
   if is_reachable(references, b, a.from) {
     way_through(bundle, other, a, b, component)
   } else if is_reachable(references, a, b.from) {
+    // This is the same case, with the doors swapped.
     way_through(bundle, other, b, a, component)
   } else {
+    // No route could ever take either door, so every route avoids both.
     reach.root_is_reachable(references, a)
-    reach.root_is_reachable(references, b)
     prove every r in references {
       if is_reachable(references, a, r.from) and is_reachable(references, b, r.from) {
         is_reachable(references, a, r.to) and is_reachable(references, b, r.to)

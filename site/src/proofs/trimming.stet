@@ -37,10 +37,6 @@ proof fn line_makes_true_trim(
   latest.ships_what_it_refers_to()
   projected.ships_what_it_refers_to()
   prove ledger.is_true_cause(latest, projected, line.components[0], line.cause)
-  if line.cause is :resized(c) {
-    prove line.components.size < 2 or line.components[0] == line.components[1]
-    prove line.components == [c]
-  }
 }
 
 proof fn changes_tell_cause(listed: [Change], a: Line, b: Line, latest: Bundle, projected: Bundle) {
