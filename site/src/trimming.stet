@@ -5,7 +5,7 @@
 import ./bundle { Bundle }
 import ./changes { Change }
 import ./comparison { Comparison }
-import ./ledger { Cause, Hold, Line, is_true_line }
+import ./ledger { Cause, Hold, Line, is_true_line, pulls_in }
 import ./reach { Reference, is_reachable }
 
 part proofs/trimming
@@ -46,6 +46,7 @@ pub spec fn is_true_trim(
   is_asked_for(trim, reversed)
     and moves_truly(trim, latest, projected)
     and saves_truly(trim, latest, projected)
+    and names_its_doors(trim, latest, projected)
 }
 
 // A trim asks only for what the developer reversed.
@@ -64,6 +65,26 @@ pub spec fn moves_truly(trim: Trim, latest: Bundle, projected: Bundle) -> Bool {
         else => trim.changes.size >= 2
       }
   }) and every c in trim.returning { projected.ships(c) and not latest.ships(c) }
+}
+
+// Nobody has a part in a saving or a cost unless their reference pulls that component in, and a
+// joint saving leaves out no cut that it takes.
+pub spec fn names_its_doors(trim: Trim, latest: Bundle, projected: Bundle) -> Bool {
+  (every c in trim.leaving {
+    (every change in trim.changes {
+      change is :added(door) and pulls_in(door, latest, projected, c)
+    })
+      and every door in latest.wiring.references {
+        if trim.changes.size > 1 and pulls_in(door, latest, projected, c) {
+          trim.changes.has(:added(door))
+        }
+      }
+  })
+    and every c in trim.returning {
+      every change in trim.changes {
+        change is :removed(door) and pulls_in(door, projected, latest, c)
+      }
+    }
 }
 
 // A saving is the bytes of what's dropped, brought back or resized, each counted once.

@@ -33,10 +33,30 @@ proof fn line_makes_true_trim(
   claim is_asked_for(trim, reversed)
   claim moves_truly(trim, latest, projected)
   claim saves_truly(trim, latest, projected)
+  claim names_its_doors(trim, latest, projected)
 
   latest.ships_what_it_refers_to()
   projected.ships_what_it_refers_to()
   prove ledger.is_true_cause(latest, projected, line.components[0], line.cause)
+  line_names_its_doors(line, trim, latest, projected)
+}
+
+// This has a lemma of its own, with a step for each side, to keep its proof quick.
+proof fn line_names_its_doors(line: Line, trim: Trim, latest: Bundle, projected: Bundle) {
+  require every c in line.components { ledger.is_true_cause(latest, projected, c, line.cause) }
+  require is_trim_for(trim, line)
+  claim names_its_doors(trim, latest, projected)
+
+  // The cuts are the doors to what leaves.
+  if line.cause is :removed(:shared(doors)) {
+    prove every door in doors { trim.changes.has(:added(door)) }
+    prove every change in trim.changes { change is :added(door) and doors.has(door) }
+  }
+
+  // The restored references are the doors to what returns.
+  if line.cause is :added(:shared(doors)) {
+    prove every change in trim.changes { change is :removed(door) and doors.has(door) }
+  }
 }
 
 proof fn changes_tell_cause(listed: [Change], a: Line, b: Line, latest: Bundle, projected: Bundle) {
