@@ -33,33 +33,52 @@ The brief leaves these open, so they're this page's decisions.
 - **A component that's in both builds** is charged only for its change in size, even if it was renamed or is now reached another way.
 - **A new component** is charged to the reference by which an old component pulled it in, directly or through other new ones. If several do and none of them keeps it alone, it's *shared baggage*. What has left is credited in the same way.
 - **So a charge and a saving can differ.** A new reference to a library that another team has just dropped is charged nothing, though reversing it would save the library.
-- **Reversing** cuts a new reference, restores a removed one, or puts a component back to its old size. The work goes to the team whose component makes the reference, or has the size. A saving that takes several reversals is counted once, as joint.
-- **A suggestion** leaves accepted changes alone, and drops nothing that the previous build had. It tries the 40 largest lines of growth, so it can miss a way to fit.
+- **Reversing** cuts a new reference, restores a removed one, or puts a component back to its old size. The work goes to the team whose component makes the reference, or has the size. A saving that takes several reversals is counted once, as joint. If one cut would free a component from the latest build, but a restored reference makes a second cut necessary, the first has the saving, and the second says that it's needed too.
+- **A component belongs to its team in the latest build.** If that gives it none, or it has gone, it keeps its previous team.
+- **A suggestion** leaves accepted changes alone, and drops nothing that the previous build had, nor a new component that makes an accepted reference. It tries the 40 largest lines of growth, so it can miss a way to fit.
 - **Decisions** are saved by name. When other builds are compared, those whose changes are still there are kept, and Undo starts afresh.
 
 ## The rules, and how they're kept
 
+The proofs start at the two builds as they were read, and stop at the figures and lists that the views are given. They don't cover a call that panics, as one would if a sum overflowed.
+
 **Attributed and shared changes add up exactly to the difference in bytes between the builds.**
 
-- Proved: the charges add up to the difference between the two versions' sizes, and so do the waterfall's five subtotals. Each charge is the sum of its components' changes. The team and joint savings, before they're sorted into lists, add up to the latest size less the projected one.
-- Checked on every comparison: that those two sizes are the totals of the listings as they were read, whatever was paired.
+- Proved: the charges add up to the difference between the two versions' sizes, and so do the waterfall's five subtotals. Each changed component is in just one charge, under the right heading, and a charge is the sum of its components' changes.
+- Proved: a component that's new or gone is charged to the reference that pulls it in and alone keeps it, if there is one. Otherwise it's shared by all the references that pull it in, and there are at least two.
+- Checked on every comparison: that those two sizes are the totals of the listings as they were read.
+- Only tested: that the table of changes has a row for each of those charges, so that it adds up with the table of shared baggage.
 
 **Removing a reference never claims savings for a component that's still reachable another way, including through circular references.**
 
-- Proved: a version's size counts a component, once, exactly when some route from an entry point leads to it. A projection has just the references and sizes that the reversals call for.
-- Proved: what a reference "alone keeps" is exactly what has no route without it. A component is charged to one reference only if there's no other route to it, and a reference shares in one only if there is.
-- Proved: no route in the projected app leads to anything that a trimming list drops, and the saving beside it is just those components' bytes.
+- Proved: each version has the sizes, the references and the declared entry points that were read from its listing. Its size counts a component, once, exactly when some route from an entry point leads to it.
+- Proved: what a reference "alone keeps" is exactly what has no route without it.
+- Proved: the changes on offer are just the references and sizes that differ, apart from the references of what has gone. A projection has just the references and sizes that the reversals call for. Reversing nothing gives the latest build's components and size, and reversing everything gives the previous one's.
+- Proved: no route in the projected app leads to anything that a trimming list drops, and the saving beside it is just those components' bytes. If one cut is credited with it, that cut is enough to drop it from the latest build.
+- Only tested: finding the entry points that aren't declared, and the "If reversed" figure, which is the difference between two projections. Both are compared with slow models.
 
-A suggestion is checked before it's offered: it fits the limit, and overrules no decision.
+**Each team is handed its own work, and nothing else.**
 
-**Only tested:**
+- Proved: the lists ask only for changes that were reversed. Each reversal is on one list, once, and that's the list of the component's latest team.
+- Proved: a list's saving is the sum of its items, and the lists and joint savings add up to the latest size less the projected one. Each component that leaves or returns is counted once, and a joint saving names just the cuts that it takes.
+- Only tested: the wording. A test does what the downloaded lists say to a plain model of the app, and checks the size that results and the components, routes and sizes in each sentence.
 
-- Reading a listing, finding its entry points and pairing renames.
-- That the right references are found for each charge, which is compared with a slow model on random builds.
-- The "If reversed" figure, which is the difference between two projections. For a single cut, that's compared with a slow model too.
-- That reversing nothing gives the latest build, and reversing everything gives the previous one.
-- Sorting the savings by team, finding a suggestion, the routes that are shown, and the map.
+**Renames.**
+
+- Proved: a build has no name twice, no component has two partners, and one that kept its name is paired with itself. No rename that the page finds by itself is one that the developer has split.
+- Only tested: which components look like renames, and that a pair made by hand is kept.
+
+**A suggestion** is checked on every call, before it's offered. It fits the limit, overrules no decision, drops nothing that the previous build had, and leaves each accepted reference in the app. That it finds a way at all, and that the page then saves just those reversals, is only tested.
+
+**What you paste stays in your browser.** The compiler refuses Stet code that makes an HTTP request, or loads or links to an address (package.stet). That doesn't cover JavaScript, stylesheets or the other ports, such as the clipboard.
+
+**Also only tested:**
+
+- Reading a listing's text, and the names that decisions are saved under.
+- The routes that are shown, and the map.
 - All that the page draws and saves. Page tests compare its figures with ones that were added up by hand.
+
+The random builds in the tests (sketch.tests) have up to eight components, with circles, renames, corrections, changes of team and several entry points.
 
 By hand, builds of 3,400 components and about 11,000 references loaded in under a second in Chromium, and a decision took about 50 ms.
 
@@ -76,7 +95,7 @@ It's all in site/src. The rules are plain functions, in this order:
 | projection, plan, trimming, suggestion | Follow the decisions through |
 | routes, scene, layout, wording, handout | Work out what to draw and say |
 
-The state is in workspace, drafts, selection and navigation. The views are in app.stet and views/.
+The state is in workspace, drafts, selection and navigation. The views are in app.stet and views/. The longer lemmas are in site/src/proofs/.
 
 The page uses Stet's look, data tables, code field, zoomable frame, file drop, combobox, tabs, toasts, shortcuts, icons and undo. It leaves out four parts that might have fitted:
 
