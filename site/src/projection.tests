@@ -65,3 +65,11 @@ test "a cut saves nothing of an entry point that stays" {
   cut = named(both, ["added app → widget"]).key_at(0)
   expect saving_from(both, Set(), both.latest, cut) == 0
 }
+
+test "a new reference to what the build already packaged saves none of it" {
+  both = compared("app 1\nwidget 500", "app 1 -> widget\nwidget 500")
+  expect project(both, named(both, ["added app → widget"])).size == 501
+
+  with_watch = compared("app 900 -> pay\npay 80", "app 900 -> pay\npay 80\nwatch 1 -> app")
+  expect project(with_watch, named(with_watch, ["added the build → watch"])).size == 980
+}
