@@ -74,9 +74,21 @@ pub spec fn Comparison.is_of(self, previous: Build, latest: Build, pairing: Pair
     }
 }
 
+// What the previous build packaged without a reference can't be saved by cutting one. It stays an
+// entry point for as long as it's listed, unless the developer has taken it off an `entry:` line.
+pub spec fn Comparison.keeps_entry_points(self, previous: Build) -> Bool {
+  every was, number in @previous_numbers {
+    entry = Reference { from: root, to: number }
+    if @previous.wiring.references.has(entry) and @latest_numbers.has(number) {
+      @latest.wiring.references.has(entry) or previous.declared_entries.has(was)
+    }
+  }
+}
+
 pub fn Comparison.new(previous: Build, latest: Build, pairing: Pairing) -> Comparison {
   claim result.previous.size == previous.size() and result.latest.size == latest.size()
   claim result.is_of(previous, latest, pairing)
+  claim result.keeps_entry_points(previous)
 
   // A pasted name has no spaces, so the root's can't clash with one.
   var labels: List<Label> = [Label { name: "the build", team: none }]

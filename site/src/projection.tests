@@ -1,5 +1,5 @@
 import ./helpers { compared, named, plainly_reached }
-import ./sketch { Sketch }
+import ./sketch { Sketch, Slot }
 
 const previous = "app 5 -> pay, ads\npay 10\nads 70000 -> tracker\ntracker 600000"
 
@@ -72,4 +72,19 @@ test "a new reference to what the build already packaged saves none of it" {
 
   with_watch = compared("app 900 -> pay\npay 80", "app 900 -> pay\npay 80\nwatch 1 -> app")
   expect project(with_watch, named(with_watch, ["added the build → watch"])).size == 980
+}
+
+// This asks the page for no entry points, so it doesn't share a mistake in finding them.
+test "cutting references that brought nothing into the app saves nothing" (
+  sketch: Sketch,
+  more: List<(Slot, Slot)>,
+) {
+  slots = sketch.slots(:previous)
+  lines = more
+    .filter(((from, to)) => slots.has(from) and slots.has(to))
+    .map(((from, to)) => "{sketch.name(from, :previous)} -> {sketch.name(to, :previous)}")
+  before = sketch.listing(:previous)
+  both = compared(before, "{before}\n{lines.join("\n")}")
+  cuts = changes.between(both).filter(change => change is :added(_))
+  expect project(both, Set.of(cuts)).size == sketch.size(:previous)
 }

@@ -52,6 +52,7 @@ pub type Review {
 pub fn Review.new(take previous: Build, take latest: Build, corrections: Corrections) -> Review {
   claim result.lines.sum(line => line.bytes) == (old latest).size() - (old previous).size()
   claim result.both.is_of(old previous, old latest, result.pairing)
+  claim result.both.keeps_entry_points(old previous)
 
   pairing = renames.pair_up(previous, latest, corrections)
   both = Comparison(previous, latest, pairing)
