@@ -30,6 +30,7 @@ A build has a line for each component: a name with no spaces, a size, a team if 
 The brief leaves these open, so they're this page's decisions.
 
 - **A build's size is the sum of all that it lists.** Whatever nothing refers to is an entry point, kept by "the build". If nothing leads into a circle, all of its members are entry points, and the page says so. A KB is 1,000 bytes, and a component can be at most 1,000 GB.
+- **An entry point stays one** while it's listed, even if something now refers to it, since the build packaged it without that reference. To say that it has stopped being one, name it on an `entry:` line in the previous build alone.
 - **A component that's in both builds** is charged only for its change in size, even if it was renamed or is now reached another way.
 - **A new component** is charged to the reference by which an old component pulled it in, directly or through other new ones. If several do and none of them keeps it alone, it's *shared baggage*. What has left is credited in the same way.
 - **So a charge and a saving can differ.** A new reference to a library that another team has just dropped is charged nothing, though reversing it would save the library.
@@ -52,6 +53,7 @@ The proofs start at the two builds as they were read, and stop at the figures an
 **Removing a reference never claims savings for a component that's still reachable another way, including through circular references.**
 
 - Proved: each version has the sizes, the references and the declared entry points that were read from its listing. Its size counts a component, once, exactly when some route from an entry point leads to it.
+- Proved: each of the previous build's undeclared entry points is one in the latest too, if it's still listed.
 - Proved: what a reference "alone keeps" is exactly what has no route without it.
 - Proved: the changes on offer are just the references and sizes that differ, apart from the references of what has gone. A projection has just the references and sizes that the reversals call for. Reversing nothing gives the latest build's components and size, and reversing everything gives the previous one's.
 - Proved: no route in the projected app leads to anything that a trimming list drops, and the saving beside it is just those components' bytes. If one cut is credited with it, that cut is enough to drop it from the latest build.

@@ -44,7 +44,7 @@ pub fn Build.entry_points(self) -> List<Size> {
 }
 
 // The circles that nothing refers to. There's no telling where such a circle starts, so all of its
-// members count as entry points, and none of them is ever reported as a saving.
+// members count as entry points, and no cut inside it is ever reported as a saving.
 pub fn Build.circles_without_entry(self) -> List<List<Size>> {
   @undeclared_entries().filter(group => group.size > 1)
 }

@@ -134,9 +134,16 @@ pub fn Comparison.new(previous: Build, latest: Build, pairing: Pairing) -> Compa
     }
   }
 
+  before = renumbered(previous, previous_numbers, labels.size, [])
+  still_listed = Set.of(latest_numbers)
+  declared = Set.of(previous.declared_entries.map(entry => previous_numbers[entry]))
+  lasting_entries = before.wiring.references.filter(
+    it => it.from == root and still_listed.has(it.to) and not declared.has(it.to)
+  )
+
   Comparison {
-    previous: renumbered(previous, previous_numbers, labels.size),
-    latest: renumbered(latest, latest_numbers, labels.size),
+    previous: before,
+    latest: renumbered(latest, latest_numbers, labels.size, lasting_entries),
     labels,
     previous_numbers: proof_only(previous_numbers),
     latest_numbers: proof_only(latest_numbers),
@@ -151,15 +158,18 @@ fn Label.succeeded_by(self, name: Str, team: Text?) -> Label {
   }
 }
 
-fn renumbered(build: Build, numbers: [Size], count: Size) -> Bundle {
+fn renumbered(build: Build, numbers: [Size], count: Size, more_entries: [Reference]) -> Bundle {
   proved require is_numbering(numbers, build, count)
+  proved require every entry in more_entries { entry.from == root }
   claim result.count() == count and result.size == build.size()
   claim is_copy_of(result, build, numbers)
+  claim every entry in more_entries { result.wiring.references.has(entry) }
 
   var bytes = List<Bytes>.filled(count, 0)
   for position, component in build.components { bytes[numbers[position]] = component.bytes }
 
-  entries = build.entry_points().map(entry => Reference { from: root, to: numbers[entry] })
+  own_entries = build.entry_points().map(entry => Reference { from: root, to: numbers[entry] })
+  entries = Set.of(own_entries + more_entries).into_list()
   inner = build.references.map(((from, to)) => Reference { from: numbers[from], to: numbers[to] })
   bundle = Bundle(bytes, entries + inner)
 

@@ -11,11 +11,12 @@ type PlainApp {
   bytes: Map<Text, Int> = Map(),
   teams: Map<Text, Text> = Map(),
   references: Set<(Text, Text)> = Set(),
+  declared_entries: List<Text> = [],
 }
 
 fn plain_app(build: Build, new_names: Map<Text, Text>) -> PlainApp {
   names = build.components.map(it => new_names.get(it.name) else it.name)
-  var app = PlainApp {}
+  var app = PlainApp { declared_entries: build.declared_entries.map(entry => names[entry]) }
   for at, component in build.components {
     app.bytes[names[at]] = component.bytes
     if component.team is some(team) { app.teams[names[at]] = team }
@@ -39,13 +40,16 @@ fn PlainApp.shipped(self) -> Set<Text> {
 
 fn PlainApp.size(self) -> Int { @shipped().keys().sum(name => @bytes.get(name) else 0) }
 
-// The latest app, with what has gone kept to one side in case it's brought back.
+// The latest app, with what has gone kept to one side in case it's brought back. What was packaged
+// without being declared still is.
 fn PlainApp.with_spares(self, previous: PlainApp) -> PlainApp {
   var app = copy self
   for name, bytes in previous.bytes { _ = app.bytes.get_or_insert(name, bytes) }
   for name, team in previous.teams { _ = app.teams.get_or_insert(name, team) }
   for (from, to) in previous.references {
-    if from != the_build and not @bytes.has(from) { app.references.add((from, to)) }
+    is_still_packaged = @bytes.has(to) and not previous.declared_entries.has(to)
+    carries_over = if from == the_build { is_still_packaged } else { not @bytes.has(from) }
+    if carries_over { app.references.add((from, to)) }
   }
 
   app
@@ -187,4 +191,9 @@ test "a restored reference whose cost is counted under another doesn't say that 
     "pay stays, through app → shell → pay.",
     "shell comes back, which is counted under app → shell.",
   ]
+}
+
+test "a cut to an entry point says that the build keeps it" {
+  expect notes_after_reversing_all("app 1\nwidget 500", "app 1 -> widget\nwidget 500")
+    == ["widget stays, through the build → widget."]
 }

@@ -88,3 +88,8 @@ test "cutting references that brought nothing into the app saves nothing" (
   cuts = changes.between(both).filter(change => change is :added(_))
   expect project(both, Set.of(cuts)).size == sketch.size(:previous)
 }
+
+test "a cut can save what's no longer declared as an entry point" {
+  both = compared("app 1\nwidget 500\nentry: widget", "app 1 -> widget\nwidget 500")
+  expect project(both, named(both, ["added app → widget"])).size == 1
+}

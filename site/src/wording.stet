@@ -3,7 +3,7 @@ import ./bundle { Bundle }
 import ./changes { Change }
 import ./comparison { Comparison }
 import ./ledger { Line }
-import ./reach { root }
+import ./reach { Reference, root }
 import ./review { Heading }
 import ./sizes
 
@@ -75,5 +75,6 @@ pub fn titles(changes: [Change], both: Comparison, most: Size = 4) -> Text {
 }
 
 pub fn route(stops: [Size], both: Comparison) -> Text {
+  if stops is [entry] { return both.describe(Reference { from: root, to: entry }) }
   stops.map(stop => Text(both.name(stop))).join(" → ")
 }
