@@ -120,3 +120,14 @@ test "the fields follow another tab's builds, unless they've been edited" {
   _ = open_with("app 1", "app 2")
   expect idle.value("Latest build") == "app 2" and busy.value("Latest build") == "half typed"
 }
+
+test "a look at the example doesn't cost the developer their builds and decisions" {
+  tab = open_with("app 1", "app 1 -> maps\nmaps 500")
+  tab.click("Reverse app → maps")
+  tab.click("Builds")
+  tab.click("Fill in the example")
+  tab.click("Compare")
+  tab.click("Undo")
+  tab.reload()
+  expect tab.texts(css(".verdict p")) == ["Projected 1 B · 500 B less than the latest build"]
+}
