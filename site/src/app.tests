@@ -1,5 +1,5 @@
 // The figures that these tests expect were added up by hand from the listings in example/.
-import test_tabs { becomes_true, css, open_blank_tab, open_tab }
+import test_tabs { BrowserTab, becomes_true, css, open_blank_tab, open_tab }
 import ./page_helpers { open_with }
 
 with test_tabs
@@ -109,6 +109,55 @@ test "decisions can be undone and redone, and outlast a reload" {
   tab.click("Redo")
   tab.reload()
   expect tab.texts(css(".verdict h2")) == ["3.21 MB over the limit"]
+}
+
+// Each way of changing what the page has saved.
+type Step = reverse | accept_rest | clear | limit(u8) | split | compare(Bool)
+
+fn take_step(tab: BrowserTab, step: Step) {
+  match step {
+    :reverse => tab.click("Reverse this change")
+    :accept_rest => if not tab.is_disabled("Accept the rest") { tab.click("Accept the rest") }
+    :clear => if not tab.is_disabled("Clear decisions") { tab.click("Clear decisions") }
+    :limit(bytes) => {
+      tab.type("Limit", "{bytes}")
+      tab.press("enter")
+    }
+    :split => {
+      tab.click("Renames")
+      if tab.is_visible("map-2 is not a rename") { tab.click("map-2 is not a rename") }
+      tab.click("Changes")
+    }
+    :compare(has_map) => {
+      tab.click("Builds")
+      tab.type("Latest build", if has_map { "app 2 -> map-2\nmap-2 120" } else { "app 3" })
+      tab.click("Compare")
+    }
+  }
+}
+
+fn saved_work(tab: BrowserTab) -> (Text?, Text?) {
+  (tab.stored(:local, "listings"), tab.stored(:local, "choices"))
+}
+
+test "Undo and Redo lead back through all that was ever saved" (steps: [Step; 4]) {
+  set_time_limit(3m)
+  tab = open_with("app 1 -> map-1\nmap-1 100", "app 1 -> map-2, chat\nmap-2 110\nchat 7000")
+  var versions: List<(Text?, Text?)> = [saved_work(tab)]
+  for step in steps {
+    take_step(tab, step)
+    if saved_work(tab) != versions.last() { versions.push(saved_work(tab)) }
+  }
+
+  for version in reverse versions[..versions.size - 1] {
+    tab.click("Undo")
+    expect saved_work(tab) == version
+  }
+
+  for version in versions[1..] {
+    tab.click("Redo")
+    expect saved_work(tab) == version
+  }
 }
 
 test "two tabs add to each other's decisions, and can't undo them" {
