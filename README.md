@@ -37,7 +37,7 @@ The brief leaves these open, so they're this page's decisions.
 - **Reversing** cuts a new reference, restores a removed one, or puts a component back to its old size. The work goes to the team whose component makes the reference, or has the size. A saving that takes several reversals is counted once, as joint. If one cut would free a component from the latest build, but a restored reference makes a second cut necessary, the first has the saving, and the second says that it's needed too.
 - **A component belongs to its team in the latest build.** If that gives it none, or it has gone, it keeps its previous team.
 - **A suggestion** leaves accepted changes alone, and drops nothing that the previous build had, nor a new component that makes an accepted reference. It tries the 40 largest lines of growth, so it can miss a way to fit.
-- **Decisions** are saved by name. When other builds are compared, those whose changes are still there are kept, and Undo starts afresh.
+- **Decisions** are saved by name. When other builds are compared, those whose changes are still there are kept. Until the page is reloaded, Undo brings back the earlier builds with all of their decisions.
 
 ## The rules, and how they're kept
 
@@ -104,4 +104,4 @@ The page uses Stet's look, data tables, code field, zoomable frame, file drop, c
 - tree_view, because components share children and form circles, which a tree can't show.
 - diff_view, because a diff of the listings' lines says nothing about what pulls in what.
 - panes, because the page scrolls as a whole under its gauge.
-- dialog, because decisions can be undone, and the builds are only replaced by Compare.
+- dialog, because decisions and Compare can be undone.

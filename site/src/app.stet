@@ -25,8 +25,8 @@ view Page() {
     if key.in_text_field { return }
     command = @listener.press(key, commands) else return
     match command {
-      :undo => workspace.undo_choice()
-      :redo => workspace.redo_choice()
+      :undo => workspace.undo_step()
+      :redo => workspace.redo_step()
     }
   }
 
@@ -74,18 +74,10 @@ fn count_on(screen: Screen) -> Int {
 
 view UndoButtons() {
   <div class="row undo">
-    <button
-      class="ghost small"
-      disabled={not workspace.can_undo}
-      on.click={workspace.undo_choice()}
-    >
+    <button class="ghost small" disabled={not workspace.can_undo} on.click={workspace.undo_step()}>
       <Icon name={icons.undo_2}/>"Undo"
     </button>
-    <button
-      class="ghost small"
-      disabled={not workspace.can_redo}
-      on.click={workspace.redo_choice()}
-    >
+    <button class="ghost small" disabled={not workspace.can_redo} on.click={workspace.redo_step()}>
       <Icon name={icons.redo_2}/>"Redo"
     </button>
   </div>

@@ -1,4 +1,5 @@
 // The figures that these tests expect were added up by hand from the listings in example/.
+import random
 import test_tabs { BrowserTab, becomes_true, css, open_blank_tab, open_tab }
 import ./page_helpers { open_with }
 
@@ -112,7 +113,7 @@ test "decisions can be undone and redone, and outlast a reload" {
 }
 
 // Each way of changing what the page has saved.
-type Step = reverse | accept_rest | clear | limit(u8) | split | compare(Bool)
+type Step = reverse | accept_rest | clear | limit(Int) | split | compare(Bool)
 
 fn take_step(tab: BrowserTab, step: Step) {
   match step {
@@ -140,8 +141,21 @@ fn saved_work(tab: BrowserTab) -> (Text?, Text?) {
   (tab.stored(:local, "listings"), tab.stored(:local, "choices"))
 }
 
-test "Undo and Redo lead back through all that was ever saved" (steps: [Step; 4]) {
+// A session takes seconds, so this draws a few long ones, which each have every step three times.
+test "Undo and Redo lead back through all that was ever saved" {
   set_time_limit(3m)
+  var steps = [7, 80, 200].flat_map(bytes => [
+    Step.reverse,
+    :accept_rest,
+    :clear,
+    :limit(bytes),
+    :split,
+    :compare(true),
+    :compare(false),
+  ])
+  var shuffler = random.new(each(1, 2, 3, 4))
+  shuffler.shuffle(edit steps)
+
   tab = open_with("app 1 -> map-1\nmap-1 100", "app 1 -> map-2, chat\nmap-2 110\nchat 7000")
   var versions: List<(Text?, Text?)> = [saved_work(tab)]
   for step in steps {

@@ -18,6 +18,9 @@ data Choices is Json {
   decisions: Map<Text, Decision> = Map(),
 }
 
+// What Undo goes back to. Steps share their listings, which can be large.
+data Work { listings: Frozen<Listings>, choices: Choices }
+
 pub const example_listings = Listings { previous: example.previous, latest: example.latest }
 
 // The listings can be large and seldom change, so they're saved apart from the choices.
@@ -29,9 +32,10 @@ live saved_listings = storage.slot(
 )
 
 live saved_choices = storage.slot("choices", Choices {}, on.outside_change: @history.clear())
-var history = undo.History<Choices>.new()
+var history = undo.History<Work>.new()
 
 pub live listings = @saved_listings.value
+live frozen_listings = Frozen.of(@listings)
 pub live is_example = @listings == example_listings
 pub live limit = @saved_choices.value.limit
 live corrections = @saved_choices.value.corrections
@@ -58,27 +62,36 @@ fn readable_listings(saved: Str) -> Listings? {
 // Decisions about changes that the new builds don't have are dropped, so that they can't come back
 // to life with a later build.
 pub fn set_listings(next: Listings) {
+  @history.record(current_work())
   @saved_listings.set(next)
   keys = Set.of(@review.changes.map(change => change.key(@review.both)))
   @saved_choices.change(it => it.decisions.retain((key, _) => keys.has(key)))
-  @history.clear()
+}
+
+fn current_work() -> Work {
+  Work { listings: @frozen_listings, choices: @saved_choices.value }
+}
+
+fn restore(work: Work) {
+  if work.listings.value != @listings { @saved_listings.set(work.listings.value) }
+  @saved_choices.set(work.choices)
 }
 
 // Makes one step that can be undone.
 fn choose(make_change: pure fn(edit Choices)) {
-  before = copy @saved_choices.value
+  before = current_work()
   @saved_choices.change(make_change)
-  if @saved_choices.value != before { @history.record(before) }
+  if @saved_choices.value != before.choices { @history.record(before) }
 }
 
-pub fn undo_choice() {
-  var choices = copy @saved_choices.value
-  if @history.undo(edit choices) { @saved_choices.set(choices) }
+pub fn undo_step() {
+  var work = current_work()
+  if @history.undo(edit work) { restore(work) }
 }
 
-pub fn redo_choice() {
-  var choices = copy @saved_choices.value
-  if @history.redo(edit choices) { @saved_choices.set(choices) }
+pub fn redo_step() {
+  var work = current_work()
+  if @history.redo(edit work) { restore(work) }
 }
 
 pub fn set_limit(bytes: Bytes) { choose(it => it.limit = bytes) }

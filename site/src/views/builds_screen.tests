@@ -74,15 +74,13 @@ test "a file goes to the side that it was opened for" {
   expect tab.value("Latest build").starts_with("# Pocket Pay 4.2")
 }
 
-test "comparing other builds keeps the corrections, and starts Undo afresh" {
+test "comparing other builds keeps the corrections" {
   tab = open_with("app 1 -> map-1\nmap-1 100", "app 1 -> map-2\nmap-2 100")
   tab.click("Renames")
   tab.click("map-2 is not a rename")
-  expect not tab.is_disabled("Undo")
   tab.click("Builds")
   tab.type("Latest build", "app 1 -> map-2\nmap-2 101")
   tab.click("Compare")
-  expect tab.is_disabled("Undo")
   expect tab.texts(css(".changes tbody strong")) == ["app → map-2", "app → map-1"]
 }
 
@@ -127,7 +125,12 @@ test "a look at the example doesn't cost the developer their builds and decision
   tab.click("Builds")
   tab.click("Fill in the example")
   tab.click("Compare")
+  expect tab.is_visible(
+    "Dropped 1 decision about other changes. Undo goes back to the earlier builds."
+  )
   tab.click("Undo")
+  tab.click("Builds")
+  expect tab.value("Previous build") == "app 1"
   tab.reload()
   expect tab.texts(css(".verdict p")) == ["Projected 1 B · 500 B less than the latest build"]
 }
