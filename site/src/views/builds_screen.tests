@@ -134,3 +134,13 @@ test "a look at the example doesn't cost the developer their builds and decision
   tab.reload()
   expect tab.texts(css(".verdict p")) == ["Projected 1 B · 500 B less than the latest build"]
 }
+
+test "a build that's waiting for the other one outlasts a reload" {
+  tab = open_tab("/")
+  tab.set_allowed(:dialogs, true)
+  tab.click("paste your own builds")
+  tab.type("Previous build", "app 1 MB")
+  tab.reload()
+  tab.click("Builds")
+  expect tab.value("Previous build") == "app 1 MB" and tab.value("Latest build") == ""
+}
