@@ -144,3 +144,52 @@ test "a build that's waiting for the other one outlasts a reload" {
   tab.click("Builds")
   expect tab.value("Previous build") == "app 1 MB" and tab.value("Latest build") == ""
 }
+
+type Mishap = reload | press(Text) | drop_file
+
+test "whatever replaces the fields, their edits can be had back" {
+  mishap = each(
+    Mishap.reload,
+    :press("Clear both"),
+    :press("Fill in the example"),
+    :press("Discard edits"),
+    :drop_file,
+  )
+  field = each("Previous build", "Latest build")
+  tab = open_with("app 1", "app 2")
+  tab.click("Builds")
+  tab.type(field, "half typed")
+  edited = (tab.value("Previous build"), tab.value("Latest build"))
+  match mishap {
+    :reload => {
+      tab.set_allowed(:dialogs, true)
+      tab.reload()
+      tab.click("Go back to them")
+    }
+    :press(button) => tab.click(button)
+    :drop_file => {
+      tab.add_file("build.txt", "text/plain", "app 7 KB".bytes)
+      tab.drop_files(field, ["build.txt"])
+    }
+  }
+
+  if mishap != :reload {
+    expect tab.value(field) != "half typed"
+    tab.click("Put them back")
+  }
+
+  expect (tab.value("Previous build"), tab.value("Latest build")) == edited
+}
+
+// A test's tab answers no when it's asked, and a reload that goes ahead opens on the changes.
+test "the browser asks before edits are left, but not once they're compared" {
+  tab = open_tab("/")
+  tab.click("Builds")
+  tab.type("Latest build", "app 1")
+  tab.reload()
+  expect tab.is_visible("Paste both builds")
+  tab.click("Compare")
+  tab.click("Builds")
+  tab.reload()
+  expect tab.is_visible("What pulls in what") and not tab.is_visible("Go back to them")
+}
