@@ -11,7 +11,7 @@ A web page that compares two builds of an app through what pulls in what, and ch
 
 It opens on an example, a payments app that's 4 MB over its limit.
 
-1. **Builds.** Paste or open the previous build and the latest, and set the limit.
+1. **Builds.** Paste or open the previous build and the latest, and set the limit. Edits that haven't been compared outlast a reload, and the browser asks before their tab is closed.
 2. **Renames.** Check the components that were paired. Split a wrong pair, or add a missing one.
 3. **Changes.** Accept or reverse each change, on the map or in the table, and watch the projected size. Select one to see what it alone keeps, what it shares, and what smaller cuts there are. Or ask for a suggestion.
 4. **Trimming lists.** Copy each team's list, or download them all as Markdown.
@@ -82,7 +82,7 @@ The proofs start at the two builds as they were read, and stop at the figures an
 
 The random builds in the tests (sketch.tests) have up to eight components, with circles, renames, corrections, changes of team and several entry points.
 
-By hand, builds of 3,400 components and about 11,000 references loaded in under a second in Chromium, and a decision took about 50 ms.
+By hand, builds of 3,400 components and about 11,000 references loaded in under a second in Chromium, and a decision took about 50 ms. The browser's question before edits are left was only tried by hand too.
 
 ## The code
 

@@ -1,5 +1,7 @@
 // The listings as they're being edited. They only replace the saved ones once both can be read, so
 // the rest of the page always has two builds to show.
+import router
+import storage
 import extra/code_view
 import widgets/toasts
 import ./build { Build }
@@ -14,7 +16,9 @@ pub table Side | label: Str {
 
 pub type Reading = blank | unreadable(List<Problem>) | readable(Build)
 
-var listings = workspace.listings
+// Each tab has edits of its own, which outlast a reload.
+live saved_edits = storage.slot<Listings?>("edits", none, area: :session)
+var listings = @saved_edits.value else workspace.listings
 var started_from = workspace.listings
 
 live previous_text = @listings.previous
@@ -42,7 +46,25 @@ pub fn reading_of(side: Side) -> Reading {
 task follow_saved_listings {
   restart on workspace.listings
 
-  if @listings == @started_from { discard() }
+  if @listings == @started_from { show_saved_listings() }
+}
+
+fn show_saved_listings() {
+  @listings = workspace.listings
+  @started_from = workspace.listings
+}
+
+task save_edits {
+  restart on @listings, @has_edits
+
+  edits: Listings? = if @has_edits { @listings } else { none }
+  if edits != @saved_edits.value { @saved_edits.set(edits) }
+}
+
+task ask_before_closing {
+  run while @has_edits
+
+  await router.ask_before_leaving("Leave without comparing your edits?")
 }
 
 // This view is here because only a var's own file can tie a field to it.
@@ -65,20 +87,38 @@ pub action open_file(side: Side, file: File) {
   queue if running
 
   if await Files.read_text(file) is some(text) {
-    if side == :previous { @listings.previous = text } else { @listings.latest = text }
+    replace_fields(match side {
+      :previous => Listings { ..@listings, previous: text }
+      :latest => Listings { ..@listings, latest: text }
+    })
   } else {
     toasts.show("That file couldn't be read as text.", kind: :error)
   }
 }
 
-pub fn clear() { @listings = Listings { previous: "", latest: "" } }
+pub fn clear() { replace_fields(Listings { previous: "", latest: "" }) }
 
-pub fn fill_in_example() { @listings = workspace.example_listings }
+pub fn fill_in_example() { replace_fields(workspace.example_listings) }
 
 pub fn discard() {
-  @listings = workspace.listings
+  replace_fields(workspace.listings)
   @started_from = workspace.listings
 }
+
+// A field's own undo doesn't cover this, so it offers a way back to any text that isn't saved.
+action replace_fields(next: Listings) {
+  overlap if running
+
+  before = copy @listings
+  @listings = next
+  is_lost = is_only_copy(before.previous, [next.previous, workspace.listings.previous])
+    or is_only_copy(before.latest, [next.latest, workspace.listings.latest])
+  if is_lost and await toasts.show_with_button("Your edits were replaced.", "Put them back") {
+    replace_fields(before)
+  }
+}
+
+fn is_only_copy(text: Str, others: [Text]) -> Bool { not text.is_blank() and not others.has(text) }
 
 pub fn compare() {
   if not @can_compare { return }
@@ -96,6 +136,6 @@ pub fn compare() {
     }
   }
 
-  discard()
+  show_saved_listings()
   navigation.show(:changes)
 }

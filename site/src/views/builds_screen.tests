@@ -137,7 +137,6 @@ test "a look at the example doesn't cost the developer their builds and decision
 
 test "a build that's waiting for the other one outlasts a reload" {
   tab = open_tab("/")
-  tab.set_allowed(:dialogs, true)
   tab.click("paste your own builds")
   tab.type("Previous build", "app 1 MB")
   tab.reload()
@@ -162,7 +161,6 @@ test "whatever replaces the fields, their edits can be had back" {
   edited = (tab.value("Previous build"), tab.value("Latest build"))
   match mishap {
     :reload => {
-      tab.set_allowed(:dialogs, true)
       tab.reload()
       tab.click("Go back to them")
     }
@@ -181,15 +179,13 @@ test "whatever replaces the fields, their edits can be had back" {
   expect (tab.value("Previous build"), tab.value("Latest build")) == edited
 }
 
-// A test's tab answers no when it's asked, and a reload that goes ahead opens on the changes.
-test "the browser asks before edits are left, but not once they're compared" {
+test "edits that were compared or discarded don't come back with a reload" {
   tab = open_tab("/")
   tab.click("Builds")
   tab.type("Latest build", "app 1")
+  tab.click(each("Compare", "Discard edits"))
+  _ = open_with("app 2", "app 3")
   tab.reload()
-  expect tab.is_visible("Paste both builds")
-  tab.click("Compare")
   tab.click("Builds")
-  tab.reload()
-  expect tab.is_visible("What pulls in what") and not tab.is_visible("Go back to them")
+  expect tab.value("Latest build") == "app 3"
 }
