@@ -197,3 +197,17 @@ test "a cut to an entry point says that the build keeps it" {
   expect notes_after_reversing_all("app 1\nwidget 500", "app 1 -> widget\nwidget 500")
     == ["widget stays, through the build → widget."]
 }
+
+// The lists for two cuts that jointly drop a component.
+fn markdown_about(name: Str, team: Str) -> Text {
+  review =
+    review_of("app 1 -> pay\npay 1", "app 1 @{team} -> pay, {name}\npay 1 -> {name}\n{name} 9")
+  plan = Plan(review, Map.of(review.changes, it => (it.key(review.both), Decision.reversed)))
+  whole_text(review.both, plan, 0)
+}
+
+test "a name isn't taken for Markdown" {
+  expect markdown_about("pkg/__init__.py", "Core").contains(`Drops pkg/\_\_init\_\_.py.`)
+  expect markdown_about("List<Card>", "Core").contains(`Drops List\<Card>.`)
+  expect markdown_about("card_scan-2.1", "Core").contains("Drops card_scan-2.1.")
+}
