@@ -211,3 +211,35 @@ test "a name isn't taken for Markdown" {
   expect markdown_about("List<Card>", "Core").contains(`Drops List\<Card>.`)
   expect markdown_about("card_scan-2.1", "Core").contains("Drops card_scan-2.1.")
 }
+
+// What a reader is shown, or none if any of it could be taken for emphasis, code, a link, a tag, an
+// entity or a formula. An underscore inside a word can't.
+fn shown_as(markdown: Str) -> Text? {
+  var shown = List<u8>(), is_escaped = false
+  for at, byte in markdown.bytes {
+    if not is_escaped {
+      if "*`[<&~$".bytes.has(byte) { return none }
+      is_in_word = [at - 1, at + 1].all(
+        near => markdown.bytes.get(near) is some('a'..='z' | 'A'..='Z' | '0'..='9')
+      )
+      if byte == '_' and not is_in_word { return none }
+    }
+
+    is_escaped = byte == '\\' and not is_escaped
+    if not is_escaped { shown.push(byte) }
+  }
+
+  shown.utf8_lossy()
+}
+
+const odd_pieces = ["a", "7", "é", "_", "*", "`", "[", "]", "(", "<", ">", "&", "~", "$", "\\", "!"]
+type OddPiece = Int where 0 <= it < odd_pieces.size
+
+test "any name and any team read as they were written, wherever the lists have them" (
+  pieces: [OddPiece; 5],
+) {
+  odd = pieces.map(piece => Text(odd_pieces[piece])).join("")
+  written = markdown_about(odd, odd).replace("- [ ] ", "- ")
+  plain = markdown_about("NAME", "NAME").replace("- [ ] ", "- ")
+  expect shown_as(written) == plain.replace("NAME", odd)
+}
