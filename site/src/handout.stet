@@ -9,6 +9,8 @@ import ./trimming { TeamList, Trim }
 import ./wording
 
 const most_names = 8
+const markup = ascii_set("\\`*_[<&~$")
+const word_characters = ascii_set_where(c => c is 'a'..='z' | 'A'..='Z' | '0'..='9')
 
 pub fn instruction(change: Change, both: Comparison) -> Text {
   match change {
@@ -77,10 +79,9 @@ fn where_counted(component: Size, both: Comparison, plan: Plan) -> Text {
 }
 
 pub fn team_text(list: TeamList, both: Comparison, plan: Plan) -> Text {
-  var text = "## {list.team}\n\n"
+  var text = "## {escaped(list.team)}\n\n"
   for trim in list.trims {
-    text.add("- [ ] {instruction(trim.changes[0], both)} ({sizes.exact_change(-trim.saving)}). ")
-    text.add("{outcome(trim, both, plan)}\n")
+    text.add("- [ ] {item(instruction(trim.changes[0], both), trim, outcome(trim, both, plan))}\n")
   }
 
   text
@@ -95,9 +96,29 @@ pub fn whole_text(both: Comparison, plan: Plan, limit: Int) -> Text {
 
   if not plan.lists.joint.is_empty() { text.add("\n## Jointly\n\n") }
   for trim in plan.lists.joint {
-    teams = wording.series(trim.teams(both))
-    text.add("- {teams} ({sizes.exact_change(-trim.saving)}). {movement(trim, both)}\n")
+    text.add("- {item(wording.series(trim.teams(both)), trim, movement(trim, both))}\n")
   }
 
   text
+}
+
+fn item(title: Str, trim: Trim, note: Str) -> Text {
+  escaped("{title} ({sizes.exact_change(-trim.saving)}). {note}")
+}
+
+// Keeps Markdown from changing a name such as "__init__". It leaves one such as "card_scan" alone,
+// which is safe, since a list may also be read as plain text.
+fn escaped(text: Str) -> Text {
+  var written = "", done = 0
+  for at, byte in text.bytes {
+    is_in_word = 0 < at < text.size - 1
+      and word_characters.has(text[at - 1])
+      and word_characters.has(text[at + 1])
+    if markup.has(byte) and not (byte == '_' and is_in_word) {
+      written.add("{text[done..at]}\\")
+      done = at
+    }
+  }
+
+  written + text[done..]
 }
