@@ -189,3 +189,18 @@ test "edits that were compared or discarded don't come back with a reload" {
   tab.click("Builds")
   expect tab.value("Latest build") == "app 3"
 }
+
+test "references that were read as part of a team are pointed out" {
+  tab = open_tab("/")
+  tab.click("Builds")
+  tab.type("Latest build", "app 1 @Core => maps\nmaps 2")
+  expect tab.texts(css(".reading .warning"))
+    == ["The team of app was read as “Core => maps”. If it has references, put “->” before them."]
+}
+
+test "a second circle with no way in is pointed out too" {
+  tab = open_tab("/")
+  tab.click("Builds")
+  tab.type("Latest build", "old 1 -> dead\ndead 1 -> old\napp 1 -> home\nhome 1 -> app")
+  expect tab.count(css(".reading .warning")) == 2
+}
