@@ -4,9 +4,9 @@ import uploads
 import extra/code_view
 import ../build { Build }
 import ../drafts { Reading, Side }
+import ../guesses
 import ../listing { Problem }
 import ../sizes
-import ../wording
 
 const most_problems_shown = 5
 const format_example = """
@@ -105,10 +105,5 @@ view Totals(build: Build) {
   references = build.references.size.with_noun("reference", "references")
 
   <p>"{components}, {references}, {sizes.exact(build.size())}"</p>
-  if build.circles_without_entry().first() is some(circle) {
-    names = circle.map(member => build.components[member].name)
-    <p class="warning">
-      "{wording.series(names)} refer to each other in a circle that nothing leads into, so they all count as entry points. If the app starts at one, add a line such as “entry: {names[0]}”."
-    </p>
-  }
+  for at, guess in guesses.about(build) key at { <p class="warning">{guess}</p> }
 }
