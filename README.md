@@ -25,6 +25,8 @@ A build has a line for each component: a name with no spaces, a size, a team if 
     checkout -> fonts   # References can also have lines of their own.
     entry: app          # Needed only if something refers back to the app.
 
+A team's name runs up to the arrow, so the page warns of one that ends with a component's name. A `#` after a space starts a comment, even in a team's name.
+
 ## How bytes are charged
 
 The brief leaves these open, so they're this page's decisions.
@@ -90,7 +92,7 @@ It's all in site/src. The rules are plain functions, in this order:
 
 | Files | Job |
 |-|-|
-| sizes, listing, build | Read a build |
+| sizes, listing, build, guesses | Read a build |
 | likeness, renames, comparison | Pair the builds' components |
 | reach, bundle | Find what references keep in an app |
 | ledger, changes, review | Charge each byte |

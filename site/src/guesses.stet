@@ -3,7 +3,32 @@ import ./build { Build }
 import ./wording
 
 pub fn about(build: Build) -> List<Text> {
-  build.circles_without_entry().first_items(1).map(circle => about_circle(circle, build))
+  var found = build.circles_without_entry().map(circle => about_circle(circle, build))
+  names = Set.of(build.components.map(component => component.name))
+  for component in build.components {
+    if component.team is some(team) and runs_on(team, names) {
+      found.push(
+        "The team of {component.name} was read as “{team}”. If it has references, put “->” before them."
+      )
+    }
+  }
+
+  found
+}
+
+// A team's name runs up to the arrow. If that's mistyped, the name ends with a piece of it, or with
+// a component. A real team's could too, so this is no reason to refuse the listing.
+fn runs_on(team: Str, names: Set<Text>) -> Bool {
+  var last_word = ""
+  for character in team.chars {
+    if character is ' ' | ',' | ':' | '>' | '←'..='⇿' | '➔'..='⟿' {
+      last_word.clear()
+    } else {
+      last_word.push_char(character)
+    }
+  }
+
+  last_word == "-" or (last_word != team and names.has(last_word))
 }
 
 fn about_circle(circle: [Size], build: Build) -> Text {

@@ -5,7 +5,6 @@ import extra/code_view
 import ../build { Build }
 import ../drafts { Reading, Side }
 import ../guesses
-import ../listing { Problem }
 import ../sizes
 
 const most_problems_shown = 5
@@ -74,7 +73,10 @@ view Editor(side: Side) {
     <div class="reading" role="status">
       match @reading {
         :blank => <p class="muted">"Paste a listing here, or drop a file."</p>
-        :unreadable(problems) => <Problems problems={problems}/>
+        :unreadable(problems) => <Messages
+          tone="danger"
+          messages={problems.map(problem => "Line {problem.line}: {problem.message}")}
+        />
         :readable(build) => <Totals build={build}/>
       }
     </div>
@@ -91,12 +93,12 @@ fn marks_for(reading: Reading, text: Str) -> List<code_view.Mark> {
   })
 }
 
-view Problems(problems: [Problem]) {
-  for at, problem in problems.first_items(most_problems_shown) key at {
-    <p class="danger">"Line {problem.line}: {problem.message}"</p>
+view Messages(tone: Literal, messages: [Text]) {
+  for at, message in messages.first_items(most_problems_shown) key at {
+    <p class={tone}>{message}</p>
   }
-  if problems.size > most_problems_shown {
-    <p class="danger">"…and {(problems.size - most_problems_shown).with_commas()} more."</p>
+  if messages.size > most_problems_shown {
+    <p class={tone}>"…and {(messages.size - most_problems_shown).with_commas()} more."</p>
   }
 }
 
@@ -105,5 +107,5 @@ view Totals(build: Build) {
   references = build.references.size.with_noun("reference", "references")
 
   <p>"{components}, {references}, {sizes.exact(build.size())}"</p>
-  for at, guess in guesses.about(build) key at { <p class="warning">{guess}</p> }
+  <Messages tone="warning" messages={guesses.about(build)}/>
 }
