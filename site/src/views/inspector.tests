@@ -124,3 +124,18 @@ test "a new reference to an old component has no smaller cuts to offer" {
   select(tab, "help → pay")
   expect tab.texts(css(".inspector h2")) == ["help → pay"] and tab.count(css(".cuts")) == 0
 }
+
+test "a reference isn't said to be all that keeps what a restored one keeps too" {
+  tab = open_tab("/")
+  select(tab, "help → pdf-writer")
+  expect tab.texts(css(".components h3 span")) == ["655 KB"]
+  tab.click("Reverse payments → pdf-writer")
+  expect tab.count(css(".components")) == 0 and tab.count(css(".caution")) == 0
+}
+
+test "what a restored reference brings back isn't said to stay" {
+  tab = open_with("app 1 -> pay, zip\npay 20 -> zip\nzip 300", "app 1 -> pay\npay 20")
+  select(tab, "zip")
+  tab.click("Reverse pay → zip")
+  expect tab.texts(css(".route")) == ["zip comes back, through app → pay → zip"]
+}
