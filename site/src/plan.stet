@@ -3,7 +3,7 @@ import json { Json }
 import ./bundle { Bundle }
 import ./changes { Change }
 import ./projection { is_projection, project }
-import ./reach { is_reachable }
+import ./reach { Reference, is_reachable }
 import ./review { Review }
 import ./trimming { Lists, Trim, counts_each_move_once, is_true_trim }
 
@@ -75,6 +75,18 @@ pub fn Plan.own_trim(self, change: Change) -> Trim? {
   }
 
   none
+}
+
+// What one reference alone keeps in the latest build, unless a restored one leads there too.
+pub fn Plan.kept_only_by(self, reference: Reference, latest: Bundle) -> List<Size> {
+  claim every c: Size {
+    result.has(c)
+      == (latest.ships(c)
+        and not is_reachable(latest.wiring.references, reference, c)
+        and not is_reachable(@projected.wiring.references, reference, c))
+  }
+
+  latest.kept_only_by(reference)
 }
 
 // The changes to put before the developer. An inner one only joins them once it's been decided.

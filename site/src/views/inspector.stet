@@ -47,7 +47,7 @@ view ChangeDetails(change: Change) {
 
 view AddedDetails(reference: Reference) {
   live both = workspace.review.both
-  live kept = @both.latest.kept_only_by(reference)
+  live kept = workspace.plan.kept_only_by(reference, @both.latest)
   live older = @kept.filter(component => @both.previous.is_shipped[component])
   live smaller_cuts = changes.inside(reference, @both)
   live other_way = Routes(workspace.plan.projected, cut: reference).to(reference.to)
