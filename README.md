@@ -56,7 +56,7 @@ The proofs start at the two builds as they were read, and stop at the figures an
 
 - Proved: each version has the sizes, the references and the declared entry points that were read from its listing. Its size counts a component, once, exactly when some route from an entry point leads to it.
 - Proved: each of the previous build's undeclared entry points is one in the latest too, if it's still listed.
-- Proved: what a reference "alone keeps" is exactly what has no route without it.
+- Proved: what a reference "alone keeps" is exactly what the latest build has that has no route without it, there or in the projected app.
 - Proved: the changes on offer are just the references and sizes that differ, apart from the references of what has gone. A projection has just the references and sizes that the reversals call for. Reversing nothing gives the latest build's components and size, and reversing everything gives the previous one's.
 - Proved: no route in the projected app leads to anything that a trimming list drops, and the saving beside it is just those components' bytes. If one cut is credited with it, that cut is enough to drop it from the latest build.
 - Only tested: finding the entry points that aren't declared, and the "If reversed" figure, which is the difference between two projections. Both are compared with slow models.

@@ -86,7 +86,8 @@ pub fn Plan.kept_only_by(self, reference: Reference, latest: Bundle) -> List<Siz
         and not is_reachable(@projected.wiring.references, reference, c))
   }
 
-  latest.kept_only_by(reference)
+  stays = @projected.wiring.reached(cut: reference)
+  latest.kept_only_by(reference).filter(component => not stays[component])
 }
 
 // The changes to put before the developer. An inner one only joins them once it's been decided.

@@ -123,7 +123,7 @@ view BaggageDetails(cause: Cause) {
   />
   if line.components.first_where(c => workspace.plan.projected.is_shipped[c]) is some(stays) {
     <RouteLine
-      label="{both.name(stays)} stays, through"
+      label="{both.name(stays)} {if is_new { "stays" } else { "comes back" }}, through"
       stops={Routes(workspace.plan.projected).to(stays)}
     />
   }
