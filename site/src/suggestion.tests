@@ -103,3 +103,15 @@ test "a way is found whenever it's safe to reverse all the growth, and that woul
 
   if keeps_all_that_is_old { expect suggest(review, plan, smallest.size) is not none }
 }
+
+// A library that many old screens have taken up, and two new features that share another.
+fn widely_shared(screens: Size, sdk: Int, feature: Int, video: Int) -> Review {
+  before = "app 0\n" + List.filled_by(screens, n => "screen{n} 0\n").join("")
+  uses = List.filled_by(screens, n => "screen{n} -> sdk\n").join("")
+  features = "app -> chat, scan\nchat {feature} -> video\nscan {feature} -> video\nvideo {video}"
+  review_of(before, "{before}{uses}sdk {sdk}\n{features}")
+}
+
+test "it leaves alone a library that 50 screens use, if the app fits without cutting it" {
+  expect suggested(widely_shared(50, 500, 300, 400), 500) == "app → chat, app → scan"
+}
