@@ -115,3 +115,28 @@ fn widely_shared(screens: Size, sdk: Int, feature: Int, video: Int) -> Review {
 test "it leaves alone a library that 50 screens use, if the app fits without cutting it" {
   expect suggested(widely_shared(50, 500, 300, 400), 500) == "app → chat, app → scan"
 }
+
+fn expect_each_is_needed(review: Review, sixteenths: u8) {
+  plan = Plan(review, Map())
+  limit = plan.projected.size * Int(sixteenths % 16) / 16
+  found = suggest(review, plan, limit) else return
+  for change in found {
+    expect plan_after(review, plan, found.filter(other => other != change)).projected.size > limit
+  }
+}
+
+test "the app wouldn't fit without any one reversal that's suggested" (
+  sketch: Sketch,
+  sixteenths: u8,
+) {
+  expect_each_is_needed(sketch.review(), sixteenths)
+}
+
+test "every suggested cut is needed, however many references share a library" (
+  sdk: u8,
+  feature: u8,
+  video: u8,
+  sixteenths: u8,
+) {
+  expect_each_is_needed(widely_shared(each(2, 39, 41, 60), sdk, feature, video), sixteenths)
+}
