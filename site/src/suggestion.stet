@@ -95,7 +95,7 @@ fn candidates(review: Review, plan: Plan) -> List<List<Change>> {
 // A later, larger saving can make an earlier one unnecessary.
 fn without_needless(review: Review, plan: Plan, limit: Int, found: [Change]) -> List<Change> {
   var needed = found.list()
-  for change in reverse found.first_items(most_tries) {
+  for change in reverse found {
     fewer = needed.filter(other => other != change)
     if fits(review, plan, limit, fewer) { needed = fewer }
   }
