@@ -48,3 +48,14 @@ test "the references of a component that has left are dotted too" {
   tab.click("Reverse app → maps")
   expect tab.count(css(".link.unused")) == 2
 }
+
+test "two references that cross each have scissors of their own" {
+  tab = open_with(
+    "app 1 -> pay, help\npay 1\nhelp 1",
+    "app 1 -> pay, help\npay 1 -> maps, fonts\nhelp 1 -> maps, fonts\nmaps 100\nfonts 900",
+  )
+  places = ["pay → fonts", "help → maps"].map(
+    title => tab.attribute("Reverse {title} on the map", "transform")
+  )
+  expect places[0] != places[1]
+}
