@@ -13,6 +13,11 @@ pub data Point { x: F64, y: F64 }
 // An edge that closes a circle has to point to the left. Its points still go from left to right.
 pub data Wire { points: List<Point>, is_backward: Bool }
 
+// The way back round a circle is moved down, so that it doesn't hide the way there.
+pub fn Wire.shift(self) -> F64 {
+  if @is_backward { 9.0 } else { 0.0 }
+}
+
 // `corners` has the top left of each node's box, and `wires` the way that each edge takes.
 pub data Layout { corners: List<Point>, wires: List<Wire>, width: F64, height: F64 }
 

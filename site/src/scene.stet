@@ -1,6 +1,6 @@
 // Chooses what the map shows: what has changed, and how the app gets to it.
 import ./changes { Change }
-import ./layout { Layout }
+import ./layout { Layout, Point, Wire }
 import ./reach { Reference, root }
 import ./review { Review }
 import ./routes { Routes }
@@ -10,11 +10,22 @@ const most_components = 28
 const most_for_one_change = 6
 const most_stops = 3
 
+pub const button_radius = 10.0
+
 // `change` is none for a reference that's in both builds, or that left with its component.
 pub data Link { key reference: Reference, change: Change? }
 
+// It sits on a change's wire, and reverses it.
+pub data Button { key change: Change, center: Point }
+
 // The layout's corners go with `components`, and its wires with `links`.
-pub data Scene { components: List<Size>, links: List<Link>, layout: Layout, left_out: Int }
+pub data Scene {
+  components: List<Size>,
+  links: List<Link>,
+  buttons: List<Button>,
+  layout: Layout,
+  left_out: Int,
+}
 
 type Atlas { latest: Routes, previous: Routes }
 
@@ -43,14 +54,28 @@ pub fn scene_of(review: Review, focus: [Change], focus_components: [Size]) -> Sc
   links = atlas.links_among(review, shown)
   place_of = Map.of(List.filled_by(components.size, at => at), at => (components[at], Size(at)))
   edges = links.map(link => (place_of[link.reference.from], place_of[link.reference.to]))
+  arranged = layout.arrange(components.size, edges)
   Scene {
-    layout: layout.arrange(components.size, edges),
+    buttons: buttons_on(links, arranged.wires),
+    layout: arranged,
     left_out: review.lines.sum(
       line => line.components.count(component => not shown.has(component))
     ),
     components,
     links,
   }
+}
+
+fn buttons_on(links: [Link], wires: [Wire]) -> List<Button> {
+  var buttons = List<Button>()
+  for at, link in links {
+    change = link.change else continue
+    (start, end) = (wires[at].points[0], wires[at].points[1])
+    center = Point { x: (start.x + end.x) / 2.0, y: (start.y + end.y) / 2.0 + wires[at].shift() }
+    buttons.push(Button { change, center })
+  }
+
+  buttons
 }
 
 fn Atlas.needed_for(self, review: Review, listed: [Change], components: [Size]) -> List<Size> {

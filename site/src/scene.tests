@@ -1,4 +1,5 @@
 import ./helpers { named, review_of }
+import ./sketch { Sketch }
 
 test "the map has what changed and the way to it, and nothing else" {
   previous = "app 1 -> pay, db\npay 10 -> db, ads\ndb 5\nads 900 -> db"
@@ -29,4 +30,14 @@ test "a change deep in the app is shown without the long way to it" {
   review = review_of(chain, "{chain} -> scan\nscan 70")
   expect scene_of(review, [], []).components.map(c => Text(review.both.name(c)))
     == ["cards", "scan"]
+}
+
+test "no button covers any of another" (sketch: Sketch) {
+  centers = scene_of(sketch.review(), [], []).buttons.map(button => button.center)
+  for at, center in centers {
+    for other in centers[..at] {
+      (across, down) = (center.x - other.x, center.y - other.y)
+      expect across * across + down * down >= 4.0 * button_radius * button_radius
+    }
+  }
 }

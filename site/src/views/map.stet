@@ -46,8 +46,8 @@ pub view ChangeMap() {
           for at, component in @scene.components key component {
             <Box component={component} corner={arranged.corners[at]}/>
           }
-          for at, link in @scene.links key link.reference {
-            if link.change is some(change) { <Scissors change={change} wire={arranged.wires[at]}/> }
+          for button in @scene.buttons {
+            <Scissors change={button.change} center={button.center}/>
           }
         </svg>
       </Zoomable>

@@ -3,7 +3,7 @@ import icons { Icon }
 import ../changes { Change }
 import ../layout { Point, Wire }
 import ../review { Heading, heading_of }
-import ../scene { Link }
+import ../scene { Link, button_radius }
 import ../selection
 import ../wording
 import ../workspace
@@ -20,12 +20,11 @@ pub view Connector(link: Link, wire: Wire) {
     (wire.points[wire.points.size - 1], 1.0)
   }
 
-  // The way back round a circle is moved down, so that it doesn't hide the way there.
   <g
     class="link"
     class.unused={not is_used}
     data-tone={tone_of(link)}
-    transform="translate(0 {shift_of(wire)})"
+    transform="translate(0 {wire.shift()})"
   >
     <title>{workspace.review.both.describe(link.reference)}</title>
     <path
@@ -35,10 +34,6 @@ pub view Connector(link: Link, wire: Wire) {
     />
     <path class="tip" d="M {tip.x} {tip.y} l {-7.0 * direction} -4.5 v 9 z"/>
   </g>
-}
-
-fn shift_of(wire: Wire) -> F64 {
-  if wire.is_backward { 9.0 } else { 0.0 }
 }
 
 fn tone_of(link: Link) -> Heading? {
@@ -60,12 +55,10 @@ fn path_along(points: [Point]) -> Text {
   path
 }
 
-pub view Scissors(change: Change, wire: Wire) {
+pub view Scissors(change: Change, center: Point) {
   both = workspace.review.both
 
   if change.is_inner(both) and not workspace.plan.reversed.has(change) { return }
-
-  (start, end) = (wire.points[0], wire.points[1])
 
   fn press() {
     workspace.toggle(change, :reversed)
@@ -75,7 +68,7 @@ pub view Scissors(change: Change, wire: Wire) {
   <g
     class="scissors"
     data-tone={wording.heading_of(change, both)}
-    transform="translate({(start.x + end.x) / 2.0} {(start.y + end.y) / 2.0 + shift_of(wire)})"
+    transform="translate({center.x} {center.y})"
     role="button"
     tabindex="0"
     aria-label="Reverse {change.title(both)} on the map"
@@ -85,7 +78,7 @@ pub view Scissors(change: Change, wire: Wire) {
     on.keydown.space.prevent={press()}
   >
     <title>"Reverse {change.title(both)}"</title>
-    <circle r="10"/>
+    <circle r={button_radius}/>
     <Icon
       name={if change is :added(_) { icons.scissors } else { icons.undo_2 }}
       x="-6"
