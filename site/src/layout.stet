@@ -18,6 +18,15 @@ pub fn Wire.shift(self) -> F64 {
   if @is_backward { 9.0 } else { 0.0 }
 }
 
+// A wire is drawn as Bézier curves that are level at both ends. `share` goes from 0 to 1.
+pub fn Wire.point_on_first_curve(self, share: F64) -> Point {
+  (start, end) = (@points[0], @points[1])
+  Point {
+    x: start.x + (end.x - start.x) * share * (1.5 * (1.0 - share) + share * share),
+    y: start.y + (end.y - start.y) * share * share * (3.0 - 2.0 * share) + @shift(),
+  }
+}
+
 // `corners` has the top left of each node's box, and `wires` the way that each edge takes.
 pub data Layout { corners: List<Point>, wires: List<Wire>, width: F64, height: F64 }
 

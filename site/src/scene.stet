@@ -11,6 +11,7 @@ const most_for_one_change = 6
 const most_stops = 3
 
 pub const button_radius = 10.0
+const button_places = [0.5, 0.65, 0.35, 0.75, 0.25, 0.85, 0.15]
 
 // `change` is none for a reference that's in both builds, or that left with its component.
 pub data Link { key reference: Reference, change: Change? }
@@ -56,7 +57,7 @@ pub fn scene_of(review: Review, focus: [Change], focus_components: [Size]) -> Sc
   edges = links.map(link => (place_of[link.reference.from], place_of[link.reference.to]))
   arranged = layout.arrange(components.size, edges)
   Scene {
-    buttons: buttons_on(links, arranged.wires),
+    buttons: buttons_on(links, arranged.wires, review),
     layout: arranged,
     left_out: review.lines.sum(
       line => line.components.count(component => not shown.has(component))
@@ -66,16 +67,31 @@ pub fn scene_of(review: Review, focus: [Change], focus_components: [Size]) -> Sc
   }
 }
 
-fn buttons_on(links: [Link], wires: [Wire]) -> List<Button> {
+// Each button takes the first place on its wire that's clear. One that finds none is left out,
+// since the table or the inspector has it too. Steep wires go first, as they cross the most, and
+// inner changes go last, as their buttons are seldom drawn.
+fn buttons_on(links: [Link], wires: [Wire], review: Review) -> List<Button> {
+  var waiting = List<(Change, Wire)>()
+  for at, link in links { waiting.push((link.change else continue, wires[at])) }
+  waiting.sort_by(
+    ((change, wire)) => (change.is_inner(review.both), -(wire.points[1].y - wire.points[0].y).abs())
+  )
+
   var buttons = List<Button>()
-  for at, link in links {
-    change = link.change else continue
-    (start, end) = (wires[at].points[0], wires[at].points[1])
-    center = Point { x: (start.x + end.x) / 2.0, y: (start.y + end.y) / 2.0 + wires[at].shift() }
+  for (change, wire) in waiting {
+    places = button_places.map(share => wire.point_on_first_curve(share))
+    center =
+      places.first_where(place => not buttons.any(button => button.crowds(place))) else continue
     buttons.push(Button { change, center })
   }
 
-  buttons
+  // This is the order that Tab visits them in.
+  buttons.sorted_by(button => button.center.y)
+}
+
+fn Button.crowds(self, place: Point) -> Bool {
+  (across, down) = (place.x - @center.x, place.y - @center.y)
+  (across * across + down * down).sqrt() <= 2.0 * button_radius
 }
 
 fn Atlas.needed_for(self, review: Review, listed: [Change], components: [Size]) -> List<Size> {

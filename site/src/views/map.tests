@@ -57,5 +57,5 @@ test "two references that cross each have scissors of their own" {
   places = ["pay → fonts", "help → maps"].map(
     title => tab.attribute("Reverse {title} on the map", "transform")
   )
-  expect places[0] != places[1]
+  expect places[0] != places[1] and tab.count(css(".scissors")) == 4
 }
