@@ -9,3 +9,11 @@ pub fn open_with(previous: Str, latest: Str) -> BrowserTab {
   tab.click("Compare")
   tab
 }
+
+// A page holds 25 rows. These builds have 26 renames, 26 lines of shared baggage and 52 changes.
+pub fn open_with_long_tables() -> BrowserTab {
+  open_with(
+    "app 1\n" + List.filled_by(26, n => "screen{n}x-1 100\n").join(""),
+    "app 1\n" + List.filled_by(26, n => "screen{n}x-2 100 -> lib{n}\napp -> lib{n}\nlib{n} 9 KB\n").join(""),
+  )
+}

@@ -1,4 +1,5 @@
-import test_tabs { BrowserTab, css, open_tab }
+import test_tabs { BrowserTab, becomes_true, css, open_tab }
+import ../page_helpers { open_with_long_tables }
 
 with test_tabs
 
@@ -63,4 +64,13 @@ test "only something gone can be paired, and only with something new" {
   tab.press("enter")
   expect tab.is_visible("Choose a component that's new, from the second list.")
     and tab.is_disabled("Undo")
+}
+
+test "a search that's hiding renames can still be seen after one is split" {
+  tab = open_with_long_tables()
+  tab.click("Renames")
+  tab.type("Search the renames", "screen2")
+  expect becomes_true(1s, () => tab.count(css(".renames tbody strong")) == 7)
+  tab.click("screen2x-2 is not a rename")
+  expect tab.value("Search the renames") == "screen2"
 }
