@@ -1,7 +1,7 @@
 // The figures that these tests expect were added up by hand from the listings in example/.
 import random
 import test_tabs { BrowserTab, becomes_true, css, open_blank_tab, open_tab }
-import ./page_helpers { open_with }
+import ./page_helpers { open_with, open_with_long_tables }
 
 with test_tabs
 
@@ -310,4 +310,14 @@ test "a change that's been searched for is the one that's reversed" {
   expect becomes_true(1s, () => tab.texts(css(".changes tbody strong")) == ["help → live-chat"])
   tab.click(css(".changes .reverse"))
   expect tab.texts(css(".verdict p")) == ["Projected 19.59 MB · 457 KB less than the latest build"]
+}
+
+test "a long table keeps all of its controls once it's shown on one page" {
+  (screen, panel) = each(("Renames", ".renames"), ("Changes", ".changes"), ("Changes", ".shared"))
+  tab = open_with_long_tables()
+  tab.click(screen)
+  controls = css("{panel} input, {panel} select")
+  count = tab.count(controls)
+  tab.type(css("{panel} select"), "100")
+  expect tab.count(css("{panel} tbody strong")) > 25 and tab.count(controls) == count
 }
