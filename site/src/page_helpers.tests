@@ -1,5 +1,7 @@
 // Steps that several of the page's tests take.
+import json
 import test_tabs { BrowserTab, open_tab }
+import ./workspace { Listings }
 
 pub fn open_with(previous: Str, latest: Str) -> BrowserTab {
   tab = open_tab("/")
@@ -11,9 +13,12 @@ pub fn open_with(previous: Str, latest: Str) -> BrowserTab {
 }
 
 // A page holds 25 rows. These builds have 26 renames, 26 lines of shared baggage and 52 changes.
+// They're stored, since typing them takes many seconds.
 pub fn open_with_long_tables() -> BrowserTab {
-  open_with(
-    "app 1\n" + List.filled_by(26, n => "screen{n}x-1 100\n").join(""),
-    "app 1\n" + List.filled_by(26, n => "screen{n}x-2 100 -> lib{n}\napp -> lib{n}\nlib{n} 9 KB\n").join(""),
-  )
+  screens = List.filled_by(26, n => "screen{n}x-1 100")
+  grown = List.filled_by(26, n => "screen{n}x-2 100 -> lib{n}\napp -> lib{n}\nlib{n} 9 KB")
+  listings = Listings { previous: "app 1\n" + screens.join("\n"), latest: "app 1\n" + grown.join("\n") }
+  tab = open_tab("/")
+  tab.store(:local, "listings", json.encode(listings))
+  tab
 }

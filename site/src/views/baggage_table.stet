@@ -6,7 +6,7 @@ import ../ledger { Line }
 import ../review { heading_of }
 import ../wording
 import ../workspace
-import ./parts { Charge, SubjectLink }
+import ./parts { Charge, SubjectLink, needs_footer }
 
 data Row { place: Int, components: Text, holders: Text, bytes: Int, fate: Text }
 Row is fields.Fields
@@ -50,7 +50,7 @@ pub view BaggageTable() {
         }
       }
     </data_table.Table>
-    if @table.page_count > 1 {
+    if needs_footer(@table.shown_query, @table.page_count) {
       <data_table.Footer table={@table} label="Pages of shared baggage"/>
     }
   </section>

@@ -4,7 +4,7 @@ import extra/data_table
 import ../changes { Change }
 import ../wording
 import ../workspace
-import ./parts { Charge, DecisionButtons, Saving, SubjectLink }
+import ./parts { Charge, DecisionButtons, Saving, SubjectLink, needs_footer }
 
 // A table's rows can only hold plain fields, so a row finds its change by its place on the agenda.
 data Row { place: Int, id: Text, title: Text, kind: Text, team: Text, charged: Int }
@@ -65,6 +65,6 @@ pub view ChangeTable() {
         }
       }
     </data_table.Table>
-    if @table.page_count > 1 { <data_table.Footer table={@table}/> }
+    if needs_footer(@table.shown_query, @table.page_count) { <data_table.Footer table={@table}/> }
   </section>
 }

@@ -1,5 +1,6 @@
 // Small pieces that several of the views draw.
 import icons { Icon }
+import extra/data_table
 import ../changes { Change }
 import ../projection
 import ../review { Heading }
@@ -73,4 +74,9 @@ pub view Saving(change: Change) {
       <span class.muted={bytes <= 0}>{wording.saving(bytes)}</span>
     }
   </span>
+}
+
+// A table's footer also sets its page size, so it stays once that has been changed.
+pub fn needs_footer(query: data_table.Query, page_count: Size) -> Bool {
+  page_count > 1 or query.page_size != (data_table.Query {}).page_size
 }

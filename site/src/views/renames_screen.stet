@@ -9,6 +9,7 @@ import ../likeness { Level, Likeness }
 import ../renames { Names, Rename }
 import ../sizes
 import ../workspace
+import ./parts { needs_footer }
 
 const most_suggestions = 50
 
@@ -75,9 +76,7 @@ view RenameTable() {
   live table = data_table.table(@rows, row => row.latest, @columns, default_sort: "previous")
 
   <section class="panel renames" tabindex="-1">
-    if @rows.size > @table.shown_query.page_size {
-      <data_table.Search table={@table} label="Search the renames"/>
-    }
+    <data_table.Search table={@table} label="Search the renames"/>
     <data_table.Table table={@table} label="Renames" empty="Nothing looks like a rename.">
       view cell(row, field) {
         match field {
@@ -94,7 +93,7 @@ view RenameTable() {
         }
       }
     </data_table.Table>
-    if @table.page_count > 1 { <data_table.Footer table={@table}/> }
+    if needs_footer(@table.shown_query, @table.page_count) { <data_table.Footer table={@table}/> }
   </section>
 }
 
