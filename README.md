@@ -7,13 +7,25 @@ A web page that compares two builds of an app through what pulls in what, and ch
     stet test           # runs the tests, some of them in Chromium
     stet release        # writes the site to site/dist
 
+## Questions for the owner
+
+The brief doesn't settle these. Each says what the page does today.
+
+1. **Should an acceptance lapse when its charge grows?** A reference that was accepted at 500 B is still accepted when a later build makes it 50 MB, so a suggestion passes over it.
+2. **Should a suggestion go past 40 lines of growth?** If an app is over by 41 small libraries, none is found. Each line more costs a search of the whole app.
+3. **Should a decision follow a rename between two latest builds?** One about `app → sdk-1.0` is dropped when that becomes `sdk-1.1`.
+4. **Does "Not a rename" mean the pair, or the component?** It splits just that pair, so the next likeliest partner can take its place.
+5. **Are `@Core` and `@core` one team?** They get a list each.
+6. **Should the previous build say where a new circle starts?** If a new `chat` refers back to an undeclared `app`, both count as entry points, and it takes two reversals to save chat. The page asks for an `entry:` line.
+7. **Do builds with thousands of renames have to be quick?** Each component that has gone is compared with each new one. If all of 3,400 have new hashes, loading takes 2 to 6 seconds, and 7,000 to 10,000 take about half a minute.
+
 ## Using it
 
 It opens on an example, a payments app that's 4 MB over its limit.
 
 1. **Builds.** Paste or open the previous build and the latest, and set the limit. Edits that haven't been compared outlast a reload, and the browser asks before their tab is closed.
 2. **Renames.** Check the components that were paired. Split a wrong pair, or add a missing one.
-3. **Changes.** Accept or reverse each change, on the map or in the table, and watch the projected size. Select one to see what it alone keeps, what it shares, and what smaller cuts there are. Or ask for a suggestion.
+3. **Changes.** Accept or reverse each change, on the map or in the table, and watch the projected size. Select one to see what it alone keeps, what it shares, and what smaller cuts there are. Or ask for a suggestion. A crowded map leaves out the scissors that it has no room for.
 4. **Trimming lists.** Copy each team's list, or download them all as Markdown.
 
 A build has a line for each component: a name with no spaces, a size, a team if it has one, and what it refers to.
@@ -55,11 +67,11 @@ The proofs start at the two builds as they were read, and stop at the figures an
 **Removing a reference never claims savings for a component that's still reachable another way, including through circular references.**
 
 - Proved: each version has the sizes, the references and the declared entry points that were read from its listing. Its size counts a component, once, exactly when some route from an entry point leads to it.
-- Proved: each of the previous build's undeclared entry points is one in the latest too, if it's still listed.
+- Proved: each undeclared entry point that was found in the previous build is one in the latest too, if it's still listed.
 - Proved: what a reference "alone keeps" is exactly what the latest build has that has no route without it, there or in the projected app.
 - Proved: the changes on offer are just the references and sizes that differ, apart from the references of what has gone. A projection has just the references and sizes that the reversals call for. Reversing nothing gives the latest build's components and size, and reversing everything gives the previous one's.
 - Proved: no route in the projected app leads to anything that a trimming list drops, and the saving beside it is just those components' bytes. If one cut is credited with it, that cut is enough to drop it from the latest build.
-- Only tested: finding the entry points that aren't declared, and the "If reversed" figure, which is the difference between two projections. Both are compared with slow models.
+- Only tested: finding the entry points that aren't declared, and no others, and the "If reversed" figure, which is the difference between two projections. Both are compared with slow models.
 
 **Each team is handed its own work, and nothing else.**
 
@@ -70,15 +82,15 @@ The proofs start at the two builds as they were read, and stop at the figures an
 **Renames.**
 
 - Proved: a build has no name twice, no component has two partners, and one that kept its name is paired with itself. No rename that the page finds by itself is one that the developer has split.
-- Only tested: which components look like renames, and that a pair made by hand is kept.
+- Only tested: which components look like renames, that every pair with two names is listed as one, and that a pair made by hand is kept.
 
-**A suggestion** is checked on every call, before it's offered. It fits the limit, overrules no decision, drops nothing that the previous build had, and leaves each accepted reference in the app. That it finds a way at all, and that the page then saves just those reversals, is only tested.
+**A suggestion** is checked on every call, before it's offered. It fits the limit, overrules no decision, drops nothing that the previous build had, and leaves each accepted reference in the app. That it finds a way at all, that it needs each of its reversals, and that the page then saves just those reversals, is only tested.
 
 **What you paste stays in your browser.** The compiler refuses Stet code that makes an HTTP request, or loads or links to an address (package.stet). That doesn't cover JavaScript, stylesheets or the other ports, such as the clipboard.
 
 **Also only tested:**
 
-- Reading a listing's text, and the names that decisions are saved under.
+- Reading a listing's text, the warnings about it, and the names that decisions are saved under.
 - The routes that are shown, and the map.
 - All that the page draws and saves. Page tests compare its figures with ones that were added up by hand.
 
