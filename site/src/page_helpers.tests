@@ -17,7 +17,11 @@ pub fn open_with(previous: Str, latest: Str) -> BrowserTab {
 pub fn open_with_long_tables() -> BrowserTab {
   screens = List.filled_by(26, n => "screen{n}x-1 100")
   grown = List.filled_by(26, n => "screen{n}x-2 100 -> lib{n}\napp -> lib{n}\nlib{n} 9 KB")
-  listings = Listings { previous: "app 1\n" + screens.join("\n"), latest: "app 1\n" + grown.join("\n") }
+  listings = Listings {
+    previous: "app 1\n" + screens.join("\n"),
+    latest: "app 1\n" + grown.join("\n"),
+  }
+
   tab = open_tab("/")
   tab.store(:local, "listings", json.encode(listings))
   tab
