@@ -12,6 +12,17 @@ pub fn open_with(previous: Str, latest: Str) -> BrowserTab {
   tab
 }
 
+pub fn compare_latest(tab: BrowserTab, latest: Str) {
+  tab.click("Builds")
+  tab.type("Latest build", latest)
+  tab.click("Compare")
+}
+
+pub fn set_limit(tab: BrowserTab, bytes: Int) {
+  tab.type("Limit", "{bytes}")
+  tab.press("enter")
+}
+
 // A page holds 25 rows. These builds have 26 renames, 26 lines of shared baggage and 52 changes.
 // They're stored, since typing them takes many seconds.
 pub fn open_with_long_tables() -> BrowserTab {

@@ -1,0 +1,89 @@
+// What becomes of the decisions when the builds or their renames change.
+import test_tabs { BrowserTab, css, open_tab }
+import ./page_helpers { compare_latest, open_with }
+
+with test_tabs
+
+fn is_accepted(tab: BrowserTab, title: Str) -> Bool {
+  tab.attribute("Accept {title}", "aria-pressed") == "true"
+}
+
+fn with_ads(bytes: Int) -> Text { "app 100 -> ads\nads {bytes}" }
+
+const ads_lapsed = "1 acceptance has lapsed: app → ads grew from 500 B to 551 B."
+
+test "an acceptance lapses once its change is over a tenth heavier than when it was accepted" {
+  tab = open_with("app 100", with_ads(500))
+  tab.click("Accept app → ads")
+  compare_latest(tab, with_ads(550))
+  expect is_accepted(tab, "app → ads")
+
+  tab.reload()
+  compare_latest(tab, with_ads(551))
+  expect not is_accepted(tab, "app → ads")
+  expect tab.is_visible(ads_lapsed) and tab.count(css(".toast")) == 1
+
+  tab.click("Undo")
+  expect is_accepted(tab, "app → ads") and tab.texts(css(".changes .charge")) == ["+550 B"]
+  tab.click("Redo")
+  page_helpers.set_limit(tab, 600)
+  tab.click("Suggest a way to fit")
+  expect tab.is_visible("Reversed app → ads.")
+  expect tab.texts(css(".verdict strong")) == ["100 B"]
+}
+
+test "an acceptance counts all of the baggage that its change shares" {
+  latest = "app 100 -> pay, ads\npay 200 -> video\nads 50 -> video\nvideo"
+  tab = open_with("app 100 -> pay\npay 200", "{latest} 950")
+  tab.click("Accept the rest")
+  compare_latest(tab, "{latest} 1,050")
+  expect is_accepted(tab, "app → ads") and not is_accepted(tab, "pay → video")
+  expect tab.is_visible("1 acceptance has lapsed: pay → video grew from 950 B to 1,050 B.")
+}
+
+test "a correction to the renames can make an acceptance lapse, in one step to undo" {
+  tab = open_with("app 1 -> map-1\nmap-1 900", "app 1 -> ads\nads 100 -> map-2\nmap-2 900")
+  tab.click("Accept app → ads")
+  tab.click("Renames")
+  tab.click("map-2 is not a rename")
+  expect tab.is_visible("1 acceptance has lapsed: app → ads grew from 100 B to 1,000 B.")
+  tab.click("Changes")
+  expect not is_accepted(tab, "app → ads")
+  tab.click("Undo")
+  expect is_accepted(tab, "app → ads") and tab.texts(css(".changes .charge"))[0] == "+100 B"
+}
+
+test "when many acceptances lapse, the largest are named and the rest are counted" {
+  libraries = "app 1 -> a, b, c, d, e, f\n"
+  tab = open_with("app 1", "{libraries}a 60\nb 50\nc 40\nd 30\ne 20\nf 10")
+  tab.click("Accept the rest")
+  compare_latest(tab, "{libraries}a 60\nb 100\nc 3000\nd 200\ne 5000\nf 4000")
+  expect tab.is_visible(
+    "5 acceptances have lapsed: app → e grew from 20 B to 5,000 B, app → f grew from 10 B to 4,000 B, app → c grew from 40 B to 3,000 B and 2 more."
+  )
+  expect tab.is_visible("Kept 1 earlier decision.") and tab.count(css(".toast")) == 2
+}
+
+test "an acceptance that was saved with no weight has its weight in the saved builds" {
+  tab = open_tab("/")
+  tab.store(:local, "listings", `{"previous":"app 100","latest":"app 100 -> ads\nads 500"}`)
+  tab.store(
+    :local,
+    "choices",
+    `{"limit":16000000,"corrections":{"paired":[],"unpaired":[]},"decisions":{"added app → ads":"accepted"}}`,
+  )
+  tab.reload()
+  expect is_accepted(tab, "app → ads")
+  if each(false, true) { compare_latest(tab, with_ads(550)) }
+  compare_latest(tab, with_ads(551))
+  expect not is_accepted(tab, "app → ads") and tab.is_visible(ads_lapsed)
+}
+
+test "an acceptance lapses in every tab, whichever of them compares the builds" {
+  (first, second) = (open_with("app 100", with_ads(500)), open_tab("/"))
+  first.click("Accept app → ads")
+  compare_latest(second, with_ads(550))
+  expect is_accepted(first, "app → ads")
+  compare_latest(first, with_ads(551))
+  expect first.is_visible(ads_lapsed) and not is_accepted(second, "app → ads")
+}
