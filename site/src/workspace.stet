@@ -3,20 +3,15 @@ import json { Json }
 import storage
 import extra/undo
 import ./changes { Change }
+import ./choices { Choices }
 import ./example
 import ./listing
 import ./plan { Decision, Plan }
-import ./renames { Corrections, Names }
+import ./renames { Names }
 import ./review { Review }
 import ./sizes { Bytes }
 
 pub data Listings is Json { previous: Text, latest: Text }
-
-data Choices is Json {
-  limit: Bytes = example.limit,
-  corrections: Corrections = Corrections {},
-  decisions: Map<Text, Decision> = Map(),
-}
 
 // What Undo goes back to. Steps share their listings, which can be large.
 data Work { listings: Frozen<Listings>, choices: Choices }
@@ -31,7 +26,7 @@ live saved_listings = storage.slot(
   on.outside_change: @history.clear(),
 )
 
-live saved_choices = storage.slot("choices", Choices {}, on.outside_change: @history.clear())
+live saved_choices = storage.slot("choices", Choices(), on.outside_change: @history.clear())
 var history = undo.History<Work>.new()
 
 pub live listings = @saved_listings.value
@@ -59,13 +54,11 @@ fn readable_listings(saved: Str) -> Listings? {
   found
 }
 
-// Decisions about changes that the new builds don't have are dropped, so that they can't come back
-// to life with a later build.
 pub fn set_listings(next: Listings) {
   @history.record(current_work())
   @saved_listings.set(next)
-  keys = Set.of(@review.changes.map(change => change.key(@review.both)))
-  @saved_choices.change(it => it.decisions.retain((key, _) => keys.has(key)))
+  after = @review
+  @saved_choices.change(it => it.follow_builds(after))
 }
 
 fn current_work() -> Work {
@@ -102,14 +95,14 @@ pub fn unpair(names: Names) { choose(it => it.corrections.unpair(names)) }
 
 // Making the same decision again takes it back.
 pub fn toggle(change: Change, decision: Decision) {
+  if @plan.decisions.get(change) != decision { return decide_all([change], decision) }
   key = change.key(@review.both)
-  is_made = @plan.decisions.get(change) == decision
-  choose(it => if is_made { it.decisions.swap_remove(key) } else { it.decisions[key] = decision })
+  choose(it => it.take_back(key))
 }
 
 pub fn decide_all(listed: [Change], decision: Decision) {
-  keys = listed.map(change => change.key(@review.both))
-  choose(it => for key in keys { it.decisions[key] = decision })
+  current = @review
+  choose(it => it.decide(listed, decision, current))
 }
 
-pub fn clear_decisions() { choose(it => it.decisions.clear()) }
+pub fn clear_decisions() { choose(it => it.clear_decisions()) }
