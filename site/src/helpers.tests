@@ -1,4 +1,5 @@
 // Builds for tests to compare, and a slow model to check the answers by.
+import ./bundle { Bundle }
 import ./changes { Change }
 import ./comparison { Comparison }
 import ./listing
@@ -35,6 +36,21 @@ pub fn plainly_reached(references: [Reference]) -> Set<Size> {
 
     if reached.size == size_before { return reached }
   }
+}
+
+// A slow model of who holds a component: each reference that could be the last step out of the
+// components that both builds have, on some route to it.
+pub fn plain_holders(bundle: Bundle, other: Bundle, component: Size) -> List<Reference> {
+  all = bundle.wiring.references
+  beyond = all.filter(it => not other.is_shipped[it.from] and not other.is_shipped[it.to])
+  holders = all.filter(
+    it => other.is_shipped[it.from]
+      and not other.is_shipped[it.to]
+      and plainly_reached(beyond + [Reference { from: root, to: it.to }]).has(component)
+  )
+  sole =
+    holders.filter(holder => not plainly_reached(all.filter(it => it != holder)).has(component))
+  if sole.is_empty() { holders } else { sole }
 }
 
 // Two bits of `picks` decide each change. Half of them are reversed, and a quarter accepted.

@@ -1,7 +1,6 @@
 import ./changes { Change }
 import ./comparison { Comparison }
-import ./helpers { compared, plainly_reached }
-import ./reach { root }
+import ./helpers { compared, plain_holders, plainly_reached }
 import ./sketch { Sketch }
 
 fn describe(both: Comparison, line: Line) -> Text {
@@ -71,21 +70,6 @@ test "shared baggage has several holders, and goes when they're all cut" (sketch
     stays = plainly_reached(both.latest.wiring.references.filter(it => not doors.has(it)))
     expect not line.components.any(c => stays.has(c))
   }
-}
-
-// A slow model of who holds a component: each reference that could be the last step out of the
-// components that both builds have, on some route to it.
-fn plain_holders(bundle: Bundle, other: Bundle, component: Size) -> List<Reference> {
-  all = bundle.wiring.references
-  beyond = all.filter(it => not other.is_shipped[it.from] and not other.is_shipped[it.to])
-  holders = all.filter(
-    it => other.is_shipped[it.from]
-      and not other.is_shipped[it.to]
-      and plainly_reached(beyond + [Reference { from: root, to: it.to }]).has(component)
-  )
-  sole =
-    holders.filter(holder => not plainly_reached(all.filter(it => it != holder)).has(component))
-  if sole.is_empty() { holders } else { sole }
 }
 
 test "each changed component is on just one line, which is the one that a slow model gives" (

@@ -1,0 +1,92 @@
+import ./helpers { plain_holders, plainly_reached }
+import ./plan { Plan }
+import ./sketch { Sketch, SketchedCorrection, Slot }
+
+// A slow model of a change's weight, which goes over every component and doesn't use the ledger.
+fn plain_weight(change: Change, review: Review) -> Int {
+  (before, after) = (review.both.previous, review.both.latest)
+  all = List.filled_by(after.count(), c => Size(c))
+  new = all.filter(c => after.is_shipped[c] and not before.is_shipped[c])
+  gone = all.filter(c => before.is_shipped[c] and not after.is_shipped[c])
+  match change {
+    :resized(c) => after.bytes[c] - before.bytes[c]
+    :added(it) if new.has(it.from) => {
+      stays = plainly_reached(after.wiring.references.filter(other => other != it))
+      all.filter(c => not stays.has(c)).sum(c => after.weight(c))
+    }
+    :added(it) => new.filter(c => plain_holders(after, before, c).has(it)).sum(c => after.weight(c))
+    :removed(it) =>
+      -gone.filter(c => plain_holders(before, after, c).has(it)).sum(c => before.weight(c))
+  }
+}
+
+// Bytes are in hundredths of what they were, so that a change often grows by about a tenth.
+type Percent = Int where 80 <= it <= 130
+
+type Step =
+  | decide(picks: u64, decision: Decision)
+  | take_back(pick: u8)
+  | scale(Slot, Percent)
+  | rewire(from: Slot, to: Slot, at: Slot)
+  | correct(SketchedCorrection)
+
+fn Sketch.rebuild(edit self, step: Step) {
+  match step {
+    :scale(slot, percent) => {
+      bytes = @bytes(slot, :latest) * percent / 100
+      @components[slot].latest_bytes = u16(min(bytes, 65_535))
+      @components[slot].is_resized = true
+    }
+    :rewire(from, to, at) => (@references[at].from, @references[at].to) = (from, to)
+    :correct(correction) => @corrected.push(correction)
+    else => panic("a decision leaves the builds alone")
+  }
+}
+
+data Remembered { decision: Decision, weight: Int }
+
+test "an acceptance lasts until its change outgrows it, and a reversal as long as its change" (
+  first: Sketch,
+  steps: [Step; 12],
+) {
+  var sketch = copy first, review = sketch.review()
+  var choices = Choices(), model = Map<Text, Remembered>()
+  for step in steps {
+    match step {
+      :decide(picks, decision) => for at, change in review.changes {
+        if (picks >> (at % 64)) & 1 == 1 { continue }
+        choices.decide([change], decision, review)
+        model[change.key(review.both)] = Remembered {
+          decision,
+          weight: plain_weight(change, review),
+        }
+      }
+      :take_back(pick) => if model.keys().get(pick) is some(key) {
+        choices.take_back(key)
+        model.swap_remove(key)
+      }
+      else => {
+        sketch.rebuild(step)
+        review = sketch.review()
+        if step is not :correct(_) {
+          choices.follow_builds(review)
+          model.retain((key, _) => review.changes.any(change => change.key(review.both) == key))
+        }
+
+        for change in review.changes {
+          key = change.key(review.both)
+          was = model.get(key) else continue
+          weight = plain_weight(change, review)
+          if was.decision == :accepted and weight > 0 and 10 * weight > 11 * was.weight {
+            model.swap_remove(key)
+          }
+        }
+      }
+    }
+
+    plan = Plan(review, choices.decisions)
+    for change in review.changes {
+      expect plan.decisions.get(change) == model.get(change.key(review.both))?.decision
+    }
+  }
+}
