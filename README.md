@@ -11,7 +11,6 @@ A web page that compares two builds of an app through what pulls in what, and ch
 
 The brief doesn't settle these. Each says what the page does today.
 
-1. **Should an acceptance lapse when its charge grows?** A reference that was accepted at 500 B is still accepted when a later build makes it 50 MB, so a suggestion passes over it.
 2. **Should a suggestion go past 40 lines of growth?** If an app is over by 41 small libraries, none is found. Each line more costs a search of the whole app.
 3. **Should a decision follow a rename between two latest builds?** One about `app → sdk-1.0` is dropped when that becomes `sdk-1.1`.
 4. **Does "Not a rename" mean the pair, or the component?** It splits just that pair, so the next likeliest partner can take its place.
@@ -51,6 +50,7 @@ The brief leaves these open, so they're this page's decisions.
 - **Reversing** cuts a new reference, restores a removed one, or puts a component back to its old size. The work goes to the team whose component makes the reference, or has the size. A saving that takes several reversals is counted once, as joint. If one cut would free a component from the latest build, but a restored reference makes a second cut necessary, the first has the saving, and the second says that it's needed too.
 - **A component belongs to its team in the latest build.** If that gives it none, or it has gone, it keeps its previous team.
 - **A suggestion** leaves accepted changes alone, and drops nothing that the previous build had, nor a new component that makes an accepted reference. It tries the 40 largest lines of growth, so it can miss a way to fit.
+- **An acceptance remembers the change's weight,** which is its charge plus all of the shared baggage that it shares. For a new component's own reference, it's what that reference alone keeps in the latest build, whatever has been reversed. The acceptance *lapses* when Compare, or a correction to the renames, leaves the weight above zero and more than a tenth above the remembered one. Smaller changes don't move the remembered weight. A lapsed change is undecided, and the page names it with both weights. Of more than four, it names the three heaviest and counts the rest. Undo brings the acceptances back. One that was saved with no weight has its weight in the saved builds. Reversals never lapse.
 - **Decisions** are saved by name. When other builds are compared, those whose changes are still there are kept. Until the page is reloaded, Undo brings back the earlier builds with all of their decisions.
 
 ## The rules, and how they're kept
@@ -72,6 +72,12 @@ The proofs start at the two builds as they were read, and stop at the figures an
 - Proved: the changes on offer are just the references and sizes that differ, apart from the references of what has gone. A projection has just the references and sizes that the reversals call for. Reversing nothing gives the latest build's components and size, and reversing everything gives the previous one's.
 - Proved: no route in the projected app leads to anything that a trimming list drops, and the saving beside it is just those components' bytes. If one cut is credited with it, that cut is enough to drop it from the latest build.
 - Only tested: finding the entry points that aren't declared, and no others, and the "If reversed" figure, which is the difference between two projections. Both are compared with slow models.
+
+**No change stays accepted once it has outgrown its acceptance.**
+
+- Proved: a change's weight is the sum of the ledger's lines that it has a part in, or else what it alone keeps.
+- Proved: once the choices have followed a Compare or a correction, no accepted change has outgrown the weight that's remembered for it, and no remembered weight has moved. Each lapse is of an acceptance that was outgrown, with its true weights, and the check for lapses takes back nothing else.
+- Only tested: that accepting remembers the right weight, that the page takes this step at each Compare and correction, and what it then says. Drawn runs of decisions, rebuilds and corrections are compared with a slow model.
 
 **Each team is handed its own work, and nothing else.**
 
@@ -109,6 +115,7 @@ It's all in site/src. The rules are plain functions, in this order:
 | reach, bundle | Find what references keep in an app |
 | ledger, changes, review | Charge each byte |
 | projection, plan, trimming, suggestion | Follow the decisions through |
+| choices, weights | Keep the decisions from build to build |
 | routes, scene, layout, wording, handout | Work out what to draw and say |
 
 The state is in workspace, drafts, selection and navigation. The views are in app.stet and views/. The longer lemmas are in site/src/proofs/.

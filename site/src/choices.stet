@@ -6,28 +6,140 @@ import ./plan { Decision }
 import ./renames { Corrections }
 import ./review { Review }
 import ./sizes { Bytes }
+import ./weights { weigh, weight_of }
 
 pub type Choices {
   pub limit: Bytes = example.limit,
   pub corrections: Corrections = Corrections {},
   pub readonly decisions: Map<Text, Decision> = Map(),
+
+  // What each accepted change weighed when it was accepted. Earlier pages didn't save this.
+  weights: Map<Text, Int> = Map(),
 }
 
 pub Choices is Json
 
+// An acceptance that its change has outgrown.
+pub data Lapse { change: Change, accepted_weight: Int, weight: Int }
+
 pub fn Choices.new() -> Choices { Choices {} }
 
 pub fn Choices.decide(edit self, listed: [Change], decision: Decision, review: Review) {
-  for change in listed { @decisions[change.key(review.both)] = decision }
+  for change in listed {
+    key = change.key(review.both)
+    @decisions[key] = decision
+    @weights.swap_remove(key)
+  }
+
+  if decision == :accepted { @remember_weights(listed, review) }
 }
 
-pub fn Choices.take_back(edit self, key: Text) { @decisions.swap_remove(key) }
+pub fn Choices.take_back(edit self, key: Text) {
+  @decisions.swap_remove(key)
+  @weights.swap_remove(key)
+}
 
-pub fn Choices.clear_decisions(edit self) { @decisions.clear() }
+pub fn Choices.clear_decisions(edit self) {
+  @decisions.clear()
+  @weights.clear()
+}
 
 // Decisions about changes that the new builds don't have are dropped, so that they can't come back
 // to life with a later build.
-pub fn Choices.follow_builds(edit self, after: Review) {
+pub fn Choices.follow_builds(edit self, before: Review, after: Review) -> List<Lapse> {
+  claim @has_none_outgrown(after)
+  claim @keeps_weights_of(old self)
+
+  @remember_weights(@accepted_in(before), before)
   keys = Set.of(after.changes.map(change => change.key(after.both)))
   @decisions.retain((key, _) => keys.has(key))
+  @weights.retain((key, _) => keys.has(key))
+  @end_outgrown(after)
+}
+
+// A decision that a correction hides is kept, since another correction can bring its change back.
+// Both reviews are of the saved builds, so either can give a weight that wasn't saved.
+pub fn Choices.follow_correction(edit self, before: Review, after: Review) -> List<Lapse> {
+  claim @has_none_outgrown(after)
+  claim @keeps_weights_of(old self)
+
+  @remember_weights(@accepted_in(before), before)
+  @remember_weights(@accepted_in(after), after)
+  @end_outgrown(after)
+}
+
+fn Choices.accepted_in(self, review: Review) -> List<Change> {
+  review.changes.filter(change => @decisions.get(change.key(review.both)) == :accepted)
+}
+
+// A weight that's remembered already stays, so that small steps of growth add up.
+fn Choices.remember_weights(edit self, accepted: [Change], review: Review) {
+  claim identical(@decisions, old @decisions)
+  claim every key, weight in old @weights { @weights.get(key) == weight }
+
+  unweighed = accepted.filter(change => not @weights.has(change.key(review.both)))
+  for at, weight in weigh(unweighed, review) { @weights[unweighed[at].key(review.both)] = weight }
+}
+
+// An acceptance only lacks a weight if the builds that it was saved with didn't have its change.
+fn Choices.accepted_weight(self, key: Text) -> Int { @weights.get(key) else 0 }
+
+spec fn has_outgrown(weight: Int, accepted_weight: Int) -> Bool {
+  weight > 0 and 10 * weight > 11 * accepted_weight
+}
+
+spec fn Choices.has_none_outgrown(self, review: Review) -> Bool {
+  every change in review.changes {
+    key = change.key(review.both)
+    @decisions.get(key) != :accepted
+      or not has_outgrown(weight_of(change, review), @accepted_weight(key))
+  }
+}
+
+spec fn Choices.keeps_weights_of(self, earlier: Choices) -> Bool {
+  every key, weight in earlier.weights {
+    if @decisions.has(key) { @weights.get(key) == weight }
+  }
+}
+
+spec fn Choices.is_true_lapse(self, lapse: Lapse, review: Review) -> Bool {
+  key = lapse.change.key(review.both)
+  @decisions.get(key) == :accepted
+    and lapse.accepted_weight == @accepted_weight(key)
+    and lapse.weight == weight_of(lapse.change, review)
+    and has_outgrown(lapse.weight, lapse.accepted_weight)
+}
+
+// The heaviest change comes first.
+fn Choices.end_outgrown(edit self, review: Review) -> List<Lapse> {
+  claim @has_none_outgrown(review)
+  claim @keeps_weights_of(old self)
+
+  // Nothing else is taken back, and each lapse is reported with its true weights.
+  claim every key, decision in old @decisions {
+    @decisions.get(key) == decision or any lapse in result { lapse.change.key(review.both) == key }
+  }
+
+  claim every lapse in result { (old self).is_true_lapse(lapse, review) }
+
+  accepted = @accepted_in(review)
+  var lapses = List<Lapse>()
+  for at, weight in weigh(accepted, review) {
+    invariant every change in accepted[..at] {
+      not has_outgrown(weight_of(change, review), @accepted_weight(change.key(review.both)))
+        or any lapse in lapses { lapse.change == change }
+    }
+
+    invariant every lapse in lapses { @is_true_lapse(lapse, review) }
+
+    accepted_weight = @accepted_weight(accepted[at].key(review.both))
+    if weight > 0 and weight - accepted_weight / 10 > accepted_weight {
+      lapses.push(Lapse { change: accepted[at], accepted_weight, weight })
+    }
+  }
+
+  ended = Set.of(lapses.map(lapse => lapse.change.key(review.both)))
+  @decisions.retain((key, _) => not ended.has(key))
+  @weights.retain((key, _) => not ended.has(key))
+  lapses.sorted_by(lapse => -lapse.weight)
 }

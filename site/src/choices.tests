@@ -1,4 +1,5 @@
-import ./helpers { plain_holders, plainly_reached }
+import ./helpers { named, plain_holders, plainly_reached, review_of }
+import ./listing
 import ./plan { Plan }
 import ./sketch { Sketch, SketchedCorrection, Slot }
 
@@ -66,10 +67,13 @@ test "an acceptance lasts until its change outgrows it, and a reversal as long a
         model.swap_remove(key)
       }
       else => {
+        before = copy review
         sketch.rebuild(step)
         review = sketch.review()
-        if step is not :correct(_) {
-          choices.follow_builds(review)
+        if step is :correct(_) {
+          _ = choices.follow_correction(before, review)
+        } else {
+          _ = choices.follow_builds(before, review)
           model.retain((key, _) => review.changes.any(change => change.key(review.both) == key))
         }
 
@@ -89,4 +93,42 @@ test "an acceptance lasts until its change outgrows it, and a reversal as long a
       expect plan.decisions.get(change) == model.get(change.key(review.both))?.decision
     }
   }
+}
+
+// Each lapse as its title and its two weights.
+fn described(lapses: [Lapse], review: Review) -> List<Text> {
+  lapses.map(it => "{it.change.title(review.both)} {it.accepted_weight} {it.weight}")
+}
+
+fn lapses_after_accepting(key: Str, previous: Str, latest: Str, next: Str) -> List<Text> {
+  (before, after) = (review_of(previous, latest), review_of(previous, next))
+  var choices = Choices()
+  choices.decide(named(before.both, [key]).keys(), :accepted, before)
+  described(choices.follow_builds(before, after), after)
+}
+
+test "a new component's own reference weighs what it alone keeps" {
+  chat = "app 1 -> chat\nchat 5 -> emoji, fonts\nemoji 100 -> fonts"
+  latest = "{chat}, art\nfonts 9000\nart 400"
+  key = "added chat → emoji"
+  expect lapses_after_accepting(key, "app 1", latest, "{chat}, art\nfonts 99000\nart 450") == []
+  expect lapses_after_accepting(key, "app 1", latest, "{chat}, art\nfonts 9000\nart 451")
+    == ["chat → emoji 500 551"]
+}
+
+test "an accepted saving only lapses once it has become growth" {
+  expect lapses_after_accepting("resized app", "app 100", "app 10", "app 99") == []
+  expect lapses_after_accepting("resized app", "app 100", "app 10", "app 101") == ["app -90 1"]
+}
+
+test "an acceptance with no saved weight, which a correction had hidden, comes back as it was" {
+  (previous, latest) = ("app 1 -> map-1\nmap-1 100", "app 1 -> map-2\nmap-2 120")
+  var choices = json.decode<Choices>(`{"decisions":{"resized map-2":"accepted"}}`)
+  choices.corrections.unpair(renames.Names { previous: "map-1", latest: "map-2" })
+  split = Review(listing.parse(previous), listing.parse(latest), choices.corrections)
+  paired = review_of(previous, latest)
+  expect choices.follow_correction(split, paired) == []
+
+  grown = review_of(previous, "app 1 -> map-2\nmap-2 123")
+  expect described(choices.follow_builds(paired, grown), grown) == ["map-2 20 23"]
 }

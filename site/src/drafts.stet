@@ -124,14 +124,14 @@ pub fn compare() {
   if not @can_compare { return }
   if @has_edits {
     decided = workspace.plan.decisions.size
-    workspace.set_listings(@listings)
+    lapsed = workspace.set_listings(@listings)
     kept = workspace.plan.decisions.size
     if kept > 0 {
       toasts.show("Kept {kept.with_noun("earlier decision", "earlier decisions")}.")
     }
 
-    if kept < decided {
-      dropped = (decided - kept).with_noun("decision", "decisions")
+    if kept + lapsed < decided {
+      dropped = (decided - kept - lapsed).with_noun("decision", "decisions")
       toasts.show("Dropped {dropped} about other changes. Undo goes back to the earlier builds.")
     }
   }

@@ -1,6 +1,7 @@
 // Puts changes and savings into words.
 import ./bundle { Bundle }
 import ./changes { Change }
+import ./choices { Lapse }
 import ./comparison { Comparison }
 import ./ledger { Line }
 import ./reach { Reference, root }
@@ -72,6 +73,13 @@ pub fn names(components: [Size], both: Comparison, most: Size = 4) -> Text {
 
 pub fn titles(changes: [Change], both: Comparison, most: Size = 4) -> Text {
   series(changes.map(change => change.title(both)), most)
+}
+
+pub fn lapses(all: [Lapse], both: Comparison) -> Text {
+  items = all.map(
+    it => "{it.change.title(both)} grew from {sizes.exact(it.accepted_weight)} to {sizes.exact(it.weight)}"
+  )
+  "{all.size.with_noun("acceptance has", "acceptances have")} lapsed: {series(items)}."
 }
 
 pub fn route(stops: [Size], both: Comparison) -> Text {

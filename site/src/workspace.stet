@@ -2,14 +2,16 @@
 import json { Json }
 import storage
 import extra/undo
+import widgets/toasts
 import ./changes { Change }
-import ./choices { Choices }
+import ./choices { Choices, Lapse }
 import ./example
 import ./listing
 import ./plan { Decision, Plan }
-import ./renames { Names }
+import ./renames { Corrections, Names }
 import ./review { Review }
 import ./sizes { Bytes }
+import ./wording
 
 pub data Listings is Json { previous: Text, latest: Text }
 
@@ -54,11 +56,30 @@ fn readable_listings(saved: Str) -> Listings? {
   found
 }
 
-pub fn set_listings(next: Listings) {
+// Returns the number of acceptances that lapsed.
+pub fn set_listings(next: Listings) -> Size {
   @history.record(current_work())
+  before = copy @review
   @saved_listings.set(next)
   after = @review
-  @saved_choices.change(it => it.follow_builds(after))
+  lapses = @saved_choices.change(it => it.follow_builds(before, after))
+  announce(lapses)
+  lapses.size
+}
+
+// A correction, and the acceptances that it ends, are one step to undo.
+fn correct(make_change: pure fn(edit Corrections)) {
+  work = current_work()
+  before = copy @review
+  @saved_choices.change(it => make_change(edit it.corrections))
+  after = @review
+  announce(@saved_choices.change(it => it.follow_correction(before, after)))
+  if @saved_choices.value != work.choices { @history.record(work) }
+}
+
+fn announce(lapses: [Lapse]) {
+  if lapses.is_empty() { return }
+  toasts.show(wording.lapses(lapses, @review.both), kind: :warning, duration: 20s)
 }
 
 fn current_work() -> Work {
@@ -89,9 +110,9 @@ pub fn redo_step() {
 
 pub fn set_limit(bytes: Bytes) { choose(it => it.limit = bytes) }
 
-pub fn pair(names: Names) { choose(it => it.corrections.pair(names)) }
+pub fn pair(names: Names) { correct(it => it.pair(names)) }
 
-pub fn unpair(names: Names) { choose(it => it.corrections.unpair(names)) }
+pub fn unpair(names: Names) { correct(it => it.unpair(names)) }
 
 // Making the same decision again takes it back.
 pub fn toggle(change: Change, decision: Decision) {

@@ -1,0 +1,49 @@
+// How many bytes the developer takes on by accepting a change.
+import ./changes { Change }
+import ./ledger { Line }
+import ./review { Review }
+
+// A change weighs its charge, plus all of the baggage that it shares. A new component's own
+// reference is never charged, so it weighs what it alone keeps in the latest build.
+pub spec fn weight_of(change: Change, review: Review) -> Int {
+  latest = review.both.latest
+  if change is :added(reference) and change.is_inner(review.both) {
+    latest.kept_only_by(reference).sum(c => latest.weight(c))
+  } else {
+    borne_by(change, review.lines)
+  }
+}
+
+spec fn borne_by(change: Change, lines: [Line]) -> Int {
+  lines.sum(line => if changes.behind(line.cause).has(change) { line.bytes } else { 0 })
+}
+
+// Thousands of changes can be accepted at once, so they share one pass over the lines.
+pub fn weigh(listed: [Change], review: Review) -> List<Int> {
+  claim result.size == listed.size
+  claim every at, change in listed { result[at] == weight_of(change, review) }
+
+  if listed.is_empty() { return [] }
+  var borne = Map<Change, Int>()
+  for at, line in review.lines {
+    invariant every it: Change { (borne.get(it) else 0) == borne_by(it, review.lines[..at]) }
+
+    bearers = Set.of(changes.behind(line.cause))
+    spec before = borne
+    for change in bearers {
+      invariant every it: Change {
+        share = if bearers.has(it) and not _rest.has(it) { line.bytes } else { 0 }
+        (borne.get(it) else 0) == (before.get(it) else 0) + share
+      }
+
+      borne.get_or_insert(change, 0) += line.bytes
+    }
+  }
+
+  latest = review.both.latest
+  listed.map(change => if change is :added(reference) and change.is_inner(review.both) {
+    latest.kept_only_by(reference).sum(c => latest.weight(c))
+  } else {
+    borne.get(change) else 0
+  })
+}
