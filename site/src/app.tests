@@ -205,6 +205,19 @@ test "accepting the rest leaves the reversals, and leaves nothing to suggest" {
   expect tab.count(css(".changes [aria-pressed=true]")) == 0
 }
 
+test "a suggestion that finds nothing mentions acceptances only if there are some" {
+  tab = open_with("app 100", "app 100 -> maps, chat\nmaps 500\nchat 70")
+  page_helpers.set_limit(tab, 99)
+  (decision, advice) = each(
+    ("", "Try a smaller cut by hand."),
+    ("Reverse", "Try a smaller cut by hand."),
+    ("Accept", "Take back an acceptance, or try a smaller cut by hand."),
+  )
+  if decision != "" { tab.click("{decision} app → chat") }
+  tab.click("Suggest a way to fit")
+  expect tab.is_visible("No way to fit was found. {advice}")
+}
+
 test "clearing the decisions leaves the limit and the corrections" {
   tab = open_tab("/")
   tab.type("Limit", "18 MB")

@@ -140,3 +140,16 @@ test "every suggested cut is needed, however many references share a library" (
 ) {
   expect_each_is_needed(widely_shared(each(2, 39, 41, 60), sdk, feature, video), sixteenths)
 }
+
+fn with_libraries(count: Size) -> Review {
+  libraries = List.filled_by(count, n => "app -> lib{n + 1}\nlib{n + 1} 10")
+  review_of("app 100", "app 100\n{libraries.join("\n")}")
+}
+
+test "it finds a way that takes 95 small libraries" {
+  review = with_libraries(100)
+  plan = Plan(review, Map())
+  found = suggest(review, plan, 150) else panic("reversing 95 of them fits")
+  expect found.size == 95 and plan_after(review, plan, found).projected.size == 150
+  expect suggest(review, plan, 99) is none
+}
