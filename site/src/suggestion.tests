@@ -1,4 +1,5 @@
 import ./helpers { plainly_reached, plan_of, review_of }
+import ./listing
 import ./plan { Decision }
 import ./sketch { Sketch }
 
@@ -152,4 +153,68 @@ test "it finds a way that takes 95 small libraries" {
   found = suggest(review, plan, 150) else panic("reversing 95 of them fits")
   expect found.size == 95 and plan_after(review, plan, found).projected.size == 150
   expect suggest(review, plan, 99) is none
+}
+
+// What a plain search finds in the app after more reversals.
+fn plainly_left(review: Review, plan: Plan, more: [Change]) -> (Set<Size>, Int) {
+  references = plan.projected.wiring.references.filter(it => not more.has(:added(it)))
+  stays = plainly_reached(references)
+  size = stays.keys().sum(
+    c => Int(
+      if more.has(:resized(c)) { review.both.previous.bytes[c] } else { plan.projected.bytes[c] }
+    )
+  )
+  (stays, size)
+}
+
+// A slow model of the whole search. It takes each line of growth that's open and safe, largest
+// first, until the app fits. Then it leaves out each reversal that it can, the last one first.
+fn plain_suggestion(review: Review, plan: Plan, limit: Int) -> List<Change>? {
+  needed = plainly_left(review, plan, []).0
+    .keys()
+    .filter(
+      c => review.both.previous.is_shipped[c]
+        or plan.decisions.any(
+          (change, made) => made == :accepted and change is :added(it) and it.from == c
+        )
+    )
+
+  var found = List<Change>()
+  for line in review.lines.filter(it => it.bytes > 0).sorted_by(it => -it.bytes) {
+    if plainly_left(review, plan, found).1 <= limit { break }
+    group = changes.behind(line.cause)
+    if group.any(change => plan.decisions.get(change) == :accepted) { continue }
+    more = found + group.filter(change => not plan.reversed.has(change) and not found.has(change))
+    stays = plainly_left(review, plan, more).0
+    if needed.all(c => stays.has(c)) { found = more }
+  }
+
+  if plainly_left(review, plan, found).1 > limit { return none }
+  for change in found.reversed() {
+    fewer = found.filter(other => other != change)
+    if plainly_left(review, plan, fewer).1 <= limit { found = fewer }
+  }
+
+  found
+}
+
+type Libraries = Int where 0 <= it <= 60
+
+test "a suggestion is the one that a slow model gives, however many lines of growth there are" (
+  sketch: Sketch,
+  count: Libraries,
+  picks: u64,
+  fewer: u64,
+  sixteenths: u8,
+) {
+  app = sketch.name(0, :latest)
+  libraries = List.filled_by(each(0, count), n => "\n{app} -> lib{n}\nlib{n} {70_000 + n}")
+  review = Review(
+    listing.parse(sketch.listing(:previous)),
+    listing.parse(sketch.listing(:latest) + libraries.join("")),
+    sketch.corrections(),
+  )
+  plan = plan_of(review, picks & fewer)
+  limit = plan.projected.size * Int(sixteenths % 17) / 16
+  expect suggest(review, plan, limit) == plain_suggestion(review, plan, limit)
 }
