@@ -11,7 +11,6 @@ A web page that compares two builds of an app through what pulls in what, and ch
 
 The brief doesn't settle these. Each says what the page does today.
 
-2. **Should a suggestion go past 40 lines of growth?** If an app is over by 41 small libraries, none is found. Each line more costs a search of the whole app.
 3. **Should a decision follow a rename between two latest builds?** One about `app → sdk-1.0` is dropped when that becomes `sdk-1.1`.
 4. **Does "Not a rename" mean the pair, or the component?** It splits just that pair, so the next likeliest partner can take its place.
 5. **Are `@Core` and `@core` one team?** They get a list each.
@@ -49,7 +48,7 @@ The brief leaves these open, so they're this page's decisions.
 - **So a charge and a saving can differ.** A new reference to a library that another team has just dropped is charged nothing, though reversing it would save the library.
 - **Reversing** cuts a new reference, restores a removed one, or puts a component back to its old size. The work goes to the team whose component makes the reference, or has the size. A saving that takes several reversals is counted once, as joint. If one cut would free a component from the latest build, but a restored reference makes a second cut necessary, the first has the saving, and the second says that it's needed too.
 - **A component belongs to its team in the latest build.** If that gives it none, or it has gone, it keeps its previous team.
-- **A suggestion** leaves accepted changes alone, and drops nothing that the previous build had, nor a new component that makes an accepted reference. It tries the 40 largest lines of growth, so it can miss a way to fit.
+- **A suggestion** leaves accepted changes alone, and drops nothing that the previous build had, nor a new component that makes an accepted reference. It tries every line of growth, largest first, and then leaves out the reversals that it doesn't need. It doesn't try cuts inside a new component, so it can miss a way to fit. When it finds nothing, it mentions acceptances only if there are some.
 - **An acceptance remembers the change's weight,** which is its charge plus all of the shared baggage that it shares. For a new component's own reference, it's what that reference alone keeps in the latest build, whatever has been reversed. The acceptance *lapses* when Compare, or a correction to the renames, leaves the weight above zero and more than a tenth above the remembered one. Smaller changes don't move the remembered weight. A lapsed change is undecided, and the page names it with both weights. Of more than four, it names the three heaviest and counts the rest. Undo brings the acceptances back. One that was saved with no weight has its weight in the saved builds. Reversals never lapse.
 - **Decisions** are saved by name. When other builds are compared, those whose changes are still there are kept. Until the page is reloaded, Undo brings back the earlier builds with all of their decisions.
 
@@ -90,7 +89,7 @@ The proofs start at the two builds as they were read, and stop at the figures an
 - Proved: a build has no name twice, no component has two partners, and one that kept its name is paired with itself. No rename that the page finds by itself is one that the developer has split.
 - Only tested: which components look like renames, that every pair with two names is listed as one, and that a pair made by hand is kept.
 
-**A suggestion** is checked on every call, before it's offered. It fits the limit, overrules no decision, drops nothing that the previous build had, and leaves each accepted reference in the app. That it finds a way at all, that it needs each of its reversals, and that the page then saves just those reversals, is only tested.
+**A suggestion** is checked on every call, before it's offered. It fits the limit, overrules no decision, drops nothing that the previous build had, and leaves each accepted reference in the app. That it tries every line, that it needs each of its reversals, and that the page then saves just those reversals, is only tested. Its answers are compared with a slow model.
 
 **What you paste stays in your browser.** The compiler refuses Stet code that makes an HTTP request, or loads or links to an address (package.stet). That doesn't cover JavaScript, stylesheets or the other ports, such as the clipboard.
 
@@ -102,7 +101,7 @@ The proofs start at the two builds as they were read, and stop at the figures an
 
 The random builds in the tests (sketch.tests) have up to eight components, with circles, renames, corrections, changes of team and several entry points.
 
-By hand, builds of 3,400 components and about 11,000 references loaded in under a second in Chromium, and a decision took about 50 ms. The browser's question before edits are left was only tried by hand too.
+By hand, builds of 3,400 components and about 11,000 references loaded in under a second in Chromium, and a decision took about 50 ms. A suggestion that reversed every line, with up to 10,000 cuts, took under a second. The browser's question before edits are left was only tried by hand too.
 
 ## The code
 
@@ -114,7 +113,7 @@ It's all in site/src. The rules are plain functions, in this order:
 | likeness, renames, comparison | Pair the builds' components |
 | reach, bundle | Find what references keep in an app |
 | ledger, changes, review | Charge each byte |
-| projection, plan, trimming, suggestion | Follow the decisions through |
+| projection, plan, trimming, suggestion, trial | Follow the decisions through |
 | choices, weights | Keep the decisions from build to build |
 | routes, scene, layout, wording, handout | Work out what to draw and say |
 

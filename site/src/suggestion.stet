@@ -1,13 +1,10 @@
 // Looks for a few more reversals that would bring the app within its limit. It's a quick search
 // that starts with the largest lines, so there may be a shorter answer than the one it finds.
-import ./bundle { Bundle }
 import ./changes { Change }
 import ./plan { Plan }
 import ./projection { project }
 import ./review { Review }
-
-// Each try costs a search of the whole app, and nobody would follow a longer plan.
-const most_tries = 40
+import ./trial { Trial }
 
 pub fn suggest(review: Review, plan: Plan, limit: Int) -> List<Change>? {
   claim if result is some(found) {
@@ -36,48 +33,74 @@ pub fn suggest(review: Review, plan: Plan, limit: Int) -> List<Change>? {
     }
   }
 
-  found = without_needless(review, plan, limit, largest_first(review, plan, limit))
+  staying = must_stay(review, plan)
+  var trial = Trial(plan.projected)
+  enough = try largest_first(edit trial, review, plan, staying, limit)
+  found = without_needless(edit trial, review, limit, enough)
+
   projected = project(review.both, with_all(plan.reversed, found))
   is_open = found.all(change => not plan.decisions.has(change))
-  is_safe = not drops_too_much(review, plan, projected)
+  is_safe = staying.all(c => projected.is_shipped[c])
   if is_open and is_safe and projected.size <= limit { found } else { none }
 }
 
-fn largest_first(review: Review, plan: Plan, limit: Int) -> List<Change> {
-  var found = List<Change>()
-  for group in candidates(review, plan).first_items(most_tries) {
-    with_group = found + group.filter(change => not found.has(change))
-    projected = project(review.both, with_all(plan.reversed, with_group))
-    if drops_too_much(review, plan, projected) { continue }
+// A new reference may now be the only way to an old feature, which isn't the page's to drop. And a
+// new component would take its reference with it, even though that has been accepted.
+fn must_stay(review: Review, plan: Plan) -> List<Size> {
+  claim every c: Size {
+    if review.both.previous.ships(c) and plan.projected.ships(c) { result.has(c) }
+  }
 
-    found = with_group
-    if projected.size <= limit { break }
+  claim every change, decision in plan.decisions {
+    if decision == :accepted and change is :added(it) and plan.projected.ships(it.from) {
+      result.has(it.from)
+    }
+  }
+
+  var found = List<Size>()
+  for c in 0..plan.projected.count() {
+    invariant every done: Size {
+      if done < c and review.both.previous.ships(done) and plan.projected.ships(done) {
+        found.has(done)
+      }
+    }
+
+    if review.both.previous.is_shipped[c] and plan.projected.is_shipped[c] { found.push(c) }
+  }
+
+  for change, decision in plan.decisions {
+    if decision == :accepted and change is :added(it) and plan.projected.is_shipped[it.from] {
+      found.push(it.from)
+    }
   }
 
   found
 }
 
-fn drops_too_much(review: Review, plan: Plan, projected: Bundle) -> Bool {
-  drops_something_old(review, plan, projected) or drops_something_accepted(plan, projected)
-}
+// Reverses lines of growth until the app fits, and passes over those that would drop too much.
+fn largest_first(
+  edit trial: Trial,
+  review: Review,
+  plan: Plan,
+  staying: [Size],
+  limit: Int,
+) -> List<Change>? {
+  if plan.projected.size <= limit { return [] }
 
-// A new component's reference would leave with it, even though it has been accepted.
-fn drops_something_accepted(plan: Plan, projected: Bundle) -> Bool {
-  plan.decisions.any(
-    (change, decision) => decision == :accepted
-      and change is :added(it)
-      and plan.projected.is_shipped[it.from]
-      and not projected.is_shipped[it.from]
-  )
-}
-
-// A new reference may now be the only way to an old feature, which isn't the page's to drop.
-fn drops_something_old(review: Review, plan: Plan, projected: Bundle) -> Bool {
-  any c in 0..projected.count() {
-    review.both.previous.is_shipped[c]
-      and plan.projected.is_shipped[c]
-      and not projected.is_shipped[c]
+  var found = Set<Change>()
+  for group in candidates(review, plan) {
+    more = group.filter(change => not found.has(change))
+    for change in more { trial.reverse(change, review.both) }
+    outcome = trial.outcome()
+    if staying.all(c => outcome.is_shipped[c]) {
+      for change in more { found.add(change) }
+      if outcome.size <= limit { return found.into_list() }
+    } else {
+      for change in more { trial.take_back(change, review.both) }
+    }
   }
+
+  none
 }
 
 // For each line that grew the app, the reversals that it still takes, unless one has been accepted.
@@ -93,18 +116,22 @@ fn candidates(review: Review, plan: Plan) -> List<List<Change>> {
 }
 
 // A later, larger saving can make an earlier one unnecessary.
-fn without_needless(review: Review, plan: Plan, limit: Int, found: [Change]) -> List<Change> {
-  var needed = found.list()
+fn without_needless(
+  edit trial: Trial,
+  review: Review,
+  limit: Int,
+  found: [Change],
+) -> List<Change> {
+  var needed = List<Change>()
   for change in reverse found {
-    fewer = needed.filter(other => other != change)
-    if fits(review, plan, limit, fewer) { needed = fewer }
+    trial.take_back(change, review.both)
+    if trial.outcome().size > limit {
+      trial.reverse(change, review.both)
+      needed.push(change)
+    }
   }
 
-  needed
-}
-
-fn fits(review: Review, plan: Plan, limit: Int, more: [Change]) -> Bool {
-  project(review.both, with_all(plan.reversed, more)).size <= limit
+  needed.reversed()
 }
 
 fn with_all(reversed: Set<Change>, more: [Change]) -> Set<Change> {

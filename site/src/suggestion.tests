@@ -218,3 +218,8 @@ test "a suggestion is the one that a slow model gives, however many lines of gro
   limit = plan.projected.size * Int(sixteenths % 17) / 16
   expect suggest(review, plan, limit) == plain_suggestion(review, plan, limit)
 }
+
+test "it finds a way that takes every line of 3,400 components" {
+  review = with_libraries(3399)
+  expect suggest(review, Plan(review, Map()), 100)?.size == 3399
+}

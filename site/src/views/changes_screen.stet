@@ -85,9 +85,12 @@ fn suggest() {
     toasts.show("Reversed {wording.titles(found, workspace.review.both)}.", kind: :success)
     workspace.decide_all(found, :reversed)
   } else {
-    toasts.show(
-      "No way to fit was found. Take back an acceptance, or try a smaller cut by hand.",
-      kind: :warning,
-    )
+    advice = if workspace.plan.decisions.any((_, decision) => decision == :accepted) {
+      "Take back an acceptance, or try a smaller cut by hand."
+    } else {
+      "Try a smaller cut by hand."
+    }
+
+    toasts.show("No way to fit was found. {advice}", kind: :warning)
   }
 }
