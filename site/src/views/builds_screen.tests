@@ -53,6 +53,41 @@ test "a circle with no way in is pointed out" {
   expect tab.count(css(".reading .warning")) == 0
 }
 
+test "a new circle starts at the entry point that the previous build had" {
+  latest = "app 100 -> pay, chat\npay 200\nchat 500 -> app"
+  tab = open_with("app 100 -> pay\npay 200", latest)
+  expect tab.texts(css(".changes tbody strong")) == ["app → chat"]
+  expect tab.texts(css(".changes .charge")) == ["+500 B"]
+  expect tab.texts(css(".changes .saving")) == ["Saves 500 B"]
+  expect tab.is_visible("No two changes share anything.")
+  tab.click("Builds")
+  expect tab.count(css(".reading .warning")) == 0
+
+  page_helpers.compare_latest(tab, "{latest}\nentry: chat")
+  expect tab.texts(css(".shared tbody strong")) == ["chat"]
+  expect tab.texts(css(".shared .charge")) == ["+500 B"]
+  tab.click("Reverse app → chat")
+  expect tab.texts(css(".verdict p")) == ["Projected 800 B · the same as the latest build"]
+}
+
+test "the warning of a circle follows an entry point's rename, and the corrections to it" {
+  tab = open_with("app-1 100", "app-2 100 -> chat\nchat 500 -> app-2")
+  tab.click("Builds")
+  expect tab.count(css(".reading .warning")) == 0
+  tab.click("Renames")
+  tab.click("app-2 is not a rename")
+  tab.click("Builds")
+  expect tab.has_text(css(".reading .warning"), "app-2 and chat refer to each other")
+}
+
+test "the warning of a circle follows the previous build as it's edited" {
+  tab = open_with("app 100", "app 100 -> chat\nchat 500 -> app")
+  tab.click("Builds")
+  expect tab.count(css(".reading .warning")) == 0
+  tab.type("Previous build", each("app 100\nentry: app", "watch 7", "app"))
+  expect tab.has_text(css(".reading .warning"), "app and chat refer to each other")
+}
+
 test "a build can come from a file" {
   tab = open_tab("/")
   tab.click("Builds")
