@@ -1,4 +1,4 @@
-import ./helpers { compared }
+import ./helpers { compared, plain_entries, plainly_lasting }
 import ./sketch { Sketch }
 
 test "a renamed component has one number, and its latest name" {
@@ -55,4 +55,18 @@ test "each component has its latest name and team, whatever was paired" (sketch:
   }
 
   expect review.both.labels.sorted_by(it => it.name) == expected.sorted_by(it => it.name)
+}
+
+fn entry_names(bundle: Bundle, both: Comparison) -> List<Text> {
+  bundle.wiring.targets_of(root).map(c => Text(both.name(c))).sorted()
+}
+
+// An entry point too many would hide a saving, and one too few would claim a false one.
+test "each build has just the entry points that a slow model gives" (sketch: Sketch) {
+  review = sketch.review()
+  (previous, latest, both) = (review.previous, review.latest, review.both)
+  expect entry_names(both.latest, both)
+    == plain_entries(latest, plainly_lasting(review)).map(c => latest.components[c].name).sorted()
+  expect both.previous.wiring.targets_of(root).sorted()
+    == plain_entries(previous, []).map(c => c + 1)
 }

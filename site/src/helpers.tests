@@ -1,4 +1,5 @@
 // Builds for tests to compare, and a slow model to check the answers by.
+import ./build { Build }
 import ./bundle { Bundle }
 import ./changes { Change }
 import ./comparison { Comparison }
@@ -51,6 +52,39 @@ pub fn plain_holders(bundle: Bundle, other: Bundle, component: Size) -> List<Ref
   sole =
     holders.filter(holder => not plainly_reached(all.filter(it => it != holder)).has(component))
   if sole.is_empty() { holders } else { sole }
+}
+
+// Whether a chain of references leads from one component to another, or they're the same one.
+fn plainly_leads(build: Build, start: Size, end: Size) -> Bool {
+  var found = Set<Size>.of([start])
+  for _ in build.components {
+    for (from, to) in build.references {
+      if found.has(from) { found.add(to) }
+    }
+  }
+
+  found.has(end)
+}
+
+// A slow model of the entry points: those that are declared or have lasted, and each component that
+// only its own circle leads to, if none of those is in it.
+pub fn plain_entries(build: Build, lasting: [Size]) -> List<Size> {
+  known = build.declared_entries + lasting
+  all = List.filled_by(build.components.size, at => Size(at))
+  all.filter(
+    c => known.has(c)
+      or all.all(
+        other => not plainly_leads(build, other, c)
+          or (plainly_leads(build, c, other) and not known.has(other))
+      )
+  )
+}
+
+// Where the latest build lists the previous one's undeclared entry points.
+pub fn plainly_lasting(review: Review) -> List<Size> {
+  undeclared =
+    plain_entries(review.previous, []).filter(c => not review.previous.declared_entries.has(c))
+  undeclared.filter_map(was => review.pairing.partners.find(was).map(at => Size(at)))
 }
 
 // Two bits of `picks` decide each change. Half of them are reversed, and a quarter accepted.

@@ -1,3 +1,4 @@
+import ./helpers { plain_entries }
 import ./sketch { Presence, Sketch }
 
 fn problems_in(text: Str) -> List<Text> {
@@ -86,27 +87,7 @@ test "a listing reads back as all that was written in it" (sketch: Sketch) {
     == Set.of(sketch.declared_entries(side)).keys()
 }
 
-// Whether a chain of references leads from one component to another, or they're the same one.
-fn plainly_leads(build: Build, start: Size, end: Size) -> Bool {
-  var found = Set<Size>.of([start])
-  for _ in build.components {
-    for (from, to) in build.references {
-      if found.has(from) { found.add(to) }
-    }
-  }
-
-  found.has(end)
-}
-
 test "the entry points are the ones that a slow model gives" (sketch: Sketch) {
   build = parse(sketch.listing(:latest))
-  all = List.filled_by(build.components.size, at => Size(at))
-  expected = all.filter(
-    c => build.declared_entries.has(c)
-      or all.all(
-        other => not plainly_leads(build, other, c)
-          or (plainly_leads(build, c, other) and not build.declared_entries.has(other))
-      )
-  )
-  expect build.entry_points().sorted() == expected
+  expect build.entry_points().sorted() == plain_entries(build, [])
 }
