@@ -14,7 +14,6 @@ The brief doesn't settle these. Each says what the page does today.
 3. **Should a decision follow a rename between two latest builds?** One about `app → sdk-1.0` is dropped when that becomes `sdk-1.1`.
 4. **Does "Not a rename" mean the pair, or the component?** It splits just that pair, so the next likeliest partner can take its place.
 5. **Are `@Core` and `@core` one team?** They get a list each.
-6. **Should the previous build say where a new circle starts?** If a new `chat` refers back to an undeclared `app`, both count as entry points, and it takes two reversals to save chat. The page asks for an `entry:` line.
 7. **Do builds with thousands of renames have to be quick?** Each component that has gone is compared with each new one. If all of 3,400 have new hashes, loading takes 2 to 6 seconds, and 7,000 to 10,000 take about half a minute.
 
 ## Using it
@@ -42,7 +41,7 @@ A team's name runs up to the arrow, so the page warns of one that ends with a co
 The brief leaves these open, so they're this page's decisions.
 
 - **A build's size is the sum of all that it lists.** Whatever nothing refers to is an entry point, kept by "the build". If nothing leads into a circle, all of its members are entry points, and the page says so. A KB is 1,000 bytes, and a component can be at most 1,000 GB.
-- **An entry point stays one** while it's listed, even if something now refers to it, since the build packaged it without that reference. To say that it has stopped being one, name it on an `entry:` line in the previous build alone.
+- **An undeclared entry point lasts** while it's listed, even if something now refers to it, since the build packaged it without that reference. It's also a way into its circle, whose other members then aren't entry points unless they're declared or last too, and there's no warning about that circle. To say that it has stopped being one, name it on an `entry:` line in the previous build alone.
 - **A component that's in both builds** is charged only for its change in size, even if it was renamed or is now reached another way.
 - **A new component** is charged to the reference by which an old component pulled it in, directly or through other new ones. If several do and none of them keeps it alone, it's *shared baggage*. What has left is credited in the same way.
 - **So a charge and a saving can differ.** A new reference to a library that another team has just dropped is charged nothing, though reversing it would save the library.

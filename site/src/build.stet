@@ -36,21 +36,23 @@ pub fn Build.new(
 pub fn Build.size(self) -> Int { @components.sum(component => Int(component.bytes)) }
 
 // Everything that's listed is in the build, so whatever nothing else leads to is an entry point
-// too, whether or not the listing says so.
-pub fn Build.entry_points(self) -> List<Size> {
+// too, whether or not the listing says so. `lasting` has those that an earlier build handed down.
+pub fn Build.entry_points(self, lasting: [Size] = []) -> List<Size> {
   claim every entry in @declared_entries { result.has(entry) }
+  claim every entry in lasting { result.has(entry) }
 
-  @declared_entries + @undeclared_entries().flatten()
+  Set.of(@declared_entries + @undeclared_entries(lasting).flatten() + lasting).into_list()
 }
 
-// The circles that nothing refers to. There's no telling where such a circle starts, so all of its
+// The circles that have no way in. There's no telling where such a circle starts, so all of its
 // members count as entry points, and no cut inside it is ever reported as a saving.
-pub fn Build.circles_without_entry(self) -> List<List<Size>> {
-  @undeclared_entries().filter(group => group.size > 1)
+pub fn Build.circles_without_entry(self, lasting: [Size] = []) -> List<List<Size>> {
+  @undeclared_entries(lasting).filter(group => group.size > 1)
 }
 
 // The groups that nothing outside them leads into. Each is one component or a circle of them.
-fn Build.undeclared_entries(self) -> List<List<Size>> {
+// A lasting entry point is a way into its circle.
+fn Build.undeclared_entries(self, lasting: [Size]) -> List<List<Size>> {
   edges = @references.map(((from, to)) => (Int(from), Int(to)))
   wiring = graph.Graph.from_edges(@components.size, edges)
     else panic("a build's references are between its own components")
@@ -58,6 +60,10 @@ fn Build.undeclared_entries(self) -> List<List<Size>> {
 
   var has_way_in = List.filled(groups.count, false)
   for entry in @declared_entries { has_way_in[groups.labels[entry]] = true }
+  for entry in lasting {
+    if groups.members(groups.labels[entry]).size > 1 { has_way_in[groups.labels[entry]] = true }
+  }
+
   for (from, to) in @references {
     if groups.labels[from] != groups.labels[to] { has_way_in[groups.labels[to]] = true }
   }

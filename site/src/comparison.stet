@@ -134,20 +134,35 @@ pub fn Comparison.new(previous: Build, latest: Build, pairing: Pairing) -> Compa
     }
   }
 
-  before = renumbered(previous, previous_numbers, labels.size, [])
-  still_listed = Set.of(latest_numbers)
-  declared = Set.of(previous.declared_entries.map(entry => previous_numbers[entry]))
-  lasting_entries = before.wiring.references.filter(
-    it => it.from == root and still_listed.has(it.to) and not declared.has(it.to)
-  )
-
   Comparison {
-    previous: before,
-    latest: renumbered(latest, latest_numbers, labels.size, lasting_entries),
+    previous: renumbered(previous, previous_numbers, labels.size, previous.entry_points()),
+    latest: renumbered(
+      latest,
+      latest_numbers,
+      labels.size,
+      latest.entry_points(lasting_entries(previous, pairing)),
+    ),
     labels,
     previous_numbers: proof_only(previous_numbers),
     latest_numbers: proof_only(latest_numbers),
   }
+}
+
+// Where the latest build lists the entry points that the previous one had without declaring them.
+pub fn lasting_entries(previous: Build, pairing: Pairing) -> List<Size> {
+  claim every now, partner in pairing.partners {
+    if partner is some(was) and previous.entry_points().has(was) {
+      result.has(now) or previous.declared_entries.has(was)
+    }
+  }
+
+  undeclared = Set.of(previous.entry_points()).difference(Set.of(previous.declared_entries))
+  var found = List<Size>()
+  for now, partner in pairing.partners {
+    if partner is some(was) and undeclared.has(was) { found.push(now) }
+  }
+
+  found
 }
 
 fn Label.succeeded_by(self, name: Str, team: Text?) -> Label {
@@ -158,20 +173,21 @@ fn Label.succeeded_by(self, name: Str, team: Text?) -> Label {
   }
 }
 
-fn renumbered(build: Build, numbers: [Size], count: Size, more_entries: [Reference]) -> Bundle {
+fn renumbered(build: Build, numbers: [Size], count: Size, entries: [Size]) -> Bundle {
   proved require is_numbering(numbers, build, count)
-  proved require every entry in more_entries { entry.from == root }
+  proved require every entry in build.declared_entries { entries.has(entry) }
   claim result.count() == count and result.size == build.size()
   claim is_copy_of(result, build, numbers)
-  claim every entry in more_entries { result.wiring.references.has(entry) }
+  claim every at, number in numbers {
+    result.wiring.references.has(Reference { from: root, to: number }) == entries.has(at)
+  }
 
   var bytes = List<Bytes>.filled(count, 0)
   for position, component in build.components { bytes[numbers[position]] = component.bytes }
 
-  own_entries = build.entry_points().map(entry => Reference { from: root, to: numbers[entry] })
-  entries = Set.of(own_entries + more_entries).into_list()
+  outer = entries.map(entry => Reference { from: root, to: numbers[entry] })
   inner = build.references.map(((from, to)) => Reference { from: numbers[from], to: numbers[to] })
-  bundle = Bundle(bytes, entries + inner)
+  bundle = Bundle(bytes, outer + inner)
 
   // Finding the entry points isn't proved, so its work is checked here.
   if bundle.size != build.size() {

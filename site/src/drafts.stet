@@ -5,6 +5,7 @@ import storage
 import extra/code_view
 import widgets/toasts
 import ./build { Build }
+import ./guesses
 import ./listing { Problem }
 import ./navigation
 import ./workspace { Listings }
@@ -26,6 +27,13 @@ live latest_text = @listings.latest
 live previous_reading = read_listing(@previous_text)
 live latest_reading = read_listing(@latest_text)
 
+live ways_in: List<Size> =
+  if @previous_reading is :readable(previous) and @latest_reading is :readable(latest) {
+    guesses.ways_into_circles(previous, latest, workspace.corrections)
+  } else {
+    []
+  }
+
 pub live has_edits = @listings != workspace.listings
 pub live can_compare = @previous_reading is :readable(_) and @latest_reading is :readable(_)
 
@@ -40,6 +48,10 @@ pub fn text_of(side: Side) -> Text {
 
 pub fn reading_of(side: Side) -> Reading {
   if side == :previous { @previous_reading } else { @latest_reading }
+}
+
+pub fn warnings_about(side: Side, build: Build) -> List<Text> {
+  if side == :previous { guesses.about(build) } else { guesses.about(build, ways_in: @ways_in) }
 }
 
 // Another tab may save other builds. The fields follow it, unless they have edits to lose.

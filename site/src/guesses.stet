@@ -1,9 +1,11 @@
 // Says where a listing could be read, but may not mean what the page took it to.
 import ./build { Build }
+import ./comparison { lasting_entries }
+import ./renames { Corrections }
 import ./wording
 
-pub fn about(build: Build) -> List<Text> {
-  var found = build.circles_without_entry().map(circle => about_circle(circle, build))
+pub fn about(build: Build, ways_in: [Size] = []) -> List<Text> {
+  var found = build.circles_without_entry(ways_in).map(circle => about_circle(circle, build))
   names = Set.of(build.components.map(component => component.name))
   for component in build.components {
     if component.team is some(team) and runs_on(team, names) {
@@ -14,6 +16,15 @@ pub fn about(build: Build) -> List<Text> {
   }
 
   found
+}
+
+// Enough of the lasting entry points to tell which of the latest build's circles have a way in.
+// This runs at each keystroke, so it only looks for renames, which is slow, if one could matter.
+pub fn ways_into_circles(previous: Build, latest: Build, corrections: Corrections) -> List<Size> {
+  by_name = lasting_entries(previous, renames.namesakes(previous, latest))
+  have_all_lasted = by_name.size + previous.declared_entries.size == previous.entry_points().size
+  if have_all_lasted or latest.circles_without_entry(by_name).is_empty() { return by_name }
+  lasting_entries(previous, renames.pair_up(previous, latest, corrections))
 }
 
 // A team's name runs up to the arrow. If that's mistyped, the name ends with a piece of it, or with

@@ -1,6 +1,6 @@
 // These tests do what the downloaded lists say, to a plain model of the app that has only names.
 import ./build { Build }
-import ./helpers { plan_of, review_of }
+import ./helpers { plain_entries, plainly_lasting, plan_of, review_of }
 import ./plan { Decision }
 import ./review { Review }
 import ./sketch { Sketch }
@@ -11,18 +11,17 @@ type PlainApp {
   bytes: Map<Text, Int> = Map(),
   teams: Map<Text, Text> = Map(),
   references: Set<(Text, Text)> = Set(),
-  declared_entries: List<Text> = [],
 }
 
-fn plain_app(build: Build, new_names: Map<Text, Text>) -> PlainApp {
+fn plain_app(build: Build, lasting: [Size], new_names: Map<Text, Text>) -> PlainApp {
   names = build.components.map(it => new_names.get(it.name) else it.name)
-  var app = PlainApp { declared_entries: build.declared_entries.map(entry => names[entry]) }
+  var app = PlainApp {}
   for at, component in build.components {
     app.bytes[names[at]] = component.bytes
     if component.team is some(team) { app.teams[names[at]] = team }
   }
 
-  for entry in build.entry_points() { app.references.add((the_build, names[entry])) }
+  for entry in plain_entries(build, lasting) { app.references.add((the_build, names[entry])) }
   for (from, to) in build.references { app.references.add((names[from], names[to])) }
   app
 }
@@ -40,16 +39,13 @@ fn PlainApp.shipped(self) -> Set<Text> {
 
 fn PlainApp.size(self) -> Int { @shipped().keys().sum(name => @bytes.get(name) else 0) }
 
-// The latest app, with what has gone kept to one side in case it's brought back. What was packaged
-// without being declared still is.
+// The latest app, with what has gone kept to one side in case it's brought back.
 fn PlainApp.with_spares(self, previous: PlainApp) -> PlainApp {
   var app = copy self
   for name, bytes in previous.bytes { _ = app.bytes.get_or_insert(name, bytes) }
   for name, team in previous.teams { _ = app.teams.get_or_insert(name, team) }
   for (from, to) in previous.references {
-    is_still_packaged = @bytes.has(to) and not previous.declared_entries.has(to)
-    carries_over = if from == the_build { is_still_packaged } else { not @bytes.has(from) }
-    if carries_over { app.references.add((from, to)) }
+    if from != the_build and not @bytes.has(from) { app.references.add((from, to)) }
   }
 
   app
@@ -118,8 +114,8 @@ fn is_true(sentence: Str, before: PlainApp, after: PlainApp) -> Bool {
 
 fn expect_true_lists(review: Review, plan: Plan) {
   renames = review.pairing.renames.map(it => it.names(review.previous, review.latest))
-  previous = plain_app(review.previous, Map.of(renames, it => (it.previous, it.latest)))
-  before = plain_app(review.latest, Map()).with_spares(previous)
+  previous = plain_app(review.previous, [], Map.of(renames, it => (it.previous, it.latest)))
+  before = plain_app(review.latest, plainly_lasting(review), Map()).with_spares(previous)
   text = whole_text(review.both, plan, 0)
 
   var after = copy before, team = "", growth = 0, orders = 0

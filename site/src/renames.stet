@@ -49,6 +49,15 @@ pub spec fn Pairing.pairs_namesakes(self, previous: Build, latest: Build) -> Boo
   }
 }
 
+// Pairs only the components that have kept their names, which is quick.
+pub fn namesakes(previous: Build, latest: Build) -> Pairing {
+  (was_at, is_at) = (positions_in(previous), positions_in(latest))
+  Pairing {
+    partners: latest.components.map(component => was_at.get(component.name)),
+    is_taken: previous.components.map(component => is_at.has(component.name)),
+  }
+}
+
 pub fn pair_up(previous: Build, latest: Build, corrections: Corrections) -> Pairing {
   // A component that has kept its name is paired with itself, whatever the corrections say.
   claim result.pairs_namesakes(previous, latest)
@@ -58,12 +67,8 @@ pub fn pair_up(previous: Build, latest: Build, corrections: Corrections) -> Pair
     rename.likeness is none or not corrections.unpaired.has(rename.names(previous, latest))
   }
 
+  var pairing = namesakes(previous, latest)
   (was_at, is_at) = (positions_in(previous), positions_in(latest))
-  var pairing = Pairing {
-    partners: latest.components.map(component => was_at.get(component.name)),
-    is_taken: previous.components.map(component => is_at.has(component.name)),
-  }
-
   for names in corrections.paired {
     if was_at.get(names.previous) is some(was) and is_at.get(names.latest) is some(now) {
       pairing.offer(Rename { previous: was, latest: now, likeness: none })

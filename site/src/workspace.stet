@@ -35,7 +35,7 @@ pub live listings = @saved_listings.value
 live frozen_listings = Frozen.of(@listings)
 pub live is_example = @listings == example_listings
 pub live limit = @saved_choices.value.limit
-live corrections = @saved_choices.value.corrections
+pub live corrections = @saved_choices.value.corrections
 live decisions = @saved_choices.value.decisions
 
 live previous_build = listing.parse(@listings.previous) catch _ {

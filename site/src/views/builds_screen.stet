@@ -4,7 +4,6 @@ import uploads
 import extra/code_view
 import ../build { Build }
 import ../drafts { Reading, Side }
-import ../guesses
 import ../sizes
 
 const most_problems_shown = 5
@@ -77,7 +76,7 @@ view Editor(side: Side) {
           tone="danger"
           messages={problems.map(problem => "Line {problem.line}: {problem.message}")}
         />
-        :readable(build) => <Totals build={build}/>
+        :readable(build) => <Totals side={side} build={build}/>
       }
     </div>
   </uploads.DropZone>
@@ -102,10 +101,10 @@ view Messages(tone: Literal, messages: [Text]) {
   }
 }
 
-view Totals(build: Build) {
+view Totals(side: Side, build: Build) {
   components = build.components.size.with_noun("component", "components")
   references = build.references.size.with_noun("reference", "references")
 
   <p>"{components}, {references}, {sizes.exact(build.size())}"</p>
-  <Messages tone="warning" messages={guesses.about(build)}/>
+  <Messages tone="warning" messages={drafts.warnings_about(side, build)}/>
 }
