@@ -56,6 +56,25 @@ test "a reversal that saves nothing says why" {
   expect tab.texts(css(".team li small"))[1] == "Not needed, since rewards leaves anyway."
 }
 
+test "a restored reference says that it's needed when the cuts alone would drop its target" {
+  tab = open_with("app 100 -> pay\npay 500", "app 100 -> shell\nshell 10 -> pay\npay 500")
+  show_lists_after(tab, ["app → pay"])
+  expect tab.texts(css(".team li small")) == ["pay is in the latest build already."]
+
+  tab.click("Changes")
+  show_lists_after(tab, ["app → shell"])
+  expect tab.texts(css(".verdict strong")) == ["600 B"]
+  expect tab.texts(css(".team li small")) == ["Drops shell.", "Needed to keep pay in the app."]
+  tab.click("Copy for No team")
+  expect tab.copied() == """
+    ## No team
+
+    - [ ] Remove the reference from app to shell (−10 B). Drops shell.
+    - [ ] Restore the reference from app to pay (0 B). Needed to keep pay in the app.
+
+    """
+}
+
 test "the download has every list" {
   tab = open_with(
     "app 1 @Core -> pay, ads\npay 20 @Pay\nads 300",
