@@ -3,7 +3,7 @@ import ./build { Build }
 import ./helpers { plain_entries, plainly_lasting, plan_of, review_of }
 import ./plan { Decision }
 import ./review { Review }
-import ./sketch { Sketch }
+import ./sketch { Sketch, Slot }
 
 const the_build = "the build"
 
@@ -79,6 +79,10 @@ fn PlainApp.follow(edit self, order: Str, previous: PlainApp) -> Text {
   }
 }
 
+fn PlainApp.with_only_cuts_of(self, after: PlainApp) -> PlainApp {
+  PlainApp { ..self, references: @references.intersection(after.references) }
+}
+
 fn PlainApp.named_in(self, sentence: Str) -> List<Text> {
   sentence.replace(",", "").words().list().filter(word => @bytes.has(word)).map(word => Text(word))
 }
@@ -97,7 +101,10 @@ fn is_true(sentence: Str, before: PlainApp, after: PlainApp) -> Bool {
       is_true(effect.replace("drops", "Drops").replace("brings", "Brings"), before, after)
     }
     ["Not", "needed", "since", name, "leaves", "anyway"] => not now.has(name)
-    [name, "is", "in", "the", "latest", "build", "already"] => was.has(name)
+    [name, "is", "in", "the", "latest", "build", "already"] =>
+      was.has(name) and before.with_only_cuts_of(after).shipped().has(name)
+    ["Needed", "to", "keep", name, "in", "the", "app"] =>
+      was.has(name) and now.has(name) and not before.with_only_cuts_of(after).shipped().has(name)
     [name, "stays", "through", ..] => {
       stops = [Text(the_build)] + names[1..]
       stops.last() == name
@@ -119,7 +126,7 @@ fn expect_true_lists(review: Review, plan: Plan) {
   text = whole_text(review.both, plan, 0)
 
   var after = copy before, team = "", growth = 0, orders = 0
-  var sentences = List<Text>(), moved = List<Text>()
+  var sentences = List<Text>(), moved = List<Text>(), hurried = copy before
   for line in text.lines() {
     if line.strip_prefix("## ") is some(heading) { team = heading }
     (item, some(rest)) = line.cut_text(" (") else continue
@@ -140,11 +147,16 @@ fn expect_true_lists(review: Review, plan: Plan) {
       owner = after.follow(order, previous)
       expect team == (after.teams.get(owner) else "No team")
       orders += 1
+      looks_needless = note.starts_with("Not needed") or note.ends_with(" already.")
+      if not looks_needless { _ = hurried.follow(order, previous) }
     }
   }
 
   expect orders == plan.decisions.count((_, decision) => decision == :reversed)
   expect after.size() == before.size() + growth
+
+  // Teams that skip whatever looks needless ship the same app.
+  expect hurried.shipped() == after.shipped() and hurried.size() == after.size()
   expect text.contains("With all of this done it's {after.size().with_commas()} B.")
   expect sentences.filter(sentence => not is_true(sentence, before, after)) == []
   (was, now) = (before.shipped(), after.shipped())
@@ -156,6 +168,35 @@ test "doing what the lists say gives the size that they promise, and all that th
   picks: u64,
 ) {
   review = sketch.review()
+  expect_true_lists(review, plan_of(review, picks))
+}
+
+// Each old part hangs from an earlier one. The latest build can move it behind a new wrapper, which
+// a sketch seldom does. Four parts and their wrappers are as many as an item names in full.
+data Part { parent: Slot, wrapper_parent: Slot?, second_parent: Slot? }
+
+test "the lists are as true when old components have moved behind new ones" (
+  parts: [Part; 4],
+  picks: u64,
+) {
+  var previous = "part0 1", latest = "part0 1"
+  for at, part in parts {
+    name = "part{at + 1}"
+    line = "\npart{part.parent % (at + 1)} -> {name}"
+    previous.add("\n{name} {100 << at}{line}")
+    if part.second_parent is some(it) { previous.add("\npart{it % (at + 1)} -> {name}") }
+
+    latest.add("\n{name} {100 << at}")
+    latest.add(
+      if part.wrapper_parent is some(it) {
+        "\npart{it % (at + 1)} -> shell{at}\nshell{at} {at + 2} -> {name}"
+      } else {
+        line
+      }
+    )
+  }
+
+  review = review_of(previous, latest)
   expect_true_lists(review, plan_of(review, picks))
 }
 
