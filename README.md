@@ -46,6 +46,7 @@ The brief leaves these open, so they're this page's decisions.
 - **A new component** is charged to the reference by which an old component pulled it in, directly or through other new ones. If several do and none of them keeps it alone, it's *shared baggage*. What has left is credited in the same way.
 - **So a charge and a saving can differ.** A new reference to a library that another team has just dropped is charged nothing, though reversing it would save the library.
 - **Reversing** cuts a new reference, restores a removed one, or puts a component back to its old size. The work goes to the team whose component makes the reference, or has the size. A saving that takes several reversals is counted once, as joint. If one cut would free a component from the latest build, but a restored reference makes a second cut necessary, the first has the saving, and the second says that it's needed too.
+- **A restored reference says that it's needed** to keep its target in the app, if that's in the latest build and the cuts alone would drop it. But if the component that makes the reference leaves anyway, it keeps nothing, and says that instead.
 - **A component belongs to its team in the latest build.** If that gives it none, or it has gone, it keeps its previous team.
 - **A suggestion** leaves accepted changes alone, and drops nothing that the previous build had, nor a new component that makes an accepted reference. It tries every line of growth, largest first, and then leaves out the reversals that it doesn't need. It doesn't try cuts inside a new component, so it can miss a way to fit. When it finds nothing, it mentions acceptances only if there are some.
 - **An acceptance remembers the change's weight,** which is its charge plus all of the shared baggage that it shares. For a new component's own reference, it's what that reference alone keeps in the latest build, whatever has been reversed. The acceptance *lapses* when Compare, or a correction to the renames, leaves the weight above zero and more than a tenth above the remembered one. Smaller changes don't move the remembered weight. A lapsed change is undecided, and the page names it with both weights. Of more than four, it names the three heaviest and counts the rest. Undo brings the acceptances back. One that was saved with no weight has its weight in the saved builds. Reversals never lapse.
@@ -81,7 +82,7 @@ The proofs start at the two builds as they were read, and stop at the figures an
 
 - Proved: the lists ask only for changes that were reversed. Each reversal is on one list, once, and that's the list of the component's latest team.
 - Proved: a list's saving is the sum of its items, and the lists and joint savings add up to the latest size less the projected one. Each component that leaves or returns is counted once, and a joint saving names just the cuts that it takes.
-- Only tested: the wording. A test does what the downloaded lists say to a plain model of the app, and checks the size that results and the components, routes and sizes in each sentence.
+- Only tested: the wording. A test does what the downloaded lists say to a plain model of the app, and checks the size that results and the components, routes and sizes in each sentence. Skipping the items that look needless has to give the same app.
 
 **Renames.**
 

@@ -65,6 +65,8 @@ fn in_place(change: Change, both: Comparison, plan: Plan) -> Text {
       route = wording.route(Routes(plan.projected).to(reference.to), both)
       "{both.name(reference.to)} stays, through {route}."
     }
+    :removed(reference) if not plan.after_cuts.is_shipped[reference.to] =>
+      "Needed to keep {both.name(reference.to)} in the app."
     :removed(reference) => "{both.name(reference.to)} is in the latest build already."
     :resized(c) =>
       "From {sizes.exact(both.latest.bytes[c])} to {sizes.exact(both.previous.bytes[c])}."

@@ -218,7 +218,7 @@ test "a cut whose saving is counted under another doesn't say that its target st
   expect notes_after_reversing_all(direct, wrapped) == [
     "Drops shell.",
     "Needed for shell to leave, which is counted under app → shell.",
-    "pay is in the latest build already.",
+    "Needed to keep pay in the app.",
   ]
 }
 

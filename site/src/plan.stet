@@ -16,6 +16,9 @@ pub type Plan {
   pub readonly reversed: Set<Change>,
   pub readonly projected: Bundle,
   pub readonly lists: Lists,
+
+  // The app as it would be if the cuts were made, and nothing was restored.
+  pub readonly after_cuts: Bundle,
 }
   claim every change: Change {
     @reversed.has(change) == (@decisions.get(change) == :reversed)
@@ -37,6 +40,7 @@ pub fn Plan.new(review: Review, saved: Map<Text, Decision>) -> Plan {
   }
 
   claim is_projection(review.both, result.reversed, result.projected)
+  claim is_projection(review.both, cuts_in(result.reversed), result.after_cuts)
 
   // The lists that the teams are handed.
   claim result.lists.saving() == latest.size - result.projected.size
@@ -65,7 +69,16 @@ pub fn Plan.new(review: Review, saved: Map<Text, Decision>) -> Plan {
   trims = trimming.trims(review.both.latest, projected, reversed)
   lists = trimming.by_team(review.both, trims)
   proof trimming.order_does_not_matter(trims, lists.all(), review.both.latest, projected)
-  Plan { decisions, reversed, projected, lists }
+  after_cuts = project(review.both, cuts_in(reversed))
+  Plan { decisions, reversed, projected, lists, after_cuts }
+}
+
+fn cuts_in(reversed: Set<Change>) -> Set<Change> {
+  claim every change: Change {
+    result.has(change) == (reversed.has(change) and change is :added(_))
+  }
+
+  Set.of(reversed.keys().filter(change => change is :added(_)))
 }
 
 // What a reversed change saves without help from any other.
