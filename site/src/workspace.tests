@@ -87,3 +87,27 @@ test "an acceptance lapses in every tab, whichever of them compares the builds" 
   compare_latest(first, with_ads(551))
   expect first.is_visible(ads_lapsed) and not is_accepted(second, "app → ads")
 }
+
+fn with_pay(hash: Str, bytes: Int) -> Text { "app 100 -> pay.{hash}.js\npay.{hash}.js {bytes}" }
+
+test "an acceptance follows its component to a new name, with the weight that it had" {
+  tab = open_with(with_pay("9f8e7d", 500), with_pay("11aa22", 900))
+  tab.click("Accept pay.11aa22.js")
+  compare_latest(tab, with_pay("33bb44", 900))
+  expect is_accepted(tab, "pay.33bb44.js")
+  expect tab.is_visible("Kept 1 earlier decision.") and tab.count(css(".toast")) == 1
+
+  compare_latest(tab, with_pay("55cc66", 941))
+  expect not is_accepted(tab, "pay.55cc66.js")
+  expect tab.is_visible("1 acceptance has lapsed: pay.55cc66.js grew from 400 B to 441 B.")
+}
+
+test "a component that the previous build lacks is matched by its name alone" {
+  tab = open_with("app 100", "app 100 -> sdk-1.0\nsdk-1.0 500")
+  tab.click("Reverse app → sdk-1.0")
+  compare_latest(tab, "app 100 -> sdk-1.1\nsdk-1.1 500")
+  expect tab.count(css(".changes [aria-pressed=true]")) == 0
+  expect tab.is_visible(
+    "Dropped 1 decision about other changes. Undo goes back to the earlier builds."
+  )
+}
