@@ -1,7 +1,7 @@
-import ./helpers { named, plain_holders, plainly_reached, review_of }
+import ./helpers { named, plain_holders, plainly_reached, plan_of, review_of }
 import ./listing
 import ./plan { Plan }
-import ./sketch { Sketch, SketchedCorrection, Slot }
+import ./sketch { Renaming, Sketch, SketchedCorrection, Slot }
 
 // A slow model of a change's weight, which goes over every component and doesn't use the ledger.
 fn plain_weight(change: Change, review: Review) -> Int {
@@ -93,6 +93,54 @@ test "an acceptance lasts until its change outgrows it, and a reversal as long a
       expect plan.decisions.get(change) == model.get(change.key(review.both))?.decision
     }
   }
+}
+
+fn key_words(change: Change, review: Review) -> List<Text> {
+  change.key(review.both).words().list().map(word => Text(word))
+}
+
+// A change's key, with each component named as the previous build names it, if that has it.
+fn plain_identity(change: Change, review: Review) -> List<Text> {
+  key_words(change, review).map(word => {
+    at = review.latest.components.find_where(it => it.name == word) else return copy word
+    was = review.pairing.partners[at] else return "new {word}"
+    copy review.previous.components[was].name
+  })
+}
+
+test "a decision follows its change through any renames, and lands on no other" (
+  sketch: Sketch,
+  renamings: [Renaming; 8],
+  picks: u64,
+) {
+  var rebuilt = copy sketch
+  for slot, renaming in renamings { rebuilt.components[slot].renaming = renaming }
+  (before, after) = (sketch.review(), rebuilt.review())
+  decided = plan_of(before, picks).decisions
+  var choices = Choices()
+  for change, decision in decided { choices.decide([change], decision, before) }
+  _ = choices.follow_builds(before, after)
+
+  kept = Plan(after, choices.decisions).decisions
+  expect choices.decisions.size == kept.size and kept.size <= decided.size
+  for change in after.changes {
+    same =
+      decided.keys().first_where(it => plain_identity(it, before) == plain_identity(change, after))
+    if same is some(earlier) {
+      (was, weight) = (plain_weight(earlier, before), plain_weight(change, after))
+      has_lapsed = decided[earlier] == :accepted and weight > 0 and 10 * weight > 11 * was
+      expect kept.get(change) == if has_lapsed { none } else { some(decided[earlier]) }
+    } else if kept.get(change) is some(decision) {
+      expect decided.any((it, made) => made == decision and is_alike(it, before, change, after))
+    }
+  }
+}
+
+// Whether each component of two changes has the same name, or the same previous name.
+fn is_alike(earlier: Change, before: Review, later: Change, after: Review) -> Bool {
+  (was, now) = (key_words(earlier, before), key_words(later, after))
+  (had, has) = (plain_identity(earlier, before), plain_identity(later, after))
+  was.size == now.size and every at in 0..was.size { was[at] == now[at] or had[at] == has[at] }
 }
 
 // Each lapse as its title and its two weights.
