@@ -11,7 +11,6 @@ A web page that compares two builds of an app through what pulls in what, and ch
 
 The brief doesn't settle these. Each says what the page does today.
 
-3. **Should a decision follow a rename between two latest builds?** One about `app → sdk-1.0` is dropped when that becomes `sdk-1.1`.
 4. **Does "Not a rename" mean the pair, or the component?** It splits just that pair, so the next likeliest partner can take its place.
 5. **Are `@Core` and `@core` one team?** They get a list each.
 7. **Do builds with thousands of renames have to be quick?** Each component that has gone is compared with each new one. If all of 3,400 have new hashes, loading takes 2 to 6 seconds, and 7,000 to 10,000 take about half a minute.
@@ -50,7 +49,7 @@ The brief leaves these open, so they're this page's decisions.
 - **A component belongs to its team in the latest build.** If that gives it none, or it has gone, it keeps its previous team.
 - **A suggestion** leaves accepted changes alone, and drops nothing that the previous build had, nor a new component that makes an accepted reference. It tries every line of growth, largest first, and then leaves out the reversals that it doesn't need. It doesn't try cuts inside a new component, so it can miss a way to fit. When it finds nothing, it mentions acceptances only if there are some.
 - **An acceptance remembers the change's weight,** which is its charge plus all of the shared baggage that it shares. For a new component's own reference, it's what that reference alone keeps in the latest build, whatever has been reversed. The acceptance *lapses* when Compare, or a correction to the renames, leaves the weight above zero and more than a tenth above the remembered one. Smaller changes don't move the remembered weight. A lapsed change is undecided, and the page names it with both weights. Of more than four, it names the three heaviest and counts the rest. Undo brings the acceptances back. One that was saved with no weight has its weight in the saved builds. Reversals never lapse.
-- **Decisions** are saved by name. When other builds are compared, those whose changes are still there are kept. Until the page is reloaded, Undo brings back the earlier builds with all of their decisions.
+- **Decisions** are saved by name. When other builds are compared, those whose changes are still there are kept. One also carries over to the same change under new names, where each renamed component is paired with the same previous name as before, and an acceptance takes its weight along. If another change has taken the old names, the decision follows the pairing. A component that the previous build lacks is matched by its name alone, so a decision about a new `sdk-1.0` is dropped when that becomes `sdk-1.1`. Until the page is reloaded, Undo brings back the earlier builds with all of their decisions.
 
 ## The rules, and how they're kept
 
@@ -76,7 +75,7 @@ The proofs start at the two builds as they were read, and stop at the figures an
 
 - Proved: a change's weight is the sum of the ledger's lines that it has a part in, or else what it alone keeps.
 - Proved: once the choices have followed a Compare or a correction, no accepted change has outgrown the weight that's remembered for it, and no remembered weight has moved. Each lapse is of an acceptance that was outgrown, with its true weights, and the check for lapses takes back nothing else.
-- Only tested: that accepting remembers the right weight, that the page takes this step at each Compare and correction, and what it then says. Drawn runs of decisions, rebuilds and corrections are compared with a slow model.
+- Only tested: that accepting remembers the right weight, which change a decision carries over to, that the page takes this step at each Compare and correction, and what it then says. Drawn runs of decisions, rebuilds and corrections are compared with a slow model.
 
 **Each team is handed its own work, and nothing else.**
 

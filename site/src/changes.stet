@@ -109,6 +109,14 @@ pub fn Change.opposite(self) -> Change {
   }
 }
 
+pub fn Change.renumbered(self, numbers: [Size?]) -> Change? {
+  match self {
+    :added(it) => :added(Reference { from: try numbers[it.from], to: try numbers[it.to] })
+    :removed(it) => :removed(Reference { from: try numbers[it.from], to: try numbers[it.to] })
+    :resized(component) => :resized(try numbers[component])
+  }
+}
+
 // A reference from a new component is charged nothing, since that component's door answers for it.
 // It can still be cut, to keep a feature and lose its heaviest part.
 pub fn Change.is_inner(self, both: Comparison) -> Bool {

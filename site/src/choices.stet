@@ -48,13 +48,51 @@ pub fn Choices.clear_decisions(edit self) {
 // to life with a later build.
 pub fn Choices.follow_builds(edit self, before: Review, after: Review) -> List<Lapse> {
   claim @has_none_outgrown(after)
-  claim @keeps_weights_of(old self)
+
+  // Each decision was made earlier, and has the weight that it had, whatever it's now called.
+  claim every key, decision in @decisions {
+    earlier_keys(old @decisions, before, after).get(key) is some(earlier_key)
+      and (old @decisions).get(earlier_key) == decision
+      and (not (old @weights).has(earlier_key)
+        or @weights.get(key) == (old @weights).get(earlier_key))
+  }
 
   @remember_weights(@accepted_in(before), before)
-  keys = Set.of(after.changes.map(change => change.key(after.both)))
-  @decisions.retain((key, _) => keys.has(key))
-  @weights.retain((key, _) => keys.has(key))
+  moves = earlier_keys(@decisions, before, after)
+  @decisions = moved(@decisions, moves)
+  @weights = moved(@weights, moves)
   @end_outgrown(after)
+}
+
+// For each change that inherits a decision, the key that the decision has had. It goes to the same
+// change under its new names, or failing that to the one with its old names.
+fn earlier_keys(decisions: Map<Text, Decision>, before: Review, after: Review) -> Map<Text, Text> {
+  numbers = before.both.numbers_in(after.both)
+  new_keys = Map.of(after.changes, change => (change, change.key(after.both)))
+
+  var found = Map<Text, Text>(), left = Set.of(decisions.keys())
+  for change in before.changes {
+    key = change.key(before.both)
+    if left.has(key) and change.renumbered(numbers) is some(same) and new_keys.has(same) {
+      found[new_keys[same]] = key
+      left.swap_remove(key)
+    }
+  }
+
+  for _, key in new_keys {
+    if left.has(key) and not found.has(key) { found[key] = key }
+  }
+
+  found
+}
+
+fn moved<T: Copy + Equal>(saved: Map<Text, T>, moves: Map<Text, Text>) -> Map<Text, T> {
+  claim every key, earlier_key in moves { result.get(key) == saved.get(earlier_key) }
+  claim every key, _ in result { moves.has(key) }
+
+  var found = Map<Text, T>()
+  for key, earlier_key in moves { found[key] = saved.get(earlier_key) else continue }
+  found
 }
 
 // A decision that a correction hides is kept, since another correction can bring its change back.

@@ -29,6 +29,7 @@ type Step =
   | take_back(pick: u8)
   | scale(Slot, Percent)
   | rewire(from: Slot, to: Slot, at: Slot)
+  | rename(Slot, Renaming)
   | correct(SketchedCorrection)
 
 fn Sketch.rebuild(edit self, step: Step) {
@@ -39,12 +40,47 @@ fn Sketch.rebuild(edit self, step: Step) {
       @components[slot].is_resized = true
     }
     :rewire(from, to, at) => (@references[at].from, @references[at].to) = (from, to)
+    :rename(slot, renaming) => @components[slot].renaming = renaming
     :correct(correction) => @corrected.push(correction)
     else => panic("a decision leaves the builds alone")
   }
 }
 
 data Remembered { decision: Decision, weight: Int }
+
+fn key_words(change: Change, review: Review) -> List<Text> {
+  change.key(review.both).words().list().map(word => Text(word))
+}
+
+// A change's key, with each component named as the previous build names it, if that has it.
+fn plain_identity(change: Change, review: Review) -> List<Text> {
+  key_words(change, review).map(word => {
+    at = review.latest.components.find_where(it => it.name == word) else return copy word
+    was = review.pairing.partners[at] else return "new {word}"
+    copy review.previous.components[was].name
+  })
+}
+
+// A decision goes to the same change, whatever that's now called, or else keeps to its name.
+fn plainly_carried(
+  take model: Map<Text, Remembered>,
+  before: Review,
+  after: Review,
+) -> Map<Text, Remembered> {
+  var carried = Map<Text, Remembered>()
+  for change in after.changes {
+    identity = plain_identity(change, after)
+    earlier = before.changes.first_where(it => plain_identity(it, before) == identity) else continue
+    carried[change.key(after.both)] = model.swap_remove(earlier.key(before.both)) else continue
+  }
+
+  for change in after.changes {
+    key = change.key(after.both)
+    _ = carried.get_or_insert(key, model.get(key) else continue)
+  }
+
+  carried
+}
 
 test "an acceptance lasts until its change outgrows it, and a reversal as long as its change" (
   first: Sketch,
@@ -74,7 +110,7 @@ test "an acceptance lasts until its change outgrows it, and a reversal as long a
           _ = choices.follow_correction(before, review)
         } else {
           _ = choices.follow_builds(before, review)
-          model.retain((key, _) => review.changes.any(change => change.key(review.both) == key))
+          model = plainly_carried(model, before, review)
         }
 
         for change in review.changes {
@@ -93,19 +129,6 @@ test "an acceptance lasts until its change outgrows it, and a reversal as long a
       expect plan.decisions.get(change) == model.get(change.key(review.both))?.decision
     }
   }
-}
-
-fn key_words(change: Change, review: Review) -> List<Text> {
-  change.key(review.both).words().list().map(word => Text(word))
-}
-
-// A change's key, with each component named as the previous build names it, if that has it.
-fn plain_identity(change: Change, review: Review) -> List<Text> {
-  key_words(change, review).map(word => {
-    at = review.latest.components.find_where(it => it.name == word) else return copy word
-    was = review.pairing.partners[at] else return "new {word}"
-    copy review.previous.components[was].name
-  })
 }
 
 test "a decision follows its change through any renames, and lands on no other" (
@@ -130,7 +153,9 @@ test "a decision follows its change through any renames, and lands on no other" 
       (was, weight) = (plain_weight(earlier, before), plain_weight(change, after))
       has_lapsed = decided[earlier] == :accepted and weight > 0 and 10 * weight > 11 * was
       expect kept.get(change) == if has_lapsed { none } else { some(decided[earlier]) }
-    } else if kept.get(change) is some(decision) {
+    }
+
+    if kept.get(change) is some(decision) {
       expect decided.any((it, made) => made == decision and is_alike(it, before, change, after))
     }
   }
@@ -179,4 +204,22 @@ test "an acceptance with no saved weight, which a correction had hidden, comes b
 
   grown = review_of(previous, "app 1 -> map-2\nmap-2 123")
   expect described(choices.follow_builds(paired, grown), grown) == ["map-2 20 23"]
+}
+
+test "a decision stays with its component when two of them swap names" {
+  previous = "app 1 -> a-1, a-2\na-1 100\na-2 5000"
+  before = review_of(previous, "app 1 -> a-3, a-4\na-3 110\na-4 5100")
+  after = review_of(previous, "app 1 -> a-3, a-4\na-4 110\na-3 5100")
+  var choices = Choices()
+  choices.decide(named(before.both, ["resized a-3"]).keys(), :reversed, before)
+  expect choices.follow_builds(before, after) == [] and choices.decisions.keys() == ["resized a-4"]
+}
+
+test "a decision keeps to its name when the previous build has moved on too" {
+  before = review_of("app 1 -> pay-1\npay-1 100", "app 1 -> pay-2\npay-2 110")
+  (latest, kept) = each(("pay-2", 1), ("pay-3", 0))
+  after = review_of("app 1 -> pay-0\npay-0 100", "app 1 -> {latest}\n{latest} 110")
+  var choices = Choices()
+  choices.decide(before.changes, :accepted, before)
+  expect choices.follow_builds(before, after) == [] and choices.decisions.size == kept
 }

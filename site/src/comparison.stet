@@ -208,3 +208,23 @@ pub fn Comparison.is_in_both(self, component: Size) -> Bool {
 pub fn Comparison.describe(self, reference: Reference) -> Text {
   "{@name(reference.from)} → {@name(reference.to)}"
 }
+
+// Each component's number in a later comparison. It's the one there that has the same previous name,
+// or failing that its own name.
+pub fn Comparison.numbers_in(self, later: Comparison) -> List<Size?> {
+  var by_previous_name = Map<Text, Size>(), by_name = Map<Text, Size>()
+  for c, label in later.labels {
+    if later.previous_name(c) is some(name) { by_previous_name[name] = c }
+    by_name[label.name] = c
+  }
+
+  paired = List<Size?>.filled_by(@labels.size, c => by_previous_name.get(try @previous_name(c)))
+  taken = Set.of(paired.filter_map(number => number))
+  by_name.retain((_, number) => not taken.has(number))
+  List<Size?>.filled_by(@labels.size, c => paired[c] else try by_name.get(@name(c)))
+}
+
+fn Comparison.previous_name(self, component: Size) -> Text? {
+  label = @labels[component]
+  if @previous.is_shipped[component] { label.former_name else label.name } else { none }
+}
