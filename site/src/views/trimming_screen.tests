@@ -122,6 +122,14 @@ test "work on a component that has moved goes to its new team" {
   expect tab.texts(css(".cards .amount")) == ["Saves 405 B"]
 }
 
+test "team names that differ only in case are one team" {
+  tab = open_with("app 100 @core -> db\ndb 10 @core", "app 200 @Core -> db\ndb 20 @core")
+  expect tab.texts(css(".changes td:nth-child(2)")) == ["Core", "Core"]
+  show_lists_after(tab, ["app", "db"])
+  expect tab.texts(css(".cards h2")) == ["Core"]
+  expect tab.texts(css(".cards .amount")) == ["Saves 110 B"]
+}
+
 test "what two restored references share is brought back, and not dropped" {
   tab = open_with("app 1 @Core -> pay, zip\npay 20 @Pay -> zip\nzip 300", "app 1 -> pay\npay 20")
   tab.click("Reverse app → zip")
