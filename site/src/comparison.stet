@@ -209,8 +209,8 @@ pub fn Comparison.describe(self, reference: Reference) -> Text {
   "{@name(reference.from)} → {@name(reference.to)}"
 }
 
-// Each component's number in a later comparison. It's the one there that has the same previous name,
-// or failing that its own name.
+// Each component's number in a later comparison. It's the one there that has the same previous
+// name, or failing that its own name.
 pub fn Comparison.numbers_in(self, later: Comparison) -> List<Size?> {
   var by_previous_name = Map<Text, Size>(), by_name = Map<Text, Size>()
   for c, label in later.labels {

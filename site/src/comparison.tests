@@ -35,8 +35,8 @@ test "each component has its latest name and team, whatever was paired" (sketch:
     partner = review.pairing.partners[at].map(position => was[position])
     former_name = partner.map(it => sketch.name(it, :previous))
     teams = [
-      sketch.team(slot, :latest),
-      if partner is some(it) { sketch.team(it, :previous) } else { none },
+      sketch.shown_team(slot, :latest),
+      if partner is some(it) { sketch.shown_team(it, :previous) } else { none },
     ]
     expected.push(Label {
       name,
@@ -49,7 +49,7 @@ test "each component has its latest name and team, whatever was paired" (sketch:
     if not review.pairing.partners.has(Size(at)) {
       expected.push(Label {
         name: sketch.name(slot, :previous),
-        team: sketch.team(slot, :previous),
+        team: sketch.shown_team(slot, :previous),
       })
     }
   }

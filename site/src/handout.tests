@@ -1,4 +1,5 @@
 // These tests do what the downloaded lists say, to a plain model of the app that has only names.
+import unicode
 import ./build { Build }
 import ./helpers { plain_entries, plainly_lasting, plan_of, review_of }
 import ./plan { Decision }
@@ -119,6 +120,11 @@ fn is_true(sentence: Str, before: PlainApp, after: PlainApp) -> Bool {
   }
 }
 
+fn first_spelling(team: Str, review: Review) -> Text {
+  written = (review.latest.components + review.previous.components).filter_map(it => it.team)
+  written.first_where(other => unicode.equals_no_case(other, team)) else team
+}
+
 fn expect_true_lists(review: Review, plan: Plan) {
   renames = review.pairing.renames.map(it => it.names(review.previous, review.latest))
   previous = plain_app(review.previous, [], Map.of(renames, it => (it.previous, it.latest)))
@@ -145,7 +151,7 @@ fn expect_true_lists(review: Review, plan: Plan) {
 
     if item.strip_prefix("- [ ] ") is some(order) {
       owner = after.follow(order, previous)
-      expect team == (after.teams.get(owner) else "No team")
+      expect team == first_spelling(after.teams.get(owner) else "No team", review)
       orders += 1
       looks_needless = note.starts_with("Not needed") or note.ends_with(" already.")
       if not looks_needless { _ = hurried.follow(order, previous) }

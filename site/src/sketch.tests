@@ -9,8 +9,18 @@ import ./review { Review }
 pub type Slot = Int where 0 <= it < 8
 pub type Presence = both | previous | latest
 pub type Renaming = kept | new_version | new_name
-pub type Team = core | growth | unnamed
 pub type Style = references_apart | references_inline
+
+// The spellings of one team share a number.
+pub table Team | written: Str | number: Int {
+  core          | "Team core"  | 1
+  core_loud     | "TEAM CORE"  | 1
+  growth        | "Team growth" | 2
+  french        | "Équipe"     | 3
+  french_small  | "équipe"     | 3
+  unaccented    | "Equipe"     | 4
+  unnamed       | ""           | 0
+}
 
 pub data SketchedComponent {
   presence: Presence,
@@ -91,10 +101,20 @@ pub fn Sketch.bytes(self, slot: Slot, side: Presence) -> Int {
   }
 }
 
+fn Sketch.team_of(self, slot: Slot, side: Presence) -> Team {
+  if side == :latest { @components[slot].latest_team } else { @components[slot].previous_team }
+}
+
 pub fn Sketch.team(self, slot: Slot, side: Presence) -> Text? {
-  component = @components[slot]
-  team = if side == :latest { component.latest_team } else { component.previous_team }
-  if team == :unnamed { none } else { "Team {team.name}" }
+  team = @team_of(slot, side)
+  if team == :unnamed { none } else { team.written }
+}
+
+// A component's team as it's first written in the latest build, or failing that in the previous.
+pub fn Sketch.shown_team(self, slot: Slot, side: Presence) -> Text? {
+  all = [Presence.latest, :previous].flat_map(it => @slots(it).map(other => @team_of(other, it)))
+  first = try all.first_where(team => team.number == @team_of(slot, side).number)
+  if first == :unnamed { none } else { first.written }
 }
 
 // What a component refers to, which may have repeats and the component itself.
