@@ -12,7 +12,6 @@ A web page that compares two builds of an app through what pulls in what, and ch
 The brief doesn't settle these. Each says what the page does today.
 
 4. **Does "Not a rename" mean the pair, or the component?** It splits just that pair, so the next likeliest partner can take its place.
-5. **Are `@Core` and `@core` one team?** They get a list each.
 7. **Do builds with thousands of renames have to be quick?** Each component that has gone is compared with each new one. If all of 3,400 have new hashes, loading takes 2 to 6 seconds, and 7,000 to 10,000 take about half a minute.
 
 ## Using it
@@ -47,6 +46,7 @@ The brief leaves these open, so they're this page's decisions.
 - **Reversing** cuts a new reference, restores a removed one, or puts a component back to its old size. The work goes to the team whose component makes the reference, or has the size. A saving that takes several reversals is counted once, as joint. If one cut would free a component from the latest build, but a restored reference makes a second cut necessary, the first has the saving, and the second says that it's needed too.
 - **A restored reference says that it's needed** to keep its target in the app, if that's in the latest build and the cuts alone would drop it. But if the component that makes the reference leaves anyway, it keeps nothing, and says that instead.
 - **A component belongs to its team in the latest build.** If that gives it none, or it has gone, it keeps its previous team.
+- **Team names that differ only in case are one team.** It's spelled as on its first line in the latest build, or failing that in the previous one.
 - **A suggestion** leaves accepted changes alone, and drops nothing that the previous build had, nor a new component that makes an accepted reference. It tries every line of growth, largest first, and then leaves out the reversals that it doesn't need. It doesn't try cuts inside a new component, so it can miss a way to fit. When it finds nothing, it mentions acceptances only if there are some.
 - **An acceptance remembers the change's weight,** which is its charge plus all of the shared baggage that it shares. For a new component's own reference, it's what that reference alone keeps in the latest build, whatever has been reversed. The acceptance *lapses* when Compare, or a correction to the renames, leaves the weight above zero and more than a tenth above the remembered one. Smaller changes don't move the remembered weight. A lapsed change is undecided, and the page names it with both weights. Of more than four, it names the three heaviest and counts the rest. Undo brings the acceptances back. One that was saved with no weight has its weight in the saved builds. Reversals never lapse.
 - **Decisions** are saved by name. When other builds are compared, those whose changes are still there are kept. One also carries over to the same change under new names, where each renamed component is paired with the same previous name as before, and an acceptance takes its weight along. If another change has taken the old names, the decision follows the pairing. A component that the previous build lacks is matched by its name alone, so a decision about a new `sdk-1.0` is dropped when that becomes `sdk-1.1`. Until the page is reloaded, Undo brings back the earlier builds with all of their decisions.
@@ -80,6 +80,7 @@ The proofs start at the two builds as they were read, and stop at the figures an
 **Each team is handed its own work, and nothing else.**
 
 - Proved: the lists ask only for changes that were reversed. Each reversal is on one list, once, and that's the list of the component's latest team.
+- Proved: each component's team has its first spelling among the names that Unicode's case folding makes equal.
 - Proved: a list's saving is the sum of its items, and the lists and joint savings add up to the latest size less the projected one. Each component that leaves or returns is counted once, and a joint saving names just the cuts that it takes.
 - Only tested: the wording. A test does what the downloaded lists say to a plain model of the app, and checks the size that results and the components, routes and sizes in each sentence. Skipping the items that look needless has to give the same app.
 
@@ -109,7 +110,7 @@ It's all in site/src. The rules are plain functions, in this order:
 | Files | Job |
 |-|-|
 | sizes, listing, build, guesses | Read a build |
-| likeness, renames, comparison | Pair the builds' components |
+| likeness, renames, teams, comparison | Pair the builds' components |
 | reach, bundle | Find what references keep in an app |
 | ledger, changes, review | Charge each byte |
 | projection, plan, trimming, suggestion, trial | Follow the decisions through |

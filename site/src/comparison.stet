@@ -4,8 +4,10 @@ import ./bundle { Bundle }
 import ./reach { Reference, root }
 import ./renames { Pairing }
 import ./sizes { Bytes }
+import ./teams { Spellings, first_spelling }
 
-// A component's name and team are those of the latest build that gives it one.
+// A component's name and team are those of the latest build that gives it one. Each team has
+// one spelling.
 pub data Label { name: Text, team: Text?, former_name: Text? = none }
 
 pub type Comparison {
@@ -43,16 +45,10 @@ spec fn is_numbering(numbers: [Size], build: Build, count: Int) -> Bool {
 }
 
 // Work on a component goes to its latest team. Its previous one only stands in if it now has none.
-spec fn is_latest_label(
-  label: Label,
-  component: Component,
-  partner: Size?,
-  previous: Build,
-) -> Bool {
-  label.name == component.name and match (component.team, partner) {
-    (none, some(was)) =>
-      was < previous.components.size and label.team == previous.components[was].team
-    else => label.team == component.team
+spec fn latest_team(component: Component, partner: Size?, previous: Build) -> Text? {
+  match (component.team, partner) {
+    (none, some(was)) => previous.components.get(was)?.team
+    else => component.team
   }
 }
 
@@ -62,15 +58,17 @@ pub spec fn Comparison.is_of(self, previous: Build, latest: Build, pairing: Pair
     and is_copy_of(@latest, latest, @latest_numbers)
     and pairing.partners.size >= latest.components.size
     and (every now, number in @latest_numbers {
-      is_latest_label(@labels[number], latest.components[now], pairing.partners[now], previous)
+      team = latest_team(latest.components[now], pairing.partners[now], previous)
+      @labels[number].name == latest.components[now].name
+        and @labels[number].team == first_spelling(team, previous, latest)
         and every was, earlier in @previous_numbers {
           (number == earlier) == (pairing.partners[now] == was)
         }
     })
     and every was, number in @previous_numbers {
       component = previous.components[was]
-      @latest_numbers.has(number)
-        or @labels[number] == Label { name: component.name, team: component.team }
+      team = first_spelling(component.team, previous, latest)
+      @latest_numbers.has(number) or @labels[number] == Label { name: component.name, team }
     }
 }
 
@@ -116,7 +114,9 @@ pub fn Comparison.new(previous: Build, latest: Build, pairing: Pairing) -> Compa
         } else {
           number > previous_numbers.size
         })
-        and is_latest_label(labels[number], latest.components[now], pairing.partners[now], previous)
+        and labels[number].name == latest.components[now].name
+        and labels[number].team
+          == latest_team(latest.components[now], pairing.partners[now], previous)
     }
 
     invariant every was, earlier in previous.components {
@@ -134,6 +134,7 @@ pub fn Comparison.new(previous: Build, latest: Build, pairing: Pairing) -> Compa
     }
   }
 
+  spellings = Spellings(previous, latest)
   Comparison {
     previous: renumbered(previous, previous_numbers, labels.size, previous.entry_points()),
     latest: renumbered(
@@ -142,7 +143,7 @@ pub fn Comparison.new(previous: Build, latest: Build, pairing: Pairing) -> Compa
       labels.size,
       latest.entry_points(lasting_entries(previous, pairing)),
     ),
-    labels,
+    labels: labels.map(label => Label { ..label, team: spellings.of(label.team) }),
     previous_numbers: proof_only(previous_numbers),
     latest_numbers: proof_only(latest_numbers),
   }

@@ -27,12 +27,12 @@ live latest_text = @listings.latest
 live previous_reading = read_listing(@previous_text)
 live latest_reading = read_listing(@latest_text)
 
-live ways_in: List<Size> =
-  if @previous_reading is :readable(previous) and @latest_reading is :readable(latest) {
-    guesses.ways_into_circles(previous, latest, workspace.corrections)
-  } else {
-    []
-  }
+live ways_in: List<Size> = if @previous_reading is :readable(previous)
+    and @latest_reading is :readable(latest) {
+  guesses.ways_into_circles(previous, latest, workspace.corrections)
+} else {
+  []
+}
 
 pub live has_edits = @listings != workspace.listings
 pub live can_compare = @previous_reading is :readable(_) and @latest_reading is :readable(_)

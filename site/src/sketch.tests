@@ -12,14 +12,14 @@ pub type Renaming = kept | new_version | new_name
 pub type Style = references_apart | references_inline
 
 // The spellings of one team share a number.
-pub table Team | written: Str | number: Int {
-  core          | "Team core"  | 1
-  core_loud     | "TEAM CORE"  | 1
-  growth        | "Team growth" | 2
-  french        | "Équipe"     | 3
-  french_small  | "équipe"     | 3
-  unaccented    | "Equipe"     | 4
-  unnamed       | ""           | 0
+pub table Team | written: Str  | number: Int {
+  core         | "Team core"   | 1
+  core_loud    | "TEAM CORE"   | 1
+  growth       | "Team growth" | 2
+  french       | "Équipe"      | 3
+  french_small | "équipe"      | 3
+  unaccented   | "Equipe"      | 4
+  unnamed      | ""            | 0
 }
 
 pub data SketchedComponent {
