@@ -7,13 +7,6 @@ A web page that compares two builds of an app through what pulls in what, and ch
     stet test           # runs the tests, some of them in Chromium
     stet release        # writes the site to site/dist
 
-## Questions for the owner
-
-The brief doesn't settle these. Each says what the page does today.
-
-4. **Does "Not a rename" mean the pair, or the component?** It splits just that pair, so the next likeliest partner can take its place.
-7. **Do builds with thousands of renames have to be quick?** Each component that has gone is compared with each new one. If all of 3,400 have new hashes, loading takes 2 to 6 seconds, and 7,000 to 10,000 take about half a minute.
-
 ## Using it
 
 It opens on an example, a payments app that's 4 MB over its limit.
@@ -36,11 +29,12 @@ A team's name runs up to the arrow, so the page warns of one that ends with a co
 
 ## How bytes are charged
 
-The brief leaves these open, so they're this page's decisions.
+The brief leaves these open, so they're this page's rules.
 
 - **A build's size is the sum of all that it lists.** Whatever nothing refers to is an entry point, kept by "the build". If nothing leads into a circle, all of its members are entry points, and the page says so. A KB is 1,000 bytes, and a component can be at most 1,000 GB.
 - **An undeclared entry point lasts** while it's listed, even if something now refers to it, since the build packaged it without that reference. It's also a way into its circle, whose other members then aren't entry points unless they're declared or last too, and there's no warning about that circle. To say that it has stopped being one, name it on an `entry:` line in the previous build alone.
 - **A component that's in both builds** is charged only for its change in size, even if it was renamed or is now reached another way.
+- **"Not a rename" splits just that pair,** so the next likeliest partner can take its place.
 - **A new component** is charged to the reference by which an old component pulled it in, directly or through other new ones. If several do and none of them keeps it alone, it's *shared baggage*. What has left is credited in the same way.
 - **So a charge and a saving can differ.** A new reference to a library that another team has just dropped is charged nothing, though reversing it would save the library.
 - **Reversing** cuts a new reference, restores a removed one, or puts a component back to its old size. The work goes to the team whose component makes the reference, or has the size. A saving that takes several reversals is counted once, as joint. If one cut would free a component from the latest build, but a restored reference makes a second cut necessary, the first has the saving, and the second says that it's needed too.
@@ -99,9 +93,11 @@ The proofs start at the two builds as they were read, and stop at the figures an
 - The routes that are shown, and the map.
 - All that the page draws and saves. Page tests compare its figures with ones that were added up by hand.
 
-The random builds in the tests (sketch.tests) have up to eight components, with circles, renames, corrections, changes of team and several entry points.
+The random builds in the tests (sketch.tests) have up to eight components, with circles, renames, corrections, changes of team, teams with two spellings and several entry points.
 
 By hand, builds of 3,400 components and about 11,000 references loaded in under a second in Chromium, and a decision took about 50 ms. A suggestion that reversed every line, with up to 10,000 cuts, took under a second. The browser's question before edits are left was only tried by hand too.
+
+Thousands of renames are slow, since each component that has gone is compared with each new one. If all of 3,400 have new hashes, loading takes 2 to 6 seconds, and 7,000 to 10,000 take about half a minute. An edit on the Builds screen takes as long, if the latest build has a circle whose only way in could be a renamed entry point. An `entry:` line in that build avoids it.
 
 ## The code
 
