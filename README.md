@@ -67,9 +67,9 @@ The proofs start at the two builds as they were read, and stop at the figures an
 
 **No change stays accepted once it has outgrown its acceptance.**
 
-- Proved: a change's weight is the sum of the ledger's lines that it has a part in, or else what it alone keeps.
+- Proved: a change's weight is the sum of the ledger's lines that it has a part in. For a new component's own reference, it's the bytes of what that alone keeps.
 - Proved: once the choices have followed a Compare or a correction, no accepted change has outgrown the weight that's remembered for it, and no remembered weight has moved. Each lapse is of an acceptance that was outgrown, with its true weights, and the check for lapses takes back nothing else.
-- Only tested: that accepting remembers the right weight, which change a decision carries over to, that the page takes this step at each Compare and correction, and what it then says. Drawn runs of decisions, rebuilds and corrections are compared with a slow model.
+- Only tested: which lines a change has a part in, that accepting remembers the right weight, which decisions Compare carries over and to which changes, that the page takes this step at each Compare and correction, and what it then says. Drawn runs of decisions, rebuilds and corrections are compared with a slow model.
 
 **Each team is handed its own work, and nothing else.**
 
@@ -95,9 +95,11 @@ The proofs start at the two builds as they were read, and stop at the figures an
 
 The random builds in the tests (sketch.tests) have up to eight components, with circles, renames, corrections, changes of team, teams with two spellings and several entry points.
 
-By hand, builds of 3,400 components and about 11,000 references loaded in under a second in Chromium, and a decision took about 50 ms. A suggestion that reversed every line, with up to 10,000 cuts, took under a second. The browser's question before edits are left was only tried by hand too.
+By hand, builds of 3,400 components and about 11,000 references loaded in under a second in Chromium, and a decision took about 50 ms. A suggestion that reversed every line, with up to 10,000 cuts, took about a second. The browser's question before edits are left was only tried by hand too.
 
 Thousands of renames are slow, since each component that has gone is compared with each new one. If all of 3,400 have new hashes, loading takes 2 to 6 seconds, and 7,000 to 10,000 take about half a minute. An edit on the Builds screen takes as long, if the latest build has a circle whose only way in could be a renamed entry point. An `entry:` line in that build avoids it.
+
+An item on a trimming list names each joint saving that it has a part in. With 1,700 cuts into one long chain of libraries, that screen hadn't appeared after a minute and a half.
 
 ## The code
 

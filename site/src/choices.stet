@@ -59,6 +59,7 @@ pub fn Choices.follow_builds(edit self, before: Review, after: Review) -> List<L
 
   @remember_weights(@accepted_in(before), before)
   moves = earlier_keys(@decisions, before, after)
+  prove identical(moves, earlier_keys(old @decisions, before, after))
   @decisions = moved(@decisions, moves)
   @weights = moved(@weights, moves)
   @end_outgrown(after)
@@ -152,6 +153,7 @@ spec fn Choices.is_true_lapse(self, lapse: Lapse, review: Review) -> Bool {
 fn Choices.end_outgrown(edit self, review: Review) -> List<Lapse> {
   claim @has_none_outgrown(review)
   claim @keeps_weights_of(old self)
+  claim every key, decision in @decisions { (old @decisions).get(key) == decision }
 
   // Nothing else is taken back, and each lapse is reported with its true weights.
   claim every key, decision in old @decisions {

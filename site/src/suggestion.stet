@@ -59,12 +59,6 @@ fn must_stay(review: Review, plan: Plan) -> List<Size> {
 
   var found = List<Size>()
   for c in 0..plan.projected.count() {
-    invariant every done: Size {
-      if done < c and review.both.previous.ships(done) and plan.projected.ships(done) {
-        found.has(done)
-      }
-    }
-
     if review.both.previous.is_shipped[c] and plan.projected.is_shipped[c] { found.push(c) }
   }
 

@@ -2,10 +2,7 @@
 import unicode
 import ./build { Build }
 
-// The team on each line that has one, with the latest build's lines first.
-fn written_in(previous: Build, latest: Build) -> List<Text> {
-  latest.components.filter_map(it => it.team) + previous.components.filter_map(it => it.team)
-}
+fn written_in(build: Build) -> List<Text> { build.components.filter_map(it => it.team) }
 
 spec fn first_with(key: Text, written: [Text]) -> Text? {
   written.first_where(team => unicode.fold_full(team) == key)
@@ -13,7 +10,9 @@ spec fn first_with(key: Text, written: [Text]) -> Text? {
 
 pub spec fn first_spelling(team: Text?, previous: Build, latest: Build) -> Text? {
   name = team else return none
-  first_with(unicode.fold_full(name), written_in(previous, latest))
+  key = unicode.fold_full(name)
+  in_latest = first_with(key, written_in(latest))
+  if in_latest is none { first_with(key, written_in(previous)) } else { in_latest }
 }
 
 pub type Spellings { by_folded_name: Map<Text, Text> }
@@ -21,7 +20,7 @@ pub type Spellings { by_folded_name: Map<Text, Text> }
 pub fn Spellings.new(previous: Build, latest: Build) -> Spellings {
   claim every team: Text? { result.of(team) == first_spelling(team, previous, latest) }
 
-  written = written_in(previous, latest)
+  written = written_in(latest) + written_in(previous)
   var by_folded_name = Map<Text, Text>()
   for at, team in written {
     invariant every key: Text { by_folded_name.get(key) == first_with(key, written[..at]) }

@@ -234,7 +234,6 @@ pub fn by_team(both: Comparison, all: [Trim]) -> Lists {
   joint = all.filter(trim => trim.changes.size != 1)
   prove every trim: Trim { all.has(trim) == (own.has(trim) or joint.has(trim)) }
   proof distinct_after_filter(all)
-  prove if all.all_distinct(trim => trim.changes) { own.all_distinct(trim => trim.changes) }
   Lists { teams: team_lists(both, own), joint }
 }
 
