@@ -13,7 +13,7 @@ It opens on an example, a payments app that's 4 MB over its limit.
 
 1. **Builds.** Paste or open the previous build and the latest, and set the limit. Edits that haven't been compared outlast a reload, and the browser asks before their tab is closed.
 2. **Renames.** Check the components that were paired. Split a wrong pair, or add a missing one.
-3. **Changes.** Accept or reverse each change, on the map or in the table, and watch the projected size. Select one to see what it alone keeps, what it shares, and what smaller cuts there are. Or ask for a suggestion. A crowded map leaves out the scissors that it has no room for.
+3. **Changes.** Accept or reverse each change, on the map or in the table, and watch the projected size. Select one to see what it alone keeps, what it shares, and what smaller cuts there are. Or ask for a suggestion. A map that's too large to read whole opens zoomed in on the selected change, and a crowded one leaves out the scissors that it has no room for.
 4. **Trimming lists.** Copy each team's list, or download them all as Markdown.
 
 A build has a line for each component: a name with no spaces, a size, a team if it has one, and what it refers to.
@@ -27,6 +27,37 @@ A build has a line for each component: a name with no spaces, a size, a team if 
 
 A team's name runs up to the arrow, so the page warns of one that ends with a component's name. A `#` after a space starts a comment, even in a team's name.
 
+## Reports
+
+Either build can be an esbuild metafile instead. Text that starts with `{`, after any blank space, is such a report.
+
+- **Each key of `inputs` is a component,** named by its path. Its size is the sum of its `bytesInOutput` in all the outputs, or 0 B. Its `imports` are references, unless they're `external` or name no input. Outputs whose names end in `.map` aren't read.
+- **A package's files make one component,** with all their bytes and references. It's named by their path as far as the package's name, which is the part after the last `node_modules/`, or two parts if it starts with `@`. A folder such as `my_node_modules` doesn't count.
+- **The rest of the outputs' bytes is `(bundler)`,** even at 0 B. It's an entry point, and a suggestion leaves a component of that name alone. It also has whatever an output credits to a path that isn't an input.
+- **An output's `entryPoint` is a declared entry point,** unless an input imports it with the kind `dynamic-import`.
+- **A bad report is refused whole,** with what's wrong and where: broken JSON, no `inputs` or `outputs`, a field above that has the wrong type, a size that isn't a whole number up to 1,000 GB, a component that adds up to more than that, or files that exceed the outputs' total. Other fields are ignored, including an input's own `bytes`.
+
+A report doesn't say everything, so some figures are only as good as these guesses:
+
+- **Entry points.** esbuild marks lazily loaded pieces as entry points too. So a real entry point that's also imported lazily is taken for such a piece, and cutting that import claims a saving that a rebuild wouldn't give.
+- **Packages.** A package stays or leaves whole. Cutting one of two imports of it saves nothing here, though a rebuild might drop some of its files and what they import. Using more of it shows as growth in place, and isn't charged to the new import. A file in it that nothing imports leaves with the rest. Two installed copies have different paths, so they're two components.
+- **Copies.** A file that's in several outputs is one component, with the bytes of all its copies. A new copy shows as growth in place, and the import that caused it is charged nothing and saves nothing.
+
+## Team rules
+
+The Builds screen has one box of rules for both builds, whether they're reports or listings.
+
+    /src/              @Platform
+    /src/pay/          @Payments   # The last match wins.
+    node_modules/@viz  @Charts
+    *.css              @Design
+
+- **A pattern matches a whole name, or a folder that holds it,** from the start of the name and in the same case. A `/` at either end is ignored, and `*` stands for any characters, including `/`. A pattern runs up to the first `@` that follows a space, so it can have spaces. A line with no team or no pattern is refused by its number.
+- **In each build, a component's team is the one on its line, or else a rule's.** Failing both, a package takes the team of the files that lead to it, directly or through packages alone, if they all have the same one. A file with no team leaves it with none, and the teams of the packages on the way don't count.
+- **In a listing, any name inside `node_modules/` is a package,** though components are never merged.
+- **The Builds screen counts each build's components that are left without a team,** as the fields now stand. It counts apart those that only have one through the other build.
+- **Rules take effect on Compare,** and are saved and undone with the builds. Changing them loses no decision.
+
 ## How bytes are charged
 
 The brief leaves these open, so they're this page's rules.
@@ -34,10 +65,12 @@ The brief leaves these open, so they're this page's rules.
 - **A build's size is the sum of all that it lists.** Whatever nothing refers to is an entry point, kept by "the build". If nothing leads into a circle, all of its members are entry points, and the page says so. A KB is 1,000 bytes, and a component can be at most 1,000 GB.
 - **An undeclared entry point lasts** while it's listed, even if something now refers to it, since the build packaged it without that reference. It's also a way into its circle, whose other members then aren't entry points unless they're declared or last too, and there's no warning about that circle. To say that it has stopped being one, name it on an `entry:` line in the previous build alone.
 - **A component that's in both builds** is charged only for its change in size, even if it was renamed or is now reached another way.
+- **A name with a `/` is compared by its last part alone** when renames are looked for, without its extension, or by its folder's name if that part is `index`. A package is paired only with a package of the same name, unless by hand. In a listing, so is a file inside one.
 - **"Not a rename" splits just that pair,** so the next likeliest partner can take its place.
 - **A new component** is charged to the reference by which an old component pulled it in, directly or through other new ones. If several do and none of them keeps it alone, it's *shared baggage*. What has left is credited in the same way.
 - **So a charge and a saving can differ.** A new reference to a library that another team has just dropped is charged nothing, though reversing it would save the library.
 - **Reversing** cuts a new reference, restores a removed one, or puts a component back to its old size. The work goes to the team whose component makes the reference, or has the size. A saving that takes several reversals is counted once, as joint. If one cut would free a component from the latest build, but a restored reference makes a second cut necessary, the first has the saving, and the second says that it's needed too.
+- **A list that can't name all of its components** names the largest, largest first, and counts the rest.
 - **A restored reference says that it's needed** to keep its target in the app, if that's in the latest build and the cuts alone would drop it. But if the component that makes the reference leaves anyway, it keeps nothing, and says that instead.
 - **A component belongs to its team in the latest build.** If that gives it none, or it has gone, it keeps its previous team.
 - **Team names that differ only in case are one team.** It's spelled as on its first line in the latest build, or failing that in the previous one.
