@@ -1,5 +1,6 @@
 // Measures how much a component that has gone resembles one that's new.
 import unicode
+import ./paths
 
 pub type Level = different | close | same
 
@@ -7,17 +8,25 @@ pub type Level = different | close | same
 pub data Likeness { name: Level, size: Level, place: Level, score: Int }
 
 // What's compared, worked out once for each component. Both lists are sorted and have no repeats.
-pub type Profile { stem: Text, letter_pairs: List<Int>, bytes: Int, neighbors: List<Int> }
+pub type Profile { package: Text?, stem: Text, letter_pairs: List<Int>, bytes: Int, neighbors: List<Int> }
 
 const close_name_percent = 50
 const close_size_percent = 80
 const close_place_percent = 50
 
 pub fn Profile.new(name: Str, bytes: Int, neighbors: [Int]) -> Profile {
-  stem = stem_of(name)
+  package = paths.package_of(name)
+
+  // A package's name is taken whole, since one such as "d3" would pass for a hash.
+  stem: Text = if package is some(it) and it.path == name {
+    it.name
+  } else {
+    stem_of(paths.base_name(name))
+  }
+
   var letter_pairs = Set<Int>()
   for at in 1..stem.size { letter_pairs.add(Int(stem[at - 1]) * 256 + stem[at]) }
-  Profile { stem, letter_pairs: letter_pairs.keys().sorted(), bytes, neighbors: neighbors.sorted() }
+  Profile { package: package.map(it => Text(it.name)), stem, letter_pairs: letter_pairs.keys().sorted(), bytes, neighbors: neighbors.sorted() }
 }
 
 // A name without its case, its punctuation, or the version or hash that changes with each build.
@@ -42,6 +51,8 @@ fn is_version_or_hash(word: Str) -> Bool {
 
 // Returns none unless the signs are enough to call it a rename.
 pub fn compare(gone: Profile, new: Profile) -> Likeness? {
+  if gone.package != new.package { return none }
+
   has_same_stem = not gone.stem.is_empty() and gone.stem == new.stem
   size_percent = percent(min(gone.bytes, new.bytes), max(gone.bytes, new.bytes))
 

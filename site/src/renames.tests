@@ -102,3 +102,36 @@ test "a correction holds until a later one overrules it" (sketch: Sketch) {
     expect found.has(names) == (correction.is_paired and has_gone and is_new)
   }
 }
+
+test "a path is compared by its last part, or by its folder if that's an index" {
+  expect renames_in("src/pay/Card.tsx 900", "lib/wallet/Card.js 950")
+    == ["src/pay/Card.tsx is lib/wallet/Card.js"]
+  expect renames_in("src/pay.ts 900", "src/pay/index.ts 950") == ["src/pay.ts is src/pay/index.ts"]
+  expect renames_in("src/features/ads/index.ts 900", "src/features/chat/index.ts 900") == []
+  expect renames_in("src/features/ads/Banner.tsx 900", "src/features/ads/Wheel.tsx 900") == []
+}
+
+fn using(name: Str, bytes: Int) -> Text { "app 1 -> {name}\n{name} {bytes}" }
+
+test "a package is paired only with one of the same name, however alike they are otherwise" {
+  (gone, new) = each(
+    ("node_modules/mobx", "node_modules/rxjs"),
+    ("node_modules/@viz/core", "node_modules/@map/core"),
+    ("node_modules/base-64", "node_modules/base-32"),
+    ("node_modules/qs", "src/qs.js"),
+    ("qs", "node_modules/qs"),
+    ("node_modules/mobx/lib/util.js", "node_modules/rxjs/lib/util.js"),
+  )
+  expect renames_in(using(gone, 100), using(new, 100)) == []
+}
+
+test "a package that has moved is a rename, even if its name looks like a hash" {
+  name = each("dayjs", "d3", "@viz/core", "qs/lib/parse.js")
+  (gone, new) = ("node_modules/{name}", "node_modules/chart/node_modules/{name}")
+  expect renames_in(using(gone, 100), using(new, 900)) == ["{gone} is {new}"]
+}
+
+test "two files of one package aren't alike just for that" {
+  (gone, new) = ("node_modules/qs/parse.js", "node_modules/qs/formats.js")
+  expect renames_in(using(gone, 100), using(new, 110)) == []
+}

@@ -1,5 +1,5 @@
 import test_tabs { BrowserTab, becomes_true, css, open_tab }
-import ../page_helpers { open_with_long_tables }
+import ../page_helpers { open_with, open_with_long_tables }
 
 with test_tabs
 
@@ -73,4 +73,37 @@ test "a search that's hiding renames can still be seen after one is split" {
   expect becomes_true(1s, () => tab.count(css(".renames tbody strong")) == 7)
   tab.click("screen2x-2 is not a rename")
   expect tab.value("Search the renames") == "screen2"
+}
+
+test "swapping one feature for another renames only what has moved" {
+  old_dayjs = "node_modules/.pnpm/dayjs@1.10.0/node_modules/dayjs"
+  new_dayjs = "node_modules/.pnpm/dayjs@1.11.0/node_modules/dayjs"
+  previous = """
+    src/main.ts 900 -> src/features/promotions/index.ts, node_modules/mobx, src/pay/Card.tsx, {old_dayjs}
+    src/features/promotions/index.ts 500 -> src/features/promotions/Banner.tsx
+    src/features/promotions/Banner.tsx 2000
+    node_modules/mobx 55000
+    src/pay/Card.tsx 900
+    {old_dayjs} 7000
+    """
+  latest = """
+    src/main.ts 900 -> src/features/rewards/index.ts, node_modules/rxjs, src/wallet/Card.tsx, {new_dayjs}
+    src/features/rewards/index.ts 520 -> src/features/rewards/Wheel.tsx
+    src/features/rewards/Wheel.tsx 2100
+    node_modules/rxjs 62000
+    src/wallet/Card.tsx 950
+    {new_dayjs} 20000
+    """
+  tab = open_with(previous, latest)
+  expect tab.texts(css(".changes tbody strong"))[2] == "src/main.ts → src/features/rewards/index.ts"
+  expect tab.texts(css(".changes .charge small"))[2] == "+2,620 B"
+
+  tab.click("Renames")
+  expect tab.texts(css(".renames tbody strong")) == [new_dayjs, "src/wallet/Card.tsx"]
+  expect tab.texts(css(".renames td:nth-child(4)")) == ["+13,000 B", "+50 B"]
+  tab.type("Component that has gone", "node_modules/mobx")
+  tab.type("Its new name", "node_modules/rxjs")
+  tab.press("escape")
+  tab.click("Pair them")
+  expect tab.texts(css(".renames td:nth-child(4)")) == ["+13,000 B", "+7,000 B", "+50 B"]
 }
