@@ -152,11 +152,9 @@ pub fn Change.title(self, both: Comparison) -> Text {
 
 // Decisions are saved under this, since a component's number changes when a build is edited.
 pub fn Change.key(self, both: Comparison) -> Text {
-  kind = match self {
-    :added(_) => "added"
-    :removed(_) => "removed"
-    :resized(_) => "resized"
+  match self {
+    :added(it) => "added {both.key(it.from)} → {both.key(it.to)}"
+    :removed(it) => "removed {both.key(it.from)} → {both.key(it.to)}"
+    :resized(component) => "resized {both.key(component)}"
   }
-
-  "{kind} {@title(both)}"
 }

@@ -6,16 +6,15 @@ import extra/code_view
 import widgets/toasts
 import ./build { Build }
 import ./guesses
-import ./listing { Problem }
+import ./metafile
 import ./navigation
+import ./source { Reading }
 import ./workspace { Listings }
 
 pub table Side | label: Str {
   previous     | "Previous build"
   latest       | "Latest build"
 }
-
-pub type Reading = blank | unreadable(List<Problem>) | readable(Build)
 
 // Each tab has edits of its own, which outlast a reload.
 live saved_edits = storage.slot<Listings?>("edits", none, area: :session)
@@ -24,8 +23,8 @@ var started_from = workspace.listings
 
 live previous_text = @listings.previous
 live latest_text = @listings.latest
-live previous_reading = read_listing(@previous_text)
-live latest_reading = read_listing(@latest_text)
+live previous_reading = source.read_text(@previous_text)
+live latest_reading = source.read_text(@latest_text)
 
 live ways_in: List<Size> = if @previous_reading is :readable(previous)
     and @latest_reading is :readable(latest) {
@@ -37,11 +36,6 @@ live ways_in: List<Size> = if @previous_reading is :readable(previous)
 pub live has_edits = @listings != workspace.listings
 pub live can_compare = @previous_reading is :readable(_) and @latest_reading is :readable(_)
 
-fn read_listing(text: Str) -> Reading {
-  if text.is_blank() { return :blank }
-  :readable(listing.parse(text) catch refusal { return :unreadable(refusal.problems) })
-}
-
 pub fn text_of(side: Side) -> Text {
   if side == :previous { @previous_text } else { @latest_text }
 }
@@ -51,7 +45,8 @@ pub fn reading_of(side: Side) -> Reading {
 }
 
 pub fn warnings_about(side: Side, build: Build) -> List<Text> {
-  if side == :previous { guesses.about(build) } else { guesses.about(build, ways_in: @ways_in) }
+  lasting: List<Size> = if side == :previous { [] } else { @ways_in }
+  guesses.about(build, lasting, is_report: metafile.is_report(text_of(side)))
 }
 
 // Another tab may save other builds. The fields follow it, unless they have edits to lose.

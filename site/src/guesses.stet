@@ -4,8 +4,8 @@ import ./comparison { lasting_entries }
 import ./renames { Corrections }
 import ./wording
 
-pub fn about(build: Build, ways_in: [Size] = []) -> List<Text> {
-  var found = build.circles_without_entry(ways_in).map(circle => about_circle(circle, build))
+pub fn about(build: Build, ways_in: [Size] = [], is_report: Bool = false) -> List<Text> {
+  var found = build.circles_without_entry(ways_in).map(circle => about_circle(circle, build, is_report))
   names = Set.of(build.components.map(component => component.name))
   for component in build.components {
     if component.team is some(team) and runs_on(team, names) {
@@ -42,7 +42,9 @@ fn runs_on(team: Str, names: Set<Text>) -> Bool {
   last_word == "-" or (last_word != team and names.has(last_word))
 }
 
-fn about_circle(circle: [Size], build: Build) -> Text {
+fn about_circle(circle: [Size], build: Build, is_report: Bool) -> Text {
   names = circle.map(member => build.components[member].name)
-  "{wording.series(names)} refer to each other in a circle that nothing leads into, so they all count as entry points. If the app starts at one, add a line such as “entry: {names[0]}”."
+  guess = "{wording.series(names)} refer to each other in a circle that nothing leads into, so they all count as entry points."
+  if is_report { return guess }
+  "{guess} If the app starts at one, add a line such as “entry: {names[0]}”."
 }

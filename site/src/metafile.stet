@@ -1,6 +1,5 @@
 // Reads the JSON of an esbuild metafile, and keeps just the fields that the page uses.
 import json { Node }
-import scan
 import ./sizes { Bytes, max_bytes }
 
 pub data Metafile { inputs: List<Input>, outputs: List<Output> }
@@ -13,8 +12,8 @@ pub data Import { path: Text, is_dynamic: Bool }
 pub data Output { name: Text, bytes: Bytes, entry_point: Text?, shares: List<Share> }
 pub data Share { path: Text, bytes: Bytes }
 
-// The message says what's wrong, and where. Only broken JSON has a line.
-pub data BadReport { message: Text, line: Size? = none }
+// The message says what's wrong, and where.
+pub data BadReport { message: Text }
 
 // An output can list a stylesheet twice, once for each way that it's imported.
 const options = json.Options { allow_duplicates: true, keep_deeper_raw: true }
@@ -24,8 +23,9 @@ pub fn is_report(text: Str) -> Bool { without_mark(text).trim().starts_with("\{"
 fn without_mark(text: Str) -> Str { text.strip_prefix("\u{feff}") else text }
 
 pub fn parse(text: Str) -> Metafile fails BadReport {
-  source = without_mark(text)
-  document = json.parse_with(source, options) catch error { fail broken_json(error, source) }
+  document = json.parse_with(without_mark(text), options) catch error {
+    fail BadReport { message: "A report {error.reason}." }
+  }
 
   var inputs = List<Input>()
   for member in section(document.at("inputs"), "inputs") {
@@ -41,11 +41,6 @@ pub fn parse(text: Str) -> Metafile fails BadReport {
   }
 
   Metafile { inputs, outputs: outputs.values() }
-}
-
-fn broken_json(error: json.Error, source: Str) -> BadReport {
-  line = scan.position(source, error.offset else source.size).line
-  BadReport { message: "A report {error.reason}.", line }
 }
 
 fn section(node: Node, name: Str) -> json.Members {

@@ -25,7 +25,6 @@ test "external imports, source maps and unknown fields are left out" {
 }
 
 test "broken JSON is refused, with where it breaks" {
-  expect parse(second_report[..second_report.size - 1]) fails BadReport { line: some(18), .. }
   expect refusal_of("\{\"inputs\": \{},\n \"outputs\": ?}")
     == "A report must be JSON, but has a syntax error at line 2, column 13."
   expect refusal_of(second_report[..second_report.size - 1])

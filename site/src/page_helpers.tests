@@ -12,6 +12,21 @@ pub fn open_with(previous: Str, latest: Str) -> BrowserTab {
   tab
 }
 
+// Typing a long text takes many seconds.
+pub fn paste_over(tab: BrowserTab, field: Str, text: Str) {
+  tab.type(field, "")
+  tab.paste(field, text)
+}
+
+pub fn open_with_pasted(previous: Str, latest: Str) -> BrowserTab {
+  tab = open_tab("/")
+  tab.click("Builds")
+  paste_over(tab, "Previous build", previous)
+  paste_over(tab, "Latest build", latest)
+  tab.click("Compare")
+  tab
+}
+
 pub fn compare_latest(tab: BrowserTab, latest: Str) {
   tab.click("Builds")
   tab.type("Latest build", latest)

@@ -58,7 +58,6 @@ test "files can't exceed the outputs' total, though they can exceed one output" 
   expect parse(with_two_outputs(150, 50, 100)).size() == 200
   expect parse(with_two_outputs(150, 49, 100)) fails BadReport {
     message: "The files add up to 200 B, which is more than the outputs' 199 B. “y.js” is 49 B, and lists 100 B of files.",
-    ..,
   }
 }
 
@@ -67,12 +66,10 @@ test "a component can't add up to more than 1,000 GB" {
   expect parse(with_two_outputs(most, most, most / 2)).size() == 2 * most
   expect parse(with_two_outputs(most, most, most / 2 + 1)) fails BadReport {
     message: "“a.js” adds up to 1,000,000,000,002 B. A component can be at most 1,000 GB.",
-    ..,
   }
 
   expect parse(with_two_outputs(most, 1, 0)) fails BadReport {
     message: "“(bundler)” adds up to 1,000,000,000,001 B. A component can be at most 1,000 GB.",
-    ..,
   }
 }
 

@@ -3,6 +3,7 @@
 import ./changes { Change }
 import ./plan { Plan }
 import ./projection { project }
+import ./report { bundler }
 import ./review { Review }
 import ./trial { Trial }
 
@@ -13,6 +14,10 @@ pub fn suggest(review: Review, plan: Plan, limit: Int) -> List<Change>? {
 
   claim if result is some(found) {
     every change in found { not plan.decisions.has(change) }
+  }
+
+  claim if result is some(found) {
+    every change in found { not is_bundlers(change, review) }
   }
 
   // It drops nothing that the previous build had.
@@ -39,9 +44,23 @@ pub fn suggest(review: Review, plan: Plan, limit: Int) -> List<Change>? {
   found = without_needless(edit trial, review, limit, enough)
 
   projected = project(review.both, with_all(plan.reversed, found))
-  is_open = found.all(change => not plan.decisions.has(change))
+  is_open = found.all(change => is_open_to_it(change, review, plan))
   is_safe = staying.all(c => projected.is_shipped[c])
   if is_open and is_safe and projected.size <= limit { found } else { none }
+}
+
+fn is_open_to_it(change: Change, review: Review, plan: Plan) -> Bool {
+  not plan.decisions.has(change) and not is_bundlers(change, review)
+}
+
+// No team can trim what the bundler adds.
+fn is_bundlers(change: Change, review: Review) -> Bool {
+  subject = match change {
+    :added(it) | :removed(it) => it.to
+    :resized(component) => component
+  }
+
+  review.both.name(subject) == bundler
 }
 
 // A new reference may now be the only way to an old feature, which isn't the page's to drop. And a
@@ -102,7 +121,7 @@ fn candidates(review: Review, plan: Plan) -> List<List<Change>> {
   var found = List<List<Change>>()
   for line in review.lines {
     left = changes.behind(line.cause).filter(change => not plan.reversed.has(change))
-    is_open = not left.is_empty() and left.all(change => not plan.decisions.has(change))
+    is_open = not left.is_empty() and left.all(change => is_open_to_it(change, review, plan))
     if line.bytes > 0 and is_open { found.push(left) }
   }
 

@@ -1,6 +1,8 @@
 import ./helpers { plainly_reached, plan_of, review_of }
 import ./listing
 import ./plan { Decision }
+import ./renames { Corrections }
+import ./report_sketch { ReportSketch }
 import ./sketch { Sketch }
 
 const previous = "app 0 -> pay\npay 0"
@@ -184,6 +186,7 @@ fn plain_suggestion(review: Review, plan: Plan, limit: Int) -> List<Change>? {
     if plainly_left(review, plan, found).1 <= limit { break }
     group = changes.behind(line.cause)
     if group.any(change => plan.decisions.get(change) == :accepted) { continue }
+    if line.components.any(c => review.both.name(c) == "(bundler)") { continue }
     more = found + group.filter(change => not plan.reversed.has(change) and not found.has(change))
     stays = plainly_left(review, plan, more).0
     if needed.all(c => stays.has(c)) { found = more }
@@ -222,4 +225,21 @@ test "a suggestion is the one that a slow model gives, however many lines of gro
 test "it finds a way that takes every line of 3,400 components" {
   review = with_libraries(3399)
   expect suggest(review, Plan(review, Map()), 100)?.size == 3399
+}
+
+test "between reports too, a suggestion is the slow model's, which leaves the bundler alone" (
+  before: ReportSketch,
+  after: ReportSketch,
+  sixteenths: u8,
+) {
+  earlier = if each(false, true) {
+    report.parse(before.text())
+  } else {
+    listing.parse("src/main.js 1")
+  }
+
+  review = Review(earlier, report.parse(after.text()), Corrections {})
+  plan = Plan(review, Map())
+  limit = plan.projected.size * Int(sixteenths % 17) / 16
+  expect suggest(review, plan, limit) == plain_suggestion(review, plan, limit)
 }

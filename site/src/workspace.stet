@@ -3,14 +3,15 @@ import json { Json }
 import storage
 import extra/undo
 import widgets/toasts
+import ./build { Build }
 import ./changes { Change }
 import ./choices { Choices, Lapse }
 import ./example
-import ./listing
 import ./plan { Decision, Plan }
 import ./renames { Corrections, Names }
 import ./review { Review }
 import ./sizes { Bytes }
+import ./source
 import ./wording
 
 pub data Listings is Json { previous: Text, latest: Text }
@@ -38,11 +39,8 @@ pub live limit = @saved_choices.value.limit
 pub live corrections = @saved_choices.value.corrections
 live decisions = @saved_choices.value.decisions
 
-live previous_build = listing.parse(@listings.previous) catch _ {
-  panic("saved listings are readable")
-}
-
-live latest_build = listing.parse(@listings.latest) catch _ { panic("saved listings are readable") }
+live previous_build = build_in(@listings.previous)
+live latest_build = build_in(@listings.latest)
 pub live review = Review(@previous_build, @latest_build, @corrections)
 pub live plan = Plan(@review, @decisions)
 
@@ -52,8 +50,12 @@ pub live can_redo = @history.can_redo()
 // What's saved may have been written by hand, or by another version of the page.
 fn readable_listings(saved: Str) -> Listings? {
   found = try json.try_decode<Listings>(saved)
-  _ = (listing.parse(found.previous), listing.parse(found.latest)) catch _ { return none }
-  found
+  Listings { previous: try source.as_saved(found.previous), latest: try source.as_saved(found.latest) }
+}
+
+fn build_in(text: Str) -> Build {
+  :readable(build) = source.read_text(text) else panic("saved listings are readable")
+  build
 }
 
 // Returns the number of acceptances that lapsed.

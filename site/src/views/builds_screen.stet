@@ -3,8 +3,9 @@ import icons { Icon }
 import uploads
 import extra/code_view
 import ../build { Build }
-import ../drafts { Reading, Side }
+import ../drafts { Side }
 import ../sizes
+import ../source { Reading }
 
 const most_problems_shown = 5
 const format_example = """
@@ -71,11 +72,14 @@ view Editor(side: Side) {
     <drafts.Field side={side} marks={marks_for(@reading, drafts.text_of(side))}/>
     <div class="reading" role="status">
       match @reading {
-        :blank => <p class="muted">"Paste a listing here, or drop a file."</p>
+        :blank => <p class="muted">
+          "Paste a listing or an esbuild metafile here, or drop a file."
+        </p>
         :unreadable(problems) => <Messages
           tone="danger"
           messages={problems.map(problem => "Line {problem.line}: {problem.message}")}
         />
+        :refused(refusal) => <Messages tone="danger" messages={[refusal.message]}/>
         :readable(build) => <Totals side={side} build={build}/>
       }
     </div>
@@ -105,6 +109,6 @@ view Totals(side: Side, build: Build) {
   components = build.components.size.with_noun("component", "components")
   references = build.references.size.with_noun("reference", "references")
 
-  <p>"{components}, {references}, {sizes.exact(build.size())}"</p>
+  <p class="totals">"{components}, {references}, {sizes.exact(build.size())}"</p>
   <Messages tone="warning" messages={drafts.warnings_about(side, build)}/>
 }

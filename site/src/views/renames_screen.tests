@@ -1,5 +1,5 @@
 import test_tabs { BrowserTab, becomes_true, css, open_tab }
-import ../page_helpers { open_with, open_with_long_tables }
+import ../page_helpers { open_with_pasted, open_with_long_tables }
 
 with test_tabs
 
@@ -94,7 +94,7 @@ test "swapping one feature for another renames only what has moved" {
     src/wallet/Card.tsx 950
     {new_dayjs} 20000
     """
-  tab = open_with(previous, latest)
+  tab = open_with_pasted(previous, latest)
   expect tab.texts(css(".changes tbody strong"))[2] == "src/main.ts → src/features/rewards/index.ts"
   expect tab.texts(css(".changes .charge small"))[2] == "+2,620 B"
 
