@@ -37,12 +37,14 @@ pub fn parse(text: Str) -> Build fails Unreadable {
 
 // Text from a file, a spreadsheet or a chat can have characters that look like others, or like
 // nothing.
-fn tidied(text: Str) -> Text {
-  text.replace("\u{feff}", "").replace("\u{a0}", " ").replace("\t", " ").replace("→", "->")
+pub fn with_plain_spaces(text: Str) -> Text {
+  text.replace("\u{feff}", "").replace("\u{a0}", " ").replace("\t", " ")
 }
 
+fn tidied(text: Str) -> Text { with_plain_spaces(text).replace("→", "->") }
+
 // A `#` inside a word is part of a name, as in "c#-runtime".
-fn without_comment(line: Str) -> Str {
+pub fn without_comment(line: Str) -> Str {
   if line.starts_with("#") { "" } else { line.cut_text(" #").0.trim() }
 }
 
