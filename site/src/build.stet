@@ -33,6 +33,13 @@ pub fn Build.new(
   Build { components, references, declared_entries }
 }
 
+pub fn Build.with_teams(self, teams: [Text?]) -> Build {
+  require teams.size == @components.size
+
+  components = List.filled_by(@components.size, at => Component { ..@components[at], team: teams[at] })
+  Build { ..self, components }
+}
+
 pub fn Build.size(self) -> Int { @components.sum(component => Int(component.bytes)) }
 
 // Everything that's listed is in the build, so whatever nothing else leads to is an entry point

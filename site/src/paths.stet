@@ -20,6 +20,8 @@ pub fn package_of(path: Str) -> Package? {
   Package { path: path[..end], name: path[start..end] }
 }
 
+pub fn is_package(name: Str) -> Bool { package_of(name) is not none }
+
 // A colon ends one of esbuild's namespaces, as in "(disabled):node_modules/qs/util.js".
 fn after_last_packages_folder(path: Str) -> Size? {
   var found: Size? = none, at: Size = 0
