@@ -36,7 +36,8 @@ pub fn Build.new(
 pub fn Build.with_teams(self, teams: [Text?]) -> Build {
   require teams.size == @components.size
 
-  components = List.filled_by(@components.size, at => Component { ..@components[at], team: teams[at] })
+  components =
+    List.filled_by(@components.size, at => Component { ..@components[at], team: teams[at] })
   Build { ..self, components }
 }
 

@@ -199,8 +199,8 @@ fn renumbered(build: Build, numbers: [Size], count: Size, entries: [Size]) -> Bu
 
 pub fn Comparison.name(self, component: Size) -> Str { @labels[component].name }
 
-// A name to save or match a component by. A report's path can have spaces, so that it could pass for
-// "the build", or for two names with an arrow between them.
+// A name to save or match a component by. A report's path can have spaces, so that it could pass
+// for "the build", or for two names with an arrow between them.
 pub fn Comparison.key(self, component: Size) -> Text { as_key(@name(component), component) }
 
 fn as_key(name: Str, component: Size) -> Text {
@@ -234,5 +234,9 @@ pub fn Comparison.numbers_in(self, later: Comparison) -> List<Size?> {
 
 fn Comparison.previous_key(self, component: Size) -> Text? {
   label = @labels[component]
-  if @previous.is_shipped[component] { as_key(label.former_name else label.name, component) } else { none }
+  if @previous.is_shipped[component] {
+    as_key(label.former_name else label.name, component)
+  } else {
+    none
+  }
 }

@@ -8,7 +8,11 @@ import ./build { Build }
 import ./guesses
 import ./metafile
 import ./navigation
+import ./owners
+import ./renames { Pairing }
+import ./rules { Rule }
 import ./source { Reading }
+import ./teamless { Teamless }
 import ./workspace { Listings }
 
 pub table Side | label: Str {
@@ -26,6 +30,21 @@ live latest_text = @listings.latest
 live previous_reading = source.read_text(@previous_text)
 live latest_reading = source.read_text(@latest_text)
 
+pub live rules_text = @listings.rules
+live team_rules: List<Rule>? = rules.parse(@rules_text) catch _ { none }
+pub live rule_problems = rules.problems_in(@rules_text)
+live previous_with_teams = with_teams(@previous_reading)
+live latest_with_teams = with_teams(@latest_reading)
+
+live pairing: Pairing? = if @previous_reading is :readable(previous)
+    and @latest_reading is :readable(latest) {
+  renames.pair_up(previous, latest, workspace.corrections)
+} else {
+  none
+}
+
+live teamless_in_both: (Teamless, Teamless)? = count_teamless()
+
 live ways_in: List<Size> = if @previous_reading is :readable(previous)
     and @latest_reading is :readable(latest) {
   guesses.ways_into_circles(previous, latest, workspace.corrections)
@@ -34,7 +53,29 @@ live ways_in: List<Size> = if @previous_reading is :readable(previous)
 }
 
 pub live has_edits = @listings != workspace.listings
-pub live can_compare = @previous_reading is :readable(_) and @latest_reading is :readable(_)
+pub live can_compare = @previous_with_teams is not none and @latest_with_teams is not none
+
+fn with_teams(reading: Reading) -> Build? {
+  :readable(build) = reading else return none
+  owners.with_teams(build, try @team_rules)
+}
+
+fn count_teamless() -> (Teamless, Teamless)? {
+  (previous, latest) = (try @previous_with_teams, try @latest_with_teams)
+  if teamless.depends_on_renames(previous, latest) {
+    teamless.in_both(previous, latest, try @pairing)
+  } else {
+    teamless.in_both(previous, latest, renames.namesakes(previous, latest))
+  }
+}
+
+// There's no count while a rule is bad.
+pub fn teamless_in(side: Side) -> Teamless? {
+  match side {
+    :previous => @teamless_in_both?.0 else teamless.in_one(try @previous_with_teams)
+    :latest => @teamless_in_both?.1 else teamless.in_one(try @latest_with_teams)
+  }
+}
 
 pub fn text_of(side: Side) -> Text {
   if side == :previous { @previous_text } else { @latest_text }
@@ -90,6 +131,10 @@ pub view Field(side: Side, marks: [code_view.Mark]) {
   }
 }
 
+pub view RulesField(marks: [code_view.Mark]) {
+  <code_view.CodeField aria-label="Team rules" value={edit @listings.rules} marks={marks}/>
+}
+
 pub action open_file(side: Side, file: File) {
   queue if running
 
@@ -103,9 +148,13 @@ pub action open_file(side: Side, file: File) {
   }
 }
 
-pub fn clear() { replace_fields(Listings { previous: "", latest: "" }) }
+pub fn clear() {
+  replace_fields(Listings { previous: "", latest: "", rules: @listings.rules })
+}
 
-pub fn fill_in_example() { replace_fields(workspace.example_listings) }
+pub fn fill_in_example() {
+  replace_fields(Listings { ..workspace.example_listings, rules: @listings.rules })
+}
 
 pub fn discard() {
   replace_fields(workspace.listings)
@@ -120,6 +169,7 @@ action replace_fields(next: Listings) {
   @listings = next
   is_lost = is_only_copy(before.previous, [next.previous, workspace.listings.previous])
     or is_only_copy(before.latest, [next.latest, workspace.listings.latest])
+    or is_only_copy(before.rules, [next.rules, workspace.listings.rules])
   if is_lost and await toasts.show_with_button("Your edits were replaced.", "Put them back") {
     replace_fields(before)
   }

@@ -5,7 +5,8 @@ import ./renames { Corrections }
 import ./wording
 
 pub fn about(build: Build, ways_in: [Size] = [], is_report: Bool = false) -> List<Text> {
-  var found = build.circles_without_entry(ways_in).map(circle => about_circle(circle, build, is_report))
+  var found =
+    build.circles_without_entry(ways_in).map(circle => about_circle(circle, build, is_report))
   names = Set.of(build.components.map(component => component.name))
   for component in build.components {
     if component.team is some(team) and runs_on(team, names) {

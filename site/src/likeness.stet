@@ -8,7 +8,13 @@ pub type Level = different | close | same
 pub data Likeness { name: Level, size: Level, place: Level, score: Int }
 
 // What's compared, worked out once for each component. Both lists are sorted and have no repeats.
-pub type Profile { package: Text?, stem: Text, letter_pairs: List<Int>, bytes: Int, neighbors: List<Int> }
+pub type Profile {
+  package: Text?,
+  stem: Text,
+  letter_pairs: List<Int>,
+  bytes: Int,
+  neighbors: List<Int>,
+}
 
 const close_name_percent = 50
 const close_size_percent = 80
@@ -26,7 +32,13 @@ pub fn Profile.new(name: Str, bytes: Int, neighbors: [Int]) -> Profile {
 
   var letter_pairs = Set<Int>()
   for at in 1..stem.size { letter_pairs.add(Int(stem[at - 1]) * 256 + stem[at]) }
-  Profile { package: package.map(it => Text(it.name)), stem, letter_pairs: letter_pairs.keys().sorted(), bytes, neighbors: neighbors.sorted() }
+  Profile {
+    package: package.map(it => Text(it.name)),
+    stem,
+    letter_pairs: letter_pairs.keys().sorted(),
+    bytes,
+    neighbors: neighbors.sorted(),
+  }
 }
 
 // A name without its case, its punctuation, or the version or hash that changes with each build.

@@ -2,27 +2,22 @@
 import json
 
 // The last path is never an input.
-pub table Source | path: Str | component: Str {
-  main   | "src/main.js" | "src/main.js"
-  admin  | "src/admin.js" | "src/admin.js"
-  chart  | "src/My Chart.js" | "src/My Chart.js"
-  help   | "src/help/index.js" | "src/help/index.js"
-  qs     | "node_modules/qs/index.js" | "node_modules/qs"
-  parser | "node_modules/qs/lib/parse.js" | "node_modules/qs"
-  viz    | "node_modules/@viz/core/index.js" | "node_modules/@viz/core"
-  inner  | "node_modules/@viz/core/node_modules/qs/index.js" | "node_modules/@viz/core/node_modules/qs"
-  absent | "fs" | "(bundler)"
+pub table Source | path: Str                         | component: Str {
+  main           | "src/main.js"                     | "src/main.js"
+  admin          | "src/admin.js"                    | "src/admin.js"
+  chart          | "src/My Chart.js"                 | "src/My Chart.js"
+  help           | "src/help/index.js"               | "src/help/index.js"
+  qs             | "node_modules/qs/index.js"        | "node_modules/qs"
+  parser         | "node_modules/qs/lib/parse.js"    | "node_modules/qs"
+  viz            | "node_modules/@viz/core/index.js" | "node_modules/@viz/core"
+  inner          | "node_modules/@viz/core/node_modules/qs/index.js" | "node_modules/@viz/core/node_modules/qs"
+  absent         | "fs"                              | "(bundler)"
 }
 
 pub type Kind = plain | dynamic | external
 pub data SketchedImport { from: Source, to: Source, kind: Kind }
 
-pub data SketchedOutput {
-  is_map: Bool,
-  entry_point: Source?,
-  shares: [(Source, u16); 4],
-  rest: u8,
-}
+pub data SketchedOutput { is_map: Bool, entry_point: Source?, shares: [(Source, u16); 4], rest: u8 }
 
 pub data ReportSketch {
   left_out: [Source; 2],

@@ -29,6 +29,11 @@ pub fn parse(text: Str) -> List<Rule> fails Unreadable {
   found
 }
 
+pub fn problems_in(text: Str) -> List<Problem> {
+  _ = parse(text) catch refusal { return refusal.problems }
+  []
+}
+
 fn complaint(line: Str, pattern: Str) -> Text {
   if pattern.is_empty() {
     return "“{line}” has no pattern. Write * to match everything."

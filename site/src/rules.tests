@@ -1,10 +1,5 @@
 fn is_match(pattern: Str, name: Str) -> Bool { team_for(name, parse("{pattern} @Core")) == "Core" }
 
-fn problems_in(text: Str) -> List<Text> {
-  _ = parse(text) catch refusal { return refusal.problems.map(it => "{it.line}: {it.message}") }
-  []
-}
-
 test "a pattern matches a whole name, or a folder that holds it" {
   pay = each("/src/pay/", "src/pay", "/src/pay", "src/pay/")
   expect ["src/pay", "src/pay/card.js", "src/pay/ui/card.js", "/src/pay/a"].all(
@@ -40,13 +35,15 @@ test "the last match wins, and a pattern can have spaces and an @" {
 
 test "every bad line is refused by its number" {
   advice = "isn't a rule. Write a pattern, a space and a team, as in “/src/pay/ @Payments”."
-  expect problems_in("/src/ @Core\n/src/pay/\n\n@Core\nlib @ # Soon\nlib@Core\n/ @Core") == [
-    "2: “/src/pay/” {advice}",
-    "4: “@Core” {advice}",
-    "5: “lib @” {advice}",
-    "6: “lib@Core” {advice}",
-    "7: “/ @Core” has no pattern. Write * to match everything.",
-  ]
+  expect problems_in("/src/ @Core\n/src/pay/\n\n@Core\nlib @ # Soon\nlib@Core\n/ @Core")
+      .map(it => "{it.line}: {it.message}")
+    == [
+      "2: “/src/pay/” {advice}",
+      "4: “@Core” {advice}",
+      "5: “lib @” {advice}",
+      "6: “lib@Core” {advice}",
+      "7: “/ @Core” has no pattern. Write * to match everything.",
+    ]
   expect parse(each("", " \n# Nothing")).is_empty()
 }
 

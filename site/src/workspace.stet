@@ -7,14 +7,20 @@ import ./build { Build }
 import ./changes { Change }
 import ./choices { Choices, Lapse }
 import ./example
+import ./owners
 import ./plan { Decision, Plan }
 import ./renames { Corrections, Names }
 import ./review { Review }
+import ./rules
 import ./sizes { Bytes }
 import ./source
 import ./wording
 
-pub data Listings is Json { previous: Text, latest: Text }
+pub data Listings is Json { previous: Text, latest: Text, rules: Text = "" }
+
+fn Listings.has_builds_of(self, other: Listings) -> Bool {
+  @previous == other.previous and @latest == other.latest
+}
 
 // What Undo goes back to. Steps share their listings, which can be large.
 data Work { listings: Frozen<Listings>, choices: Choices }
@@ -34,13 +40,14 @@ var history = undo.History<Work>.new()
 
 pub live listings = @saved_listings.value
 live frozen_listings = Frozen.of(@listings)
-pub live is_example = @listings == example_listings
+pub live is_example = @listings.has_builds_of(example_listings)
 pub live limit = @saved_choices.value.limit
 pub live corrections = @saved_choices.value.corrections
 live decisions = @saved_choices.value.decisions
 
-live previous_build = build_in(@listings.previous)
-live latest_build = build_in(@listings.latest)
+live team_rules = rules.parse(@listings.rules) catch _ { panic("saved rules are readable") }
+live previous_build = owners.with_teams(build_in(@listings.previous), @team_rules)
+live latest_build = owners.with_teams(build_in(@listings.latest), @team_rules)
 pub live review = Review(@previous_build, @latest_build, @corrections)
 pub live plan = Plan(@review, @decisions)
 
@@ -50,7 +57,12 @@ pub live can_redo = @history.can_redo()
 // What's saved may have been written by hand, or by another version of the page.
 fn readable_listings(saved: Str) -> Listings? {
   found = try json.try_decode<Listings>(saved)
-  Listings { previous: try source.as_saved(found.previous), latest: try source.as_saved(found.latest) }
+  _ = rules.parse(found.rules) catch _ { return none }
+  Listings {
+    ..found,
+    previous: try source.as_saved(found.previous),
+    latest: try source.as_saved(found.latest),
+  }
 }
 
 fn build_in(text: Str) -> Build {
@@ -61,6 +73,13 @@ fn build_in(text: Str) -> Build {
 // Returns the number of acceptances that lapsed.
 pub fn set_listings(next: Listings) -> Size {
   @history.record(current_work())
+
+  // Rules only move work between teams, so even the decisions that a correction hides are kept.
+  if next.has_builds_of(@listings) {
+    @saved_listings.set(next)
+    return 0
+  }
+
   before = copy @review
   @saved_listings.set(next)
   after = @review

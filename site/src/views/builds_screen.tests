@@ -9,8 +9,12 @@ test "pasted builds replace the example, and outlast a reload" {
   expect tab.value("Previous build") == "" and tab.is_disabled("Compare")
   tab.type("Previous build", "app 1 MB")
   tab.type("Latest build", "app 1 MB -> maps\nmaps 16 MB")
-  expect tab.texts(css(".reading"))
-    == ["1 component, 0 references, 1,000,000 B", "2 components, 1 reference, 17,000,000 B"]
+  expect tab.texts(css(".reading p")) == [
+    "1 component, 0 references, 1,000,000 B",
+    "1 component is left without a team.",
+    "2 components, 1 reference, 17,000,000 B",
+    "2 components are left without a team.",
+  ]
   tab.click("Compare")
   tab.reload()
   expect tab.texts(css(".verdict h2")) == ["1.00 MB over the limit"]
