@@ -6,12 +6,11 @@ import extra/code_view
 import widgets/toasts
 import ./build { Build }
 import ./guesses
-import ./metafile
 import ./navigation
 import ./owners
 import ./renames { Pairing }
 import ./rules { Rule }
-import ./source { Reading }
+import ./source { Reading, Source }
 import ./teamless { Teamless }
 import ./workspace { Listings }
 
@@ -20,15 +19,18 @@ pub table Side | label: Str {
   latest       | "Latest build"
 }
 
+const digest_note =
+  "A large report was read here, and its text isn't kept.\nPaste or open another to replace it."
+
 // Each tab has edits of its own, which outlast a reload.
 live saved_edits = storage.slot<Listings?>("edits", none, area: :session)
 var listings = @saved_edits.value else workspace.listings
 var started_from = workspace.listings
 
-live previous_text = @listings.previous
-live latest_text = @listings.latest
-live previous_reading = source.read_text(@previous_text)
-live latest_reading = source.read_text(@latest_text)
+live previous_source = @listings.previous_source()
+live latest_source = @listings.latest_source()
+live previous_reading = @previous_source.reading()
+live latest_reading = @latest_source.reading()
 
 pub live rules_text = @listings.rules
 live team_rules: List<Rule>? = rules.parse(@rules_text) catch _ { none }
@@ -77,8 +79,8 @@ pub fn teamless_in(side: Side) -> Teamless? {
   }
 }
 
-pub fn text_of(side: Side) -> Text {
-  if side == :previous { @previous_text } else { @latest_text }
+pub fn source_of(side: Side) -> Source {
+  if side == :previous { @previous_source } else { @latest_source }
 }
 
 pub fn reading_of(side: Side) -> Reading {
@@ -87,7 +89,7 @@ pub fn reading_of(side: Side) -> Reading {
 
 pub fn warnings_about(side: Side, build: Build) -> List<Text> {
   lasting: List<Size> = if side == :previous { [] } else { @ways_in }
-  guesses.about(build, lasting, is_report: metafile.is_report(text_of(side)))
+  guesses.about(build, lasting, is_report: source_of(side).is_report())
 }
 
 // Another tab may save other builds. The fields follow it, unless they have edits to lose.
@@ -117,16 +119,31 @@ task ask_before_closing {
 
 // This view is here because only a var's own file can tie a field to it.
 pub view Field(side: Side, marks: [code_view.Mark]) {
+  live placeholder = if source_of(side).is_digest() { digest_note } else { "" }
+
+  // A large report never gets into the field, which would take many seconds to lay it out.
+  fn intercept(event: TextEvent) {
+    if not source.is_large_report(event.text) { return }
+    event.prevent_default()
+    replace_side(side, event.text)
+  }
+
   match side {
     :previous => <code_view.CodeField
       aria-label={side.label}
+      placeholder={@placeholder}
       value={edit @listings.previous}
       marks={marks}
+      on.paste={intercept(event)}
+      on.beforeinput={intercept(event)}
     />
     :latest => <code_view.CodeField
       aria-label={side.label}
+      placeholder={@placeholder}
       value={edit @listings.latest}
       marks={marks}
+      on.paste={intercept(event)}
+      on.beforeinput={intercept(event)}
     />
   }
 }
@@ -139,17 +156,21 @@ pub action open_file(side: Side, file: File) {
   queue if running
 
   if await Files.read_text(file) is some(text) {
-    replace_fields(match side {
-      :previous => Listings { ..@listings, previous: text }
-      :latest => Listings { ..@listings, latest: text }
-    })
+    replace_side(side, text)
   } else {
     toasts.show("That file couldn't be read as text.", kind: :error)
   }
 }
 
+fn replace_side(side: Side, text: Str) {
+  replace_fields(match side {
+    :previous => Listings(Source(text), @latest_source, @rules_text)
+    :latest => Listings(@previous_source, Source(text), @rules_text)
+  })
+}
+
 pub fn clear() {
-  replace_fields(Listings { previous: "", latest: "", rules: @listings.rules })
+  replace_fields(Listings(Source(""), Source(""), @rules_text))
 }
 
 pub fn fill_in_example() {
@@ -167,18 +188,24 @@ action replace_fields(next: Listings) {
 
   before = copy @listings
   @listings = next
-  is_lost = is_only_copy(before.previous, [next.previous, workspace.listings.previous])
-    or is_only_copy(before.latest, [next.latest, workspace.listings.latest])
-    or is_only_copy(before.rules, [next.rules, workspace.listings.rules])
+  saved = workspace.listings
+  is_lost = is_only_copy(before.previous_source(), [
+    next.previous_source(), saved.previous_source(),
+  ])
+    or is_only_copy(before.latest_source(), [next.latest_source(), saved.latest_source()])
+    or not (before.rules.is_blank() or [next.rules, saved.rules].has(before.rules))
   if is_lost and await toasts.show_with_button("Your edits were replaced.", "Put them back") {
     replace_fields(before)
   }
 }
 
-fn is_only_copy(text: Str, others: [Text]) -> Bool { not text.is_blank() and not others.has(text) }
+fn is_only_copy(given: Source, others: [Source]) -> Bool {
+  not given.is_blank() and not others.has(given)
+}
 
 pub fn compare() {
   if not @can_compare { return }
+  @listings = Listings(@previous_source.settled(), @latest_source.settled(), @rules_text)
   if @has_edits {
     decided = workspace.plan.decisions.size
     lapsed = workspace.set_listings(@listings)

@@ -6,6 +6,7 @@ import widgets/toasts
 import ./build { Build }
 import ./changes { Change }
 import ./choices { Choices, Lapse }
+import ./digest { Digest }
 import ./example
 import ./owners
 import ./plan { Decision, Plan }
@@ -13,13 +14,35 @@ import ./renames { Corrections, Names }
 import ./review { Review }
 import ./rules
 import ./sizes { Bytes }
-import ./source
+import ./source { Source }
 import ./wording
 
-pub data Listings is Json { previous: Text, latest: Text, rules: Text = "" }
+pub data Listings is Json {
+  previous: Text,
+  latest: Text,
+  rules: Text = "",
+  previous_digest: Digest? = none,
+  latest_digest: Digest? = none,
+}
+
+pub fn Listings.new(take previous: Source, take latest: Source, rules_text: Str) -> Listings {
+  Listings {
+    previous: previous.text,
+    latest: latest.text,
+    rules: rules_text,
+    previous_digest: previous.digest,
+    latest_digest: latest.digest,
+  }
+}
+
+pub fn Listings.previous_source(self) -> Source {
+  Source { text: @previous, digest: @previous_digest }
+}
+
+pub fn Listings.latest_source(self) -> Source { Source { text: @latest, digest: @latest_digest } }
 
 fn Listings.has_builds_of(self, other: Listings) -> Bool {
-  @previous == other.previous and @latest == other.latest
+  @previous_source() == other.previous_source() and @latest_source() == other.latest_source()
 }
 
 // What Undo goes back to. Steps share their listings, which can be large.
@@ -46,8 +69,8 @@ pub live corrections = @saved_choices.value.corrections
 live decisions = @saved_choices.value.decisions
 
 live team_rules = rules.parse(@listings.rules) catch _ { panic("saved rules are readable") }
-live previous_build = owners.with_teams(build_in(@listings.previous), @team_rules)
-live latest_build = owners.with_teams(build_in(@listings.latest), @team_rules)
+live previous_build = owners.with_teams(build_in(@listings.previous_source()), @team_rules)
+live latest_build = owners.with_teams(build_in(@listings.latest_source()), @team_rules)
 pub live review = Review(@previous_build, @latest_build, @corrections)
 pub live plan = Plan(@review, @decisions)
 
@@ -58,15 +81,15 @@ pub live can_redo = @history.can_redo()
 fn readable_listings(saved: Str) -> Listings? {
   found = try json.try_decode<Listings>(saved)
   _ = rules.parse(found.rules) catch _ { return none }
-  Listings {
-    ..found,
-    previous: try source.as_saved(found.previous),
-    latest: try source.as_saved(found.latest),
-  }
+  Listings(
+    try found.previous_source().as_saved(),
+    try found.latest_source().as_saved(),
+    found.rules,
+  )
 }
 
-fn build_in(text: Str) -> Build {
-  :readable(build) = source.read_text(text) else panic("saved listings are readable")
+fn build_in(given: Source) -> Build {
+  :readable(build) = given.reading() else panic("saved listings are readable")
   build
 }
 

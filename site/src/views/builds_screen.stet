@@ -79,7 +79,10 @@ view Editor(side: Side) {
         <Icon name={icons.folder_open}/>"Open a file"
       </uploads.FileButton>
     </header>
-    <drafts.Field side={side} marks={marks_for(problems_in(@reading), drafts.text_of(side))}/>
+    <drafts.Field
+      side={side}
+      marks={marks_for(problems_in(@reading), drafts.source_of(side).text)}
+    />
     <div class="reading" role="status">
       match @reading {
         :blank => <p class="muted">
@@ -132,6 +135,7 @@ view AboutReports() {
         "The rest of the outputs' bytes is called (bundler), and a suggestion leaves it alone."
       </li>
       <li>"An output's entry point is one here too, unless something imports it lazily."</li>
+      <li>"A report of over 100 KB is read at once, and only what it says is kept."</li>
     </ul>
   </section>
 }
