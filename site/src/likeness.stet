@@ -61,8 +61,58 @@ fn is_version_or_hash(word: Str) -> Bool {
     and word.bytes.all(byte => byte is '0'..='9' | 'a'..='f' | 'v')
 }
 
+// Finds the profiles that are worth comparing with another, out of thousands. Each row of
+// `is_enough` needs the same stem, or the same size, or a close size and a neighbor in common.
+pub type Catalog {
+  profiles: List<Profile>,
+  by_stem: Map<Text, List<Size>> = Map(),
+  by_bytes: Map<Int, List<Size>> = Map(),
+
+  // Each list has sizes and positions, the smallest first.
+  by_neighbor: Map<Int, List<(Int, Size)>> = Map(),
+}
+
+pub fn Catalog.new(profiles: [Profile]) -> Catalog {
+  var catalog = Catalog { profiles }
+  for at, profile in profiles {
+    if not profile.stem.is_empty() { catalog.by_stem.get_or_insert(profile.stem, []).push(at) }
+    if profile.bytes > 0 { catalog.by_bytes.get_or_insert(profile.bytes, []).push(at) }
+    for neighbor in profile.neighbors {
+      catalog.by_neighbor.get_or_insert(neighbor, []).push((profile.bytes, at))
+    }
+  }
+
+  for _, edit entries in catalog.by_neighbor { entries.sort() }
+  catalog
+}
+
+// The position of each profile that `compare` finds alike, in order.
+pub fn Catalog.alike(self, profile: Profile) -> List<(Size, Likeness)> {
+  var found = Map<Size, Likeness>()
+  for at in @worth_comparing(profile) { found[at] = compare(profile, @profiles[at]) else continue }
+  found.map((at, likeness) => (at, likeness)).sorted_by(entry => entry.0)
+}
+
+fn Catalog.worth_comparing(self, profile: Profile) -> List<Size> {
+  var found = List<Size>()
+  if @by_stem.get(profile.stem) is some(positions) { found.extend(positions) }
+  if @by_bytes.get(profile.bytes) is some(positions) { found.extend(positions) }
+
+  (least, most) =
+    (profile.bytes * close_size_percent / 100, profile.bytes * 100 / close_size_percent)
+  for neighbor in profile.neighbors {
+    entries = @by_neighbor.get(neighbor) else continue
+    for (bytes, at) in entries[entries.partition_point(entry => entry.0 < least)..] {
+      if bytes > most { break }
+      found.push(at)
+    }
+  }
+
+  found
+}
+
 // Returns none unless the signs are enough to call it a rename.
-pub fn compare(gone: Profile, new: Profile) -> Likeness? {
+fn compare(gone: Profile, new: Profile) -> Likeness? {
   if gone.package != new.package { return none }
 
   has_same_stem = not gone.stem.is_empty() and gone.stem == new.stem
@@ -71,8 +121,12 @@ pub fn compare(gone: Profile, new: Profile) -> Likeness? {
   // No row of `is_enough` would match. Most pairs end here, before the slower comparisons.
   if not has_same_stem and size_percent < close_size_percent { return none }
 
-  name_percent = overlap_percent(gone.letter_pairs, new.letter_pairs)
   place_percent = overlap_percent(gone.neighbors, new.neighbors)
+  if not has_same_stem and gone.bytes != new.bytes and place_percent < close_place_percent {
+    return none
+  }
+
+  name_percent = overlap_percent(gone.letter_pairs, new.letter_pairs)
 
   // Any two leaves under one parent have the same neighbor, so it takes two to be the same place.
   has_same_place = place_percent == 100 and gone.neighbors.size >= 2

@@ -1,7 +1,7 @@
 // Decides which components of the previous build are which in the latest.
 import json { Json }
 import ./build { Build }
-import ./likeness { Likeness, Profile }
+import ./likeness { Catalog, Likeness, Profile }
 
 pub data Names is Json { previous: Text, latest: Text }
 
@@ -122,11 +122,12 @@ fn Pairing.candidates(self, previous: Build, latest: Build) -> List<Rename> {
   // A neighbor that has no partner gets a number that the previous build doesn't use.
   new = profiles(latest, c => @partners[c] is none, c => @partners[c] else @is_taken.size + c)
 
+  catalog = Catalog(new.map(entry => entry.1))
+
   var found = List<Rename>()
   for (was, gone_profile) in gone {
-    for (now, new_profile) in new {
-      signs = likeness.compare(gone_profile, new_profile) else continue
-      found.push(Rename { previous: was, latest: now, likeness: signs })
+    for (at, signs) in catalog.alike(gone_profile) {
+      found.push(Rename { previous: was, latest: new[at].0, likeness: signs })
     }
   }
 
