@@ -112,7 +112,7 @@ fn Catalog.worth_comparing(self, profile: Profile) -> List<Size> {
 }
 
 // Returns none unless the signs are enough to call it a rename.
-fn compare(gone: Profile, new: Profile) -> Likeness? {
+pub fn compare(gone: Profile, new: Profile) -> Likeness? {
   if gone.package != new.package { return none }
 
   has_same_stem = not gone.stem.is_empty() and gone.stem == new.stem

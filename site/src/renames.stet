@@ -2,6 +2,7 @@
 import json { Json }
 import ./build { Build }
 import ./likeness { Catalog, Likeness, Profile }
+import ./paths
 
 pub data Names is Json { previous: Text, latest: Text }
 
@@ -75,6 +76,10 @@ pub fn pair_up(previous: Build, latest: Build, corrections: Corrections) -> Pair
     }
   }
 
+  for rename in pairing.moves(previous, latest) {
+    if not corrections.unpaired.has(rename.names(previous, latest)) { pairing.offer(rename) }
+  }
+
   for _ in 0..max_rounds {
     found_before = pairing.renames.size
     for rename in pairing.candidates(previous, latest) {
@@ -115,13 +120,39 @@ fn Pairing.offer(edit self, rename: Rename) {
   @renames.push(rename)
 }
 
+// The files that have only moved: no other that's gone or new has their last part, and their size
+// is close. Moving a folder can rename thousands, which are then out of the way of the search.
+fn Pairing.moves(self, previous: Build, latest: Build) -> List<Rename> {
+  (gone, new) = @singles(previous, latest)
+  arrivals = by_last_part(new, latest)
+
+  var found = List<Rename>()
+  for last_part, departed in by_last_part(gone, previous) {
+    if departed is [only] and arrivals.get(last_part) is some([arrived]) {
+      ((was, gone_profile), (now, new_profile)) = (gone[only], new[arrived])
+      signs = likeness.compare(gone_profile, new_profile) else continue
+      if signs.size != :different {
+        found.push(Rename { previous: was, latest: now, likeness: signs })
+      }
+    }
+  }
+
+  found
+}
+
+fn by_last_part(singles: [(Size, Profile)], build: Build) -> Map<Text, List<Size>> {
+  var found = Map<Text, List<Size>>()
+  for at, (position, _) in singles {
+    name = build.components[position].name
+    if name.has('/') { found.get_or_insert(paths.base_name(name), []).push(at) }
+  }
+
+  found
+}
+
 // The likely renames among the components that have no partner yet, the likeliest first.
 fn Pairing.candidates(self, previous: Build, latest: Build) -> List<Rename> {
-  gone = profiles(previous, c => not @is_taken[c], c => c)
-
-  // A neighbor that has no partner gets a number that the previous build doesn't use.
-  new = profiles(latest, c => @partners[c] is none, c => @partners[c] else @is_taken.size + c)
-
+  (gone, new) = @singles(previous, latest)
   catalog = Catalog(new.map(entry => entry.1))
 
   var found = List<Rename>()
@@ -133,6 +164,18 @@ fn Pairing.candidates(self, previous: Build, latest: Build) -> List<Rename> {
 
   found.sort_by_int(rename => -(rename.likeness?.score else 0))
   found
+}
+
+// The components that have no partner yet: those that have gone, and those that are new.
+fn Pairing.singles(
+  self,
+  previous: Build,
+  latest: Build,
+) -> (List<(Size, Profile)>, List<(Size, Profile)>) {
+  gone = profiles(previous, c => not @is_taken[c], c => c)
+
+  // A neighbor that has no partner gets a number that the previous build doesn't use.
+  (gone, profiles(latest, c => @partners[c] is none, c => @partners[c] else @is_taken.size + c))
 }
 
 fn profiles(

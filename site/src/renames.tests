@@ -135,3 +135,24 @@ test "two files of one package aren't alike just for that" {
   (gone, new) = ("node_modules/qs/parse.js", "node_modules/qs/formats.js")
   expect renames_in(using(gone, 100), using(new, 110)) == []
 }
+
+test "a file that has only moved is paired first, unless that pair has been split" {
+  previous = using("pay/Card.tsx", 900)
+  latest = "app 1 -> pay/Cards.tsx\npay/Cards.tsx 900 -> ui/Card.tsx\nui/Card.tsx 750"
+  expect renames_in(previous, latest) == ["pay/Card.tsx is ui/Card.tsx"]
+  unpaired = [Names { previous: "pay/Card.tsx", latest: "ui/Card.tsx" }]
+  expect renames_in(previous, latest, Corrections { unpaired }) == ["pay/Card.tsx is pay/Cards.tsx"]
+}
+
+test "of two files with the same last part, the likelier is paired" {
+  expect renames_in("a/types.ts 100", "b/types.ts 90\nc/types.ts 100")
+    == ["a/types.ts is c/types.ts"]
+  expect renames_in("b/types.ts 90\nc/types.ts 100", "a/types.ts 100")
+    == ["c/types.ts is a/types.ts"]
+}
+
+test "a folder of 10,000 files that are all alike can be moved" {
+  previous = List.filled_by(10_000, n => "src/file-{n}.js 500").join("\n")
+  found = renames_in(previous, previous.replace("src/", "app/"))
+  expect found == List.filled_by(10_000, n => "src/file-{n}.js is app/file-{n}.js").sorted()
+}
