@@ -1,5 +1,6 @@
 // One version of the app: the previous build, the latest, or the latest with some changes reversed.
 import ./reach { Reference, Wiring, is_reachable }
+import ./routes { Routes }
 import ./sizes { Bytes }
 
 // The versions of an app all number their components alike, so a bundle also has a place for those
@@ -56,6 +57,25 @@ pub fn Bundle.kept_only_by(self, reference: Reference) -> List<Size> {
   }
 
   kept
+}
+
+// One reference into each component, which between them keep the whole app. Cutting any other one
+// drops nothing, which saves a search for each of the thousands that can lead to one library.
+pub fn Bundle.backbone(self) -> Set<Reference> {
+  claim every r: Reference {
+    result.has(r)
+      or every c in 0..@count() { @is_shipped[c] == is_reachable(@wiring.references, r, c) }
+  }
+
+  shortest = Routes(self)
+  found = @wiring.references.filter(reference => shortest.takes(reference))
+
+  // Finding the routes isn't proved, so its work is checked here.
+  if Wiring(@count(), found).reached() != @is_shipped {
+    panic("the shortest routes lead to all that ships")
+  }
+
+  Set.of(found)
 }
 
 pub proof fn Bundle.ships_what_it_refers_to(self) {

@@ -211,6 +211,7 @@ fn holds(bundle: Bundle, other: Bundle) -> List<Hold> {
   }
 
   var found = List<Hold>.filled(bundle.count(), :shared([]))
+  backbone = bundle.backbone()
   for done, door in bundle.wiring.references {
     // Each hold is right as far as the references that have been tried.
     invariant every c, hold in found { is_hold_so_far(bundle, other, c, hold, done) }
@@ -219,7 +220,7 @@ fn holds(bundle: Bundle, other: Bundle) -> List<Hold> {
       bundle.is_shipped[door.from] and other.is_shipped[door.from] and not other.is_shipped[door.to]
     if not leads_out { continue }
 
-    stays = bundle.wiring.reached(cut: door)
+    stays = if backbone.has(door) { bundle.wiring.reached(cut: door) } else { bundle.is_shipped }
     pulled_in = behind(door, bundle, other)
     for at, component in pulled_in {
       invariant every c, hold in found { is_hold_so_far(bundle, other, c, hold, done) }

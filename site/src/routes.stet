@@ -30,6 +30,10 @@ pub fn Routes.to(self, component: Size) -> List<Size> {
   stops.reversed()
 }
 
+pub fn Routes.takes(self, reference: Reference) -> Bool {
+  @came_from[reference.to] == reference.from
+}
+
 test "a route is the shortest that avoids the cut, and doesn't go round a circle" {
   pairs: List<(Size, Size)> = [(root, 1), (1, 2), (2, 3), (3, 2), (3, 4), (1, 4)]
   bundle = Bundle([0, 1, 1, 1, 1, 1], pairs.map(((from, to)) => Reference { from, to }))
