@@ -67,8 +67,18 @@ pub fn series(items: [Text], most: Size = 4) -> Text {
 expect series([]) == "" and series(["a"]) == "a" and series(["a", "b", "c"]) == "a, b and c"
 expect series(["a", "b", "c", "d"], most: 3) == "a, b and 2 more"
 
+// If there's no room for them all, the largest are named, largest first.
 pub fn names(components: [Size], both: Comparison, most: Size = 4) -> Text {
-  series(components.map(component => Text(both.name(component))), most)
+  var listed = components.list()
+  if listed.size > most {
+    listed.sort_by(c => if both.latest.is_shipped[c] {
+      -both.latest.weight(c)
+    } else {
+      -both.previous.weight(c)
+    })
+  }
+
+  series(listed.map(component => Text(both.name(component))), most)
 }
 
 pub fn titles(changes: [Change], both: Comparison, most: Size = 4) -> Text {

@@ -15,3 +15,10 @@ test "each kind of change is called what it is" {
     "the build → widget: New entry point",
   ]
 }
+
+test "a list that's cut short names the largest, whether they've come or gone" {
+  (few, many) = ("app 1", "app 1 -> a, b, c, d\na 20\nb 40\nc 10\nd 30")
+  both = if each(false, true) { compared(few, many) } else { compared(many, few) }
+  expect names([2, 3, 4, 5], both, most: 3) == "b, d and 2 more"
+  expect names([2, 3, 4, 5], both) == "a, b, c and d"
+}

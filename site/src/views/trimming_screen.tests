@@ -1,6 +1,6 @@
 // The figures that these tests expect were added up by hand from the listings in example/.
 import test_tabs { BrowserTab, css, open_tab }
-import ../page_helpers { open_with }
+import ../page_helpers { open_with, open_with_pasted }
 
 with test_tabs
 
@@ -174,4 +174,15 @@ test "a reversal with a part in two joint savings shows both, and each team is n
   expect tab.texts(css(".joint li small")) == ["Drops maps.", "Drops fonts."]
   expect tab.texts(css(".team li small"))[0]
     == "Drops scan. Together with app → maps and home → maps, it drops maps. Together with home → fonts, it drops fonts."
+}
+
+test "a list that can't name all that it drops names the largest" {
+  libraries = List.filled_by(12, n => "feed -> lib{n + 1}\nlib{n + 1} {10 * (n + 1)}")
+  tab = open_with_pasted("app 100", "app 100 -> feed\nfeed 1\n{libraries.join("\n")}")
+  tab.click("Reverse app → feed")
+  tab.click("Trimming lists")
+  tab.click("Download")
+  expect tab.downloads()[0]
+    .text()
+    .contains("(−781 B). Drops lib12, lib11, lib10, lib9, lib8, lib7, lib6 and 6 more.")
 }
