@@ -6,7 +6,7 @@ import ../ledger { Line }
 import ../review { heading_of }
 import ../wording
 import ../workspace
-import ./parts { Charge, SubjectLink, needs_footer }
+import ./parts { Charge, SubjectLink, Wrapped, needs_footer }
 
 data Row { place: Int, components: Text, holders: Text, bytes: Int, fate: Text }
 Row is fields.Fields
@@ -43,10 +43,10 @@ pub view BaggageTable() {
         line = @lines.get(row.place) else return
         match field {
           "components" => <SubjectLink subject={:baggage(line.cause)}>
-            <strong>{row.components}</strong>
+            <strong><Wrapped text={row.components}/></strong>
           </SubjectLink>
           "bytes" => <Charge bytes={row.bytes} tone={heading_of(line)}/>
-          else => "{@table.cell_text(row, field)}"
+          else => <Wrapped text="{@table.cell_text(row, field)}"/>
         }
       }
     </data_table.Table>

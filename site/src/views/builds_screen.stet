@@ -7,6 +7,7 @@ import ../drafts { Side }
 import ../listing { Problem }
 import ../sizes
 import ../source { Reading }
+import ./parts { Wrapped }
 
 const most_problems_shown = 5
 const format_example = """
@@ -160,7 +161,7 @@ view Problems(problems: [Problem]) {
 
 view Messages(tone: Literal, messages: [Text]) {
   for at, message in messages.first_items(most_problems_shown) key at {
-    <p class={tone}>{message}</p>
+    <p class={tone}><Wrapped text={message}/></p>
   }
   if messages.size > most_problems_shown {
     <p class={tone}>"…and {(messages.size - most_problems_shown).with_commas()} more."</p>

@@ -4,7 +4,7 @@ import extra/data_table
 import ../changes { Change }
 import ../wording
 import ../workspace
-import ./parts { Charge, DecisionButtons, Saving, SubjectLink, needs_footer }
+import ./parts { Charge, DecisionButtons, Saving, SubjectLink, Wrapped, needs_footer }
 
 // A table's rows can only hold plain fields, so a row finds its change by its place on the agenda.
 data Row { place: Int, id: Text, title: Text, kind: Text, team: Text, charged: Int }
@@ -52,7 +52,9 @@ pub view ChangeTable() {
         change = @agenda.get(row.place) else return
         match field {
           "title" => <span class="two-lines">
-            <SubjectLink subject={:change(change)}><strong>{row.title}</strong></SubjectLink>
+            <SubjectLink subject={:change(change)}>
+              <strong><Wrapped text={row.title}/></strong>
+            </SubjectLink>
             <small>{row.kind}</small>
           </span>
           "charged" => <Charge

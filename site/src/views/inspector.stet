@@ -9,7 +9,7 @@ import ../sizes
 import ../wording
 import ../workspace
 import ./inspector_lists { Baggage, ChangeList, ComponentList, RouteLine }
-import ./parts { Charge, DecisionButtons, Saving }
+import ./parts { Charge, DecisionButtons, Saving, Wrapped }
 
 pub view Inspector() {
   subject = selection.subject else return
@@ -29,7 +29,7 @@ view ChangeDetails(change: Change) {
   <div class="subject" data-tone={tone}>
     <hgroup>
       <p>"{wording.kind_of(change, both)} · {change.team(both)}"</p>
-      <h2>{change.title(both)}</h2>
+      <h2><Wrapped text={change.title(both)}/></h2>
     </hgroup>
     if not change.is_inner(both) {
       <Charge bytes={workspace.review.charge(change)} tone={tone}/>
@@ -54,7 +54,7 @@ view AddedDetails(reference: Reference) {
 
   if Change.added(reference).is_inner(@both) {
     <p>
-      "{@both.name(reference.from)} is new too, so any growth here is charged to what pulled it in."
+      <Wrapped text="{@both.name(reference.from)} is new too, so any growth here is charged to what pulled it in."/>
     </p>
   }
   if not @other_way.is_empty() {
@@ -63,7 +63,7 @@ view AddedDetails(reference: Reference) {
   <ComponentList title="Only this reference keeps" components={@kept} bundle={@both.latest}/>
   if not @older.is_empty() {
     <p class="caution">
-      "The previous build had {wording.names(@older, @both)} too, so that isn't charged here. Check that the app can do without it."
+      <Wrapped text="The previous build had {wording.names(@older, @both)} too, so that isn't charged here. Check that the app can do without it."/>
     </p>
   }
   <Baggage title="Shared with other references" change={:added(reference)}/>
@@ -89,7 +89,9 @@ view ResizedDetails(component: Size) {
 
   <p>
     "It went from {sizes.exact(both.previous.bytes[component])} to {sizes.exact(both.latest.bytes[component])}. "
-    if both.labels[component].former_name is some(name) { "It used to be called {name}. " }
+    if both.labels[component].former_name is some(name) {
+      <Wrapped text="It used to be called {name}. "/>
+    }
     "Reversing this puts it back to its old size."
   </p>
   <RouteLine label="It's in the app through" stops={Routes(both.latest).to(component)}/>
@@ -105,7 +107,7 @@ view BaggageDetails(cause: Cause) {
       <p>
         if is_new { "Shared baggage" } else { "Shared removal" }
       </p>
-      <h2>{wording.names(line.components, both, most: 3)}</h2>
+      <h2><Wrapped text={wording.names(line.components, both, most: 3)}/></h2>
     </hgroup>
     <Charge bytes={line.bytes} tone={heading_of(line)}/>
   </div>

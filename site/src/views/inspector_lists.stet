@@ -4,7 +4,7 @@ import ../changes { Change }
 import ../sizes
 import ../wording
 import ../workspace
-import ./parts { ReverseButton, Saving, SubjectLink }
+import ./parts { ReverseButton, Saving, SubjectLink, Wrapped }
 
 const first_rows = 5
 const more_rows = 25
@@ -19,7 +19,7 @@ pub view ComponentList(title: Str, components: [Size], bundle: Bundle) {
     view row(at) {
       component = largest_first[at]
       <span class="name" class.out={not workspace.plan.projected.is_shipped[component]}>
-        {workspace.review.both.name(component)}
+        <Wrapped text={workspace.review.both.name(component)}/>
       </span>
       <span class="share" aria-hidden="true">
         <span style.width="{bundle.weight(component) * 100 / max(total, 1)}%"></span>
@@ -47,9 +47,9 @@ pub view Baggage(title: Str, change: Change) {
       others = changes.behind(line.cause).filter(other => other != change)
       <span class="two-lines name">
         <SubjectLink subject={:baggage(line.cause)}>
-          {wording.names(line.components, both, most: 3)}
+          <Wrapped text={wording.names(line.components, both, most: 3)}/>
         </SubjectLink>
-        <small>"with {wording.titles(others, both, most: 3)}"</small>
+        <small><Wrapped text="with {wording.titles(others, both, most: 3)}"/></small>
       </span>
       <span class="two-lines size">
         <span>{sizes.rounded(line.bytes.abs())}</span>
@@ -67,7 +67,7 @@ pub view ChangeList(title: Str, listed: [Change]) {
       change = listed[at]
       name = change.title(workspace.review.both)
       <span class="two-lines name">
-        <SubjectLink subject={:change(change)}>{name}</SubjectLink>
+        <SubjectLink subject={:change(change)}><Wrapped text={name}/></SubjectLink>
         <small><Saving change={change}/></small>
       </span>
       <ReverseButton change={change} name="{name} from here"/>
@@ -93,5 +93,9 @@ view Rows(title: Str, figure: Str, count: Size, row: view(Size), ...section) {
 }
 
 pub view RouteLine(label: Str, stops: [Size]) {
-  <p class="route">"{label} " <strong>{wording.route(stops, workspace.review.both)}</strong></p>
+  <p class="route">
+    <Wrapped text="{label} "/> <strong>
+      <Wrapped text={wording.route(stops, workspace.review.both)}/>
+    </strong>
+  </p>
 }

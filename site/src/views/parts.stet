@@ -35,6 +35,14 @@ pub view ReverseButton(change: Change, name: Str) {
   </button>
 }
 
+// Text with names in it. A long path wraps at its slashes, and is still copied as it was written.
+pub view Wrapped(text: Str) {
+  for at, piece in text.split('/').list() key at {
+    if at > 0 { "/"<wbr/> }
+    {piece}
+  }
+}
+
 pub view SubjectLink(subject: Subject, children: view()) {
   <button
     class="plain subject-link"

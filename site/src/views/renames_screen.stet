@@ -9,7 +9,7 @@ import ../likeness { Level, Likeness }
 import ../renames { Names, Rename }
 import ../sizes
 import ../workspace
-import ./parts { needs_footer }
+import ./parts { Wrapped, needs_footer }
 
 const most_suggestions = 50
 
@@ -80,7 +80,7 @@ view RenameTable() {
     <data_table.Table table={@table} label="Renames" empty="Nothing looks like a rename.">
       view cell(row, field) {
         match field {
-          "latest" => <strong>{row.latest}</strong>
+          "latest" => <strong><Wrapped text={row.latest}/></strong>
           "growth" => "{sizes.exact_change(row.growth)}"
           "actions" => <button
             class="small"
@@ -89,7 +89,7 @@ view RenameTable() {
           >
             "Not a rename"
           </button>
-          else => "{@table.cell_text(row, field)}"
+          else => <Wrapped text="{@table.cell_text(row, field)}"/>
         }
       }
     </data_table.Table>
@@ -154,7 +154,7 @@ view NameField(label: Str, names: [Text], edit text: Text) {
       on.input={@text = value}
       on.pick={@text = value}
     >
-      view row(name) { {name} }
+      view row(name) { <Wrapped text={name}/> }
     </combobox.Combobox>
   </label>
 }

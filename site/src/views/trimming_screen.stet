@@ -8,6 +8,7 @@ import ../sizes
 import ../trimming { TeamList, Trim }
 import ../wording
 import ../workspace
+import ./parts { Wrapped }
 
 action copy_text(text: Text, what: Text) {
   queue if running
@@ -125,7 +126,9 @@ view JointCard(trims: [Trim]) {
 
 view Item(title: Str, note: Str, saving: Int) {
   <li>
-    <span class="two-lines"><strong>{title}</strong><small>{note}</small></span>
+    <span class="two-lines">
+      <strong><Wrapped text={title}/></strong><small><Wrapped text={note}/></small>
+    </span>
     <span class="figure">{sizes.rounded_change(-saving)}</span>
   </li>
 }
