@@ -1,6 +1,7 @@
 // Chooses what the map shows: what has changed, and how the app gets to it.
 import ./changes { Change }
-import ./layout { Layout, Point, Wire }
+import ./framing { Area }
+import ./layout { Layout, Point, Wire, box_height, box_width }
 import ./reach { Reference, root }
 import ./review { Review }
 import ./routes { Routes }
@@ -51,11 +52,17 @@ pub fn scene_of(review: Review, focus: [Change], focus_components: [Size]) -> Sc
 
   shown.extend(atlas.needed_for(review, focus, focus_components))
 
-  components = shown.keys().sorted()
   links = atlas.links_among(review, shown)
-  place_of = Map.of(List.filled_by(components.size, at => at), at => (components[at], Size(at)))
-  edges = links.map(link => (place_of[link.reference.from], place_of[link.reference.to]))
-  arranged = layout.arrange(components.size, edges)
+  var components = shown.keys().sorted()
+  var arranged = laid_out(components, links)
+
+  // A box is level with the middle of those that it refers to. So if they can't all be in view,
+  // the largest changes go in the middle, where both of their ends can be.
+  if framing.is_too_tall(arranged) {
+    components = from_the_middle(shown.keys())
+    arranged = laid_out(components, links)
+  }
+
   Scene {
     buttons: buttons_on(links, arranged.wires, review),
     layout: arranged,
@@ -64,6 +71,52 @@ pub fn scene_of(review: Review, focus: [Change], focus_components: [Size]) -> Sc
     ),
     components,
     links,
+  }
+}
+
+fn laid_out(components: [Size], links: [Link]) -> Layout {
+  place_of = Map.of(List.filled_by(components.size, at => at), at => (components[at], Size(at)))
+  edges = links.map(link => (place_of[link.reference.from], place_of[link.reference.to]))
+  layout.arrange(components.size, edges)
+}
+
+fn from_the_middle(components: [Size]) -> List<Size> {
+  var found = List<Size>()
+  for at, component in components {
+    found.insert(if at % 2 == 0 { 0 } else { at }, component)
+  }
+
+  found
+}
+
+// Where the selection is drawn, with what matters most first: what each change leads to, its button
+// and where it starts. Shared baggage puts its own components before those.
+pub fn Scene.areas_of(self, focus: [Change], focus_components: [Size]) -> List<Area> {
+  boxes = focus_components.filter_map(component => @box_of(component))
+  var found = List<Area?>()
+  for change in focus.first_items(most_for_one_change) {
+    match change {
+      :added(it) | :removed(it) => {
+        button = @buttons.first_where(button => button.change == change)
+        found.extend([@box_of(it.to), button?.area(), @box_of(it.from)])
+      }
+      :resized(component) => found.push(@box_of(component))
+    }
+  }
+
+  parts = found.filter_map(area => area)
+  if focus.size > 1 { boxes + parts } else { parts + boxes }
+}
+
+fn Scene.box_of(self, component: Size) -> Area? {
+  corner = @layout.corners[try @components.find(component)]
+  Area { from: corner, to: Point { x: corner.x + box_width, y: corner.y + box_height } }
+}
+
+fn Button.area(self) -> Area {
+  Area {
+    from: Point { x: @center.x - button_radius, y: @center.y - button_radius },
+    to: Point { x: @center.x + button_radius, y: @center.y + button_radius },
   }
 }
 

@@ -1,7 +1,7 @@
 /* The padding keeps the zoom buttons off the last row of boxes. */
 .drawing { display: block; width: 100%; max-height: 36rem; padding-bottom: 2.25rem; user-select: none; }
 
-.viewport.narrow { height: 22rem; }
+.zoomed .drawing { padding-bottom: 0; }
 
 .legend { display: flex; flex-wrap: wrap; gap: 0 1rem; margin: 0; padding: 0; list-style: none; font-size: 0.8rem; color: var(--muted-foreground); }
 .legend li { margin: 0; }

@@ -1,5 +1,6 @@
 // A map of what pulls in what. References can be cut on it, and what they kept then fades out.
 import extra/zoomable { Zoomable }
+import ../framing { Frame }
 import ../layout { Point, box_height, box_width }
 import ../reach { root }
 import ../review { heading_of }
@@ -9,23 +10,42 @@ import ../sizes
 import ../workspace
 import ./map_links { Connector, Scissors }
 
-const margin = 8.0
 const longest_name = 15
-
-// A small map is centered in a frame of this width, so that its boxes aren't blown up.
-const least_width = 860.0
 
 live scene = scene_of(workspace.review, selection.focus_changes, selection.focus_components)
 
+live selected_areas = @scene.areas_of(selection.focus_changes, selection.focus_components)
+
+// About how wide changes_screen.css leaves the frame. Only the size of the names depends on it.
+fn frame_pixels() -> F64 {
+  window = F64(Window.size().0)
+  if window > 1100.0 { 0.66 * min(window, 1550.0) } else { max(0.96 * window - 55.0, 200.0) }
+}
+
 pub view ChangeMap() {
-  // All of a map is too small to read on a phone, so there it starts out zoomed in.
-  var is_narrow = Window.matches_media("(max-width: 700px)")
-  var zoom = zoomable.Zoom.new(scale: if @is_narrow { 2.2 } else { 1.0 })
+  var has_focus = false
+  var pixels = frame_pixels()
+  live frame = Frame(@scene.layout, @pixels)
+  var zoom = @frame.aimed_at(@selected_areas, @frame.scale)
+
+  task open_on_selection {
+    restart on @frame
+
+    @zoom = @frame.aimed_at(@selected_areas, @frame.scale)
+  }
+
+  // What's chosen on the map itself is in view already, and mustn't move from under the pointer.
+  task follow_selection {
+    restart on @selected_areas
+
+    if not @has_focus and @selected_areas.first() is some(area) and not @frame.shows(area, @zoom) {
+      @zoom = @frame.aimed_at(@selected_areas, @zoom.scale)
+    }
+  }
 
   if @scene.components.is_empty() { return }
 
   arranged = @scene.layout
-  width = max(arranged.width + 2.0 * margin, least_width)
 
   <section class="panel map">
     <header>
@@ -37,9 +57,14 @@ pub view ChangeMap() {
         <li data-tone="removed">"Shrank or left"</li>
       </ul>
     </header>
-    <div class="viewport" class.narrow={@is_narrow}>
-      <Zoomable label="Map of the changes" zoom={edit @zoom} fills={@is_narrow}>
-        <svg class="drawing" viewBox="{(arranged.width - width) / 2.0} 0 {width} {arranged.height}">
+    <div
+      class="viewport"
+      class.zoomed={@frame.scale > 1.0}
+      on.focusin={@has_focus = true}
+      on.focusout={@has_focus = false}
+    >
+      <Zoomable label="Map of the changes" zoom={edit @zoom} most={8.0 * @frame.scale}>
+        <svg class="drawing" viewBox="{@frame.left} {@frame.top} {@frame.width} {@frame.height}">
           for at, link in @scene.links key link.reference {
             <Connector link={link} wire={arranged.wires[at]}/>
           }

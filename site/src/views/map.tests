@@ -1,5 +1,7 @@
-import test_tabs { css, open_tab }
+import json
+import test_tabs { BrowserTab, css, open_blank_tab, open_tab, wait }
 import ../page_helpers { open_with }
+import ../workspace { Listings }
 
 with test_tabs
 
@@ -58,4 +60,78 @@ test "two references that cross each have scissors of their own" {
     title => tab.attribute("Reverse {title} on the map", "transform")
   )
   expect places[0] != places[1] and tab.count(css(".scissors")) == 4
+}
+
+fn file(n: Int) -> Text { "src/features/rewards/Widget{n}.tsx" }
+
+// Each of 40 files is larger than the one before, and is imported by what `parent` gives.
+fn open_with_forty_files(
+  width: Int,
+  parent: fn(Int) -> Text,
+  have_grown: Bool = false,
+) -> BrowserTab {
+  imports = List.filled_by(40, n => "{parent(n)} -> {file(n)}\n").join("")
+  before = if have_grown { imports + List.filled_by(40, n => "{file(n)} 1\n").join("") } else { "" }
+  after = imports + List.filled_by(40, n => "{file(n)} {1000 + n}\n").join("")
+  tab = open_blank_tab()
+  tab.resize(width, 800)
+  tab.visit("/")
+  tab.store(:local, "listings", json.encode(Listings {
+    previous: "{before}main 1",
+    latest: "{after}main 1",
+  }))
+
+  tab.reload()
+  wait(1s)
+  tab
+}
+
+fn is_in_view(tab: BrowserTab, target: Str) -> Bool {
+  (frame, it) = (tab.bounding_box(css(".viewport")), tab.bounding_box(target))
+  frame.x <= it.x
+    and it.x + it.width <= frame.x + frame.width
+    and frame.y <= it.y
+    and it.y + it.height <= frame.y + frame.height
+}
+
+// A name is 12.5 units high, and its box is 42.
+fn name_pixels(tab: BrowserTab) -> F64 {
+  tab.bounding_box(css(".box.selected .frame")).height / 43.0 * 12.5
+}
+
+test "a map of 40 changed files opens with legible names, on the selected change" {
+  tab = open_with_forty_files(each(1280, 390), _ => "main")
+  expect name_pixels(tab) >= 10.5 and is_in_view(tab, "Explain {file(39)}")
+  expect is_in_view(tab, "Reverse main → {file(39)} on the map")
+  expect not is_in_view(tab, "Explain {file(13)}")
+
+  // The last of these wasn't on the map.
+  for n in [20, 15, 2] {
+    tab.type("Search the changes", "Widget{n}.")
+    wait(1s)
+    tab.click(css(".changes .subject-link"))
+    wait(1s)
+    expect name_pixels(tab) >= 10.5 and is_in_view(tab, "Explain {file(n)}")
+  }
+}
+
+test "a wide map opens as legibly as a tall one" {
+  tab = open_with_forty_files(
+    1280,
+    n => if n == 0 { "main" } else { file(n - 1) },
+    have_grown: true,
+  )
+  expect name_pixels(tab) >= 10.5 and is_in_view(tab, "Explain {file(39)}")
+}
+
+test "a large map stays still when something in view is chosen, and can still be shown whole" {
+  tab = open_with_forty_files(1280, _ => "main")
+  place = tab.bounding_box("Explain {file(37)}")
+  tab.click("Explain {file(37)}")
+  tab.click("Reverse main → {file(38)} on the map")
+  wait(1s)
+  expect tab.bounding_box("Explain {file(37)}") == place
+  tab.click("Show all")
+  wait(1s)
+  expect is_in_view(tab, "Explain {file(13)}") and is_in_view(tab, "Explain {file(14)}")
 }
