@@ -36,6 +36,9 @@ pub fn Frame.new(arranged: Layout, frame_pixels: F64) -> Frame {
   around(arranged, across * scale, down * scale, scale)
 }
 
+// How wide a layout can be without having to shrink.
+pub fn room_in(frame_pixels: F64) -> F64 { min(frame_pixels, least_width) - 2.0 * margin }
+
 pub fn is_too_tall(arranged: Layout) -> Bool { arranged.height * least_legible > most_frame_pixels }
 
 fn around(arranged: Layout, width: F64, height: F64, scale: F64) -> Frame {
@@ -74,9 +77,10 @@ pub fn Frame.aimed_at(self, areas: [Area], scale: F64) -> Zoom {
   )
 }
 
-// The view stops at the layout's edges, and a layout that fits in it is centered.
+// The view stops just past the layout's edges, and never leaves the picture. A layout
+// that fits in it is centered.
 fn middle_for(wanted: F64, in_view: F64, start: F64, whole: F64, overshoot: F64) -> F64 {
-  slack = max(0.0, (whole + 2.0 * start - in_view) / 2.0 + overshoot)
+  slack = max(0.0, (whole - in_view) / 2.0 + min(0.0, start + overshoot))
   middle = start + whole / 2.0
   (wanted.clamp(middle - slack, middle + slack) - start) / whole
 }

@@ -32,3 +32,11 @@ test "a tall map has its largest change level with where that starts" {
   opening = frame.aimed_at(areas, frame.scale)
   expect frame.scale > 2.0 and areas.size == 3 and areas.all(area => frame.shows(area, opening))
 }
+
+test "a map that's shown whole isn't moved toward the selection" {
+  review = review_of("app 1\nwidget 1", "app 1 -> maps\nmaps 9\nwidget 2")
+  drawn = scene_of(review, [], [])
+  areas = drawn.areas_of([review.changes[each(0, 1)]], [])
+  frame = Frame(drawn.layout, each(840.0, 300.0))
+  expect frame.scale == 1.0 and frame.aimed_at(areas, frame.scale) == Zoom()
+}

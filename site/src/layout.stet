@@ -1,7 +1,7 @@
 // Lays a graph out in columns, so that its edges run from left to right.
 import graph
 
-pub const box_width = 132.0
+pub const narrowest_box = 132.0
 pub const box_height = 42.0
 const column_gap = 54.0
 const box_gap = 12.0
@@ -28,7 +28,7 @@ pub fn Wire.point_on_first_curve(self, share: F64) -> Point {
 }
 
 // `corners` has the top left of each node's box, and `wires` the way that each edge takes.
-pub data Layout { corners: List<Point>, wires: List<Wire>, width: F64, height: F64 }
+pub data Layout { corners: List<Point>, wires: List<Wire>, box_width: F64, width: F64, height: F64 }
 
 // A slot is a node's box, or a lane that takes a long edge between the boxes of a column.
 type Slot {
@@ -39,7 +39,13 @@ type Slot {
   right: List<Size> = [],
 }
 
-pub fn arrange(count: Size, edges: [(Size, Size)]) -> Layout {
+// The boxes grow toward `wanted_width` for as long as all of the columns fit in `room`.
+pub fn arrange(
+  count: Size,
+  edges: [(Size, Size)],
+  wanted_width: F64 = 0.0,
+  room: F64 = 0.0,
+) -> Layout {
   ranks = ranks_of(count, edges)
   forward = edges.map(((from, to)) => if ranks[from] < ranks[to] { (from, to) } else { (to, from) })
   var slots =
@@ -51,16 +57,20 @@ pub fn arrange(count: Size, edges: [(Size, Size)]) -> Layout {
   top = slots.map(slot => slot.middle - slot.height / 2.0).min() else 0.0
   for edit slot in slots { slot.middle = (slot.middle - top).round() }
 
+  columns = (slots.map(slot => slot.column).max() else 0) + 1
+  box_width =
+    max(narrowest_box, min(wanted_width, (room + column_gap) / F64(columns) - column_gap).floor())
   Layout {
     corners: slots[..count].map(slot => Point {
-      x: left_of(slot),
+      x: left_of(slot, box_width),
       y: slot.middle - box_height / 2.0,
     }),
     wires: List.filled_by(edges.size, at => Wire {
-      points: points_along(chains[at], slots),
+      points: points_along(chains[at], slots, box_width),
       is_backward: forward[at] != edges[at],
     }),
-    width: (slots.map(left_of).max() else 0.0) + box_width,
+    box_width,
+    width: F64(columns) * (box_width + column_gap) - column_gap,
     height: slots.map(slot => slot.middle + slot.height / 2.0).max() else 0.0,
   }
 }
@@ -159,16 +169,19 @@ fn stacked(above: Pile, take below: Pile) -> Pile {
   }
 }
 
-fn left_of(slot: Slot) -> F64 { F64(slot.column) * (box_width + column_gap) }
+fn left_of(slot: Slot, box_width: F64) -> F64 { F64(slot.column) * (box_width + column_gap) }
 
 // A wire leaves the right of its first box, crosses each lane, and ends at the left of its last.
-fn points_along(chain: [Size], slots: [Slot]) -> List<Point> {
+fn points_along(chain: [Size], slots: [Slot], box_width: F64) -> List<Point> {
   var points = List<Point>()
   for step, at in chain {
     slot = slots[at]
-    if step > 0 { points.push(Point { x: left_of(slot), y: slot.middle }) }
+    if step > 0 {
+      points.push(Point { x: left_of(slot, box_width), y: slot.middle })
+    }
+
     if step < chain.size - 1 {
-      points.push(Point { x: left_of(slot) + box_width, y: slot.middle })
+      points.push(Point { x: left_of(slot, box_width) + box_width, y: slot.middle })
     }
   }
 

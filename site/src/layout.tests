@@ -18,9 +18,10 @@ test "no box overlaps another or a wire, and each wire joins its own boxes" (
   pairs: [(Node, Node); 12],
 ) {
   edges = pairs.filter(((from, to)) => from != to).map(((from, to)) => (Size(from), Size(to)))
-  layout = arrange(8, edges)
+  layout = arrange(8, edges, wanted_width: 250.0, room: each(0.0, 840.0))
   for at, corner in layout.corners {
-    expect 0.0 <= corner.y <= layout.height - box_height and corner.x <= layout.width - box_width
+    expect 0.0 <= corner.y <= layout.height - box_height
+      and corner.x <= layout.width - layout.box_width
     expect layout.corners[..at].all(
       other => other.x != corner.x or (other.y - corner.y).abs() > box_height
     )
@@ -30,7 +31,8 @@ test "no box overlaps another or a wire, and each wire joins its own boxes" (
     (from, to) = edges[at]
     (left, right) = if wire.is_backward { (to, from) } else { (from, to) }
     (start, end) = (layout.corners[left], layout.corners[right])
-    expect wire.points.first() == Point { x: start.x + box_width, y: start.y + box_height / 2.0 }
+    expect wire.points.first()
+      == Point { x: start.x + layout.box_width, y: start.y + box_height / 2.0 }
     expect wire.points.last() == Point { x: end.x, y: end.y + box_height / 2.0 }
     for point in wire.points[..wire.points.size - 1] {
       expect not layout.corners.any(

@@ -1,7 +1,7 @@
 // Chooses what the map shows: what has changed, and how the app gets to it.
 import ./changes { Change }
 import ./framing { Area }
-import ./layout { Layout, Point, Wire, box_height, box_width }
+import ./layout { Layout, Point, Wire, box_height }
 import ./reach { Reference, root }
 import ./review { Review }
 import ./routes { Routes }
@@ -10,6 +10,11 @@ import ./routes { Routes }
 const most_components = 28
 const most_for_one_change = 6
 const most_stops = 3
+
+// A box is widened for a long name, if the map has room.
+const longest_name = 36
+const letter_width = 7.5
+const name_margins = 18.0
 
 pub const button_radius = 10.0
 const button_places = [0.5, 0.65, 0.35, 0.75, 0.25, 0.85, 0.15]
@@ -36,7 +41,12 @@ fn Atlas.new(review: Review) -> Atlas {
 }
 
 // `focus` is shown even if it wouldn't have made the cut, and nothing else moves if it would have.
-pub fn scene_of(review: Review, focus: [Change], focus_components: [Size]) -> Scene {
+pub fn scene_of(
+  review: Review,
+  focus: [Change],
+  focus_components: [Size],
+  room: F64 = 0.0,
+) -> Scene {
   atlas = Atlas(review)
   var shown = Set<Size>()
   for line in review.lines.sorted_by(line => -line.bytes.abs()) {
@@ -53,14 +63,16 @@ pub fn scene_of(review: Review, focus: [Change], focus_components: [Size]) -> Sc
   shown.extend(atlas.needed_for(review, focus, focus_components))
 
   links = atlas.links_among(review, shown)
+  letters = shown.keys().map(component => review.both.name(component).char_count()).max() else 0
+  wanted_width = (F64(min(letters, longest_name)) * letter_width).ceil() + name_margins
   var components = shown.keys().sorted()
-  var arranged = laid_out(components, links)
+  var arranged = laid_out(components, links, wanted_width, room)
 
   // A box is level with the middle of those that it refers to. So if they can't all be in view,
   // the largest changes go in the middle, where both of their ends can be.
   if framing.is_too_tall(arranged) {
     components = from_the_middle(shown.keys())
-    arranged = laid_out(components, links)
+    arranged = laid_out(components, links, wanted_width, room)
   }
 
   Scene {
@@ -74,10 +86,14 @@ pub fn scene_of(review: Review, focus: [Change], focus_components: [Size]) -> Sc
   }
 }
 
-fn laid_out(components: [Size], links: [Link]) -> Layout {
+fn laid_out(components: [Size], links: [Link], wanted_width: F64, room: F64) -> Layout {
   place_of = Map.of(List.filled_by(components.size, at => at), at => (components[at], Size(at)))
   edges = links.map(link => (place_of[link.reference.from], place_of[link.reference.to]))
-  layout.arrange(components.size, edges)
+  layout.arrange(components.size, edges, wanted_width, room)
+}
+
+pub fn letters_in(box_width: F64) -> Int {
+  ((box_width - name_margins) / letter_width).floor().to_int() else panic("a box has a width")
 }
 
 fn from_the_middle(components: [Size]) -> List<Size> {
@@ -110,7 +126,7 @@ pub fn Scene.areas_of(self, focus: [Change], focus_components: [Size]) -> List<A
 
 fn Scene.box_of(self, component: Size) -> Area? {
   corner = @layout.corners[try @components.find(component)]
-  Area { from: corner, to: Point { x: corner.x + box_width, y: corner.y + box_height } }
+  Area { from: corner, to: Point { x: corner.x + @layout.box_width, y: corner.y + box_height } }
 }
 
 fn Button.area(self) -> Area {

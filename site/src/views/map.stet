@@ -1,20 +1,14 @@
 // A map of what pulls in what. References can be cut on it, and what they kept then fades out.
 import extra/zoomable { Zoomable }
-import ../framing { Frame }
-import ../layout { Point, box_height, box_width }
+import ../framing { Frame, room_in }
+import ../layout { Point, box_height }
 import ../reach { root }
 import ../review { heading_of }
-import ../scene { scene_of }
+import ../scene { letters_in, scene_of }
 import ../selection
 import ../sizes
 import ../workspace
 import ./map_links { Connector, Scissors }
-
-const longest_name = 15
-
-live scene = scene_of(workspace.review, selection.focus_changes, selection.focus_components)
-
-live selected_areas = @scene.areas_of(selection.focus_changes, selection.focus_components)
 
 // About how wide changes_screen.css leaves the frame. Only the size of the names depends on it.
 fn frame_pixels() -> F64 {
@@ -25,6 +19,13 @@ fn frame_pixels() -> F64 {
 pub view ChangeMap() {
   var has_focus = false
   var pixels = frame_pixels()
+  live scene = scene_of(
+    workspace.review,
+    selection.focus_changes,
+    selection.focus_components,
+    room_in(@pixels),
+  )
+  live selected_areas = @scene.areas_of(selection.focus_changes, selection.focus_components)
   live frame = Frame(@scene.layout, @pixels)
   var zoom = @frame.aimed_at(@selected_areas, @frame.scale)
 
@@ -69,7 +70,11 @@ pub view ChangeMap() {
             <Connector link={link} wire={arranged.wires[at]}/>
           }
           for at, component in @scene.components key component {
-            <Box component={component} corner={arranged.corners[at]}/>
+            <Box
+              component={component}
+              corner={arranged.corners[at]}
+              box_width={arranged.box_width}
+            />
           }
           for button in @scene.buttons {
             <Scissors change={button.change} center={button.center}/>
@@ -85,7 +90,7 @@ pub view ChangeMap() {
   </section>
 }
 
-view Box(component: Size, corner: Point) {
+view Box(component: Size, corner: Point, box_width: F64) {
   both = workspace.review.both
   line = workspace.review.line_of(component)
   growth = both.latest.weight(component) - both.previous.weight(component)
@@ -119,7 +124,7 @@ view Box(component: Size, corner: Point) {
       height="3"
       rx="1.5"
     />
-    <text class="name" x="9" y="16">{shortened(both.name(component))}</text>
+    <text class="name" x="9" y="16">{shortened(both.name(component), letters_in(box_width))}</text>
     <text class="growth" x="9" y="30">{caption(component, growth, line is not none)}</text>
   </g>
 }
@@ -130,7 +135,7 @@ fn caption(component: Size, growth: Int, has_changed: Bool) -> Text {
 }
 
 // The end of a long name, such as a package's or a path's, says the most.
-fn shortened(name: Str) -> Text {
+fn shortened(name: Str, longest_name: Int) -> Text {
   characters = name.chars.list()
   if characters.size <= longest_name { return name }
   "…" + characters.last_items(longest_name - 1).map(character => "{character}").join("")

@@ -43,7 +43,16 @@ test "a box leads to the change that it's charged to" {
   expect tab.texts(css(".inspector h2")) == ["vision-core and gpu-kernels"]
 }
 
-expect shortened("com.example.payments.receipts") == "…ments.receipts" and shortened("app") == "app"
+expect shortened("com.example.payments.receipts", 15) == "…ments.receipts"
+expect shortened("app", 15) == "app"
+
+test "a long name is shown whole if the map has room, and otherwise by its end" {
+  name = "com.example.payments.receipts"
+  tab = open_with("app 1", "app 1 -> {name}\n{name} 9")
+  expect tab.texts(css(".box .name")) == ["app", name]
+  page_helpers.compare_latest(tab, "app 1 -> {name}\n{name} 9 -> a\na 1 -> b\nb 1 -> c\nc 1")
+  expect tab.texts(css(".box .name"))[1] == "…ments.receipts"
+}
 
 test "the references of a component that has left are dotted too" {
   tab = open_with("app 1", "app 1 -> maps\nmaps 40 -> tiles\ntiles 10")
