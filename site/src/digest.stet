@@ -31,6 +31,11 @@ fn Outline.new(build: Build) -> Outline {
   }
 }
 
+pub proof fn loses_nothing(build: Build) {
+  require every component in build.components { component.team is none }
+  claim Outline(build).build() == build
+}
+
 // It's none only if what was saved has been damaged.
 pub fn Outline.build(self) -> Build? {
   count = @names.size
