@@ -142,8 +142,6 @@ fn Index.references(self, inputs: [Input]) -> List<(Size, Size)> {
 
   var found = Set<(Size, Size)>()
   for done, input in inputs {
-    invariant every it in inputs[..done] { @has_imports(found.keys(), it.path, it.imports) }
-
     from = @positions[input.path]
     for at, imported in input.imports {
       invariant every it in inputs[..done] { @has_imports(found.keys(), it.path, it.imports) }
@@ -179,8 +177,6 @@ fn Index.entries(self, report: Metafile) -> List<Size> {
     invariant every path in lazy { is_lazy(path, report.inputs) }
 
     for imported in input.imports {
-      invariant every path in lazy { is_lazy(path, report.inputs) }
-
       if imported.is_dynamic { lazy.add(imported.path) }
     }
   }
