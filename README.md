@@ -11,12 +11,12 @@ A web page that compares two builds of an app through what pulls in what, and ch
 
 It opens on an example, a payments app that's 4 MB over its limit.
 
-1. **Builds.** Paste or open the previous build and the latest, and set the limit. Edits that haven't been compared outlast a reload, and the browser asks before their tab is closed.
+1. **Builds.** Paste or open the previous build and the latest, each as a listing or an esbuild report. Add any team rules, and set the limit. Edits that haven't been compared outlast a reload, and the browser asks before their tab is closed.
 2. **Renames.** Check the components that were paired. Split a wrong pair, or add a missing one.
 3. **Changes.** Accept or reverse each change, on the map or in the table, and watch the projected size. Select one to see what it alone keeps, what it shares, and what smaller cuts there are. Or ask for a suggestion. A map that's too large to read whole opens zoomed in on the selected change, and a crowded one leaves out the scissors that it has no room for.
 4. **Trimming lists.** Copy each team's list, or download them all as Markdown.
 
-A build has a line for each component: a name with no spaces, a size, a team if it has one, and what it refers to.
+A listing has a line for each component: a name with no spaces, a size, a team if it has one, and what it refers to.
 
     app       612 KB  @Platform  -> checkout, fonts
     checkout  1.2 MB  @Payments
@@ -29,13 +29,14 @@ A team's name runs up to the arrow, so the page warns of one that ends with a co
 
 ## Reports
 
-Either build can be an esbuild metafile instead. Text that starts with `{`, after any blank space, is such a report.
+Either build can be an esbuild metafile instead. Text that starts with `{`, after any blank space, is such a report. A listing that was saved with one at its start is given a comment above it.
 
 - **Each key of `inputs` is a component,** named by its path. Its size is the sum of its `bytesInOutput` in all the outputs, or 0 B. Its `imports` are references, unless they're `external` or name no input. Outputs whose names end in `.map` aren't read.
 - **A package's files make one component,** with all their bytes and references. It's named by their path as far as the package's name, which is the part after the last `node_modules/`, or two parts if it starts with `@`. A folder such as `my_node_modules` doesn't count.
 - **The rest of the outputs' bytes is `(bundler)`,** even at 0 B. It's an entry point, and a suggestion leaves a component of that name alone. It also has whatever an output credits to a path that isn't an input.
 - **An output's `entryPoint` is a declared entry point,** unless an input imports it with the kind `dynamic-import`.
 - **A bad report is refused whole,** with what's wrong and where: broken JSON, no `inputs` or `outputs`, a field above that has the wrong type, a size that isn't a whole number up to 1,000 GB, a component that adds up to more than that, or files that exceed the outputs' total. Other fields are ignored, including an input's own `bytes`.
+- **The text of a report of over 100 KB isn't kept.** It replaces its whole field, which stays empty, and only its components, references and entry points are saved. Anything that's typed there takes its place on Compare.
 
 A report doesn't say everything, so some figures are only as good as these guesses:
 
@@ -56,7 +57,7 @@ The Builds screen has one box of rules for both builds, whether they're reports 
 - **In each build, a component's team is the one on its line, or else a rule's.** Failing both, a package takes the team of the files that lead to it, directly or through packages alone, if they all have the same one. A file with no team leaves it with none, and the teams of the packages on the way don't count.
 - **In a listing, any name inside `node_modules/` is a package,** though components are never merged.
 - **The Builds screen counts each build's components that are left without a team,** as the fields now stand. It counts apart those that only have one through the other build.
-- **Rules take effect on Compare,** and are saved and undone with the builds. Changing them loses no decision.
+- **Rules take effect on Compare,** and are saved and undone with the builds. Changing them loses no decision. "Clear both" and "Fill in the example" leave them.
 
 ## How bytes are charged
 
@@ -80,18 +81,24 @@ The brief leaves these open, so they're this page's rules.
 
 ## The rules, and how they're kept
 
-The proofs start at the two builds as they were read, and stop at the figures and lists that the views are given. They don't cover a call that panics, as one would if a sum overflowed.
+The proofs start at a listing as it was read, or at the fields that were read from a report's JSON, and stop at the figures and lists that the views are given. They don't cover a call that panics, as one would if a sum overflowed.
+
+**A report's size on the page is exactly the bytes of its outputs, apart from source maps.**
+
+- Proved: if a report is accepted, its components add up to the bytes of the outputs that were read. Giving them teams changes no name, size, reference or entry point, and nor does making a large report's digest.
+- Only tested: reading the JSON, which includes leaving out source maps and external imports, which reports are refused, each component's own size, and saving a digest. Random reports are compared with a slow model.
 
 **Attributed and shared changes add up exactly to the difference in bytes between the builds.**
 
 - Proved: the charges add up to the difference between the two versions' sizes, and so do the waterfall's five subtotals. Each changed component is in just one charge, under the right heading, and a charge is the sum of its components' changes.
 - Proved: a component that's new or gone is charged to the reference that pulls it in and alone keeps it, if there is one. Otherwise it's shared by all the references that pull it in, and there are at least two.
-- Checked on every comparison: that those two sizes are the totals of the listings as they were read.
+- Checked on every comparison: that those two sizes are the totals of the builds as they were read.
 - Only tested: that the table of changes has a row for each of those charges, so that it adds up with the table of shared baggage.
 
 **Removing a reference never claims savings for a component that's still reachable another way, including through circular references.**
 
-- Proved: each version has the sizes, the references and the declared entry points that were read from its listing. Its size counts a component, once, exactly when some route from an entry point leads to it.
+- Proved: each import that was read from a report is a reference between its two files' components, unless they share one. Each output's entry point that's an input is declared, unless it's imported lazily. Which component a file belongs to is only tested, and so is that there are no other references or entry points.
+- Proved: each version has the sizes, the references and the declared entry points of its build. Its size counts a component, once, exactly when some route from an entry point leads to it.
 - Proved: each undeclared entry point that was found in the previous build is one in the latest too, if it's still listed.
 - Proved: what a reference "alone keeps" is exactly what the latest build has that has no route without it, there or in the projected app.
 - Proved: the changes on offer are just the references and sizes that differ, apart from the references of what has gone. A projection has just the references and sizes that the reversals call for. Reversing nothing gives the latest build's components and size, and reversing everything gives the previous one's.
@@ -107,6 +114,8 @@ The proofs start at the two builds as they were read, and stop at the figures an
 **Each team is handed its own work, and nothing else.**
 
 - Proved: the lists ask only for changes that were reversed. Each reversal is on one list, once, and that's the list of the component's latest team.
+- Proved: a team on a line is kept, and otherwise a component has the one that the rules give it. Only a package can get one in any other way.
+- Only tested, against slow models: which rule matches a name, which team a package takes from its files, and the count of components without one.
 - Proved: each component's team has its first spelling among the names that Unicode's case folding makes equal.
 - Proved: a list's saving is the sum of its items, and the lists and joint savings add up to the latest size less the projected one. Each component that leaves or returns is counted once, and a joint saving names just the cuts that it takes.
 - Only tested: the wording. A test does what the downloaded lists say to a plain model of the app, and checks the size that results and the components, routes and sizes in each sentence. Skipping the items that look needless has to give the same app.
@@ -116,23 +125,25 @@ The proofs start at the two builds as they were read, and stop at the figures an
 - Proved: a build has no name twice, no component has two partners, and one that kept its name is paired with itself. No rename that the page finds by itself is one that the developer has split.
 - Only tested: which components look like renames, that every pair with two names is listed as one, and that a pair made by hand is kept.
 
-**A suggestion** is checked on every call, before it's offered. It fits the limit, overrules no decision, drops nothing that the previous build had, and leaves each accepted reference in the app. That it tries every line, that it needs each of its reversals, and that the page then saves just those reversals, is only tested. Its answers are compared with a slow model.
+**A suggestion** is checked on every call, before it's offered. It fits the limit, overrules no decision, leaves `(bundler)` alone, drops nothing that the previous build had, and leaves each accepted reference in the app. That it tries every line, that it needs each of its reversals, and that the page then saves just those reversals, is only tested. Its answers are compared with a slow model.
 
 **What you paste stays in your browser.** The compiler refuses Stet code that makes an HTTP request, or loads or links to an address (package.stet). That doesn't cover JavaScript, stylesheets or the other ports, such as the clipboard.
 
 **Also only tested:**
 
-- Reading a listing's text, the warnings about it, and the names that decisions are saved under.
+- Reading the text of a listing or of the rules, the warnings about it, and the names that decisions are saved under.
 - The routes that are shown, and the map.
 - All that the page draws and saves. Page tests compare its figures with ones that were added up by hand.
 
-The random builds in the tests (sketch.tests) have up to eight components, with circles, renames, corrections, changes of team, teams with two spellings and several entry points.
+The random builds in the tests (sketch.tests) have up to eight components, with circles, renames, corrections, changes of team, teams with two spellings and several entry points. The random reports (report_sketch.tests) have up to eight files and three outputs, with packages, copies, source maps, and lazy and external imports.
 
 By hand, builds of 3,400 components and about 11,000 references loaded in under a second in Chromium, and a decision took about 50 ms. A suggestion that reversed every line, with up to 10,000 cuts, took about a second. The browser's question before edits are left was only tried by hand too.
 
-Thousands of renames are slow, since each component that has gone is compared with each new one. If all of 3,400 have new hashes, loading takes 2 to 6 seconds, and 7,000 to 10,000 take about half a minute. An edit on the Builds screen takes as long, if the latest build has a circle whose only way in could be a renamed entry point. An `entry:` line in that build avoids it.
+Two reports of 10,000 files and 5 MB each were also timed by hand. Pasting one took about 0.4 s, and Compare or a reload about 0.5 s, even with every file moved, or with a new package that 8,000 files import. Two unrelated apps of that size took almost 5 s. They're saved in about 1.6 MB of the 5 MB that a browser allows, and each decision takes up to about 300 B more.
 
-An item on a trimming list names each joint saving that it has a part in. With 1,700 cuts into one long chain of libraries, that screen hadn't appeared after a minute and a half.
+Looking for renames is still slow if thousands of components that have gone are each like thousands of new ones, as when all have the same size or differ only by a number. That doesn't apply to files that have only moved. An edit to a build on the Builds screen takes that search too, if a rename could change the count of teams or be the only way into a circle.
+
+An item on a trimming list names each joint saving that it has a part in. With 1,700 cuts into one long chain of libraries, that screen hadn't appeared after a minute and a half. With thousands of cuts to one package, it took 12 s.
 
 ## The code
 
@@ -140,13 +151,15 @@ It's all in site/src. The rules are plain functions, in this order:
 
 | Files | Job |
 |-|-|
-| sizes, listing, build, guesses | Read a build |
+| sizes, listing, build, guesses, source | Read a build |
+| metafile, report, paths, digest | Read a report, and keep a large one |
+| rules, owners, teamless | Find each component's team |
 | likeness, renames, teams, comparison | Pair the builds' components |
 | reach, bundle | Find what references keep in an app |
 | ledger, changes, review | Charge each byte |
 | projection, plan, trimming, suggestion, trial | Follow the decisions through |
 | choices, weights | Keep the decisions from build to build |
-| routes, scene, layout, wording, handout | Work out what to draw and say |
+| routes, scene, layout, framing, wording, handout | Work out what to draw and say |
 
 The state is in workspace, drafts, selection and navigation. The views are in app.stet and views/. The longer lemmas are in site/src/proofs/.
 
@@ -156,3 +169,5 @@ The page uses Stet's look, data tables, code field, zoomable frame, file drop, c
 - diff_view, because a diff of the listings' lines says nothing about what pulls in what.
 - panes, because the page scrolls as a whole under its gauge.
 - dialog, because decisions and Compare can be undone.
+
+A toast takes only plain text, so a long path in one doesn't wrap at its slashes.
