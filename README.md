@@ -13,7 +13,7 @@ It opens on an example, a payments app that's 4 MB over its limit.
 
 1. **Builds.** Paste or open the previous build and the latest, each as a listing or an esbuild report. Add any team rules, and set the limit. Edits that haven't been compared outlast a reload, and the browser asks before their tab is closed.
 2. **Renames.** Check the components that were paired. Split a wrong pair, or add a missing one.
-3. **Changes.** Accept or reverse each change, on the map or in the table, and watch the projected size. Select one to see what it alone keeps, what it shares, and what smaller cuts there are. Or ask for a suggestion. A map that's too large to read whole opens zoomed in on the selected change, and a crowded one leaves out the scissors that it has no room for.
+3. **Changes.** Accept or reverse each change, on the map or in the table, and watch the projected size. Select one to see what it alone keeps, what it shares, and what smaller cuts there are. Or ask for a suggestion. To pass over changes of a few bytes, put a size in "Ignore changes under". A map that's too large to read whole opens zoomed in on the selected change, and a crowded one leaves out the scissors that it has no room for.
 4. **Trimming lists.** Copy each team's list, or download them all as Markdown.
 
 A listing has a line for each component: a name with no spaces, a size, a team if it has one, and what it refers to.
@@ -78,6 +78,17 @@ The brief leaves these open, so they're this page's rules.
 - **A suggestion** leaves accepted changes alone, and drops nothing that the previous build had, nor a new component that makes an accepted reference. It tries every line of growth, largest first, and then leaves out the reversals that it doesn't need. It doesn't try cuts inside a new component, so it can miss a way to fit. When it finds nothing, it mentions acceptances only if there are some.
 - **An acceptance remembers the change's weight,** which is its charge plus all of the shared baggage that it shares. For a new component's own reference, it's what that reference alone keeps in the latest build, whatever has been reversed. The acceptance *lapses* when Compare, or a correction to the renames, leaves the weight above zero and more than a tenth above the remembered one. Smaller changes don't move the remembered weight. A lapsed change is undecided, and the page names it with both weights. Of more than four, it names the three heaviest and counts the rest. Undo brings the acceptances back. One that was saved with no weight has its weight in the saved builds. Reversals never lapse.
 - **Decisions** are saved by name. When other builds are compared, those whose changes are still there are kept. One also carries over to the same change under new names, where each renamed component is paired with the same previous name as before, and an acceptance takes its weight along. If another change has taken the old names, the decision follows the pairing. A component that the previous build lacks is matched by its name alone, so a decision about a new `sdk-1.0` is dropped when that becomes `sdk-1.1`. Until the page is reloaded, Undo brings back the earlier builds with all of their decisions.
+
+## Small changes
+
+"Ignore changes under" takes a size as the limit does, and is saved and undone like it. Empty means 0 B, and Compare leaves it as it is. Setting it changes no decision, projected size or item on a team's list.
+
+- **A change is small** if its weight is less than that size, as a growth or as a saving, unless it's reversed. It has no row, isn't counted on the Changes tab or as undecided, and is passed over by "Accept the rest". An acceptance of one is kept, and lapses like any other.
+- **A line of shared baggage that's under the size** has no row either.
+- **Each table sums up what it leaves out,** in a line below it, so that the two still add up to the difference between the builds. The waterfall counts everything.
+- **The map draws a small change as if nothing had changed,** and only where another change needs it. What a larger change is charged, or shares, is still shown and counted, however small each component or line of it is.
+- **A suggestion** never reverses a small change, so it can't free baggage that one shares. When it finds nothing, it says that a lower size may help if the size kept it from trying some growth. That doesn't go for growth that's accepted, or the bundler's, which it would leave anyway.
+- **If the selected change or line becomes small,** the selection goes to the change with the largest charge that's left. The details still list all the smaller cuts and shared baggage, and a small one can be opened from there.
 
 ## The rules, and how they're kept
 
