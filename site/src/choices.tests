@@ -1,25 +1,7 @@
-import ./helpers { named, plain_holders, plainly_reached, plan_of, review_of }
+import ./helpers { named, plain_weight, plan_of, review_of }
 import ./listing
 import ./plan { Plan }
 import ./sketch { Renaming, Sketch, SketchedCorrection, Slot }
-
-// A slow model of a change's weight, which goes over every component and doesn't use the ledger.
-fn plain_weight(change: Change, review: Review) -> Int {
-  (before, after) = (review.both.previous, review.both.latest)
-  all = List.filled_by(after.count(), c => Size(c))
-  new = all.filter(c => after.is_shipped[c] and not before.is_shipped[c])
-  gone = all.filter(c => before.is_shipped[c] and not after.is_shipped[c])
-  match change {
-    :resized(c) => after.bytes[c] - before.bytes[c]
-    :added(it) if new.has(it.from) => {
-      stays = plainly_reached(after.wiring.references.filter(other => other != it))
-      all.filter(c => not stays.has(c)).sum(c => after.weight(c))
-    }
-    :added(it) => new.filter(c => plain_holders(after, before, c).has(it)).sum(c => after.weight(c))
-    :removed(it) =>
-      -gone.filter(c => plain_holders(before, after, c).has(it)).sum(c => before.weight(c))
-  }
-}
 
 // Bytes are in hundredths of what they were, so that a change often grows by about a tenth.
 type Percent = Int where 80 <= it <= 130

@@ -8,6 +8,9 @@ import ./plan { Decision, Plan }
 import ./reach { Reference, root }
 import ./renames { Corrections }
 import ./review { Review }
+import ./sizes { Bytes }
+import ./small { Small }
+import ./weights
 
 pub fn compared(previous_text: Str, latest_text: Str) -> Comparison {
   (previous, latest) = (listing.parse(previous_text), listing.parse(latest_text))
@@ -52,6 +55,38 @@ pub fn plain_holders(bundle: Bundle, other: Bundle, component: Size) -> List<Ref
   sole =
     holders.filter(holder => not plainly_reached(all.filter(it => it != holder)).has(component))
   if sole.is_empty() { holders } else { sole }
+}
+
+// A slow model of a change's weight, which goes over every component and doesn't use the ledger.
+pub fn plain_weight(change: Change, review: Review) -> Int {
+  (before, after) = (review.both.previous, review.both.latest)
+  all = List.filled_by(after.count(), c => Size(c))
+  new = all.filter(c => after.is_shipped[c] and not before.is_shipped[c])
+  gone = all.filter(c => before.is_shipped[c] and not after.is_shipped[c])
+  match change {
+    :resized(c) => after.bytes[c] - before.bytes[c]
+    :added(it) if new.has(it.from) => {
+      stays = plainly_reached(after.wiring.references.filter(other => other != it))
+      all.filter(c => not stays.has(c)).sum(c => after.weight(c))
+    }
+    :added(it) => new.filter(c => plain_holders(after, before, c).has(it)).sum(c => after.weight(c))
+    :removed(it) =>
+      -gone.filter(c => plain_holders(before, after, c).has(it)).sum(c => before.weight(c))
+  }
+}
+
+pub fn is_plainly_small(change: Change, review: Review, plan: Plan, size: Int) -> Bool {
+  plan.decisions.get(change) != :reversed and -size < plain_weight(change, review) < size
+}
+
+// A size that's 0, or within a byte of what some change weighs or some line comes to.
+pub fn size_near(review: Review, pick: u16) -> Bytes {
+  figures = [0] + review.changes.map(it => plain_weight(it, review)) + review.lines.map(it => it.bytes)
+  max(figures[Int(pick) / 3 % figures.size].abs() + Int(pick) % 3 - 1, 0)
+}
+
+pub fn small_under(size: Bytes, review: Review, plan: Plan) -> Small {
+  Small.under(size, weights.weigh_all(review), plan.reversed)
 }
 
 // Whether a chain of references leads from one component to another, or they're the same one.

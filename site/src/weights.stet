@@ -41,9 +41,23 @@ pub fn weigh(listed: [Change], review: Review) -> List<Int> {
   }
 
   latest = review.both.latest
+  backbone = latest.backbone()
   listed.map(change => if change is :added(reference) and change.is_inner(review.both) {
-    latest.kept_only_by(reference).sum(c => latest.weight(c))
+    if backbone.has(reference) {
+      latest.kept_only_by(reference).sum(c => latest.weight(c))
+    } else {
+      0
+    }
   } else {
     borne.get(change) else 0
   })
+}
+
+pub fn weigh_all(review: Review) -> Map<Change, Int> {
+  claim every change in review.changes { result.has(change) }
+  claim every change, weight in result { weight == weight_of(change, review) }
+
+  var found = Map<Change, Int>()
+  for at, weight in weigh(review.changes, review) { found[review.changes[at]] = weight }
+  found
 }
