@@ -67,7 +67,7 @@ fn count_on(screen: Screen) -> Int {
   match screen {
     :builds => 0
     :renames => workspace.review.pairing.renames.size
-    :changes => workspace.plan.agenda(workspace.review).size
+    :changes => workspace.agenda.changes.size
     :trimming => workspace.plan.lists.teams.size
   }
 }

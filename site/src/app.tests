@@ -113,17 +113,18 @@ test "decisions can be undone and redone, and outlast a reload" {
 }
 
 // Each way of changing what the page has saved.
-type Step = reverse | accept_rest | clear | limit(Int) | split | compare(Bool)
+type Step = reverse | accept_rest | clear | limit(Int) | ignore(Int) | split | compare(Bool)
 
 fn take_step(tab: BrowserTab, step: Step) {
   match step {
-    :reverse => tab.click("Reverse this change")
+    :reverse => if tab.count(css(".changes .reverse")) > 0 { tab.click("Reverse this change") }
     :accept_rest => if not tab.is_disabled("Accept the rest") { tab.click("Accept the rest") }
     :clear => if not tab.is_disabled("Clear decisions") { tab.click("Clear decisions") }
     :limit(bytes) => {
       tab.type("Limit", "{bytes}")
       tab.press("enter")
     }
+    :ignore(bytes) => page_helpers.ignore_under(tab, "{bytes}")
     :split => {
       tab.click("Renames")
       if tab.is_visible("map-2 is not a rename") { tab.click("map-2 is not a rename") }
@@ -149,6 +150,7 @@ test "Undo and Redo lead back through all that was ever saved" {
     :accept_rest,
     :clear,
     :limit(bytes),
+    :ignore(bytes),
     :split,
     :compare(true),
     :compare(false),

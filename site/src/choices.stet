@@ -10,6 +10,7 @@ import ./weights { weigh, weight_of }
 
 pub type Choices {
   pub limit: Bytes = example.limit,
+  pub ignore_under: Bytes = 0,
   pub corrections: Corrections = Corrections {},
   pub readonly decisions: Map<Text, Decision> = Map(),
 

@@ -38,6 +38,23 @@ pub fn set_limit(tab: BrowserTab, bytes: Int) {
   tab.press("enter")
 }
 
+pub fn ignore_under(tab: BrowserTab, size: Str) {
+  tab.type("Ignore changes under", size)
+  tab.press("enter")
+}
+
+// Pay has grown by 40 B and feed has shrunk by 40 B. Help has grown by 100 B, and ads adds 700 B.
+pub fn open_with_nudges() -> BrowserTab {
+  open_with_pasted(
+    "app 1000 @Core -> pay, feed, help\npay 500 @Pay\nfeed 500 @Feed\nhelp 500 @Help",
+    nudged(pay: 540, feed: 460),
+  )
+}
+
+pub fn nudged(pay: Int, feed: Int) -> Text {
+  "app 1000 @Core -> pay, feed, help, ads\npay {pay} @Pay\nfeed {feed} @Feed\nhelp 600 @Help\nads 700 @Feed"
+}
+
 // A page holds 25 rows. These builds have 26 renames, 26 lines of shared baggage and 52 changes.
 // They're stored, since typing them takes many seconds.
 pub fn open_with_long_tables() -> BrowserTab {

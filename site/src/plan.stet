@@ -102,14 +102,3 @@ pub fn Plan.kept_only_by(self, reference: Reference, latest: Bundle) -> List<Siz
   stays = @projected.wiring.reached(cut: reference)
   latest.kept_only_by(reference).filter(component => not stays[component])
 }
-
-// The changes to put before the developer. An inner one only joins them once it's been decided.
-pub fn Plan.agenda(self, review: Review) -> List<Change> {
-  listed =
-    review.changes.filter(change => not change.is_inner(review.both) or @decisions.has(change))
-  listed.sorted_by(change => -review.charge(change))
-}
-
-pub fn Plan.undecided(self, review: Review) -> List<Change> {
-  @agenda(review).filter(change => not @decisions.has(change))
-}

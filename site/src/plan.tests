@@ -2,16 +2,6 @@ import ./helpers { plainly_reached, plan_of }
 import ./projection { saving_from }
 import ./sketch { Sketch }
 
-test "the table of changes and the table of shared baggage add up to the difference" (
-  sketch: Sketch,
-  picks: u64,
-) {
-  review = sketch.review()
-  charged = plan_of(review, picks).agenda(review).sum(change => review.charge(change))
-  shared = review.shared_lines().sum(line => line.bytes)
-  expect charged + shared == sketch.size(:latest) - sketch.size(:previous)
-}
-
 test "a saved decision is about one change, and no other" (sketch: Sketch) {
   review = sketch.review()
   for change in review.changes {

@@ -11,7 +11,7 @@ var chosen: Subject? = none
 pub live subject: Subject? = if @chosen is some(it) and exists(it) {
   it
 } else {
-  workspace.plan.agenda(workspace.review).first().map(change => Subject.change(change))
+  workspace.agenda.changes.first().map(change => Subject.change(change))
 }
 
 pub live focus_changes: List<Change> = match @subject {

@@ -3,6 +3,7 @@ import json { Json }
 import storage
 import extra/undo
 import widgets/toasts
+import ./agenda { Agenda }
 import ./build { Build }
 import ./changes { Change }
 import ./choices { Choices, Lapse }
@@ -14,7 +15,9 @@ import ./renames { Corrections, Names }
 import ./review { Review }
 import ./rules
 import ./sizes { Bytes }
+import ./small { Small }
 import ./source { Source }
+import ./weights
 import ./wording
 
 pub data Listings is Json {
@@ -65,6 +68,7 @@ pub live listings = @saved_listings.value
 live frozen_listings = Frozen.of(@listings)
 pub live is_example = @listings.has_builds_of(example_listings)
 pub live limit = @saved_choices.value.limit
+pub live ignore_under = @saved_choices.value.ignore_under
 pub live corrections = @saved_choices.value.corrections
 live decisions = @saved_choices.value.decisions
 
@@ -73,6 +77,18 @@ live previous_build = owners.with_teams(build_in(@listings.previous_source()), @
 live latest_build = owners.with_teams(build_in(@listings.latest_source()), @team_rules)
 pub live review = Review(@previous_build, @latest_build, @corrections)
 pub live plan = Plan(@review, @decisions)
+
+// Weighing can take a search for each new component, so it's only done once there's a size, and
+// isn't done again for each decision.
+live all_weights = weights.weigh_all(@review)
+
+pub live small = if @ignore_under == 0 {
+  Small()
+} else {
+  Small.under(@ignore_under, @all_weights, @plan.reversed)
+}
+
+pub live agenda = Agenda(@review, @plan, @small)
 
 pub live can_undo = @history.can_undo()
 pub live can_redo = @history.can_redo()
@@ -153,6 +169,8 @@ pub fn redo_step() {
 }
 
 pub fn set_limit(bytes: Bytes) { choose(it => it.limit = bytes) }
+
+pub fn set_ignore_under(bytes: Bytes) { choose(it => it.ignore_under = bytes) }
 
 pub fn pair(names: Names) { correct(it => it.pair(names)) }
 

@@ -6,12 +6,12 @@ import ../ledger { Line }
 import ../review { heading_of }
 import ../wording
 import ../workspace
-import ./parts { Charge, SubjectLink, Wrapped, needs_footer }
+import ./parts { Charge, IgnoredRows, SubjectLink, Wrapped, needs_footer }
 
 data Row { place: Int, components: Text, holders: Text, bytes: Int, fate: Text }
 Row is fields.Fields
 
-live lines = workspace.review.shared_lines()
+live lines = workspace.agenda.baggage
 
 fn row_for(place: Int, line: Line) -> Row {
   Row {
@@ -33,12 +33,14 @@ pub view BaggageTable() {
   ]
   live table = data_table.table(@rows, row => "{row.place}", @columns, default_sort: "-bytes")
 
+  ignored = workspace.agenda.ignored_baggage
+
   <section class="panel shared">
     <header>
       <h2>"Shared baggage"</h2>
       <p>"It's charged to nobody, and stays while anything still reaches it."</p>
     </header>
-    <data_table.Table table={@table} label="Shared baggage" empty="No two changes share anything.">
+    <data_table.Table table={@table} label="Shared baggage" empty={if ignored.count > 0 { "All that's shared is small enough to ignore." } else { "No two changes share anything." }}>
       view cell(row, field) {
         line = @lines.get(row.place) else return
         match field {
@@ -50,6 +52,7 @@ pub view BaggageTable() {
         }
       }
     </data_table.Table>
+    <IgnoredRows ignored={ignored} one="line" many="lines"/>
     if needs_footer(@table.shown_query, @table.page_count) {
       <data_table.Footer table={@table} label="Pages of shared baggage"/>
     }

@@ -4,13 +4,13 @@ import extra/data_table
 import ../changes { Change }
 import ../wording
 import ../workspace
-import ./parts { Charge, DecisionButtons, Saving, SubjectLink, Wrapped, needs_footer }
+import ./parts { Charge, DecisionButtons, IgnoredRows, Saving, SubjectLink, Wrapped, needs_footer }
 
 // A table's rows can only hold plain fields, so a row finds its change by its place on the agenda.
 data Row { place: Int, id: Text, title: Text, kind: Text, team: Text, charged: Int }
 Row is fields.Fields
 
-live agenda = workspace.plan.agenda(workspace.review)
+live agenda = workspace.agenda.changes
 
 fn row_for(place: Int, change: Change) -> Row {
   both = workspace.review.both
@@ -35,6 +35,8 @@ pub view ChangeTable() {
   ]
   live table = data_table.table(@rows, row => row.id, @columns, default_sort: "-charged")
 
+  ignored = workspace.agenda.ignored_changes
+
   <section class="panel changes">
     <header>
       <h2>"Changes"</h2>
@@ -46,7 +48,7 @@ pub view ChangeTable() {
     <data_table.Table
       table={@table}
       label="Changes"
-      empty="Nothing has changed between these builds."
+      empty={if ignored.count > 0 { "Every change is small enough to ignore." } else { "Nothing has changed between these builds." }}
     >
       view cell(row, field) {
         change = @agenda.get(row.place) else return
@@ -67,6 +69,7 @@ pub view ChangeTable() {
         }
       }
     </data_table.Table>
+    <IgnoredRows ignored={ignored} one="change" many="changes"/>
     if needs_footer(@table.shown_query, @table.page_count) { <data_table.Footer table={@table}/> }
   </section>
 }

@@ -8,6 +8,10 @@
   .workbench > :global(.inspector) { grid-area: auto / 1; position: static; max-height: none; }
 }
 
+.notice { flex: 1 1 20rem; }
+.ignore-field { display: flex; align-items: center; gap: 0.5rem; font-size: 0.85rem; white-space: nowrap; }
+.ignore-field input { width: 6.5rem; }
+
 /* The main button changes its words, and its neighbors mustn't move when it does. */
 .primary { min-width: 12.25rem; }
 

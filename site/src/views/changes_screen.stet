@@ -3,6 +3,7 @@ import icons { Icon }
 import widgets/toasts
 import ../drafts
 import ../navigation
+import ../sizes
 import ../suggestion
 import ../wording
 import ../workspace
@@ -14,7 +15,7 @@ import ./map { ChangeMap }
 
 pub view ChangesScreen() {
   <div class="stack">
-    <div class="screen-heading"><Notice/><Shortcuts/></div>
+    <div class="screen-heading"><Notice/><IgnoreField/><Shortcuts/></div>
     <div class="workbench">
       <ChangeMap/>
       <Inspector/>
@@ -49,10 +50,31 @@ view Notice() {
   }
 }
 
+// It's above all that it hides, so that nothing moves it or the buttons beside it.
+view IgnoreField() {
+  <label class="ignore-field">
+    "Ignore changes under"
+    <input
+      value={if workspace.ignore_under == 0 { "" } else { sizes.editable(workspace.ignore_under) }}
+      placeholder="0 B"
+      spellcheck="false"
+      on.change={submit_size(value)}
+    />
+  </label>
+}
+
+fn submit_size(text: Str) {
+  if text.is_blank() {
+    workspace.set_ignore_under(0)
+  } else if sizes.parse(text) is some(bytes) {
+    workspace.set_ignore_under(bytes)
+  } else {
+    toasts.show("Write a size, such as 100 B, or leave it empty.", kind: :error)
+  }
+}
+
 // Buttons that decide several changes at once, each as one step to undo.
 view Shortcuts() {
-  live undecided = workspace.plan.undecided(workspace.review)
-
   <div class="row">
     <button
       class="ghost small"
@@ -63,8 +85,8 @@ view Shortcuts() {
     </button>
     <button
       class="ghost small"
-      disabled={@undecided.is_empty()}
-      on.click={workspace.decide_all(@undecided, :accepted)}
+      disabled={workspace.agenda.undecided.is_empty()}
+      on.click={workspace.decide_all(workspace.agenda.undecided, :accepted)}
     >
       "Accept the rest"
     </button>

@@ -1,6 +1,7 @@
 // Small pieces that several of the views draw.
 import icons { Icon }
 import extra/data_table
+import ../agenda { Ignored }
 import ../changes { Change }
 import ../projection
 import ../review { Heading }
@@ -82,6 +83,14 @@ pub view Saving(change: Change) {
       <span class.muted={bytes <= 0}>{wording.saving(bytes)}</span>
     }
   </span>
+}
+
+pub view IgnoredRows(ignored: Ignored, one: Str, many: Str) {
+  if ignored.count == 0 { return }
+
+  <small class="muted ignored">
+    "Ignored: {ignored.count.with_noun(one, many)} under {sizes.editable(workspace.ignore_under)}, for {sizes.exact_change(ignored.bytes)} in all."
+  </small>
 }
 
 // A table's footer also sets its page size, so it stays once that has been changed.

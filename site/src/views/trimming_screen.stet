@@ -61,7 +61,7 @@ pub view TrimmingScreen() {
 
 fn totals() -> Text {
   (latest, projected) = (workspace.review.both.latest.size, workspace.plan.projected.size)
-  undecided = workspace.plan.undecided(workspace.review).size
+  undecided = workspace.agenda.undecided.size
   sentence = "Together they take the app from {sizes.exact(latest)} to {sizes.exact(projected)}."
   if undecided == 0 {
     sentence

@@ -1,0 +1,175 @@
+// What the page does with the size in "Ignore changes under".
+import test_tabs { BrowserTab, css, open_tab }
+import ../page_helpers { compare_latest, ignore_under, nudged, open_with, open_with_nudges }
+
+with test_tabs
+
+const all_four: List<Text> = ["app → ads", "help", "pay", "feed"]
+
+fn rows(tab: BrowserTab) -> List<Text> { tab.texts(css(".changes tbody strong")) }
+
+fn accepted(tab: BrowserTab) -> Int { tab.count(css(".changes .accept[aria-pressed=true]")) }
+
+test "a change that's under the size has no row, and isn't counted on the tab" {
+  tab = open_with_nudges()
+  expect tab.value("Ignore changes under") == "" and rows(tab) == all_four
+  for (size, count) in [("40", 4), ("41", 2), ("100", 2), ("101", 1), ("", 4)] {
+    ignore_under(tab, size)
+    expect rows(tab) == all_four[..count] and tab.texts(css(".count")) == ["{count}"]
+    expect tab.count(css(".ignored")) == if count == 4 { 0 } else { 1 }
+    expect tab.texts(css(".verdict strong")) == ["3.3 KB"]
+    expect tab.is_visible("The five steps add up to +800 B.")
+  }
+}
+
+test "a reversed change keeps its row and its place on its team's list" {
+  tab = open_with_nudges()
+  tab.click("Reverse pay")
+  tab.click("Reverse feed")
+  tab.click("Trimming lists")
+  lists = tab.texts(css(".team"))
+  expect tab.texts(css(".team h2")) == ["Pay", "Feed"]
+  tab.click("Changes")
+  ignore_under(tab, "100")
+  expect rows(tab) == all_four
+  tab.click("Trimming lists")
+  expect tab.texts(css(".team")) == lists
+  tab.click("Changes")
+  tab.click("Clear decisions")
+  expect rows(tab) == ["app → ads", "help"]
+}
+
+test "accepting the rest passes over small changes, which are undecided once they've grown" {
+  tab = open_with_nudges()
+  ignore_under(tab, "100")
+  tab.click("Accept the rest")
+  expect accepted(tab) == 2 and tab.is_disabled("Accept the rest")
+  ignore_under(tab, "")
+  expect rows(tab) == all_four and accepted(tab) == 2 and not tab.is_disabled("Accept the rest")
+
+  ignore_under(tab, "100")
+  compare_latest(tab, nudged(pay: 700, feed: 300))
+  expect tab.value("Ignore changes under") == "100 B"
+  expect rows(tab) == ["app → ads", "pay", "help", "feed"]
+  expect tab.count(css(".changes [aria-pressed=true]")) == 2
+  expect ["app → ads", "help"].all(it => tab.attribute("Accept {it}", "aria-pressed") == "true")
+}
+
+test "the trimming lists don't count a small change as undecided" {
+  tab = open_with_nudges()
+  tab.click("Reverse help")
+  ignore_under(tab, "100")
+  tab.click("Trimming lists")
+  expect tab.texts(css(".totals"))
+    == ["Together they take the app from 3,300 B to 3,200 B. 1 change is still undecided."]
+}
+
+test "a change that's charged nothing keeps its row for the baggage that it shares" {
+  tab = open_with(
+    "app 100 -> pay, feed\npay 100\nfeed 100",
+    "app 100 -> pay, feed\npay 100 -> video\nfeed 100 -> video\nvideo 900",
+  )
+  ignore_under(tab, "900")
+  expect rows(tab) == ["pay → video", "feed → video"]
+  expect tab.texts(css(".shared tbody strong")) == ["video"]
+
+  ignore_under(tab, "901")
+  expect tab.count(css("tbody strong")) == 0 and tab.count(css(".inspector")) == 0
+  expect tab.is_visible("Every change is small enough to ignore.")
+  expect tab.is_visible("All that's shared is small enough to ignore.")
+  expect tab.texts(css(".ignored")) == [
+    "Ignored: 2 changes under 901 B, for 0 B in all.",
+    "Ignored: 1 line under 901 B, for +900 B in all.",
+  ]
+}
+
+test "each table sums up the rows that it leaves out" {
+  tab = open_with(
+    "app 1 -> pay, zip\npay 50 -> zip\nzip 30",
+    "app 8 -> pay, maps, chat\npay 20\nmaps 500 -> util\nchat 9 -> util\nutil 80",
+  )
+  ignore_under(tab, "90")
+  expect rows(tab) == ["app → maps"] and tab.texts(css(".changes .charge")) == ["+500 B"]
+  expect tab.texts(css(".ignored")) == [
+    "Ignored: 5 changes under 90 B, for −14 B in all.",
+    "Ignored: 2 lines under 90 B, for +50 B in all.",
+  ]
+  expect tab.is_visible("The five steps add up to +536 B.")
+}
+
+test "the size is read, refused, undone and saved as the limit is" {
+  tab = open_with_nudges()
+  ignore_under(tab, "41")
+  ignore_under(tab, "0.1 KB")
+  for text in ["lots", "-5"] {
+    ignore_under(tab, text)
+    expect tab.is_visible("Write a size, such as 100 B, or leave it empty.")
+    expect tab.value("Ignore changes under") == "100 B"
+  }
+
+  tab.click("Undo")
+  expect tab.value("Ignore changes under") == "41 B"
+  tab.click("Undo")
+  expect tab.value("Ignore changes under") == "" and rows(tab) == all_four
+  tab.click("Redo")
+  tab.click("Redo")
+  tab.reload()
+  expect tab.value("Ignore changes under") == "100 B" and rows(tab) == ["app → ads", "help"]
+}
+
+test "what was saved without a size opens with none, and with all of its decisions" {
+  tab = open_with_nudges()
+  tab.store(
+    :local,
+    "choices",
+    `{"limit":2500,"corrections":{"paired":[],"unpaired":[]},"decisions":{"resized pay":"accepted","resized help":"reversed"},"weights":{"resized pay":40}}`,
+  )
+  tab.reload()
+  expect tab.value("Ignore changes under") == "" and rows(tab) == all_four
+  expect tab.attribute("Accept pay", "aria-pressed") == "true"
+  expect tab.texts(css(".verdict h2")) == ["700 B over the limit"]
+}
+
+test "an acceptance of a small change is kept, and lapses while it's out of sight" {
+  tab = open_with_nudges()
+  tab.click("Accept pay")
+  ignore_under(tab, "100")
+  expect rows(tab) == ["app → ads", "help"]
+  compare_latest(tab, nudged(pay: 544, feed: 460))
+  ignore_under(tab, "")
+  expect accepted(tab) == 1
+
+  ignore_under(tab, "100")
+  compare_latest(tab, nudged(pay: 545, feed: 460))
+  expect tab.is_visible("1 acceptance has lapsed: pay grew from 40 B to 45 B.")
+  ignore_under(tab, "")
+  expect rows(tab) == all_four and accepted(tab) == 0
+}
+
+test "one tab's size and another's decisions add to each other" {
+  (first, second) = (open_with_nudges(), open_tab("/"))
+  ignore_under(first, "41")
+  second.click("Reverse help")
+  ignore_under(first, "101")
+  expect second.value("Ignore changes under") == "101 B"
+  expect rows(first) == ["app → ads", "help"] and rows(second) == rows(first)
+}
+
+test "the size leaves the renames, the gauge and the trimming lists as they were" {
+  tab = open_tab("/")
+  tab.click("Suggest a way to fit")
+  tab.click("Reverse okhttp-4.12")
+  tab.click("Accept ui-kit")
+  before = other_screens(tab)
+  ignore_under(tab, each("14 KB", "1000 GB"))
+  expect not rows(tab).has("payments → pdf-writer") and other_screens(tab) == before
+}
+
+fn other_screens(tab: BrowserTab) -> List<Text> {
+  tab.click("Renames")
+  renames = tab.texts(css("main"))
+  tab.click("Trimming lists")
+  lists = tab.texts(css(".cards, .verdict"))
+  tab.click("Changes")
+  renames + lists
+}
