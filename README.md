@@ -87,7 +87,7 @@ The brief leaves these open, so they're this page's rules.
 - **A line of shared baggage that's under the size** has no row either.
 - **Each table sums up what it leaves out,** in a line below it, so that the two still add up to the difference between the builds. The waterfall counts everything.
 - **The map draws a small change as if nothing had changed,** and only where another change needs it. What a larger change is charged, or shares, is still shown and counted, however small each component or line of it is.
-- **A suggestion** never reverses a small change, so it can't free baggage that one shares. When it finds nothing, it says that a lower size may help if the size kept it from trying some growth. That doesn't go for growth that's accepted, or the bundler's, which it would leave anyway.
+- **A suggestion** never reverses a small change, so it can't free baggage that one shares. When it finds nothing, it says that a lower size may help if a small change has a part in some growth, other than the bundler's. That goes for an accepted one too, whose acceptance can't be taken back without a row.
 - **If the selected change or line becomes small,** the selection goes to the change with the largest charge that's left. The details still list all the smaller cuts and shared baggage, and a small one can be opened from there.
 
 ## The rules, and how they're kept

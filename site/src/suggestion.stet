@@ -5,9 +5,10 @@ import ./plan { Plan }
 import ./projection { project }
 import ./report { bundler }
 import ./review { Review }
+import ./small { Small }
 import ./trial { Trial }
 
-pub fn suggest(review: Review, plan: Plan, limit: Int) -> List<Change>? {
+pub fn suggest(review: Review, plan: Plan, limit: Int, small: Small = Small()) -> List<Change>? {
   claim if result is some(found) {
     project(review.both, with_all(plan.reversed, found)).size <= limit
   }
@@ -18,6 +19,10 @@ pub fn suggest(review: Review, plan: Plan, limit: Int) -> List<Change>? {
 
   claim if result is some(found) {
     every change in found { not is_bundlers(change, review) }
+  }
+
+  claim if result is some(found) {
+    every change in found { not small.has(change) }
   }
 
   // It drops nothing that the previous build had.
@@ -40,17 +45,25 @@ pub fn suggest(review: Review, plan: Plan, limit: Int) -> List<Change>? {
 
   staying = must_stay(review, plan)
   var trial = Trial(plan.projected)
-  enough = try largest_first(edit trial, review, plan, staying, limit)
+  enough = try largest_first(edit trial, review, plan, small, staying, limit)
   found = without_needless(edit trial, review, limit, enough)
 
   projected = project(review.both, with_all(plan.reversed, found))
-  is_open = found.all(change => is_open_to_it(change, review, plan))
+  is_open = found.all(change => is_open_to_it(change, review, plan, small))
   is_safe = staying.all(c => projected.is_shipped[c])
   if is_open and is_safe and projected.size <= limit { found } else { none }
 }
 
-fn is_open_to_it(change: Change, review: Review, plan: Plan) -> Bool {
-  not plan.decisions.has(change) and not is_bundlers(change, review)
+// Accepted growth counts too, since its acceptance can't be taken back until it has a row.
+pub fn passes_over_small_growth(review: Review, small: Small) -> Bool {
+  review.lines.any(line => {
+    group = changes.behind(line.cause)
+    line.bytes > 0 and group.any(change => small.has(change) and not is_bundlers(change, review))
+  })
+}
+
+fn is_open_to_it(change: Change, review: Review, plan: Plan, small: Small) -> Bool {
+  not plan.decisions.has(change) and not small.has(change) and not is_bundlers(change, review)
 }
 
 // No team can trim what the bundler adds.
@@ -95,13 +108,14 @@ fn largest_first(
   edit trial: Trial,
   review: Review,
   plan: Plan,
+  small: Small,
   staying: [Size],
   limit: Int,
 ) -> List<Change>? {
   if plan.projected.size <= limit { return [] }
 
   var found = Set<Change>()
-  for group in candidates(review, plan) {
+  for group in candidates(review, plan, small) {
     more = group.filter(change => not found.has(change))
     for change in more { trial.reverse(change, review.both) }
     outcome = trial.outcome()
@@ -116,12 +130,13 @@ fn largest_first(
   none
 }
 
-// For each line that grew the app, the reversals that it still takes, unless one has been accepted.
-fn candidates(review: Review, plan: Plan) -> List<List<Change>> {
+// For each line that grew the app, the reversals that it still takes, unless one is accepted or
+// small.
+fn candidates(review: Review, plan: Plan, small: Small) -> List<List<Change>> {
   var found = List<List<Change>>()
   for line in review.lines {
     left = changes.behind(line.cause).filter(change => not plan.reversed.has(change))
-    is_open = not left.is_empty() and left.all(change => is_open_to_it(change, review, plan))
+    is_open = not left.is_empty() and left.all(change => is_open_to_it(change, review, plan, small))
     if line.bytes > 0 and is_open { found.push(left) }
   }
 

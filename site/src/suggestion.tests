@@ -1,4 +1,4 @@
-import ./helpers { plainly_reached, plan_of, review_of }
+import ./helpers { is_plainly_small, plainly_reached, plan_of, review_of, size_near, small_under }
 import ./listing
 import ./plan { Decision }
 import ./renames { Corrections }
@@ -171,7 +171,7 @@ fn plainly_left(review: Review, plan: Plan, more: [Change]) -> (Set<Size>, Int) 
 
 // A slow model of the whole search. It takes each line of growth that's open and safe, largest
 // first, until the app fits. Then it leaves out each reversal that it can, the last one first.
-fn plain_suggestion(review: Review, plan: Plan, limit: Int) -> List<Change>? {
+fn plain_suggestion(review: Review, plan: Plan, limit: Int, size: Int = 0) -> List<Change>? {
   needed = plainly_left(review, plan, []).0
     .keys()
     .filter(
@@ -186,6 +186,7 @@ fn plain_suggestion(review: Review, plan: Plan, limit: Int) -> List<Change>? {
     if plainly_left(review, plan, found).1 <= limit { break }
     group = changes.behind(line.cause)
     if group.any(change => plan.decisions.get(change) == :accepted) { continue }
+    if size > 0 and group.any(change => is_plainly_small(change, review, plan, size)) { continue }
     if line.components.any(c => review.both.name(c) == "(bundler)") { continue }
     more = found + group.filter(change => not plan.reversed.has(change) and not found.has(change))
     stays = plainly_left(review, plan, more).0
@@ -220,6 +221,49 @@ test "a suggestion is the one that a slow model gives, however many lines of gro
   plan = plan_of(review, picks & fewer)
   limit = plan.projected.size * Int(sixteenths % 17) / 16
   expect suggest(review, plan, limit) == plain_suggestion(review, plan, limit)
+}
+
+test "with a size to ignore, a suggestion is still the slow model's" (
+  sketch: Sketch,
+  picks: u64,
+  fewer: u64,
+  sixteenths: u8,
+  pick: u16,
+) {
+  review = sketch.review()
+  (plan, size) = (plan_of(review, picks & fewer), size_near(review, pick))
+  limit = plan.projected.size * Int(sixteenths % 17) / 16
+  small = small_under(size, review, plan)
+  found = suggest(review, plan, limit, small)
+  expect found == plain_suggestion(review, plan, limit, size)
+
+  // The developer is never left unaware that the size is what's in the way.
+  if found is none and suggest(review, plan, limit) is not none {
+    expect passes_over_small_growth(review, small)
+  }
+}
+
+test "it frees small baggage that large changes share, but not what a small one shares" {
+  review = review_of(
+    "app 0 -> a, b, c\na 0\nb 0\nc 0",
+    "app 0 -> a, b, c\na 0 -> x, y\nb 0 -> x, y\nc 0 -> y\nx 0 -> p\ny 0 -> p, q\np 60\nq 60",
+  )
+  plan = Plan(review, Map())
+  expect suggest(review, plan, 60, small_under(100, review, plan))?.size == 3
+  expect suggest(review, plan, 59, small_under(100, review, plan)) is none
+  expect suggest(review, plan, 59, small_under(60, review, plan))?.size == 5
+}
+
+test "only growth that a team could trim counts as passed over" {
+  (after, expected) = each(
+    ("app 90\n(bundler) 10", false),
+    ("app 100\n(bundler) 20", false),
+    ("app 100 -> (bundler)\n(bundler) 10", false),
+    ("app 200\n(bundler) 10", false),
+    ("app 199\n(bundler) 10", true),
+  )
+  review = review_of("app 100\n(bundler) 10", after)
+  expect passes_over_small_growth(review, small_under(100, review, Plan(review, Map()))) == expected
 }
 
 test "it finds a way that takes every line of 3,400 components" {

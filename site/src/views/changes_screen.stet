@@ -103,7 +103,8 @@ view Shortcuts() {
 }
 
 fn suggest() {
-  if suggestion.suggest(workspace.review, workspace.plan, workspace.limit) is some(found) {
+  answer = suggestion.suggest(workspace.review, workspace.plan, workspace.limit, workspace.small)
+  if answer is some(found) {
     toasts.show("Reversed {wording.titles(found, workspace.review.both)}.", kind: :success)
     workspace.decide_all(found, :reversed)
   } else {
@@ -113,6 +114,12 @@ fn suggest() {
       "Try a smaller cut by hand."
     }
 
-    toasts.show("No way to fit was found. {advice}", kind: :warning)
+    hint = if suggestion.passes_over_small_growth(workspace.review, workspace.small) {
+      " Small changes were ignored, so a lower size may help."
+    } else {
+      ""
+    }
+
+    toasts.show("No way to fit was found. {advice}{hint}", kind: :warning)
   }
 }

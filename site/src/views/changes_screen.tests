@@ -1,6 +1,8 @@
 // What the page does with the size in "Ignore changes under".
 import test_tabs { BrowserTab, css, open_tab }
-import ../page_helpers { compare_latest, ignore_under, nudged, open_with, open_with_nudges }
+import ../page_helpers {
+  compare_latest, ignore_under, nudged, open_with, open_with_nudges, set_limit,
+}
 
 with test_tabs
 
@@ -20,6 +22,40 @@ test "a change that's under the size has no row, and isn't counted on the tab" {
     expect tab.texts(css(".verdict strong")) == ["3.3 KB"]
     expect tab.is_visible("The five steps add up to +800 B.")
   }
+}
+
+const lower_size = "Small changes were ignored, so a lower size may help."
+
+test "a suggestion passes over small growth, and says so if it then finds no way" {
+  tab = open_with_nudges()
+  ignore_under(tab, "100")
+  set_limit(tab, 2500)
+  tab.click("Suggest a way to fit")
+  expect tab.is_visible("Reversed app → ads and help.")
+
+  tab.click("Clear decisions")
+  set_limit(tab, 2460)
+  tab.click("Suggest a way to fit")
+  expect tab.is_visible("No way to fit was found. Try a smaller cut by hand. {lower_size}")
+
+  ignore_under(tab, "")
+  tab.click("Suggest a way to fit")
+  expect tab.is_visible("Reversed app → ads, help and pay.")
+  tab.click("Trimming lists")
+  expect tab.has_text(css(".totals"), "from 3,300 B to 2,460 B.")
+}
+
+test "a lower size isn't advised for a small saving, but is for an acceptance that it hides" {
+  tab = open_with_nudges()
+  (decision, advice) = each(
+    ("Reverse", "Try a smaller cut by hand."),
+    ("Accept", "Take back an acceptance, or try a smaller cut by hand. {lower_size}"),
+  )
+  tab.click("{decision} pay")
+  ignore_under(tab, "100")
+  set_limit(tab, 2459)
+  tab.click("Suggest a way to fit")
+  expect tab.is_visible("No way to fit was found. {advice}")
 }
 
 test "a reversed change keeps its row and its place on its team's list" {
