@@ -5,6 +5,7 @@ import ./layout { Layout, Point, Wire, box_height }
 import ./reach { Reference, root }
 import ./review { Review }
 import ./routes { Routes }
+import ./small { Small }
 
 // A map of more than this is too small to read, so it leaves out the smaller changes.
 const most_components = 28
@@ -19,8 +20,9 @@ const name_margins = 18.0
 pub const button_radius = 10.0
 const button_places = [0.5, 0.65, 0.35, 0.75, 0.25, 0.85, 0.15]
 
-// `change` is none for a reference that's in both builds, or that left with its component.
-pub data Link { key reference: Reference, change: Change? }
+// `change` is none for a reference that's in both builds, that left with its component, or whose
+// change is small.
+pub data Link { key reference: Reference, change: Change?, is_small: Bool }
 
 // It sits on a change's wire, and reverses it.
 pub data Button { key change: Change, center: Point }
@@ -46,23 +48,32 @@ pub fn scene_of(
   focus: [Change],
   focus_components: [Size],
   room: F64 = 0.0,
+  small: Small = Small(),
 ) -> Scene {
   atlas = Atlas(review)
+  lines = review.lines.filter(line => not small.hides(line))
   var shown = Set<Size>()
-  for line in review.lines.sorted_by(line => -line.bytes.abs()) {
+  for line in lines.sorted_by(line => -line.bytes.abs()) {
     if shown.size >= most_components { break }
-    shown.extend(atlas.needed_for(review, changes.behind(line.cause), line.components))
+    listed = changes.behind(line.cause).filter(change => not small.has(change))
+    shown.extend(atlas.needed_for(review, listed, line.components))
   }
 
   // What room is left goes to the changes that are charged nothing, and to the inner ones.
   for change in review.changes {
     if shown.size >= most_components { break }
-    shown.extend(atlas.needed_for(review, [change], []))
+    if not small.has(change) {
+      shown.extend(atlas.needed_for(review, [change], []))
+    } else if change is :added(it)
+        and small.shown_line_of(it.to, review)?.cause is some(:added(_)) {
+      // What it leads to is still part of a larger change.
+      shown.extend(atlas.needed_for(review, [], [it.to]))
+    }
   }
 
   shown.extend(atlas.needed_for(review, focus, focus_components))
 
-  links = atlas.links_among(review, shown)
+  links = atlas.links_among(review, shown, small)
   letters = shown.keys().map(component => review.both.name(component).char_count()).max() else 0
   wanted_width = (F64(min(letters, longest_name)) * letter_width).ceil() + name_margins
   var components = shown.keys().sorted()
@@ -78,9 +89,7 @@ pub fn scene_of(
   Scene {
     buttons: buttons_on(links, arranged.wires, review),
     layout: arranged,
-    left_out: review.lines.sum(
-      line => line.components.count(component => not shown.has(component))
-    ),
+    left_out: lines.sum(line => line.components.count(component => not shown.has(component))),
     components,
     links,
   }
@@ -194,18 +203,20 @@ fn Atlas.route_to(self, review: Review, component: Size) -> List<Size> {
 }
 
 // Of the references that haven't changed, only one into each component is drawn.
-fn Atlas.links_among(self, review: Review, shown: Set<Size>) -> List<Link> {
+fn Atlas.links_among(self, review: Review, shown: Set<Size>, small: Small) -> List<Link> {
   both = review.both
   changed = Set.of(review.changes)
   var links = List<Link>()
   for reference in Set.of(both.latest.wiring.references + both.previous.wiring.references) {
     if not (shown.has(reference.from) and shown.has(reference.to)) { continue }
 
-    change = [Change.added(reference), Change.removed(reference)].first_where(it => changed.has(it))
+    found = [Change.added(reference), Change.removed(reference)].first_where(it => changed.has(it))
+    is_small = found is some(it) and small.has(it)
+    change = if is_small { none } else { found }
     route = [root] + @route_to(review, reference.to)
     is_on_route = route.ends_with([reference.from, reference.to])
     if change is not none or is_on_route or not both.is_in_both(reference.to) {
-      links.push(Link { reference, change })
+      links.push(Link { reference, change, is_small })
     }
   }
 

@@ -24,6 +24,7 @@ pub view ChangeMap() {
     selection.focus_changes,
     selection.focus_components,
     room_in(@pixels),
+    workspace.small,
   )
   live selected_areas = @scene.areas_of(selection.focus_changes, selection.focus_components)
   live frame = Frame(@scene.layout, @pixels)
@@ -92,12 +93,19 @@ pub view ChangeMap() {
 
 view Box(component: Size, corner: Point, box_width: F64) {
   both = workspace.review.both
-  line = workspace.review.line_of(component)
-  growth = both.latest.weight(component) - both.previous.weight(component)
+  line = workspace.small.shown_line_of(component, workspace.review)
+  growth = if line is none {
+    0
+  } else {
+    both.latest.weight(component) - both.previous.weight(component)
+  }
+
   is_shipped = workspace.plan.projected.is_shipped[component]
 
   fn select() {
-    selection.choose(selection.subject_of(workspace.review.line_of(component) else return))
+    selection.choose(
+      selection.subject_of(workspace.small.shown_line_of(component, workspace.review) else return)
+    )
   }
 
   <g

@@ -1,6 +1,6 @@
 import json
 import test_tabs { BrowserTab, css, open_blank_tab, open_tab, wait }
-import ../page_helpers { open_with }
+import ../page_helpers { ignore_under, open_with, open_with_nudges }
 import ../workspace { Listings }
 
 with test_tabs
@@ -69,6 +69,56 @@ test "two references that cross each have scissors of their own" {
     title => tab.attribute("Reverse {title} on the map", "transform")
   )
   expect places[0] != places[1] and tab.count(css(".scissors")) == 4
+}
+
+test "a small change is left off the map, unless it's reversed" {
+  tab = open_with_nudges()
+  for size in ["41", "100"] {
+    ignore_under(tab, size)
+    expect tab.texts(css(".box .name")) == ["app", "help", "ads"]
+      and tab.count(css(".left-out")) == 0
+  }
+
+  ignore_under(tab, "40")
+  expect tab.texts(css(".box[data-tone] .name")) == ["pay", "feed", "help", "ads"]
+  tab.click("Reverse pay")
+  ignore_under(tab, "100")
+  expect tab.texts(css(".box[data-tone] .name")) == ["pay", "help", "ads"]
+}
+
+fn tones_of_links(tab: BrowserTab) -> List<Text> {
+  List.filled_by(
+    tab.count(css(".link .wire")),
+    at => tab.attribute(css("g.link:nth-child({at + 1})"), "data-tone") else "",
+  )
+}
+
+test "a small change on the way to a large one is drawn as if it hadn't changed" {
+  tab = open_with(
+    "app 100 @Core -> pay\npay 500",
+    "app 106 @Core -> shell\nshell 20 @Web -> pay\npay 900",
+  )
+  expect tab.texts(css(".box .growth")) == ["+6 B", "+400 B", "+20 B"]
+  expect tab.is_visible("Explain app") and tab.is_visible("Reverse app → shell on the map")
+
+  ignore_under(tab, "100")
+  expect tab.texts(css(".box .growth")) == ["Core", "+400 B", "Web"]
+  expect tab.texts(css(".box:is([data-tone], [role]) .name")) == ["pay"]
+  expect tab.count(css(`.bar[width="0"]`)) == 2 and tab.count(css(".scissors")) == 0
+
+  // The second is shell → pay, which weighs all that it keeps.
+  expect tones_of_links(tab) == ["", "added"]
+}
+
+test "baggage that a large change shares stays on the map, without the small one's scissors" {
+  tab = open_with(
+    "app 1 -> pay\npay 1",
+    "app 1 -> pay, util\npay 1 -> maps\nmaps 500 -> util\nutil 20",
+  )
+  ignore_under(tab, "100")
+  expect tab.texts(css(".box[data-tone=shared] text")) == ["util", "+20 B"]
+  expect tab.count(css(".scissors")) == 1 and tab.is_visible("Reverse pay → maps on the map")
+  expect tones_of_links(tab) == ["", "", "added", ""]
 }
 
 fn file(n: Int) -> Text { "src/features/rewards/Widget{n}.tsx" }
