@@ -7,8 +7,13 @@ pub type Subject = change(Change) | baggage(Cause)
 
 var chosen: Subject? = none
 
+// Something that's small already can be opened from the inspector's lists, and then stays open.
+var was_chosen_small = false
+live is_chosen_small = @chosen is some(it) and is_small(it)
+live has_become_small = @is_chosen_small and not @was_chosen_small
+
 // Until something is chosen, it's the change with the largest charge.
-pub live subject: Subject? = if @chosen is some(it) and exists(it) {
+pub live subject: Subject? = if @chosen is some(it) and exists(it) and not @has_become_small {
   it
 } else {
   workspace.agenda.changes.first().map(change => Subject.change(change))
@@ -33,6 +38,20 @@ task forget_choice {
   @chosen = none
 }
 
+task forget_what_becomes_small {
+  restart on @is_chosen_small, @was_chosen_small
+
+  if @has_become_small { @chosen = none }
+  if not @is_chosen_small { @was_chosen_small = false }
+}
+
+fn is_small(subject: Subject) -> Bool {
+  match subject {
+    :change(change) => workspace.small.has(change)
+    :baggage(cause) => workspace.review.line_for(cause) is some(line) and workspace.small.has_line(line)
+  }
+}
+
 fn exists(subject: Subject) -> Bool {
   match subject {
     :change(change) => workspace.review.changes.has(change)
@@ -45,7 +64,10 @@ pub fn subject_of(line: Line) -> Subject {
 }
 
 // Selects something without moving the page.
-pub fn follow(subject: Subject) { @chosen = subject }
+pub fn follow(subject: Subject) {
+  @chosen = subject
+  @was_chosen_small = is_small(subject)
+}
 
 pub fn choose(subject: Subject) {
   follow(subject)

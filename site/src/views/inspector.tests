@@ -1,6 +1,6 @@
 // The figures that these tests expect were added up by hand from the listings in example/.
 import test_tabs { BrowserTab, css, open_tab }
-import ../page_helpers { open_with }
+import ../page_helpers { ignore_under, open_with, open_with_nudges }
 
 with test_tabs
 
@@ -138,4 +138,57 @@ test "what a restored reference brings back isn't said to stay" {
   select(tab, "zip")
   tab.click("Reverse pay → zip")
   expect tab.texts(css(".route")) == ["zip comes back, through app → pay → zip"]
+}
+
+fn selected(tab: BrowserTab) -> List<Text> { tab.texts(css(".inspector h2")) }
+
+test "when the selected change becomes small, the largest that's left is selected, and stays so" {
+  tab = open_with_nudges()
+  select(tab, "pay")
+  ignore_under(tab, "40")
+  expect selected(tab) == ["pay"]
+  ignore_under(tab, "41")
+  expect selected(tab) == ["app → ads"]
+  ignore_under(tab, "")
+  expect selected(tab) == ["app → ads"]
+}
+
+test "when the selected baggage becomes small, the largest change that's left is selected" {
+  tab = open_tab("/")
+  select(tab, "video-player")
+  ignore_under(tab, "934,120")
+  expect selected(tab) == ["video-player"]
+  ignore_under(tab, "934,121")
+  expect selected(tab) == ["home → rewards"]
+}
+
+test "a change becomes small when its reversal is taken back, wherever that's done" {
+  tab = open_with("app 1", "app 1 -> maps, chat\nmaps 500\nchat 7")
+  tab.click("Reverse app → chat")
+  ignore_under(tab, "100")
+  select(tab, "app → chat")
+  expect selected(tab) == ["app → chat"]
+  tab.click(each("Reverse this change", "Accept app → chat", "Reverse app → chat on the map"))
+  expect selected(tab) == ["app → maps"] and tab.count(css(".changes tbody strong")) == 1
+}
+
+test "small cuts and small baggage are still offered inside a change, and can be opened" {
+  tab = open_with(
+    "app 1",
+    "app 1 -> chat, maps\nchat 500 -> emoji, util\nemoji 6\nmaps 300 -> util\nutil 20",
+  )
+  ignore_under(tab, "100")
+  expect tab.texts(css(".cuts .subject-link")) == ["chat → util", "chat → emoji"]
+  tab.click(css(".baggage .subject-link"))
+  expect selected(tab) == ["util"] and tab.count(css(".shared tbody strong")) == 0
+
+  select(tab, "app → chat")
+  tab.click("chat → emoji")
+  expect selected(tab) == ["chat → emoji"]
+  tab.click("Accept this change")
+  expect selected(tab) == ["chat → emoji"] and tab.count(css(".changes tbody strong")) == 2
+  tab.click("Reverse this change")
+  expect selected(tab) == ["chat → emoji"] and tab.count(css(".changes tbody strong")) == 3
+  tab.click("Reverse this change")
+  expect selected(tab) == ["app → chat"]
 }

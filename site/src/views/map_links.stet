@@ -61,9 +61,10 @@ pub view Scissors(change: Change, center: Point) {
 
   if change.is_inner(both) and not workspace.plan.reversed.has(change) { return }
 
+  // It's selected first, so that the selection moves on if taking the reversal back makes it small.
   fn press() {
-    workspace.toggle(change, :reversed)
     selection.follow(:change(change))
+    workspace.toggle(change, :reversed)
   }
 
   <g
