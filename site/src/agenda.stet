@@ -3,10 +3,12 @@ import ./changes { Change }
 import ./ledger { Line }
 import ./plan { Plan }
 import ./review { Review }
+import ./sizes { Bytes }
 import ./small { Small }
+import ./weights { weigh_all, weight_of }
 
 // Stands in for the rows that a table leaves out, so that the table still adds up.
-pub data Ignored { count: Int, bytes: Int }
+pub data Ignored { count: Int = 0, bytes: Int = 0 }
 
 pub data Agenda {
   changes: List<Change>,
@@ -17,27 +19,71 @@ pub data Agenda {
 }
 
 pub fn Agenda.new(review: Review, plan: Plan, small: Small) -> Agenda {
-  listed = review.changes.filter(change => is_listed(change, review, plan))
-  changes = listed.filter(change => not small.has(change)).sorted_by(it => -review.charge(it))
-  small_changes = listed.filter(change => small.has(change))
-  shared = review.shared_lines()
-  small_lines = shared.filter(line => small.has_line(line))
-  Agenda {
-    undecided: changes.filter(change => not plan.decisions.has(change)),
-    changes,
-    baggage: shared.filter(line => not small.has_line(line)),
-    ignored_changes: Ignored {
-      count: small_changes.size,
-      bytes: small_changes.sum(change => review.charge(change)),
-    },
-    ignored_baggage: Ignored {
-      count: small_lines.size,
-      bytes: small_lines.sum(line => line.bytes),
-    },
+  claim every change: Change {
+    result.changes.has(change)
+      == (review.changes.has(change) and is_listed(change, review, plan) and not small.has(change))
   }
+
+  claim every change: Change {
+    result.undecided.has(change) == (result.changes.has(change) and not plan.decisions.has(change))
+  }
+
+  (left, ignored_changes) = sift_changes(review, plan, small)
+  (baggage, ignored_baggage) = sift_lines(review.shared_lines(), small)
+  changes = left.sorted_by(change => -review.charge(change))
+  undecided = changes.filter(change => not plan.decisions.has(change))
+  Agenda { changes, undecided, baggage, ignored_changes, ignored_baggage }
 }
 
 // An inner change only joins the others once it's been decided.
 fn is_listed(change: Change, review: Review, plan: Plan) -> Bool {
   not change.is_inner(review.both) or plan.decisions.has(change)
+}
+
+fn sift_changes(review: Review, plan: Plan, small: Small) -> (List<Change>, Ignored) {
+  claim every change: Change {
+    result.0.has(change)
+      == (review.changes.has(change) and is_listed(change, review, plan) and not small.has(change))
+  }
+
+  claim result.0.sum(it => review.charge(it)) + result.1.bytes
+    == review.changes.sum(it => if is_listed(it, review, plan) { review.charge(it) } else { 0 })
+
+  var left = List<Change>(), ignored = Ignored {}
+  for change in review.changes {
+    if not is_listed(change, review, plan) { continue }
+    if small.has(change) { ignored.add(review.charge(change)) } else { left.push(change) }
+  }
+
+  (left, ignored)
+}
+
+fn sift_lines(lines: [Line], small: Small) -> (List<Line>, Ignored) {
+  claim result.0 == lines.filter(line => line.bytes >= small.size or line.bytes <= -small.size)
+  claim result.0.sum(line => line.bytes) + result.1.bytes == lines.sum(line => line.bytes)
+
+  var left = List<Line>(), ignored = Ignored {}
+  for line in lines {
+    if small.has_line(line) { ignored.add(line.bytes) } else { left.push(line) }
+  }
+
+  (left, ignored)
+}
+
+fn Ignored.add(edit self, bytes: Int) {
+  @count += 1
+  @bytes += bytes
+}
+
+// No size hides work that a team has been asked for, or a change that weighs as much as that size.
+pub proof fn nothing_that_matters_is_hidden(review: Review, plan: Plan, size: Bytes) {
+  claim if weigh_all(review) returns weights
+      and Small.under(size, weights, plan.reversed) returns small
+      and Agenda(review, plan, small) returns agenda {
+    every change in review.changes {
+      weight = weight_of(change, review)
+      is_heavy = not change.is_inner(review.both) and (weight >= size or weight <= -size)
+      if plan.reversed.has(change) or is_heavy { agenda.changes.has(change) }
+    }
+  }
 }

@@ -81,7 +81,8 @@ pub fn is_plainly_small(change: Change, review: Review, plan: Plan, size: Int) -
 
 // A size that's 0, or within a byte of what some change weighs or some line comes to.
 pub fn size_near(review: Review, pick: u16) -> Bytes {
-  figures = [0] + review.changes.map(it => plain_weight(it, review)) + review.lines.map(it => it.bytes)
+  figures =
+    [0] + review.changes.map(it => plain_weight(it, review)) + review.lines.map(it => it.bytes)
   max(figures[Int(pick) / 3 % figures.size].abs() + Int(pick) % 3 - 1, 0)
 }
 

@@ -48,7 +48,8 @@ task forget_what_becomes_small {
 fn is_small(subject: Subject) -> Bool {
   match subject {
     :change(change) => workspace.small.has(change)
-    :baggage(cause) => workspace.review.line_for(cause) is some(line) and workspace.small.has_line(line)
+    :baggage(cause) =>
+      workspace.review.line_for(cause) is some(line) and workspace.small.has_line(line)
   }
 }
 

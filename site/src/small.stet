@@ -6,8 +6,11 @@ import ./sizes { Bytes }
 
 pub type Small { pub readonly size: Bytes, changes: Set<Change> }
 
-// Nothing is small.
-pub fn Small.new() -> Small { Small { size: 0, changes: Set() } }
+pub fn Small.new() -> Small {
+  claim result.size == 0 and every change: Change { not result.has(change) }
+
+  Small { size: 0, changes: Set() }
+}
 
 pub fn Small.under(size: Bytes, weights: Map<Change, Int>, reversed: Set<Change>) -> Small {
   claim result.size == size

@@ -40,7 +40,17 @@ pub view BaggageTable() {
       <h2>"Shared baggage"</h2>
       <p>"It's charged to nobody, and stays while anything still reaches it."</p>
     </header>
-    <data_table.Table table={@table} label="Shared baggage" empty={if ignored.count > 0 { "All that's shared is small enough to ignore." } else { "No two changes share anything." }}>
+    <data_table.Table
+      table={@table}
+      label="Shared baggage"
+      empty={
+        if ignored.count > 0 {
+          "All that's shared is small enough to ignore."
+        } else {
+          "No two changes share anything."
+        }
+      }
+    >
       view cell(row, field) {
         line = @lines.get(row.place) else return
         match field {

@@ -48,7 +48,13 @@ pub view ChangeTable() {
     <data_table.Table
       table={@table}
       label="Changes"
-      empty={if ignored.count > 0 { "Every change is small enough to ignore." } else { "Nothing has changed between these builds." }}
+      empty={
+        if ignored.count > 0 {
+          "Every change is small enough to ignore."
+        } else {
+          "Nothing has changed between these builds."
+        }
+      }
     >
       view cell(row, field) {
         change = @agenda.get(row.place) else return

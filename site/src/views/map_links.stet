@@ -38,7 +38,8 @@ pub view Connector(link: Link, wire: Wire) {
 
 fn tone_of(link: Link) -> Heading? {
   if link.is_small { return none }
-  if workspace.small.shown_line_of(link.reference.to, workspace.review) is some(line) and line.cause is not :resized(_) {
+  if workspace.small.shown_line_of(link.reference.to, workspace.review) is some(line)
+      and line.cause is not :resized(_) {
     return heading_of(line)
   }
 
