@@ -75,7 +75,7 @@ The brief leaves these open, so they're this page's rules.
 - **A restored reference says that it's needed** to keep its target in the app, if that's in the latest build and the cuts alone would drop it. But if the component that makes the reference leaves anyway, it keeps nothing, and says that instead.
 - **A component belongs to its team in the latest build.** If that gives it none, or it has gone, it keeps its previous team.
 - **Team names that differ only in case are one team.** It's spelled as on its first line in the latest build, or failing that in the previous one.
-- **A suggestion** leaves accepted changes alone, and drops nothing that the previous build had, nor a new component that makes an accepted reference. It tries every line of growth, largest first, and then leaves out the reversals that it doesn't need. It doesn't try cuts inside a new component, so it can miss a way to fit. When it finds nothing, it mentions acceptances only if there are some.
+- **A suggestion** leaves accepted changes alone, and drops nothing that the previous build had, nor a new component that makes an accepted reference. It tries every line of growth that no small change has a part in, largest first, and then leaves out the reversals that it doesn't need. It doesn't try cuts inside a new component, so it can miss a way to fit. When it finds nothing, it mentions acceptances only if there are some.
 - **An acceptance remembers the change's weight,** which is its charge plus all of the shared baggage that it shares. For a new component's own reference, it's what that reference alone keeps in the latest build, whatever has been reversed. The acceptance *lapses* when Compare, or a correction to the renames, leaves the weight above zero and more than a tenth above the remembered one. Smaller changes don't move the remembered weight. A lapsed change is undecided, and the page names it with both weights. Of more than four, it names the three heaviest and counts the rest. Undo brings the acceptances back. One that was saved with no weight has its weight in the saved builds. Reversals never lapse.
 - **Decisions** are saved by name. When other builds are compared, those whose changes are still there are kept. One also carries over to the same change under new names, where each renamed component is paired with the same previous name as before, and an acceptance takes its weight along. If another change has taken the old names, the decision follows the pairing. A component that the previous build lacks is matched by its name alone, so a decision about a new `sdk-1.0` is dropped when that becomes `sdk-1.1`. Until the page is reloaded, Undo brings back the earlier builds with all of their decisions.
 
@@ -83,10 +83,10 @@ The brief leaves these open, so they're this page's rules.
 
 "Ignore changes under" takes a size as the limit does, and is saved and undone like it. Empty means 0 B, and Compare leaves it as it is. Setting it changes no decision, projected size or item on a team's list.
 
-- **A change is small** if its weight is less than that size, as a growth or as a saving, unless it's reversed. It has no row, isn't counted on the Changes tab or as undecided, and is passed over by "Accept the rest". An acceptance of one is kept, and lapses like any other.
+- **A change is small** if its weight is less than that size, as a growth or as a saving, unless it's reversed. It has no row, isn't counted on the Changes tab or as undecided, and is passed over by "Accept the rest". An acceptance of one is kept, and lapses like any other. A new reference to a library that another team has just dropped weighs nothing, so it's small at any size above 0 B, though reversing it would save the library.
 - **A line of shared baggage that's under the size** has no row either.
 - **Each table sums up what it leaves out,** in a line below it, so that the two still add up to the difference between the builds. The waterfall counts everything.
-- **The map draws a small change as if nothing had changed,** and only where another change needs it. What a larger change is charged, or shares, is still shown and counted, however small each component or line of it is.
+- **The map draws a small change as if nothing had changed,** and only where another change or the selection needs it. What a larger change is charged, or shares, is still shown and counted, however small each component or line of it is.
 - **A suggestion** never reverses a small change, so it can't free baggage that one shares. When it finds nothing, it says that a lower size may help if a small change has a part in some growth, other than the bundler's. That goes for an accepted one too, whose acceptance can't be taken back without a row.
 - **If the selected change or line becomes small,** the selection goes to the change with the largest charge that's left. The details still list all the smaller cuts and shared baggage, and a small one can be opened from there.
 
@@ -104,7 +104,7 @@ The proofs start at a listing as it was read, or at the fields that were read fr
 - Proved: the charges add up to the difference between the two versions' sizes, and so do the waterfall's five subtotals. Each changed component is in just one charge, under the right heading, and a charge is the sum of its components' changes.
 - Proved: a component that's new or gone is charged to the reference that pulls it in and alone keeps it, if there is one. Otherwise it's shared by all the references that pull it in, and there are at least two.
 - Checked on every comparison: that those two sizes are the totals of the builds as they were read.
-- Only tested: that the table of changes has a row for each of those charges, so that it adds up with the table of shared baggage.
+- Only tested: that the table of changes has a row for each of those charges, or counts it as ignored, so that it adds up with the table of shared baggage.
 
 **Removing a reference never claims savings for a component that's still reachable another way, including through circular references.**
 
@@ -122,6 +122,12 @@ The proofs start at a listing as it was read, or at the fields that were read fr
 - Proved: once the choices have followed a Compare or a correction, no accepted change has outgrown the weight that's remembered for it, and no remembered weight has moved. Each lapse is of an acceptance that was outgrown, with its true weights, and the check for lapses takes back nothing else.
 - Only tested: which lines a change has a part in, that accepting remembers the right weight, which decisions Compare carries over and to which changes, that the page takes this step at each Compare and correction, and what it then says. Drawn runs of decisions, rebuilds and corrections are compared with a slow model.
 
+**Ignoring small changes hides nothing that's reversed or as heavy as the size, and loses no bytes.**
+
+- Proved: a change is small exactly when it isn't reversed and its weight, up or down, is under the size. Every other change has a row, apart from a new component's own reference that's undecided. The undecided changes are just those rows that have no decision.
+- Proved: a line of shared baggage loses its row exactly when it's under the size. For each table, the rows that are left and the bytes that are said to be ignored add up to all that there was to list.
+- Only tested: the counts of what's ignored, the map, the selection, the advice to lower the size, reading and saving the field, and that the page hands its size to these rules. That setting it changes no decision, projected size or list is only tested too, though the code that works those out is never given it.
+
 **Each team is handed its own work, and nothing else.**
 
 - Proved: the lists ask only for changes that were reversed. Each reversal is on one list, once, and that's the list of the component's latest team.
@@ -136,7 +142,7 @@ The proofs start at a listing as it was read, or at the fields that were read fr
 - Proved: a build has no name twice, no component has two partners, and one that kept its name is paired with itself. No rename that the page finds by itself is one that the developer has split.
 - Only tested: which components look like renames, that every pair with two names is listed as one, and that a pair made by hand is kept.
 
-**A suggestion** is checked on every call, before it's offered. It fits the limit, overrules no decision, leaves `(bundler)` alone, drops nothing that the previous build had, and leaves each accepted reference in the app. That it tries every line, that it needs each of its reversals, and that the page then saves just those reversals, is only tested. Its answers are compared with a slow model.
+**A suggestion** is checked on every call, before it's offered. It fits the limit, overrules no decision, leaves `(bundler)` and small changes alone, drops nothing that the previous build had, and leaves each accepted reference in the app. That it tries every line, that it needs each of its reversals, and that the page then saves just those reversals, is only tested. Its answers are compared with a slow model.
 
 **What you paste stays in your browser.** The compiler refuses Stet code that makes an HTTP request, or loads or links to an address (package.stet). That doesn't cover JavaScript, stylesheets or the other ports, such as the clipboard.
 
@@ -151,6 +157,8 @@ The random builds in the tests (sketch.tests) have up to eight components, with 
 By hand, builds of 3,400 components and about 11,000 references loaded in under a second in Chromium, and a decision took about 50 ms. A suggestion that reversed every line, with up to 10,000 cuts, took about a second. The browser's question before edits are left was only tried by hand too.
 
 Two reports of 10,000 files and 5 MB each were also timed by hand. Pasting one took about 0.4 s, and Compare or a reload about 0.5 s, even with every file moved, or with a new package that 8,000 files import. Two unrelated apps of that size took almost 5 s. They're saved in about 1.6 MB of the 5 MB that a browser allows, and each decision takes up to about 300 B more.
+
+With a size to ignore, each new component costs one more search of the app, once for each Compare, correction or reload. In builds of 10,000 components, timed by hand, that added nothing to speak of with no new ones, 0.2 s with 500, 1 s with 3,000, and 3.5 s when all were new. So two unrelated apps can then take over five seconds. Changing the size again took under 0.1 s, and decisions were no slower.
 
 Looking for renames is still slow if thousands of components that have gone are each like thousands of new ones, as when all have the same size or differ only by a number. That doesn't apply to files that have only moved. An edit to a build on the Builds screen takes that search too, if a rename could change the count of teams or be the only way into a circle.
 
@@ -170,6 +178,7 @@ It's all in site/src. The rules are plain functions, in this order:
 | ledger, changes, review | Charge each byte |
 | projection, plan, trimming, suggestion, trial | Follow the decisions through |
 | choices, weights | Keep the decisions from build to build |
+| small, agenda | Choose what to put before the developer |
 | routes, scene, layout, framing, wording, handout | Work out what to draw and say |
 
 The state is in workspace, drafts, selection and navigation. The views are in app.stet and views/. The longer lemmas are in site/src/proofs/.

@@ -209,3 +209,12 @@ fn other_screens(tab: BrowserTab) -> List<Text> {
   tab.click("Changes")
   renames + lists
 }
+
+test "the rows that are left are in view, even if the table was on a later page" {
+  libraries = List.filled_by(30, n => "app -> lib{n}\nlib{n} {n + 1}").join("\n")
+  tab = page_helpers.open_with_pasted("app 1", "app 1\n{libraries}")
+  tab.click("Next page")
+  expect rows(tab).size == 5
+  ignore_under(tab, "29")
+  expect rows(tab) == ["app → lib29", "app → lib28"]
+}
