@@ -28,6 +28,16 @@ pub fn Agenda.new(review: Review, plan: Plan, small: Small) -> Agenda {
     result.undecided.has(change) == (result.changes.has(change) and not plan.decisions.has(change))
   }
 
+  spec shared = review.shared_lines()
+  claim result.baggage
+    == shared.filter(line => line.bytes >= small.size or line.bytes <= -small.size)
+
+  // No byte goes missing from either table.
+  claim result.baggage.sum(line => line.bytes) + result.ignored_baggage.bytes
+    == shared.sum(line => line.bytes)
+  claim result.changes.sum(it => review.charge(it)) + result.ignored_changes.bytes
+    == review.changes.sum(it => if is_listed(it, review, plan) { review.charge(it) } else { 0 })
+
   (left, ignored_changes) = sift_changes(review, plan, small)
   (baggage, ignored_baggage) = sift_lines(review.shared_lines(), small)
   changes = left.sorted_by(change => -review.charge(change))
@@ -82,8 +92,9 @@ pub proof fn nothing_that_matters_is_hidden(review: Review, plan: Plan, size: By
       and Agenda(review, plan, small) returns agenda {
     every change in review.changes {
       weight = weight_of(change, review)
-      is_heavy = not change.is_inner(review.both) and (weight >= size or weight <= -size)
-      if plan.reversed.has(change) or is_heavy { agenda.changes.has(change) }
+      is_offered = not change.is_inner(review.both) or plan.decisions.has(change)
+      is_heavy = weight >= size or weight <= -size
+      if plan.reversed.has(change) or (is_offered and is_heavy) { agenda.changes.has(change) }
     }
   }
 }
