@@ -92,65 +92,70 @@ The brief leaves these open, so they're this page's rules.
 
 ## The rules, and how they're kept
 
-The proofs start at a listing as it was read, or at the fields that were read from a report's JSON, and stop at the figures and lists that the views are given. They don't cover a call that panics, as one would if a sum overflowed.
+These gaps apply to every rule below:
+
+- **The proofs start once the text has been read,** and stop at the figures and lists that the page is given to show. Reading a listing, a report's JSON or the team rules is only tested. So is passing the builds and decisions from step to step, and all that the page draws and saves.
+- **They take the renames as right.** Finding renames is a guess. If one is missed, the bytes still add up, but an old component counts as new. It can then be charged to the wrong change and team, or dropped by a suggestion.
+- **They don't cover a step that panics,** as one would if a sum overflowed.
+
+A *slow model* is a second, plainer way to get an answer, which tests compare with the page's on random input.
 
 **A report's size on the page is exactly the bytes of its outputs, apart from source maps.**
 
-- Proved: if a report is accepted, its components add up to the bytes of the outputs that were read. Giving them teams changes no name, size, reference or entry point, and nor does making a large report's digest.
-- Only tested: reading the JSON, which includes leaving out source maps and external imports, which reports are refused, each component's own size, and saving a digest. Random reports are compared with a slow model.
+- Proved: if a report is accepted, its components add up to the bytes of the outputs that were read. Giving them teams changes no name, size, reference or entry point. Nor does the short form in which a large report is kept.
+- Only tested: leaving out source maps and external imports, which reports are refused, and each component's own size.
 
 **Attributed and shared changes add up exactly to the difference in bytes between the builds.**
 
-- Proved: the charges add up to the difference between the two versions' sizes, and so do the waterfall's five subtotals. Each changed component is in just one charge, under the right heading, and a charge is the sum of its components' changes.
+- Proved: the charges add up to the difference between the two sizes, and so do the five steps under "Every byte, accounted for". Each changed component is in just one charge, under the right step, and a charge is the sum of its components' changes.
 - Proved: a component that's new or gone is charged to the reference that pulls it in and alone keeps it, if there is one. Otherwise it's shared by all the references that pull it in, and there are at least two.
-- Checked on every comparison: that those two sizes are the totals of the builds as they were read.
-- Only tested: that the table of changes has a row for each of those charges, or counts it as ignored, so that it adds up with the table of shared baggage.
+- Checked on every comparison: that those two sizes are the totals of all that the builds list.
+- Only tested: that each charge goes to the table of changes or to that of shared baggage, so that the two tables add up to the difference.
 
 **Removing a reference never claims savings for a component that's still reachable another way, including through circular references.**
 
-- Proved: each import that was read from a report is a reference between its two files' components, unless they share one. Each output's entry point that's an input is declared, unless it's imported lazily. Which component a file belongs to is only tested, and so is that there are no other references or entry points.
-- Proved: each version has the sizes, the references and the declared entry points of its build. Its size counts a component, once, exactly when some route from an entry point leads to it.
-- Proved: each undeclared entry point that was found in the previous build is one in the latest too, if it's still listed.
-- Proved: what a reference "alone keeps" is exactly what the latest build has that has no route without it, there or in the projected app.
-- Proved: the changes on offer are just the references and sizes that differ, apart from the references of what has gone. A projection has just the references and sizes that the reversals call for. Reversing nothing gives the latest build's components and size, and reversing everything gives the previous one's.
-- Proved: no route in the projected app leads to anything that a trimming list drops, and the saving beside it is just those components' bytes. If one cut is credited with it, that cut is enough to drop it from the latest build.
-- Only tested: finding the entry points that aren't declared, and no others, and the "If reversed" figure, which is the difference between two projections. Both are compared with slow models.
+- Proved: the size of a build, or of the projected app, counts a component, once, exactly when some route from an entry point leads to it.
+- Proved: nothing that a trimming list drops can be reached in the projected app, and the saving beside it is just those components' bytes. If one cut is credited with it, that cut is enough to drop it from the latest build.
+- Proved: "Only this reference keeps" lists just the latest build's components that can't be reached without that reference, either there or in the projected app.
+- Proved: the builds are compared with the sizes, references and declared entry points that were read. An undeclared entry point that was found in the previous build is one in the latest too, if it's still listed.
+- Proved: no import that was read from a report is lost, if it's between two components. Nor is an output's entry point that's an input, unless it's imported lazily. That exception can give a false saving, as "Reports" explains.
+- Proved: the changes are just the references and sizes that differ, apart from the references of what has gone. The projected app is the latest build with just the reversed changes undone. Reversing nothing gives the latest build's components and size, and reversing everything gives the previous one's.
+- Only tested, against slow models: the "If reversed" figure of a change that hasn't been reversed yet, and finding the entry points that aren't declared. So is which component a report's file belongs to, and that a report gets no extra references or entry points.
 
 **No change stays accepted once it has outgrown its acceptance.**
 
-- Proved: a change's weight is the sum of the ledger's lines that it has a part in. For a new component's own reference, it's the bytes of what that alone keeps.
-- Proved: once the choices have followed a Compare or a correction, no accepted change has outgrown the weight that's remembered for it, and no remembered weight has moved. Each lapse is of an acceptance that was outgrown, with its true weights, and the check for lapses takes back nothing else.
-- Only tested: which lines a change has a part in, that accepting remembers the right weight, which decisions Compare carries over and to which changes, that the page takes this step at each Compare and correction, and what it then says. Drawn runs of decisions, rebuilds and corrections are compared with a slow model.
+- Proved: a change's weight is the sum of the charges and shared baggage that it has a part in. For a new component's own reference, it's the bytes of what that alone keeps.
+- Proved: the check that follows a Compare or a correction leaves no accepted change that has outgrown its remembered weight, and moves no remembered weight. It takes back only the acceptances that were outgrown, and gives their true weights.
+- Only tested: which charges and baggage a change has a part in, that accepting remembers the right weight, and that the page makes this check each time.
+- Only tested: which decisions outlast a Compare or a correction, and which changes they then apply to. That goes for reversals too.
 
-**Ignoring small changes hides nothing that's reversed or as heavy as the size, and loses no bytes.**
+**Ignoring small changes hides nothing that's reversed or as heavy as the size, and loses no bytes.** A change's weight isn't always what reversing it would save, so a large saving can still be hidden, as "Small changes" explains.
 
-- Proved: a change is small exactly when it isn't reversed and its weight, up or down, is under the size. Every other change has a row, apart from a new component's own reference that's undecided. The undecided changes are just those rows that have no decision.
-- Proved: a line of shared baggage loses its row exactly when it's under the size. For each table, the rows that are left and the bytes that are said to be ignored add up to all that there was to list.
-- Only tested: the counts of what's ignored, the map, the selection, the advice to lower the size, reading and saving the field, and that the page hands its size to these rules. That setting it changes no decision, projected size or list is only tested too, though the code that works those out is never given it.
+- Proved: a change is small exactly when it isn't reversed and its weight, up or down, is under the size. Every other change has a row, apart from a new component's own reference that's undecided. The undecided changes are just the rows that have no decision.
+- Proved: a line of shared baggage loses its row exactly when it's under the size. In each table, the rows that are left and the bytes that are said to be ignored add up to that table's total with nothing ignored.
+- Only tested: which references are a new component's own, the counts of what's ignored, the selection, and the advice to lower the size. So is that setting the size changes no decision, projected size or list, though the code that works those out is never given it.
 
 **Each team is handed its own work, and nothing else.**
 
-- Proved: the lists ask only for changes that were reversed. Each reversal is on one list, once, and that's the list of the component's latest team.
-- Proved: a team on a line is kept, and otherwise a component has the one that the rules give it. Only a package can get one in any other way.
-- Only tested, against slow models: which rule matches a name, which team a package takes from its files, and the count of components without one.
-- Proved: each component's team has its first spelling among the names that Unicode's case folding makes equal.
+- Proved: the lists ask only for changes that are marked as reversed. Each is on one list, once. That's the list of its component's team in the latest build, or failing that in the previous one.
 - Proved: a list's saving is the sum of its items, and the lists and joint savings add up to the latest size less the projected one. Each component that leaves or returns is counted once, and a joint saving names just the cuts that it takes.
+- Proved: in each build, a team on a line is kept, and otherwise a component has the one that the rules give it. Only a package can get one in any other way. Team names that differ only in case all get the first spelling.
+- Only tested, against slow models: which rule matches a name, which team a package takes from its files, and the count of components without one.
 - Only tested: the wording. A test does what the downloaded lists say to a plain model of the app, and checks the size that results and the components, routes and sizes in each sentence. Skipping the items that look needless has to give the same app.
 
 **Renames.**
 
-- Proved: a build has no name twice, no component has two partners, and one that kept its name is paired with itself. No rename that the page finds by itself is one that the developer has split.
-- Only tested: which components look like renames, that every pair with two names is listed as one, and that a pair made by hand is kept.
+- Proved: a build has no name twice, no component has two partners, and one that kept its name is paired with itself. The page never pairs two components by itself once you've split them.
+- Only tested: which components look like renames or moves, that every pair with two names is listed as one, and that a pair made by hand is kept.
 
-**A suggestion** is checked on every call, before it's offered. It fits the limit, overrules no decision, leaves `(bundler)` and small changes alone, drops nothing that the previous build had, and leaves each accepted reference in the app. That it tries every line, that it needs each of its reversals, and that the page then saves just those reversals, is only tested. Its answers are compared with a slow model.
+**Suggestions.**
 
-**What you paste stays in your browser.** The compiler refuses Stet code that makes an HTTP request, or loads or links to an address (package.stet). That doesn't cover JavaScript, stylesheets or the other ports, such as the clipboard.
+- Checked on every call, before one is offered: it fits the limit, overrules no decision, leaves `(bundler)` and small changes alone, drops nothing that the previous build had, and leaves each accepted reference in the app.
+- Only tested: that it tries every line of growth before it gives up, that it needs each of its reversals, and that the page then reverses just those. Its answers are compared with a slow model.
 
-**Also only tested:**
+**What you paste stays in your browser.** The compiler refuses Stet code that makes an HTTP request, or loads or links to an address (package.stet). That doesn't cover JavaScript, stylesheets or other ways out, such as the clipboard.
 
-- Reading the text of a listing or of the rules, the warnings about it, and the names that decisions are saved under.
-- The routes that are shown, and the map.
-- All that the page draws and saves. Page tests compare its figures with ones that were added up by hand.
+**Also only tested:** the warnings about a listing, the names that decisions are saved under, the routes that are shown, and the map. Page tests compare the figures on screen with ones that were added up by hand.
 
 The random builds in the tests (sketch.tests) have up to eight components, with circles, renames, corrections, changes of team, teams with two spellings and several entry points. The random reports (report_sketch.tests) have up to eight files and three outputs, with packages, copies, source maps, and lazy and external imports.
 
