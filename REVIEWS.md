@@ -1,5 +1,45 @@
 # Reviews
 
+## 2027-01-09, second review, at fd5c33c
+
+This looks where the review below didn't: corrections to the renames, one release after another, team rules, and the page's own state. In a listing, " ; " starts a new line. All of it was seen in the built page, in Chromium.
+
+### Bugs, worst first
+
+**1. Correcting a rename silently loses a restored reference, and the list then drops a feature that was to be kept.**
+
+- Input: previous `app 100 @Core -> billing ; billing 500 @Pay`, and latest `app 100 @Core -> shell ; shell 10 @Core -> pay ; pay 520 @Pay`. Reverse app → shell and app → billing, for an app of 600 B. Then, on the Renames screen, pair billing with pay.
+- Right: the removed reference is still there, now called app → pay, so it's still reversed. The app is 620 B, and Core's list says "Needed to keep pay in the app." Failing that, the page should say that a decision has gone, as it does on Compare.
+- Seen: the only message is "Paired billing with pay." app → pay is undecided, but app → shell is still reversed. The app is 100 B, and Core's whole list is to remove app → shell, which "Drops pay and shell". It outlasts a reload, though Undo brings the decision back. An acceptance of app → billing is lost in the same way.
+- "Not a rename" does it too. Take previous `app 100 -> pay-1 ; pay-1 500` and latest `app 100 -> shell ; shell 10 -> pay-2 ; pay-2 500`. Reverse both changes, and split the pair. app → pay-1 is undecided, and the app goes from 600 B to 100 B with no message.
+
+**2. "Not a rename" can move a reversal to a change that nobody reversed, so a team is told to add bytes.**
+
+- Input: previous `app 100 -> pay-1, pay-2 ; pay-1 800 @Pay ; pay-2 5000 @Pay`, latest `app 100 -> pay-3 ; pay-3 900 @Pay`, and a limit of 950. Ask for a suggestion, which reverses the 100 B that pay-3 has grown since pay-1. Then split that pair, so that pay-2 takes pay-1's place.
+- Right: the growth that was reversed has gone with its pair. The saving from pay-2 to pay-3 is undecided, and the app is 1,000 B.
+- Seen: that saving is reversed, with no message. The app is 5,100 B, and Pay's list says "Take pay-3 back to its previous size. From 900 B to 5,000 B". The harm is that of the first bug in the review below, but here there's no Compare, and the previous component is a different one.
+
+### For the owner to decide
+
+These follow the rules as they're written, or are known gaps, but could hurt a user.
+
+1. **Should an acceptance cover the next release's growth too?** Accept pay's growth from 500 B to 900 B. Next release, compare 900 B with 1,340 B, and after that 1,340 B with 1,780 B. Each growth arrives already accepted, since it's within a tenth of 400 B. So one acceptance of 400 B has let in 1,280 B, and a suggestion won't touch it.
+2. **Should folders count when moved files have the same name?** Move app/pay/page.tsx (1,000 B, Pay's) and app/feed/page.tsx (1,100 B, Feed's) to routes/, where they're 1,100 B and 1,110 B. With one file importing both, each is paired with the other's. Feed is charged 110 B for a growth of 10 B, and is told to go "back" to 1,000 B. Pay is charged nothing. If each imports its own api.ts, four references that never changed can be listed too.
+3. **Should a package of the same name always be paired?** Under pnpm, axios goes from 0.27.2 (20,000 B) to 1.6.0 (30,000 B), and gains three dependencies of 100 B. It isn't paired. At a limit of 25,000, a suggestion removes the only import of axios, and leaves an app of 100 B. With npm's paths, it takes axios back to 20,000 B.
+4. **Should a correction outlast a new hash, as a decision does?** From `app 100 -> chat.11aa22.js ; chat.11aa22.js 500` to the same with ads.33bb44.js, split the false pair. When the next build has ads.55cc66.js, they're paired again with no message, and both changes vanish. A pair made by hand is lost at a new hash too, and its decision is dropped.
+5. **Should a package's old team answer for a new user of it?** Only Pay imported node_modules/lodash. Now Feed does too, and it has gone from 1,000 B to 9,000 B. It has no team in the latest build, so it keeps Pay, and the 8,000 B go on Pay's list.
+6. **Should a Compare of the rules alone replace another tab's builds?** Type a rule in one tab. In a second, compare a newer build and reverse one of its new changes. Compare in the first then puts the older build back in both, and drops that decision. It mentions the decision, and only the first tab can undo it.
+7. **Should "Accept the rest" follow the table's filter?** With the example filtered to Growth's two rows, it accepts all ten changes.
+8. **Is typing this slow acceptable?** With two reports of 10,000 files, each key in the box of rules took 0.5 s with 200 rules, 0.8 s with 500, and over 3 s with 2,000. In a listing of 10,000 lines, a key took 2 s.
+
+### What else was tried, and held
+
+- 123 random sessions of 40 steps each, with renames, pairs made and split, circles, decisions, suggestions, sizes to ignore, Compare, Undo and Redo. None panicked. Every ten steps, a fresh tab showed the same figures and decisions. Undoing everything gave the example, and redoing it gave the same screens. This shows that the page agrees with itself, and not that its answers are right.
+- Reports of 10,000 files: a new folder of 1,500 files that 3,000 others import (1 s to compare, 2 s for a suggestion), and one circle through all 10,000.
+- The wrong file: 5 MB of JavaScript, a report of 7 MB with npm's output above it (4 s), and UTF-16. Each was refused. Windows line endings were read.
+- A large report with an empty path, and paths with a NUL, a line break, an emoji or "the build". Their decisions outlasted a reload.
+- Markup in the names on a copied list, Ctrl+Z after a suggestion, a team filter that outlasts its team, and a window 360 pixels wide.
+
 ## 2027-01-09, at 48d9276
 
 In a listing below, " ; " starts a new line. All of this was seen in the built page, in Chromium.
