@@ -33,6 +33,20 @@ pub fn compare_latest(tab: BrowserTab, latest: Str) {
   tab.click("Compare")
 }
 
+pub fn split(tab: BrowserTab, latest: Str) {
+  tab.click("Renames")
+  tab.click("{latest} is not a rename")
+  tab.click("Changes")
+}
+
+pub fn pair_by_hand(tab: BrowserTab, previous: Str, latest: Str) {
+  tab.click("Renames")
+  tab.type("Component that has gone", "{previous} ")
+  tab.type("Its new name", "{latest} ")
+  tab.press("enter")
+  tab.click("Changes")
+}
+
 pub fn set_limit(tab: BrowserTab, bytes: Int) {
   tab.type("Limit", "{bytes}")
   tab.press("enter")

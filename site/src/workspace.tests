@@ -1,12 +1,20 @@
 // What becomes of the decisions when the builds or their renames change.
 import test_tabs { BrowserTab, css, open_tab }
-import ./page_helpers { compare_latest, open_with }
+import ./page_helpers { compare_latest, open_with, open_with_pasted, pair_by_hand, split }
 
 with test_tabs
 
 fn is_accepted(tab: BrowserTab, title: Str) -> Bool {
   tab.attribute("Accept {title}", "aria-pressed") == "true"
 }
+
+fn is_reversed(tab: BrowserTab, title: Str) -> Bool {
+  tab.attribute("Reverse {title}", "aria-pressed") == "true"
+}
+
+fn decided(tab: BrowserTab) -> Int { tab.count(css(".changes [aria-pressed=true]")) }
+
+fn projected(tab: BrowserTab) -> Text { tab.texts(css(".verdict strong"))[0] }
 
 fn with_ads(bytes: Int) -> Text { "app 100 -> ads\nads {bytes}" }
 
@@ -110,4 +118,57 @@ test "a component that the previous build lacks is matched by its name alone" {
   expect tab.is_visible(
     "Dropped 1 decision about other changes. Undo goes back to the earlier builds."
   )
+}
+
+fn open_with_billing() -> BrowserTab {
+  open_with_pasted(
+    "app 100 @Core -> billing\nbilling 500 @Pay",
+    "app 100 @Core -> shell\nshell 10 @Core -> pay\npay 520 @Pay",
+  )
+}
+
+test "a restored reference stays restored when its target is paired" {
+  tab = open_with_billing()
+  tab.click("Reverse app → shell")
+  tab.click("Reverse app → billing")
+  expect projected(tab) == "600 B"
+  pair_by_hand(tab, "billing", "pay")
+  expect tab.is_visible("Paired billing with pay.") and tab.count(css(".toast")) == 1
+
+  if each(false, true) { tab.reload() }
+  expect is_reversed(tab, "app → shell") and is_reversed(tab, "app → pay")
+  expect projected(tab) == "620 B"
+  tab.click("Trimming lists")
+  expect tab.texts(css(".team h2")) == ["Core"]
+  expect tab.has_text(css(".team"), "Needed to keep pay in the app.")
+}
+
+test "an accepted removal stays accepted when its target is paired" {
+  tab = open_with_billing()
+  tab.click("Accept app → billing")
+  pair_by_hand(tab, "billing", "pay")
+  expect is_accepted(tab, "app → pay") and decided(tab) == 1
+}
+
+test "a restored reference stays restored when its target is split" {
+  tab = open_with_pasted(
+    "app 100 -> pay-1\npay-1 500",
+    "app 100 -> shell\nshell 10 -> pay-2\npay-2 500",
+  )
+  tab.click("Reverse app → shell")
+  tab.click("Reverse app → pay-2")
+  split(tab, "pay-2")
+  expect is_reversed(tab, "app → shell") and is_reversed(tab, "app → pay-1")
+  expect projected(tab) == "600 B" and tab.count(css(".toast")) == 0
+}
+
+test "a correction says how many decisions have lost their changes, and Undo brings them back" {
+  tab = open_with_pasted("app 100 -> billing\nbilling 500", "app 90 -> pay\npay 900")
+  tab.click("Reverse app → pay")
+  tab.click("Accept the rest")
+  pair_by_hand(tab, "billing", "pay")
+  expect tab.is_visible("Dropped 2 decisions whose changes have gone. Undo brings them back.")
+  expect is_accepted(tab, "app") and decided(tab) == 1
+  tab.click("Undo")
+  expect is_reversed(tab, "app → pay") and is_accepted(tab, "app → billing") and decided(tab) == 3
 }
