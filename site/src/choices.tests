@@ -1,4 +1,4 @@
-import ./helpers { named, plain_weight, plan_of, review_of }
+import ./helpers { named, plain_subject, plain_weight, plan_of, review_of }
 import ./listing
 import ./plan { Plan }
 import ./sketch { Renaming, Sketch, SketchedCorrection, Slot }
@@ -64,6 +64,27 @@ fn plainly_carried(
   carried
 }
 
+// A correction only changes what a decision is called. One with no change waits for that to return.
+fn plainly_corrected(
+  model: Map<Text, Remembered>,
+  before: Review,
+  after: Review,
+) -> Map<Text, Remembered> {
+  var waiting = Map<Text, Remembered>()
+  for key, remembered in model {
+    change = before.changes.first_where(it => it.key(before.both) == key)
+    waiting[change.map(it => plain_subject(it, before)) else key] = remembered
+  }
+
+  var corrected = Map<Text, Remembered>()
+  for subject, remembered in waiting {
+    change = after.changes.first_where(it => plain_subject(it, after) == subject)
+    corrected[change.map(it => it.key(after.both)) else subject] = remembered
+  }
+
+  corrected
+}
+
 test "an acceptance lasts until its change outgrows it, and a reversal as long as its change" (
   first: Sketch,
   steps: [Step; 12],
@@ -90,6 +111,7 @@ test "an acceptance lasts until its change outgrows it, and a reversal as long a
         review = sketch.review()
         if step is :correct(_) {
           _ = choices.follow_correction(before, review)
+          model = plainly_corrected(model, before, review)
         } else {
           _ = choices.follow_builds(before, review)
           model = plainly_carried(model, before, review)

@@ -29,6 +29,23 @@ pub fn named(both: Comparison, keys: [Str]) -> Set<Change> {
   )
 }
 
+// What a change is about, in the words of the listing that has it. No correction can alter that.
+pub fn plain_subject(change: Change, review: Review) -> Text {
+  both = review.both
+  match change {
+    :added(it) => "added {both.name(it.from)} → {both.name(it.to)}"
+    :removed(it) => "removed {previous_name(it.from, review)} → {previous_name(it.to, review)}"
+    :resized(c) => "resized {both.name(c)}"
+  }
+}
+
+fn previous_name(component: Size, review: Review) -> Text {
+  name = review.both.name(component)
+  now = review.latest.components.find_where(it => it.name == name) else return name
+  was = review.pairing.partners[now] else panic("the previous build has {name}")
+  review.previous.components[was].name
+}
+
 // Goes over all the references again and again, until a pass finds nothing more.
 pub fn plainly_reached(references: [Reference]) -> Set<Size> {
   var reached = Set<Size>.of([root])
