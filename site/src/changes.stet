@@ -158,3 +158,16 @@ pub fn Change.key(self, both: Comparison) -> Text {
     :resized(component) => "resized {both.key(component)}"
   }
 }
+
+// A key that no correction to the renames alters, since it has the names of the build that has the
+// reference. It's the same as `key` unless one of them was renamed, and is never another change's.
+pub fn Change.lasting_key(self, both: Comparison) -> Text {
+  match self {
+    :removed(it) => "removed {previous_key(it.from, both)} → {previous_key(it.to, both)}"
+    else => @key(both)
+  }
+}
+
+fn previous_key(component: Size, both: Comparison) -> Text {
+  both.previous_key(component) else panic("the previous build has what it lost")
+}

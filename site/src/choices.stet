@@ -23,6 +23,9 @@ pub Choices is Json
 // An acceptance that its change has outgrown.
 pub data Lapse { change: Change, accepted_weight: Int, weight: Int }
 
+// The decisions that a Compare or a correction has ended, all of which the page has to tell of.
+pub data Ended { lapses: List<Lapse>, dropped: Int }
+
 pub fn Choices.new() -> Choices { Choices {} }
 
 pub fn Choices.decide(edit self, listed: [Change], decision: Decision, review: Review) {
@@ -47,23 +50,51 @@ pub fn Choices.clear_decisions(edit self) {
 
 // Decisions about changes that the new builds don't have are dropped, so that they can't come back
 // to life with a later build.
-pub fn Choices.follow_builds(edit self, before: Review, after: Review) -> List<Lapse> {
+pub fn Choices.follow_builds(edit self, before: Review, after: Review) -> Ended {
   claim @has_none_outgrown(after)
+  claim @comes_from(old self, earlier_keys(old @decisions, before, after))
 
-  // Each decision was made earlier, and has the weight that it had, whatever it's now called.
-  claim every key, decision in @decisions {
-    earlier_keys(old @decisions, before, after).get(key) is some(earlier_key)
-      and (old @decisions).get(earlier_key) == decision
-      and (not (old @weights).has(earlier_key)
-        or @weights.get(key) == (old @weights).get(earlier_key))
+  dropped = @carry(earlier_keys(@decisions, before, after), before, after)
+  Ended { lapses: @end_outgrown(after), dropped }
+}
+
+// A decision that a correction hides is kept, since another correction can bring its change back.
+// Both reviews are of the saved builds, so either can give a weight that wasn't saved.
+pub fn Choices.follow_correction(edit self, before: Review, after: Review) -> Ended {
+  claim @has_none_outgrown(after)
+  claim @comes_from(old self, corrected_keys(old @decisions, before, after))
+
+  dropped = @carry(corrected_keys(@decisions, before, after), before, after)
+  @remember_weights(@accepted_in(after), after)
+  Ended { lapses: @end_outgrown(after), dropped }
+}
+
+// Each decision was made earlier, and has the weight that it had, whatever it's now called.
+spec fn Choices.comes_from(self, earlier: Choices, moves: Map<Text, Text>) -> Bool {
+  every key, decision in @decisions {
+    moves.get(key) is some(earlier_key)
+      and earlier.decisions.get(earlier_key) == decision
+      and (not earlier.weights.has(earlier_key)
+        or @weights.get(key) == earlier.weights.get(earlier_key))
   }
+}
+
+// `moves` has each decision's next key, with the key that it has had. Returns how many decisions
+// had a change before, and have none after.
+fn Choices.carry(edit self, moves: Map<Text, Text>, before: Review, after: Review) -> Int {
+  claim @comes_from(old self, moves)
 
   @remember_weights(@accepted_in(before), before)
-  moves = earlier_keys(@decisions, before, after)
-  prove identical(moves, earlier_keys(old @decisions, before, after))
+  decided = @keys_in(before)
   @decisions = moved(@decisions, moves)
   @weights = moved(@weights, moves)
-  @end_outgrown(after)
+  carried = Set.of(@keys_in(after).map(key => moves[key]))
+  decided.count(key => not carried.has(key))
+}
+
+// The keys of the changes that have a decision.
+fn Choices.keys_in(self, review: Review) -> List<Text> {
+  review.changes.map(change => change.key(review.both)).filter(key => @decisions.has(key))
 }
 
 // For each change that inherits a decision, the key that the decision has had. It goes to the same
@@ -88,6 +119,33 @@ fn earlier_keys(decisions: Map<Text, Decision>, before: Review, after: Review) -
   found
 }
 
+// The same for a correction. A decision whose change has gone waits under that change's lasting
+// key.
+fn corrected_keys(
+  decisions: Map<Text, Decision>,
+  before: Review,
+  after: Review,
+) -> Map<Text, Text> {
+  var found = Map.of(decisions.keys(), key => (key, key))
+  for it in before.changes {
+    rekey(edit found, it.key(before.both), it.lasting_key(before.both))
+  }
+
+  for it in after.changes {
+    rekey(edit found, it.lasting_key(after.both), it.key(after.both))
+  }
+
+  found
+}
+
+fn rekey(edit moves: Map<Text, Text>, from: Text, to: Text) {
+  if moves.swap_remove(from) is some(earlier_key) {
+    moves[to] = earlier_key
+  } else {
+    moves.swap_remove(to)
+  }
+}
+
 fn moved<T: Copy + Equal>(saved: Map<Text, T>, moves: Map<Text, Text>) -> Map<Text, T> {
   claim every key, earlier_key in moves { result.get(key) == saved.get(earlier_key) }
   claim every key, _ in result { moves.has(key) }
@@ -95,17 +153,6 @@ fn moved<T: Copy + Equal>(saved: Map<Text, T>, moves: Map<Text, Text>) -> Map<Te
   var found = Map<Text, T>()
   for key, earlier_key in moves { found[key] = saved.get(earlier_key) else continue }
   found
-}
-
-// A decision that a correction hides is kept, since another correction can bring its change back.
-// Both reviews are of the saved builds, so either can give a weight that wasn't saved.
-pub fn Choices.follow_correction(edit self, before: Review, after: Review) -> List<Lapse> {
-  claim @has_none_outgrown(after)
-  claim @keeps_weights_of(old self)
-
-  @remember_weights(@accepted_in(before), before)
-  @remember_weights(@accepted_in(after), after)
-  @end_outgrown(after)
 }
 
 fn Choices.accepted_in(self, review: Review) -> List<Change> {

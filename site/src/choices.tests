@@ -28,7 +28,12 @@ fn Sketch.rebuild(edit self, step: Step) {
   }
 }
 
-data Remembered { decision: Decision, weight: Int }
+// `made_on` tells one decision from another, by the key that its change had and the step.
+data Remembered { decision: Decision, weight: Int, made_on: (Text, Int) }
+
+fn in_force(model: Map<Text, Remembered>, review: Review) -> List<Remembered> {
+  review.changes.filter_map(change => model.get(change.key(review.both)))
+}
 
 fn key_words(change: Change, review: Review) -> List<Text> {
   change.key(review.both).words().list().map(word => Text(word))
@@ -91,7 +96,7 @@ test "an acceptance lasts until its change outgrows it, and a reversal as long a
 ) {
   var sketch = copy first, review = sketch.review()
   var choices = Choices(), model = Map<Text, Remembered>()
-  for step in steps {
+  for turn, step in steps {
     match step {
       :decide(picks, decision) => for at, change in review.changes {
         if (picks >> (at % 64)) & 1 == 1 { continue }
@@ -99,6 +104,7 @@ test "an acceptance lasts until its change outgrows it, and a reversal as long a
         model[change.key(review.both)] = Remembered {
           decision,
           weight: plain_weight(change, review),
+          made_on: (change.key(review.both), turn),
         }
       }
       :take_back(pick) => if model.keys().get(pick) is some(key) {
@@ -109,13 +115,16 @@ test "an acceptance lasts until its change outgrows it, and a reversal as long a
         before = copy review
         sketch.rebuild(step)
         review = sketch.review()
-        if step is :correct(_) {
-          _ = choices.follow_correction(before, review)
+        decided = in_force(model, before)
+        ended = if step is :correct(_) {
           model = plainly_corrected(model, before, review)
+          choices.follow_correction(before, review)
         } else {
-          _ = choices.follow_builds(before, review)
           model = plainly_carried(model, before, review)
+          choices.follow_builds(before, review)
         }
+
+        expect ended.dropped == decided.count(it => not in_force(model, review).has(it))
 
         for change in review.changes {
           key = change.key(review.both)
@@ -181,7 +190,7 @@ fn lapses_after_accepting(key: Str, previous: Str, latest: Str, next: Str) -> Li
   (before, after) = (review_of(previous, latest), review_of(previous, next))
   var choices = Choices()
   choices.decide(named(before.both, [key]).keys(), :accepted, before)
-  described(choices.follow_builds(before, after), after)
+  described(choices.follow_builds(before, after).lapses, after)
 }
 
 test "a new component's own reference weighs what it alone keeps" {
@@ -204,10 +213,10 @@ test "an acceptance with no saved weight, which a correction had hidden, comes b
   choices.corrections.unpair(renames.Names { previous: "map-1", latest: "map-2" })
   split = Review(listing.parse(previous), listing.parse(latest), choices.corrections)
   paired = review_of(previous, latest)
-  expect choices.follow_correction(split, paired) == []
+  expect choices.follow_correction(split, paired).lapses == []
 
   grown = review_of(previous, "app 1 -> map-2\nmap-2 123")
-  expect described(choices.follow_builds(paired, grown), grown) == ["map-2 20 23"]
+  expect described(choices.follow_builds(paired, grown).lapses, grown) == ["map-2 20 23"]
 }
 
 test "a decision stays with its component when two of them swap names" {
@@ -216,7 +225,8 @@ test "a decision stays with its component when two of them swap names" {
   after = review_of(previous, "app 1 -> a-3, a-4\na-4 110\na-3 5100")
   var choices = Choices()
   choices.decide(named(before.both, ["resized a-3"]).keys(), :reversed, before)
-  expect choices.follow_builds(before, after) == [] and choices.decisions.keys() == ["resized a-4"]
+  expect choices.follow_builds(before, after).lapses == []
+    and choices.decisions.keys() == ["resized a-4"]
 }
 
 test "a decision keeps to its name when the previous build has moved on too" {
@@ -225,5 +235,6 @@ test "a decision keeps to its name when the previous build has moved on too" {
   after = review_of("app 1 -> pay-0\npay-0 100", "app 1 -> {latest}\n{latest} 110")
   var choices = Choices()
   choices.decide(before.changes, :accepted, before)
-  expect choices.follow_builds(before, after) == [] and choices.decisions.size == kept
+  expect choices.follow_builds(before, after) == Ended { lapses: [], dropped: 1 - kept }
+  expect choices.decisions.size == kept
 }

@@ -232,7 +232,7 @@ pub fn Comparison.numbers_in(self, later: Comparison) -> List<Size?> {
   List<Size?>.filled_by(@labels.size, c => paired[c] else try by_name.get(@key(c)))
 }
 
-fn Comparison.previous_key(self, component: Size) -> Text? {
+pub fn Comparison.previous_key(self, component: Size) -> Text? {
   label = @labels[component]
   if @previous.is_shipped[component] {
     as_key(label.former_name else label.name, component)

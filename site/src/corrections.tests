@@ -36,6 +36,10 @@ fn correct(edit corrections: Corrections, step: Step, review: Review) {
   }
 }
 
+fn subjects_in(review: Review) -> List<Text> {
+  review.changes.map(change => plain_subject(change, review))
+}
+
 test "through any corrections, a reference is reversed just if the developer reversed it" (
   previous: Drawn,
   latest: Drawn,
@@ -55,7 +59,9 @@ test "through any corrections, a reference is reversed just if the developer rev
       before = copy review
       correct(edit choices.corrections, step, before)
       review = Review(builds.0, builds.1, choices.corrections)
-      _ = choices.follow_correction(before, review)
+      (had, has) = (subjects_in(before), subjects_in(review))
+      expect choices.follow_correction(before, review).dropped
+        == had.count(subject => wanted.has(subject) and not has.has(subject))
     }
 
     reversed = Plan(review, choices.decisions).reversed

@@ -207,16 +207,15 @@ pub fn compare() {
   if not @can_compare { return }
   @listings = Listings(@previous_source.settled(), @latest_source.settled(), @rules_text)
   if @has_edits {
-    decided = workspace.plan.decisions.size
-    lapsed = workspace.set_listings(@listings)
+    dropped = workspace.set_listings(@listings)
     kept = workspace.plan.decisions.size
     if kept > 0 {
       toasts.show("Kept {kept.with_noun("earlier decision", "earlier decisions")}.")
     }
 
-    if kept + lapsed < decided {
-      dropped = (decided - kept - lapsed).with_noun("decision", "decisions")
-      toasts.show("Dropped {dropped} about other changes. Undo goes back to the earlier builds.")
+    if dropped > 0 {
+      counted = dropped.with_noun("decision", "decisions")
+      toasts.show("Dropped {counted} about other changes. Undo goes back to the earlier builds.")
     }
   }
 

@@ -20,11 +20,15 @@ pub fn paste_over(tab: BrowserTab, field: Str, text: Str) {
 
 pub fn open_with_pasted(previous: Str, latest: Str) -> BrowserTab {
   tab = open_tab("/")
+  compare_both(tab, previous, latest)
+  tab
+}
+
+pub fn compare_both(tab: BrowserTab, previous: Str, latest: Str) {
   tab.click("Builds")
   paste_over(tab, "Previous build", previous)
   paste_over(tab, "Latest build", latest)
   tab.click("Compare")
-  tab
 }
 
 pub fn compare_latest(tab: BrowserTab, latest: Str) {

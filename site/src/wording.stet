@@ -92,6 +92,11 @@ pub fn lapses(all: [Lapse], both: Comparison) -> Text {
   "{all.size.with_noun("acceptance has", "acceptances have")} lapsed: {series(items)}."
 }
 
+pub fn dropped_by_correction(count: Int) -> Text {
+  gone = count.with_noun("decision whose change has", "decisions whose changes have")
+  "Dropped {gone} gone. Undo brings {if count == 1 { "it" } else { "them" }} back."
+}
+
 pub fn route(stops: [Size], both: Comparison) -> Text {
   if stops is [entry] { return both.describe(Reference { from: root, to: entry }) }
   stops.map(stop => Text(both.name(stop))).join(" → ")

@@ -109,8 +109,8 @@ fn build_in(given: Source) -> Build {
   build
 }
 
-// Returns the number of acceptances that lapsed.
-pub fn set_listings(next: Listings) -> Size {
+// Returns the number of decisions that were dropped.
+pub fn set_listings(next: Listings) -> Int {
   @history.record(current_work())
 
   // Rules only move work between teams, so even the decisions that a correction hides are kept.
@@ -122,25 +122,28 @@ pub fn set_listings(next: Listings) -> Size {
   before = copy @review
   @saved_listings.set(next)
   after = @review
-  lapses = @saved_choices.change(it => it.follow_builds(before, after))
-  announce(lapses)
-  lapses.size
+  ended = @saved_choices.change(it => it.follow_builds(before, after))
+  announce(ended.lapses)
+  ended.dropped
 }
 
-// A correction, and the acceptances that it ends, are one step to undo.
+// A correction, and the decisions that it ends, are one step to undo.
 fn correct(make_change: pure fn(edit Corrections)) {
   work = current_work()
   before = copy @review
   @saved_choices.change(it => make_change(edit it.corrections))
   after = @review
-  announce(@saved_choices.change(it => it.follow_correction(before, after)))
+  ended = @saved_choices.change(it => it.follow_correction(before, after))
+  announce(ended.lapses)
+  if ended.dropped > 0 { warn(wording.dropped_by_correction(ended.dropped)) }
   if @saved_choices.value != work.choices { @history.record(work) }
 }
 
 fn announce(lapses: [Lapse]) {
-  if lapses.is_empty() { return }
-  toasts.show(wording.lapses(lapses, @review.both), kind: :warning, duration: 20s)
+  if not lapses.is_empty() { warn(wording.lapses(lapses, @review.both)) }
 }
+
+fn warn(message: Str) { toasts.show(message, kind: :warning, duration: 20s) }
 
 fn current_work() -> Work {
   Work { listings: @frozen_listings, choices: @saved_choices.value }

@@ -1,6 +1,8 @@
 // What becomes of the decisions when the builds or their renames change.
 import test_tabs { BrowserTab, css, open_tab }
-import ./page_helpers { compare_latest, open_with, open_with_pasted, pair_by_hand, split }
+import ./page_helpers {
+  compare_both, compare_latest, open_with, open_with_pasted, pair_by_hand, split,
+}
 
 with test_tabs
 
@@ -18,6 +20,7 @@ fn projected(tab: BrowserTab) -> Text { tab.texts(css(".verdict strong"))[0] }
 
 fn with_ads(bytes: Int) -> Text { "app 100 -> ads\nads {bytes}" }
 
+const one_dropped = "Dropped 1 decision about other changes. Undo goes back to the earlier builds."
 const ads_lapsed = "1 acceptance has lapsed: app → ads grew from 500 B to 551 B."
 
 test "an acceptance lapses once its change is over a tenth heavier than when it was accepted" {
@@ -115,9 +118,7 @@ test "a component that the previous build lacks is matched by its name alone" {
   tab.click("Reverse app → sdk-1.0")
   compare_latest(tab, "app 100 -> sdk-1.1\nsdk-1.1 500")
   expect tab.count(css(".changes [aria-pressed=true]")) == 0
-  expect tab.is_visible(
-    "Dropped 1 decision about other changes. Undo goes back to the earlier builds."
-  )
+  expect tab.is_visible(one_dropped)
 }
 
 fn open_with_billing() -> BrowserTab {
@@ -171,4 +172,13 @@ test "a correction says how many decisions have lost their changes, and Undo bri
   expect is_accepted(tab, "app") and decided(tab) == 1
   tab.click("Undo")
   expect is_reversed(tab, "app → pay") and is_accepted(tab, "app → billing") and decided(tab) == 3
+}
+
+test "a decision that Compare drops is counted, even if it brings back a hidden one" {
+  tab = open_with_pasted("app 100 -> billing\nbilling 500", "app 90 -> pay\npay 900")
+  tab.click("Reverse app → pay")
+  pair_by_hand(tab, "billing", "pay")
+  tab.click("Accept app")
+  compare_both(tab, "app 90", "app 90 -> pay\npay 900")
+  expect is_reversed(tab, "app → pay") and tab.is_visible(one_dropped)
 }
