@@ -182,3 +182,60 @@ test "a decision that Compare drops is counted, even if it brings back a hidden 
   compare_both(tab, "app 90", "app 90 -> pay\npay 900")
   expect is_reversed(tab, "app → pay") and tab.is_visible(one_dropped)
 }
+
+fn with_pay_at(bytes: Int) -> Text { "app 100 -> pay\npay {bytes} @Pay" }
+
+test "a reversed growth ends once it has become a saving" {
+  tab = open_with_pasted(with_pay_at(500), with_pay_at(900))
+  page_helpers.set_limit(tab, 550)
+  tab.click("Reverse pay")
+  compare_latest(tab, with_pay_at(600))
+  expect is_reversed(tab, "pay") and not tab.is_visible(one_dropped)
+
+  compare_latest(tab, with_pay_at(300))
+  expect decided(tab) == 0 and tab.is_visible(one_dropped)
+  expect projected(tab) == "400 B" and tab.is_visible("Fits, with 150 B to spare")
+  tab.click("See the trimming lists")
+  expect tab.count(css(".team")) == 0
+
+  tab.click("Undo")
+  expect tab.count(css(".team")) == 1
+  tab.click("Changes")
+  expect is_reversed(tab, "pay") and tab.texts(css(".changes .charge")) == ["+100 B"]
+}
+
+test "a reversed saving ends once it has become a growth" {
+  tab = open_with_pasted(with_pay_at(500), with_pay_at(300))
+  tab.click("Reverse pay")
+  compare_latest(tab, with_pay_at(900))
+  expect decided(tab) == 0 and tab.is_visible(one_dropped)
+}
+
+test "a reversed growth isn't handed on to the next likeliest pair" {
+  tab = open_with_pasted(
+    "app 100 -> pay-1, pay-2\npay-1 800 @Pay\npay-2 5000 @Pay",
+    "app 100 -> pay-3\npay-3 900 @Pay",
+  )
+  page_helpers.set_limit(tab, 950)
+  tab.click("Suggest a way to fit")
+  expect is_reversed(tab, "pay-3") and projected(tab) == "900 B"
+
+  split(tab, "pay-3")
+  expect tab.texts(css(".changes tbody strong")) == ["app → pay-1", "pay-3"]
+  expect decided(tab) == 0 and tab.has_text(css(".verdict"), "50 B over the limit")
+  expect tab.is_visible("Dropped 1 decision whose change has gone. Undo brings it back.")
+  tab.click("Undo")
+  expect is_reversed(tab, "pay-3") and projected(tab) == "900 B"
+}
+
+test "a reversal doesn't apply to the earlier builds that come back when the latest weren't saved" {
+  tab = open_with_pasted(with_pay_at(500), with_pay_at(300))
+  earlier = tab.stored(:local, "listings")
+  compare_latest(tab, with_pay_at(900))
+  tab.click("Reverse pay")
+  tab.store(:local, "listings", earlier, is_heard: false)
+  tab.reload()
+  expect decided(tab) == 0 and projected(tab) == "400 B"
+  compare_latest(tab, with_pay_at(900))
+  expect is_reversed(tab, "pay")
+}
