@@ -1,4 +1,4 @@
-import ./helpers { named, plain_subject, plain_weight, plan_of, review_of }
+import ./helpers { named, plain_subject, plain_weight, plan_of, review_of, superseded }
 import ./listing
 import ./plan { Plan }
 import ./sketch { Renaming, Sketch, SketchedCorrection, Slot }
@@ -29,7 +29,17 @@ fn Sketch.rebuild(edit self, step: Step) {
 }
 
 // `made_on` tells one decision from another, by the key that its change had and the step.
-data Remembered { decision: Decision, weight: Int, made_on: (Text, Int) }
+data Remembered { decision: Decision, weight: Int, sizes: (Int, Int)?, made_on: (Text, Int) }
+
+fn sizes_of(change: Change, review: Review) -> (Int, Int)? {
+  :resized(c) = change else return none
+  (Int(review.both.previous.bytes[c]), Int(review.both.latest.bytes[c]))
+}
+
+fn is_plainly_outdated(decision: Decision, earlier: (Int, Int)?, later: (Int, Int)?) -> Bool {
+  (some((had, got)), some((was, now))) = (earlier, later) else return false
+  decision == :reversed and (got - had) * (now - was) < 0
+}
 
 fn in_force(model: Map<Text, Remembered>, review: Review) -> List<Remembered> {
   review.changes.filter_map(change => model.get(change.key(review.both)))
@@ -81,6 +91,8 @@ fn plainly_corrected(
     waiting[change.map(it => plain_subject(it, before)) else key] = remembered
   }
 
+  for subject in superseded(before, after) { waiting.swap_remove(subject) }
+
   var corrected = Map<Text, Remembered>()
   for subject, remembered in waiting {
     change = after.changes.first_where(it => plain_subject(it, after) == subject)
@@ -104,6 +116,7 @@ test "an acceptance lasts until its change outgrows it, and a reversal as long a
         model[change.key(review.both)] = Remembered {
           decision,
           weight: plain_weight(change, review),
+          sizes: sizes_of(change, review),
           made_on: (change.key(review.both), turn),
         }
       }
@@ -122,6 +135,14 @@ test "an acceptance lasts until its change outgrows it, and a reversal as long a
         } else {
           model = plainly_carried(model, before, review)
           choices.follow_builds(before, review)
+        }
+
+        for change in review.changes {
+          key = change.key(review.both)
+          was = model.get(key) else continue
+          if is_plainly_outdated(was.decision, was.sizes, sizes_of(change, review)) {
+            model.swap_remove(key)
+          }
         }
 
         expect ended.dropped == decided.count(it => not in_force(model, review).has(it))
@@ -165,7 +186,10 @@ test "a decision follows its change through any renames, and lands on no other" 
     if same is some(earlier) {
       (was, weight) = (plain_weight(earlier, before), plain_weight(change, after))
       has_lapsed = decided[earlier] == :accepted and weight > 0 and 10 * weight > 11 * was
-      expect kept.get(change) == if has_lapsed { none } else { some(decided[earlier]) }
+      is_outdated =
+        is_plainly_outdated(decided[earlier], sizes_of(earlier, before), sizes_of(change, after))
+      expect kept.get(change)
+        == if has_lapsed or is_outdated { none } else { some(decided[earlier]) }
     }
 
     if kept.get(change) is some(decision) {
@@ -179,6 +203,32 @@ fn is_alike(earlier: Change, before: Review, later: Change, after: Review) -> Bo
   (was, now) = (key_words(earlier, before), key_words(later, after))
   (had, has) = (plain_identity(earlier, before), plain_identity(later, after))
   was.size == now.size and every at in 0..was.size { was[at] == now[at] or had[at] == has[at] }
+}
+
+type Hundreds = Int where 1 <= it <= 4
+data Release { previous: Hundreds, latest: Hundreds, has_new_hash: Bool, decision: Decision? }
+
+fn Release.review(self, number: Int) -> Review {
+  name = if @has_new_hash { "pay.{number}.js" } else { "pay.js" }
+  review_of("app 1 -> pay.js\npay.js {@previous}00", "app 1 -> {name}\n{name} {@latest}00")
+}
+
+test "release after release, a team is only asked to go the way that the developer chose" (
+  releases: [Release; 8],
+) {
+  var choices = Choices(), review = review_of("app 1", "app 1")
+  var is_trim = false
+  for number, release in releases {
+    before = replace(edit review, release.review(number))
+    _ = choices.follow_builds(before, review)
+    if release.decision is some(decision) {
+      choices.decide(review.changes, decision, review)
+      is_trim = release.latest > release.previous
+    }
+
+    saving = review.both.latest.size - Plan(review, choices.decisions).projected.size
+    expect if is_trim { saving >= 0 } else { saving <= 0 }
+  }
 }
 
 // Each lapse as its title and its two weights.

@@ -2,7 +2,7 @@
 // that a split often gives one a new partner, and a name comes to mean another reference.
 import ./changes { Change }
 import ./choices { Choices }
-import ./helpers { plain_subject }
+import ./helpers { plain_subject, superseded }
 import ./listing
 import ./plan { Plan }
 import ./renames { Corrections, Names }
@@ -40,7 +40,7 @@ fn subjects_in(review: Review) -> List<Text> {
   review.changes.map(change => plain_subject(change, review))
 }
 
-test "through any corrections, a reference is reversed just if the developer reversed it" (
+test "through any corrections, a change is reversed just if the developer reversed it" (
   previous: Drawn,
   latest: Drawn,
   steps: [Step; 12],
@@ -62,11 +62,11 @@ test "through any corrections, a reference is reversed just if the developer rev
       (had, has) = (subjects_in(before), subjects_in(review))
       expect choices.follow_correction(before, review).dropped
         == had.count(subject => wanted.has(subject) and not has.has(subject))
+      for subject in superseded(before, review) { wanted.swap_remove(subject) }
     }
 
     reversed = Plan(review, choices.decisions).reversed
     for change in review.changes {
-      if change is :resized(_) { continue }
       expect reversed.has(change) == wanted.has(plain_subject(change, review))
     }
   }

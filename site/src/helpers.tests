@@ -29,14 +29,24 @@ pub fn named(both: Comparison, keys: [Str]) -> Set<Change> {
   )
 }
 
-// What a change is about, in the words of the listing that has it. No correction can alter that.
+// What a change is about, in the words of the listings that have it. No correction can alter that.
 pub fn plain_subject(change: Change, review: Review) -> Text {
   both = review.both
   match change {
     :added(it) => "added {both.name(it.from)} → {both.name(it.to)}"
     :removed(it) => "removed {previous_name(it.from, review)} → {previous_name(it.to, review)}"
-    :resized(c) => "resized {both.name(c)}"
+    :resized(c) => "resized {previous_name(c, review)} → {both.name(c)}"
   }
+}
+
+// The changes in size whose components a correction has given other changes in size.
+pub fn superseded(before: Review, after: Review) -> List<Text> {
+  before.changes.filter_map(change => {
+    :resized(_) = change else return none
+    later = try after.changes.first_where(it => it.key(after.both) == change.key(before.both))
+    subject = plain_subject(change, before)
+    if plain_subject(later, after) == subject { none } else { subject }
+  })
 }
 
 fn previous_name(component: Size, review: Review) -> Text {
