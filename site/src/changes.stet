@@ -159,15 +159,16 @@ pub fn Change.key(self, both: Comparison) -> Text {
   }
 }
 
-// A key that no correction to the renames alters, since it has the names of the build that has the
-// reference. It's the same as `key` unless one of them was renamed, and is never another change's.
+// A key that no correction to the renames alters. A reference has the names of the build that has
+// it, and a change in size is about one pair. It's never another change's `key`.
 pub fn Change.lasting_key(self, both: Comparison) -> Text {
   match self {
+    :added(_) => @key(both)
     :removed(it) => "removed {previous_key(it.from, both)} → {previous_key(it.to, both)}"
-    else => @key(both)
+    :resized(c) => "resized {previous_key(c, both)} → {both.key(c)}"
   }
 }
 
 fn previous_key(component: Size, both: Comparison) -> Text {
-  both.previous_key(component) else panic("the previous build has what it lost")
+  both.previous_key(component) else panic("the previous build has what was removed or resized")
 }

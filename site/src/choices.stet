@@ -2,6 +2,7 @@
 import json { Json }
 import ./changes { Change }
 import ./example
+import ./old_keys
 import ./plan { Decision }
 import ./renames { Corrections }
 import ./review { Review }
@@ -16,9 +17,20 @@ pub type Choices {
 
   // What each accepted change weighed when it was accepted. Earlier pages didn't save this.
   weights: Map<Text, Int> = Map(),
+
+  // The sizes that each decision about a component's size was made on. Nor did they save this.
+  sizes: Map<Text, Resize> = Map(),
+  pub readonly is_from_earlier_page: Bool = true,
 }
 
 pub Choices is Json
+
+data Resize is Json { previous: Bytes, latest: Bytes }
+
+fn resize_of(change: Change, review: Review) -> Resize? {
+  :resized(c) = change else return none
+  Resize { previous: review.both.previous.bytes[c], latest: review.both.latest.bytes[c] }
+}
 
 // An acceptance that its change has outgrown.
 pub data Lapse { change: Change, accepted_weight: Int, weight: Int }
@@ -26,13 +38,14 @@ pub data Lapse { change: Change, accepted_weight: Int, weight: Int }
 // The decisions that a Compare or a correction has ended, all of which the page has to tell of.
 pub data Ended { lapses: List<Lapse>, dropped: Int }
 
-pub fn Choices.new() -> Choices { Choices {} }
+pub fn Choices.new() -> Choices { Choices { is_from_earlier_page: false } }
 
 pub fn Choices.decide(edit self, listed: [Change], decision: Decision, review: Review) {
   for change in listed {
     key = change.key(review.both)
     @decisions[key] = decision
     @weights.swap_remove(key)
+    if resize_of(change, review) is some(resize) { @sizes[key] = resize }
   }
 
   if decision == :accepted { @remember_weights(listed, review) }
@@ -41,11 +54,33 @@ pub fn Choices.decide(edit self, listed: [Change], decision: Decision, review: R
 pub fn Choices.take_back(edit self, key: Text) {
   @decisions.swap_remove(key)
   @weights.swap_remove(key)
+  @sizes.swap_remove(key)
 }
 
 pub fn Choices.clear_decisions(edit self) {
   @decisions.clear()
   @weights.clear()
+  @sizes.clear()
+}
+
+// The decisions, less any that was made about another change in its component's size. They're saved
+// apart from the builds, so after a failed save they can meet builds that they never followed.
+pub fn Choices.decisions_for(self, review: Review) -> Map<Text, Decision> {
+  outdated =
+    Set.of(review.changes.filter(it => @is_outdated(it, review)).map(it => it.key(review.both)))
+  @decisions.filter((key, _) => not outdated.has(key))
+}
+
+fn Choices.is_outdated(self, change: Change, review: Review) -> Bool {
+  now = resize_of(change, review) else return false
+  key = change.key(review.both)
+  was = @sizes.get(key) else return false
+  @decisions.get(key) == :reversed and (was.latest > was.previous) != (now.latest > now.previous)
+}
+
+pub fn Choices.follow_earlier_page(edit self, review: Review) {
+  _ = @carry(old_keys.moves(@decisions.keys(), review, @corrections), review, review)
+  @is_from_earlier_page = false
 }
 
 // Decisions about changes that the new builds don't have are dropped, so that they can't come back
@@ -85,16 +120,20 @@ fn Choices.carry(edit self, moves: Map<Text, Text>, before: Review, after: Revie
   claim @comes_from(old self, moves)
 
   @remember_weights(@accepted_in(before), before)
+  @remember_sizes(before)
   decided = @keys_in(before)
-  @decisions = moved(@decisions, moves)
   @weights = moved(@weights, moves)
+  @sizes = moved(@sizes, moves)
+  @decisions = moved(@decisions, moves)
+  @decisions = @decisions_for(after)
   carried = Set.of(@keys_in(after).map(key => moves[key]))
   decided.count(key => not carried.has(key))
 }
 
 // The keys of the changes that have a decision.
 fn Choices.keys_in(self, review: Review) -> List<Text> {
-  review.changes.map(change => change.key(review.both)).filter(key => @decisions.has(key))
+  in_force = @decisions_for(review)
+  review.changes.map(change => change.key(review.both)).filter(key => in_force.has(key))
 }
 
 // For each change that inherits a decision, the key that the decision has had. It goes to the same
@@ -126,15 +165,20 @@ fn corrected_keys(
   before: Review,
   after: Review,
 ) -> Map<Text, Text> {
+  later = Map.of(after.changes, it => (it.key(after.both), it.lasting_key(after.both)))
   var found = Map.of(decisions.keys(), key => (key, key))
-  for it in before.changes {
-    rekey(edit found, it.key(before.both), it.lasting_key(before.both))
+  for change in before.changes {
+    (key, lasting) = (change.key(before.both), change.lasting_key(before.both))
+
+    // A decision about a component's size ends if another partner gives it another change in size.
+    if change is :resized(_) and later.get(key) is some(other) and other != lasting {
+      found.swap_remove(key)
+    }
+
+    rekey(edit found, key, lasting)
   }
 
-  for it in after.changes {
-    rekey(edit found, it.lasting_key(after.both), it.key(after.both))
-  }
-
+  for key, lasting in later { rekey(edit found, lasting, key) }
   found
 }
 
@@ -166,6 +210,15 @@ fn Choices.remember_weights(edit self, accepted: [Change], review: Review) {
 
   unweighed = accepted.filter(change => not @weights.has(change.key(review.both)))
   for at, weight in weigh(unweighed, review) { @weights[unweighed[at].key(review.both)] = weight }
+}
+
+// A decision that was saved with no sizes has those of the saved builds.
+fn Choices.remember_sizes(edit self, review: Review) {
+  for change in review.changes {
+    resize = resize_of(change, review) else continue
+    key = change.key(review.both)
+    if @decisions.has(key) { _ = @sizes.get_or_insert(key, resize) }
+  }
 }
 
 // An acceptance only lacks a weight if the builds that it was saved with didn't have its change.

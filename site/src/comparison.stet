@@ -204,8 +204,10 @@ pub fn Comparison.name(self, component: Size) -> Str { @labels[component].name }
 pub fn Comparison.key(self, component: Size) -> Text { as_key(@name(component), component) }
 
 fn as_key(name: Str, component: Size) -> Text {
-  if component == root { name } else { name.replace(" ", "\u{a0}") }
+  if component == root { name } else { name_as_key(name) }
 }
+
+pub fn name_as_key(name: Str) -> Text { name.replace(" ", "\u{a0}") }
 
 pub fn Comparison.team(self, component: Size) -> Str { @labels[component].team else "No team" }
 

@@ -70,7 +70,7 @@ pub live is_example = @listings.has_builds_of(example_listings)
 pub live limit = @saved_choices.value.limit
 pub live ignore_under = @saved_choices.value.ignore_under
 pub live corrections = @saved_choices.value.corrections
-live decisions = @saved_choices.value.decisions
+live decisions = @saved_choices.value.decisions_for(@review)
 
 live team_rules = rules.parse(@listings.rules) catch _ { panic("saved rules are readable") }
 live previous_build = owners.with_teams(build_in(@listings.previous_source()), @team_rules)
@@ -92,6 +92,12 @@ pub live agenda = Agenda(@review, @plan, @small)
 
 pub live can_undo = @history.can_undo()
 pub live can_redo = @history.can_redo()
+
+task follow_earlier_page {
+  if not @saved_choices.value.is_from_earlier_page { return }
+  current = @review
+  @saved_choices.change(it => it.follow_earlier_page(current))
+}
 
 // What's saved may have been written by hand, or by another version of the page.
 fn readable_listings(saved: Str) -> Listings? {

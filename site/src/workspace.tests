@@ -239,3 +239,47 @@ test "a reversal doesn't apply to the earlier builds that come back when the lat
   compare_latest(tab, with_pay_at(900))
   expect is_reversed(tab, "pay")
 }
+
+// The corrections and decisions are as the page used to save them.
+fn open_saved(previous: Str, latest: Str, corrected: Str, chosen: Str) -> BrowserTab {
+  tab = open_tab("/")
+  tab.store(:local, "listings", json.encode(Listings { previous, latest }))
+  tab.store(:local, "choices", "\{\"corrections\":{corrected},\"decisions\":{chosen}}")
+  tab.reload()
+  tab
+}
+
+test "a restore that an earlier page's correction had lost opens on its reference" {
+  (corrected, key, title) = each(
+    (`{"paired":[{"previous":"pay-1","latest":"pay-2"}]}`, "app → pay-1", "app → pay-2"),
+    (`{"unpaired":[{"previous":"pay-1","latest":"pay-2"}]}`, "app → pay-2", "app → pay-1"),
+  )
+  tab = open_saved(
+    "app 100 -> pay-1\npay-1 500",
+    "app 100 -> shell\nshell 10 -> pay-2\npay-2 500",
+    corrected,
+    "\{\"added app → shell\":\"reversed\",\"removed {key}\":\"reversed\"}",
+  )
+  expect is_reversed(tab, title) and projected(tab) == "600 B" and tab.is_disabled("Undo")
+}
+
+test "a reversal that an earlier page's split had hidden comes back to its own pair alone" {
+  tab = open_saved(
+    "app 100 -> pay-1, ads\npay-1 800\nads 5000",
+    "app 100 -> pay-3\npay-3 900",
+    `{"unpaired":[{"previous":"pay-1","latest":"pay-3"}]}`,
+    `{"resized pay-3":"reversed"}`,
+  )
+  partner = each("pay-1", "ads")
+  pair_by_hand(tab, partner, "pay-3")
+  expect is_reversed(tab, "pay-3") == (partner == "pay-1")
+}
+
+test "a reversal that was saved with no sizes has those of the saved builds" {
+  tab = open_saved(with_pay_at(500), with_pay_at(900), "\{}", `{"resized pay":"reversed"}`)
+  expect is_reversed(tab, "pay") and tab.count(css(".toast")) == 0
+  compare_latest(tab, with_pay_at(600))
+  expect is_reversed(tab, "pay")
+  compare_latest(tab, with_pay_at(300))
+  expect decided(tab) == 0 and tab.is_visible(one_dropped)
+}
