@@ -1,5 +1,5 @@
 import test_tabs { BrowserTab, becomes_true, css, open_tab }
-import ../page_helpers { open_with_pasted, open_with_long_tables }
+import ../page_helpers { open_with_pasted, open_with_long_tables, set_limit }
 
 with test_tabs
 
@@ -106,4 +106,50 @@ test "swapping one feature for another renames only what has moved" {
   tab.press("escape")
   tab.click("Pair them")
   expect tab.texts(css(".renames td:nth-child(4)")) == ["+13,000 B", "+7,000 B", "+50 B"]
+}
+
+fn kit_in(folder: Str) -> Text {
+  """
+    src/main.ts 100 @App -> {folder}/index.ts
+    {folder}/index.ts 0 @Kit -> {folder}/Button.ts, {folder}/Tabs.ts, {folder}/Menu.ts, {folder}/Card.ts
+    {folder}/Button.ts 500
+    {folder}/Tabs.ts 0
+    {folder}/Menu.ts 0
+    {folder}/Card.ts 0
+    """
+}
+
+test "moving a folder with files of 0 B gives no changes" {
+  tab = open_with_pasted(kit_in("src/ui"), kit_in(each("lib/ui", "src/kit")))
+  expect tab.count(css(".changes tbody strong")) == 0
+  tab.click("Renames")
+  expect tab.count(css(".renames tbody strong")) == 5
+}
+
+test "growth in a folder that has moved is charged to the team that brought it" {
+  chart = "lib/ui/index.ts -> lib/ui/Chart.ts\nlib/ui/Chart.ts 900"
+  tab = open_with_pasted(kit_in("src/ui"), "{kit_in("lib/ui")}\n{chart}")
+  expect tab.texts(css(".changes tbody strong")) == ["lib/ui/index.ts → lib/ui/Chart.ts"]
+  expect tab.texts(css(".changes td:nth-child(2)")) == ["Kit"]
+  expect tab.texts(css(".changes .charge")) == ["+900 B"]
+  set_limit(tab, 700)
+  tab.click("Suggest a way to fit")
+  expect tab.is_visible("Reversed lib/ui/index.ts → lib/ui/Chart.ts.")
+  expect tab.texts(css(".verdict strong")) == ["600 B"]
+}
+
+test "a moved file whose name looks like a hash is paired, and a suggestion keeps it" {
+  file = each("404.tsx", "2fa.tsx", "b2b.tsx")
+  tab = open_with_pasted(
+    "src/main.ts 100 -> src/pages/{file}\nsrc/pages/{file} 1000",
+    "src/main.ts 100 -> src/routes/{file}\nsrc/routes/{file} 1020",
+  )
+  expect tab.texts(css(".changes tbody strong")) == ["src/routes/{file}"]
+  expect tab.texts(css(".changes .charge")) == ["+20 B"]
+  set_limit(tab, 1100)
+  tab.click("Suggest a way to fit")
+  expect tab.is_visible("Reversed src/routes/{file}.") and tab.is_visible("Exactly at the limit")
+  tab.click("Renames")
+  expect tab.texts(css(".renames td:nth-child(3)"))
+    == ["Same base name · Similar size · Similar neighbors"]
 }
