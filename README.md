@@ -66,7 +66,8 @@ The brief leaves these open, so they're this page's rules.
 - **A build's size is the sum of all that it lists.** Whatever nothing refers to is an entry point, kept by "the build". If nothing leads into a circle, all of its members are entry points, and the page says so. A KB is 1,000 bytes, and a component can be at most 1,000 GB.
 - **An undeclared entry point lasts** while it's listed, even if something now refers to it, since the build packaged it without that reference. It's also a way into its circle, whose other members then aren't entry points unless they're declared or last too, and there's no warning about that circle. To say that it has stopped being one, name it on an `entry:` line in the previous build alone.
 - **A component that's in both builds** is charged only for its change in size, even if it was renamed or is now reached another way.
-- **A name with a `/` is compared by its last part alone** when renames are looked for, without its extension, or by its folder's name if that part is `index`. A package is paired only with a package of the same name, unless by hand. In a listing, so is a file inside one. A path that has only moved is paired first, which means that its size is close and no other that's gone or new is compared by the same part.
+- **A name with a `/` is compared by its last part alone** when renames are looked for, without its extension, or by its folder's name if that part is `index`. A package is paired only with a package of the same name, unless by hand. In a listing, so is a file inside one.
+- **A path that has only moved is paired first,** whatever its last part is. That means that its size is close, as 0 B is to 0 B, and no other that's gone or new is compared by the same part. A file has also only moved if it keeps its exact size and its whole last part, extension and all, and no other that's gone or new has that. An `index` whose folder has a new name then has to keep its references too, and have at least one, to it or from it.
 - **"Not a rename" splits just that pair,** so the next likeliest partner can take its place.
 - **A new component** is charged to the reference by which an old component pulled it in, directly or through other new ones. If several do and none of them keeps it alone, it's *shared baggage*. What has left is credited in the same way.
 - **So a charge and a saving can differ.** A new reference to a library that another team has just dropped is charged nothing, though reversing it would save the library.

@@ -128,16 +128,29 @@ pub fn compare(gone: Profile, new: Profile) -> Likeness? {
 
   name_percent = overlap_percent(gone.letter_pairs, new.letter_pairs)
 
-  // Any two leaves under one parent have the same neighbor, so it takes two to be the same place.
-  has_same_place = place_percent == 100 and gone.neighbors.size >= 2
   likeness = Likeness {
     name: level(has_same_stem, name_percent >= close_name_percent),
     size: level(gone.bytes == new.bytes and gone.bytes > 0, size_percent >= close_size_percent),
-    place: level(has_same_place, place_percent >= close_place_percent),
+    place: place_level(gone, place_percent),
     score: 2 * name_percent + size_percent + place_percent,
   }
 
   if is_enough(likeness.name, likeness.size, likeness.place) { likeness } else { none }
+}
+
+// The same for two paths that are known to end alike. That's sign enough if their sizes are close,
+// even where the part looks like a hash or both are 0 B. Moves aren't ranked, so there's no score.
+pub fn compare_moved(gone: Profile, new: Profile) -> Likeness? {
+  size_percent = percent(min(gone.bytes, new.bytes), max(gone.bytes, new.bytes))
+  size = level(gone.bytes == new.bytes, size_percent >= close_size_percent)
+  if gone.package != new.package or size == :different { return none }
+  place = place_level(gone, overlap_percent(gone.neighbors, new.neighbors))
+  Likeness { name: :same, size, place, score: 0 }
+}
+
+// Any two leaves under one parent have the same neighbor, so it takes two to be the same place.
+fn place_level(gone: Profile, place_percent: Int) -> Level {
+  level(place_percent == 100 and gone.neighbors.size >= 2, place_percent >= close_place_percent)
 }
 
 table is_enough(name: Level, size: Level, place: Level) -> Bool {

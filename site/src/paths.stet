@@ -44,6 +44,12 @@ pub fn base_name(name: Str) -> Str {
   if base == "index" { folder.cut_last('/').1 else folder } else { base }
 }
 
+// A name's whole last part, with its extension.
+pub fn file_name(name: Str) -> Str {
+  path = without_end_slashes(name)
+  path.cut_last('/').1 else path
+}
+
 fn without_extension(file: Str) -> Str {
   base = file.cut_last('.').0
   if base.is_empty() { file } else { base }

@@ -120,34 +120,74 @@ fn Pairing.offer(edit self, rename: Rename) {
   @renames.push(rename)
 }
 
-// The files that have only moved: no other that's gone or new has their last part, and their size
-// is close. Moving a folder can rename thousands, which are then out of the way of the search.
+// The files that have only moved. Moving a folder can rename thousands, which are then out of the
+// way of the search.
 fn Pairing.moves(self, previous: Build, latest: Build) -> List<Rename> {
   (gone, new) = @singles(previous, latest)
-  arrivals = by_last_part(new, latest)
+  close = ending_alike(gone, new, previous, latest, name => if name.has('/') {
+    Text(paths.base_name(name))
+  } else {
+    none
+  })
+
+  // Those miss a.ts beside a.css, a file at the top, and an index whose folder has a new name.
+  exact = ending_alike(gone, new, previous, latest, name => Text(paths.file_name(name)))
+    .filter(rename => rename.likeness?.size == :same)
+
+  var hoped = copy self
+  for rename in exact + close { hoped.offer(rename) }
+
+  // Any feature can have an index, so one that's in another folder needs its references too.
+  exact.filter(rename => {
+    Names { previous: was, latest: now } = rename.names(previous, latest)
+    has_new_folder = was.has('/') and now.has('/') and paths.base_name(was) != paths.base_name(now)
+    not has_new_folder or hoped.keeps_references(rename, previous, latest)
+  }) + close
+}
+
+// The pairs whose sizes are close, and whose names have a part that no other single's has.
+fn ending_alike(
+  gone: [(Size, Profile)],
+  new: [(Size, Profile)],
+  previous: Build,
+  latest: Build,
+  part_of: fn(Str) -> Text?,
+) -> List<Rename> {
+  arrivals = by_part(new, latest, part_of)
 
   var found = List<Rename>()
-  for last_part, departed in by_last_part(gone, previous) {
-    if departed is [only] and arrivals.get(last_part) is some([arrived]) {
+  for part, departed in by_part(gone, previous, part_of) {
+    if departed is [only] and arrivals.get(part) is some([arrived]) {
       ((was, gone_profile), (now, new_profile)) = (gone[only], new[arrived])
-      signs = likeness.compare(gone_profile, new_profile) else continue
-      if signs.size != :different {
-        found.push(Rename { previous: was, latest: now, likeness: signs })
-      }
+      signs = likeness.compare_moved(gone_profile, new_profile) else continue
+      found.push(Rename { previous: was, latest: now, likeness: signs })
     }
   }
 
   found
 }
 
-fn by_last_part(singles: [(Size, Profile)], build: Build) -> Map<Text, List<Size>> {
+fn by_part(
+  singles: [(Size, Profile)],
+  build: Build,
+  part_of: fn(Str) -> Text?,
+) -> Map<Text, List<Size>> {
   var found = Map<Text, List<Size>>()
   for at, (position, _) in singles {
-    name = build.components[position].name
-    if name.has('/') { found.get_or_insert(paths.base_name(name), []).push(at) }
+    part = part_of(build.components[position].name) else continue
+    found.get_or_insert(part, []).push(at)
   }
 
   found
+}
+
+// Whether a pair has references, to it or from it, and just the same ones in both builds.
+fn Pairing.keeps_references(self, rename: Rename, previous: Build, latest: Build) -> Bool {
+  had = previous.references.filter(((from, to)) => from == rename.previous or to == rename.previous)
+  has = latest.references.filter(((from, to)) => from == rename.latest or to == rename.latest)
+  not had.is_empty()
+    and Set.of(had.map(((from, to)) => (some(from), some(to))))
+      == Set.of(has.map(((from, to)) => (@partners[from], @partners[to])))
 }
 
 // The likely renames among the components that have no partner yet, the likeliest first.
