@@ -81,6 +81,7 @@ The brief leaves these open, so they're this page's rules.
 - **Decisions** are saved by name. When other builds are compared, those whose changes are still there are kept. One also carries over to the same change under new names, where each renamed component is paired with the same previous name as before, and an acceptance takes its weight along. If another change has taken the old names, the decision follows the pairing. A component that the previous build lacks is matched by its name alone, so a decision about a new `sdk-1.0` is dropped when that becomes `sdk-1.1`. Until the page is reloaded, Undo brings back the earlier builds with all of their decisions.
 - **A reversal of a change in size ends** when the growth becomes a saving, or the saving a growth. And any decision about a size ends if a correction gives its component another partner, even one as large as the last. The change is then undecided, and the decision is counted as dropped.
 - **A decision on a reference stays with it through any correction,** whatever it's then called. If a correction leaves decisions without their changes, the page says how many it has dropped. Undo brings them back, and so does a correction that brings back the very same change.
+- **What an earlier page saved opens with all of its decisions.** That page paired fewer moves, and didn't say when a correction took a decision's change away. So the first opening says how many have no change. They're kept until the next Compare, in case a correction brings their changes back.
 
 ## Small changes
 

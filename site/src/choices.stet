@@ -78,9 +78,12 @@ fn Choices.is_outdated(self, change: Change, review: Review) -> Bool {
   @decisions.get(key) == :reversed and (was.latest > was.previous) != (now.latest > now.previous)
 }
 
-pub fn Choices.follow_earlier_page(edit self, review: Review) {
+// An earlier page paired fewer moves, and didn't say when a correction hid a decision. Returns the
+// number of decisions that have no change, all of which are kept.
+pub fn Choices.follow_earlier_page(edit self, review: Review) -> Int {
   _ = @carry(old_keys.moves(@decisions.keys(), review, @corrections), review, review)
   @is_from_earlier_page = false
+  @decisions.size - @keys_in(review).size
 }
 
 // Decisions about changes that the new builds don't have are dropped, so that they can't come back

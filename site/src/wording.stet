@@ -97,6 +97,11 @@ pub fn dropped_by_correction(count: Int) -> Text {
   "Dropped {gone} gone. Undo brings {if count == 1 { "it" } else { "them" }} back."
 }
 
+pub fn hidden_on_opening(count: Int) -> Text {
+  gone = count.with_noun("saved decision is about a change that has", "saved decisions are about changes that have")
+  "{gone} gone. Correcting the renames can bring {if count == 1 { "it" } else { "them" }} back."
+}
+
 pub fn route(stops: [Size], both: Comparison) -> Text {
   if stops is [entry] { return both.describe(Reference { from: root, to: entry }) }
   stops.map(stop => Text(both.name(stop))).join(" → ")

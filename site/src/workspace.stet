@@ -96,7 +96,8 @@ pub live can_redo = @history.can_redo()
 task follow_earlier_page {
   if not @saved_choices.value.is_from_earlier_page { return }
   current = @review
-  @saved_choices.change(it => it.follow_earlier_page(current))
+  hidden = @saved_choices.change(it => it.follow_earlier_page(current))
+  if hidden > 0 { warn(wording.hidden_on_opening(hidden)) }
 }
 
 // What's saved may have been written by hand, or by another version of the page.

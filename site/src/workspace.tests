@@ -283,3 +283,21 @@ test "a reversal that was saved with no sizes has those of the saved builds" {
   compare_latest(tab, with_pay_at(300))
   expect decided(tab) == 0 and tab.is_visible(one_dropped)
 }
+
+test "decisions that were saved before a move was paired follow it, or are told of and kept" {
+  tab = open_saved(
+    "main 100 -> a/404.tsx, nav\nnav 50 -> a/404.tsx\na/404.tsx 1000",
+    "main 100 -> b/404.tsx, nav\nnav 50\nb/404.tsx 1020",
+    "\{}",
+    `{"added main → b/404.tsx":"accepted","removed nav → a/404.tsx":"reversed"}`,
+  )
+  expect is_reversed(tab, "nav → b/404.tsx") and decided(tab) == 1
+  expect tab.is_visible(
+    "1 saved decision is about a change that has gone. Correcting the renames can bring it back."
+  )
+
+  tab.reload()
+  expect tab.count(css(".toast")) == 0
+  split(tab, "b/404.tsx")
+  expect is_accepted(tab, "main → b/404.tsx") and is_reversed(tab, "nav → a/404.tsx")
+}
