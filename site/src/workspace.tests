@@ -211,6 +211,30 @@ test "a reversed saving ends once it has become a growth" {
   expect decided(tab) == 0 and tab.is_visible(one_dropped)
 }
 
+test "a decision about a size holds only while the previous size is what it was" {
+  tab = open_with_pasted(with_pay_at(500), with_pay_at(900))
+  button = each("Accept pay", "Reverse pay")
+  tab.click(button)
+  compare_latest(tab, with_pay_at(920))
+  expect tab.attribute(button, "aria-pressed") == "true"
+
+  tab.reload()
+  (previous, latest) = each((900, 1340), (499, 920), (900, 5000))
+  compare_both(tab, with_pay_at(previous), with_pay_at(latest))
+  expect decided(tab) == 0 and tab.is_visible(one_dropped) and tab.count(css(".toast")) == 1
+  tab.click("Undo")
+  expect tab.attribute(button, "aria-pressed") == "true"
+  expect tab.texts(css(".changes .charge")) == ["+420 B"]
+}
+
+test "an acceptance lapses, and isn't dropped, if just the latest size outgrows it" {
+  tab = open_with_pasted(with_pay_at(500), with_pay_at(900))
+  tab.click("Accept pay")
+  compare_latest(tab, with_pay_at(941))
+  expect tab.is_visible("1 acceptance has lapsed: pay grew from 400 B to 441 B.")
+  expect decided(tab) == 0 and tab.count(css(".toast")) == 1
+}
+
 test "a reversed growth isn't handed on to the next likeliest pair" {
   tab = open_with_pasted(
     "app 100 -> pay-1, pay-2\npay-1 800 @Pay\npay-2 5000 @Pay",
@@ -300,4 +324,11 @@ test "decisions that were saved before a move was paired follow it, or are told 
   expect tab.count(css(".toast")) == 0
   split(tab, "b/404.tsx")
   expect is_accepted(tab, "main → b/404.tsx") and is_reversed(tab, "nav → a/404.tsx")
+}
+
+test "an acceptance that was saved with no sizes doesn't cover the next release" {
+  tab = open_saved(with_pay_at(500), with_pay_at(900), "\{}", `{"resized pay":"accepted"}`)
+  expect is_accepted(tab, "pay")
+  compare_both(tab, with_pay_at(900), with_pay_at(1340))
+  expect decided(tab) == 0 and tab.is_visible(one_dropped)
 }
