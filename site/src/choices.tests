@@ -10,6 +10,7 @@ type Step =
   | decide(picks: u64, decision: Decision)
   | take_back(pick: u8)
   | scale(Slot, Percent)
+  | move_on(Slot)
   | rewire(from: Slot, to: Slot, at: Slot)
   | rename(Slot, Renaming)
   | correct(SketchedCorrection)
@@ -20,6 +21,11 @@ fn Sketch.rebuild(edit self, step: Step) {
       bytes = @bytes(slot, :latest) * percent / 100
       @components[slot].latest_bytes = u16(min(bytes, 65_535))
       @components[slot].is_resized = true
+    }
+    :move_on(slot) => {
+      (was, now) = (@bytes(slot, :previous), @bytes(slot, :latest))
+      @components[slot].previous_bytes = u16(now)
+      @components[slot].latest_bytes = u16((2 * now - was).clamp(0, 65_535))
     }
     :rewire(from, to, at) => (@references[at].from, @references[at].to) = (from, to)
     :rename(slot, renaming) => @components[slot].renaming = renaming
@@ -38,7 +44,7 @@ fn sizes_of(change: Change, review: Review) -> (Int, Int)? {
 
 fn is_plainly_outdated(decision: Decision, earlier: (Int, Int)?, later: (Int, Int)?) -> Bool {
   (some((had, got)), some((was, now))) = (earlier, later) else return false
-  decision == :reversed and (got - had) * (now - was) < 0
+  was != had or (decision == :reversed and (got - had) * (now - was) < 0)
 }
 
 fn in_force(model: Map<Text, Remembered>, review: Review) -> List<Remembered> {
@@ -228,6 +234,33 @@ test "release after release, a team is only asked to go the way that the develop
 
     saving = review.both.latest.size - Plan(review, choices.decisions).projected.size
     expect if is_trim { saving >= 0 } else { saving <= 0 }
+  }
+}
+
+test "release after release, a decision never settles on a size that the developer didn't see" (
+  releases: [Release; 8],
+) {
+  var choices = Choices(), review = review_of("app 1", "app 1")
+  var seen: Release? = none
+  for number, release in releases {
+    before = replace(edit review, release.review(number))
+    had = Plan(before, choices.decisions).decisions.size
+    ended = choices.follow_builds(before, review)
+    plan = Plan(review, choices.decisions)
+    expect plan.decisions.size + ended.dropped + ended.lapses.size == had
+
+    if plan.decisions.values() is [decision] {
+      decided_on = seen else panic("a decision was made")
+      expect decision == decided_on.decision and release.previous == decided_on.previous
+      if decision == :accepted {
+        expect release.latest <= max(decided_on.latest, decided_on.previous)
+      }
+    }
+
+    if release.decision is some(decision) and not review.changes.is_empty() {
+      choices.decide(review.changes, decision, review)
+      seen = release
+    }
   }
 }
 
