@@ -77,9 +77,9 @@ The brief leaves these open, so they're this page's rules.
 - **A component belongs to its team in the latest build.** If that gives it none, or it has gone, it keeps its previous team.
 - **Team names that differ only in case are one team.** It's spelled as on its first line in the latest build, or failing that in the previous one.
 - **A suggestion** leaves accepted changes alone, and drops nothing that the previous build had, nor a new component that makes an accepted reference. It tries every line of growth that no small change has a part in, largest first, and then leaves out the reversals that it doesn't need. It doesn't try cuts inside a new component, so it can miss a way to fit. When it finds nothing, it mentions acceptances only if there are some.
-- **An acceptance remembers the change's weight,** which is its charge plus all of the shared baggage that it shares. For a new component's own reference, it's what that reference alone keeps in the latest build, whatever has been reversed. The acceptance *lapses* when Compare, or a correction to the renames, leaves the weight above zero and more than a tenth above the remembered one. Smaller changes don't move the remembered weight. A lapsed change is undecided, and the page names it with both weights. Of more than four, it names the three heaviest and counts the rest. Undo brings the acceptances back. One that was saved with no weight has its weight in the saved builds. Reversals never lapse.
+- **An acceptance remembers the change's weight,** which is its charge plus all of the shared baggage that it shares. For a new component's own reference, it's what that reference alone keeps in the latest build, whatever has been reversed. The acceptance *lapses* when Compare, or a correction to the renames, leaves the weight above zero and more than a tenth above the remembered one. Smaller changes don't move the remembered weight. A lapsed change is undecided, and the page names it with both weights. Of more than four, it names the three heaviest and counts the rest. Undo brings the acceptances back. One that was saved with no weight has its weight in the saved builds. Reversals never lapse, though they can end as below.
 - **Decisions** are saved by name. When other builds are compared, those whose changes are still there are kept. One also carries over to the same change under new names, where each renamed component is paired with the same previous name as before, and an acceptance takes its weight along. If another change has taken the old names, the decision follows the pairing. A component that the previous build lacks is matched by its name alone, so a decision about a new `sdk-1.0` is dropped when that becomes `sdk-1.1`. Until the page is reloaded, Undo brings back the earlier builds with all of their decisions.
-- **A reversal of a change in size ends** when the growth becomes a saving, or the saving a growth. And any decision about a size ends if a correction gives its component another partner, even one as large as the last. The change is then undecided, and the decision is counted as dropped.
+- **A decision about a component's size holds only while its previous size is exactly what it was,** so it doesn't cover the next release. A reversal also ends when the growth becomes a saving, or the saving a growth. And a correction ends either kind if it gives the component another partner, even one as large as the last. The change is then undecided, and the decision is counted as dropped, and not as lapsed.
 - **A decision on a reference stays with it through any correction,** whatever it's then called. If a correction leaves decisions without their changes, the page says how many it has dropped. Undo brings them back, and so does a correction that brings back the very same change.
 - **What an earlier page saved opens with all of its decisions.** That page paired fewer moves, and didn't say when a correction took a decision's change away. So the first opening says how many have no change. They're kept until the next Compare, in case a correction brings their changes back.
 

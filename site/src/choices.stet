@@ -75,7 +75,8 @@ fn Choices.is_outdated(self, change: Change, review: Review) -> Bool {
   now = resize_of(change, review) else return false
   key = change.key(review.both)
   was = @sizes.get(key) else return false
-  @decisions.get(key) == :reversed and (was.latest > was.previous) != (now.latest > now.previous)
+  has_turned = (was.latest > was.previous) != (now.latest > now.previous)
+  now.previous != was.previous or (has_turned and @decisions.get(key) == :reversed)
 }
 
 // An earlier page paired fewer moves, and didn't say when a correction hid a decision. Returns the
