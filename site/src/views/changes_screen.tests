@@ -119,6 +119,32 @@ test "a change that's charged nothing keeps its row for the baggage that it shar
   ]
 }
 
+test "a size of 1 B hides none of the example's changes" {
+  tab = open_tab("/")
+  all = rows(tab)
+  ignore_under(tab, "1")
+  expect rows(tab) == all and all.size == 10 and tab.count(css(".ignored")) == 0
+}
+
+test "a reference keeps its row for what it alone keeps, whatever has been reversed" {
+  tab = open_with("app 100 -> pay\npay 500", "app 100 -> shell\nshell 10 -> pay\npay 500")
+  ignore_under(tab, "500")
+  expect rows(tab) == ["app → shell", "app → pay"] and tab.count(css(".ignored")) == 0
+  expect tab.texts(css(".changes .charge")) == ["+10 B", "0 B"]
+
+  ignore_under(tab, "511")
+  expect rows(tab) == []
+  expect tab.texts(css(".ignored")) == ["Ignored: 2 changes under 511 B, for +10 B in all."]
+
+  ignore_under(tab, "510")
+  expect rows(tab) == ["app → shell"] and tab.texts(css(".changes .charge")) == ["+10 B"]
+  expect tab.texts(css(".ignored")) == ["Ignored: 1 change under 510 B, for 0 B in all."]
+
+  ignore_under(tab, "500")
+  tab.click("Reverse app → pay")
+  expect rows(tab) == ["app → shell", "app → pay"]
+}
+
 test "each table sums up the rows that it leaves out" {
   tab = open_with(
     "app 1 -> pay, zip\npay 50 -> zip\nzip 30",
