@@ -5,7 +5,7 @@ import ./plan { Plan }
 import ./review { Review }
 import ./sizes { Bytes }
 import ./small { Small }
-import ./weights { weigh_all, weight_of }
+import ./weights { kept_alone, weigh_all, weight_of }
 
 // Stands in for the rows that a table leaves out, so that the table still adds up.
 pub data Ignored { count: Int = 0, bytes: Int = 0 }
@@ -85,7 +85,8 @@ fn Ignored.add(edit self, bytes: Int) {
   @bytes += bytes
 }
 
-// No size hides work that a team has been asked for, or a change that weighs as much as that size.
+// No size hides work that a team has been asked for, a change that weighs as much as that size, or
+// a reference that alone keeps as much.
 pub proof fn nothing_that_matters_is_hidden(review: Review, plan: Plan, size: Bytes) {
   claim if weigh_all(review) returns weights
       and Small.under(size, weights, plan.reversed) returns small
@@ -93,7 +94,7 @@ pub proof fn nothing_that_matters_is_hidden(review: Review, plan: Plan, size: By
     every change in review.changes {
       weight = weight_of(change, review)
       is_offered = not change.is_inner(review.both) or plan.decisions.has(change)
-      is_heavy = weight >= size or weight <= -size
+      is_heavy = weight >= size or weight <= -size or kept_alone(change, review) >= size
       if plan.reversed.has(change) or (is_offered and is_heavy) { agenda.changes.has(change) }
     }
   }

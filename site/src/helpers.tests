@@ -102,14 +102,30 @@ pub fn plain_weight(change: Change, review: Review) -> Int {
   }
 }
 
-pub fn is_plainly_small(change: Change, review: Review, plan: Plan, size: Int) -> Bool {
-  plan.decisions.get(change) != :reversed and -size < plain_weight(change, review) < size
+// How much smaller the build that has a reference would be without it.
+fn plainly_kept(change: Change, review: Review) -> Int {
+  (bundle, cut) = match change {
+    :added(it) => (review.both.latest, it)
+    :removed(it) => (review.both.previous, it)
+    :resized(_) => return 0
+  }
+
+  stays = plainly_reached(bundle.wiring.references.filter(it => it != cut))
+  bundle.size - stays.keys().sum(c => Int(bundle.bytes[c]))
 }
 
-// A size that's 0, or within a byte of what some change weighs or some line comes to.
+pub fn is_plainly_small(change: Change, review: Review, plan: Plan, size: Int) -> Bool {
+  plan.decisions.get(change) != :reversed
+    and -size < plain_weight(change, review) < size
+    and plainly_kept(change, review) < size
+}
+
+// A size that's 0, or within a byte of what some change weighs or keeps, or some line comes to.
 pub fn size_near(review: Review, pick: u16) -> Bytes {
-  figures =
-    [0] + review.changes.map(it => plain_weight(it, review)) + review.lines.map(it => it.bytes)
+  figures = [0]
+    + review.changes.map(it => plain_weight(it, review))
+    + review.changes.map(it => plainly_kept(it, review))
+    + review.lines.map(it => it.bytes)
   max(figures[Int(pick) / 3 % figures.size].abs() + Int(pick) % 3 - 1, 0)
 }
 

@@ -14,6 +14,16 @@ pub spec fn weight_of(change: Change, review: Review) -> Int {
   }
 }
 
+// The bytes that a reference alone keeps, in the build that has it.
+pub spec fn kept_alone(change: Change, review: Review) -> Int {
+  (previous, latest) = (review.both.previous, review.both.latest)
+  match change {
+    :added(it) => latest.kept_only_by(it).sum(c => latest.weight(c))
+    :removed(it) => previous.kept_only_by(it).sum(c => previous.weight(c))
+    :resized(_) => 0
+  }
+}
+
 spec fn borne_by(change: Change, lines: [Line]) -> Int {
   lines.sum(line => if changes.behind(line.cause).has(change) { line.bytes } else { 0 })
 }
