@@ -87,7 +87,8 @@ The brief leaves these open, so they're this page's rules.
 
 "Ignore changes under" takes a size as the limit does, and is saved and undone like it. Empty means 0 B, and Compare leaves it as it is. Setting it changes no decision, projected size or item on a team's list.
 
-- **A change is small** if its weight is less than that size, as a growth or as a saving, unless it's reversed. It has no row, isn't counted on the Changes tab or as undecided, and is passed over by "Accept the rest". An acceptance of one is kept, and lapses like any other. A new reference to a library that another team has just dropped weighs nothing, so it's small at any size above 0 B, though reversing it would save the library.
+- **A change is small** if its weight is less than that size, as a growth or as a saving, unless it's reversed. It has no row, isn't counted on the Changes tab or as undecided, and is passed over by "Accept the rest". An acceptance of one is kept, and lapses like any other.
+- **A new or removed reference isn't small if what it alone keeps comes to the size or more,** in the build that has it, and whatever has been decided. But references that only keep something together can still be small. Two new ones to a library that another team has just dropped weigh nothing, and neither keeps it alone, so both are small at any size above 0 B.
 - **A line of shared baggage that's under the size** has no row either.
 - **Each table sums up what it leaves out,** in a line below it, so that the two still add up to the difference between the builds. The waterfall counts everything.
 - **The map draws a small change as if nothing had changed,** and only where another change or the selection needs it. What a larger change is charged, or shares, is still shown and counted, however small each component or line of it is.

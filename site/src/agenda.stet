@@ -5,7 +5,7 @@ import ./plan { Plan }
 import ./review { Review }
 import ./sizes { Bytes }
 import ./small { Small }
-import ./weights { kept_alone, weigh_all, weight_of }
+import ./weights { kept_alone, stakes_in, weight_of }
 
 // Stands in for the rows that a table leaves out, so that the table still adds up.
 pub data Ignored { count: Int = 0, bytes: Int = 0 }
@@ -88,8 +88,8 @@ fn Ignored.add(edit self, bytes: Int) {
 // No size hides work that a team has been asked for, a change that weighs as much as that size, or
 // a reference that alone keeps as much.
 pub proof fn nothing_that_matters_is_hidden(review: Review, plan: Plan, size: Bytes) {
-  claim if weigh_all(review) returns weights
-      and Small.under(size, weights, plan.reversed) returns small
+  claim if stakes_in(review) returns stakes
+      and Small.under(size, stakes, plan.reversed) returns small
       and Agenda(review, plan, small) returns agenda {
     every change in review.changes {
       weight = weight_of(change, review)

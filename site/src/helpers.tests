@@ -130,7 +130,7 @@ pub fn size_near(review: Review, pick: u16) -> Bytes {
 }
 
 pub fn small_under(size: Bytes, review: Review, plan: Plan) -> Small {
-  Small.under(size, weights.weigh_all(review), plan.reversed)
+  Small.under(size, weights.stakes_in(review), plan.reversed)
 }
 
 // Whether a chain of references leads from one component to another, or they're the same one.

@@ -12,18 +12,16 @@ pub fn Small.new() -> Small {
   Small { size: 0, changes: Set() }
 }
 
-pub fn Small.under(size: Bytes, weights: Map<Change, Int>, reversed: Set<Change>) -> Small {
+pub fn Small.under(size: Bytes, stakes: Map<Change, Int>, reversed: Set<Change>) -> Small {
   claim result.size == size
   claim every change: Change {
     result.has(change)
-      == (weights.get(change) is some(weight)
-        and -size < weight < size
-        and not reversed.has(change))
+      == (stakes.get(change) is some(stake) and stake < size and not reversed.has(change))
   }
 
   var found = Set<Change>()
-  for change, weight in weights {
-    if weight.abs() < size and not reversed.has(change) { found.add(change) }
+  for change, stake in stakes {
+    if stake < size and not reversed.has(change) { found.add(change) }
   }
 
   Small { size, changes: found }

@@ -1,6 +1,8 @@
-// How many bytes the developer takes on by accepting a change.
+// How many bytes the developer takes on by accepting a change, or passes over by ignoring it.
+import ./bundle { Bundle }
 import ./changes { Change }
 import ./ledger { Line }
+import ./reach { Reference }
 import ./review { Review }
 
 // A change weighs its charge, plus all of the baggage that it shares. A new component's own
@@ -53,21 +55,37 @@ pub fn weigh(listed: [Change], review: Review) -> List<Int> {
   latest = review.both.latest
   backbone = latest.backbone()
   listed.map(change => if change is :added(reference) and change.is_inner(review.both) {
-    if backbone.has(reference) {
-      latest.kept_only_by(reference).sum(c => latest.weight(c))
-    } else {
-      0
-    }
+    bytes_kept(reference, latest, backbone)
   } else {
     borne.get(change) else 0
   })
 }
 
-pub fn weigh_all(review: Review) -> Map<Change, Int> {
-  claim every change in review.changes { result.has(change) }
-  claim every change, weight in result { weight == weight_of(change, review) }
+fn bytes_kept(reference: Reference, bundle: Bundle, backbone: Set<Reference>) -> Int {
+  if backbone.has(reference) { bundle.kept_only_by(reference).sum(c => bundle.weight(c)) } else { 0 }
+}
 
+// A change's stake is its weight, up or down, or what it alone keeps if that's more.
+pub fn stakes_in(review: Review) -> Map<Change, Int> {
+  claim every change in review.changes { result.has(change) }
+  claim every change, stake in result {
+    stake == max(weight_of(change, review).abs(), kept_alone(change, review))
+  }
+
+  (previous, latest) = (review.both.previous, review.both.latest)
+  (previous_backbone, latest_backbone) = (previous.backbone(), latest.backbone())
   var found = Map<Change, Int>()
-  for at, weight in weigh(review.changes, review) { found[review.changes[at]] = weight }
+  for at, weight in weigh(review.changes, review) {
+    change = review.changes[at]
+    kept = match change {
+      :added(_) if change.is_inner(review.both) => weight
+      :added(it) => bytes_kept(it, latest, latest_backbone)
+      :removed(it) => bytes_kept(it, previous, previous_backbone)
+      :resized(_) => 0
+    }
+
+    found[change] = max(weight.abs(), kept)
+  }
+
   found
 }

@@ -78,14 +78,14 @@ live latest_build = owners.with_teams(build_in(@listings.latest_source()), @team
 pub live review = Review(@previous_build, @latest_build, @corrections)
 pub live plan = Plan(@review, @decisions)
 
-// Weighing can take a search for each new component, so it's only done once there's a size, and
-// isn't done again for each decision.
-live all_weights = weights.weigh_all(@review)
+// Finding the stakes can take a search for each reference that has changed, so it's only done once
+// there's a size, and isn't done again for each decision.
+live stakes = weights.stakes_in(@review)
 
 pub live small = if @ignore_under == 0 {
   Small()
 } else {
-  Small.under(@ignore_under, @all_weights, @plan.reversed)
+  Small.under(@ignore_under, @stakes, @plan.reversed)
 }
 
 pub live agenda = Agenda(@review, @plan, @small)

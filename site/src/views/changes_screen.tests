@@ -223,7 +223,7 @@ test "the size leaves the renames, the gauge and the trimming lists as they were
   tab.click("Reverse okhttp-4.12")
   tab.click("Accept ui-kit")
   before = other_screens(tab)
-  ignore_under(tab, each("14 KB", "1000 GB"))
+  ignore_under(tab, each("656 KB", "1000 GB"))
   expect not rows(tab).has("payments → pdf-writer") and other_screens(tab) == before
 }
 

@@ -94,9 +94,10 @@ fn tones_of_links(tab: BrowserTab) -> List<Text> {
 }
 
 test "a small change on the way to a large one is drawn as if it hadn't changed" {
+  longer_way = "home 1 -> menu\nmenu 1 -> pay"
   tab = open_with(
-    "app 100 @Core -> pay\npay 500",
-    "app 106 @Core -> shell\nshell 20 @Web -> pay\npay 900",
+    "app 100 @Core -> home\n{longer_way}\npay 500",
+    "app 106 @Core -> home, shell\n{longer_way}\nshell 20 @Web -> pay\npay 900",
   )
   expect tab.texts(css(".box .growth")) == ["+6 B", "+400 B", "+20 B"]
   expect tab.is_visible("Explain app") and tab.is_visible("Reverse app → shell on the map")
@@ -105,9 +106,18 @@ test "a small change on the way to a large one is drawn as if it hadn't changed"
   expect tab.texts(css(".box .growth")) == ["Core", "+400 B", "Web"]
   expect tab.texts(css(".box:is([data-tone], [role]) .name")) == ["pay"]
   expect tab.count(css(`.bar[width="0"]`)) == 2 and tab.count(css(".scissors")) == 0
+  expect tones_of_links(tab) == ["", ""]
+}
 
-  // The second is shell → pay, which weighs all that it keeps.
-  expect tones_of_links(tab) == ["", "added"]
+test "the only way to a large component stays on the map, however little it's charged" {
+  tab = open_with(
+    "app 100 @Core -> pay\npay 500",
+    "app 106 @Core -> shell\nshell 20 @Web -> pay\npay 900",
+  )
+  ignore_under(tab, "100")
+  expect tab.texts(css(".box .growth")) == ["Core", "+400 B", "+20 B"]
+  expect tab.is_visible("Reverse app → shell on the map") and tab.count(css(".scissors")) == 2
+  expect tones_of_links(tab) == ["added", "added", "removed"]
 }
 
 test "baggage that a large change shares stays on the map, without the small one's scissors" {
