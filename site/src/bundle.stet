@@ -67,15 +67,24 @@ pub fn Bundle.backbone(self) -> Set<Reference> {
       or every c in 0..@count() { @is_shipped[c] == is_reachable(@wiring.references, r, c) }
   }
 
+  Set.of(@backbone_wiring().references)
+}
+
+pub spec fn Bundle.has_backbone(self, backbone: Wiring) -> Bool {
+  backbone.count() == @count()
+    and (every r in backbone.references { @wiring.references.has(r) })
+    and every c in 0..@count() { @is_shipped[c] == is_reachable(backbone.references, none, c) }
+}
+
+pub fn Bundle.backbone_wiring(self) -> Wiring {
+  claim @has_backbone(result)
+
   shortest = Routes(self)
-  found = @wiring.references.filter(reference => shortest.takes(reference))
+  found = Wiring(@count(), @wiring.references.filter(reference => shortest.takes(reference)))
 
   // Finding the routes isn't proved, so its work is checked here.
-  if Wiring(@count(), found).reached() != @is_shipped {
-    panic("the shortest routes lead to all that ships")
-  }
-
-  Set.of(found)
+  if found.reached() != @is_shipped { panic("the shortest routes lead to all that ships") }
+  found
 }
 
 pub proof fn Bundle.ships_what_it_refers_to(self) {

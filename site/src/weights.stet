@@ -1,8 +1,7 @@
 // How many bytes the developer takes on by accepting a change, or passes over by ignoring it.
-import ./bundle { Bundle }
 import ./changes { Change }
+import ./keepers { Keepers }
 import ./ledger { Line }
-import ./reach { Reference }
 import ./review { Review }
 
 // A change weighs its charge, plus all of the baggage that it shares. A new component's own
@@ -18,10 +17,9 @@ pub spec fn weight_of(change: Change, review: Review) -> Int {
 
 // The bytes that a reference alone keeps, in the build that has it.
 pub spec fn kept_alone(change: Change, review: Review) -> Int {
-  (previous, latest) = (review.both.previous, review.both.latest)
   match change {
-    :added(it) => latest.kept_only_by(it).sum(c => latest.weight(c))
-    :removed(it) => previous.kept_only_by(it).sum(c => previous.weight(c))
+    :added(it) => keepers.bytes_kept(review.both.latest, it)
+    :removed(it) => keepers.bytes_kept(review.both.previous, it)
     :resized(_) => 0
   }
 }
@@ -55,14 +53,14 @@ pub fn weigh(listed: [Change], review: Review) -> List<Int> {
   latest = review.both.latest
   backbone = latest.backbone()
   listed.map(change => if change is :added(reference) and change.is_inner(review.both) {
-    bytes_kept(reference, latest, backbone)
+    if backbone.has(reference) {
+      latest.kept_only_by(reference).sum(c => latest.weight(c))
+    } else {
+      0
+    }
   } else {
     borne.get(change) else 0
   })
-}
-
-fn bytes_kept(reference: Reference, bundle: Bundle, backbone: Set<Reference>) -> Int {
-  if backbone.has(reference) { bundle.kept_only_by(reference).sum(c => bundle.weight(c)) } else { 0 }
 }
 
 // A change's stake is its weight, up or down, or what it alone keeps if that's more.
@@ -72,15 +70,13 @@ pub fn stakes_in(review: Review) -> Map<Change, Int> {
     stake == max(weight_of(change, review).abs(), kept_alone(change, review))
   }
 
-  (previous, latest) = (review.both.previous, review.both.latest)
-  (previous_backbone, latest_backbone) = (previous.backbone(), latest.backbone())
+  (previous, latest) = (Keepers(review.both.previous), Keepers(review.both.latest))
   var found = Map<Change, Int>()
   for at, weight in weigh(review.changes, review) {
     change = review.changes[at]
     kept = match change {
-      :added(_) if change.is_inner(review.both) => weight
-      :added(it) => bytes_kept(it, latest, latest_backbone)
-      :removed(it) => bytes_kept(it, previous, previous_backbone)
+      :added(it) => latest.bytes_kept_by(it)
+      :removed(it) => previous.bytes_kept_by(it)
       :resized(_) => 0
     }
 
