@@ -66,6 +66,25 @@ pub fn Choices.clear_decisions(edit self) {
 // The decisions, less any that was made about another change in its component's size. They're saved
 // apart from the builds, so after a failed save they can meet builds that they never followed.
 pub fn Choices.decisions_for(self, review: Review) -> Map<Text, Decision> {
+  claim every key, decision in result { @decisions.get(key) == decision }
+  claim every change in review.changes {
+    key = change.key(review.both)
+    if result.get(key) is some(decision)
+        and change is :resized(c)
+        and @sizes.get(key) is some(was) {
+      (previous, latest) = (review.both.previous.bytes[c], review.both.latest.bytes[c])
+      previous == was.previous
+        and (decision == :accepted or (latest > previous) == (was.latest > was.previous))
+    }
+  }
+
+  // Nothing else is left out.
+  claim every key, _ in @decisions {
+    result.has(key) or any change in review.changes {
+      change.key(review.both) == key and @is_outdated(change, review)
+    }
+  }
+
   outdated =
     Set.of(review.changes.filter(it => @is_outdated(it, review)).map(it => it.key(review.both)))
   @decisions.filter((key, _) => not outdated.has(key))

@@ -98,7 +98,10 @@ pub fn dropped_by_correction(count: Int) -> Text {
 }
 
 pub fn hidden_on_opening(count: Int) -> Text {
-  gone = count.with_noun("saved decision is about a change that has", "saved decisions are about changes that have")
+  gone = count.with_noun(
+    "saved decision is about a change that has",
+    "saved decisions are about changes that have",
+  )
   "{gone} gone. Correcting the renames can bring {if count == 1 { "it" } else { "them" }} back."
 }
 
