@@ -67,21 +67,27 @@ pub fn weigh(listed: [Change], review: Review) -> List<Int> {
 pub fn stakes_in(review: Review) -> Map<Change, Int> {
   claim every change in review.changes { result.has(change) }
   claim every change, stake in result {
-    stake == max(weight_of(change, review).abs(), kept_alone(change, review))
+    review.changes.has(change)
+      and stake == max(weight_of(change, review).abs(), kept_alone(change, review))
   }
 
-  (previous, latest) = (Keepers(review.both.previous), Keepers(review.both.latest))
+  kept = all_kept_alone(review)
   var found = Map<Change, Int>()
   for at, weight in weigh(review.changes, review) {
-    change = review.changes[at]
-    kept = match change {
-      :added(it) => latest.bytes_kept_by(it)
-      :removed(it) => previous.bytes_kept_by(it)
-      :resized(_) => 0
-    }
-
-    found[change] = max(weight.abs(), kept)
+    found[review.changes[at]] = max(weight.abs(), kept[at])
   }
 
   found
+}
+
+fn all_kept_alone(review: Review) -> List<Int> {
+  claim result.size == review.changes.size
+  claim every at, change in review.changes { result[at] == kept_alone(change, review) }
+
+  (previous, latest) = (Keepers(review.both.previous), Keepers(review.both.latest))
+  review.changes.map(change => match change {
+    :added(it) => latest.bytes_kept_by(it)
+    :removed(it) => previous.bytes_kept_by(it)
+    :resized(_) => 0
+  })
 }
