@@ -75,7 +75,6 @@ proof fn kept_bytes_add_up(kept: [Size], bundle: Bundle, cut: Reference) {
   claim kept.sum(c => bundle.weight(c)) == bytes_kept(bundle, cut)
 
   sum_of_some(kept, bundle, bundle.count())
-  sum_same(kept, c => bundle.weight(c), c => if c < bundle.count() { bundle.weight(c) } else { 0 })
   prove every c in 0..bundle.count() { is_in(c, kept) == is_kept(bundle, cut, c) }
 }
 
@@ -85,17 +84,5 @@ proof fn sum_of_some(listed: [Size], bundle: Bundle, count: Int) {
   claim listed.sum(c => if c < count { bundle.weight(c) } else { 0 })
     == range_list(0, count).sum(c => if is_in(c, listed) { bundle.weight(c) } else { 0 })
 
-  if count > 0 {
-    sum_of_some(listed, bundle, count - 1)
-    one_more(listed, bundle, count)
-  }
-}
-
-proof fn one_more(listed: [Size], bundle: Bundle, count: Int) {
-  require listed.all_distinct(c => c) and 0 < count <= bundle.count()
-  claim listed.sum(c => if c < count { bundle.weight(c) } else { 0 })
-    == listed.sum(c => if c < count - 1 { bundle.weight(c) } else { 0 })
-      + (if is_in(count - 1, listed) { bundle.weight(count - 1) } else { 0 })
-
-  if listed.size > 0 { one_more(listed[..listed.size - 1], bundle, count) }
+  if count > 0 { sum_of_some(listed, bundle, count - 1) }
 }
