@@ -47,14 +47,14 @@ fn Keepers.kept_by(self, cut: Reference) -> List<Size> {
   at_risk = spread(@backbone, hanging, cut, _ => true)
   proof the_rest_is_safe(@bundle, @backbone, cut, at_risk)
 
-  entered = at_risk.keys().filter(c => @has_other_way_in(c, cut, at_risk))
-  prove every c in at_risk { entered.has(c) == @has_other_way_in(c, cut, at_risk) }
+  entered = at_risk.listed.filter(c => @has_other_way_in(c, cut, at_risk))
+  prove every c in at_risk.listed { entered.has(c) == @has_other_way_in(c, cut, at_risk) }
   saved = spread(@bundle.wiring, entered, cut, c => at_risk.has(c))
   proof nothing_else_is_saved(@bundle, cut, at_risk, saved)
-  Set.of(at_risk.keys().filter(c => @bundle.is_shipped[c] and not saved.has(c))).into_list()
+  at_risk.listed.filter(c => @bundle.is_shipped[c] and not saved.has(c))
 }
 
-fn Keepers.has_other_way_in(self, to: Size, cut: Reference, at_risk: Set<Size>) -> Bool {
+fn Keepers.has_other_way_in(self, to: Size, cut: Reference, at_risk: Marks) -> Bool {
   claim result
     == (to == root or any r in @bundle.wiring.references {
       r.to == to and r != cut and @bundle.ships(r.from) and not at_risk.has(r.from)
@@ -72,7 +72,7 @@ fn spread(
   start: [Size],
   cut: Reference,
   is_allowed: pure fn(Size) -> Bool,
-) -> Set<Size> {
+) -> Marks {
   spec references = wiring.references
   spec is_sound = every c in start { is_reachable(references, cut, c) }
   claim every c in start { result.has(c) }
@@ -81,14 +81,15 @@ fn spread(
   }
 
   claim if is_sound {
-    every c in result { is_reachable(references, cut, c) }
+    every c in result.listed { is_reachable(references, cut, c) }
   }
 
-  var found = Set.of(start), waiting = start.list()
+  var found = Marks {}, waiting = start.list()
+  for c in start { found.add(c, wiring.count()) }
   while waiting.pop() is some(from) {
     invariant (every c in start { found.has(c) }) and every c in waiting { found.has(c) }
     invariant if is_sound {
-      every c in found { is_reachable(references, cut, c) }
+      every c in found.listed { is_reachable(references, cut, c) }
     }
 
     invariant every r in references {
@@ -102,7 +103,7 @@ fn spread(
         and (every c in start { found.has(c) })
         and every c in waiting { found.has(c) }
       invariant if is_sound {
-        every c in found { is_reachable(references, cut, c) }
+        every c in found.listed { is_reachable(references, cut, c) }
       }
 
       invariant every r in references {
@@ -120,10 +121,28 @@ fn spread(
         reach.one_step_further(references, cut, from, to)
       }
 
-      found.add(to)
+      found.add(to, wiring.count())
       waiting.push(to)
     }
   }
 
   found
+}
+
+// A set of components. It's several times as quick as a Set, which matters in a long chain.
+type Marks { listed: List<Size> = [], is_marked: List<Bool> = [] }
+  claim @listed.all_distinct(c => c)
+  claim every c: Size { @listed.has(c) == (c < @is_marked.size and @is_marked[c]) }
+
+fn Marks.has(self, component: Size) -> Bool {
+  component < @is_marked.size and @is_marked[component]
+}
+
+fn Marks.add(edit self, component: Size, count: Size) {
+  claim every c: Size { @has(c) == (c == component or old @has(c)) }
+
+  if @has(component) { return }
+  if @is_marked.is_empty() { @is_marked = List.filled(count, false) }
+  @is_marked[component] = true
+  @listed.push(component)
 }

@@ -2,7 +2,7 @@ part of keepers
 
 // Whatever doesn't hang from the cut is still reached along the backbone, and so is what it refers
 // to.
-proof fn the_rest_is_safe(bundle: Bundle, backbone: Wiring, cut: Reference, at_risk: Set<Size>) {
+proof fn the_rest_is_safe(bundle: Bundle, backbone: Wiring, cut: Reference, at_risk: Marks) {
   spec references = bundle.wiring.references
 
   require bundle.has_backbone(backbone)
@@ -29,24 +29,15 @@ proof fn the_rest_is_safe(bundle: Bundle, backbone: Wiring, cut: Reference, at_r
   reach.carries_over(
     backbone.references,
     none,
-    c => is_among(c, at_risk) or is_reachable(references, cut, c),
+    c => is_in(c, at_risk.listed) or is_reachable(references, cut, c),
   )
-}
-
-spec fn is_among(component: Int, set: Set<Size>) -> Bool {
-  any c in set { c == component }
 }
 
 spec fn is_in(component: Int, listed: [Size]) -> Bool {
   any c in listed { c == component }
 }
 
-proof fn nothing_else_is_saved(
-  bundle: Bundle,
-  cut: Reference,
-  at_risk: Set<Size>,
-  saved: Set<Size>,
-) {
+proof fn nothing_else_is_saved(bundle: Bundle, cut: Reference, at_risk: Marks, saved: Marks) {
   require saved.has(root) or not at_risk.has(root)
   require every r in bundle.wiring.references {
     if r != cut
@@ -57,7 +48,7 @@ proof fn nothing_else_is_saved(
     }
   }
 
-  claim every c in at_risk {
+  claim every c in at_risk.listed {
     if is_reachable(bundle.wiring.references, cut, c) { saved.has(c) }
   }
 
@@ -66,7 +57,7 @@ proof fn nothing_else_is_saved(
   reach.carries_over(
     bundle.wiring.references,
     cut,
-    c => bundle.ships(c) and (is_among(c, saved) or not is_among(c, at_risk)),
+    c => bundle.ships(c) and (is_in(c, saved.listed) or not is_in(c, at_risk.listed)),
   )
 }
 
