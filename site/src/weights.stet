@@ -7,9 +7,8 @@ import ./review { Review }
 // A change weighs its charge, plus all of the baggage that it shares. A new component's own
 // reference is never charged, so it weighs what it alone keeps in the latest build.
 pub spec fn weight_of(change: Change, review: Review) -> Int {
-  latest = review.both.latest
-  if change is :added(reference) and change.is_inner(review.both) {
-    latest.kept_only_by(reference).sum(c => latest.weight(c))
+  if change.is_inner(review.both) {
+    kept_alone(change, review)
   } else {
     borne_by(change, review.lines)
   }
@@ -50,14 +49,9 @@ pub fn weigh(listed: [Change], review: Review) -> List<Int> {
     }
   }
 
-  latest = review.both.latest
-  backbone = latest.backbone()
+  latest = Keepers(review.both.latest)
   listed.map(change => if change is :added(reference) and change.is_inner(review.both) {
-    if backbone.has(reference) {
-      latest.kept_only_by(reference).sum(c => latest.weight(c))
-    } else {
-      0
-    }
+    latest.bytes_kept_by(reference)
   } else {
     borne.get(change) else 0
   })
