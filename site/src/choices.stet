@@ -18,8 +18,10 @@ pub type Choices {
   // What each accepted change weighed when it was accepted. Earlier pages didn't save this.
   weights: Map<Text, Int> = Map(),
 
-  // The sizes that each decision about a component's size was made on. Nor did they save this.
+  // The sizes that each decision about a component's size was made on, which they lack too.
   sizes: Map<Text, Resize> = Map(),
+
+  // It's true of whatever was saved without it, until that has been opened.
   pub readonly is_from_earlier_page: Bool = true,
 }
 
@@ -78,11 +80,10 @@ pub fn Choices.decisions_for(self, review: Review) -> Map<Text, Decision> {
     }
   }
 
-  // Nothing else is left out.
+  // A decision on a reference is never left out.
   claim every key, _ in @decisions {
-    result.has(key) or any change in review.changes {
-      change.key(review.both) == key and @is_outdated(change, review)
-    }
+    result.has(key)
+      or any change in review.changes { change.key(review.both) == key and change is :resized(_) }
   }
 
   outdated =
