@@ -132,11 +132,17 @@ A *slow model* is a second, plainer way to get an answer, which tests compare wi
 - Proved: a change's weight is the sum of the charges and shared baggage that it has a part in. For a new component's own reference, it's the bytes of what that alone keeps.
 - Proved: the check that follows a Compare or a correction leaves no accepted change that has outgrown its remembered weight, and moves no remembered weight. It takes back only the acceptances that were outgrown, and gives their true weights.
 - Only tested: which charges and baggage a change has a part in, that accepting remembers the right weight, and that the page makes this check each time.
-- Only tested: which decisions outlast a Compare or a correction, and which changes they then apply to. That goes for reversals too.
 
-**Ignoring small changes hides nothing that's reversed or as heavy as the size, and loses no bytes.** A change's weight isn't always what reversing it would save, so a large saving can still be hidden, as "Small changes" explains.
+**A decision applies only to the change that it was made about, and none ends without the page saying so.**
 
-- Proved: a change is small exactly when it isn't reversed and its weight, up or down, is under the size. Every other change has a row, apart from a new component's own reference that's undecided. The undecided changes are just the rows that have no decision.
+- Proved: a decision about a size isn't used with any previous size but the one that's remembered for it, nor a reversal once its change has turned round. That check never leaves out a decision on a reference.
+- Proved: neither Compare nor a correction makes up a decision, or turns one into the other kind.
+- Only tested, against slow models: that the right sizes are remembered, that a decision which still fits them is kept, which change a decision follows through a Compare or a correction, and the count of those that are dropped.
+- Only tested: the messages, and opening what an earlier page saved. That page didn't record which pair a decision about a size was made on, so it's taken to be the pair that the component has now, or was split from.
+
+**Ignoring small changes hides nothing that's reversed, is as heavy as the size or alone keeps as much, and loses no bytes.** A saving that takes several references together can still be hidden, as "Small changes" explains.
+
+- Proved: a change is small exactly when it isn't reversed, its weight, up or down, is under the size, and so are the bytes that can't be reached without it in the build that has it. Every other change has a row, apart from a new component's own reference that's undecided. The undecided changes are just the rows that have no decision.
 - Proved: a line of shared baggage loses its row exactly when it's under the size. In each table, the rows that are left and the bytes that are said to be ignored add up to that table's total with nothing ignored.
 - Only tested: which references are a new component's own, the counts of what's ignored, the selection, and the advice to lower the size. So is that setting the size changes no decision, projected size or list, though the code that works those out is never given it.
 
@@ -151,7 +157,7 @@ A *slow model* is a second, plainer way to get an answer, which tests compare wi
 **Renames.**
 
 - Proved: a build has no name twice, no component has two partners, and one that kept its name is paired with itself. The page never pairs two components by itself once you've split them.
-- Only tested: which components look like renames or moves, that every pair with two names is listed as one, and that a pair made by hand is kept.
+- Only tested: which components look like renames or moves, that every pair with two names is listed as one, and that a pair made by hand is kept. So is that moving files with names of their own gives no changes. The exception is an `index` with no references at all, if its folder has a new name.
 
 **Suggestions.**
 
@@ -168,7 +174,7 @@ By hand, builds of 3,400 components and about 11,000 references loaded in under 
 
 Two reports of 10,000 files and 5 MB each were also timed by hand. Pasting one took about 0.4 s, and Compare or a reload about 0.5 s, even with every file moved, or with a new package that 8,000 files import. Two unrelated apps of that size took almost 5 s. They're saved in about 1.6 MB of the 5 MB that a browser allows, and each decision takes up to about 300 B more.
 
-With a size to ignore, each new component costs one more search of the app, once for each Compare, correction or reload. In builds of 10,000 components, timed by hand, that added nothing to speak of with no new ones, 0.2 s with 500, 1 s with 3,000, and 3.5 s when all were new. So two unrelated apps can then take over five seconds. Changing the size again took under 0.1 s, and decisions were no slower.
+With a size to ignore, each reference that has changed costs a search of what hangs from it, once for each Compare, correction or reload. In builds of 10,000 components, timed by hand, that added about 0.2 s with 3,000 of them rewired, under 1 s with all of them, and 2 s for two unrelated apps. One chain of 10,000 with every reference changed took 6 s more. Changing the size again, or making a decision, doesn't repeat it.
 
 Looking for renames is still slow if thousands of components that have gone are each like thousands of new ones, as when all have the same size or differ only by a number. That doesn't apply to files that have only moved. An edit to a build on the Builds screen takes that search too, if a rename could change the count of teams or be the only way into a circle.
 
@@ -184,10 +190,10 @@ It's all in site/src. The rules are plain functions, in this order:
 | metafile, report, paths, digest | Read a report, and keep a large one |
 | rules, owners, teamless | Find each component's team |
 | likeness, renames, teams, comparison | Pair the builds' components |
-| reach, bundle | Find what references keep in an app |
+| reach, bundle, keepers | Find what references keep in an app |
 | ledger, changes, review | Charge each byte |
 | projection, plan, trimming, suggestion, trial | Follow the decisions through |
-| choices, weights | Keep the decisions from build to build |
+| choices, old_keys, weights | Keep the decisions from build to build |
 | small, agenda | Choose what to put before the developer |
 | routes, scene, layout, framing, wording, handout | Work out what to draw and say |
 
