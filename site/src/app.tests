@@ -336,3 +336,47 @@ test "a long table keeps all of its controls once it's shown on one page" {
   tab.type(css("{panel} select"), "100")
   expect tab.count(css("{panel} tbody strong")) > 25 and tab.count(controls) == count
 }
+
+test "the example in README.md runs as it's shown" {
+  tab = open_with(
+    "app 100 @Core -> pay\npay 200 @Pay",
+    """
+      app 100 @Core -> pay, chat
+      pay 250 @Pay -> video
+      chat 300 @Support -> video
+      video 400 -> codec
+      codec 500 -> video
+      """,
+  )
+  page_helpers.set_limit(tab, 400)
+  expect tab.texts(css(".verdict h2")) == ["1.2 KB over the limit"]
+  expect tab.texts(css(".changes tbody strong")) == ["app → chat", "pay", "pay → video"]
+  expect tab.texts(css(".changes .charge")) == ["+300 B", "+50 B", "0 B"]
+  expect tab.texts(css(".shared tbody :is(strong, .charge)")) == ["video and codec", "+900 B"]
+
+  tab.click("Suggest a way to fit")
+  expect tab.is_visible("Reversed app → chat and pay → video.")
+  expect tab.texts(css(".verdict strong")) == ["350 B"]
+  tab.click("See the trimming lists")
+  expect tab.texts(css(".cards h2")) == ["Core", "Pay", "Jointly"]
+  expect tab.texts(css(".cards .amount")) == ["Saves 300 B", "Saves nothing", "Saves 900 B"]
+  tab.click("Download")
+  expect tab.downloads()[0].text() == """
+    # Trimming lists
+
+    The latest build is 1,550 B. With all of this done it's 350 B. Fits, with 50 B to spare.
+
+    ## Core
+
+    - [ ] Remove the reference from app to chat (−300 B). Drops chat. Together with pay → video, it drops video and codec.
+
+    ## Pay
+
+    - [ ] Remove the reference from pay to video (0 B). Together with app → chat, it drops video and codec.
+
+    ## Jointly
+
+    - Core and Pay (−900 B). Drops video and codec.
+
+    """
+}

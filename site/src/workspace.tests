@@ -332,3 +332,88 @@ test "an acceptance that was saved with no sizes doesn't cover the next release"
   compare_both(tab, with_pay_at(900), with_pay_at(1340))
   expect decided(tab) == 0 and tab.is_visible(one_dropped)
 }
+
+test "a decision about a size ends with its partner, even if the next one is as large" {
+  tab = open_with_pasted(
+    "app 100 -> pay-1, pay-2\npay-1 800\npay-2 800",
+    "app 100 -> pay-3\npay-3 900",
+  )
+  tab.click("Accept pay-3")
+  split(tab, "pay-3")
+  expect tab.texts(css(".changes tbody strong")) == ["pay-3", "app → pay-1"]
+  expect tab.texts(css(".changes .charge"))[0] == "+100 B" and decided(tab) == 0
+  expect tab.is_visible("Dropped 1 decision whose change has gone. Undo brings it back.")
+  tab.click("Undo")
+  expect is_accepted(tab, "pay-3")
+}
+
+const old_pay_report = `
+  {"inputs": {"main.js": {"imports": [{"path": "Old Pay.js"}]}, "Old Pay.js": {}},
+   "outputs": {"out.js": {"bytes": 600, "entryPoint": "main.js", "inputs": {
+     "main.js": {"bytesInOutput": 100}, "Old Pay.js": {"bytesInOutput": 500}}}}}
+  `
+
+const new_wallet_report = `
+  {"inputs": {"main.js": {"imports": [{"path": "shell.js"}]},
+              "shell.js": {"imports": [{"path": "New Wallet.js"}]}, "New Wallet.js": {}},
+   "outputs": {"out.js": {"bytes": 1010, "entryPoint": "main.js", "inputs": {
+     "main.js": {"bytesInOutput": 100}, "shell.js": {"bytesInOutput": 10},
+     "New Wallet.js": {"bytesInOutput": 900}}}}}
+  `
+
+test "a restored reference stays restored through corrections to names that have spaces" {
+  tab = open_with_pasted(old_pay_report, new_wallet_report)
+  tab.click("Reverse main.js → shell.js")
+  tab.click("Reverse main.js → Old Pay.js")
+  expect projected(tab) == "600 B"
+
+  pair_by_hand(tab, "Old Pay.js", "New Wallet.js")
+  tab.reload()
+  expect is_reversed(tab, "main.js → shell.js") and is_reversed(tab, "main.js → New Wallet.js")
+  expect projected(tab) == "1.0 KB" and decided(tab) == 2
+
+  split(tab, "New Wallet.js")
+  expect is_reversed(tab, "main.js → shell.js") and is_reversed(tab, "main.js → Old Pay.js")
+  expect projected(tab) == "600 B" and decided(tab) == 2
+}
+
+fn with_map_2(pay: Int) -> Text { "app 100 -> pay, map-2\npay {pay}\nmap-2 120" }
+
+const with_map_1 = "app 100 -> pay, map-1\npay 500\nmap-1 100"
+
+// Pay was accepted at 900 B and is now 920 B. The reversal of map-2 is hidden by a split.
+const saved_after_split = `
+  {"limit":16000000,"ignore_under":0,
+  "corrections":{"paired":[],"unpaired":[{"previous":"map-1","latest":"map-2"}]},
+  "decisions":{"resized map-1 → map-2":"reversed","resized pay":"accepted"},
+  "weights":{"resized pay":400},
+  "sizes":{"resized map-1 → map-2":{"previous":100,"latest":120},
+  "resized pay":{"previous":500,"latest":900}},
+  "is_from_earlier_page":false}
+  `
+
+test "the choices are saved in the form that a page which is still open can read" {
+  tab = open_with_pasted(with_map_1, with_map_2(900))
+  tab.click("Accept pay")
+  tab.click("Reverse map-2")
+  compare_latest(tab, with_map_2(920))
+  split(tab, "map-2")
+  expect tab.stored(:local, "choices") == saved_after_split.replace("\n", "")
+}
+
+test "what was saved opens with its weights, its sizes and its hidden decisions" {
+  tab = open_tab("/")
+  tab.store(:local, "listings", json.encode(Listings {
+    previous: with_map_1,
+    latest: with_map_2(920),
+  }))
+
+  tab.store(:local, "choices", saved_after_split)
+  tab.reload()
+  expect tab.count(css(".toast")) == 0 and is_accepted(tab, "pay") and decided(tab) == 1
+  pair_by_hand(tab, "map-1", "map-2")
+  expect is_reversed(tab, "map-2")
+  compare_latest(tab, with_map_2(941))
+  expect tab.is_visible("1 acceptance has lapsed: pay grew from 400 B to 441 B.")
+  expect tab.is_visible("Kept 1 earlier decision.")
+}

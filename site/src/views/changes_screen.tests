@@ -244,3 +244,32 @@ test "the rows that are left are in view, even if the table was on a later page"
   ignore_under(tab, "29")
   expect rows(tab) == ["app → lib29", "app → lib28"]
 }
+
+test "references that only keep a library together are small, unlike the one that let it go" {
+  tab = open_with(
+    "app 100 -> a, b, c\na 10 -> lib\nb 10\nc 10\nlib 9000",
+    "app 100 -> a, b, c\na 10\nb 10 -> lib\nc 10 -> lib\nlib 9000",
+  )
+  for (size, shown) in [("1", "1 B"), ("9,000", "9.0 KB")] {
+    ignore_under(tab, size)
+    expect rows(tab) == ["a → lib"]
+    expect tab.texts(css(".ignored")) == ["Ignored: 2 changes under {shown}, for 0 B in all."]
+  }
+
+  ignore_under(tab, "9,001")
+  expect rows(tab) == []
+  expect tab.texts(css(".ignored")) == ["Ignored: 3 changes under 9,001 B, for 0 B in all."]
+}
+
+test "the only way into a circle keeps its row for the whole circle, in either build" {
+  circle = "x 400 -> y\ny 500 -> x"
+  tab = open_with(
+    "app 100 -> a, b\na 10 -> x\nb 10\n{circle}",
+    "app 100 -> a, b\na 10\nb 10 -> y\n{circle}",
+  )
+  ignore_under(tab, "900")
+  expect rows(tab) == ["b → y", "a → x"] and tab.texts(css(".changes .charge")) == ["0 B", "0 B"]
+  expect tab.texts(css(".changes .saving"))[0] == "Saves 900 B"
+  ignore_under(tab, "901")
+  expect rows(tab) == []
+}

@@ -153,3 +153,19 @@ test "a moved file whose name looks like a hash is paired, and a suggestion keep
   expect tab.texts(css(".renames td:nth-child(3)"))
     == ["Same base name · Similar size · Similar neighbors"]
 }
+
+test "an index in a folder with a new name is a rename only if it has references to keep" {
+  tab = open_with_pasted("app 100\nads/index.ts 500", "app 100\nchat/index.ts 500")
+  expect tab.texts(css(".changes .charge")) == ["+500 B", "−500 B"]
+  tab.click("Renames")
+  expect tab.is_visible("Nothing looks like a rename.")
+
+  page_helpers.compare_both(
+    tab,
+    "app 100 -> ads/index.ts\nads/index.ts 0",
+    "app 100 -> chat/index.ts\nchat/index.ts 0",
+  )
+  expect tab.is_visible("Nothing has changed between these builds.")
+  tab.click("Renames")
+  expect tab.texts(css(".renames tbody strong")) == ["chat/index.ts"]
+}
