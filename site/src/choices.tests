@@ -1,6 +1,7 @@
-import ./helpers { named, plain_subject, plain_weight, plan_of, review_of, superseded }
+import json
+import ./helpers { named, plain_subject, plan_with, plain_weight, plan_of, review_of, superseded }
 import ./listing
-import ./plan { Plan }
+import ./saved_choices { SavedChoices }
 import ./sketch { Renaming, Sketch, SketchedCorrection, Slot }
 
 // Bytes are in hundredths of what they were, so that a change often grows by about a tenth.
@@ -113,7 +114,7 @@ test "an acceptance lasts until its change outgrows it, and a reversal as long a
   steps: [Step; 12],
 ) {
   var sketch = copy first, review = sketch.review()
-  var choices = Choices(), model = Map<Text, Remembered>()
+  var choices = Choices {}, model = Map<Text, Remembered>()
   for turn, step in steps {
     match step {
       :decide(picks, decision) => for at, change in review.changes {
@@ -164,7 +165,7 @@ test "an acceptance lasts until its change outgrows it, and a reversal as long a
       }
     }
 
-    plan = Plan(review, choices.decisions)
+    plan = plan_with(choices, review)
     for change in review.changes {
       expect plan.decisions.get(change) == model.get(change.key(review.both))?.decision
     }
@@ -180,12 +181,12 @@ test "a decision follows its change through any renames, and lands on no other" 
   for slot, renaming in renamings { rebuilt.components[slot].renaming = renaming }
   (before, after) = (sketch.review(), rebuilt.review())
   decided = plan_of(before, picks).decisions
-  var choices = Choices()
+  var choices = Choices {}
   for change, decision in decided { choices.decide([change], decision, before) }
   _ = choices.follow_builds(before, after)
 
-  kept = Plan(after, choices.decisions).decisions
-  expect choices.decisions.size == kept.size and kept.size <= decided.size
+  kept = plan_with(choices, after).decisions
+  expect choices.decided.size == kept.size and kept.size <= decided.size
   for change in after.changes {
     same =
       decided.keys().first_where(it => plain_identity(it, before) == plain_identity(change, after))
@@ -222,7 +223,7 @@ fn Release.review(self, number: Int) -> Review {
 test "release after release, a team is only asked to go the way that the developer chose" (
   releases: [Release; 8],
 ) {
-  var choices = Choices(), review = review_of("app 1", "app 1")
+  var choices = Choices {}, review = review_of("app 1", "app 1")
   var is_trim = false
   for number, release in releases {
     before = replace(edit review, release.review(number))
@@ -232,7 +233,7 @@ test "release after release, a team is only asked to go the way that the develop
       is_trim = release.latest > release.previous
     }
 
-    saving = review.both.latest.size - Plan(review, choices.decisions).projected.size
+    saving = review.both.latest.size - plan_with(choices, review).projected.size
     expect if is_trim { saving >= 0 } else { saving <= 0 }
   }
 }
@@ -240,13 +241,13 @@ test "release after release, a team is only asked to go the way that the develop
 test "release after release, a decision never settles on a size that the developer didn't see" (
   releases: [Release; 8],
 ) {
-  var choices = Choices(), review = review_of("app 1", "app 1")
+  var choices = Choices {}, review = review_of("app 1", "app 1")
   var seen: Release? = none
   for number, release in releases {
     before = replace(edit review, release.review(number))
-    had = Plan(before, choices.decisions).decisions.size
+    had = plan_with(choices, before).decisions.size
     ended = choices.follow_builds(before, review)
-    plan = Plan(review, choices.decisions)
+    plan = plan_with(choices, review)
     expect plan.decisions.size + ended.dropped + ended.lapses.size == had
 
     if plan.decisions.values() is [decision] {
@@ -271,7 +272,7 @@ fn described(lapses: [Lapse], review: Review) -> List<Text> {
 
 fn lapses_after_accepting(key: Str, previous: Str, latest: Str, next: Str) -> List<Text> {
   (before, after) = (review_of(previous, latest), review_of(previous, next))
-  var choices = Choices()
+  var choices = Choices {}
   choices.decide(named(before.both, [key]).keys(), :accepted, before)
   described(choices.follow_builds(before, after).lapses, after)
 }
@@ -292,7 +293,7 @@ test "an accepted saving only lapses once it has become growth" {
 
 test "an acceptance with no saved weight, which a correction had hidden, comes back as it was" {
   (previous, latest) = ("app 1 -> map-1\nmap-1 100", "app 1 -> map-2\nmap-2 120")
-  var choices = json.decode<Choices>(`{"decisions":{"resized map-2":"accepted"}}`)
+  var choices = json.decode<SavedChoices>(`{"decisions":{"resized map-2":"accepted"}}`).choices()
   choices.corrections.unpair(renames.Names { previous: "map-1", latest: "map-2" })
   split = Review(listing.parse(previous), listing.parse(latest), choices.corrections)
   paired = review_of(previous, latest)
@@ -307,18 +308,18 @@ test "a decision stays with its component when two of them swap names" {
   previous = "app 1 -> a-1, a-2\na-1 100\na-2 5000"
   before = review_of(previous, "app 1 -> a-3, a-4\na-3 110\na-4 5100")
   after = review_of(previous, "app 1 -> a-3, a-4\na-4 110\na-3 5100")
-  var choices = Choices()
+  var choices = Choices {}
   choices.decide(named(before.both, ["resized a-3"]).keys(), :reversed, before)
   expect choices.follow_builds(before, after).lapses == []
-    and choices.decisions.keys() == ["resized a-4"]
+    and choices.decided.keys() == ["resized a-4"]
 }
 
 test "a decision keeps to its name when the previous build has moved on too" {
   before = review_of("app 1 -> pay-1\npay-1 100", "app 1 -> pay-2\npay-2 110")
   (latest, kept) = each(("pay-2", 1), ("pay-3", 0))
   after = review_of("app 1 -> pay-0\npay-0 100", "app 1 -> {latest}\n{latest} 110")
-  var choices = Choices()
+  var choices = Choices {}
   choices.decide(before.changes, :accepted, before)
   expect choices.follow_builds(before, after) == Ended { lapses: [], dropped: 1 - kept }
-  expect choices.decisions.size == kept
+  expect choices.decided.size == kept
 }

@@ -2,9 +2,8 @@
 // that a split often gives one a new partner, and a name comes to mean another reference.
 import ./changes { Change }
 import ./choices { Choices }
-import ./helpers { plain_subject, superseded }
+import ./helpers { plain_subject, plan_with, superseded }
 import ./listing
-import ./plan { Plan }
 import ./renames { Corrections, Names }
 import ./review { Review }
 
@@ -46,7 +45,7 @@ test "through any corrections, a change is reversed just if the developer revers
   steps: [Step; 12],
 ) {
   builds = (listing.parse(previous.listing(1)), listing.parse(latest.listing(2)))
-  var choices = Choices(), wanted = Set<Text>()
+  var choices = Choices {}, wanted = Set<Text>()
   var review = Review(builds.0, builds.1, choices.corrections)
   for step in steps {
     if step is :reverse(picks) {
@@ -65,7 +64,7 @@ test "through any corrections, a change is reversed just if the developer revers
       for subject in superseded(before, review) { wanted.swap_remove(subject) }
     }
 
-    reversed = Plan(review, choices.decisions).reversed
+    reversed = plan_with(choices, review).reversed
     for change in review.changes {
       expect reversed.has(change) == wanted.has(plain_subject(change, review))
     }

@@ -2,6 +2,7 @@
 import ./build { Build }
 import ./bundle { Bundle }
 import ./changes { Change }
+import ./choices { Choices }
 import ./comparison { Comparison }
 import ./listing
 import ./plan { Decision, Plan }
@@ -178,4 +179,9 @@ pub fn plan_of(review: Review, picks: u64) -> Plan {
   }
 
   Plan(review, saved)
+}
+
+// It has every decision that's kept, so that a test sees one that should have been dropped.
+pub fn plan_with(choices: Choices, review: Review) -> Plan {
+  Plan(review, Map.of(choices.decided.keys(), key => (key, choices.decided[key].decision)))
 }

@@ -7,6 +7,7 @@ import ./agenda { Agenda }
 import ./build { Build }
 import ./changes { Change }
 import ./choices { Choices, Lapse }
+import ./decisions
 import ./digest { Digest }
 import ./example
 import ./owners
@@ -14,6 +15,7 @@ import ./plan { Decision, Plan }
 import ./renames { Corrections, Names }
 import ./review { Review }
 import ./rules
+import ./saved_choices { SavedChoices }
 import ./sizes { Bytes }
 import ./small { Small }
 import ./source { Source }
@@ -54,29 +56,32 @@ data Work { listings: Frozen<Listings>, choices: Choices }
 pub const example_listings = Listings { previous: example.previous, latest: example.latest }
 
 // The listings can be large and seldom change, so they're saved apart from the choices.
-live saved_listings = storage.slot(
+live listings_slot = storage.slot(
   "listings",
   example_listings,
   from_text: readable_listings,
   on.outside_change: @history.clear(),
 )
 
-live saved_choices = storage.slot("choices", Choices(), on.outside_change: @history.clear())
+live choices_slot =
+  storage.slot("choices", SavedChoices(Choices {}), on.outside_change: @history.clear())
+
 var history = undo.History<Work>.new()
 
-pub live listings = @saved_listings.value
+pub live listings = @listings_slot.value
 live frozen_listings = Frozen.of(@listings)
 pub live is_example = @listings.has_builds_of(example_listings)
-pub live limit = @saved_choices.value.limit
-pub live ignore_under = @saved_choices.value.ignore_under
-pub live corrections = @saved_choices.value.corrections
-live decisions = @saved_choices.value.decisions_for(@review)
+live chosen = @choices_slot.value.choices()
+pub live limit = @chosen.limit
+pub live ignore_under = @chosen.ignore_under
+pub live corrections = @chosen.corrections
+live decisions_in_force = decisions.in_force(@chosen.decided, @review)
 
 live team_rules = rules.parse(@listings.rules) catch _ { panic("saved rules are readable") }
 live previous_build = owners.with_teams(build_in(@listings.previous_source()), @team_rules)
 live latest_build = owners.with_teams(build_in(@listings.latest_source()), @team_rules)
 pub live review = Review(@previous_build, @latest_build, @corrections)
-pub live plan = Plan(@review, @decisions)
+pub live plan = Plan(@review, @decisions_in_force)
 
 // Finding the stakes can take a search for each reference that has changed, so it's only done once
 // there's a size, and isn't done again for each decision.
@@ -94,9 +99,13 @@ pub live can_undo = @history.can_undo()
 pub live can_redo = @history.can_redo()
 
 task follow_earlier_page {
-  if not @saved_choices.value.is_from_earlier_page { return }
+  if not @choices_slot.value.is_from_earlier_page { return }
   current = @review
-  hidden = @saved_choices.change(it => it.follow_earlier_page(current))
+  hidden = @choices_slot.change(saved => {
+    saved.is_from_earlier_page = false
+    saved.change(it => it.follow_earlier_page(current))
+  })
+
   if hidden > 0 { warn(wording.hidden_on_opening(hidden)) }
 }
 
@@ -122,14 +131,14 @@ pub fn set_listings(next: Listings) -> Int {
 
   // Rules only move work between teams, so even the decisions that a correction hides are kept.
   if next.has_builds_of(@listings) {
-    @saved_listings.set(next)
+    @listings_slot.set(next)
     return 0
   }
 
   before = copy @review
-  @saved_listings.set(next)
+  @listings_slot.set(next)
   after = @review
-  ended = @saved_choices.change(it => it.follow_builds(before, after))
+  ended = change_choices(it => it.follow_builds(before, after))
   announce(ended.lapses)
   ended.dropped
 }
@@ -138,12 +147,12 @@ pub fn set_listings(next: Listings) -> Int {
 fn correct(make_change: pure fn(edit Corrections)) {
   work = current_work()
   before = copy @review
-  @saved_choices.change(it => make_change(edit it.corrections))
+  change_choices(it => make_change(edit it.corrections))
   after = @review
-  ended = @saved_choices.change(it => it.follow_correction(before, after))
+  ended = change_choices(it => it.follow_correction(before, after))
   announce(ended.lapses)
   if ended.dropped > 0 { warn(wording.dropped_by_correction(ended.dropped)) }
-  if @saved_choices.value != work.choices { @history.record(work) }
+  if @chosen != work.choices { @history.record(work) }
 }
 
 fn announce(lapses: [Lapse]) {
@@ -152,20 +161,22 @@ fn announce(lapses: [Lapse]) {
 
 fn warn(message: Str) { toasts.show(message, kind: :warning, duration: 20s) }
 
-fn current_work() -> Work {
-  Work { listings: @frozen_listings, choices: @saved_choices.value }
+fn change_choices<R: Owned>(make_change: pure fn(edit Choices) -> R) -> R {
+  @choices_slot.change(saved => saved.change(make_change))
 }
 
+fn current_work() -> Work { Work { listings: @frozen_listings, choices: @chosen } }
+
 fn restore(work: Work) {
-  if work.listings.value != @listings { @saved_listings.set(work.listings.value) }
-  @saved_choices.set(work.choices)
+  if work.listings.value != @listings { @listings_slot.set(work.listings.value) }
+  change_choices(it => it = work.choices)
 }
 
 // Makes one step that can be undone.
 fn choose(make_change: pure fn(edit Choices)) {
   before = current_work()
-  @saved_choices.change(make_change)
-  if @saved_choices.value != before.choices { @history.record(before) }
+  change_choices(make_change)
+  if @chosen != before.choices { @history.record(before) }
 }
 
 pub fn undo_step() {
