@@ -4,8 +4,8 @@ import ./comparison { name_as_key }
 import ./renames { Corrections }
 import ./review { Review }
 
-// Each saved decision's next key, with the key that it has had. One that has a change stays put.
-pub fn moves(saved: [Text], review: Review, corrections: Corrections) -> Map<Text, Text> {
+// The keys to carry the saved decisions by. One that has a change stays put.
+pub fn earlier_keys(saved: [Text], review: Review, corrections: Corrections) -> Map<Text, Text> {
   by_lasting_key = Map.of(review.changes, it => (it.lasting_key(review.both), it.key(review.both)))
   (current, former) = (Set.of(by_lasting_key.values()), former_names(review, corrections))
 

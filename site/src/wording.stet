@@ -1,8 +1,8 @@
 // Puts changes and savings into words.
 import ./bundle { Bundle }
 import ./changes { Change }
-import ./choices { Lapse }
 import ./comparison { Comparison }
+import ./lapses { Lapse }
 import ./ledger { Line }
 import ./reach { Reference, root }
 import ./review { Heading }

@@ -6,10 +6,11 @@ import widgets/toasts
 import ./agenda { Agenda }
 import ./build { Build }
 import ./changes { Change }
-import ./choices { Choices, Lapse }
+import ./choices { Choices }
 import ./decisions
 import ./digest { Digest }
 import ./example
+import ./lapses { Lapse }
 import ./owners
 import ./plan { Decision, Plan }
 import ./renames { Corrections, Names }
