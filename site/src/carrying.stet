@@ -2,6 +2,7 @@
 // key. Both work out `earlier_keys`, which has, under each key that inherits a decision, the key
 // that the decision has had. A decision that's left out of it is dropped.
 import ./decisions { Decided, decided_keys, outdated_keys }
+import ./keys { former_words }
 import ./review { Review }
 
 // A decision goes to the same change under its new names, or failing that to the one with its old
@@ -36,10 +37,12 @@ pub fn earlier_keys_for_correction(
   before: Review,
   after: Review,
 ) -> Map<Text, Text> {
-  later = Map.of(after.changes, it => (it.key(after.both), it.lasting_key(after.both)))
+  later = lasting_keys(after)
+  former = former_words(before.both)
   var earlier_keys = Map.of(decided.keys(), key => (key, key))
   for change in before.changes {
-    (key, lasting) = (change.key(before.both), change.lasting_key(before.both))
+    own = change.key_parts(before.both)
+    (key, lasting) = (own.text(), own.lasting(former).text())
 
     // A decision about a component's size ends if another partner gives it another change in size.
     if change is :resized(_) and later.get(key) is some(other) and other != lasting {
@@ -51,6 +54,15 @@ pub fn earlier_keys_for_correction(
 
   for key, lasting in later { rekey(edit earlier_keys, lasting, key) }
   earlier_keys
+}
+
+// Each change's lasting key, under its own.
+pub fn lasting_keys(review: Review) -> Map<Text, Text> {
+  former = former_words(review.both)
+  Map.of(review.changes, change => {
+    own = change.key_parts(review.both)
+    (own.text(), own.lasting(former).text())
+  })
 }
 
 fn rekey(edit earlier_keys: Map<Text, Text>, from: Text, to: Text) {

@@ -1,5 +1,6 @@
 // The changes that a developer can accept or reverse.
 import ./comparison { Comparison }
+import ./keys { Key, word_for }
 import ./ledger { Cause }
 import ./reach { Reference, root }
 
@@ -150,25 +151,13 @@ pub fn Change.title(self, both: Comparison) -> Text {
   }
 }
 
-// Decisions are saved under this, since a component's number changes when a build is edited.
-pub fn Change.key(self, both: Comparison) -> Text {
+pub fn Change.key_parts(self, both: Comparison) -> Key {
   match self {
-    :added(it) => "added {both.key(it.from)} → {both.key(it.to)}"
-    :removed(it) => "removed {both.key(it.from)} → {both.key(it.to)}"
-    :resized(component) => "resized {both.key(component)}"
+    :added(it) => :added(word_for(it.from, both), word_for(it.to, both))
+    :removed(it) => :removed(word_for(it.from, both), word_for(it.to, both))
+    :resized(component) => :resized(word_for(component, both))
   }
 }
 
-// A key that no correction to the renames alters. A reference has the names of the build that has
-// it, and a change in size is about one pair. It's never another change's `key`.
-pub fn Change.lasting_key(self, both: Comparison) -> Text {
-  match self {
-    :added(_) => @key(both)
-    :removed(it) => "removed {previous_key(it.from, both)} → {previous_key(it.to, both)}"
-    :resized(c) => "resized {previous_key(c, both)} → {both.key(c)}"
-  }
-}
-
-fn previous_key(component: Size, both: Comparison) -> Text {
-  both.previous_key(component) else panic("the previous build has what was removed or resized")
-}
+// What the change's decision is kept under.
+pub fn Change.key(self, both: Comparison) -> Text { @key_parts(both).text() }

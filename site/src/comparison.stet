@@ -199,16 +199,6 @@ fn renumbered(build: Build, numbers: [Size], count: Size, entries: [Size]) -> Bu
 
 pub fn Comparison.name(self, component: Size) -> Str { @labels[component].name }
 
-// A name to save or match a component by. A report's path can have spaces, so that it could pass
-// for "the build", or for two names with an arrow between them.
-pub fn Comparison.key(self, component: Size) -> Text { as_key(@name(component), component) }
-
-fn as_key(name: Str, component: Size) -> Text {
-  if component == root { name } else { name_as_key(name) }
-}
-
-pub fn name_as_key(name: Str) -> Text { name.replace(" ", "\u{a0}") }
-
 pub fn Comparison.team(self, component: Size) -> Str { @labels[component].team else "No team" }
 
 pub fn Comparison.is_in_both(self, component: Size) -> Bool {
@@ -220,25 +210,24 @@ pub fn Comparison.describe(self, reference: Reference) -> Text {
 }
 
 // Each component's number in a later comparison. It's the one there that has the same previous
-// name, or failing that its own name.
+// name, or failing that its own name. The root goes by its number, since a file can have its name.
 pub fn Comparison.numbers_in(self, later: Comparison) -> List<Size?> {
   var by_previous_name = Map<Text, Size>(), by_name = Map<Text, Size>()
-  for c in 0..later.labels.size {
-    if later.previous_key(c) is some(name) { by_previous_name[name] = c }
-    by_name[later.key(c)] = c
+  for c in root + 1..later.labels.size {
+    if later.previous_name(c) is some(name) { by_previous_name[name] = c }
+    by_name[later.name(c)] = c
   }
 
-  paired = List<Size?>.filled_by(@labels.size, c => by_previous_name.get(try @previous_key(c)))
+  paired = List<Size?>.filled_by(
+    @labels.size,
+    c => if c == root { root } else { by_previous_name.get(try @previous_name(c)) },
+  )
   taken = Set.of(paired.filter_map(number => number))
   by_name.retain((_, number) => not taken.has(number))
-  List<Size?>.filled_by(@labels.size, c => paired[c] else try by_name.get(@key(c)))
+  List<Size?>.filled_by(@labels.size, c => paired[c] else try by_name.get(@name(c)))
 }
 
-pub fn Comparison.previous_key(self, component: Size) -> Text? {
+fn Comparison.previous_name(self, component: Size) -> Text? {
   label = @labels[component]
-  if @previous.is_shipped[component] {
-    as_key(label.former_name else label.name, component)
-  } else {
-    none
-  }
+  if @previous.is_shipped[component] { label.former_name else label.name } else { none }
 }
