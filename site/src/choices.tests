@@ -297,7 +297,7 @@ test "an acceptance with no saved weight, which a correction had hidden, comes b
   choices.corrections.unpair(renames.Names { previous: "map-1", latest: "map-2" })
   split = Review(listing.parse(previous), listing.parse(latest), choices.corrections)
   paired = review_of(previous, latest)
-  expect choices.follow_earlier_page(split) == 1
+  expect old_saves.upgrade_keys(edit choices.decided, split, choices.corrections) == 1
   expect choices.follow_correction(split, paired).lapses == []
 
   grown = review_of(previous, "app 1 -> map-2\nmap-2 123")

@@ -1,15 +1,15 @@
 // Takes back the acceptances whose changes have grown by more than a tenth since they were made.
 import ./changes { Change }
 import ./decisions { Decided, accepted_in }
+import ./old_saves
 import ./review { Review }
 import ./weights { weigh, weight_of }
 
 // An acceptance that its change has outgrown.
 pub data Lapse { change: Change, accepted_weight: Int, weight: Int }
 
-// An acceptance only lacks a weight if the builds that it was saved with didn't have its change.
 fn accepted_weight_of(decided: Map<Text, Decided>, key: Text) -> Int {
-  decided.get(key)?.weight else 0
+  decided.get(key)?.weight else old_saves.missing_weight
 }
 
 spec fn has_outgrown(weight: Int, accepted_weight: Int) -> Bool {

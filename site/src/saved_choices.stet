@@ -4,8 +4,10 @@ import json { Json }
 import ./choices { Choices }
 import ./decisions { Decided, Resize }
 import ./example
+import ./old_saves
 import ./plan { Decision }
 import ./renames { Corrections }
+import ./review { Review }
 import ./sizes { Bytes }
 
 // The defaults are for old saves, which lack the later fields.
@@ -16,17 +18,17 @@ pub type SavedChoices {
   decisions: Map<Text, Decision> = Map(),
   weights: Map<Text, Int> = Map(),
   sizes: Map<Text, Resize> = Map(),
-  pub is_from_earlier_page: Bool = true,
+  pub readonly has_old_keys: Bool = true,
 }
 
-pub SavedChoices is Json
+pub SavedChoices is Json { has_old_keys as "is_from_earlier_page" }
 
 pub fn SavedChoices.new(choices: Choices) -> SavedChoices {
   var saved = SavedChoices {
     limit: choices.limit,
     ignore_under: choices.ignore_under,
     corrections: choices.corrections,
-    is_from_earlier_page: false,
+    has_old_keys: false,
   }
 
   for key, made in choices.decided {
@@ -50,6 +52,12 @@ pub fn SavedChoices.choices(self) -> Choices {
 pub fn SavedChoices.change<R>(edit self, make_change: pure fn(edit Choices) -> R) -> R {
   var changed = @choices()
   answer = make_change(edit changed)
-  self = SavedChoices { ..SavedChoices(changed), is_from_earlier_page: @is_from_earlier_page }
+  self = SavedChoices { ..SavedChoices(changed), has_old_keys: @has_old_keys }
   answer
+}
+
+// Returns the number of decisions that have no change.
+pub fn SavedChoices.upgrade_keys(edit self, review: Review) -> Int {
+  @has_old_keys = false
+  @change(it => old_saves.upgrade_keys(edit it.decided, review, it.corrections))
 }

@@ -31,6 +31,8 @@ pub fn Source.settled(self) -> Source {
   if @is_digest() { Source { text: "", digest: @digest } } else { Source(@text) }
 }
 
+pub fn Source.is_readable(self) -> Bool { @reading() is :readable(_) }
+
 pub fn Source.reading(self) -> Reading {
   if not @text.is_blank() { return read_text(@text) }
   match @digest {
@@ -47,11 +49,4 @@ fn read_text(text: Str) -> Reading {
   }
 
   :readable(listing.parse(text) catch refusal { return :unreadable(refusal.problems) })
-}
-
-// Earlier pages took a brace for the start of a name. A comment keeps such a listing a listing.
-pub fn Source.as_saved(self) -> Source? {
-  if @reading() is :readable(_) { return self }
-  commented = Source { text: "# A listing\n{@text}" }
-  if commented.reading() is :readable(_) { commented } else { none }
 }

@@ -11,6 +11,7 @@ import ./decisions
 import ./digest { Digest }
 import ./example
 import ./lapses { Lapse }
+import ./old_saves
 import ./owners
 import ./plan { Decision, Plan }
 import ./renames { Corrections, Names }
@@ -99,14 +100,10 @@ pub live agenda = Agenda(@review, @plan, @small)
 pub live can_undo = @history.can_undo()
 pub live can_redo = @history.can_redo()
 
-task follow_earlier_page {
-  if not @choices_slot.value.is_from_earlier_page { return }
+task upgrade_old_save {
+  if not @choices_slot.value.has_old_keys { return }
   current = @review
-  hidden = @choices_slot.change(saved => {
-    saved.is_from_earlier_page = false
-    saved.change(it => it.follow_earlier_page(current))
-  })
-
+  hidden = @choices_slot.change(it => it.upgrade_keys(current))
   if hidden > 0 { warn(wording.hidden_on_opening(hidden)) }
 }
 
@@ -114,11 +111,11 @@ task follow_earlier_page {
 fn readable_listings(saved: Str) -> Listings? {
   found = try json.try_decode<Listings>(saved)
   _ = rules.parse(found.rules) catch _ { return none }
-  Listings(
-    try found.previous_source().as_saved(),
-    try found.latest_source().as_saved(),
-    found.rules,
-  )
+  Listings(try readable(found.previous_source()), try readable(found.latest_source()), found.rules)
+}
+
+fn readable(take saved: Source) -> Source? {
+  if saved.is_readable() { saved } else { old_saves.as_listing(saved) }
 }
 
 fn build_in(given: Source) -> Build {
