@@ -1,6 +1,6 @@
-// Carries the decisions through a Compare or a correction, either of which can give a change another
-// key. Both work out `earlier_keys`, which has, under each key that inherits a decision, the key
-// that the decision has had. A decision that's left out of it is dropped.
+// Carries the decisions through a Compare or a correction, either of which can give a change
+// another key. Both work out `earlier_keys`, which has, under each key that inherits a decision,
+// the key that the decision has had. A decision that's left out of it is dropped.
 import ./decisions { Decided, decided_keys, outdated_keys }
 import ./keys { former_words }
 import ./review { Review }

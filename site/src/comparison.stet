@@ -218,10 +218,8 @@ pub fn Comparison.numbers_in(self, later: Comparison) -> List<Size?> {
     by_name[later.name(c)] = c
   }
 
-  paired = List<Size?>.filled_by(
-    @labels.size,
-    c => if c == root { root } else { by_previous_name.get(try @previous_name(c)) },
-  )
+  var paired = List<Size?>.filled_by(@labels.size, c => by_previous_name.get(try @previous_name(c)))
+  paired[root] = root
   taken = Set.of(paired.filter_map(number => number))
   by_name.retain((_, number) => not taken.has(number))
   List<Size?>.filled_by(@labels.size, c => paired[c] else try by_name.get(@name(c)))

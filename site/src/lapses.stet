@@ -16,12 +16,14 @@ spec fn has_outgrown(weight: Int, accepted_weight: Int) -> Bool {
   weight > 0 and 10 * weight > 11 * accepted_weight
 }
 
+spec fn is_outgrown(change: Change, decided: Map<Text, Decided>, review: Review) -> Bool {
+  key = change.key(review.both)
+  decided.get(key)?.decision == :accepted
+    and has_outgrown(weight_of(change, review), accepted_weight_of(decided, key))
+}
+
 pub spec fn has_none_outgrown(decided: Map<Text, Decided>, review: Review) -> Bool {
-  every change in review.changes {
-    key = change.key(review.both)
-    decided.get(key)?.decision != :accepted
-      or not has_outgrown(weight_of(change, review), accepted_weight_of(decided, key))
-  }
+  every change in review.changes { not is_outgrown(change, decided, review) }
 }
 
 spec fn is_true_lapse(lapse: Lapse, decided: Map<Text, Decided>, review: Review) -> Bool {
@@ -46,16 +48,25 @@ pub fn end_outgrown(edit decided: Map<Text, Decided>, review: Review) -> List<La
 
   claim every lapse in result { is_true_lapse(lapse, old decided, review) }
 
+  lapses = lapses_in(decided, review)
+  ended = Set.of(lapses.map(lapse => lapse.change.key(review.both)))
+  decided.retain((key, _) => not ended.has(key))
+  lapses.sorted_by(lapse => -lapse.weight)
+}
+
+fn lapses_in(decided: Map<Text, Decided>, review: Review) -> List<Lapse> {
+  claim every lapse in result { is_true_lapse(lapse, decided, review) }
+  claim every change in review.changes {
+    not is_outgrown(change, decided, review) or any lapse in result { lapse.change == change }
+  }
+
   accepted = accepted_in(decided, review)
   var lapses = List<Lapse>()
   for at, weight in weigh(accepted, review) {
-    invariant every change in accepted[..at] {
-      accepted_weight = accepted_weight_of(decided, change.key(review.both))
-      not has_outgrown(weight_of(change, review), accepted_weight)
-        or any lapse in lapses { lapse.change == change }
-    }
-
     invariant every lapse in lapses { is_true_lapse(lapse, decided, review) }
+    invariant every change in accepted[..at] {
+      not is_outgrown(change, decided, review) or any lapse in lapses { lapse.change == change }
+    }
 
     accepted_weight = accepted_weight_of(decided, accepted[at].key(review.both))
     if weight > 0 and weight - accepted_weight / 10 > accepted_weight {
@@ -63,7 +74,5 @@ pub fn end_outgrown(edit decided: Map<Text, Decided>, review: Review) -> List<La
     }
   }
 
-  ended = Set.of(lapses.map(lapse => lapse.change.key(review.both)))
-  decided.retain((key, _) => not ended.has(key))
-  lapses.sorted_by(lapse => -lapse.weight)
+  lapses
 }

@@ -14,7 +14,7 @@ import ./review { Review }
 import ./source { Source }
 import ./weights { weigh }
 
-// An acceptance still lacks a weight if a Compare brings a change that the saved builds didn't have.
+// Stands in if a Compare brings an acceptance a change that the saved builds didn't have.
 pub const missing_weight = 0
 
 // A brace now starts a report, but a comment above it keeps a listing a listing.
@@ -70,7 +70,11 @@ pub fn upgrade_keys(
 }
 
 // A decision that has a change stays put. Any other goes by way of its lasting key.
-fn earlier_keys_for_upgrade(saved: [Text], review: Review, corrections: Corrections) -> Map<Text, Text> {
+fn earlier_keys_for_upgrade(
+  saved: [Text],
+  review: Review,
+  corrections: Corrections,
+) -> Map<Text, Text> {
   current = lasting_keys(review)
   by_lasting_key = Map.of(current.keys(), key => (current[key], key))
   former = former_words_before_splits(review, corrections)
@@ -96,7 +100,12 @@ fn former_words_before_splits(review: Review, corrections: Corrections) -> Map<T
   for names in corrections.unpaired {
     if not had.has(names.previous) or had.has(names.latest) { continue }
     word = word_for_name(names.latest)
-    if split.has(word) { found.swap_remove(word) } else { found[word] = word_for_name(names.previous) }
+    if split.has(word) {
+      found.swap_remove(word)
+    } else {
+      found[word] = word_for_name(names.previous)
+    }
+
     split.add(word)
   }
 
