@@ -1,7 +1,7 @@
 // Works out how much each of thousands of references alone keeps. Searching the whole app for each
 // would take seconds, so this only searches what hangs from the reference on the app's backbone.
 import ./bundle { Bundle }
-import ./reach { Reference, Wiring, is_reachable, root }
+import ./reach { Marks, Reference, Wiring, is_reachable, root }
 
 part proofs/keepers
 
@@ -44,12 +44,12 @@ fn Keepers.kept_by(self, cut: Reference) -> List<Size> {
   claim every c: Size { result.has(c) == is_kept(@bundle, cut, c) }
 
   hanging: List<Size> = if @backbone.targets_of(cut.from).has(cut.to) { [cut.to] } else { [] }
-  at_risk = spread(@backbone, hanging, cut, _ => true)
+  at_risk = @backbone.spread(hanging, cut, _ => true)
   proof the_rest_is_safe(@bundle, @backbone, cut, at_risk)
 
   entered = at_risk.listed.filter(c => @has_other_way_in(c, cut, at_risk))
   prove every c in at_risk.listed { entered.has(c) == @has_other_way_in(c, cut, at_risk) }
-  saved = spread(@bundle.wiring, entered, cut, c => at_risk.has(c))
+  saved = @bundle.wiring.spread(entered, cut, c => at_risk.has(c))
   proof nothing_else_is_saved(@bundle, cut, at_risk, saved)
   at_risk.listed.filter(c => @bundle.is_shipped[c] and not saved.has(c))
 }
@@ -64,85 +64,4 @@ fn Keepers.has_other_way_in(self, to: Size, cut: Reference, at_risk: Marks) -> B
     or @backward.targets_of(to).any(
       from => @bundle.is_shipped[from] and not at_risk.has(from) and Reference { from, to } != cut
     )
-}
-
-// All that `start` leads to without the cut, by way of the components that are allowed.
-fn spread(
-  wiring: Wiring,
-  start: [Size],
-  cut: Reference,
-  is_allowed: pure fn(Size) -> Bool,
-) -> Marks {
-  spec references = wiring.references
-  spec is_sound = every c in start { is_reachable(references, cut, c) }
-  claim every c in start { result.has(c) }
-  claim every r in references {
-    if r != cut and result.has(r.from) and is_allowed(r.to) { result.has(r.to) }
-  }
-
-  claim if is_sound {
-    every c in result.listed { is_reachable(references, cut, c) }
-  }
-
-  var found = Marks {}, waiting = start.list()
-  for c in start { found.add(c, wiring.count()) }
-  while waiting.pop() is some(from) {
-    invariant (every c in start { found.has(c) }) and every c in waiting { found.has(c) }
-    invariant if is_sound {
-      every c in found.listed { is_reachable(references, cut, c) }
-    }
-
-    invariant every r in references {
-      if r != cut and found.has(r.from) and is_allowed(r.to) {
-        found.has(r.to) or waiting.has(r.from)
-      }
-    }
-
-    for at, to in wiring.targets_of(from) {
-      invariant found.has(from)
-        and (every c in start { found.has(c) })
-        and every c in waiting { found.has(c) }
-      invariant if is_sound {
-        every c in found.listed { is_reachable(references, cut, c) }
-      }
-
-      invariant every r in references {
-        if r != cut and found.has(r.from) and is_allowed(r.to) and r.from != from {
-          found.has(r.to) or waiting.has(r.from)
-        }
-      }
-
-      invariant every done in wiring.targets_of(from)[..at] {
-        found.has(done) or not is_allowed(done) or Reference { from, to: done } == cut
-      }
-
-      if found.has(to) or not is_allowed(to) or Reference { from, to } == cut { continue }
-      prove if is_sound { is_reachable(references, cut, to) } by {
-        reach.one_step_further(references, cut, from, to)
-      }
-
-      found.add(to, wiring.count())
-      waiting.push(to)
-    }
-  }
-
-  found
-}
-
-// A set of components. It's several times as quick as a Set, which matters in a long chain.
-type Marks { listed: List<Size> = [], is_marked: List<Bool> = [] }
-  claim @listed.all_distinct(c => c)
-  claim every c: Size { @listed.has(c) == (c < @is_marked.size and @is_marked[c]) }
-
-fn Marks.has(self, component: Size) -> Bool {
-  component < @is_marked.size and @is_marked[component]
-}
-
-fn Marks.add(edit self, component: Size, count: Size) {
-  claim every c: Size { @has(c) == (c == component or old @has(c)) }
-
-  if @has(component) { return }
-  if @is_marked.is_empty() { @is_marked = List.filled(count, false) }
-  @is_marked[component] = true
-  @listed.push(component)
 }

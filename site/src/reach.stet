@@ -64,42 +64,89 @@ pub fn Wiring.reached(self, cut: Reference? = none) -> List<Bool> {
   claim result.size == @count()
   claim every c in 0..result.size { result[c] == is_reachable(@references, cut, c) }
 
-  var is_reached = List.filled(@count(), false)
-  var waiting: List<Size> = [root]
-  is_reached[root] = true
   proof root_is_reachable(@references, cut)
+  found = @spread([root], cut, _ => true)
+  proof nothing_is_missed(@references, cut, found.is_marked)
+  found.is_marked
+}
 
-  while waiting.pop() is some(from) {
-    // All that's marked can be reached, and only what's waiting can lead to something unmarked.
-    invariant every c in 0..@count() {
-      if is_reached[c] { is_reachable(@references, cut, c) }
+// All that `start` leads to without the cut, by way of the components that are allowed.
+pub fn Wiring.spread(
+  self,
+  start: [Size],
+  cut: Reference?,
+  is_allowed: pure fn(Size) -> Bool,
+) -> Marks {
+  spec is_sound = every c in start { is_reachable(@references, cut, c) }
+  proved require start.all_distinct(c => c)
+  claim start.is_empty() or result.is_marked.size == @count()
+  claim every c in start { result.has(c) }
+  claim every r in @references {
+    if r != cut and result.has(r.from) and is_allowed(r.to) { result.has(r.to) }
+  }
+
+  claim if is_sound {
+    every c in result.listed { is_reachable(@references, cut, c) }
+  }
+
+  if start.is_empty() { return Marks { listed: [], is_marked: [] } }
+  var listed = start.list(), is_marked = List.filled(@count(), false), done = 0
+  for at, c in start {
+    invariant lists_the_marked(start[..at], is_marked)
+
+    is_marked[c] = true
+  }
+
+  while done < listed.size {
+    // All that's listed can be reached, and nothing that's done can lead to something unmarked.
+    invariant lists_the_marked(listed, is_marked) and every c in start { is_marked[c] }
+    invariant if is_sound {
+      every c in listed { is_reachable(@references, cut, c) }
     }
 
     invariant every r in @references {
-      if r != cut and is_reached[r.from] { is_reached[r.to] or waiting.has(r.from) }
+      if r != cut and listed[..done].has(r.from) and is_allowed(r.to) { is_marked[r.to] }
     }
 
+    from = copy listed[done]
+    spec before = listed
     for at, to in @targets[from] {
-      invariant every c in waiting { c < @count() and is_reached[c] }
-      invariant every r in @references {
-        if r != cut and is_reached[r.from] and r.from != from {
-          is_reached[r.to] or waiting.has(r.from)
-        }
+      invariant listed.size >= before.size and listed[..before.size] == before
+      invariant lists_the_marked(listed, is_marked)
+      invariant if is_sound {
+        every c in listed { is_reachable(@references, cut, c) }
       }
 
-      invariant every done in @targets[from][..at] {
-        is_reached[done] or Reference { from, to: done } == cut
+      invariant every tried in @targets[from][..at] {
+        is_marked[tried] or not is_allowed(tried) or Reference { from, to: tried } == cut
       }
 
-      if is_reached[to] or Reference { from, to } == cut { continue }
-      proof one_step_further(@references, cut, from, to)
-      is_reached[to] = true
-      waiting.push(to)
+      if is_marked[to] or not is_allowed(to) or Reference { from, to } == cut { continue }
+      prove if is_sound { is_reachable(@references, cut, to) } by {
+        one_step_further(@references, cut, from, to)
+      }
+
+      is_marked[to] = true
+      listed.push(to)
     }
+
+    done += 1
   }
 
-  proof nothing_is_missed(@references, cut, is_reached)
-  is_reached
+  Marks { listed, is_marked }
+}
+
+// A set of components. It's several times as quick as a Set, which matters in a long chain.
+pub type Marks { pub readonly listed: List<Size>, pub readonly is_marked: List<Bool> }
+  claim lists_the_marked(@listed, @is_marked)
+
+spec fn lists_the_marked(listed: [Size], is_marked: [Bool]) -> Bool {
+  listed.all_distinct(c => c)
+    and every c: Size { listed.has(c) == (c < is_marked.size and is_marked[c]) }
+}
+
+pub fn Marks.has(self, component: Size) -> Bool {
+  component < @is_marked.size and @is_marked[component]
 }
 
 pub proof fn root_is_reachable(references: [Reference], cut: Reference?) {
