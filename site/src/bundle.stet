@@ -43,41 +43,20 @@ pub fn Bundle.weight(self, component: Int) -> Int {
   if @is_shipped[component] { @bytes[component] } else { 0 }
 }
 
-// The components that would leave the app if this one reference were cut.
-pub fn Bundle.kept_only_by(self, reference: Reference) -> List<Size> {
-  claim every c in result { c < @count() }
-  claim every c in 0..@count() {
-    result.has(c) == (@is_shipped[c] and not is_reachable(@wiring.references, reference, c))
-  }
-
-  stays = @wiring.reached(cut: reference)
-  var kept = List<Size>()
-  for component in 0..@count() {
-    if @is_shipped[component] and not stays[component] { kept.push(component) }
-  }
-
-  kept
-}
-
-// One reference into each component, which between them keep the whole app. Cutting any other one
-// drops nothing, which saves a search for each of the thousands that can lead to one library.
-pub fn Bundle.backbone(self) -> Set<Reference> {
-  claim every r: Reference {
-    result.has(r)
-      or every c in 0..@count() { @is_shipped[c] == is_reachable(@wiring.references, r, c) }
-  }
-
-  Set.of(@backbone_wiring().references)
-}
-
 pub spec fn Bundle.has_backbone(self, backbone: Wiring) -> Bool {
   backbone.count() == @count()
     and (every r in backbone.references { @wiring.references.has(r) })
     and every c in 0..@count() { @is_shipped[c] == is_reachable(backbone.references, none, c) }
 }
 
-pub fn Bundle.backbone_wiring(self) -> Wiring {
+// One reference into each component, which between them keep the whole app. Cutting any other one
+// drops nothing, which saves a search for each of the thousands that can lead to one library.
+pub fn Bundle.backbone(self) -> Wiring {
   claim @has_backbone(result)
+  claim every r: Reference {
+    result.references.has(r)
+      or every c in 0..@count() { @is_shipped[c] == is_reachable(@wiring.references, r, c) }
+  }
 
   shortest = Routes(self)
   found = Wiring(@count(), @wiring.references.filter(reference => shortest.takes(reference)))

@@ -1,16 +1,18 @@
-// Works out how much each of thousands of references alone keeps. Searching the whole app for each
-// would take seconds, so this only searches what hangs from the reference on the app's backbone.
+// A reference *alone keeps* whatever ships and can't be reached without it. Use Keepers to ask that
+// of a build's references. It only searches what hangs from a reference on the app's backbone,
+// since searching the whole app for each of thousands would take seconds. To ask what stays in the
+// app after a cut, use `Wiring.reached`.
 import ./bundle { Bundle }
 import ./reach { Marks, Reference, Wiring, is_reachable, root }
 
 part proofs/keepers
 
-// The bytes of what ships, and can't be reached without a reference.
-pub spec fn bytes_kept(bundle: Bundle, cut: Reference) -> Int {
-  range_list(0, bundle.count()).sum(c => if is_kept(bundle, cut, c) { bundle.weight(c) } else { 0 })
+pub spec fn bytes_kept_alone(bundle: Bundle, cut: Reference) -> Int {
+  range_list(0, bundle.count())
+    .sum(c => if is_kept_alone(bundle, cut, c) { bundle.weight(c) } else { 0 })
 }
 
-spec fn is_kept(bundle: Bundle, cut: Reference, component: Int) -> Bool {
+spec fn is_kept_alone(bundle: Bundle, cut: Reference, component: Int) -> Bool {
   bundle.ships(component) and not is_reachable(bundle.wiring.references, cut, component)
 }
 
@@ -28,22 +30,22 @@ pub fn Keepers.new(bundle: Bundle) -> Keepers {
   claim identical(result.bundle, bundle)
 
   backward = Wiring(bundle.count(), bundle.wiring.references.map(flipped))
-  Keepers { bundle, backbone: bundle.backbone_wiring(), backward }
+  Keepers { bundle, backbone: bundle.backbone(), backward }
 }
 
-pub fn Keepers.bytes_kept_by(self, cut: Reference) -> Int {
-  claim result == bytes_kept(@bundle, cut)
+pub fn Keepers.bytes_kept_alone(self, cut: Reference) -> Int {
+  claim result == bytes_kept_alone(@bundle, cut)
 
-  kept = @kept_by(cut)
+  kept = @components_kept_alone(cut)
   proof kept_bytes_add_up(kept, @bundle, cut)
   kept.sum(c => @bundle.weight(c))
 }
 
-fn Keepers.kept_by(self, cut: Reference) -> List<Size> {
+fn Keepers.components_kept_alone(self, cut: Reference) -> List<Size> {
   claim result.all_distinct(c => c)
-  claim every c: Size { result.has(c) == is_kept(@bundle, cut, c) }
+  claim every c: Size { result.has(c) == is_kept_alone(@bundle, cut, c) }
 
-  hanging: List<Size> = if @backbone.targets_of(cut.from).has(cut.to) { [cut.to] } else { [] }
+  hanging: List<Size> = if @backbone.has(cut) { [cut.to] } else { [] }
   at_risk = @backbone.spread(hanging, cut, _ => true)
   proof the_rest_is_safe(@bundle, @backbone, cut, at_risk)
 

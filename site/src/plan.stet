@@ -90,8 +90,9 @@ pub fn Plan.own_trim(self, change: Change) -> Trim? {
   none
 }
 
-// What one reference alone keeps in the latest build, unless a restored one leads there too.
-pub fn Plan.kept_only_by(self, reference: Reference, latest: Bundle) -> List<Size> {
+// What a cut would free: all that the reference alone keeps in the latest build, less whatever a
+// restored one leads to as well.
+pub fn Plan.freed_by_cutting(self, reference: Reference, latest: Bundle) -> List<Size> {
   claim every c: Size {
     result.has(c)
       == (latest.ships(c)
@@ -99,6 +100,12 @@ pub fn Plan.kept_only_by(self, reference: Reference, latest: Bundle) -> List<Siz
         and not is_reachable(@projected.wiring.references, reference, c))
   }
 
-  stays = @projected.wiring.reached(cut: reference)
-  latest.kept_only_by(reference).filter(component => not stays[component])
+  stays_in_latest = latest.wiring.reached(cut: reference)
+  stays_in_projected = @projected.wiring.reached(cut: reference)
+  var freed = List<Size>()
+  for c in 0..latest.count() {
+    if latest.is_shipped[c] and not stays_in_latest[c] and not stays_in_projected[c] { freed.push(c) }
+  }
+
+  freed
 }

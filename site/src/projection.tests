@@ -1,4 +1,5 @@
 import ./helpers { compared, named, plainly_reached }
+import ./keepers { Keepers }
 import ./sketch { Sketch, Slot }
 
 const previous = "app 5 -> pay, ads\npay 10\nads 70000 -> tracker\ntracker 600000"
@@ -56,7 +57,7 @@ test "cutting a new reference saves just what a plain search no longer finds" (s
     stays = plainly_reached(both.latest.wiring.references.filter(reference => reference != cut))
     saving = sketch.size(:latest) - stays.keys().sum(c => Int(both.latest.bytes[c]))
     expect saving_from(both, Set(), both.latest, change) == saving
-    expect both.latest.kept_only_by(cut).sum(c => both.latest.weight(c)) == saving
+    expect Keepers(both.latest).bytes_kept_alone(cut) == saving
   }
 }
 

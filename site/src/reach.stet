@@ -59,6 +59,12 @@ pub fn Wiring.count(self) -> Size { @targets.size }
 
 pub fn Wiring.targets_of(self, component: Size) -> [Size] { @targets[component] }
 
+pub fn Wiring.has(self, reference: Reference) -> Bool {
+  claim result == @references.has(reference)
+
+  @targets[reference.from].has(reference.to)
+}
+
 // Marks the components that can be reached, if need be with one reference cut.
 pub fn Wiring.reached(self, cut: Reference? = none) -> List<Bool> {
   claim result.size == @count()

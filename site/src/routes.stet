@@ -1,4 +1,5 @@
-// Finds the shortest way to each component, to show why it's in the app. No saving depends on this.
+// Finds the shortest way to each component, to show why it's in the app. It isn't proved. The
+// charges rest on it too, through `Bundle.backbone`, which checks the routes before they're used.
 import ./bundle { Bundle }
 import ./reach { Reference, root }
 

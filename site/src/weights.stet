@@ -14,11 +14,11 @@ pub spec fn weight_of(change: Change, review: Review) -> Int {
   }
 }
 
-// The bytes that a reference alone keeps, in the build that has it.
+// The bytes that a change's reference alone keeps, in the build that has it.
 pub spec fn kept_alone(change: Change, review: Review) -> Int {
   match change {
-    :added(it) => keepers.bytes_kept(review.both.latest, it)
-    :removed(it) => keepers.bytes_kept(review.both.previous, it)
+    :added(it) => keepers.bytes_kept_alone(review.both.latest, it)
+    :removed(it) => keepers.bytes_kept_alone(review.both.previous, it)
     :resized(_) => 0
   }
 }
@@ -27,31 +27,14 @@ spec fn borne_by(change: Change, lines: [Line]) -> Int {
   lines.sum(line => if changes.behind(line.cause).has(change) { line.bytes } else { 0 })
 }
 
-// Thousands of changes can be accepted at once, so they share one pass over the lines.
 pub fn weigh(listed: [Change], review: Review) -> List<Int> {
   claim result.size == listed.size
   claim every at, change in listed { result[at] == weight_of(change, review) }
 
   if listed.is_empty() { return [] }
-  var borne = Map<Change, Int>()
-  for at, line in review.lines {
-    invariant every it: Change { (borne.get(it) else 0) == borne_by(it, review.lines[..at]) }
-
-    bearers = Set.of(changes.behind(line.cause))
-    spec before = borne
-    for change in bearers {
-      invariant every it: Change {
-        share = if bearers.has(it) and not _rest.has(it) { line.bytes } else { 0 }
-        (borne.get(it) else 0) == (before.get(it) else 0) + share
-      }
-
-      borne.get_or_insert(change, 0) += line.bytes
-    }
-  }
-
-  latest = Keepers(review.both.latest)
+  (borne, latest) = (borne_by_each(review.lines), Keepers(review.both.latest))
   listed.map(change => if change is :added(reference) and change.is_inner(review.both) {
-    latest.bytes_kept_by(reference)
+    latest.bytes_kept_alone(reference)
   } else {
     borne.get(change) else 0
   })
@@ -65,23 +48,42 @@ pub fn stakes_in(review: Review) -> Map<Change, Int> {
       and stake == max(weight_of(change, review).abs(), kept_alone(change, review))
   }
 
-  kept = all_kept_alone(review)
-  var found = Map<Change, Int>()
-  for at, weight in weigh(review.changes, review) {
-    found[review.changes[at]] = max(weight.abs(), kept[at])
+  borne = borne_by_each(review.lines)
+  (previous, latest) = (Keepers(review.both.previous), Keepers(review.both.latest))
+  var stakes = Map<Change, Int>()
+  for change in review.changes {
+    kept = match change {
+      :added(it) => latest.bytes_kept_alone(it)
+      :removed(it) => previous.bytes_kept_alone(it)
+      :resized(_) => 0
+    }
+
+    weight = if change.is_inner(review.both) { kept } else { borne.get(change) else 0 }
+    stakes[change] = max(weight.abs(), kept)
   }
 
-  found
+  stakes
 }
 
-fn all_kept_alone(review: Review) -> List<Int> {
-  claim result.size == review.changes.size
-  claim every at, change in review.changes { result[at] == kept_alone(change, review) }
+// Thousands of changes can be weighed at once, so they share one pass over the lines.
+fn borne_by_each(lines: [Line]) -> Map<Change, Int> {
+  claim every it: Change { (result.get(it) else 0) == borne_by(it, lines) }
 
-  (previous, latest) = (Keepers(review.both.previous), Keepers(review.both.latest))
-  review.changes.map(change => match change {
-    :added(it) => latest.bytes_kept_by(it)
-    :removed(it) => previous.bytes_kept_by(it)
-    :resized(_) => 0
-  })
+  var borne = Map<Change, Int>()
+  for at, line in lines {
+    invariant every it: Change { (borne.get(it) else 0) == borne_by(it, lines[..at]) }
+
+    bearers = Set.of(changes.behind(line.cause))
+    spec before = borne
+    for change in bearers {
+      invariant every it: Change {
+        share = if bearers.has(it) and not _rest.has(it) { line.bytes } else { 0 }
+        (borne.get(it) else 0) == (before.get(it) else 0) + share
+      }
+
+      borne.get_or_insert(change, 0) += line.bytes
+    }
+  }
+
+  borne
 }

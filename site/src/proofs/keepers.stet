@@ -62,11 +62,12 @@ proof fn nothing_else_is_saved(bundle: Bundle, cut: Reference, at_risk: Marks, s
 }
 
 proof fn kept_bytes_add_up(kept: [Size], bundle: Bundle, cut: Reference) {
-  require kept.all_distinct(c => c) and every c: Size { kept.has(c) == is_kept(bundle, cut, c) }
-  claim kept.sum(c => bundle.weight(c)) == bytes_kept(bundle, cut)
+  require kept.all_distinct(c => c)
+    and every c: Size { kept.has(c) == is_kept_alone(bundle, cut, c) }
+  claim kept.sum(c => bundle.weight(c)) == bytes_kept_alone(bundle, cut)
 
   sum_of_some(kept, bundle, bundle.count())
-  prove every c in 0..bundle.count() { is_in(c, kept) == is_kept(bundle, cut, c) }
+  prove every c in 0..bundle.count() { is_in(c, kept) == is_kept_alone(bundle, cut, c) }
 }
 
 // Adding up some components is the same as going over them all, and passing over the rest.

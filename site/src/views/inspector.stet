@@ -47,8 +47,8 @@ view ChangeDetails(change: Change) {
 
 view AddedDetails(reference: Reference) {
   live both = workspace.review.both
-  live kept = workspace.plan.kept_only_by(reference, @both.latest)
-  live older = @kept.filter(component => @both.previous.is_shipped[component])
+  live freed = workspace.plan.freed_by_cutting(reference, @both.latest)
+  live older = @freed.filter(component => @both.previous.is_shipped[component])
   live smaller_cuts = changes.inside(reference, @both)
   live other_way = Routes(workspace.plan.projected, cut: reference).to(reference.to)
 
@@ -60,7 +60,7 @@ view AddedDetails(reference: Reference) {
   if not @other_way.is_empty() {
     <RouteLine label="{@both.name(reference.to)} stays without it, through" stops={@other_way}/>
   }
-  <ComponentList title="Only this reference keeps" components={@kept} bundle={@both.latest}/>
+  <ComponentList title="Only this reference keeps" components={@freed} bundle={@both.latest}/>
   if not @older.is_empty() {
     <p class="caution">
       <Wrapped text="The previous build had {wording.names(@older, @both)} too, so that isn't charged here. Check that the app can do without it."/>
