@@ -5,7 +5,7 @@ import ./paths
 pub type Level = different | close | same
 
 // The three signs of a rename. A component's place is what refers to it and what it refers to.
-pub data Likeness { name: Level, size: Level, place: Level, score: Int }
+pub data Likeness { name: Level, size: Level, place: Level }
 
 // What's compared, worked out once for each component. Both lists are sorted and have no repeats.
 pub type Profile {
@@ -86,11 +86,14 @@ pub fn Catalog.new(profiles: [Profile]) -> Catalog {
   catalog
 }
 
-// The position of each profile that `compare` finds alike, in order.
-pub fn Catalog.alike(self, profile: Profile) -> List<(Size, Likeness)> {
-  var found = Map<Size, Likeness>()
-  for at in @worth_comparing(profile) { found[at] = compare(profile, @profiles[at]) else continue }
-  found.map((at, likeness) => (at, likeness)).sorted_by(entry => entry.0)
+// One of a catalog's profiles, by its position. The higher its score, the likelier the rename.
+pub data Alike { at: Size, likeness: Likeness, score: Int }
+
+// The profiles that are enough like this one, in order.
+pub fn Catalog.alike(self, profile: Profile) -> List<Alike> {
+  var found = Map<Size, Alike>()
+  for at in @worth_comparing(profile) { found[at] = @compare(profile, at) else continue }
+  found.values().sorted_by(it => it.at)
 }
 
 fn Catalog.worth_comparing(self, profile: Profile) -> List<Size> {
@@ -112,7 +115,8 @@ fn Catalog.worth_comparing(self, profile: Profile) -> List<Size> {
 }
 
 // Returns none unless the signs are enough to call it a rename.
-pub fn compare(gone: Profile, new: Profile) -> Likeness? {
+fn Catalog.compare(self, gone: Profile, at: Size) -> Alike? {
+  new = @profiles[at]
   if gone.package != new.package { return none }
 
   has_same_stem = not gone.stem.is_empty() and gone.stem == new.stem
@@ -132,20 +136,22 @@ pub fn compare(gone: Profile, new: Profile) -> Likeness? {
     name: level(has_same_stem, name_percent >= close_name_percent),
     size: level(gone.bytes == new.bytes and gone.bytes > 0, size_percent >= close_size_percent),
     place: place_level(gone, place_percent),
-    score: 2 * name_percent + size_percent + place_percent,
   }
 
-  if is_enough(likeness.name, likeness.size, likeness.place) { likeness } else { none }
+  if not is_enough(likeness.name, likeness.size, likeness.place) { return none }
+  Alike { at, likeness, score: 2 * name_percent + size_percent + place_percent }
 }
 
-// The same for two paths that are known to end alike. That's sign enough if their sizes are close,
-// even where the part looks like a hash or both are 0 B. Moves aren't ranked, so there's no score.
+// The signs for two files that are known to end alike, even where that part looks like a hash. Here
+// 0 B is the same size as 0 B. It's none if they aren't in the same package.
 pub fn compare_moved(gone: Profile, new: Profile) -> Likeness? {
+  if gone.package != new.package { return none }
   size_percent = percent(min(gone.bytes, new.bytes), max(gone.bytes, new.bytes))
-  size = level(gone.bytes == new.bytes, size_percent >= close_size_percent)
-  if gone.package != new.package or size == :different { return none }
-  place = place_level(gone, overlap_percent(gone.neighbors, new.neighbors))
-  Likeness { name: :same, size, place, score: 0 }
+  Likeness {
+    name: :same,
+    size: level(gone.bytes == new.bytes, size_percent >= close_size_percent),
+    place: place_level(gone, overlap_percent(gone.neighbors, new.neighbors)),
+  }
 }
 
 // Any two leaves under one parent have the same neighbor, so it takes two to be the same place.

@@ -38,7 +38,7 @@ test "the catalog and the shortcuts lose no pair that's alike" (
   profiles = new.map(it => it.profile())
   catalog = Catalog(profiles)
   for profile in gone.map(it => it.profile()) {
-    expect catalog.alike(profile).map(entry => entry.0)
+    expect catalog.alike(profile).map(it => it.at)
       == List
         .filled_by(profiles.size, at => Size(at))
         .filter(at => is_plainly_alike(profile, profiles[at]))

@@ -1,4 +1,3 @@
-// Files that have only moved, whatever they're called and however small they are.
 import ./helpers { review_of }
 import ./review { Review }
 
@@ -76,4 +75,9 @@ test "one feature's index isn't another's, if it refers to something else" {
     "app 1 -> chat/index.ts\nchat/index.ts 0 -> chat/Room.ts\nchat/Room.ts 5000",
   )
   expect renames_in(review) == []
+}
+
+test "a file's whole name and exact size outrank a base name that another file has too" {
+  review = review_of("src/Card.ts 100", "lib/Card.css 100\nCard.ts 100")
+  expect renames_in(review) == ["src/Card.ts is Card.ts"]
 }

@@ -1,8 +1,9 @@
 // Decides which components of the previous build are which in the latest.
 import json { Json }
 import ./build { Build }
-import ./likeness { Catalog, Likeness, Profile }
-import ./paths
+import ./likeness { Catalog, Likeness }
+import ./moves { moves_in }
+import ./singles { Singles, singles_of }
 
 pub data Names is Json { previous: Text, latest: Text }
 
@@ -76,15 +77,15 @@ pub fn pair_up(previous: Build, latest: Build, corrections: Corrections) -> Pair
     }
   }
 
-  for rename in pairing.moves(previous, latest) {
+  for rename in moves_in(pairing, previous, latest) {
     if not corrections.unpaired.has(rename.names(previous, latest)) { pairing.offer(rename) }
   }
 
   for _ in 0..max_rounds {
     found_before = pairing.renames.size
-    for rename in pairing.candidates(previous, latest) {
-      names = rename.names(previous, latest)
-      if not corrections.unpaired.has(names) { pairing.offer(rename) }
+    for candidate in candidates(pairing.singles(previous, latest)) {
+      rename = candidate.rename
+      if not corrections.unpaired.has(rename.names(previous, latest)) { pairing.offer(rename) }
     }
 
     if pairing.renames.size == found_before { break }
@@ -120,122 +121,32 @@ fn Pairing.offer(edit self, rename: Rename) {
   @renames.push(rename)
 }
 
-// The files that have only moved. Moving a folder can rename thousands, which are then out of the
-// way of the search.
-fn Pairing.moves(self, previous: Build, latest: Build) -> List<Rename> {
-  (gone, new) = @singles(previous, latest)
-  close = ending_alike(gone, new, previous, latest, name => if name.has('/') {
-    Text(paths.base_name(name))
-  } else {
-    none
-  })
-
-  // Those miss a.ts beside a.css, a file at the top, and an index whose folder has a new name.
-  exact = ending_alike(gone, new, previous, latest, name => Text(paths.file_name(name)))
-    .filter(rename => rename.likeness?.size == :same)
-
-  var hoped = copy self
-  for rename in exact + close { hoped.offer(rename) }
-
-  // Any feature can have an index, so one that's in another folder needs its references too.
-  exact.filter(rename => {
-    Names { previous: was, latest: now } = rename.names(previous, latest)
-    has_new_folder = was.has('/') and now.has('/') and paths.base_name(was) != paths.base_name(now)
-    not has_new_folder or hoped.keeps_references(rename, previous, latest)
-  }) + close
+// The partners that there would be if these renames were offered, in order.
+pub fn Pairing.partners_after(self, offered: [Rename]) -> List<Size?> {
+  var pairing = copy self
+  for rename in offered { pairing.offer(rename) }
+  pairing.partners
 }
 
-// The pairs whose sizes are close, and whose names have a part that no other single's has.
-fn ending_alike(
-  gone: [(Size, Profile)],
-  new: [(Size, Profile)],
-  previous: Build,
-  latest: Build,
-  part_of: fn(Str) -> Text?,
-) -> List<Rename> {
-  arrivals = by_part(new, latest, part_of)
+pub fn Pairing.singles(self, previous: Build, latest: Build) -> Singles {
+  singles_of(previous, latest, @partners, @is_taken)
+}
 
-  var found = List<Rename>()
-  for part, departed in by_part(gone, previous, part_of) {
-    if departed is [only] and arrivals.get(part) is some([arrived]) {
-      ((was, gone_profile), (now, new_profile)) = (gone[only], new[arrived])
-      signs = likeness.compare_moved(gone_profile, new_profile) else continue
-      found.push(Rename { previous: was, latest: now, likeness: signs })
+data Candidate { rename: Rename, score: Int }
+
+// The likely renames, the likeliest first.
+fn candidates(unpaired: Singles) -> List<Candidate> {
+  catalog = Catalog(unpaired.new.map(single => single.profile))
+
+  var found = List<Candidate>()
+  for gone in unpaired.gone {
+    for alike in catalog.alike(gone.profile) {
+      new = unpaired.new[alike.at]
+      rename = Rename { previous: gone.position, latest: new.position, likeness: alike.likeness }
+      found.push(Candidate { rename, score: alike.score })
     }
   }
 
-  found
-}
-
-fn by_part(
-  singles: [(Size, Profile)],
-  build: Build,
-  part_of: fn(Str) -> Text?,
-) -> Map<Text, List<Size>> {
-  var found = Map<Text, List<Size>>()
-  for at, (position, _) in singles {
-    part = part_of(build.components[position].name) else continue
-    found.get_or_insert(part, []).push(at)
-  }
-
-  found
-}
-
-// Whether a pair has references, to it or from it, and just the same ones in both builds.
-fn Pairing.keeps_references(self, rename: Rename, previous: Build, latest: Build) -> Bool {
-  had = previous.references.filter(((from, to)) => from == rename.previous or to == rename.previous)
-  has = latest.references.filter(((from, to)) => from == rename.latest or to == rename.latest)
-  not had.is_empty()
-    and Set.of(had.map(((from, to)) => (some(from), some(to))))
-      == Set.of(has.map(((from, to)) => (@partners[from], @partners[to])))
-}
-
-// The likely renames among the components that have no partner yet, the likeliest first.
-fn Pairing.candidates(self, previous: Build, latest: Build) -> List<Rename> {
-  (gone, new) = @singles(previous, latest)
-  catalog = Catalog(new.map(entry => entry.1))
-
-  var found = List<Rename>()
-  for (was, gone_profile) in gone {
-    for (at, signs) in catalog.alike(gone_profile) {
-      found.push(Rename { previous: was, latest: new[at].0, likeness: signs })
-    }
-  }
-
-  found.sort_by_int(rename => -(rename.likeness?.score else 0))
-  found
-}
-
-// The components that have no partner yet: those that have gone, and those that are new.
-fn Pairing.singles(
-  self,
-  previous: Build,
-  latest: Build,
-) -> (List<(Size, Profile)>, List<(Size, Profile)>) {
-  gone = profiles(previous, c => not @is_taken[c], c => c)
-
-  // A neighbor that has no partner gets a number that the previous build doesn't use.
-  (gone, profiles(latest, c => @partners[c] is none, c => @partners[c] else @is_taken.size + c))
-}
-
-fn profiles(
-  build: Build,
-  is_single: fn(Size) -> Bool,
-  number_of: fn(Size) -> Int,
-) -> List<(Size, Profile)> {
-  // Those that refer to a component are even, and those that it refers to are odd.
-  var neighbors = List.filled(build.components.size, List<Int>())
-  for (from, to) in build.references {
-    if is_single(to) { neighbors[to].push(2 * number_of(from)) }
-    if is_single(from) { neighbors[from].push(2 * number_of(to) + 1) }
-  }
-
-  var found = List<(Size, Profile)>()
-  for at, component in build.components {
-    if is_single(at) {
-      found.push((at, Profile(component.name, component.bytes, neighbors[at])))
-    }
-  }
-
+  found.sort_by_int(candidate => -candidate.score)
   found
 }
