@@ -3,7 +3,7 @@
 import router
 import storage
 import extra/code_view
-import widgets/toasts
+import ./announcements
 import ./build { Build }
 import ./guesses
 import ./navigation
@@ -158,7 +158,7 @@ pub action open_file(side: Side, file: File) {
   if await Files.read_text(file) is some(text) {
     replace_side(side, text)
   } else {
-    toasts.show("That file couldn't be read as text.", kind: :error)
+    announcements.failed(:unreadable_file)
   }
 }
 
@@ -194,9 +194,7 @@ action replace_fields(next: Listings) {
   ])
     or is_only_copy(before.latest_source(), [next.latest_source(), saved.latest_source()])
     or not (before.rules.is_blank() or [next.rules, saved.rules].has(before.rules))
-  if is_lost and await toasts.show_with_button("Your edits were replaced.", "Put them back") {
-    replace_fields(before)
-  }
+  if is_lost and await announcements.replaced_edits() { replace_fields(before) }
 }
 
 fn is_only_copy(given: Source, others: [Source]) -> Bool {
@@ -206,19 +204,7 @@ fn is_only_copy(given: Source, others: [Source]) -> Bool {
 pub fn compare() {
   if not @can_compare { return }
   @listings = Listings(@previous_source.settled(), @latest_source.settled(), @rules_text)
-  if @has_edits {
-    dropped = workspace.set_listings(@listings)
-    kept = workspace.plan.decisions.size
-    if kept > 0 {
-      toasts.show("Kept {kept.with_noun("earlier decision", "earlier decisions")}.")
-    }
-
-    if dropped > 0 {
-      counted = dropped.with_noun("decision", "decisions")
-      toasts.show("Dropped {counted} about other changes. Undo goes back to the earlier builds.")
-    }
-  }
-
+  if @has_edits { workspace.compare(@listings) }
   show_saved_listings()
   navigation.show(:changes)
 }

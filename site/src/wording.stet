@@ -2,7 +2,6 @@
 import ./bundle { Bundle }
 import ./changes { Change }
 import ./comparison { Comparison }
-import ./lapses { Lapse }
 import ./ledger { Line }
 import ./reach { Reference, root }
 import ./review { Heading }
@@ -83,26 +82,6 @@ pub fn names(components: [Size], both: Comparison, most: Size = 4) -> Text {
 
 pub fn titles(changes: [Change], both: Comparison, most: Size = 4) -> Text {
   series(changes.map(change => change.title(both)), most)
-}
-
-pub fn lapses(all: [Lapse], both: Comparison) -> Text {
-  items = all.map(
-    it => "{it.change.title(both)} grew from {sizes.exact(it.accepted_weight)} to {sizes.exact(it.weight)}"
-  )
-  "{all.size.with_noun("acceptance has", "acceptances have")} lapsed: {series(items)}."
-}
-
-pub fn dropped_by_correction(count: Int) -> Text {
-  gone = count.with_noun("decision whose change has", "decisions whose changes have")
-  "Dropped {gone} gone. Undo brings {if count == 1 { "it" } else { "them" }} back."
-}
-
-pub fn hidden_on_opening(count: Int) -> Text {
-  gone = count.with_noun(
-    "saved decision is about a change that has",
-    "saved decisions are about changes that have",
-  )
-  "{gone} gone. Correcting the renames can bring {if count == 1 { "it" } else { "them" }} back."
 }
 
 pub fn route(stops: [Size], both: Comparison) -> Text {

@@ -2,15 +2,14 @@
 import json { Json }
 import storage
 import extra/undo
-import widgets/toasts
 import ./agenda { Agenda }
+import ./announcements
 import ./build { Build }
 import ./changes { Change }
-import ./choices { Choices }
+import ./choices { Choices, Ended }
 import ./decisions
 import ./digest { Digest }
 import ./example
-import ./lapses { Lapse }
 import ./old_saves
 import ./owners
 import ./plan { Decision, Plan }
@@ -22,7 +21,6 @@ import ./sizes { Bytes }
 import ./small { Small }
 import ./source { Source }
 import ./weights
-import ./wording
 
 pub data Listings is Json {
   previous: Text,
@@ -104,7 +102,7 @@ task upgrade_old_save {
   if not @choices_slot.value.has_old_keys { return }
   current = @review
   hidden = @choices_slot.change(it => it.upgrade_keys(current))
-  if hidden > 0 { warn(wording.hidden_on_opening(hidden)) }
+  announcements.opened_old_save(hidden)
 }
 
 // What's saved may have been written by hand, or by another version of the page.
@@ -123,22 +121,23 @@ fn build_in(given: Source) -> Build {
   build
 }
 
-// Returns the number of decisions that were dropped.
-pub fn set_listings(next: Listings) -> Int {
+pub fn compare(next: Listings) {
   @history.record(current_work())
+  ended = replace_listings(next)
+  announcements.compared(ended, @plan.decisions.size, @review.both)
+}
 
+fn replace_listings(next: Listings) -> Ended {
   // Rules only move work between teams, so even the decisions that a correction hides are kept.
   if next.has_builds_of(@listings) {
     @listings_slot.set(next)
-    return 0
+    return Ended { lapses: [], dropped: 0 }
   }
 
   before = copy @review
   @listings_slot.set(next)
   after = @review
-  ended = change_choices(it => it.follow_builds(before, after))
-  announce(ended.lapses)
-  ended.dropped
+  change_choices(it => it.follow_builds(before, after))
 }
 
 // A correction, and the decisions that it ends, are one step to undo.
@@ -148,16 +147,9 @@ fn correct(make_change: pure fn(edit Corrections)) {
   change_choices(it => make_change(edit it.corrections))
   after = @review
   ended = change_choices(it => it.follow_correction(before, after))
-  announce(ended.lapses)
-  if ended.dropped > 0 { warn(wording.dropped_by_correction(ended.dropped)) }
+  announcements.corrected(ended, @review.both)
   if @chosen != work.choices { @history.record(work) }
 }
-
-fn announce(lapses: [Lapse]) {
-  if not lapses.is_empty() { warn(wording.lapses(lapses, @review.both)) }
-}
-
-fn warn(message: Str) { toasts.show(message, kind: :warning, duration: 20s) }
 
 fn change_choices<R: Owned>(make_change: pure fn(edit Choices) -> R) -> R {
   @choices_slot.change(saved => saved.change(make_change))

@@ -1,11 +1,10 @@
 // Where the changes are explained and decided on.
 import icons { Icon }
-import widgets/toasts
+import ../announcements
 import ../drafts
 import ../navigation
 import ../sizes
 import ../suggestion
-import ../wording
 import ../workspace
 import ./baggage_table { BaggageTable }
 import ./balance { Balance }
@@ -69,7 +68,7 @@ fn submit_size(text: Str) {
   } else if sizes.parse(text) is some(bytes) {
     workspace.set_ignore_under(bytes)
   } else {
-    toasts.show("Write a size, such as 100 B, or leave it empty.", kind: :error)
+    announcements.failed(:bad_size_to_ignore)
   }
 }
 
@@ -105,21 +104,11 @@ view Shortcuts() {
 fn suggest() {
   answer = suggestion.suggest(workspace.review, workspace.plan, workspace.limit, workspace.small)
   if answer is some(found) {
-    toasts.show("Reversed {wording.titles(found, workspace.review.both)}.", kind: :success)
+    announcements.suggested(found, workspace.review.both)
     workspace.decide_all(found, :reversed)
   } else {
-    advice = if workspace.plan.decisions.any((_, decision) => decision == :accepted) {
-      "Take back an acceptance, or try a smaller cut by hand."
-    } else {
-      "Try a smaller cut by hand."
-    }
-
-    hint = if suggestion.passes_over_small_growth(workspace.review, workspace.small) {
-      " Small changes were ignored, so a lower size may help."
-    } else {
-      ""
-    }
-
-    toasts.show("No way to fit was found. {advice}{hint}", kind: :warning)
+    has_acceptances = workspace.plan.decisions.any((_, decision) => decision == :accepted)
+    has_ignored_growth = suggestion.passes_over_small_growth(workspace.review, workspace.small)
+    announcements.found_no_way(has_acceptances, has_ignored_growth)
   }
 }

@@ -1,5 +1,5 @@
 // The verdict at the top of the page: how the projected size stands against the limit.
-import widgets/toasts
+import ../announcements
 import ../sizes
 import ../wording
 import ../workspace
@@ -67,6 +67,6 @@ fn submit_limit(text: Str) {
   if sizes.parse(text) is some(bytes) {
     workspace.set_limit(bytes)
   } else {
-    toasts.show("Write the limit as a size, such as 16 MB.", kind: :error)
+    announcements.failed(:bad_limit)
   }
 }

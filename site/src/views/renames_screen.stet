@@ -3,7 +3,7 @@ import fields
 import text_search
 import extra/data_table
 import widgets/combobox
-import widgets/toasts
+import ../announcements
 import ../bundle { Bundle }
 import ../likeness { Level, Likeness }
 import ../renames { Names, Rename }
@@ -121,7 +121,7 @@ view PairForm() {
       @problem = "Choose a component that's new, from the second list."
     } else {
       workspace.pair(names)
-      toasts.show("Paired {names.previous} with {names.latest}.", kind: :success)
+      announcements.paired(names)
       (@previous, @latest, @problem) = ("", "", none)
     }
   }

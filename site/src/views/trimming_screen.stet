@@ -1,7 +1,7 @@
 // The work that the decisions add up to, for each team.
 import browser
 import icons { Icon }
-import widgets/toasts
+import ../announcements
 import ../handout
 import ../navigation
 import ../sizes
@@ -14,9 +14,9 @@ action copy_text(text: Text, what: Text) {
   queue if running
 
   if await Clipboard.write(text) {
-    toasts.show("Copied {what}.", kind: :success)
+    announcements.copied(what)
   } else {
-    toasts.show("This browser wouldn't copy that. Try Download.", kind: :error)
+    announcements.failed(:refused_copy)
   }
 }
 
