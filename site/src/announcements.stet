@@ -10,7 +10,10 @@ import ./wording
 
 pub fn compared(ended: Ended, kept: Int, both: Comparison) {
   lapsed(ended.lapses, both)
-  if kept > 0 { toasts.show("Kept {kept.with_noun("earlier decision", "earlier decisions")}.") }
+  if kept > 0 {
+    toasts.show("Kept {kept.with_noun("earlier decision", "earlier decisions")}.")
+  }
+
   if ended.dropped > 0 {
     counted = ended.dropped.with_noun("decision", "decisions")
     toasts.show("Dropped {counted} about other changes. Undo goes back to the earlier builds.")
@@ -43,7 +46,9 @@ fn lapsed(all: [Lapse], both: Comparison) {
   warn_at_length("{counted} lapsed: {wording.series(items)}.")
 }
 
-fn it_or_them(count: Int) -> Str { if count == 1 { "it" } else { "them" } }
+fn it_or_them(count: Int) -> Str {
+  if count == 1 { "it" } else { "them" }
+}
 
 fn warn_at_length(message: Str) { toasts.show(message, kind: :warning, duration: 20s) }
 
@@ -62,7 +67,12 @@ pub fn found_no_way(has_acceptances: Bool, has_ignored_growth: Bool) {
     "Try a smaller cut by hand."
   }
 
-  hint = if has_ignored_growth { " Small changes were ignored, so a lower size may help." } else { "" }
+  hint = if has_ignored_growth {
+    " Small changes were ignored, so a lower size may help."
+  } else {
+    ""
+  }
+
   toasts.show("No way to fit was found. {advice}{hint}", kind: :warning)
 }
 
@@ -73,7 +83,7 @@ pub fn replaced_edits() -> Bool {
   await toasts.show_with_button("Your edits were replaced.", "Put them back")
 }
 
-pub table Failure | message: Str {
+pub table Failure    | message: Str {
   bad_limit          | "Write the limit as a size, such as 16 MB."
   bad_size_to_ignore | "Write a size, such as 100 B, or leave it empty."
   unreadable_file    | "That file couldn't be read as text."

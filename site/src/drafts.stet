@@ -1,5 +1,5 @@
-// The listings as they're being edited. They only replace the saved ones once both can be read, so
-// the rest of the page always has two builds to show.
+// The builds and rules as they're being edited. They only replace the saved ones once all can be
+// read, so the rest of the page always has two builds to show.
 import router
 import storage
 import extra/code_view
@@ -8,11 +8,12 @@ import ./build { Build }
 import ./guesses
 import ./navigation
 import ./owners
+import ./pasted { Pasted, example_builds }
 import ./renames { Pairing }
 import ./rules { Rule }
 import ./source { Reading, Source }
 import ./teamless { Teamless }
-import ./workspace { Listings }
+import ./workspace
 
 pub table Side | label: Str {
   previous     | "Previous build"
@@ -23,16 +24,16 @@ const digest_note =
   "A large report was read here, and its text isn't kept.\nPaste or open another to replace it."
 
 // Each tab has edits of its own, which outlast a reload.
-live saved_edits = storage.slot<Listings?>("edits", none, area: :session)
-var listings = @saved_edits.value else workspace.listings
-var started_from = workspace.listings
+live saved_edits = storage.slot<Pasted?>("edits", none, area: :session)
+var fields = @saved_edits.value else workspace.compared
+var started_from = workspace.compared
 
-live previous_source = @listings.previous_source()
-live latest_source = @listings.latest_source()
+live previous_source = @fields.previous_source()
+live latest_source = @fields.latest_source()
 live previous_reading = @previous_source.reading()
 live latest_reading = @latest_source.reading()
 
-pub live rules_text = @listings.rules
+pub live rules_text = @fields.rules
 live team_rules: List<Rule>? = rules.parse(@rules_text) catch _ { none }
 pub live rule_problems = rules.problems_in(@rules_text)
 live previous_with_teams = with_teams(@previous_reading)
@@ -54,7 +55,7 @@ live ways_in: List<Size> = if @previous_reading is :readable(previous)
   []
 }
 
-pub live has_edits = @listings != workspace.listings
+pub live has_edits = @fields != workspace.compared
 pub live can_compare = @previous_with_teams is not none and @latest_with_teams is not none
 
 fn with_teams(reading: Reading) -> Build? {
@@ -93,21 +94,21 @@ pub fn warnings_about(side: Side, build: Build) -> List<Text> {
 }
 
 // Another tab may save other builds. The fields follow it, unless they have edits to lose.
-task follow_saved_listings {
-  restart on workspace.listings
+task follow_compared {
+  restart on workspace.compared
 
-  if @listings == @started_from { show_saved_listings() }
+  if @fields == @started_from { show_compared() }
 }
 
-fn show_saved_listings() {
-  @listings = workspace.listings
-  @started_from = workspace.listings
+fn show_compared() {
+  @fields = workspace.compared
+  @started_from = workspace.compared
 }
 
 task save_edits {
-  restart on @listings, @has_edits
+  restart on @fields, @has_edits
 
-  edits: Listings? = if @has_edits { @listings } else { none }
+  edits: Pasted? = if @has_edits { @fields } else { none }
   if edits != @saved_edits.value { @saved_edits.set(edits) }
 }
 
@@ -132,7 +133,7 @@ pub view Field(side: Side, marks: [code_view.Mark]) {
     :previous => <code_view.CodeField
       aria-label={side.label}
       placeholder={@placeholder}
-      value={edit @listings.previous}
+      value={edit @fields.previous}
       marks={marks}
       on.paste={intercept(event)}
       on.beforeinput={intercept(event)}
@@ -140,7 +141,7 @@ pub view Field(side: Side, marks: [code_view.Mark]) {
     :latest => <code_view.CodeField
       aria-label={side.label}
       placeholder={@placeholder}
-      value={edit @listings.latest}
+      value={edit @fields.latest}
       marks={marks}
       on.paste={intercept(event)}
       on.beforeinput={intercept(event)}
@@ -149,7 +150,7 @@ pub view Field(side: Side, marks: [code_view.Mark]) {
 }
 
 pub view RulesField(marks: [code_view.Mark]) {
-  <code_view.CodeField aria-label="Team rules" value={edit @listings.rules} marks={marks}/>
+  <code_view.CodeField aria-label="Team rules" value={edit @fields.rules} marks={marks}/>
 }
 
 pub action open_file(side: Side, file: File) {
@@ -164,31 +165,29 @@ pub action open_file(side: Side, file: File) {
 
 fn replace_side(side: Side, text: Str) {
   replace_fields(match side {
-    :previous => Listings(Source(text), @latest_source, @rules_text)
-    :latest => Listings(@previous_source, Source(text), @rules_text)
+    :previous => Pasted(Source(text), @latest_source, @rules_text)
+    :latest => Pasted(@previous_source, Source(text), @rules_text)
   })
 }
 
-pub fn clear() {
-  replace_fields(Listings(Source(""), Source(""), @rules_text))
-}
+pub fn clear() { replace_fields(Pasted(Source(""), Source(""), @rules_text)) }
 
 pub fn fill_in_example() {
-  replace_fields(Listings { ..workspace.example_listings, rules: @listings.rules })
+  replace_fields(Pasted { ..example_builds, rules: @fields.rules })
 }
 
 pub fn discard() {
-  replace_fields(workspace.listings)
-  @started_from = workspace.listings
+  replace_fields(workspace.compared)
+  @started_from = workspace.compared
 }
 
 // A field's own undo doesn't cover this, so it offers a way back to any text that isn't saved.
-action replace_fields(next: Listings) {
+action replace_fields(next: Pasted) {
   overlap if running
 
-  before = copy @listings
-  @listings = next
-  saved = workspace.listings
+  before = copy @fields
+  @fields = next
+  saved = workspace.compared
   is_lost = is_only_copy(before.previous_source(), [
     next.previous_source(), saved.previous_source(),
   ])
@@ -203,8 +202,8 @@ fn is_only_copy(given: Source, others: [Source]) -> Bool {
 
 pub fn compare() {
   if not @can_compare { return }
-  @listings = Listings(@previous_source.settled(), @latest_source.settled(), @rules_text)
-  if @has_edits { workspace.compare(@listings) }
-  show_saved_listings()
+  @fields = Pasted(@previous_source.settled(), @latest_source.settled(), @rules_text)
+  if @has_edits { workspace.compare(@fields) }
+  show_compared()
   navigation.show(:changes)
 }

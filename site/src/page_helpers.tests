@@ -1,7 +1,7 @@
 // Steps that several of the page's tests take.
 import json
 import test_tabs { BrowserTab, open_tab }
-import ./workspace { Listings }
+import ./pasted { Pasted }
 
 pub fn open_with(previous: Str, latest: Str) -> BrowserTab {
   tab = open_tab("/")
@@ -78,12 +78,9 @@ pub fn nudged(pay: Int, feed: Int) -> Text {
 pub fn open_with_long_tables() -> BrowserTab {
   screens = List.filled_by(26, n => "screen{n}x-1 100")
   grown = List.filled_by(26, n => "screen{n}x-2 100 -> lib{n}\napp -> lib{n}\nlib{n} 9 KB")
-  listings = Listings {
-    previous: "app 1\n" + screens.join("\n"),
-    latest: "app 1\n" + grown.join("\n"),
-  }
+  builds = Pasted { previous: "app 1\n" + screens.join("\n"), latest: "app 1\n" + grown.join("\n") }
 
   tab = open_tab("/")
-  tab.store(:local, "listings", json.encode(listings))
+  tab.store(:local, "listings", json.encode(builds))
   tab
 }

@@ -104,7 +104,9 @@ pub fn Plan.freed_by_cutting(self, reference: Reference, latest: Bundle) -> List
   stays_in_projected = @projected.wiring.reached(cut: reference)
   var freed = List<Size>()
   for c in 0..latest.count() {
-    if latest.is_shipped[c] and not stays_in_latest[c] and not stays_in_projected[c] { freed.push(c) }
+    if latest.is_shipped[c] and not stays_in_latest[c] and not stays_in_projected[c] {
+      freed.push(c)
+    }
   }
 
   freed

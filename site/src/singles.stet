@@ -17,7 +17,11 @@ pub fn singles_of(previous: Build, latest: Build, partners: [Size?], is_taken: [
   }
 }
 
-fn singles_in(build: Build, is_single: fn(Size) -> Bool, number_of: fn(Size) -> Int) -> List<Single> {
+fn singles_in(
+  build: Build,
+  is_single: fn(Size) -> Bool,
+  number_of: fn(Size) -> Int,
+) -> List<Single> {
   // Those that refer to a component are even, and those that it refers to are odd.
   var neighbors = List.filled(build.components.size, List<Int>())
   for (from, to) in build.references {

@@ -1,5 +1,4 @@
 // The page's state: what the developer has pasted and chosen, and all that follows from it.
-import json { Json }
 import storage
 import extra/undo
 import ./agenda { Agenda }
@@ -8,10 +7,8 @@ import ./build { Build }
 import ./changes { Change }
 import ./choices { Choices, Ended }
 import ./decisions
-import ./digest { Digest }
-import ./example
-import ./old_saves
 import ./owners
+import ./pasted { Pasted, example_builds, read_saved }
 import ./plan { Decision, Plan }
 import ./renames { Corrections, Names }
 import ./review { Review }
@@ -22,44 +19,15 @@ import ./small { Small }
 import ./source { Source }
 import ./weights
 
-pub data Listings is Json {
-  previous: Text,
-  latest: Text,
-  rules: Text = "",
-  previous_digest: Digest? = none,
-  latest_digest: Digest? = none,
-}
+// What Undo goes back to. Steps share what was compared, which can be large.
+data Work { compared: Frozen<Pasted>, choices: Choices }
 
-pub fn Listings.new(take previous: Source, take latest: Source, rules_text: Str) -> Listings {
-  Listings {
-    previous: previous.text,
-    latest: latest.text,
-    rules: rules_text,
-    previous_digest: previous.digest,
-    latest_digest: latest.digest,
-  }
-}
-
-pub fn Listings.previous_source(self) -> Source {
-  Source { text: @previous, digest: @previous_digest }
-}
-
-pub fn Listings.latest_source(self) -> Source { Source { text: @latest, digest: @latest_digest } }
-
-fn Listings.has_builds_of(self, other: Listings) -> Bool {
-  @previous_source() == other.previous_source() and @latest_source() == other.latest_source()
-}
-
-// What Undo goes back to. Steps share their listings, which can be large.
-data Work { listings: Frozen<Listings>, choices: Choices }
-
-pub const example_listings = Listings { previous: example.previous, latest: example.latest }
-
-// The listings can be large and seldom change, so they're saved apart from the choices.
-live listings_slot = storage.slot(
+// The builds can be large and seldom change, so they're saved apart from the choices. Their slot
+// was named before there were reports or rules.
+live compared_slot = storage.slot(
   "listings",
-  example_listings,
-  from_text: readable_listings,
+  example_builds,
+  from_text: read_saved,
   on.outside_change: @history.clear(),
 )
 
@@ -68,18 +36,18 @@ live choices_slot =
 
 var history = undo.History<Work>.new()
 
-pub live listings = @listings_slot.value
-live frozen_listings = Frozen.of(@listings)
-pub live is_example = @listings.has_builds_of(example_listings)
+pub live compared = @compared_slot.value
+live frozen_compared = Frozen.of(@compared)
+pub live is_example = @compared.has_builds_of(example_builds)
 live chosen = @choices_slot.value.choices()
 pub live limit = @chosen.limit
 pub live ignore_under = @chosen.ignore_under
 pub live corrections = @chosen.corrections
 live decisions_in_force = decisions.in_force(@chosen.decided, @review)
 
-live team_rules = rules.parse(@listings.rules) catch _ { panic("saved rules are readable") }
-live previous_build = owners.with_teams(build_in(@listings.previous_source()), @team_rules)
-live latest_build = owners.with_teams(build_in(@listings.latest_source()), @team_rules)
+live team_rules = rules.parse(@compared.rules) catch _ { panic("saved rules are readable") }
+live previous_build = owners.with_teams(build_in(@compared.previous_source()), @team_rules)
+live latest_build = owners.with_teams(build_in(@compared.latest_source()), @team_rules)
 pub live review = Review(@previous_build, @latest_build, @corrections)
 pub live plan = Plan(@review, @decisions_in_force)
 
@@ -105,37 +73,26 @@ task upgrade_old_save {
   announcements.opened_old_save(hidden)
 }
 
-// What's saved may have been written by hand, or by another version of the page.
-fn readable_listings(saved: Str) -> Listings? {
-  found = try json.try_decode<Listings>(saved)
-  _ = rules.parse(found.rules) catch _ { return none }
-  Listings(try readable(found.previous_source()), try readable(found.latest_source()), found.rules)
-}
-
-fn readable(take saved: Source) -> Source? {
-  if saved.is_readable() { saved } else { old_saves.as_listing(saved) }
-}
-
 fn build_in(given: Source) -> Build {
-  :readable(build) = given.reading() else panic("saved listings are readable")
+  :readable(build) = given.reading() else panic("saved builds are readable")
   build
 }
 
-pub fn compare(next: Listings) {
+pub fn compare(next: Pasted) {
   @history.record(current_work())
-  ended = replace_listings(next)
+  ended = replace_compared(next)
   announcements.compared(ended, @plan.decisions.size, @review.both)
 }
 
-fn replace_listings(next: Listings) -> Ended {
+fn replace_compared(next: Pasted) -> Ended {
   // Rules only move work between teams, so even the decisions that a correction hides are kept.
-  if next.has_builds_of(@listings) {
-    @listings_slot.set(next)
+  if next.has_builds_of(@compared) {
+    @compared_slot.set(next)
     return Ended { lapses: [], dropped: 0 }
   }
 
   before = copy @review
-  @listings_slot.set(next)
+  @compared_slot.set(next)
   after = @review
   change_choices(it => it.follow_builds(before, after))
 }
@@ -155,10 +112,10 @@ fn change_choices<R: Owned>(make_change: pure fn(edit Choices) -> R) -> R {
   @choices_slot.change(saved => saved.change(make_change))
 }
 
-fn current_work() -> Work { Work { listings: @frozen_listings, choices: @chosen } }
+fn current_work() -> Work { Work { compared: @frozen_compared, choices: @chosen } }
 
 fn restore(work: Work) {
-  if work.listings.value != @listings { @listings_slot.set(work.listings.value) }
+  if work.compared.value != @compared { @compared_slot.set(work.compared.value) }
   change_choices(it => it = work.choices)
 }
 

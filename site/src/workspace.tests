@@ -1,4 +1,5 @@
 // What becomes of the decisions when the builds or their renames change.
+import json
 import test_tabs { BrowserTab, css, open_tab }
 import ./page_helpers {
   compare_both, compare_latest, open_with, open_with_pasted, pair_by_hand, split,
@@ -267,7 +268,7 @@ test "a reversal doesn't apply to the earlier builds that come back when the lat
 // The corrections and decisions are as the page used to save them.
 fn open_saved(previous: Str, latest: Str, corrected: Str, chosen: Str) -> BrowserTab {
   tab = open_tab("/")
-  tab.store(:local, "listings", json.encode(Listings { previous, latest }))
+  tab.store(:local, "listings", json.encode(Pasted { previous, latest }))
   tab.store(:local, "choices", "\{\"corrections\":{corrected},\"decisions\":{chosen}}")
   tab.reload()
   tab
@@ -403,7 +404,7 @@ test "the choices are saved in the form that a page which is still open can read
 
 test "what was saved opens with its weights, its sizes and its hidden decisions" {
   tab = open_tab("/")
-  tab.store(:local, "listings", json.encode(Listings {
+  tab.store(:local, "listings", json.encode(Pasted {
     previous: with_map_1,
     latest: with_map_2(920),
   }))

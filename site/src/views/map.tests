@@ -1,7 +1,7 @@
 import json
 import test_tabs { BrowserTab, css, open_blank_tab, open_tab, wait }
 import ../page_helpers { ignore_under, open_with, open_with_nudges }
-import ../workspace { Listings }
+import ../pasted { Pasted }
 
 with test_tabs
 
@@ -145,7 +145,7 @@ fn open_with_forty_files(
   tab = open_blank_tab()
   tab.resize(width, 800)
   tab.visit("/")
-  tab.store(:local, "listings", json.encode(Listings {
+  tab.store(:local, "listings", json.encode(Pasted {
     previous: "{before}main 1",
     latest: "{after}main 1",
   }))
