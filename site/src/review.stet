@@ -14,7 +14,7 @@ pub table Heading | label: Str {
   removed         | "Left the app"
 }
 
-pub fn heading_of(line: Line) -> Heading {
+pub fn heading_of_line(line: Line) -> Heading {
   // Bytes that arrived are never shown as having left, and only what's new and shared is baggage.
   claim (result == :added) == (line.cause is :added(:alone(_)))
   claim (result == :shared) == (line.cause is :added(:shared(_)))
@@ -29,8 +29,16 @@ pub fn heading_of(line: Line) -> Heading {
   }
 }
 
+pub fn heading_of_change(change: Change, both: Comparison) -> Heading {
+  match change {
+    :added(_) => :added
+    :removed(_) => :removed
+    :resized(c) => if both.latest.bytes[c] > both.previous.bytes[c] { :grown } else { :shrunk }
+  }
+}
+
 pub fn subtotal(lines: [Line], heading: Heading) -> Int {
-  lines.sum(line => if heading_of(line) == heading { line.bytes } else { 0 })
+  lines.sum(line => if heading_of_line(line) == heading { line.bytes } else { 0 })
 }
 
 pub type Review {

@@ -4,16 +4,8 @@ import ./changes { Change }
 import ./comparison { Comparison }
 import ./ledger { Line }
 import ./reach { Reference, root }
-import ./review { Heading }
+import ./review { heading_of_change }
 import ./sizes
-
-pub fn heading_of(change: Change, both: Comparison) -> Heading {
-  match change {
-    :added(_) => :added
-    :removed(_) => :removed
-    :resized(c) => if both.latest.bytes[c] > both.previous.bytes[c] { :grown } else { :shrunk }
-  }
-}
 
 pub fn kind_of(change: Change, both: Comparison) -> Str {
   match change {
@@ -24,7 +16,7 @@ pub fn kind_of(change: Change, both: Comparison) -> Str {
     } else {
       "Removed reference"
     }
-    :resized(_) => heading_of(change, both).label
+    :resized(_) => heading_of_change(change, both).label
   }
 }
 
@@ -38,19 +30,16 @@ pub fn saving(bytes: Int) -> Text {
   if bytes > 0 { "Saves {sizes.rounded(bytes)}" } else { "Adds {sizes.rounded(-bytes)}" }
 }
 
-// What the projection does with a line of shared baggage.
+// What the projection does with a line of shared baggage. What has gone comes back whole or not at
+// all, since each of its holders leads to all of it, by references that can't be cut.
 pub fn fate(line: Line, projected: Bundle) -> Text {
   staying = line.components.count(component => projected.is_shipped[component])
-  is_new = line.cause is :added(_)
-  if staying == 0 {
-    return if is_new { "Freed" } else { "Gone" }
+  if line.cause is :removed(_) {
+    return if staying == 0 { "Gone" } else { "Comes back" }
   }
 
-  if staying == line.components.size {
-    return if is_new { "Stays" } else { "Comes back" }
-  }
-
-  if is_new { "Partly freed" } else { "Partly back" }
+  if staying == 0 { return "Freed" }
+  if staying == line.components.size { "Stays" } else { "Partly freed" }
 }
 
 // Joins a few items as a sentence would, and counts the rest.

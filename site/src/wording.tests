@@ -1,4 +1,5 @@
-import ./helpers { compared }
+import ./helpers { compared, plan_of }
+import ./sketch { Sketch }
 
 test "each kind of change is called what it is" {
   both = compared(
@@ -21,4 +22,13 @@ test "a list that's cut short names the largest, whether they've come or gone" {
   both = if each(false, true) { compared(few, many) } else { compared(many, few) }
   expect names([2, 3, 4, 5], both, most: 3) == "b, d and 2 more"
   expect names([2, 3, 4, 5], both) == "a, b, c and d"
+}
+
+test "shared baggage that has gone comes back whole, or not at all" (sketch: Sketch, picks: u64) {
+  review = sketch.review()
+  projected = plan_of(review, picks).projected
+  for line in review.shared_lines().filter(it => it.cause is :removed(_)) {
+    is_back = fate(line, projected) == "Comes back"
+    expect line.components.all(c => projected.is_shipped[c] == is_back)
+  }
 }

@@ -3,7 +3,7 @@ import fields
 import extra/data_table
 import ../changes
 import ../ledger { Line }
-import ../review { heading_of }
+import ../review { heading_of_line }
 import ../wording
 import ../workspace
 import ./parts { Charge, IgnoredRows, SubjectLink, Wrapped, needs_footer }
@@ -57,7 +57,7 @@ pub view BaggageTable() {
           "components" => <SubjectLink subject={:baggage(line.cause)}>
             <strong><Wrapped text={row.components}/></strong>
           </SubjectLink>
-          "bytes" => <Charge bytes={row.bytes} tone={heading_of(line)}/>
+          "bytes" => <Charge bytes={row.bytes} tone={heading_of_line(line)}/>
           else => <Wrapped text="{@table.cell_text(row, field)}"/>
         }
       }

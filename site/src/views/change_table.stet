@@ -2,6 +2,7 @@
 import fields
 import extra/data_table
 import ../changes { Change }
+import ../review { heading_of_change }
 import ../wording
 import ../workspace
 import ./parts { Charge, DecisionButtons, IgnoredRows, Saving, SubjectLink, Wrapped, needs_footer }
@@ -67,7 +68,7 @@ pub view ChangeTable() {
           </span>
           "charged" => <Charge
             bytes={row.charged}
-            tone={wording.heading_of(change, workspace.review.both)}
+            tone={heading_of_change(change, workspace.review.both)}
           />
           "saving" => <Saving change={change}/>
           "decision" => <DecisionButtons change={change} name={row.title}/>

@@ -2,7 +2,7 @@
 import ../changes { Change }
 import ../ledger { Cause }
 import ../reach { Reference }
-import ../review { heading_of }
+import ../review { heading_of_change, heading_of_line }
 import ../routes { Routes }
 import ../selection
 import ../sizes
@@ -24,7 +24,7 @@ pub view Inspector() {
 
 view ChangeDetails(change: Change) {
   both = workspace.review.both
-  tone = wording.heading_of(change, both)
+  tone = heading_of_change(change, both)
 
   <div class="subject" data-tone={tone}>
     <hgroup>
@@ -102,14 +102,14 @@ view BaggageDetails(cause: Cause) {
   line = workspace.review.line_for(cause) else return
   is_new = cause is :added(_)
 
-  <div class="subject" data-tone={heading_of(line)}>
+  <div class="subject" data-tone={heading_of_line(line)}>
     <hgroup>
       <p>
         if is_new { "Shared baggage" } else { "Shared removal" }
       </p>
       <h2><Wrapped text={wording.names(line.components, both, most: 3)}/></h2>
     </hgroup>
-    <Charge bytes={line.bytes} tone={heading_of(line)}/>
+    <Charge bytes={line.bytes} tone={heading_of_line(line)}/>
   </div>
   <p>
     if is_new {

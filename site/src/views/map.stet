@@ -3,7 +3,7 @@ import extra/zoomable { Zoomable }
 import ../framing { Frame, room_in }
 import ../layout { Point, box_height }
 import ../reach { root }
-import ../review { heading_of }
+import ../review { heading_of_line }
 import ../scene { letters_in, scene_of }
 import ../selection
 import ../sizes
@@ -113,7 +113,7 @@ view Box(component: Size, corner: Point, box_width: F64) {
     class.out={not is_shipped}
     class.undone={workspace.plan.reversed.has(:resized(component))}
     class.selected={selection.focus_components.has(component)}
-    data-tone={line.map(heading_of)}
+    data-tone={line.map(heading_of_line)}
     transform="translate({corner.x} {corner.y})"
     role={if line is none { none } else { "button" }}
     tabindex={if line is none { none } else { 0 }}

@@ -2,10 +2,9 @@
 import icons { Icon }
 import ../changes { Change }
 import ../layout { Point, Wire }
-import ../review { Heading, heading_of }
+import ../review { Heading, heading_of_change, heading_of_line }
 import ../scene { Link, button_radius }
 import ../selection
-import ../wording
 import ../workspace
 
 // A reference is drawn as thick as its charge, and dotted if the projected app doesn't use it.
@@ -40,10 +39,10 @@ fn tone_of(link: Link) -> Heading? {
   if link.is_small { return none }
   if workspace.small.shown_line_of(link.reference.to, workspace.review) is some(line)
       and line.cause is not :resized(_) {
-    return heading_of(line)
+    return heading_of_line(line)
   }
 
-  link.change.map(change => wording.heading_of(change, workspace.review.both))
+  link.change.map(change => heading_of_change(change, workspace.review.both))
 }
 
 fn path_along(points: [Point]) -> Text {
@@ -70,7 +69,7 @@ pub view Scissors(change: Change, center: Point) {
 
   <g
     class="scissors"
-    data-tone={wording.heading_of(change, both)}
+    data-tone={heading_of_change(change, both)}
     transform="translate({center.x} {center.y})"
     role="button"
     tabindex="0"
