@@ -1,5 +1,6 @@
-import ./helpers { is_plainly_small, plan_of, size_near, small_under }
+import ./builders { plan_of, small_under }
 import ./sketch { Sketch }
+import ./slow_models { is_plainly_small, size_near }
 
 test "the two tables, with what they say they ignore, add up to the difference" (
   sketch: Sketch,

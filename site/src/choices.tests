@@ -1,8 +1,9 @@
 import json
-import ./helpers { named, plain_subject, plan_with, plain_weight, plan_of, review_of, superseded }
+import ./builders { named, plan_of, plan_with, review_of }
 import ./listing
 import ./saved_choices { SavedChoices }
 import ./sketch { Renaming, Sketch, SketchedCorrection, Slot }
+import ./slow_models { plain_subject, plain_weight, superseded }
 
 // Bytes are in hundredths of what they were, so that a change often grows by about a tenth.
 type Percent = Int where 80 <= it <= 130

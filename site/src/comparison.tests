@@ -1,5 +1,6 @@
-import ./helpers { compared, plain_entries, plainly_lasting }
+import ./builders { compared }
 import ./sketch { Sketch }
+import ./slow_models { plain_entries, plainly_lasting }
 
 test "a renamed component has one number, and its latest name" {
   both = compared(

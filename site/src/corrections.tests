@@ -1,11 +1,12 @@
 // What becomes of the reversals through any run of corrections. The components are all alike, so
 // that a split often gives one a new partner, and a name comes to mean another reference.
+import ./builders { plan_with }
 import ./changes { Change }
 import ./choices { Choices }
-import ./helpers { plain_subject, plan_with, superseded }
 import ./listing
 import ./renames { Corrections, Names }
 import ./review { Review }
+import ./slow_models { plain_subject, superseded }
 
 type Few = Int where 0 <= it < 4
 

@@ -1,6 +1,6 @@
-import ./helpers { review_of }
-import ./scene { scene_of }
+import ./builders { review_of }
 import ./changes
+import ./scene { scene_of }
 
 type Pixels = Int where 280 <= it <= 1100
 

@@ -1,6 +1,6 @@
-import ./helpers { plain_entries, plainly_lasting }
 import ./listing
 import ./sketch { Sketch }
+import ./slow_models { plain_entries, plainly_lasting }
 
 test "there's a warning for each line that's misread and each circle with no way in, and no other" (
   sketch: Sketch,

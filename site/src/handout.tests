@@ -1,10 +1,11 @@
 // These tests do what the downloaded lists say, to a plain model of the app that has only names.
 import unicode
 import ./build { Build }
-import ./helpers { plain_entries, plainly_lasting, plan_of, review_of }
+import ./builders { plan_of, review_of }
 import ./plan { Decision }
 import ./review { Review }
 import ./sketch { Sketch, Slot }
+import ./slow_models { plain_entries, plainly_lasting }
 
 const the_build = "the build"
 

@@ -1,6 +1,7 @@
-import ./helpers { compared, plain_subject }
-import ./sketch { Sketch }
+import ./builders { compared }
 import ./changes
+import ./sketch { Sketch }
+import ./slow_models { plain_subject }
 
 test "a key has the latest names, and a lasting key has those of the build that has the change" {
   both = compared(

@@ -1,7 +1,8 @@
+import ./builders { compared }
 import ./changes { Change }
 import ./comparison { Comparison }
-import ./helpers { compared, plain_holders, plainly_reached }
 import ./sketch { Sketch }
+import ./slow_models { plain_holders, plainly_reached }
 
 fn describe(both: Comparison, line: Line) -> Text {
   cause = match line.cause {

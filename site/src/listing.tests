@@ -1,5 +1,5 @@
-import ./helpers { plain_entries }
 import ./sketch { Presence, Sketch }
+import ./slow_models { plain_entries }
 
 fn problems_in(text: Str) -> List<Text> {
   _ = parse(text) catch refusal { return refusal.problems.map(it => "{it.line}: {it.message}") }

@@ -1,5 +1,4 @@
-import ./helpers { review_of }
-import ./review { Review }
+import ./builders { renames_in, review_of }
 
 // Some names look like hashes or have no letters, and some differ only in their extension.
 const files = [
@@ -39,11 +38,6 @@ test "moving files that each keep a name of their own gives no changes" (
   expect review.changes == []
 }
 
-fn renames_in(review: Review) -> List<Text> {
-  found = review.pairing.renames.map(it => it.names(review.previous, review.latest))
-  found.map(names => "{names.previous} is {names.latest}")
-}
-
 type FewBytes = Int where 0 <= it <= 12
 
 test "a path with a close size is paired by its last part alone" (
@@ -52,9 +46,9 @@ test "a path with a close size is paired by its last part alone" (
   now: FewBytes,
 ) {
   (gone, new) = ("src/ui/{files[slot]}", "lib/ui/{files[slot]}")
-  review = review_of("{gone} {was}", "app 1000 -> {new}\n{new} {now}")
+  found = renames_in("{gone} {was}", "app 1000 -> {new}\n{new} {now}")
   is_close = 5 * min(was, now) >= 4 * max(was, now)
-  expect renames_in(review) == if is_close { ["{gone} is {new}"] } else { [] }
+  expect found == if is_close { ["{gone} is {new}"] } else { [] }
 }
 
 test "files of 0 B, or with names like hashes, aren't alike just for that" {
@@ -65,19 +59,19 @@ test "files of 0 B, or with names like hashes, aren't alike just for that" {
     ("src/404.tsx 1000", "lib/404.tsx 2000"),
     ("node_modules/qs/404.js 0", "node_modules/mobx/404.js 0"),
   )
-  review = review_of("app 1 -> {gone.cut(' ').0}\n{gone}", "app 1 -> {new.cut(' ').0}\n{new}")
-  expect renames_in(review) == []
+  found = renames_in("app 1 -> {gone.cut(' ').0}\n{gone}", "app 1 -> {new.cut(' ').0}\n{new}")
+  expect found == []
 }
 
 test "one feature's index isn't another's, if it refers to something else" {
-  review = review_of(
+  found = renames_in(
     "app 1 -> ads/index.ts\nads/index.ts 0 -> ads/Banner.ts\nads/Banner.ts 900",
     "app 1 -> chat/index.ts\nchat/index.ts 0 -> chat/Room.ts\nchat/Room.ts 5000",
   )
-  expect renames_in(review) == []
+  expect found == []
 }
 
 test "a file's whole name and exact size outrank a base name that another file has too" {
-  review = review_of("src/Card.ts 100", "lib/Card.css 100\nCard.ts 100")
-  expect renames_in(review) == ["src/Card.ts is Card.ts"]
+  found = renames_in("src/Card.ts 100", "lib/Card.css 100\nCard.ts 100")
+  expect found == ["src/Card.ts is Card.ts"]
 }

@@ -1,6 +1,7 @@
-import ./helpers { plainly_reached, plan_of }
+import ./builders { plan_of, review_of }
 import ./projection { saving_from }
 import ./sketch { Sketch }
+import ./slow_models { plainly_reached }
 
 test "a saved decision is about one change, and no other" (sketch: Sketch) {
   review = sketch.review()
@@ -16,7 +17,7 @@ test "a decision follows its names when the lines of a listing move" {
     "app 1 -> pay, chat, maps\npay 25\nchat 300\nmaps 4000",
     "maps 4000\nchat 300\npay 25\napp 1 -> maps, chat, pay",
   )
-  expect Plan(helpers.review_of("app 1 -> pay\npay 20", latest), saved).projected.size == 4021
+  expect Plan(review_of("app 1 -> pay\npay 20", latest), saved).projected.size == 4021
 }
 
 test "the figure beside a change is how far reversing it moves the size, whatever else is reversed" (

@@ -1,6 +1,7 @@
-import ./helpers { compared, named, plainly_reached }
+import ./builders { compared, named }
 import ./keepers { Keepers }
 import ./sketch { Sketch, Slot }
+import ./slow_models { plainly_reached }
 
 const previous = "app 5 -> pay, ads\npay 10\nads 70000 -> tracker\ntracker 600000"
 

@@ -1,15 +1,5 @@
-import ./listing
+import ./builders { renames_in }
 import ./sketch { Sketch }
-
-fn renames_in(
-  previous_text: Str,
-  latest_text: Str,
-  corrections: Corrections = Corrections {},
-) -> List<Text> {
-  (previous, latest) = (listing.parse(previous_text), listing.parse(latest_text))
-  found = pair_up(previous, latest, corrections).renames.map(it => it.names(previous, latest))
-  found.map(names => "{names.previous} is {names.latest}").sorted()
-}
 
 test "a new version or hash is a rename, even if the size has doubled" {
   expect renames_in("app 1 -> http-4.9\nhttp-4.9 100", "app 1 -> HTTP_v5\nHTTP_v5 200")

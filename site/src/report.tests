@@ -1,4 +1,4 @@
-import ./helpers { plan_of }
+import ./builders { plan_of }
 import ./renames { Corrections }
 import ./report_cases { first_report, second_report }
 import ./report_sketch { ReportSketch }

@@ -1,4 +1,4 @@
-import ./helpers { review_of }
+import ./builders { review_of }
 import ./sizes { max_bytes }
 
 // The total is past 2^53, where JavaScript's own numbers would lose the odd byte.

@@ -1,6 +1,7 @@
-import ./helpers { is_plainly_small, named, plan_of, review_of, size_near, small_under }
+import ./builders { named, plan_of, review_of, small_under }
 import ./plan { Plan }
 import ./sketch { Sketch }
+import ./slow_models { is_plainly_small, size_near }
 
 test "the map has what changed and the way to it, and nothing else" {
   previous = "app 1 -> pay, db\npay 10 -> db, ads\ndb 5\nads 900 -> db"

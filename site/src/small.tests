@@ -1,6 +1,7 @@
-import ./helpers { is_plainly_small, plan_of, review_of, size_near, small_under }
+import ./builders { plan_of, review_of, small_under }
 import ./plan { Plan }
 import ./sketch { Sketch }
+import ./slow_models { is_plainly_small, size_near }
 
 fn small_titles(previous: Str, latest: Str, size: Bytes) -> List<Text> {
   review = review_of(previous, latest)

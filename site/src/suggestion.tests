@@ -1,9 +1,10 @@
-import ./helpers { is_plainly_small, plainly_reached, plan_of, review_of, size_near, small_under }
+import ./builders { plan_of, review_of, small_under }
 import ./listing
 import ./plan { Decision }
 import ./renames { Corrections }
 import ./report_sketch { ReportSketch }
 import ./sketch { Sketch }
+import ./slow_models { is_plainly_small, plainly_reached, size_near }
 
 const previous = "app 0 -> pay\npay 0"
 

@@ -1,6 +1,7 @@
-import ./helpers { compared, named, plainly_reached }
+import ./builders { compared, named }
 import ./projection { project }
 import ./sketch { Sketch }
+import ./slow_models { plainly_reached }
 
 const previous = "app 5 @Core -> pay, ads\npay 10 @Pay\nads 70000"
 const latest = """

@@ -1,4 +1,4 @@
-import ./helpers { compared, plan_of }
+import ./builders { compared, plan_of }
 import ./sketch { Sketch }
 
 test "each kind of change is called what it is" {

@@ -1,34 +1,12 @@
-// Builds for tests to compare, and a slow model to check the answers by.
+// Plainer ways to get the page's answers, for tests to check it by. Keep them apart from the code
+// that they check, however alike the two look.
 import ./build { Build }
 import ./bundle { Bundle }
 import ./changes { Change }
-import ./choices { Choices }
-import ./comparison { Comparison }
-import ./listing
-import ./plan { Decision, Plan }
+import ./plan { Plan }
 import ./reach { Reference, root }
-import ./renames { Corrections }
 import ./review { Review }
 import ./sizes { Bytes }
-import ./small { Small }
-import ./weights
-
-pub fn compared(previous_text: Str, latest_text: Str) -> Comparison {
-  (previous, latest) = (listing.parse(previous_text), listing.parse(latest_text))
-  Comparison(previous, latest, renames.pair_up(previous, latest, Corrections {}))
-}
-
-pub fn review_of(previous: Str, latest: Str) -> Review {
-  Review(listing.parse(previous), listing.parse(latest), Corrections {})
-}
-
-// The changes that have these keys, such as "added app → chat".
-pub fn named(both: Comparison, keys: [Str]) -> Set<Change> {
-  all = changes.between(both)
-  Set.of(
-    keys.map(key => all.first_where(it => it.key(both) == key) else panic("no change is {key}"))
-  )
-}
 
 // What a change is about, in the words of the listings that have it. No correction can alter that.
 pub fn plain_subject(change: Change, review: Review) -> Text {
@@ -130,10 +108,6 @@ pub fn size_near(review: Review, pick: u16) -> Bytes {
   max(figures[Int(pick) / 3 % figures.size].abs() + Int(pick) % 3 - 1, 0)
 }
 
-pub fn small_under(size: Bytes, review: Review, plan: Plan) -> Small {
-  Small.under(size, weights.stakes_in(review), plan.reversed)
-}
-
 // Whether a chain of references leads from one component to another, or they're the same one.
 fn plainly_leads(build: Build, start: Size, end: Size) -> Bool {
   var found = Set<Size>.of([start])
@@ -165,23 +139,4 @@ pub fn plainly_lasting(review: Review) -> List<Size> {
   undeclared =
     plain_entries(review.previous, []).filter(c => not review.previous.declared_entries.has(c))
   undeclared.filter_map(was => review.pairing.partners.find(was).map(at => Size(at)))
-}
-
-// Two bits of `picks` decide each change. Half of them are reversed, and a quarter accepted.
-pub fn plan_of(review: Review, picks: u64) -> Plan {
-  var saved = Map<Text, Decision>()
-  for at, change in review.changes {
-    match (picks >> (2 * at % 64)) & 3 {
-      0 => continue
-      2 => saved[change.key(review.both)] = :accepted
-      else => saved[change.key(review.both)] = :reversed
-    }
-  }
-
-  Plan(review, saved)
-}
-
-// It has every decision that's kept, so that a test sees one that should have been dropped.
-pub fn plan_with(choices: Choices, review: Review) -> Plan {
-  Plan(review, Map.of(choices.decided.keys(), key => (key, choices.decided[key].decision)))
 }
