@@ -1,13 +1,16 @@
 // The figures that these tests expect were added up by hand from the listings in example/.
 import random
 import test_tabs { BrowserTab, becomes_true, css, open_blank_tab, open_tab }
-import ./page_helpers { open_with, open_with_long_tables }
+import ./page_helpers {
+  charges, compare_latest, decided, ignore_under, open_saved, open_with, open_with_long_tables,
+  projected, projection, rows, set_limit, split, teams, verdict,
+}
 
 with test_tabs
 
 test "the page opens on the example, which is over its limit" {
   tab = open_tab("/")
-  expect tab.texts(css(".verdict h2")) == ["4.05 MB over the limit"]
+  expect verdict(tab) == "4.05 MB over the limit"
   expect tab.texts(css(".marker")) == ["Limit 16.00 MB", "Previous 14.09 MB"]
 }
 
@@ -22,14 +25,13 @@ test "the waterfall leads from one build's size to the other's" {
 
 test "the verdict follows the limit, to the byte" {
   tab = open_tab("/")
-  for (limit, verdict) in [
+  for (limit, expected) in [
     ("20,051,781", "1 B over the limit"),
     ("20051782 B", "Exactly at the limit"),
     ("21 mb", "Fits, with 948 KB to spare"),
   ] {
-    tab.type("Limit", limit)
-    tab.press("enter")
-    expect tab.texts(css(".verdict h2")) == [verdict]
+    set_limit(tab, limit)
+    expect verdict(tab) == expected
   }
 
   tab.reload()
@@ -38,29 +40,25 @@ test "the verdict follows the limit, to the byte" {
 
 test "a limit that isn't a size is refused" {
   tab = open_tab("/")
-  tab.type("Limit", "plenty")
-  tab.press("enter")
+  set_limit(tab, "plenty")
   expect tab.is_visible("Write the limit as a size, such as 16 MB.")
     and tab.value("Limit") == "16 MB"
-  expect tab.texts(css(".verdict h2")) == ["4.05 MB over the limit"]
+  expect verdict(tab) == "4.05 MB over the limit"
 }
 
 test "saved listings that can't be read give way to the example" {
-  tab = open_blank_tab()
-  tab.visit("/")
-  tab.store(:local, "listings", `{"previous": "app -> lost", "latest": "app 1"}`)
-  tab.reload()
-  expect tab.texts(css(".verdict h2")) == ["4.05 MB over the limit"]
+  tab = open_saved("app -> lost", "app 1")
+  expect verdict(tab) == "4.05 MB over the limit"
 }
 
 test "each change is listed with its charge, and with what reversing it would do" {
   tab = open_tab("/")
-  expect tab.texts(css(".changes tbody strong")) == [
+  expect rows(tab) == [
     "home → rewards", "sign-up → selfie-check", "payments → card-scan", "help → live-chat",
     "translations", "okhttp-4.12", "help → pdf-writer", "payments → pdf-writer", "ui-kit",
     "home → promo-banners",
   ]
-  expect tab.texts(css(".changes td:nth-child(2)")) == [
+  expect teams(tab) == [
     "Growth", "Identity", "Payments", "Support", "Platform", "Platform", "Support", "Payments",
     "Platform", "Growth",
   ]
@@ -77,27 +75,27 @@ test "each change is listed with its charge, and with what reversing it would do
 test "a shared circle is only saved by reversing its last holder" {
   tab = open_tab("/")
   tab.click("Reverse sign-up → selfie-check")
-  expect tab.texts(css(".verdict p")) == ["Projected 19.02 MB · 1.03 MB less than the latest build"]
+  expect projection(tab) == "Projected 19.02 MB · 1.03 MB less than the latest build"
   expect tab.texts(css(".changes .saving"))[1..3] == ["Saves 1.03 MB", "Saves 2.43 MB"]
 
   tab.click("Reverse payments → card-scan")
-  expect tab.texts(css(".verdict p")) == ["Projected 16.59 MB · 3.46 MB less than the latest build"]
+  expect projection(tab) == "Projected 16.59 MB · 3.46 MB less than the latest build"
   expect tab.texts(css(".changes .saving small"))
     == ["saves 1.71 MB jointly", "saves 1.71 MB jointly"]
 
   tab.click("Reverse home → rewards")
-  expect tab.texts(css(".verdict h2")) == ["Fits, with 876 KB to spare"]
+  expect verdict(tab) == "Fits, with 876 KB to spare"
 }
 
 test "accepting saves nothing, and a second press takes a decision back" {
   tab = open_tab("/")
   tab.click("Reverse home → promo-banners")
-  expect tab.texts(css(".verdict p")) == ["Projected 20.67 MB · 617 KB more than the latest build"]
+  expect projection(tab) == "Projected 20.67 MB · 617 KB more than the latest build"
   tab.click("Accept home → promo-banners")
-  expect tab.texts(css(".verdict p")) == ["Projected 20.05 MB · the same as the latest build"]
-  expect tab.count(css(".changes [aria-pressed=true]")) == 1
+  expect projection(tab) == "Projected 20.05 MB · the same as the latest build"
+  expect decided(tab) == 1
   tab.click("Accept home → promo-banners")
-  expect tab.count(css(".changes [aria-pressed=true]")) == 0
+  expect decided(tab) == 0
 }
 
 test "decisions can be undone and redone, and outlast a reload" {
@@ -106,10 +104,10 @@ test "decisions can be undone and redone, and outlast a reload" {
   tab.click("Reverse translations")
   tab.click("Reverse help → live-chat")
   tab.click("Undo")
-  expect tab.texts(css(".verdict h2")) == ["3.67 MB over the limit"]
+  expect verdict(tab) == "3.67 MB over the limit"
   tab.click("Redo")
   tab.reload()
-  expect tab.texts(css(".verdict h2")) == ["3.21 MB over the limit"]
+  expect verdict(tab) == "3.21 MB over the limit"
 }
 
 // Each way of changing what the page has saved.
@@ -120,21 +118,18 @@ fn take_step(tab: BrowserTab, step: Step) {
     :reverse => if tab.count(css(".changes .reverse")) > 0 { tab.click("Reverse this change") }
     :accept_rest => if not tab.is_disabled("Accept the rest") { tab.click("Accept the rest") }
     :clear => if not tab.is_disabled("Clear decisions") { tab.click("Clear decisions") }
-    :limit(bytes) => {
-      tab.type("Limit", "{bytes}")
-      tab.press("enter")
-    }
-    :ignore(bytes) => page_helpers.ignore_under(tab, "{bytes}")
+    :limit(bytes) => set_limit(tab, "{bytes}")
+    :ignore(bytes) => ignore_under(tab, "{bytes}")
     :split => {
       tab.click("Renames")
-      if tab.is_visible("map-2 is not a rename") { tab.click("map-2 is not a rename") }
-      tab.click("Changes")
+      if tab.is_visible("map-2 is not a rename") {
+        split(tab, "map-2")
+      } else {
+        tab.click("Changes")
+      }
     }
-    :compare(has_map) => {
-      tab.click("Builds")
-      tab.type("Latest build", if has_map { "app 2 -> map-2\nmap-2 120" } else { "app 3" })
-      tab.click("Compare")
-    }
+    :compare(has_map) =>
+      compare_latest(tab, if has_map { "app 2 -> map-2\nmap-2 120" } else { "app 3" })
   }
 }
 
@@ -180,7 +175,7 @@ test "two tabs add to each other's decisions, and can't undo them" {
   (first, second) = (open_tab("/"), open_tab("/"))
   first.click("Reverse translations")
   second.click("Reverse help → live-chat")
-  expect first.texts(css(".verdict h2")) == ["3.21 MB over the limit"]
+  expect verdict(first) == "3.21 MB over the limit"
   expect first.is_disabled("Undo")
 }
 
@@ -188,11 +183,11 @@ test "a suggestion makes the app fit, in one step to undo" {
   tab = open_tab("/")
   tab.click("Suggest a way to fit")
   expect tab.is_visible("Reversed payments → card-scan, sign-up → selfie-check and home → rewards.")
-  expect tab.texts(css(".verdict h2")) == ["Fits, with 876 KB to spare"]
+  expect verdict(tab) == "Fits, with 876 KB to spare"
   tab.click("See the trimming lists")
   expect tab.texts(css(".cards h2")) == ["Growth", "Identity", "Payments", "Jointly"]
   tab.click("Undo")
-  expect tab.texts(css(".verdict h2")) == ["4.05 MB over the limit"]
+  expect verdict(tab) == "4.05 MB over the limit"
 }
 
 test "accepting the rest leaves the reversals, and leaves nothing to suggest" {
@@ -202,14 +197,14 @@ test "accepting the rest leaves the reversals, and leaves nothing to suggest" {
   expect tab.count(css(".changes .accept[aria-pressed=true]")) == 9
   tab.click("Suggest a way to fit")
   expect tab.has_text(css(".toast"), "No way to fit was found.")
-  expect tab.texts(css(".verdict h2")) == ["3.67 MB over the limit"]
+  expect verdict(tab) == "3.67 MB over the limit"
   tab.click("Clear decisions")
-  expect tab.count(css(".changes [aria-pressed=true]")) == 0
+  expect decided(tab) == 0
 }
 
 test "a suggestion that finds nothing mentions acceptances only if there are some" {
   tab = open_with("app 100", "app 100 -> maps, chat\nmaps 500\nchat 70")
-  page_helpers.set_limit(tab, 99)
+  set_limit(tab, "99")
   (decision, advice) = each(
     ("", "Try a smaller cut by hand."),
     ("Reverse", "Try a smaller cut by hand."),
@@ -222,14 +217,11 @@ test "a suggestion that finds nothing mentions acceptances only if there are som
 
 test "clearing the decisions leaves the limit and the corrections" {
   tab = open_tab("/")
-  tab.type("Limit", "18 MB")
-  tab.press("enter")
-  tab.click("Renames")
-  tab.click("qr-scanner is not a rename")
-  tab.click("Changes")
+  set_limit(tab, "18 MB")
+  split(tab, "qr-scanner")
   tab.click("Reverse translations")
   tab.click("Clear decisions")
-  expect tab.texts(css(".verdict h2")) == ["2.05 MB over the limit"]
+  expect verdict(tab) == "2.05 MB over the limit"
   expect tab.is_visible("Reverse payments → qr-scanner")
 }
 
@@ -243,8 +235,7 @@ test "an accepted change isn't counted as undecided" {
 
 test "an app that's been trimmed to exactly its limit fits" {
   tab = open_with("app 100", "app 100 -> maps\nmaps 1")
-  tab.type("Limit", "100")
-  tab.press("enter")
+  set_limit(tab, "100")
   expect tab.count(css(".gauge.fits")) == 0 and tab.is_visible("Suggest a way to fit")
   tab.click("Reverse app → maps")
   expect tab.count(css(".gauge.fits")) == 1 and tab.is_visible("See the trimming lists")
@@ -277,10 +268,10 @@ test "the usual keys undo and redo, except in a field" {
   tab = open_tab("/")
   tab.click("Reverse translations")
   tab.press("ctrl+z")
-  expect tab.texts(css(".verdict h2")) == ["4.05 MB over the limit"]
+  expect verdict(tab) == "4.05 MB over the limit"
   tab.press("ctrl+shift+z")
   tab.press_in("Search the changes", "ctrl+z")
-  expect tab.texts(css(".verdict h2")) == ["3.67 MB over the limit"]
+  expect verdict(tab) == "3.67 MB over the limit"
 }
 
 test "the arrow keys move along the tabs" {
@@ -299,8 +290,7 @@ test "the changes fit beside the inspector on a small laptop" {
 
 test "the gauge and the waterfall are drawn to scale" {
   tab = open_with("app 600 -> ads\nads 200", "app 600 -> maps, chat\nmaps 300\nchat 100")
-  tab.type("Limit", "850")
-  tab.press("enter")
+  set_limit(tab, "850")
   tab.set_reduced_motion(true)
   tab.click("Reverse app → chat")
 
@@ -322,9 +312,9 @@ test "the gauge and the waterfall are drawn to scale" {
 test "a change that's been searched for is the one that's reversed" {
   tab = open_tab("/")
   tab.type("Search the changes", "chat")
-  expect becomes_true(1s, () => tab.texts(css(".changes tbody strong")) == ["help → live-chat"])
+  expect becomes_true(1s, () => rows(tab) == ["help → live-chat"])
   tab.click(css(".changes .reverse"))
-  expect tab.texts(css(".verdict p")) == ["Projected 19.59 MB · 457 KB less than the latest build"]
+  expect projection(tab) == "Projected 19.59 MB · 457 KB less than the latest build"
 }
 
 test "a long table keeps all of its controls once it's shown on one page" {
@@ -348,15 +338,15 @@ test "the example in README.md runs as it's shown" {
       codec 500 -> video
       """,
   )
-  page_helpers.set_limit(tab, 400)
-  expect tab.texts(css(".verdict h2")) == ["1.2 KB over the limit"]
-  expect tab.texts(css(".changes tbody strong")) == ["app → chat", "pay", "pay → video"]
-  expect tab.texts(css(".changes .charge")) == ["+300 B", "+50 B", "0 B"]
+  set_limit(tab, "400")
+  expect verdict(tab) == "1.2 KB over the limit"
+  expect rows(tab) == ["app → chat", "pay", "pay → video"]
+  expect charges(tab) == ["+300 B", "+50 B", "0 B"]
   expect tab.texts(css(".shared tbody :is(strong, .charge)")) == ["video and codec", "+900 B"]
 
   tab.click("Suggest a way to fit")
   expect tab.is_visible("Reversed app → chat and pay → video.")
-  expect tab.texts(css(".verdict strong")) == ["350 B"]
+  expect projected(tab) == "350 B"
   tab.click("See the trimming lists")
   expect tab.texts(css(".cards h2")) == ["Core", "Pay", "Jointly"]
   expect tab.texts(css(".cards .amount")) == ["Saves 300 B", "Saves nothing", "Saves 900 B"]

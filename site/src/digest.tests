@@ -1,5 +1,5 @@
 import test_tabs { BrowserTab, css, open_tab }
-import ./page_helpers { open_with_pasted, paste_over }
+import ./page_helpers { charges, open_with, paste_over, projected, projection, teams }
 import ./report_cases { first_report, second_report }
 import ./report_sketch { ReportSketch }
 
@@ -43,12 +43,12 @@ test "a large report, pasted or opened, outlasts a reload even before it's compa
   expect tab.attribute("Latest build", "placeholder")?.starts_with("A large report was read")
     == true
   tab.click("Compare")
-  expect tab.texts(css(".changes .charge")) == ["+850 B", "+20 B"]
+  expect charges(tab) == ["+850 B", "+20 B"]
 }
 
 test "what's typed over a large report replaces it on Compare, and Undo brings it back"
     with test_tabs {
-  tab = open_with_pasted(padded(first_report), padded(second_report))
+  tab = open_with(padded(first_report), padded(second_report))
   tab.click("Builds")
   tab.type("Latest build", "oops")
   tab.type("Latest build", "")
@@ -56,7 +56,7 @@ test "what's typed over a large report replaces it on Compare, and Undo brings i
 
   tab.type("Latest build", "app 7")
   tab.click("Compare")
-  expect tab.texts(css(".verdict strong")) == ["7 B"]
+  expect projected(tab) == "7 B"
   expect tab.stored(:local, "listings")?.contains("latest_digest") == false
   tab.click("Undo")
   tab.click("Builds")
@@ -112,8 +112,8 @@ test "two reports of 10,000 files and 5 MB outlast a reload, with their rules an
   tab.click("Reverse {path_of(9999)}")
 
   tab.reload()
-  expect tab.texts(css(".verdict p")) == ["Projected 1.00 MB · 500 B less than the latest build"]
-  expect tab.texts(css(".changes td:nth-child(2)")) == ["Payments"]
+  expect projection(tab) == "Projected 1.00 MB · 500 B less than the latest build"
+  expect teams(tab) == ["Payments"]
   tab.click("Builds")
   expect totals(tab).map(line => Text(line.cut_last(' ').0.cut_last(' ').1 else ""))
     == ["1,000,100", "1,000,600"]

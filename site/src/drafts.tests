@@ -1,6 +1,9 @@
 // Team rules, from their box to the table of changes.
-import test_tabs { BrowserTab, css, open_tab }
-import ./page_helpers { open_with, open_with_pasted, paste_over }
+import test_tabs { BrowserTab, css }
+import ./page_helpers {
+  compare_both, is_accepted, open_saved, open_with, pair_by_hand, paste_over, projected, split,
+  teams,
+}
 
 with test_tabs
 
@@ -24,47 +27,41 @@ fn compare_rules(tab: BrowserTab, text: Str) {
 }
 
 fn compare_shops(tab: BrowserTab, card_team: Str, more: Str) {
-  tab.click("Builds")
-  paste_over(tab, "Previous build", shop(100, card_team, more))
-  paste_over(tab, "Latest build", shop(110, card_team, more))
-  tab.click("Compare")
+  compare_both(tab, shop(100, card_team, more), shop(110, card_team, more))
 }
-
-// In the order of the shop's lines.
-fn teams_shown(tab: BrowserTab) -> List<Text> { tab.texts(css(".changes td:nth-child(2)")) }
 
 test "rules give files their teams, and packages follow their files" {
   set_time_limit(2m)
-  tab = open_with_pasted(shop(100), shop(110))
+  tab = open_with(shop(100), shop(110))
   compare_rules(tab, two_rules)
-  expect teams_shown(tab) == ["Platform", "Payments", "Platform", "Payments", "Payments"]
+  expect teams(tab) == ["Platform", "Payments", "Platform", "Payments", "Payments"]
 
   tab.click("Accept node_modules/qs")
   compare_rules(tab, "{two_rules}\nnode_modules/q* @Core")
-  expect teams_shown(tab) == ["Platform", "Payments", "Platform", "Payments", "Core"]
-  expect tab.attribute("Accept node_modules/qs", "aria-pressed") == "true"
+  expect teams(tab) == ["Platform", "Payments", "Platform", "Payments", "Core"]
+  expect is_accepted(tab, "node_modules/qs")
 
   tab.click("Undo")
-  expect teams_shown(tab)[4] == "Payments"
+  expect teams(tab)[4] == "Payments"
   tab.click("Builds")
   expect tab.value("Team rules") == two_rules
   expect tab.texts(css(".teamless")) == List.filled(2, "Every component has a team.")
 
   shared = "src/payroll.js -> node_modules/qs"
   compare_shops(tab, "", shared)
-  expect teams_shown(tab) == ["Platform", "Payments", "Platform", "Payments", "No team"]
+  expect teams(tab) == ["Platform", "Payments", "Platform", "Payments", "No team"]
   tab.click("Builds")
   expect tab.texts(css(".teamless")) == List.filled(2, "1 component is left without a team.")
 
   compare_shops(tab, "@Risk", shared)
   tab.reload()
-  expect teams_shown(tab) == ["Platform", "Risk", "Platform", "Risk", "No team"]
+  expect teams(tab) == ["Platform", "Risk", "Platform", "Risk", "No team"]
 }
 
 test "a package that two teams now share keeps its previous team" {
-  tab = open_with_pasted(shop(100), shop(110, more: "src/payroll.js -> node_modules/qs"))
+  tab = open_with(shop(100), shop(110, more: "src/payroll.js -> node_modules/qs"))
   compare_rules(tab, two_rules)
-  expect teams_shown(tab)[4] == "Payments"
+  expect teams(tab)[4] == "Payments"
   tab.click("Builds")
   expect tab.texts(css(".teamless"))[1]
     == "0 components are left without a team. 1 more takes its team from the other build."
@@ -88,23 +85,19 @@ test "a bad rule is refused by its number, and rules wait for Compare" {
   expect tab.is_disabled("Compare")
   tab.type("Team rules", "app @Core")
   tab.reload()
-  expect teams_shown(tab) == ["No team"]
+  expect teams(tab) == ["No team"]
   tab.click("Go back to them")
   tab.click("Compare")
-  expect teams_shown(tab) == ["Core"]
+  expect teams(tab) == ["Core"]
 }
 
 test "new rules keep even a decision that a correction has hidden" {
   tab = open_with("app 1 -> map-1\nmap-1 100", "app 1 -> map-2\nmap-2 120")
   tab.click("Reverse map-2")
-  tab.click("Renames")
-  tab.click("map-2 is not a rename")
+  split(tab, "map-2")
   compare_rules(tab, "* @Core")
-  tab.click("Renames")
-  tab.type("Component that has gone", "map-1 ")
-  tab.type("Its new name", "map-2 ")
-  tab.press("enter")
-  expect tab.texts(css(".verdict strong")) == ["101 B"]
+  pair_by_hand(tab, "map-1", "map-2")
+  expect projected(tab) == "101 B"
 }
 
 test "the rules stay when the builds are replaced, and can be had back if they're discarded" {
@@ -120,11 +113,12 @@ test "the rules stay when the builds are replaced, and can be had back if they'r
 }
 
 test "what an earlier page saved opens with no rules" {
-  tab = open_tab("/")
-  tab.store(:local, "listings", `{"previous":"app 100","latest":"app 100 @Core -> ads\nads 500"}`)
-  tab.store(:local, "choices", `{"decisions":{"added app → ads":"reversed"}}`)
-  tab.reload()
-  expect teams_shown(tab) == ["Core"] and tab.texts(css(".verdict strong")) == ["100 B"]
+  tab = open_saved(
+    "app 100",
+    "app 100 @Core -> ads\nads 500",
+    `{"decisions":{"added app → ads":"reversed"}}`,
+  )
+  expect teams(tab) == ["Core"] and projected(tab) == "100 B"
   tab.click("Builds")
   expect tab.value("Team rules") == ""
 }

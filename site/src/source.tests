@@ -1,18 +1,20 @@
 // Reports, from the Builds screen to the figures.
-import test_tabs { BrowserTab, css, open_tab }
-import ./page_helpers { open_with_pasted, paste_over, set_limit }
+import test_tabs { BrowserTab, css }
+import ./page_helpers {
+  compare_both, decided, open_saved, open_with, paste_over, projected, projection, set_limit,
+}
 import ./report_cases { first_report, second_report }
 
 with test_tabs
 
 // Each change's title, its charge, and what reversing it would do.
-fn rows_of(tab: BrowserTab) -> List<Text> {
+fn figures(tab: BrowserTab) -> List<Text> {
   tab.texts(css(".changes tbody :is(strong, .charge .amount, .saving)"))
 }
 
 test "two reports are compared, and a suggestion leaves the bundler alone" {
-  tab = open_with_pasted(first_report, second_report)
-  expect rows_of(tab) == [
+  tab = open_with(first_report, second_report)
+  expect figures(tab) == [
     "src/main.js → src/My Chart.js",
     "+850 B",
     "Saves 850 B",
@@ -20,15 +22,15 @@ test "two reports are compared, and a suggestion leaves the bundler alone" {
     "+20 B",
     "Saves 20 B",
   ]
-  set_limit(tab, 149)
+  set_limit(tab, "149")
   tab.click("Suggest a way to fit")
   expect tab.is_visible("No way to fit was found. Try a smaller cut by hand.")
 
-  set_limit(tab, 150)
+  set_limit(tab, "150")
   tab.click("Suggest a way to fit")
   expect tab.is_visible("Reversed src/main.js → src/My Chart.js.")
   tab.reload()
-  expect tab.texts(css(".verdict strong")) == ["150 B"]
+  expect projected(tab) == "150 B"
   tab.click("Builds")
   expect tab.texts(css(".reading .totals"))
     == ["2 components, 0 references, 130 B", "5 components, 3 references, 1,000 B"]
@@ -45,15 +47,13 @@ const with_help = `
   `
 
 test "a piece that's loaded lazily isn't an entry point" {
-  tab = open_with_pasted(first_report, with_help.replace("KIND", "dynamic-import"))
-  expect rows_of(tab) == ["src/main.js → src/help.js", "+400 B", "Saves 400 B"]
+  tab = open_with(first_report, with_help.replace("KIND", "dynamic-import"))
+  expect figures(tab) == ["src/main.js → src/help.js", "+400 B", "Saves 400 B"]
 
-  tab.click("Builds")
-  paste_over(tab, "Latest build", with_help.replace("KIND", "import-statement"))
-  tab.click("Compare")
+  compare_both(tab, first_report, with_help.replace("KIND", "import-statement"))
   expect tab.texts(css(".shared tbody :is(strong, .charge)")) == ["src/help.js", "+400 B"]
   tab.click("Reverse src/main.js → src/help.js")
-  expect tab.texts(css(".verdict p")) == ["Projected 530 B · the same as the latest build"]
+  expect projection(tab) == "Projected 530 B · the same as the latest build"
 }
 
 const one_copy = `
@@ -79,15 +79,15 @@ const two_copies = `
   `
 
 test "a second copy of a file is growth in place" {
-  tab = open_with_pasted(one_copy, two_copies)
+  tab = open_with(one_copy, two_copies)
   expect tab.texts(css(".balance .figure"))
     == ["500 B", "0 B", "0 B", "+300 B", "0 B", "0 B", "800 B"]
-  expect rows_of(tab)
+  expect figures(tab)
     == ["src/util.js", "+300 B", "Saves 300 B", "src/b.js → src/util.js", "0 B", "Saves nothing"]
 }
 
 test "a bad report is refused in its own words, and the compared builds stay" {
-  tab = open_with_pasted(first_report, second_report)
+  tab = open_with(first_report, second_report)
   tab.click("Builds")
   rule = "A size is a whole number of bytes, from 0 to 1,000 GB."
   for (text, message) in [
@@ -111,12 +111,12 @@ test "a bad report is refused in its own words, and the compared builds stay" {
   ] {
     paste_over(tab, "Latest build", text)
     expect tab.texts(css(".reading .danger")) == [message] and tab.is_disabled("Compare")
-    expect tab.texts(css(".verdict strong")) == ["1.0 KB"]
+    expect projected(tab) == "1.0 KB"
   }
 }
 
 test "a report's circle is pointed out, without advice that only suits a listing" {
-  tab = open_with_pasted(
+  tab = open_with(
     "app 1",
     `
       {"inputs": {"a": {"imports": [{"path": "b"}]}, "b": {"imports": [{"path": "a"}]}}, "outputs": {}}
@@ -129,7 +129,7 @@ test "a report's circle is pointed out, without advice that only suits a listing
 }
 
 test "a file called “the build” has decisions of its own" {
-  tab = open_with_pasted(
+  tab = open_with(
     `{"inputs": {"the build": {}}, "outputs": {}}`,
     `
       {"inputs": {"the build": {"imports": [{"path": "a"}]}, "a": {}},
@@ -138,12 +138,10 @@ test "a file called “the build” has decisions of its own" {
   )
   tab.click(css(".changes tr:first-child .reverse"))
   expect tab.count(css(".changes .reverse")) == 2
-  expect tab.count(css(".changes [aria-pressed=true]")) == 1
+  expect decided(tab) == 1
 }
 
 test "a listing that an earlier page saved still opens if it starts with a brace" {
-  tab = open_tab("/")
-  tab.store(:local, "listings", `{"previous":"{app} 100","latest":"{app} 100 -> ads\nads 500"}`)
-  tab.reload()
-  expect rows_of(tab) == ["\{app} → ads", "+500 B", "Saves 500 B"]
+  tab = open_saved("\{app} 100", "\{app} 100 -> ads\nads 500")
+  expect figures(tab) == ["\{app} → ads", "+500 B", "Saves 500 B"]
 }

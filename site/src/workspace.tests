@@ -1,23 +1,11 @@
 // What becomes of the decisions when the builds or their renames change.
-import json
 import test_tabs { BrowserTab, css, open_tab }
 import ./page_helpers {
-  compare_both, compare_latest, open_with, open_with_pasted, pair_by_hand, split,
+  charges, compare_both, compare_latest, decided, is_accepted, is_reversed, open_saved, open_with,
+  pair_by_hand, projected, rows, split,
 }
 
 with test_tabs
-
-fn is_accepted(tab: BrowserTab, title: Str) -> Bool {
-  tab.attribute("Accept {title}", "aria-pressed") == "true"
-}
-
-fn is_reversed(tab: BrowserTab, title: Str) -> Bool {
-  tab.attribute("Reverse {title}", "aria-pressed") == "true"
-}
-
-fn decided(tab: BrowserTab) -> Int { tab.count(css(".changes [aria-pressed=true]")) }
-
-fn projected(tab: BrowserTab) -> Text { tab.texts(css(".verdict strong"))[0] }
 
 fn with_ads(bytes: Int) -> Text { "app 100 -> ads\nads {bytes}" }
 
@@ -36,12 +24,12 @@ test "an acceptance lapses once its change is over a tenth heavier than when it 
   expect tab.is_visible(ads_lapsed) and tab.count(css(".toast")) == 1
 
   tab.click("Undo")
-  expect is_accepted(tab, "app → ads") and tab.texts(css(".changes .charge")) == ["+550 B"]
+  expect is_accepted(tab, "app → ads") and charges(tab) == ["+550 B"]
   tab.click("Redo")
-  page_helpers.set_limit(tab, 600)
+  page_helpers.set_limit(tab, "600")
   tab.click("Suggest a way to fit")
   expect tab.is_visible("Reversed app → ads.")
-  expect tab.texts(css(".verdict strong")) == ["100 B"]
+  expect projected(tab) == "100 B"
 }
 
 test "an acceptance counts all of the baggage that its change shares" {
@@ -56,13 +44,11 @@ test "an acceptance counts all of the baggage that its change shares" {
 test "a correction to the renames can make an acceptance lapse, in one step to undo" {
   tab = open_with("app 1 -> map-1\nmap-1 900", "app 1 -> ads\nads 100 -> map-2\nmap-2 900")
   tab.click("Accept app → ads")
-  tab.click("Renames")
-  tab.click("map-2 is not a rename")
+  split(tab, "map-2")
   expect tab.is_visible("1 acceptance has lapsed: app → ads grew from 100 B to 1,000 B.")
-  tab.click("Changes")
   expect not is_accepted(tab, "app → ads")
   tab.click("Undo")
-  expect is_accepted(tab, "app → ads") and tab.texts(css(".changes .charge"))[0] == "+100 B"
+  expect is_accepted(tab, "app → ads") and charges(tab)[0] == "+100 B"
 }
 
 test "when many acceptances lapse, the largest are named and the rest are counted" {
@@ -77,14 +63,11 @@ test "when many acceptances lapse, the largest are named and the rest are counte
 }
 
 test "an acceptance that was saved with no weight has its weight in the saved builds" {
-  tab = open_tab("/")
-  tab.store(:local, "listings", `{"previous":"app 100","latest":"app 100 -> ads\nads 500"}`)
-  tab.store(
-    :local,
-    "choices",
+  tab = open_saved(
+    "app 100",
+    with_ads(500),
     `{"limit":16000000,"corrections":{"paired":[],"unpaired":[]},"decisions":{"added app → ads":"accepted"}}`,
   )
-  tab.reload()
   expect is_accepted(tab, "app → ads")
   if each(false, true) { compare_latest(tab, with_ads(550)) }
   compare_latest(tab, with_ads(551))
@@ -118,12 +101,12 @@ test "a component that the previous build lacks is matched by its name alone" {
   tab = open_with("app 100", "app 100 -> sdk-1.0\nsdk-1.0 500")
   tab.click("Reverse app → sdk-1.0")
   compare_latest(tab, "app 100 -> sdk-1.1\nsdk-1.1 500")
-  expect tab.count(css(".changes [aria-pressed=true]")) == 0
+  expect decided(tab) == 0
   expect tab.is_visible(one_dropped)
 }
 
 fn open_with_billing() -> BrowserTab {
-  open_with_pasted(
+  open_with(
     "app 100 @Core -> billing\nbilling 500 @Pay",
     "app 100 @Core -> shell\nshell 10 @Core -> pay\npay 520 @Pay",
   )
@@ -153,10 +136,7 @@ test "an accepted removal stays accepted when its target is paired" {
 }
 
 test "a restored reference stays restored when its target is split" {
-  tab = open_with_pasted(
-    "app 100 -> pay-1\npay-1 500",
-    "app 100 -> shell\nshell 10 -> pay-2\npay-2 500",
-  )
+  tab = open_with("app 100 -> pay-1\npay-1 500", "app 100 -> shell\nshell 10 -> pay-2\npay-2 500")
   tab.click("Reverse app → shell")
   tab.click("Reverse app → pay-2")
   split(tab, "pay-2")
@@ -165,7 +145,7 @@ test "a restored reference stays restored when its target is split" {
 }
 
 test "a correction says how many decisions have lost their changes, and Undo brings them back" {
-  tab = open_with_pasted("app 100 -> billing\nbilling 500", "app 90 -> pay\npay 900")
+  tab = open_with("app 100 -> billing\nbilling 500", "app 90 -> pay\npay 900")
   tab.click("Reverse app → pay")
   tab.click("Accept the rest")
   pair_by_hand(tab, "billing", "pay")
@@ -176,7 +156,7 @@ test "a correction says how many decisions have lost their changes, and Undo bri
 }
 
 test "a decision that Compare drops is counted, even if it brings back a hidden one" {
-  tab = open_with_pasted("app 100 -> billing\nbilling 500", "app 90 -> pay\npay 900")
+  tab = open_with("app 100 -> billing\nbilling 500", "app 90 -> pay\npay 900")
   tab.click("Reverse app → pay")
   pair_by_hand(tab, "billing", "pay")
   tab.click("Accept app")
@@ -187,8 +167,8 @@ test "a decision that Compare drops is counted, even if it brings back a hidden 
 fn with_pay_at(bytes: Int) -> Text { "app 100 -> pay\npay {bytes} @Pay" }
 
 test "a reversed growth ends once it has become a saving" {
-  tab = open_with_pasted(with_pay_at(500), with_pay_at(900))
-  page_helpers.set_limit(tab, 550)
+  tab = open_with(with_pay_at(500), with_pay_at(900))
+  page_helpers.set_limit(tab, "550")
   tab.click("Reverse pay")
   compare_latest(tab, with_pay_at(600))
   expect is_reversed(tab, "pay") and not tab.is_visible(one_dropped)
@@ -202,18 +182,18 @@ test "a reversed growth ends once it has become a saving" {
   tab.click("Undo")
   expect tab.count(css(".team")) == 1
   tab.click("Changes")
-  expect is_reversed(tab, "pay") and tab.texts(css(".changes .charge")) == ["+100 B"]
+  expect is_reversed(tab, "pay") and charges(tab) == ["+100 B"]
 }
 
 test "a reversed saving ends once it has become a growth" {
-  tab = open_with_pasted(with_pay_at(500), with_pay_at(300))
+  tab = open_with(with_pay_at(500), with_pay_at(300))
   tab.click("Reverse pay")
   compare_latest(tab, with_pay_at(900))
   expect decided(tab) == 0 and tab.is_visible(one_dropped)
 }
 
 test "a decision about a size holds only while the previous size is what it was" {
-  tab = open_with_pasted(with_pay_at(500), with_pay_at(900))
+  tab = open_with(with_pay_at(500), with_pay_at(900))
   button = each("Accept pay", "Reverse pay")
   tab.click(button)
   compare_latest(tab, with_pay_at(920))
@@ -225,11 +205,11 @@ test "a decision about a size holds only while the previous size is what it was"
   expect decided(tab) == 0 and tab.is_visible(one_dropped) and tab.count(css(".toast")) == 1
   tab.click("Undo")
   expect tab.attribute(button, "aria-pressed") == "true"
-  expect tab.texts(css(".changes .charge")) == ["+420 B"]
+  expect charges(tab) == ["+420 B"]
 }
 
 test "an acceptance lapses, and isn't dropped, if just the latest size outgrows it" {
-  tab = open_with_pasted(with_pay_at(500), with_pay_at(900))
+  tab = open_with(with_pay_at(500), with_pay_at(900))
   tab.click("Accept pay")
   compare_latest(tab, with_pay_at(941))
   expect tab.is_visible("1 acceptance has lapsed: pay grew from 400 B to 441 B.")
@@ -237,16 +217,16 @@ test "an acceptance lapses, and isn't dropped, if just the latest size outgrows 
 }
 
 test "a reversed growth isn't handed on to the next likeliest pair" {
-  tab = open_with_pasted(
+  tab = open_with(
     "app 100 -> pay-1, pay-2\npay-1 800 @Pay\npay-2 5000 @Pay",
     "app 100 -> pay-3\npay-3 900 @Pay",
   )
-  page_helpers.set_limit(tab, 950)
+  page_helpers.set_limit(tab, "950")
   tab.click("Suggest a way to fit")
   expect is_reversed(tab, "pay-3") and projected(tab) == "900 B"
 
   split(tab, "pay-3")
-  expect tab.texts(css(".changes tbody strong")) == ["app → pay-1", "pay-3"]
+  expect rows(tab) == ["app → pay-1", "pay-3"]
   expect decided(tab) == 0 and tab.has_text(css(".verdict"), "50 B over the limit")
   expect tab.is_visible("Dropped 1 decision whose change has gone. Undo brings it back.")
   tab.click("Undo")
@@ -254,7 +234,7 @@ test "a reversed growth isn't handed on to the next likeliest pair" {
 }
 
 test "a reversal doesn't apply to the earlier builds that come back when the latest weren't saved" {
-  tab = open_with_pasted(with_pay_at(500), with_pay_at(300))
+  tab = open_with(with_pay_at(500), with_pay_at(300))
   earlier = tab.stored(:local, "listings")
   compare_latest(tab, with_pay_at(900))
   tab.click("Reverse pay")
@@ -265,13 +245,9 @@ test "a reversal doesn't apply to the earlier builds that come back when the lat
   expect is_reversed(tab, "pay")
 }
 
-// The corrections and decisions are as the page used to save them.
-fn open_saved(previous: Str, latest: Str, corrected: Str, chosen: Str) -> BrowserTab {
-  tab = open_tab("/")
-  tab.store(:local, "listings", json.encode(Pasted { previous, latest }))
-  tab.store(:local, "choices", "\{\"corrections\":{corrected},\"decisions\":{chosen}}")
-  tab.reload()
-  tab
+// The choices as the first version of the page saved them.
+fn first_choices(decided_keys: Str, corrected: Str = "\{}") -> Text {
+  "\{\"corrections\":{corrected},\"decisions\":{decided_keys}}"
 }
 
 test "a restore that an earlier page's correction had lost opens on its reference" {
@@ -282,8 +258,10 @@ test "a restore that an earlier page's correction had lost opens on its referenc
   tab = open_saved(
     "app 100 -> pay-1\npay-1 500",
     "app 100 -> shell\nshell 10 -> pay-2\npay-2 500",
-    corrected,
-    "\{\"added app → shell\":\"reversed\",\"removed {key}\":\"reversed\"}",
+    first_choices(
+      "\{\"added app → shell\":\"reversed\",\"removed {key}\":\"reversed\"}",
+      corrected,
+    ),
   )
   expect is_reversed(tab, title) and projected(tab) == "600 B" and tab.is_disabled("Undo")
 }
@@ -292,8 +270,10 @@ test "a reversal that an earlier page's split had hidden comes back to its own p
   tab = open_saved(
     "app 100 -> pay-1, ads\npay-1 800\nads 5000",
     "app 100 -> pay-3\npay-3 900",
-    `{"unpaired":[{"previous":"pay-1","latest":"pay-3"}]}`,
-    `{"resized pay-3":"reversed"}`,
+    first_choices(
+      `{"resized pay-3":"reversed"}`,
+      `{"unpaired":[{"previous":"pay-1","latest":"pay-3"}]}`,
+    ),
   )
   partner = each("pay-1", "ads")
   pair_by_hand(tab, partner, "pay-3")
@@ -301,7 +281,7 @@ test "a reversal that an earlier page's split had hidden comes back to its own p
 }
 
 test "a reversal that was saved with no sizes has those of the saved builds" {
-  tab = open_saved(with_pay_at(500), with_pay_at(900), "\{}", `{"resized pay":"reversed"}`)
+  tab = open_saved(with_pay_at(500), with_pay_at(900), first_choices(`{"resized pay":"reversed"}`))
   expect is_reversed(tab, "pay") and tab.count(css(".toast")) == 0
   compare_latest(tab, with_pay_at(600))
   expect is_reversed(tab, "pay")
@@ -313,8 +293,7 @@ test "decisions that were saved before a move was paired follow it, or are told 
   tab = open_saved(
     "main 100 -> a/404.tsx, nav\nnav 50 -> a/404.tsx\na/404.tsx 1000",
     "main 100 -> b/404.tsx, nav\nnav 50\nb/404.tsx 1020",
-    "\{}",
-    `{"added main → b/404.tsx":"accepted","removed nav → a/404.tsx":"reversed"}`,
+    first_choices(`{"added main → b/404.tsx":"accepted","removed nav → a/404.tsx":"reversed"}`),
   )
   expect is_reversed(tab, "nav → b/404.tsx") and decided(tab) == 1
   expect tab.is_visible(
@@ -328,21 +307,18 @@ test "decisions that were saved before a move was paired follow it, or are told 
 }
 
 test "an acceptance that was saved with no sizes doesn't cover the next release" {
-  tab = open_saved(with_pay_at(500), with_pay_at(900), "\{}", `{"resized pay":"accepted"}`)
+  tab = open_saved(with_pay_at(500), with_pay_at(900), first_choices(`{"resized pay":"accepted"}`))
   expect is_accepted(tab, "pay")
   compare_both(tab, with_pay_at(900), with_pay_at(1340))
   expect decided(tab) == 0 and tab.is_visible(one_dropped)
 }
 
 test "a decision about a size ends with its partner, even if the next one is as large" {
-  tab = open_with_pasted(
-    "app 100 -> pay-1, pay-2\npay-1 800\npay-2 800",
-    "app 100 -> pay-3\npay-3 900",
-  )
+  tab = open_with("app 100 -> pay-1, pay-2\npay-1 800\npay-2 800", "app 100 -> pay-3\npay-3 900")
   tab.click("Accept pay-3")
   split(tab, "pay-3")
-  expect tab.texts(css(".changes tbody strong")) == ["pay-3", "app → pay-1"]
-  expect tab.texts(css(".changes .charge"))[0] == "+100 B" and decided(tab) == 0
+  expect rows(tab) == ["pay-3", "app → pay-1"]
+  expect charges(tab)[0] == "+100 B" and decided(tab) == 0
   expect tab.is_visible("Dropped 1 decision whose change has gone. Undo brings it back.")
   tab.click("Undo")
   expect is_accepted(tab, "pay-3")
@@ -363,7 +339,7 @@ const new_wallet_report = `
   `
 
 test "a restored reference stays restored through corrections to names that have spaces" {
-  tab = open_with_pasted(old_pay_report, new_wallet_report)
+  tab = open_with(old_pay_report, new_wallet_report)
   tab.click("Reverse main.js → shell.js")
   tab.click("Reverse main.js → Old Pay.js")
   expect projected(tab) == "600 B"
@@ -394,7 +370,7 @@ const saved_after_split = `
   `
 
 test "the choices are saved in the form that a page which is still open can read" {
-  tab = open_with_pasted(with_map_1, with_map_2(900))
+  tab = open_with(with_map_1, with_map_2(900))
   tab.click("Accept pay")
   tab.click("Reverse map-2")
   compare_latest(tab, with_map_2(920))
@@ -403,14 +379,7 @@ test "the choices are saved in the form that a page which is still open can read
 }
 
 test "what was saved opens with its weights, its sizes and its hidden decisions" {
-  tab = open_tab("/")
-  tab.store(:local, "listings", json.encode(Pasted {
-    previous: with_map_1,
-    latest: with_map_2(920),
-  }))
-
-  tab.store(:local, "choices", saved_after_split)
-  tab.reload()
+  tab = open_saved(with_map_1, with_map_2(920), saved_after_split)
   expect tab.count(css(".toast")) == 0 and is_accepted(tab, "pay") and decided(tab) == 1
   pair_by_hand(tab, "map-1", "map-2")
   expect is_reversed(tab, "map-2")

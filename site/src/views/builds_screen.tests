@@ -1,5 +1,5 @@
 import test_tabs { css, open_tab }
-import ../page_helpers { open_with }
+import ../page_helpers { charges, compare_latest, open_with, projection, rows, split, verdict }
 
 with test_tabs
 
@@ -17,8 +17,8 @@ test "pasted builds replace the example, and outlast a reload" {
   ]
   tab.click("Compare")
   tab.reload()
-  expect tab.texts(css(".verdict h2")) == ["1.00 MB over the limit"]
-  expect tab.texts(css(".changes tbody strong")) == ["app → maps"]
+  expect verdict(tab) == "1.00 MB over the limit"
+  expect rows(tab) == ["app → maps"]
   expect not tab.is_visible("paste your own builds")
 }
 
@@ -40,7 +40,7 @@ test "a half-finished edit waits on another screen, until it's discarded" {
   tab.click("Builds")
   tab.type("Latest build", "app ")
   tab.click("Changes")
-  expect tab.texts(css(".verdict h2")) == ["4.05 MB over the limit"]
+  expect verdict(tab) == "4.05 MB over the limit"
   tab.click("Go back to them")
   expect tab.value("Latest build") == "app "
   tab.click("Discard edits")
@@ -60,26 +60,25 @@ test "a circle with no way in is pointed out" {
 test "a new circle starts at the entry point that the previous build had" {
   latest = "app 100 -> pay, chat\npay 200\nchat 500 -> app"
   tab = open_with("app 100 -> pay\npay 200", latest)
-  expect tab.texts(css(".changes tbody strong")) == ["app → chat"]
-  expect tab.texts(css(".changes .charge")) == ["+500 B"]
+  expect rows(tab) == ["app → chat"]
+  expect charges(tab) == ["+500 B"]
   expect tab.texts(css(".changes .saving")) == ["Saves 500 B"]
   expect tab.is_visible("No two changes share anything.")
   tab.click("Builds")
   expect tab.count(css(".reading .warning")) == 0
 
-  page_helpers.compare_latest(tab, "{latest}\nentry: chat")
+  compare_latest(tab, "{latest}\nentry: chat")
   expect tab.texts(css(".shared tbody strong")) == ["chat"]
   expect tab.texts(css(".shared .charge")) == ["+500 B"]
   tab.click("Reverse app → chat")
-  expect tab.texts(css(".verdict p")) == ["Projected 800 B · the same as the latest build"]
+  expect projection(tab) == "Projected 800 B · the same as the latest build"
 }
 
 test "the warning of a circle follows an entry point's rename, and the corrections to it" {
   tab = open_with("app-1 100", "app-2 100 -> chat\nchat 500 -> app-2")
   tab.click("Builds")
   expect tab.count(css(".reading .warning")) == 0
-  tab.click("Renames")
-  tab.click("app-2 is not a rename")
+  split(tab, "app-2")
   tab.click("Builds")
   expect tab.has_text(css(".reading .warning"), "app-2 and chat refer to each other")
 }
@@ -115,12 +114,9 @@ test "a file goes to the side that it was opened for" {
 
 test "comparing other builds keeps the corrections" {
   tab = open_with("app 1 -> map-1\nmap-1 100", "app 1 -> map-2\nmap-2 100")
-  tab.click("Renames")
-  tab.click("map-2 is not a rename")
-  tab.click("Builds")
-  tab.type("Latest build", "app 1 -> map-2\nmap-2 101")
-  tab.click("Compare")
-  expect tab.texts(css(".changes tbody strong")) == ["app → map-2", "app → map-1"]
+  split(tab, "map-2")
+  compare_latest(tab, "app 1 -> map-2\nmap-2 101")
+  expect rows(tab) == ["app → map-2", "app → map-1"]
 }
 
 test "a decision lasts only as long as its change does" {
@@ -128,14 +124,10 @@ test "a decision lasts only as long as its change does" {
   tab = open_with("app 1", with_both)
   tab.click("Reverse app → maps")
   tab.click("Reverse app → chat")
-  for latest in ["chat 70\napp 1 -> chat", with_both] {
-    tab.click("Builds")
-    tab.type("Latest build", latest)
-    tab.click("Compare")
-  }
+  for latest in ["chat 70\napp 1 -> chat", with_both] { compare_latest(tab, latest) }
 
   expect tab.is_visible("Kept 1 earlier decision.")
-  expect tab.texts(css(".verdict p")) == ["Projected 501 B · 70 B less than the latest build"]
+  expect projection(tab) == "Projected 501 B · 70 B less than the latest build"
 }
 
 test "the page works when the browser can't save" {
@@ -146,7 +138,7 @@ test "the page works when the browser can't save" {
   tab.type("Latest build", "app 1 -> maps\nmaps 500")
   tab.click("Compare")
   tab.click("Reverse app → maps")
-  expect tab.texts(css(".verdict p")) == ["Projected 1 B · 500 B less than the latest build"]
+  expect projection(tab) == "Projected 1 B · 500 B less than the latest build"
 }
 
 test "the fields follow another tab's builds, unless they've been edited" {
@@ -171,7 +163,7 @@ test "a look at the example doesn't cost the developer their builds and decision
   tab.click("Builds")
   expect tab.value("Previous build") == "app 1"
   tab.reload()
-  expect tab.texts(css(".verdict p")) == ["Projected 1 B · 500 B less than the latest build"]
+  expect projection(tab) == "Projected 1 B · 500 B less than the latest build"
 }
 
 test "a build that's waiting for the other one outlasts a reload" {

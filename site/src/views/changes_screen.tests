@@ -1,14 +1,13 @@
 // What the page does with the size in "Ignore changes under".
 import test_tabs { BrowserTab, css, open_tab }
 import ../page_helpers {
-  compare_latest, ignore_under, nudged, open_with, open_with_nudges, set_limit,
+  charges, compare_latest, decided, ignore_under, is_accepted, nudged, open_with, open_with_nudges,
+  projected, reload_with_choices, rows, set_limit, verdict,
 }
 
 with test_tabs
 
 const all_four: List<Text> = ["app → ads", "help", "pay", "feed"]
-
-fn rows(tab: BrowserTab) -> List<Text> { tab.texts(css(".changes tbody strong")) }
 
 fn accepted(tab: BrowserTab) -> Int { tab.count(css(".changes .accept[aria-pressed=true]")) }
 
@@ -19,7 +18,7 @@ test "a change that's under the size has no row, and isn't counted on the tab" {
     ignore_under(tab, size)
     expect rows(tab) == all_four[..count] and tab.texts(css(".count")) == ["{count}"]
     expect tab.count(css(".ignored")) == if count == 4 { 0 } else { 1 }
-    expect tab.texts(css(".verdict strong")) == ["3.3 KB"]
+    expect projected(tab) == "3.3 KB"
     expect tab.is_visible("The five steps add up to +800 B.")
   }
 }
@@ -29,12 +28,12 @@ const lower_size = "Small changes were ignored, so a lower size may help."
 test "a suggestion passes over small growth, and says so if it then finds no way" {
   tab = open_with_nudges()
   ignore_under(tab, "100")
-  set_limit(tab, 2500)
+  set_limit(tab, "2500")
   tab.click("Suggest a way to fit")
   expect tab.is_visible("Reversed app → ads and help.")
 
   tab.click("Clear decisions")
-  set_limit(tab, 2460)
+  set_limit(tab, "2460")
   tab.click("Suggest a way to fit")
   expect tab.is_visible("No way to fit was found. Try a smaller cut by hand. {lower_size}")
 
@@ -53,7 +52,7 @@ test "a lower size isn't advised for a small saving, but is for an acceptance th
   )
   tab.click("{decision} pay")
   ignore_under(tab, "100")
-  set_limit(tab, 2459)
+  set_limit(tab, "2459")
   tab.click("Suggest a way to fit")
   expect tab.is_visible("No way to fit was found. {advice}")
 }
@@ -87,8 +86,8 @@ test "accepting the rest passes over small changes, which are undecided once the
   compare_latest(tab, nudged(pay: 700, feed: 300))
   expect tab.value("Ignore changes under") == "100 B"
   expect rows(tab) == ["app → ads", "pay", "help", "feed"]
-  expect tab.count(css(".changes [aria-pressed=true]")) == 2
-  expect ["app → ads", "help"].all(it => tab.attribute("Accept {it}", "aria-pressed") == "true")
+  expect decided(tab) == 2
+  expect ["app → ads", "help"].all(it => is_accepted(tab, it))
 }
 
 test "the trimming lists don't count a small change as undecided" {
@@ -130,14 +129,14 @@ test "a reference keeps its row for what it alone keeps, whatever has been rever
   tab = open_with("app 100 -> pay\npay 500", "app 100 -> shell\nshell 10 -> pay\npay 500")
   ignore_under(tab, "500")
   expect rows(tab) == ["app → shell", "app → pay"] and tab.count(css(".ignored")) == 0
-  expect tab.texts(css(".changes .charge")) == ["+10 B", "0 B"]
+  expect charges(tab) == ["+10 B", "0 B"]
 
   ignore_under(tab, "511")
   expect rows(tab) == []
   expect tab.texts(css(".ignored")) == ["Ignored: 2 changes under 511 B, for +10 B in all."]
 
   ignore_under(tab, "510")
-  expect rows(tab) == ["app → shell"] and tab.texts(css(".changes .charge")) == ["+10 B"]
+  expect rows(tab) == ["app → shell"] and charges(tab) == ["+10 B"]
   expect tab.texts(css(".ignored")) == ["Ignored: 1 change under 510 B, for 0 B in all."]
 
   ignore_under(tab, "500")
@@ -151,7 +150,7 @@ test "each table sums up the rows that it leaves out" {
     "app 8 -> pay, maps, chat\npay 20\nmaps 500 -> util\nchat 9 -> util\nutil 80",
   )
   ignore_under(tab, "90")
-  expect rows(tab) == ["app → maps"] and tab.texts(css(".changes .charge")) == ["+500 B"]
+  expect rows(tab) == ["app → maps"] and charges(tab) == ["+500 B"]
   expect tab.texts(css(".ignored")) == [
     "Ignored: 5 changes under 90 B, for −14 B in all.",
     "Ignored: 2 lines under 90 B, for +50 B in all.",
@@ -181,15 +180,13 @@ test "the size is read, refused, undone and saved as the limit is" {
 
 test "what was saved without a size opens with none, and with all of its decisions" {
   tab = open_with_nudges()
-  tab.store(
-    :local,
-    "choices",
+  reload_with_choices(
+    tab,
     `{"limit":2500,"corrections":{"paired":[],"unpaired":[]},"decisions":{"resized pay":"accepted","resized help":"reversed"},"weights":{"resized pay":40}}`,
   )
-  tab.reload()
   expect tab.value("Ignore changes under") == "" and rows(tab) == all_four
-  expect tab.attribute("Accept pay", "aria-pressed") == "true"
-  expect tab.texts(css(".verdict h2")) == ["700 B over the limit"]
+  expect is_accepted(tab, "pay")
+  expect verdict(tab) == "700 B over the limit"
 }
 
 test "an acceptance of a small change is kept, and lapses while it's out of sight" {
@@ -238,7 +235,7 @@ fn other_screens(tab: BrowserTab) -> List<Text> {
 
 test "the rows that are left are in view, even if the table was on a later page" {
   libraries = List.filled_by(30, n => "app -> lib{n}\nlib{n} {n + 1}").join("\n")
-  tab = page_helpers.open_with_pasted("app 1", "app 1\n{libraries}")
+  tab = open_with("app 1", "app 1\n{libraries}")
   tab.click("Next page")
   expect rows(tab).size == 5
   ignore_under(tab, "29")
@@ -268,7 +265,7 @@ test "the only way into a circle keeps its row for the whole circle, in either b
     "app 100 -> a, b\na 10\nb 10 -> y\n{circle}",
   )
   ignore_under(tab, "900")
-  expect rows(tab) == ["b → y", "a → x"] and tab.texts(css(".changes .charge")) == ["0 B", "0 B"]
+  expect rows(tab) == ["b → y", "a → x"] and charges(tab) == ["0 B", "0 B"]
   expect tab.texts(css(".changes .saving"))[0] == "Saves 900 B"
   ignore_under(tab, "901")
   expect rows(tab) == []

@@ -1,6 +1,6 @@
 // The figures that these tests expect were added up by hand from the listings in example/.
 import test_tabs { BrowserTab, css, open_tab }
-import ../page_helpers { ignore_under, open_with, open_with_nudges }
+import ../page_helpers { ignore_under, open_with, open_with_nudges, projection, rows }
 
 with test_tabs
 
@@ -20,7 +20,7 @@ test "the largest change is explained first, with its shared baggage apart" {
 test "a feature can stay while its heaviest part is cut" {
   tab = open_tab("/")
   tab.click("Reverse rewards → confetti-3d from here")
-  expect tab.texts(css(".verdict p")) == ["Projected 18.91 MB · 1.14 MB less than the latest build"]
+  expect projection(tab) == "Projected 18.91 MB · 1.14 MB less than the latest build"
   expect tab.texts(css(".components .out")) == ["confetti-3d"]
   expect tab.texts(css(".decision .saving")) == ["Saves 327 KB"]
   expect tab.is_visible("Reverse rewards → confetti-3d")
@@ -88,7 +88,7 @@ test "a new component's reference to an old one can be cut too" {
   tab.click("chat → pdf")
   expect tab.is_visible("chat is new too, so any growth here is charged to what pulled it in.")
   tab.click("Reverse this change")
-  expect tab.texts(css(".verdict p")) == ["Projected 21 B · 500 B less than the latest build"]
+  expect projection(tab) == "Projected 21 B · 500 B less than the latest build"
 }
 
 test "a long list starts with its largest, and shows more on request" {
@@ -105,7 +105,7 @@ test "a cut inside shared baggage frees part of it" {
   select(tab, "payments → card-scan")
   tab.click("Reverse vision-core → gpu-kernels from here")
   expect tab.texts(css(".shared td:last-child")) == ["Partly freed", "Stays"]
-  expect tab.texts(css(".verdict p")) == ["Projected 19.55 MB · 499 KB less than the latest build"]
+  expect projection(tab) == "Projected 19.55 MB · 499 KB less than the latest build"
 }
 
 test "a component that's now reached another way is shown by its latest route" {
@@ -169,7 +169,7 @@ test "a change becomes small when its reversal is taken back, wherever that's do
   select(tab, "app → chat")
   expect selected(tab) == ["app → chat"]
   tab.click(each("Reverse this change", "Accept app → chat", "Reverse app → chat on the map"))
-  expect selected(tab) == ["app → maps"] and tab.count(css(".changes tbody strong")) == 1
+  expect selected(tab) == ["app → maps"] and rows(tab).size == 1
 }
 
 test "small cuts and small baggage are still offered inside a change, and can be opened" {
@@ -186,9 +186,9 @@ test "small cuts and small baggage are still offered inside a change, and can be
   tab.click("chat → emoji")
   expect selected(tab) == ["chat → emoji"]
   tab.click("Accept this change")
-  expect selected(tab) == ["chat → emoji"] and tab.count(css(".changes tbody strong")) == 2
+  expect selected(tab) == ["chat → emoji"] and rows(tab).size == 2
   tab.click("Reverse this change")
-  expect selected(tab) == ["chat → emoji"] and tab.count(css(".changes tbody strong")) == 3
+  expect selected(tab) == ["chat → emoji"] and rows(tab).size == 3
   tab.click("Reverse this change")
   expect selected(tab) == ["app → chat"]
 }

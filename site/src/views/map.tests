@@ -1,7 +1,5 @@
-import json
 import test_tabs { BrowserTab, css, open_blank_tab, open_tab, wait }
-import ../page_helpers { ignore_under, open_with, open_with_nudges }
-import ../pasted { Pasted }
+import ../page_helpers { compare_latest, ignore_under, open_with, open_with_nudges, store_builds }
 
 with test_tabs
 
@@ -50,7 +48,7 @@ test "a long name is shown whole if the map has room, and otherwise by its end" 
   name = "com.example.payments.receipts"
   tab = open_with("app 1", "app 1 -> {name}\n{name} 9")
   expect tab.texts(css(".box .name")) == ["app", name]
-  page_helpers.compare_latest(tab, "app 1 -> {name}\n{name} 9 -> a\na 1 -> b\nb 1 -> c\nc 1")
+  compare_latest(tab, "app 1 -> {name}\n{name} 9 -> a\na 1 -> b\nb 1 -> c\nc 1")
   expect tab.texts(css(".box .name"))[1] == "…ments.receipts"
 }
 
@@ -145,11 +143,7 @@ fn open_with_forty_files(
   tab = open_blank_tab()
   tab.resize(width, 800)
   tab.visit("/")
-  tab.store(:local, "listings", json.encode(Pasted {
-    previous: "{before}main 1",
-    latest: "{after}main 1",
-  }))
-
+  store_builds(tab, "{before}main 1", "{after}main 1")
   tab.reload()
   wait(1s)
   tab

@@ -1,5 +1,7 @@
 import test_tabs { BrowserTab, becomes_true, css, open_tab }
-import ../page_helpers { open_with_pasted, open_with_long_tables, set_limit }
+import ../page_helpers {
+  charges, compare_both, open_with, open_with_long_tables, projected, rows, set_limit, split, teams,
+}
 
 with test_tabs
 
@@ -30,9 +32,8 @@ test "the example's three renames are listed with their evidence" {
 }
 
 test "splitting a pair moves bytes between the steps, and leaves their sum alone" {
-  tab = open_renames()
-  tab.click("qr-scanner is not a rename")
-  tab.click("Changes")
+  tab = open_tab("/")
+  split(tab, "qr-scanner")
   expect tab.texts(css(".balance .figure")) == [
     "14,090,748 B", "+4,521,824 B", "+2,643,280 B", "+395,960 B", "−136,600 B", "−1,463,430 B",
     "20,051,782 B",
@@ -94,8 +95,8 @@ test "swapping one feature for another renames only what has moved" {
     src/wallet/Card.tsx 950
     {new_dayjs} 20000
     """
-  tab = open_with_pasted(previous, latest)
-  expect tab.texts(css(".changes tbody strong"))[2] == "src/main.ts → src/features/rewards/index.ts"
+  tab = open_with(previous, latest)
+  expect rows(tab)[2] == "src/main.ts → src/features/rewards/index.ts"
   expect tab.texts(css(".changes .charge small"))[2] == "+2,620 B"
 
   tab.click("Renames")
@@ -120,33 +121,33 @@ fn kit_in(folder: Str) -> Text {
 }
 
 test "moving a folder with files of 0 B gives no changes" {
-  tab = open_with_pasted(kit_in("src/ui"), kit_in(each("lib/ui", "src/kit")))
-  expect tab.count(css(".changes tbody strong")) == 0
+  tab = open_with(kit_in("src/ui"), kit_in(each("lib/ui", "src/kit")))
+  expect rows(tab).size == 0
   tab.click("Renames")
   expect tab.count(css(".renames tbody strong")) == 5
 }
 
 test "growth in a folder that has moved is charged to the team that brought it" {
   chart = "lib/ui/index.ts -> lib/ui/Chart.ts\nlib/ui/Chart.ts 900"
-  tab = open_with_pasted(kit_in("src/ui"), "{kit_in("lib/ui")}\n{chart}")
-  expect tab.texts(css(".changes tbody strong")) == ["lib/ui/index.ts → lib/ui/Chart.ts"]
-  expect tab.texts(css(".changes td:nth-child(2)")) == ["Kit"]
-  expect tab.texts(css(".changes .charge")) == ["+900 B"]
-  set_limit(tab, 700)
+  tab = open_with(kit_in("src/ui"), "{kit_in("lib/ui")}\n{chart}")
+  expect rows(tab) == ["lib/ui/index.ts → lib/ui/Chart.ts"]
+  expect teams(tab) == ["Kit"]
+  expect charges(tab) == ["+900 B"]
+  set_limit(tab, "700")
   tab.click("Suggest a way to fit")
   expect tab.is_visible("Reversed lib/ui/index.ts → lib/ui/Chart.ts.")
-  expect tab.texts(css(".verdict strong")) == ["600 B"]
+  expect projected(tab) == "600 B"
 }
 
 test "a moved file whose name looks like a hash is paired, and a suggestion keeps it" {
   file = each("404.tsx", "2fa.tsx", "b2b.tsx")
-  tab = open_with_pasted(
+  tab = open_with(
     "src/main.ts 100 -> src/pages/{file}\nsrc/pages/{file} 1000",
     "src/main.ts 100 -> src/routes/{file}\nsrc/routes/{file} 1020",
   )
-  expect tab.texts(css(".changes tbody strong")) == ["src/routes/{file}"]
-  expect tab.texts(css(".changes .charge")) == ["+20 B"]
-  set_limit(tab, 1100)
+  expect rows(tab) == ["src/routes/{file}"]
+  expect charges(tab) == ["+20 B"]
+  set_limit(tab, "1100")
   tab.click("Suggest a way to fit")
   expect tab.is_visible("Reversed src/routes/{file}.") and tab.is_visible("Exactly at the limit")
   tab.click("Renames")
@@ -155,12 +156,12 @@ test "a moved file whose name looks like a hash is paired, and a suggestion keep
 }
 
 test "an index in a folder with a new name is a rename only if it has references to keep" {
-  tab = open_with_pasted("app 100\nads/index.ts 500", "app 100\nchat/index.ts 500")
-  expect tab.texts(css(".changes .charge")) == ["+500 B", "−500 B"]
+  tab = open_with("app 100\nads/index.ts 500", "app 100\nchat/index.ts 500")
+  expect charges(tab) == ["+500 B", "−500 B"]
   tab.click("Renames")
   expect tab.is_visible("Nothing looks like a rename.")
 
-  page_helpers.compare_both(
+  compare_both(
     tab,
     "app 100 -> ads/index.ts\nads/index.ts 0",
     "app 100 -> chat/index.ts\nchat/index.ts 0",

@@ -1,6 +1,6 @@
 // The figures that these tests expect were added up by hand from the listings in example/.
 import test_tabs { BrowserTab, css, open_tab }
-import ../page_helpers { open_with, open_with_pasted }
+import ../page_helpers { open_with, projected, teams }
 
 with test_tabs
 
@@ -63,7 +63,7 @@ test "a restored reference says that it's needed when the cuts alone would drop 
 
   tab.click("Changes")
   show_lists_after(tab, ["app → shell"])
-  expect tab.texts(css(".verdict strong")) == ["600 B"]
+  expect projected(tab) == "600 B"
   expect tab.texts(css(".team li small")) == ["Drops shell.", "Needed to keep pay in the app."]
   tab.click("Copy for No team")
   expect tab.copied() == """
@@ -124,7 +124,7 @@ test "work on a component that has moved goes to its new team" {
 
 test "team names that differ only in case are one team" {
   tab = open_with("app 100 @core -> db\ndb 10 @core", "app 200 @Core -> db\ndb 20 @core")
-  expect tab.texts(css(".changes td:nth-child(2)")) == ["Core", "Core"]
+  expect teams(tab) == ["Core", "Core"]
   show_lists_after(tab, ["app", "db"])
   expect tab.texts(css(".cards h2")) == ["Core"]
   expect tab.texts(css(".cards .amount")) == ["Saves 110 B"]
@@ -178,7 +178,7 @@ test "a reversal with a part in two joint savings shows both, and each team is n
 
 test "a list that can't name all that it drops names the largest" {
   libraries = List.filled_by(12, n => "feed -> lib{n + 1}\nlib{n + 1} {10 * (n + 1)}")
-  tab = open_with_pasted("app 100", "app 100 -> feed\nfeed 1\n{libraries.join("\n")}")
+  tab = open_with("app 100", "app 100 -> feed\nfeed 1\n{libraries.join("\n")}")
   tab.click("Reverse app → feed")
   tab.click("Trimming lists")
   tab.click("Download")
