@@ -1,7 +1,4 @@
-import json
 import ./builders { named, plan_of, plan_with, review_of }
-import ./listing
-import ./saved_choices { SavedChoices }
 import ./sketch { Renaming, Sketch, SketchedCorrection, Slot }
 import ./slow_models { plain_subject, plain_weight, superseded }
 
@@ -290,19 +287,6 @@ test "a new component's own reference weighs what it alone keeps" {
 test "an accepted saving only lapses once it has become growth" {
   expect lapses_after_accepting("resized app", "app 100", "app 10", "app 99") == []
   expect lapses_after_accepting("resized app", "app 100", "app 10", "app 101") == ["app -90 1"]
-}
-
-test "an acceptance with no saved weight, which a correction had hidden, comes back as it was" {
-  (previous, latest) = ("app 1 -> map-1\nmap-1 100", "app 1 -> map-2\nmap-2 120")
-  var choices = json.decode<SavedChoices>(`{"decisions":{"resized map-2":"accepted"}}`).choices()
-  choices.corrections.unpair(renames.Names { previous: "map-1", latest: "map-2" })
-  split = Review(listing.parse(previous), listing.parse(latest), choices.corrections)
-  paired = review_of(previous, latest)
-  expect old_saves.upgrade_keys(edit choices.decided, split, choices.corrections) == 1
-  expect choices.follow_correction(split, paired).lapses == []
-
-  grown = review_of(previous, "app 1 -> map-2\nmap-2 123")
-  expect described(choices.follow_builds(paired, grown).lapses, grown) == ["map-2 20 23"]
 }
 
 test "a decision stays with its component when two of them swap names" {

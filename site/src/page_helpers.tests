@@ -98,6 +98,15 @@ fn only_text(tab: BrowserTab, selector: Str) -> Text {
   text
 }
 
+pub fn with_ads(bytes: Int) -> Text { "app 100 -> ads\nads {bytes}" }
+
+pub fn with_pay_at(bytes: Int) -> Text { "app 100 -> pay\npay {bytes} @Pay" }
+
+pub const one_dropped =
+  "Dropped 1 decision about other changes. Undo goes back to the earlier builds."
+
+pub const ads_lapsed = "1 acceptance has lapsed: app → ads grew from 500 B to 551 B."
+
 // Pay has grown by 40 B and feed has shrunk by 40 B. Help has grown by 100 B, and ads adds 700 B.
 pub fn open_with_nudges() -> BrowserTab {
   open_with(

@@ -1,7 +1,7 @@
 // Reports, from the Builds screen to the figures.
 import test_tabs { BrowserTab, css }
 import ./page_helpers {
-  compare_both, decided, open_saved, open_with, paste_over, projected, projection, set_limit,
+  compare_both, decided, open_with, paste_over, projected, projection, set_limit,
 }
 import ./report_cases { first_report, second_report }
 
@@ -139,9 +139,4 @@ test "a file called “the build” has decisions of its own" {
   tab.click(css(".changes tr:first-child .reverse"))
   expect tab.count(css(".changes .reverse")) == 2
   expect decided(tab) == 1
-}
-
-test "a listing that an earlier page saved still opens if it starts with a brace" {
-  tab = open_saved("\{app} 100", "\{app} 100 -> ads\nads 500")
-  expect figures(tab) == ["\{app} → ads", "+500 B", "Saves 500 B"]
 }

@@ -1,16 +1,11 @@
 // What becomes of the decisions when the builds or their renames change.
 import test_tabs { BrowserTab, css, open_tab }
 import ./page_helpers {
-  charges, compare_both, compare_latest, decided, is_accepted, is_reversed, open_saved, open_with,
-  pair_by_hand, projected, rows, split,
+  ads_lapsed, charges, compare_both, compare_latest, decided, is_accepted, is_reversed, one_dropped,
+  open_with, pair_by_hand, projected, rows, split, with_ads, with_pay_at,
 }
 
 with test_tabs
-
-fn with_ads(bytes: Int) -> Text { "app 100 -> ads\nads {bytes}" }
-
-const one_dropped = "Dropped 1 decision about other changes. Undo goes back to the earlier builds."
-const ads_lapsed = "1 acceptance has lapsed: app → ads grew from 500 B to 551 B."
 
 test "an acceptance lapses once its change is over a tenth heavier than when it was accepted" {
   tab = open_with("app 100", with_ads(500))
@@ -60,18 +55,6 @@ test "when many acceptances lapse, the largest are named and the rest are counte
     "5 acceptances have lapsed: app → e grew from 20 B to 5,000 B, app → f grew from 10 B to 4,000 B, app → c grew from 40 B to 3,000 B and 2 more."
   )
   expect tab.is_visible("Kept 1 earlier decision.") and tab.count(css(".toast")) == 2
-}
-
-test "an acceptance that was saved with no weight has its weight in the saved builds" {
-  tab = open_saved(
-    "app 100",
-    with_ads(500),
-    `{"limit":16000000,"corrections":{"paired":[],"unpaired":[]},"decisions":{"added app → ads":"accepted"}}`,
-  )
-  expect is_accepted(tab, "app → ads")
-  if each(false, true) { compare_latest(tab, with_ads(550)) }
-  compare_latest(tab, with_ads(551))
-  expect not is_accepted(tab, "app → ads") and tab.is_visible(ads_lapsed)
 }
 
 test "an acceptance lapses in every tab, whichever of them compares the builds" {
@@ -164,8 +147,6 @@ test "a decision that Compare drops is counted, even if it brings back a hidden 
   expect is_reversed(tab, "app → pay") and tab.is_visible(one_dropped)
 }
 
-fn with_pay_at(bytes: Int) -> Text { "app 100 -> pay\npay {bytes} @Pay" }
-
 test "a reversed growth ends once it has become a saving" {
   tab = open_with(with_pay_at(500), with_pay_at(900))
   page_helpers.set_limit(tab, "550")
@@ -245,74 +226,6 @@ test "a reversal doesn't apply to the earlier builds that come back when the lat
   expect is_reversed(tab, "pay")
 }
 
-// The choices as the first version of the page saved them.
-fn first_choices(decided_keys: Str, corrected: Str = "\{}") -> Text {
-  "\{\"corrections\":{corrected},\"decisions\":{decided_keys}}"
-}
-
-test "a restore that an earlier page's correction had lost opens on its reference" {
-  (corrected, key, title) = each(
-    (`{"paired":[{"previous":"pay-1","latest":"pay-2"}]}`, "app → pay-1", "app → pay-2"),
-    (`{"unpaired":[{"previous":"pay-1","latest":"pay-2"}]}`, "app → pay-2", "app → pay-1"),
-  )
-  tab = open_saved(
-    "app 100 -> pay-1\npay-1 500",
-    "app 100 -> shell\nshell 10 -> pay-2\npay-2 500",
-    first_choices(
-      "\{\"added app → shell\":\"reversed\",\"removed {key}\":\"reversed\"}",
-      corrected,
-    ),
-  )
-  expect is_reversed(tab, title) and projected(tab) == "600 B" and tab.is_disabled("Undo")
-}
-
-test "a reversal that an earlier page's split had hidden comes back to its own pair alone" {
-  tab = open_saved(
-    "app 100 -> pay-1, ads\npay-1 800\nads 5000",
-    "app 100 -> pay-3\npay-3 900",
-    first_choices(
-      `{"resized pay-3":"reversed"}`,
-      `{"unpaired":[{"previous":"pay-1","latest":"pay-3"}]}`,
-    ),
-  )
-  partner = each("pay-1", "ads")
-  pair_by_hand(tab, partner, "pay-3")
-  expect is_reversed(tab, "pay-3") == (partner == "pay-1")
-}
-
-test "a reversal that was saved with no sizes has those of the saved builds" {
-  tab = open_saved(with_pay_at(500), with_pay_at(900), first_choices(`{"resized pay":"reversed"}`))
-  expect is_reversed(tab, "pay") and tab.count(css(".toast")) == 0
-  compare_latest(tab, with_pay_at(600))
-  expect is_reversed(tab, "pay")
-  compare_latest(tab, with_pay_at(300))
-  expect decided(tab) == 0 and tab.is_visible(one_dropped)
-}
-
-test "decisions that were saved before a move was paired follow it, or are told of and kept" {
-  tab = open_saved(
-    "main 100 -> a/404.tsx, nav\nnav 50 -> a/404.tsx\na/404.tsx 1000",
-    "main 100 -> b/404.tsx, nav\nnav 50\nb/404.tsx 1020",
-    first_choices(`{"added main → b/404.tsx":"accepted","removed nav → a/404.tsx":"reversed"}`),
-  )
-  expect is_reversed(tab, "nav → b/404.tsx") and decided(tab) == 1
-  expect tab.is_visible(
-    "1 saved decision is about a change that has gone. Correcting the renames can bring it back."
-  )
-
-  tab.reload()
-  expect tab.count(css(".toast")) == 0
-  split(tab, "b/404.tsx")
-  expect is_accepted(tab, "main → b/404.tsx") and is_reversed(tab, "nav → a/404.tsx")
-}
-
-test "an acceptance that was saved with no sizes doesn't cover the next release" {
-  tab = open_saved(with_pay_at(500), with_pay_at(900), first_choices(`{"resized pay":"accepted"}`))
-  expect is_accepted(tab, "pay")
-  compare_both(tab, with_pay_at(900), with_pay_at(1340))
-  expect decided(tab) == 0 and tab.is_visible(one_dropped)
-}
-
 test "a decision about a size ends with its partner, even if the next one is as large" {
   tab = open_with("app 100 -> pay-1, pay-2\npay-1 800\npay-2 800", "app 100 -> pay-3\npay-3 900")
   tab.click("Accept pay-3")
@@ -352,38 +265,4 @@ test "a restored reference stays restored through corrections to names that have
   split(tab, "New Wallet.js")
   expect is_reversed(tab, "main.js → shell.js") and is_reversed(tab, "main.js → Old Pay.js")
   expect projected(tab) == "600 B" and decided(tab) == 2
-}
-
-fn with_map_2(pay: Int) -> Text { "app 100 -> pay, map-2\npay {pay}\nmap-2 120" }
-
-const with_map_1 = "app 100 -> pay, map-1\npay 500\nmap-1 100"
-
-// Pay was accepted at 900 B and is now 920 B. The reversal of map-2 is hidden by a split.
-const saved_after_split = `
-  {"limit":16000000,"ignore_under":0,
-  "corrections":{"paired":[],"unpaired":[{"previous":"map-1","latest":"map-2"}]},
-  "decisions":{"resized map-1 → map-2":"reversed","resized pay":"accepted"},
-  "weights":{"resized pay":400},
-  "sizes":{"resized map-1 → map-2":{"previous":100,"latest":120},
-  "resized pay":{"previous":500,"latest":900}},
-  "is_from_earlier_page":false}
-  `
-
-test "the choices are saved in the form that a page which is still open can read" {
-  tab = open_with(with_map_1, with_map_2(900))
-  tab.click("Accept pay")
-  tab.click("Reverse map-2")
-  compare_latest(tab, with_map_2(920))
-  split(tab, "map-2")
-  expect tab.stored(:local, "choices") == saved_after_split.replace("\n", "")
-}
-
-test "what was saved opens with its weights, its sizes and its hidden decisions" {
-  tab = open_saved(with_map_1, with_map_2(920), saved_after_split)
-  expect tab.count(css(".toast")) == 0 and is_accepted(tab, "pay") and decided(tab) == 1
-  pair_by_hand(tab, "map-1", "map-2")
-  expect is_reversed(tab, "map-2")
-  compare_latest(tab, with_map_2(941))
-  expect tab.is_visible("1 acceptance has lapsed: pay grew from 400 B to 441 B.")
-  expect tab.is_visible("Kept 1 earlier decision.")
 }

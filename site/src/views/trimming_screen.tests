@@ -186,3 +186,11 @@ test "a list that can't name all that it drops names the largest" {
     .text()
     .contains("(−781 B). Drops lib12, lib11, lib10, lib9, lib8, lib7, lib6 and 6 more.")
 }
+
+test "an accepted change isn't counted as undecided" {
+  tab = open_with("app 1", "app 1 -> maps, chat, ads\nmaps 500\nchat 70\nads 9")
+  tab.click("Reverse app → maps")
+  tab.click("Accept app → chat")
+  tab.click("Trimming lists")
+  expect tab.has_text(css(".totals"), "1 change is still undecided.")
+}

@@ -1,8 +1,7 @@
 // Team rules, from their box to the table of changes.
 import test_tabs { BrowserTab, css }
 import ./page_helpers {
-  compare_both, is_accepted, open_saved, open_with, pair_by_hand, paste_over, projected, split,
-  teams,
+  compare_both, is_accepted, open_with, pair_by_hand, paste_over, projected, split, teams,
 }
 
 with test_tabs
@@ -110,15 +109,4 @@ test "the rules stay when the builds are replaced, and can be had back if they'r
   expect tab.value("Team rules") == ""
   tab.click("Put them back")
   expect tab.value("Team rules") == "* @Core"
-}
-
-test "what an earlier page saved opens with no rules" {
-  tab = open_saved(
-    "app 100",
-    "app 100 @Core -> ads\nads 500",
-    `{"decisions":{"added app → ads":"reversed"}}`,
-  )
-  expect teams(tab) == ["Core"] and projected(tab) == "100 B"
-  tab.click("Builds")
-  expect tab.value("Team rules") == ""
 }
