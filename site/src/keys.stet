@@ -11,8 +11,10 @@ pub type Key =
   | resized_pair(previous: Text, latest: Text)
 
 // A report's path can have spaces, so that it could pass for "the build", or for two names with an
-// arrow between them.
-pub fn word_for_name(name: Str) -> Text { name.replace(" ", "\u{a0}") }
+// arrow between them. Few do, and looking is quicker than replacing.
+pub fn word_for_name(name: Str) -> Text {
+  if name.has(' ') { name.replace(" ", "\u{a0}") } else { name }
+}
 
 pub fn word_for(component: Size, both: Comparison) -> Text {
   name = both.name(component)

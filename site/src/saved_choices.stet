@@ -49,10 +49,16 @@ pub fn SavedChoices.choices(self) -> Choices {
   Choices { limit: @limit, ignore_under: @ignore_under, corrections: @corrections, decided }
 }
 
+pub fn SavedChoices.set(edit self, choices: Choices) {
+  has_old_keys = copy @has_old_keys
+  self = SavedChoices(choices)
+  @has_old_keys = has_old_keys
+}
+
 pub fn SavedChoices.change<R>(edit self, make_change: pure fn(edit Choices) -> R) -> R {
   var changed = @choices()
   answer = make_change(edit changed)
-  self = SavedChoices { ..SavedChoices(changed), has_old_keys: @has_old_keys }
+  @set(changed)
   answer
 }
 

@@ -116,7 +116,7 @@ fn current_work() -> Work { Work { compared: @frozen_compared, choices: @chosen 
 
 fn restore(work: Work) {
   if work.compared.value != @compared { @compared_slot.set(work.compared.value) }
-  change_choices(it => it = work.choices)
+  @choices_slot.change(saved => saved.set(work.choices))
 }
 
 // Makes one step that can be undone.
