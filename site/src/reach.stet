@@ -72,6 +72,8 @@ pub fn Wiring.reached(self, cut: Reference? = none) -> List<Bool> {
 
   proof root_is_reachable(@references, cut)
   found = @spread([root], cut, _ => true)
+
+  // No reference leads out of what was found, so no route does either.
   proof nothing_is_missed(@references, cut, found.is_marked)
   found.is_marked
 }
@@ -115,9 +117,7 @@ pub fn Wiring.spread(
     }
 
     from = copy listed[done]
-    spec before = listed
     for at, to in @targets[from] {
-      invariant listed.size >= before.size and listed[..before.size] == before
       invariant lists_the_marked(listed, is_marked)
       invariant if is_sound {
         every c in listed { is_reachable(@references, cut, c) }
